@@ -1,0 +1,49 @@
+// What the caller tells the package: its rows, their actions, its touches and how swipes should
+// feel.
+
+// A distance on the screen. Like a touch's position, it's in whole pixels and fits in an i32.
+pub type Length = Int where 0 <= it <= 0x7fff_ffff
+pub type Width = Int where 1 <= it <= 0x7fff_ffff
+
+// The edge of a row that buttons are behind. `sign` is the direction in which the row moves to show
+// them.
+pub table Side | sign: Int {
+  left         | 1
+  right        | -1
+}
+
+// What an action does to its row.
+pub type Effect =
+  | harmless     // It's easy to take back, like marking a message as read, so a flick may run it.
+  | destructive  // It loses something but the row stays, like clearing a chat. No flick runs it.
+  | removal      // It's destructive and the row goes, so it waits while an undo is offered.
+
+pub data Action<Id> {
+  id: Id,
+  effect: Effect,
+  width: Width = 72,        // The width of its button while the row rests open.
+  needs_tap: Bool = false,  // If this is set, no swipe runs it, even as its side's main action.
+}
+
+// Each side lists its actions from the row's edge inward, and the first is its main action.
+pub data Row<K, Id> {
+  key: K,
+  width: Width,
+  height: Length,
+  left: List<Action<Id>> = [],
+  right: List<Action<Id>> = [],
+}
+
+pub fn Row.actions(self, side: Side) -> [Action<Id>] {
+  match side {
+    :left => @left
+    :right => @right
+  }
+}
+
+// How far the row has moved when it rests open. Buttons that don't fit in it are squeezed.
+pub fn Row.open_width(self, side: Side) -> Length {
+  var total: Length = 0
+  for action in @actions(side) { total = min(total + action.width, @width) }
+  total
+}
