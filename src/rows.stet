@@ -41,9 +41,26 @@ pub fn Row.actions(self, side: Side) -> [Action<Id>] {
   }
 }
 
+// The action that swiping can run on this side, if there is one.
+pub fn Row.swipe_action(self, side: Side) -> read Action<Id>? {
+  main = try @actions(side).first()
+  if main.needs_tap { none } else { main }
+}
+
 // How far the row has moved when it rests open. Buttons that don't fit in it are squeezed.
 pub fn Row.open_width(self, side: Side) -> Length {
   var total: Length = 0
   for action in @actions(side) { total = min(total + action.width, @width) }
   total
+}
+
+// One report of where a finger is. `x` is measured from the left edge of a closed row, and `y` on
+// the screen, so that it doesn't scroll with the list. `time` is since any moment that the caller
+// likes, on a clock that doesn't jump.
+pub data Touch { x: i32, y: i32, time: Duration, finger: Int = 0 }
+
+// The defaults suit pixels of about 160 to the inch, such as CSS pixels, points or dp.
+pub data Settings {
+  // How far a finger can wander and still be tapping.
+  slop: Length = 10,
 }

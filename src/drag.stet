@@ -1,0 +1,81 @@
+// Follows one finger from when it lands on a row, and tells a swipe from a scroll.
+import ./rows { Length, Row, Settings, Side, Touch }
+
+// Where no long swipe is possible, the finger moves this many times as far as the row does.
+const resistance = 3
+
+// The distance between two of a touch's coordinates, give or take the slop.
+type Distance = Int where -(1 << 33) <= it <= 1 << 33
+
+// A swipe keeps to one side, so that closing a row briskly can't open its other side.
+pub data Swipe {
+  side: Side,
+  origin: Distance,   // The x from which the row follows the finger.
+  first_gap: Length,  // How far the row had already moved by then.
+}
+
+// A drag is `undecided` until it leaves the slop, and then it never changes its mind.
+pub type Phase = undecided | scrolling | swiping(Swipe)
+
+pub type Drag<K: Owned, Id: Owned> {
+  // The row as it was when it was touched. Nothing later depends on its place in the list.
+  pub readonly row: Row<K, Id>,
+  pub readonly first: Touch,
+  pub readonly last: Touch,
+  pub readonly drift: Distance = 0,  // The furthest that the finger has strayed up or down.
+  pub readonly phase: Phase = :undecided,
+}
+
+pub fn Drag.new(take row: Row<K, Id>, touch: Touch) -> Drag<K, Id> {
+  Drag { row, first: touch, last: touch }
+}
+
+// Follows the finger to a new place. `offset` is where the row is drawn, so that a swipe can pick
+// it up without a jump.
+pub fn Drag.move(edit self, touch: Touch, offset: Int, settings: Settings) {
+  require offset.abs() <= @row.width
+
+  @last = Touch { ..touch, time: max(touch.time, @last.time) }
+  @drift = max(@drift, (Int(touch.y) - @first.y).abs())
+  if @phase is :undecided { @phase = @recognize(offset, settings.slop) }
+}
+
+fn Drag.recognize(self, offset: Int, slop: Length) -> Phase {
+  require offset.abs() <= @row.width
+
+  if max(@sideways().abs(), @drift) <= slop { return :undecided }
+  if @is_mostly_vertical() { return :scrolling }
+
+  heading = if offset != 0 { offset } else { @sideways() }
+  side: Side = if heading > 0 { :left } else { :right }
+
+  // With nothing to reveal, the drag is left to whatever the list is in, such as a pager.
+  if @row.actions(side).is_empty() { return :scrolling }
+
+  origin = Int(@first.x) + slop * @sideways().sign()
+  :swiping(Swipe { side, origin, first_gap: offset.abs() })
+}
+
+fn Drag.sideways(self) -> Int { Int(@last.x) - @first.x }
+
+pub fn Drag.is_mostly_vertical(self) -> Bool { @drift >= @sideways().abs() }
+
+// How far the finger has moved in the direction that opens the row.
+fn Drag.travel(self, swipe: Swipe) -> Int { (Int(@last.x) - swipe.origin) * swipe.side.sign }
+
+// The width of the gap that the row has left.
+fn Drag.gap(self, swipe: Swipe) -> Length {
+  var gap = swipe.first_gap + @travel(swipe)
+  if @row.swipe_action(swipe.side) is none {
+    limit = max(@row.open_width(swipe.side), swipe.first_gap)
+    if gap > limit { gap = limit + (gap - limit) / resistance }
+  }
+
+  gap.clamp(0, @row.width)
+}
+
+// Where the finger holds the row, if it's swiping.
+pub fn Drag.offset(self) -> Int? {
+  :swiping(swipe) = @phase else return none
+  @gap(swipe) * swipe.side.sign
+}
