@@ -1,5 +1,6 @@
 // Follows one finger from when it lands on a row, and tells a swipe from a scroll.
 import ./rows { Length, Row, Settings, Side, Touch }
+import ./trail { Trail }
 
 // Where no long swipe is possible, the finger moves this many times as far as the row does.
 const resistance = 3
@@ -17,6 +18,9 @@ pub data Swipe {
 // A drag is `undecided` until it leaves the slop, and then it never changes its mind.
 pub type Phase = undecided | scrolling | swiping(Swipe)
 
+// What becomes of a swiped row when the finger lifts. `revert` puts it back as it was before.
+pub type Verdict = revert | close | open
+
 pub type Drag<K: Owned, Id: Owned> {
   // The row as it was when it was touched. Nothing later depends on its place in the list.
   pub readonly row: Row<K, Id>,
@@ -24,10 +28,13 @@ pub type Drag<K: Owned, Id: Owned> {
   pub readonly last: Touch,
   pub readonly drift: Distance = 0,  // The furthest that the finger has strayed up or down.
   pub readonly phase: Phase = :undecided,
+  trail: Trail,
 }
 
 pub fn Drag.new(take row: Row<K, Id>, touch: Touch) -> Drag<K, Id> {
-  Drag { row, first: touch, last: touch }
+  var trail = Trail.new()
+  trail.add(touch.x, touch.time)
+  Drag { row, first: touch, last: touch, trail }
 }
 
 // Follows the finger to a new place. `offset` is where the row is drawn, so that a swipe can pick
@@ -37,6 +44,7 @@ pub fn Drag.move(edit self, touch: Touch, offset: Int, settings: Settings) {
 
   @last = Touch { ..touch, time: max(touch.time, @last.time) }
   @drift = max(@drift, (Int(touch.y) - @first.y).abs())
+  @trail.add(@last.x, @last.time)
   if @phase is :undecided { @phase = @recognize(offset, settings.slop) }
 }
 
@@ -78,4 +86,18 @@ fn Drag.gap(self, swipe: Swipe) -> Length {
 pub fn Drag.offset(self) -> Int? {
   :swiping(swipe) = @phase else return none
   @gap(swipe) * swipe.side.sign
+}
+
+// Decides what becomes of the row if the finger lifts where it last was.
+pub fn Drag.verdict(self, swipe: Swipe, settings: Settings) -> Verdict {
+  if @is_mostly_vertical() { return :revert }
+
+  gap = @gap(swipe)
+  speed = @trail.speed() * swipe.side.sign
+  if gap == 0 or speed <= -settings.flick_speed { return :close }
+  if speed >= settings.flick_speed or 2 * gap >= @row.open_width(swipe.side) {
+    :open
+  } else {
+    :close
+  }
 }

@@ -58,3 +58,37 @@ test "a side that only takes taps resists past its buttons" {
   expect dragged([(82, 0, 50)], row).offset() == 72
   expect dragged([(172, 0, 50)], row).offset() == 102
 }
+
+fn Drag.lifted(self) -> Verdict {
+  :swiping(swipe) = @phase else panic("it isn't a swipe")
+  @verdict(swipe, Settings {})
+}
+
+test "a slow swipe stays open if it shows half of the buttons" {
+  expect dragged([(-81, 0, 1000)]).lifted() == :close
+  expect dragged([(-82, 0, 1000)]).lifted() == :open
+  expect dragged([(82, 0, 1000)], offset: -144).lifted() == :open
+  expect dragged([(83, 0, 1000)], offset: -144).lifted() == :close
+}
+
+test "a flick opens or closes the row, however short it is" {
+  expect dragged([(-20, 0, 50)]).lifted() == :open
+  expect dragged([(-20, 0, 51)]).lifted() == :close
+  expect dragged([(20, 0, 50)], offset: -144).lifted() == :close
+  expect dragged([(20, 0, 51)], offset: -144).lifted() == :open
+}
+
+test "a flick that never uncovers the buttons opens nothing" {
+  expect dragged([(-20, 0, 100), (200, 0, 500), (50, 0, 600)]).lifted() == :close
+}
+
+test "a swipe that turns mostly vertical counts for nothing" {
+  expect dragged([(-30, 0, 100), (-130, 129, 1000)]).lifted() == :open
+  expect dragged([(-30, 0, 100), (-130, 130, 1000)]).lifted() == :revert
+  expect dragged([(-30, 0, 100), (-60, -400, 500), (-130, 0, 1000)]).lifted() == :revert
+}
+
+test "a report that's stamped too early takes the time of the one before" {
+  drag = dragged([(-100, 0, 1000), (-101, 0, 10)])
+  expect drag.last.time == 1s and drag.lifted() == :open
+}

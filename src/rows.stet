@@ -63,4 +63,7 @@ pub data Touch { x: i32, y: i32, time: Duration, finger: Int = 0 }
 pub data Settings {
   // How far a finger can wander and still be tapping.
   slop: Length = 10,
+
+  // A finger that lifts at this many pixels a second or more has flicked the row.
+  flick_speed: Width = 400,
 }

@@ -1,0 +1,38 @@
+// Each point is (x, milliseconds).
+fn speed_of(points: [(i32, Int)]) -> Int {
+  var trail = Trail {}
+  for (x, ms) in points { trail.add(x, ms * 1ms) }
+  trail.speed()
+}
+
+test "a steady finger has its speed, however often it's reported" {
+  step = each(1, 8, 30, 120, 240)
+  expect speed_of(List.filled_by(240 / step + 1, i => (i32(-2 * i * step), i * step))) == -2000
+}
+
+test "a finger that stopped before it lifted has no speed" {
+  expect speed_of([(0, 0), (200, 50), (200, 150)]) == 0
+}
+
+test "a twitch after a pause is slow, and a flick after one is fast" {
+  expect speed_of([(0, 0), (1, 1000), (4, 1008)]) == 30
+  expect speed_of([(0, 0), (1, 1000), (61, 1040)]) == 600
+}
+
+test "reports that share a time count as the last of them" {
+  expect speed_of([(0, 0), (50, 0)]) == 0
+  expect speed_of([(0, 0), (90, 10), (20, 10)]) == 2000
+}
+
+test "the largest jump in the shortest time doesn't overflow" {
+  var trail = Trail {}
+  trail.add(i32.min_value(), 0us)
+  trail.add(i32.max_value(), 1us)
+  expect trail.speed() == 0xffff_ffff * 1_000_000
+}
+
+test "a long drag keeps only its latest samples" {
+  var trail = Trail {}
+  for ms in 0..10_000 { trail.add(0, ms * 1ms) }
+  expect trail.samples.size == 101
+}
