@@ -1,8 +1,12 @@
 // Swipe actions for the rows of a list.
+//
+// Give a SwipeList your rows and touches, and it says what to draw, what feedback to play and which
+// actions to carry out. It has no clock and draws nothing itself.
 
 pub module
 
 import ./src/buttons
+import ./src/drag { Drag }
 import ./src/rows
 
 pub type Action<Id> = rows.Action<Id>
@@ -10,5 +14,142 @@ pub type Button<Id> = buttons.Button<Id>
 pub type Effect = rows.Effect
 pub type Length = rows.Length
 pub type Row<K, Id> = rows.Row<K, Id>
+pub type Settings = rows.Settings
 pub type Side = rows.Side
+pub type Touch = rows.Touch
 pub type Width = rows.Width
+
+pub data OpenRow<K> { key: K, side: Side }
+
+// What the finger is doing. Stop the list from scrolling while it's `swiping`.
+pub type Gesture = idle | undecided | scrolling | swiping
+
+// How to draw a row. Its content is moved right by `offset`, or left if that's negative.
+pub data RowView<K, Id> { key: K, offset: Int, height: Length, buttons: List<Button<Id>> }
+
+// Two rows had the same key. These are their positions.
+pub data DuplicateKey { first: Int, second: Int }
+
+DuplicateKey is Shown {
+  fn text(self) -> Text { "rows {@first} and {@second} have the same key" }
+}
+
+// K is the type of a row's key, and Id names an action.
+pub type SwipeList<K: Key + Copy + Owned, Id: Equal + Copy + Owned> {
+  pub readonly settings: Settings,
+
+  // The row that rests open. It stays set while that row is swiped again, until the finger lifts.
+  pub readonly open: OpenRow<K>? = none,
+  rows: Map<K, Row<K, Id>> = Map(),
+  drag: Drag<K, Id>? = none,
+}
+
+pub fn SwipeList.new(settings: Settings = Settings {}) -> SwipeList<K, Id> {
+  SwipeList { settings }
+}
+
+// Replaces the rows, at any time. A row keeps its state as long as it keeps its key. If its width
+// or its actions have changed, it closes and the finger loses hold of it, so that nobody runs an
+// action that they didn't see.
+pub fn SwipeList.set_rows(edit self, new_rows: [Row<K, Id>]) fails DuplicateKey {
+  var by_key = Map<K, Row<K, Id>>()
+  for second, row in new_rows {
+    if by_key.position(row.key) is some(first) { fail DuplicateKey { first, second } }
+    by_key[row.key] = row
+  }
+
+  if @drag is some(held) and not is_listed_alike(held.row, by_key) { @drag = none }
+  if @open is some(open) and not is_listed_alike(@rows[open.key], by_key) { @open = none }
+  @rows = by_key
+}
+
+fn is_listed_alike<K: Key, Id: Equal>(row: Row<K, Id>, listed: Map<K, Row<K, Id>>) -> Bool {
+  listed.get(row.key) is some(now)
+    and now.width == row.width
+    and now.left == row.left
+    and now.right == row.right
+}
+
+// A finger has landed on the row with this key, which closes any other row. While one finger is
+// down, the others are ignored.
+pub fn SwipeList.touch_down(edit self, key: K, touch: Touch) {
+  if @drag is some(held) and held.first.finger != touch.finger { return }
+
+  // If the same finger lands twice, the report that it lifted was lost.
+  @drag = none
+  if @open is some(open) and open.key != key { @open = none }
+  row = @rows.get(key) else return
+  @drag = Drag.new(row, touch)
+}
+
+pub fn SwipeList.touch_move(edit self, touch: Touch) {
+  key = @held_by(touch.finger) else return
+  offset = @offset(@rows[key])
+  edit held = @drag else return
+  held.move(touch, offset, @settings)
+  if held.phase is :scrolling { @open = none }
+}
+
+pub fn SwipeList.touch_up(edit self, touch: Touch) {
+  key = @held_by(touch.finger) else return
+  @touch_move(touch)
+  held = @drag.take() else return
+  match held.phase {
+    :undecided => @open = none
+    :scrolling => {}
+    :swiping(swipe) => match held.verdict(swipe, @settings) {
+      :revert => {}
+      :close => @open = none
+      :open => @open = OpenRow { key, side: swipe.side }
+    }
+  }
+}
+
+// The system has taken a touch away. Its row goes back to where it was, and nothing runs.
+pub fn SwipeList.touch_cancel(edit self, touch: Touch) {
+  if @held_by(touch.finger) is not none { @drag = none }
+}
+
+// Closes the open row and lets go of any touch, as for a tap outside the list or a scroll wheel.
+pub fn SwipeList.close(edit self) {
+  @drag = none
+  @open = none
+}
+
+pub fn SwipeList.gesture(self) -> Gesture {
+  held = @drag else return :idle
+  match held.phase {
+    :undecided => :undecided
+    :scrolling => :scrolling
+    :swiping(_) => :swiping
+  }
+}
+
+// How to draw one row, or none if it isn't listed. A long list only has to ask for those on screen.
+pub fn SwipeList.view(self, key: K) -> RowView<K, Id>? { @view_of(try @rows.get(key)) }
+
+// How to draw all the rows, in order.
+pub fn SwipeList.views(self) -> List<RowView<K, Id>> { @rows.map((_, row) => @view_of(row)) }
+
+fn SwipeList.view_of(self, row: Row<K, Id>) -> RowView<K, Id> {
+  offset = @offset(row)
+  RowView { key: row.key, offset, height: row.height, buttons: buttons.layout(row, offset, 0) }
+}
+
+fn SwipeList.offset(self, row: Row<K, Id>) -> Int {
+  if @drag is some(held) and held.row.key == row.key and held.offset() is some(offset) {
+    return offset
+  }
+
+  if @open is some(open) and open.key == row.key {
+    row.open_width(open.side) * open.side.sign
+  } else {
+    0
+  }
+}
+
+// The key of the row that this finger is on, if it's the finger that's being followed.
+fn SwipeList.held_by(self, finger: Int) -> K? {
+  held = try @drag
+  if held.first.finger == finger { held.row.key } else { none }
+}

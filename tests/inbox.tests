@@ -1,0 +1,37 @@
+// An inbox and a finger for the other tests to use.
+import swipe { Action, Row, SwipeList, Touch }
+
+pub type Verb = mark_read | delete | flag | clear
+pub type Inbox = SwipeList<Text, Verb>
+
+// The left side opens to 72, and the right to 144.
+pub fn mail(key: Str) -> Row<Text, Verb> {
+  Row {
+    key,
+    width: 360,
+    height: 60,
+    left: [Action { id: :mark_read, effect: :harmless }],
+    right: [Action { id: :delete, effect: :removal }, Action { id: :flag, effect: :harmless }],
+  }
+}
+
+pub fn mails(keys: [Str]) -> List<Row<Text, Verb>> { keys.map(key => mail(key)) }
+
+pub fn new_inbox() -> Inbox {
+  var list = Inbox.new()
+  list.set_rows(mails(["a", "b", "c"]))
+  list
+}
+
+pub fn at(x: i32, ms: Int, y: i32 = 0, finger: Int = 0) -> Touch {
+  Touch { x, y, time: ms * 1ms, finger }
+}
+
+// Moves a finger from one x to another in 100 ms, holds it there for 200 ms, and lifts it.
+pub fn slow_swipe(edit list: Inbox, key: Str, from: i32, to: i32, start_ms: Int) {
+  list.touch_down(key, at(from, start_ms))
+  list.touch_move(at(to, start_ms + 100))
+  list.touch_up(at(to, start_ms + 300))
+}
+
+pub fn offsets(list: Inbox) -> List<Int> { list.views().map(row => row.offset) }

@@ -1,0 +1,104 @@
+import swipe { DuplicateKey, OpenRow, Row }
+import ./inbox { at, mail, mails, new_inbox, offsets, slow_swipe }
+
+test "a row follows the finger, and then rests open on its buttons" {
+  var list = new_inbox()
+  list.touch_down("b", at(300, 0))
+  expect list.gesture() == :undecided
+  list.touch_move(at(190, 100))
+  expect list.gesture() == :swiping and offsets(list) == [0, -100, 0]
+  expect list.view("b")?.buttons.map(button => button.width) == [50, 50]
+
+  list.touch_up(at(190, 300))
+  expect list.gesture() == :idle and list.open == OpenRow { key: "b", side: :right }
+  expect offsets(list) == [0, -144, 0]
+}
+
+test "opening a row closes the one before" {
+  var list = new_inbox()
+  slow_swipe(edit list, "a", 300, 190, 0)
+  slow_swipe(edit list, "c", 50, 120, 1000)
+  expect offsets(list) == [0, 0, 72]
+}
+
+test "scrolling from any row closes the open one, and opens none" {
+  var list = new_inbox()
+  slow_swipe(edit list, "a", 300, 190, 0)
+  list.touch_down(each("a", "b"), at(200, 1000))
+  list.touch_move(at(195, 1050, y: 30))
+  expect list.gesture() == :scrolling and list.open is none
+  list.touch_up(at(0, 1500, y: 30))
+  expect offsets(list) == [0, 0, 0]
+}
+
+test "a swipe that's canceled or turns vertical leaves the row as it was" {
+  var list = new_inbox()
+  was_open = each(false, true)
+  if was_open { slow_swipe(edit list, "a", 300, 190, 0) }
+  list.touch_down("a", at(200, 1000))
+  list.touch_move(at(80, 1100))
+  if each(false, true) {
+    list.touch_cancel(at(80, 1500))
+  } else {
+    list.touch_up(at(80, 1500, y: 200))
+  }
+
+  expect offsets(list) == [if was_open { -144 } else { 0 }, 0, 0]
+}
+
+test "a second finger is ignored" {
+  var list = new_inbox()
+  list.touch_down("a", at(300, 0))
+  list.touch_down("b", at(300, 10, finger: 1))
+  list.touch_move(at(190, 100))
+  list.touch_move(at(100, 100, finger: 1))
+  list.touch_up(at(100, 200, finger: 1))
+  list.touch_cancel(at(100, 200, finger: 2))
+  expect offsets(list) == [-100, 0, 0] and list.gesture() == :swiping
+}
+
+test "a finger that lands again starts over" {
+  var list = new_inbox()
+  list.touch_down("a", at(300, 0))
+  list.touch_move(at(190, 100))
+  slow_swipe(edit list, "b", 300, 190, 1000)
+  expect offsets(list) == [0, -144, 0]
+}
+
+test "closing the list, or touching a row that isn't in it, closes the open row" {
+  var list = new_inbox()
+  slow_swipe(edit list, "a", 300, 190, 0)
+  if each(false, true) { list.close() } else { slow_swipe(edit list, "z", 300, 190, 1000) }
+  expect offsets(list) == [0, 0, 0] and list.view("z") is none
+}
+
+test "a swipe stays with its row when the list reorders" {
+  var list = new_inbox()
+  list.touch_down("a", at(300, 0))
+  list.touch_move(at(190, 100))
+  list.set_rows(mails(["new", "c", "b"]) + [Row { ..mail("a"), height: 80 }])
+  expect offsets(list) == [0, 0, 0, -100]
+  list.touch_up(at(190, 300))
+  list.set_rows(mails(["b", "a"]))
+  expect offsets(list) == [0, -144]
+}
+
+test "a row that goes, or whose width or actions change, closes and lets go of the finger" {
+  var list = new_inbox()
+  slow_swipe(edit list, "a", 300, 190, 0)
+  list.touch_down("a", at(200, 1000))
+  list.touch_move(at(150, 1100))
+  a = mail("a")
+  list.set_rows([
+    each(mail("b"), Row { ..a, width: 100 }, Row { ..a, right: a.left }, Row { ..a, left: [] }),
+  ])
+  list.touch_up(at(150, 1500))
+  expect list.open is none and offsets(list) == [0]
+}
+
+test "rows that share a key are refused, and nothing changes" {
+  var list = new_inbox()
+  slow_swipe(edit list, "a", 300, 190, 0)
+  expect list.set_rows(mails(["x", "y", "z", "y"])) fails DuplicateKey { first: 1, second: 3 }
+  expect offsets(list) == [-144, 0, 0]
+}
