@@ -12,7 +12,9 @@ import ./src/rows
 pub type Action<Id> = rows.Action<Id>
 pub type Button<Id> = buttons.Button<Id>
 pub type Effect = rows.Effect
+pub type Hold = rows.Hold
 pub type Length = rows.Length
+pub type Percent = rows.Percent
 pub type Row<K, Id> = rows.Row<K, Id>
 pub type Settings = rows.Settings
 pub type Side = rows.Side
@@ -100,7 +102,7 @@ pub fn SwipeList.touch_up(edit self, touch: Touch) {
     :swiping(swipe) => match held.verdict(swipe, @settings) {
       :revert => {}
       :close => @open = none
-      :open => @open = OpenRow { key, side: swipe.side }
+      :open | :commit(_) => @open = OpenRow { key, side: swipe.side }
     }
   }
 }

@@ -1,5 +1,5 @@
 // Follows one finger from when it lands on a row, and tells a swipe from a scroll.
-import ./rows { Length, Row, Settings, Side, Touch }
+import ./rows { Action, Length, Row, Settings, Side, Touch }
 import ./trail { Trail }
 
 // Where no long swipe is possible, the finger moves this many times as far as the row does.
@@ -19,7 +19,7 @@ pub data Swipe {
 pub type Phase = undecided | scrolling | swiping(Swipe)
 
 // What becomes of a swiped row when the finger lifts. `revert` puts it back as it was before.
-pub type Verdict = revert | close | open
+pub type Verdict<Id> = revert | close | open | commit(Action<Id>)
 
 pub type Drag<K: Owned, Id: Owned> {
   // The row as it was when it was touched. Nothing later depends on its place in the list.
@@ -28,6 +28,9 @@ pub type Drag<K: Owned, Id: Owned> {
   pub readonly last: Touch,
   pub readonly drift: Distance = 0,  // The furthest that the finger has strayed up or down.
   pub readonly phase: Phase = :undecided,
+
+  // When the swipe passed the threshold, if it's still past it.
+  pub readonly past_since: Duration? = none,
   trail: Trail,
 }
 
@@ -46,6 +49,7 @@ pub fn Drag.move(edit self, touch: Touch, offset: Int, settings: Settings) {
   @drift = max(@drift, (Int(touch.y) - @first.y).abs())
   @trail.add(@last.x, @last.time)
   if @phase is :undecided { @phase = @recognize(offset, settings.slop) }
+  @past_since = if @is_past_threshold(settings) { @past_since else @last.time } else { none }
 }
 
 fn Drag.recognize(self, offset: Int, slop: Length) -> Phase {
@@ -88,16 +92,53 @@ pub fn Drag.offset(self) -> Int? {
   @gap(swipe) * swipe.side.sign
 }
 
+// The gap that counts toward the threshold. A row that was caught as it slid back from further out
+// gets no credit for that, so the finger always has to cover the distance itself.
+fn Drag.pull(self, swipe: Swipe) -> Int {
+  min(swipe.first_gap, @row.open_width(swipe.side)) + @travel(swipe)
+}
+
+fn Drag.is_past_threshold(self, settings: Settings) -> Bool {
+  :swiping(swipe) = @phase else return false
+  leeway = if @past_since is none { 0 } else { settings.hysteresis }
+  not @is_mostly_vertical() and @pull(swipe) >= @row.threshold(swipe.side, settings) - leeway
+}
+
+// The time from which the main action is armed, if the finger stays where it is.
+pub fn Drag.arms_at(self, settings: Settings) -> Duration? {
+  :swiping(swipe) = @phase else return none
+  since = try @past_since
+  main = try @row.swipe_action(swipe.side)
+  if main.effect is :harmless { since } else { since + settings.hold }
+}
+
+pub fn Drag.is_armed(self, time: Duration, settings: Settings) -> Bool {
+  @arms_at(settings) is some(from) and from <= time
+}
+
 // Decides what becomes of the row if the finger lifts where it last was.
-pub fn Drag.verdict(self, swipe: Swipe, settings: Settings) -> Verdict {
+pub fn Drag.verdict<K: Owned, Id: Owned + Copy>(
+  self,
+  swipe: Swipe,
+  settings: Settings,
+) -> Verdict<Id> {
   if @is_mostly_vertical() { return :revert }
 
   gap = @gap(swipe)
   speed = @trail.speed() * swipe.side.sign
   if gap == 0 or speed <= -settings.flick_speed { return :close }
-  if speed >= settings.flick_speed or 2 * gap >= @row.open_width(swipe.side) {
-    :open
-  } else {
-    :close
+
+  is_flick = speed >= settings.flick_speed
+  open_width = @row.open_width(swipe.side)
+  if @row.swipe_action(swipe.side) is some(main) {
+    // This goes by the touch's own time, and not the latest frame's. Otherwise a flick whose
+    // reports were held up by a slow frame would seem to have been held.
+    if @is_armed(@last.time, settings) { return :commit(main) }
+
+    // A flick only has to get halfway from the open buttons to the threshold.
+    is_halfway = 2 * @pull(swipe) >= open_width + @row.threshold(swipe.side, settings)
+    if main.effect is :harmless and is_flick and is_halfway { return :commit(main) }
   }
+
+  if is_flick or 2 * gap >= open_width { :open } else { :close }
 }

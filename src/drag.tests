@@ -1,4 +1,4 @@
-import ./rows { Action }
+import ./rows { Action, Effect }
 
 // It's 360 wide. The left side opens to 72, and the right to 144.
 fn mail() -> Row<Int, Text> {
@@ -59,36 +59,81 @@ test "a side that only takes taps resists past its buttons" {
   expect dragged([(172, 0, 50)], row).offset() == 102
 }
 
-fn Drag.lifted(self) -> Verdict {
-  :swiping(swipe) = @phase else panic("it isn't a swipe")
-  @verdict(swipe, Settings {})
+fn lifted(drag: Drag<Int, Text>) -> Verdict<Text> {
+  :swiping(swipe) = drag.phase else panic("it isn't a swipe")
+  drag.verdict(swipe, Settings {})
 }
 
 test "a slow swipe stays open if it shows half of the buttons" {
-  expect dragged([(-81, 0, 1000)]).lifted() == :close
-  expect dragged([(-82, 0, 1000)]).lifted() == :open
-  expect dragged([(82, 0, 1000)], offset: -144).lifted() == :open
-  expect dragged([(83, 0, 1000)], offset: -144).lifted() == :close
+  expect lifted(dragged([(-81, 0, 1000)])) == :close
+  expect lifted(dragged([(-82, 0, 1000)])) == :open
+  expect lifted(dragged([(82, 0, 1000)], offset: -144)) == :open
+  expect lifted(dragged([(83, 0, 1000)], offset: -144)) == :close
 }
 
 test "a flick opens or closes the row, however short it is" {
-  expect dragged([(-20, 0, 50)]).lifted() == :open
-  expect dragged([(-20, 0, 51)]).lifted() == :close
-  expect dragged([(20, 0, 50)], offset: -144).lifted() == :close
-  expect dragged([(20, 0, 51)], offset: -144).lifted() == :open
+  expect lifted(dragged([(-20, 0, 50)])) == :open
+  expect lifted(dragged([(-20, 0, 51)])) == :close
+  expect lifted(dragged([(20, 0, 50)], offset: -144)) == :close
+  expect lifted(dragged([(20, 0, 51)], offset: -144)) == :open
 }
 
 test "a flick that never uncovers the buttons opens nothing" {
-  expect dragged([(-20, 0, 100), (200, 0, 500), (50, 0, 600)]).lifted() == :close
+  expect lifted(dragged([(-20, 0, 100), (200, 0, 500), (50, 0, 600)])) == :close
 }
 
 test "a swipe that turns mostly vertical counts for nothing" {
-  expect dragged([(-30, 0, 100), (-130, 129, 1000)]).lifted() == :open
-  expect dragged([(-30, 0, 100), (-130, 130, 1000)]).lifted() == :revert
-  expect dragged([(-30, 0, 100), (-60, -400, 500), (-130, 0, 1000)]).lifted() == :revert
+  expect lifted(dragged([(-30, 0, 100), (-130, 129, 1000)])) == :open
+  expect lifted(dragged([(-30, 0, 100), (-130, 130, 1000)])) == :revert
+  expect lifted(dragged([(-30, 0, 100), (-60, -400, 500), (-130, 0, 1000)])) == :revert
 }
 
 test "a report that's stamped too early takes the time of the one before" {
   drag = dragged([(-100, 0, 1000), (-101, 0, 10)])
-  expect drag.last.time == 1s and drag.lifted() == :open
+  expect drag.last.time == 1s and lifted(drag) == :open
+}
+
+test "a harmless action arms at the threshold, and disarms a little short of it" {
+  expect lifted(dragged([(189, 0, 1000)])) == :open
+  expect lifted(dragged([(190, 0, 1000)])) is :commit(Action { id: "read", .. })
+  expect lifted(dragged([(190, 0, 1000), (174, 0, 2000)])) is :commit(_)
+  expect lifted(dragged([(190, 0, 1000), (173, 0, 2000)])) == :open
+  expect lifted(dragged([(190, 0, 1000), (173, 0, 2000), (189, 0, 3000)])) == :open
+}
+
+test "a flick from halfway to the threshold commits a harmless action" {
+  expect lifted(dragged([(135, 0, 50)])) == :open
+  expect lifted(dragged([(136, 0, 50)])) is :commit(_)
+}
+
+test "a destructive action has to be held past the threshold" {
+  row = Row { ..mail(), left: [Action { id: "x", effect: each(Effect.destructive, :removal) }] }
+  expect lifted(dragged([(350, 0, 50)], row)) == :open
+  expect lifted(dragged([(190, 0, 50), (350, 0, 149)], row)) == :open
+  expect lifted(dragged([(190, 0, 50), (350, 0, 150)], row)) is :commit(_)
+
+  // Time that's spent short of the threshold doesn't count, and nor does an earlier visit.
+  expect lifted(dragged([(20, 0, 50), (21, 0, 5000), (350, 0, 5050)], row)) == :open
+  expect lifted(dragged([(190, 0, 50), (100, 0, 900), (350, 0, 950)], row)) == :open
+}
+
+test "flicking back, or turning vertical, calls off an armed action" {
+  expect lifted(dragged([(-350, 0, 100), (-350, 0, 500), (-280, 0, 600)])) == :close
+  turned = dragged([(-250, 0, 100), (-250, 300, 900)])
+  expect not turned.is_armed(1s, Settings {}) and lifted(turned) == :revert
+}
+
+test "an action that needs a tap never arms" {
+  row = Row { ..mail(), left: [Action { id: "pay", effect: :harmless, needs_tap: true }] }
+  expect lifted(dragged([(350, 0, 50), (350, 0, each(50, 900))], row)) == :open
+}
+
+test "wide buttons push the threshold out" {
+  row = Row { ..mail(), left: [Action { id: "read", effect: :harmless, width: 250 }] }
+  expect lifted(dragged([(291, 0, 1000)], row)) == :open
+  expect lifted(dragged([(292, 0, 1000)], row)) is :commit(_)
+}
+
+test "catching a row that's far out doesn't arm it" {
+  expect lifted(dragged([(-15, 0, 50), (-15, 0, 900)], offset: -300)) == :open
 }

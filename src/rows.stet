@@ -59,6 +59,9 @@ pub fn Row.open_width(self, side: Side) -> Length {
 // likes, on a clock that doesn't jump.
 pub data Touch { x: i32, y: i32, time: Duration, finger: Int = 0 }
 
+pub type Percent = Int where 0 <= it <= 100
+pub type Hold = Duration where it > 0s
+
 // The defaults suit pixels of about 160 to the inch, such as CSS pixels, points or dp.
 pub data Settings {
   // How far a finger can wander and still be tapping.
@@ -66,4 +69,20 @@ pub data Settings {
 
   // A finger that lifts at this many pixels a second or more has flicked the row.
   flick_speed: Width = 400,
+
+  // A swipe arms the main action once it passes this much of the row's width.
+  threshold_percent: Percent = 50,
+
+  // It disarms this far back from there, so that a shaky finger doesn't make it flicker.
+  hysteresis: Width = 16,
+
+  // A destructive action isn't armed until the row has stayed past the threshold for this long.
+  // That's what tells a long swipe from a quick flick.
+  hold: Hold = 100ms,
+}
+
+// The gap at which the main action arms. It's always well clear of the open buttons, so that an
+// armed row disarms before it's back at them.
+pub fn Row.threshold(self, side: Side, settings: Settings) -> Int {
+  max(@width * settings.threshold_percent / 100, @open_width(side) + 2 * settings.hysteresis)
 }
