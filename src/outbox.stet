@@ -1,0 +1,51 @@
+// Keeps the actions that the user has chosen until the caller takes them, and holds removals back
+// while they can still be undone.
+import ./rows { Effect }
+
+// An action for the caller to carry out on the row with this key.
+pub data Command<K, Id> { key: K, action: Id, effect: Effect }
+
+// A removal that hasn't been delivered. It can be undone at any time before `deadline`.
+pub data Removal<K, Id> { key: K, action: Id, deadline: Duration }
+
+pub type Outbox<K: Key + Copy + Owned, Id: Equal + Copy + Owned> {
+  // The actions that aren't removals, in the order that they were chosen.
+  pub readonly ready: List<Command<K, Id>> = [],
+
+  // Each row's removal. They're oldest first, which is why `swap_remove` isn't used on them.
+  pub readonly pending: Map<K, Removal<K, Id>> = Map(),
+}
+
+pub fn Outbox.new() -> Outbox<K, Id> { Outbox {} }
+
+// The deadline only matters for a removal.
+pub fn Outbox.add(edit self, take command: Command<K, Id>, deadline: Duration) {
+  require not @pending.has(command.key)
+
+  if command.effect is :removal {
+    @pending[command.key] = Removal { key: command.key, action: command.action, deadline }
+  } else {
+    @ready.push(command)
+  }
+}
+
+// Returns whether there was a removal that could still be undone.
+pub fn Outbox.undo(edit self, key: K, now: Duration) -> Bool {
+  removal = @pending.get(key) else return false
+  if removal.deadline <= now { return false }
+  @pending.retain((other, _) => other != key)
+  true
+}
+
+// Hands over the actions that are ready, and then the removals whose deadlines have come.
+pub fn Outbox.deliver(edit self, now: Duration) -> List<Command<K, Id>> {
+  var commands = replace(edit @ready, [])
+  for key, removal in @pending {
+    if removal.deadline <= now {
+      commands.push(Command { key, action: removal.action, effect: :removal })
+    }
+  }
+
+  @pending.retain((_, removal) => removal.deadline > now)
+  commands
+}
