@@ -7,19 +7,26 @@ pub module
 
 import ./src/buttons
 import ./src/drag { Drag }
+import ./src/outbox { Outbox }
 import ./src/rows
 
 pub type Action<Id> = rows.Action<Id>
 pub type Button<Id> = buttons.Button<Id>
+pub type Command<K, Id> = outbox.Command<K, Id>
 pub type Effect = rows.Effect
 pub type Hold = rows.Hold
 pub type Length = rows.Length
 pub type Percent = rows.Percent
+pub type Removal<K, Id> = outbox.Removal<K, Id>
 pub type Row<K, Id> = rows.Row<K, Id>
 pub type Settings = rows.Settings
 pub type Side = rows.Side
+pub type Span = rows.Span
 pub type Touch = rows.Touch
 pub type Width = rows.Width
+
+// A Duration stops at the end of its range, so no time or deadline is later than this.
+const forever = Duration.from_seconds(Int.max_value())
 
 pub data OpenRow<K> { key: K, side: Side }
 
@@ -44,10 +51,18 @@ pub type SwipeList<K: Key + Copy + Owned, Id: Equal + Copy + Owned> {
   pub readonly open: OpenRow<K>? = none,
   rows: Map<K, Row<K, Id>> = Map(),
   drag: Drag<K, Id>? = none,
+  outbox: Outbox<K, Id>,
+
+  // Rows whose removals were delivered, but which the caller still lists. They stay collapsed, so
+  // that they can't be removed again while the caller's own data catches up.
+  gone: Set<K> = Set(),
+
+  // The latest time that the list has been told.
+  pub readonly now: Duration = -forever,
 }
 
 pub fn SwipeList.new(settings: Settings = Settings {}) -> SwipeList<K, Id> {
-  SwipeList { settings }
+  SwipeList { settings, outbox: Outbox.new() }
 }
 
 // Replaces the rows, at any time. A row keeps its state as long as it keeps its key. If its width
@@ -62,6 +77,7 @@ pub fn SwipeList.set_rows(edit self, new_rows: [Row<K, Id>]) fails DuplicateKey 
 
   if @drag is some(held) and not is_listed_alike(held.row, by_key) { @drag = none }
   if @open is some(open) and not is_listed_alike(@rows[open.key], by_key) { @open = none }
+  @gone.retain(key => by_key.has(key))
   @rows = by_key
 }
 
@@ -72,19 +88,24 @@ fn is_listed_alike<K: Key, Id: Equal>(row: Row<K, Id>, listed: Map<K, Row<K, Id>
     and now.right == row.right
 }
 
+// Lets time pass. A time that's earlier than one that the list has seen changes nothing.
+pub fn SwipeList.advance(edit self, time: Duration) { @now = max(@now, time) }
+
 // A finger has landed on the row with this key, which closes any other row. While one finger is
 // down, the others are ignored.
 pub fn SwipeList.touch_down(edit self, key: K, touch: Touch) {
+  @advance(touch.time)
   if @drag is some(held) and held.first.finger != touch.finger { return }
 
   // If the same finger lands twice, the report that it lifted was lost.
   @drag = none
   if @open is some(open) and open.key != key { @open = none }
   row = @rows.get(key) else return
-  @drag = Drag.new(row, touch)
+  if not @is_removed(key) { @drag = Drag.new(row, touch) }
 }
 
 pub fn SwipeList.touch_move(edit self, touch: Touch) {
+  @advance(touch.time)
   key = @held_by(touch.finger) else return
   offset = @offset(@rows[key])
   edit held = @drag else return
@@ -93,8 +114,8 @@ pub fn SwipeList.touch_move(edit self, touch: Touch) {
 }
 
 pub fn SwipeList.touch_up(edit self, touch: Touch) {
-  key = @held_by(touch.finger) else return
   @touch_move(touch)
+  key = @held_by(touch.finger) else return
   held = @drag.take() else return
   match held.phase {
     :undecided => @open = none
@@ -102,13 +123,20 @@ pub fn SwipeList.touch_up(edit self, touch: Touch) {
     :swiping(swipe) => match held.verdict(swipe, @settings) {
       :revert => {}
       :close => @open = none
-      :open | :commit(_) => @open = OpenRow { key, side: swipe.side }
+      :open => @open = OpenRow { key, side: swipe.side }
+      :commit(action) => @commit(key, action)
     }
   }
 }
 
+fn SwipeList.commit(edit self, key: K, action: Action<Id>) {
+  @open = none
+  @outbox.add(Command { key, action: action.id, effect: action.effect }, @now + @settings.grace)
+}
+
 // The system has taken a touch away. Its row goes back to where it was, and nothing runs.
 pub fn SwipeList.touch_cancel(edit self, touch: Touch) {
+  @advance(touch.time)
   if @held_by(touch.finger) is not none { @drag = none }
 }
 
@@ -117,6 +145,46 @@ pub fn SwipeList.close(edit self) {
   @drag = none
   @open = none
 }
+
+// Returns the actions to carry out now, each of which is only ever returned once. A removal comes
+// when its grace period is over, even if its row is no longer listed.
+pub fn SwipeList.take_commands(edit self) -> List<Command<K, Id>> { @deliver(@now) }
+
+// Like `take_commands`, but it ends every grace period at once. Call it before you drop the list.
+pub fn SwipeList.flush(edit self) -> List<Command<K, Id>> { @deliver(forever) }
+
+fn SwipeList.deliver(edit self, time: Duration) -> List<Command<K, Id>> {
+  commands = @outbox.deliver(time)
+  for command in commands {
+    if command.effect is :removal and @rows.has(command.key) { @gone.add(command.key) }
+  }
+
+  commands
+}
+
+// The removals that can be undone now, oldest first.
+pub fn SwipeList.undo_offers(self) -> List<Removal<K, Id>> {
+  @outbox.pending.values().filter(removal => removal.deadline > @now)
+}
+
+// Calls off a row's removal, and brings the row back. Returns false if there's none to call off, or
+// it's too late.
+pub fn SwipeList.undo(edit self, key: K, time: Duration) -> ignorable Bool {
+  @advance(time)
+  @outbox.undo(key, @now)
+}
+
+// Brings back a row whose removal was delivered, for when you couldn't carry it out. Returns false
+// if there's no such row.
+pub fn SwipeList.restore(edit self, key: K, time: Duration) -> ignorable Bool {
+  @advance(time)
+  if not @gone.has(key) { return false }
+  _ = @gone.swap_remove(key)
+  true
+}
+
+// Whether a row is collapsed because it was removed. Such a row can't be touched.
+pub fn SwipeList.is_removed(self, key: K) -> Bool { @outbox.pending.has(key) or @gone.has(key) }
 
 pub fn SwipeList.gesture(self) -> Gesture {
   held = @drag else return :idle
@@ -135,7 +203,8 @@ pub fn SwipeList.views(self) -> List<RowView<K, Id>> { @rows.map((_, row) => @vi
 
 fn SwipeList.view_of(self, row: Row<K, Id>) -> RowView<K, Id> {
   offset = @offset(row)
-  RowView { key: row.key, offset, height: row.height, buttons: buttons.layout(row, offset, 0) }
+  height = if @is_removed(row.key) { 0 } else { row.height }
+  RowView { key: row.key, offset, height, buttons: buttons.layout(row, offset, 0) }
 }
 
 fn SwipeList.offset(self, row: Row<K, Id>) -> Int {

@@ -60,6 +60,7 @@ pub fn Row.open_width(self, side: Side) -> Length {
 pub data Touch { x: i32, y: i32, time: Duration, finger: Int = 0 }
 
 pub type Percent = Int where 0 <= it <= 100
+pub type Span = Duration where it >= 0s
 pub type Hold = Duration where it > 0s
 
 // The defaults suit pixels of about 160 to the inch, such as CSS pixels, points or dp.
@@ -79,6 +80,9 @@ pub data Settings {
   // A destructive action isn't armed until the row has stayed past the threshold for this long.
   // That's what tells a long swipe from a quick flick.
   hold: Hold = 100ms,
+
+  // How long a removal can be undone.
+  grace: Span = 5s,
 }
 
 // The gap at which the main action arms. It's always well clear of the open buttons, so that an

@@ -35,3 +35,16 @@ pub fn slow_swipe(edit list: Inbox, key: Str, from: i32, to: i32, start_ms: Int)
 }
 
 pub fn offsets(list: Inbox) -> List<Int> { list.views().map(row => row.offset) }
+
+pub fn heights(list: Inbox) -> List<Int> { list.views().map(row => Int(row.height)) }
+
+// Deletes a row by a long swipe, which ends 300 ms after it starts.
+pub fn swipe_away(edit list: Inbox, key: Str, start_ms: Int) {
+  slow_swipe(edit list, key, 340, 40, start_ms)
+}
+
+// The commands that have come by this time.
+pub fn commands_by(edit list: Inbox, ms: Int) -> List<Text> {
+  list.advance(ms * 1ms)
+  list.take_commands().map(command => "{command.action} {command.key}")
+}

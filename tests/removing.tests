@@ -1,0 +1,126 @@
+import swipe { Action, Removal, Row, Settings }
+import ./inbox {
+  Inbox, at, commands_by, heights, mail, mails, new_inbox, offsets, slow_swipe, swipe_away,
+}
+
+test "a long swipe runs an action that keeps its row at once, and closes the row" {
+  var list = new_inbox()
+  list.set_rows([
+    mail("a"),
+    Row { ..mail("b"), right: [Action { id: :clear, effect: :destructive }] },
+  ])
+  slow_swipe(edit list, "a", 20, 300, 0)
+  swipe_away(edit list, "b", 1000)
+  expect commands_by(edit list, 1300) == ["mark_read a", "clear b"]
+  expect commands_by(edit list, 9000).is_empty()
+  expect offsets(list) == [0, 0] and heights(list) == [60, 60] and list.undo_offers().is_empty()
+}
+
+test "a removed row collapses, and its removal is delivered once, when the grace period ends" {
+  var list = new_inbox()
+  swipe_away(edit list, "b", 0)
+  expect list.undo_offers() == [Removal { key: "b", action: :delete, deadline: 5300ms }]
+  expect commands_by(edit list, 5299).is_empty() and heights(list) == [60, 0, 60]
+  expect commands_by(edit list, 5300) == ["delete b"]
+  expect commands_by(edit list, 99_000).is_empty() and list.undo_offers().is_empty()
+}
+
+test "undo brings a row back, and leaves the other removals alone" {
+  var list = new_inbox()
+  swipe_away(edit list, "a", 0)
+  swipe_away(edit list, "b", 1000)
+  expect list.undo("a", 5299ms)
+  expect not list.undo("a", 5299ms) and not list.undo("c", 5299ms)
+  expect commands_by(edit list, 9000) == ["delete b"] and heights(list) == [60, 0, 60]
+}
+
+test "a late undo is refused, whether or not the removal has been taken" {
+  var list = new_inbox()
+  swipe_away(edit list, "a", 0)
+  expect not list.undo("a", 5300ms) and list.undo_offers().is_empty()
+  expect commands_by(edit list, 0) == ["delete a"]
+  expect not list.undo("a", 1s)
+}
+
+test "removing a row again after an undo starts a new grace period" {
+  var list = new_inbox()
+  swipe_away(edit list, "a", 0)
+  expect list.undo("a", 1s)
+  swipe_away(edit list, "a", 2000)
+  expect commands_by(edit list, 7299).is_empty()
+  expect commands_by(edit list, 7300) == ["delete a"]
+}
+
+test "a removal is for the row first touched, however the list changes" {
+  var list = new_inbox()
+  list.touch_down("a", at(340, 0))
+  list.set_rows(mails(["c", "b", "a"]))
+  list.touch_move(at(40, 100, y: 70))
+  list.set_rows(mails(["new", "a", "c"]))
+  list.touch_up(at(40, 300, y: 70))
+  list.set_rows(mails(["c"]))
+  expect commands_by(edit list, 9000) == ["delete a"]
+}
+
+test "a row that's filtered out and back during its grace period is still collapsed" {
+  var list = new_inbox()
+  swipe_away(edit list, "a", 0)
+  list.set_rows([])
+  list.set_rows(mails(["a"]))
+  expect commands_by(edit list, 1000).is_empty() and heights(list) == [0]
+}
+
+test "a removed row can't be removed again while the caller still lists it" {
+  var list = new_inbox()
+  swipe_away(edit list, "a", 0)
+  swipe_away(edit list, "a", 1000)
+  expect commands_by(edit list, 6000) == ["delete a"]
+  list.set_rows(mails(["a", "b"]))
+  swipe_away(edit list, "a", 7000)
+  expect commands_by(edit list, 99_000).is_empty() and heights(list) == [0, 60]
+}
+
+test "a key that was dropped can come back as a new row" {
+  var list = new_inbox()
+  swipe_away(edit list, "a", 0)
+  is_dropped_first = each(false, true)
+  if is_dropped_first { list.set_rows([]) }
+  expect commands_by(edit list, 6000) == ["delete a"]
+  if not is_dropped_first { list.set_rows([]) }
+  list.set_rows(mails(["a"]))
+  expect heights(list) == [60]
+}
+
+test "restore only brings back a row whose removal was delivered" {
+  var list = new_inbox()
+  swipe_away(edit list, "a", 0)
+  expect not list.restore("a", 1s) and not list.restore("b", 1s)
+  expect commands_by(edit list, 6000) == ["delete a"]
+  expect list.restore("a", 7s)
+  expect commands_by(edit list, 99_000).is_empty() and heights(list) == [60, 60, 60]
+}
+
+test "flush delivers everything, even with an endless grace period" {
+  var list = Inbox.new(Settings { grace: Duration.from_seconds(Int.max_value()) })
+  list.set_rows(mails(["a", "b"]))
+  swipe_away(edit list, "b", 0)
+  swipe_away(edit list, "a", 1000)
+  expect list.flush().map(command => command.key) == ["b", "a"]
+  expect list.flush().is_empty() and not list.undo("a", 2s)
+}
+
+test "with no grace period, a removal comes at once" {
+  var list = Inbox.new(Settings { grace: 0s })
+  list.set_rows(mails(["a"]))
+  swipe_away(edit list, "a", 0)
+  expect list.undo_offers().is_empty() and commands_by(edit list, 300) == ["delete a"]
+}
+
+test "a quick flick only opens the row, even if a slow frame holds up its reports" {
+  var list = new_inbox()
+  list.touch_down("a", at(340, 0))
+  list.touch_move(at(100, 30))
+  list.advance(each(30ms, 900ms))
+  list.touch_up(at(0, 60))
+  expect commands_by(edit list, 9000).is_empty() and offsets(list) == [-144, 0, 0]
+}
