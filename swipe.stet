@@ -33,8 +33,18 @@ pub data OpenRow<K> { key: K, side: Side }
 // What the finger is doing. Stop the list from scrolling while it's `swiping`.
 pub type Gesture = idle | undecided | scrolling | swiping
 
+// A moment for a haptic tick or a sound, with its row's key. Each `armed` is followed by a
+// `disarmed` or a `committed` for the same row.
+pub type Cue<K> = armed(K) | disarmed(K) | opened(K) | committed(K)
+
 // How to draw a row. Its content is moved right by `offset`, or left if that's negative.
-pub data RowView<K, Id> { key: K, offset: Int, height: Length, buttons: List<Button<Id>> }
+pub data RowView<K, Id> {
+  key: K,
+  offset: Int,
+  height: Length,
+  buttons: List<Button<Id>>,
+  is_armed: Bool,
+}
 
 // Two rows had the same key. These are their positions.
 pub data DuplicateKey { first: Int, second: Int }
@@ -51,6 +61,8 @@ pub type SwipeList<K: Key + Copy + Owned, Id: Equal + Copy + Owned> {
   pub readonly open: OpenRow<K>? = none,
   rows: Map<K, Row<K, Id>> = Map(),
   drag: Drag<K, Id>? = none,
+  armed: K? = none,  // The row that the cues have said is armed.
+  cues: List<Cue<K>> = [],
   outbox: Outbox<K, Id>,
 
   // Rows whose removals were delivered, but which the caller still lists. They stay collapsed, so
@@ -75,7 +87,7 @@ pub fn SwipeList.set_rows(edit self, new_rows: [Row<K, Id>]) fails DuplicateKey 
     by_key[row.key] = row
   }
 
-  if @drag is some(held) and not is_listed_alike(held.row, by_key) { @drag = none }
+  if @drag is some(held) and not is_listed_alike(held.row, by_key) { @let_go() }
   if @open is some(open) and not is_listed_alike(@rows[open.key], by_key) { @open = none }
   @gone.retain(key => by_key.has(key))
   @rows = by_key
@@ -89,7 +101,10 @@ fn is_listed_alike<K: Key, Id: Equal>(row: Row<K, Id>, listed: Map<K, Row<K, Id>
 }
 
 // Lets time pass. A time that's earlier than one that the list has seen changes nothing.
-pub fn SwipeList.advance(edit self, time: Duration) { @now = max(@now, time) }
+pub fn SwipeList.advance(edit self, time: Duration) {
+  @now = max(@now, time)
+  @update_armed()
+}
 
 // A finger has landed on the row with this key, which closes any other row. While one finger is
 // down, the others are ignored.
@@ -98,7 +113,7 @@ pub fn SwipeList.touch_down(edit self, key: K, touch: Touch) {
   if @drag is some(held) and held.first.finger != touch.finger { return }
 
   // If the same finger lands twice, the report that it lifted was lost.
-  @drag = none
+  @let_go()
   if @open is some(open) and open.key != key { @open = none }
   row = @rows.get(key) else return
   if not @is_removed(key) { @drag = Drag.new(row, touch) }
@@ -111,40 +126,72 @@ pub fn SwipeList.touch_move(edit self, touch: Touch) {
   edit held = @drag else return
   held.move(touch, offset, @settings)
   if held.phase is :scrolling { @open = none }
+  @update_armed()
 }
 
 pub fn SwipeList.touch_up(edit self, touch: Touch) {
   @touch_move(touch)
   key = @held_by(touch.finger) else return
-  held = @drag.take() else return
+  held = @drag else return
   match held.phase {
     :undecided => @open = none
     :scrolling => {}
     :swiping(swipe) => match held.verdict(swipe, @settings) {
       :revert => {}
       :close => @open = none
-      :open => @open = OpenRow { key, side: swipe.side }
+      :open => @rest_open(OpenRow { key, side: swipe.side })
       :commit(action) => @commit(key, action)
     }
   }
+
+  @let_go()
+}
+
+fn SwipeList.rest_open(edit self, take row: OpenRow<K>) {
+  @let_go()
+  if @open != row { @cues.push(:opened(row.key)) }
+  @open = row
 }
 
 fn SwipeList.commit(edit self, key: K, action: Action<Id>) {
   @open = none
+  if @armed == key { @armed = none }
+  @cues.push(:committed(key))
   @outbox.add(Command { key, action: action.id, effect: action.effect }, @now + @settings.grace)
 }
 
 // The system has taken a touch away. Its row goes back to where it was, and nothing runs.
 pub fn SwipeList.touch_cancel(edit self, touch: Touch) {
   @advance(touch.time)
-  if @held_by(touch.finger) is not none { @drag = none }
+  if @held_by(touch.finger) is not none { @let_go() }
 }
 
 // Closes the open row and lets go of any touch, as for a tap outside the list or a scroll wheel.
 pub fn SwipeList.close(edit self) {
-  @drag = none
+  @let_go()
   @open = none
 }
+
+fn SwipeList.let_go(edit self) {
+  @drag = none
+  @update_armed()
+}
+
+fn SwipeList.update_armed(edit self) {
+  armed: K? = if @drag is some(held) and held.is_armed(@now, @settings) {
+    held.row.key
+  } else {
+    none
+  }
+
+  if armed == @armed { return }
+  if @armed is some(key) { @cues.push(:disarmed(key)) }
+  if armed is some(key) { @cues.push(:armed(key)) }
+  @armed = armed
+}
+
+// Returns the cues since this was last called, in order.
+pub fn SwipeList.take_cues(edit self) -> List<Cue<K>> { replace(edit @cues, []) }
 
 // Returns the actions to carry out now, each of which is only ever returned once. A removal comes
 // when its grace period is over, even if its row is no longer listed.
@@ -203,8 +250,10 @@ pub fn SwipeList.views(self) -> List<RowView<K, Id>> { @rows.map((_, row) => @vi
 
 fn SwipeList.view_of(self, row: Row<K, Id>) -> RowView<K, Id> {
   offset = @offset(row)
+  is_armed = @armed == row.key
+  takeover = if is_armed { buttons.whole } else { 0 }
   height = if @is_removed(row.key) { 0 } else { row.height }
-  RowView { key: row.key, offset, height, buttons: buttons.layout(row, offset, 0) }
+  RowView { key: row.key, offset, height, buttons: buttons.layout(row, offset, takeover), is_armed }
 }
 
 fn SwipeList.offset(self, row: Row<K, Id>) -> Int {

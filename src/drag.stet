@@ -125,7 +125,7 @@ pub fn Drag.verdict<K: Owned, Id: Owned + Copy>(
   if @is_mostly_vertical() { return :revert }
 
   gap = @gap(swipe)
-  speed = @trail.speed() * swipe.side.sign
+  speed = @trail.speed(settings.slop) * swipe.side.sign
   if gap == 0 or speed <= -settings.flick_speed { return :close }
 
   is_flick = speed >= settings.flick_speed

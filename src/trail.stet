@@ -1,4 +1,5 @@
 // Measures how fast a finger is moving sideways.
+import ./rows { Length }
 
 // The speed is an average over this long, so that a twitch as the finger lifts isn't a flick.
 const window = 100ms
@@ -22,10 +23,12 @@ pub fn Trail.add(edit self, x: i32, time: Duration) {
 }
 
 // In pixels a second, and positive to the right. It's 0 until there are samples from two times.
-pub fn Trail.speed(self) -> Int {
-  if @samples.size < 2 { return 0 }
-  first = @samples[0]
-  second = @samples[1]
+// If the finger has just turned back by more than the slop, only the way back counts.
+pub fn Trail.speed(self, slop: Length) -> Int {
+  start = @last_turn(slop)
+  if start + 1 >= @samples.size { return 0 }
+  first = @samples[start]
+  second = @samples[start + 1]
   last = @samples[@samples.size - 1]
   span = min(last.time - first.time, window)
   step = second.time - first.time
@@ -37,4 +40,21 @@ pub fn Trail.speed(self) -> Int {
   first_part = (i128(second.x) - first.x) * inside.micros() / step.micros()
   distance = first_part + last.x - second.x
   Int(distance * 1s.micros() / span.micros())
+}
+
+// The position of the sample from which the finger set off in its latest direction.
+fn Trail.last_turn(self, slop: Length) -> Size {
+  last = @samples.last() else return 0
+  var turn: Size = 0, direction = 0, furthest = 0
+  for index in reverse 0..@samples.size {
+    distance = Int(last.x) - @samples[index].x
+    if direction == 0 and distance.abs() > slop { direction = distance.sign() }
+    along = if direction < 0 { -distance } else { distance }
+    if direction != 0 and along >= furthest {
+      turn = index
+      furthest = along
+    }
+  }
+
+  turn
 }

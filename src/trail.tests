@@ -2,7 +2,7 @@
 fn speed_of(points: [(i32, Int)]) -> Int {
   var trail = Trail {}
   for (x, ms) in points { trail.add(x, ms * 1ms) }
-  trail.speed()
+  trail.speed(10)
 }
 
 test "a steady finger has its speed, however often it's reported" {
@@ -19,6 +19,12 @@ test "a twitch after a pause is slow, and a flick after one is fast" {
   expect speed_of([(0, 0), (1, 1000), (61, 1040)]) == 600
 }
 
+test "a finger that turns back has the speed of the way back, unless it only twitched" {
+  expect speed_of([(0, 0), (300, 100), (220, 150)]) == -1600
+  expect speed_of([(0, 0), (-50, 40), (-45, 50), (-30, 60)]) == 1000
+  expect speed_of([(0, 0), (100, 40), (95, 50)]) == 1900
+}
+
 test "reports that share a time count as the last of them" {
   expect speed_of([(0, 0), (50, 0)]) == 0
   expect speed_of([(0, 0), (90, 10), (20, 10)]) == 2000
@@ -28,7 +34,7 @@ test "the largest jump in the shortest time doesn't overflow" {
   var trail = Trail {}
   trail.add(i32.min_value(), 0us)
   trail.add(i32.max_value(), 1us)
-  expect trail.speed() == 0xffff_ffff * 1_000_000
+  expect trail.speed(10) == 0xffff_ffff * 1_000_000
 }
 
 test "a long drag keeps only its latest samples" {
