@@ -6,7 +6,7 @@
 pub module
 
 import ./src/buttons
-import ./src/drag { Drag }
+import ./src/drag { Drag, Tap }
 import ./src/outbox { Outbox }
 import ./src/rows
 
@@ -114,9 +114,20 @@ pub fn SwipeList.touch_down(edit self, key: K, touch: Touch) {
 
   // If the same finger lands twice, the report that it lifted was lost.
   @let_go()
+  if @rows.get(key) is some(row) and not @is_removed(key) {
+    @drag = Drag.new(row, @tap_at(row, touch.x), touch)
+  }
+
   if @open is some(open) and open.key != key { @open = none }
-  row = @rows.get(key) else return
-  if not @is_removed(key) { @drag = Drag.new(row, touch) }
+}
+
+// Only the open row's buttons can be pressed, and not those of a row that's on its way to closing.
+fn SwipeList.tap_at(self, row: Row<K, Id>, x: Int) -> Tap<Id> {
+  open = @open else return :select
+  if open.key != row.key { return :dismiss }
+  shown = @view_of(row).buttons
+  index = shown.find_where(button => button.x <= x < button.x + button.width) else return :dismiss
+  :press(open.side, row.actions(open.side)[index])
 }
 
 pub fn SwipeList.touch_move(edit self, touch: Touch) {
@@ -129,12 +140,17 @@ pub fn SwipeList.touch_move(edit self, touch: Touch) {
   @update_armed()
 }
 
-pub fn SwipeList.touch_up(edit self, touch: Touch) {
+// A finger has lifted. If it tapped a row while none was open, this returns that row's key, so that
+// you can do what a tap does. A tap on a button runs its action, and any other closes the open row.
+pub fn SwipeList.touch_up(edit self, touch: Touch) -> ignorable K? {
   @touch_move(touch)
-  key = @held_by(touch.finger) else return
-  held = @drag else return
+  key = try @held_by(touch.finger)
+  held = try @drag
   match held.phase {
-    :undecided => @open = none
+    :undecided => match held.tap {
+      :select | :dismiss => @open = none
+      :press(_, action) => @commit(key, action)
+    }
     :scrolling => {}
     :swiping(swipe) => match held.verdict(swipe, @settings) {
       :revert => {}
@@ -145,6 +161,19 @@ pub fn SwipeList.touch_up(edit self, touch: Touch) {
   }
 
   @let_go()
+  if held.phase is :undecided and held.tap is :select { key } else { none }
+}
+
+// Runs one of a row's actions without a touch, as for a keyboard or a screen reader. Returns false
+// if the row isn't listed, has been removed or has no such action.
+pub fn SwipeList.perform(edit self, key: K, id: Id, time: Duration) -> ignorable Bool {
+  @advance(time)
+  if @is_removed(key) { return false }
+  row = @rows.get(key) else return false
+  (_, action) = row.find_action(id) else return false
+  @close()
+  @commit(key, action)
+  true
 }
 
 fn SwipeList.rest_open(edit self, take row: OpenRow<K>) {

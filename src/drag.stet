@@ -21,9 +21,13 @@ pub type Phase = undecided | scrolling | swiping(Swipe)
 // What becomes of a swiped row when the finger lifts. `revert` puts it back as it was before.
 pub type Verdict<Id> = revert | close | open | commit(Action<Id>)
 
+// What a touch does if it turns out to be a tap. `dismiss` only closes the open row.
+pub type Tap<Id> = select | dismiss | press(Side, Action<Id>)
+
 pub type Drag<K: Owned, Id: Owned> {
   // The row as it was when it was touched. Nothing later depends on its place in the list.
   pub readonly row: Row<K, Id>,
+  pub readonly tap: Tap<Id>,
   pub readonly first: Touch,
   pub readonly last: Touch,
   pub readonly drift: Distance = 0,  // The furthest that the finger has strayed up or down.
@@ -34,10 +38,10 @@ pub type Drag<K: Owned, Id: Owned> {
   trail: Trail,
 }
 
-pub fn Drag.new(take row: Row<K, Id>, touch: Touch) -> Drag<K, Id> {
+pub fn Drag.new(take row: Row<K, Id>, take tap: Tap<Id>, touch: Touch) -> Drag<K, Id> {
   var trail = Trail.new()
   trail.add(touch.x, touch.time)
-  Drag { row, first: touch, last: touch, trail }
+  Drag { row, tap, first: touch, last: touch, trail }
 }
 
 // Follows the finger to a new place. `offset` is where the row is drawn, so that a swipe can pick

@@ -17,7 +17,7 @@ fn dragged(
   row: Row<Int, Text> = mail(),
   offset: Int = 0,
 ) -> Drag<Int, Text> {
-  var drag = Drag.new(row, Touch { x: 0, y: 0, time: 0s })
+  var drag = Drag.new(row, :select, Touch { x: 0, y: 0, time: 0s })
   for (x, y, ms) in points {
     drag.move(Touch { x, y, time: ms * 1ms }, offset, Settings {})
   }

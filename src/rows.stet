@@ -47,6 +47,16 @@ pub fn Row.swipe_action(self, side: Side) -> read Action<Id>? {
   if main.needs_tap { none } else { main }
 }
 
+pub fn Row.find_action<K, Id: Equal + Copy>(self, id: Id) -> (Side, Action<Id>)? {
+  for side in Side.all {
+    if @actions(side).first_where(action => action.id == id) is some(action) {
+      return (side, action)
+    }
+  }
+
+  none
+}
+
 // How far the row has moved when it rests open. Buttons that don't fit in it are squeezed.
 pub fn Row.open_width(self, side: Side) -> Length {
   var total: Length = 0

@@ -1,0 +1,75 @@
+import ./inbox { Inbox, at, commands_by, heights, mails, new_inbox, offsets, slow_swipe }
+
+// Row "a" rests open, with flag from 216 to 288, and delete from there to 360.
+fn opened() -> Inbox {
+  var list = new_inbox()
+  slow_swipe(edit list, "a", 300, 190, 0)
+  list
+}
+
+fn tap(edit list: Inbox, key: Str, x: i32, ms: Int) -> Text? {
+  list.touch_down(key, at(x, ms))
+  list.touch_up(at(x + 3, ms + 50, y: 3))
+}
+
+test "a tap on a closed row is passed on, and a drag isn't" {
+  var list = new_inbox()
+  expect tap(edit list, "b", 300, 0) == "b"
+  list.touch_down("b", at(300, 1000))
+  expect list.touch_up(each(at(300, 1050, y: 11), at(289, 1050))) is none
+  expect commands_by(edit list, 9000).is_empty()
+}
+
+test "a tap on a button runs its action, and closes the row" {
+  var list = opened()
+  expect tap(edit list, "a", each(216, 287), 1000) is none
+  expect commands_by(edit list, 2000) == ["flag a"] and offsets(list) == [0, 0, 0]
+}
+
+test "a removal by a tap can be undone too" {
+  var list = opened()
+  expect tap(edit list, "a", each(288, 359), 1000) is none
+  expect commands_by(edit list, 6049).is_empty() and heights(list) == [0, 60, 60]
+  expect commands_by(edit list, 6050) == ["delete a"]
+}
+
+test "a tap anywhere else only closes the open row" {
+  var list = opened()
+  (key, x) = each(("a", i32(215)), ("a", i32(360)), ("b", i32(300)))
+  expect tap(edit list, key, x, 1000) is none
+  expect commands_by(edit list, 9000).is_empty() and offsets(list) == [0, 0, 0]
+}
+
+test "a finger that leaves a button and comes back hasn't pressed it" {
+  var list = opened()
+  list.touch_down("a", at(320, 1000))
+  list.touch_move(each(at(320, 1100, y: 20), at(300, 1100)))
+  list.touch_up(at(320, 1500))
+  expect commands_by(edit list, 9000).is_empty()
+}
+
+test "a press is for the row first touched" {
+  var list = opened()
+  list.touch_down("a", at(320, 1000))
+  list.set_rows(mails(["b", "a"]))
+  list.touch_up(at(320, 1100))
+  expect commands_by(edit list, 9000) == ["delete a"]
+}
+
+test "an action can be run without a touch" {
+  var list = opened()
+  expect list.perform("b", :mark_read, 1s) and list.perform("c", :delete, 1s)
+  expect not list.perform("c", :delete, 1s) and not list.perform("c", :flag, 1s)
+  expect not list.perform("z", :flag, 1s) and not list.perform("a", :clear, 1s)
+  expect commands_by(edit list, 1000) == ["mark_read b"] and list.open is none
+  expect commands_by(edit list, 6000) == ["delete c"]
+}
+
+test "a row that's removed from under an armed swipe is only removed once" {
+  var list = new_inbox()
+  list.touch_down("a", at(340, 0))
+  list.touch_move(at(40, 100))
+  expect list.perform("a", :delete, 500ms)
+  list.touch_up(at(40, 600))
+  expect commands_by(edit list, 9000) == ["delete a"]
+}
