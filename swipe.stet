@@ -7,6 +7,7 @@ pub module
 
 import ./src/buttons
 import ./src/drag { Drag, Tap }
+import ./src/motion { Motion, Pose }
 import ./src/outbox { Outbox }
 import ./src/rows
 
@@ -63,6 +64,7 @@ pub type SwipeList<K: Key + Copy + Owned, Id: Equal + Copy + Owned> {
   drag: Drag<K, Id>? = none,
   armed: K? = none,  // The row that the cues have said is armed.
   cues: List<Cue<K>> = [],
+  motions: Map<K, Motion> = Map(),
   outbox: Outbox<K, Id>,
 
   // Rows whose removals were delivered, but which the caller still lists. They stay collapsed, so
@@ -88,7 +90,7 @@ pub fn SwipeList.set_rows(edit self, new_rows: [Row<K, Id>]) fails DuplicateKey 
   }
 
   if @drag is some(held) and not is_listed_alike(held.row, by_key) { @let_go() }
-  if @open is some(open) and not is_listed_alike(@rows[open.key], by_key) { @open = none }
+  if @open is some(open) and not is_listed_alike(@rows[open.key], by_key) { @set_open(none) }
   @gone.retain(key => by_key.has(key))
   @rows = by_key
 }
@@ -102,7 +104,9 @@ fn is_listed_alike<K: Key, Id: Equal>(row: Row<K, Id>, listed: Map<K, Row<K, Id>
 
 // Lets time pass. A time that's earlier than one that the list has seen changes nothing.
 pub fn SwipeList.advance(edit self, time: Duration) {
-  @now = max(@now, time)
+  if time <= @now { return }
+  @now = time
+  @motions.retain((_, motion) => motion.end > time)
   @update_armed()
 }
 
@@ -118,25 +122,26 @@ pub fn SwipeList.touch_down(edit self, key: K, touch: Touch) {
     @drag = Drag.new(row, @tap_at(row, touch.x), touch)
   }
 
-  if @open is some(open) and open.key != key { @open = none }
+  if @open is some(open) and open.key != key { @set_open(none) }
 }
 
 // Only the open row's buttons can be pressed, and not those of a row that's on its way to closing.
 fn SwipeList.tap_at(self, row: Row<K, Id>, x: Int) -> Tap<Id> {
   open = @open else return :select
-  if open.key != row.key { return :dismiss }
-  shown = @view_of(row).buttons
-  index = shown.find_where(button => button.x <= x < button.x + button.width) else return :dismiss
+  view = @view_of(row)
+  if open.key != row.key or view.offset.sign() != open.side.sign { return :dismiss }
+  index =
+    view.buttons.find_where(button => button.x <= x < button.x + button.width) else return :dismiss
   :press(open.side, row.actions(open.side)[index])
 }
 
 pub fn SwipeList.touch_move(edit self, touch: Touch) {
   @advance(touch.time)
   key = @held_by(touch.finger) else return
-  offset = @offset(@rows[key])
+  offset = @pose(@rows[key]).offset
   edit held = @drag else return
   held.move(touch, offset, @settings)
-  if held.phase is :scrolling { @open = none }
+  if held.phase is :scrolling { @set_open(none) }
   @update_armed()
 }
 
@@ -147,21 +152,28 @@ pub fn SwipeList.touch_up(edit self, touch: Touch) -> ignorable K? {
   key = try @held_by(touch.finger)
   held = try @drag
   match held.phase {
-    :undecided => match held.tap {
-      :select | :dismiss => @open = none
-      :press(_, action) => @commit(key, action)
+    :undecided => {
+      @close(touch.time)
+      match held.tap {
+        :select => return key
+        :dismiss => {}
+        :press(side, action) => @commit(held.row, side, action)
+      }
     }
-    :scrolling => {}
-    :swiping(swipe) => match held.verdict(swipe, @settings) {
-      :revert => {}
-      :close => @open = none
-      :open => @rest_open(OpenRow { key, side: swipe.side })
-      :commit(action) => @commit(key, action)
+    :scrolling => @let_go()
+    :swiping(swipe) => {
+      verdict = held.verdict(swipe, @settings)
+      @let_go(commits: verdict is :commit(_))
+      match verdict {
+        :revert => {}
+        :close => @set_open(none)
+        :open => @set_open(OpenRow { key, side: swipe.side })
+        :commit(action) => @commit(held.row, swipe.side, action)
+      }
     }
   }
 
-  @let_go()
-  if held.phase is :undecided and held.tap is :select { key } else { none }
+  none
 }
 
 // Runs one of a row's actions without a touch, as for a keyboard or a screen reader. Returns false
@@ -170,23 +182,35 @@ pub fn SwipeList.perform(edit self, key: K, id: Id, time: Duration) -> ignorable
   @advance(time)
   if @is_removed(key) { return false }
   row = @rows.get(key) else return false
-  (_, action) = row.find_action(id) else return false
-  @close()
-  @commit(key, action)
+  (side, action) = row.find_action(id) else return false
+  @close(time)
+  @commit(row, side, action)
   true
 }
 
-fn SwipeList.rest_open(edit self, take row: OpenRow<K>) {
-  @let_go()
-  if @open != row { @cues.push(:opened(row.key)) }
-  @open = row
+fn SwipeList.set_open(edit self, take open: OpenRow<K>?) {
+  if open == @open { return }
+  if @open is some(before) { @animate(before.key) }
+  if open is some(after) {
+    @animate(after.key)
+    @cues.push(:opened(after.key))
+  }
+
+  @open = open
 }
 
-fn SwipeList.commit(edit self, key: K, action: Action<Id>) {
-  @open = none
-  if @armed == key { @armed = none }
-  @cues.push(:committed(key))
-  @outbox.add(Command { key, action: action.id, effect: action.effect }, @now + @settings.grace)
+fn SwipeList.commit(edit self, row: Row<K, Id>, side: Side, action: Action<Id>) {
+  @set_open(none)
+  if action.effect is :removal {
+    takeover = if row.actions(side).first() == action { buttons.whole } else { 0 }
+    @animate(row.key, Pose { offset: row.width * side.sign, height: 0, takeover })
+  }
+
+  @cues.push(:committed(row.key))
+  @outbox.add(
+    Command { key: row.key, action: action.id, effect: action.effect },
+    @now + @settings.grace,
+  )
 }
 
 // The system has taken a touch away. Its row goes back to where it was, and nothing runs.
@@ -196,13 +220,17 @@ pub fn SwipeList.touch_cancel(edit self, touch: Touch) {
 }
 
 // Closes the open row and lets go of any touch, as for a tap outside the list or a scroll wheel.
-pub fn SwipeList.close(edit self) {
+pub fn SwipeList.close(edit self, time: Duration) {
+  @advance(time)
   @let_go()
-  @open = none
+  @set_open(none)
 }
 
-fn SwipeList.let_go(edit self) {
+// Stops following the finger. An armed row is cued as disarmed, unless it commits.
+fn SwipeList.let_go(edit self, commits: Bool = false) {
+  if @drag is some(held) and held.phase is :swiping(_) { @animate(held.row.key) }
   @drag = none
+  if commits { @armed = none }
   @update_armed()
 }
 
@@ -214,8 +242,16 @@ fn SwipeList.update_armed(edit self) {
   }
 
   if armed == @armed { return }
-  if @armed is some(key) { @cues.push(:disarmed(key)) }
-  if armed is some(key) { @cues.push(:armed(key)) }
+  if (copy @armed) is some(key) {
+    @animate(key)
+    @cues.push(:disarmed(key))
+  }
+
+  if armed is some(key) {
+    @animate(key)
+    @cues.push(:armed(key))
+  }
+
   @armed = armed
 }
 
@@ -247,6 +283,8 @@ pub fn SwipeList.undo_offers(self) -> List<Removal<K, Id>> {
 // it's too late.
 pub fn SwipeList.undo(edit self, key: K, time: Duration) -> ignorable Bool {
   @advance(time)
+  if not @outbox.can_undo(key, @now) { return false }
+  @animate(key)
   @outbox.undo(key, @now)
 }
 
@@ -255,6 +293,7 @@ pub fn SwipeList.undo(edit self, key: K, time: Duration) -> ignorable Bool {
 pub fn SwipeList.restore(edit self, key: K, time: Duration) -> ignorable Bool {
   @advance(time)
   if not @gone.has(key) { return false }
+  @animate(key)
   _ = @gone.swap_remove(key)
   true
 }
@@ -277,24 +316,55 @@ pub fn SwipeList.view(self, key: K) -> RowView<K, Id>? { @view_of(try @rows.get(
 // How to draw all the rows, in order.
 pub fn SwipeList.views(self) -> List<RowView<K, Id>> { @rows.map((_, row) => @view_of(row)) }
 
-fn SwipeList.view_of(self, row: Row<K, Id>) -> RowView<K, Id> {
-  offset = @offset(row)
-  is_armed = @armed == row.key
-  takeover = if is_armed { buttons.whole } else { 0 }
-  height = if @is_removed(row.key) { 0 } else { row.height }
-  RowView { key: row.key, offset, height, buttons: buttons.layout(row, offset, takeover), is_armed }
+// When to call `advance` next, if nothing else happens first. While anything is moving it's `now`,
+// which means the next frame. It's none when there's nothing to wait for.
+pub fn SwipeList.next_wake(self) -> Duration? {
+  if not @outbox.ready.is_empty() or @motions.any((_, motion) => motion.end > @now) { return @now }
+
+  var times = @outbox.pending.map((_, removal) => max(removal.deadline, @now))
+  if @armed is none and @drag?.arms_at(@settings) is some(time) { times.push(time) }
+  times.min()
 }
 
-fn SwipeList.offset(self, row: Row<K, Id>) -> Int {
+fn SwipeList.view_of(self, row: Row<K, Id>) -> RowView<K, Id> {
+  pose = @pose(row)
+  RowView {
+    key: row.key,
+    offset: pose.offset,
+    height: pose.height,
+    buttons: buttons.layout(row, pose.offset, pose.takeover),
+    is_armed: @armed == row.key,
+  }
+}
+
+fn SwipeList.pose(self, row: Row<K, Id>) -> Pose {
+  var pose = @resting_pose(row)
+  if @motions.get(row.key) is some(motion) { pose = motion.pose(pose, @now) }
   if @drag is some(held) and held.row.key == row.key and held.offset() is some(offset) {
-    return offset
+    pose.offset = offset
   }
 
-  if @open is some(open) and open.key == row.key {
-    row.open_width(open.side) * open.side.sign
-  } else {
-    0
+  // The row may have become narrower since its motion began.
+  Pose { ..pose, offset: pose.offset.clamp(-row.width, row.width) }
+}
+
+fn SwipeList.resting_pose(self, row: Row<K, Id>) -> Pose {
+  Pose {
+    offset: if @open is some(open) and open.key == row.key {
+      row.open_width(open.side) * open.side.sign
+    } else {
+      0
+    },
+    height: if @is_removed(row.key) { 0 } else { row.height },
+    takeover: if @armed == row.key { buttons.whole } else { 0 },
   }
+}
+
+// Call this just before a change to where a row belongs, and it eases there from where it is.
+fn SwipeList.animate(edit self, key: K, exit: Pose? = none) {
+  row = @rows.get(key) else return
+  motion = Motion { from: @pose(row), start: @now, end: @now + @settings.animation, exit }
+  @motions[key] = motion
 }
 
 // The key of the row that this finger is on, if it's the finger that's being followed.

@@ -29,10 +29,13 @@ pub fn Outbox.add(edit self, take command: Command<K, Id>, deadline: Duration) {
   }
 }
 
+pub fn Outbox.can_undo(self, key: K, now: Duration) -> Bool {
+  @pending.get(key) is some(removal) and now < removal.deadline
+}
+
 // Returns whether there was a removal that could still be undone.
 pub fn Outbox.undo(edit self, key: K, now: Duration) -> Bool {
-  removal = @pending.get(key) else return false
-  if removal.deadline <= now { return false }
+  if not @can_undo(key, now) { return false }
   @pending.retain((other, _) => other != key)
   true
 }

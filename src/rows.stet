@@ -93,6 +93,9 @@ pub data Settings {
 
   // How long a removal can be undone.
   grace: Span = 5s,
+
+  // How long a row takes to slide, collapse or come back. Use 0s for reduced motion.
+  animation: Span = 250ms,
 }
 
 // The gap at which the main action arms. It's always well clear of the open buttons, so that an

@@ -31,7 +31,7 @@ test "an armed row that doesn't commit is disarmed" {
   list.touch_move(at(300, 100))
   match each(0..5) {
     0 => list.touch_cancel(at(300, 500))
-    1 => list.close()
+    1 => list.close(500ms)
     2 => list.set_rows(mails(["b"]))
     3 => list.touch_down("b", at(0, 500))
     else => list.touch_up(at(220, 150))

@@ -1,5 +1,5 @@
 // An inbox and a finger for the other tests to use.
-import swipe { Action, Row, SwipeList, Touch }
+import swipe { Action, Row, Settings, Span, SwipeList, Touch }
 
 pub type Verb = mark_read | delete | flag | clear
 pub type Inbox = SwipeList<Text, Verb>
@@ -17,8 +17,9 @@ pub fn mail(key: Str) -> Row<Text, Verb> {
 
 pub fn mails(keys: [Str]) -> List<Row<Text, Verb>> { keys.map(key => mail(key)) }
 
-pub fn new_inbox() -> Inbox {
-  var list = Inbox.new()
+// Unless a test is about motion, rows get to where they belong at once.
+pub fn new_inbox(animation: Span = 0s) -> Inbox {
+  var list = Inbox.new(Settings { animation })
   list.set_rows(mails(["a", "b", "c"]))
   list
 }

@@ -68,7 +68,7 @@ test "a finger that lands again starts over" {
 test "closing the list, or touching a row that isn't in it, closes the open row" {
   var list = new_inbox()
   slow_swipe(edit list, "a", 300, 190, 0)
-  if each(false, true) { list.close() } else { slow_swipe(edit list, "z", 300, 190, 1000) }
+  if each(false, true) { list.close(1s) } else { slow_swipe(edit list, "z", 300, 190, 1000) }
   expect offsets(list) == [0, 0, 0] and list.view("z") is none
 }
 

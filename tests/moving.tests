@@ -1,0 +1,88 @@
+import swipe { Row }
+import ./inbox { Inbox, at, commands_by, heights, mail, new_inbox, offsets, slow_swipe, swipe_away }
+
+// Row "a" at each of these times, as its offset, its height and its buttons' widths.
+fn film(edit list: Inbox, times: [Int]) -> List<Text> {
+  times.map(ms => {
+    list.advance(ms * 1ms)
+    row = list.views()[0]
+    "{row.offset} {row.height} {row.buttons.map(button => button.width)}"
+  })
+}
+
+test "a released row eases to its buttons" {
+  var list = new_inbox(200ms)
+  slow_swipe(edit list, "a", 300, 210, 0)
+  expect film(edit list, [300, 400, 500])
+    == ["-80 60 [40, 40]", "-136 60 [68, 68]", "-144 60 [72, 72]"]
+}
+
+test "the main button spreads when it arms, and the row slides out and collapses" {
+  var list = new_inbox(200ms)
+  list.touch_down("a", at(340, 0))
+  list.touch_move(at(130, 100))
+  expect film(edit list, [200, 300, 400])
+    == ["-200 60 [100, 100]", "-200 60 [187, 13]", "-200 60 [200, 0]"]
+  list.touch_up(at(130, 500))
+  expect film(edit list, [500, 600, 700]) == ["-200 60 [200, 0]", "-340 7 [340, 0]", "0 0 []"]
+}
+
+test "an undone or restored row grows back" {
+  var list = new_inbox(200ms)
+  swipe_away(edit list, "a", 0)
+  if each(false, true) {
+    _ = list.flush()
+    expect list.restore("a", 1s)
+  } else {
+    expect list.undo("a", 1s)
+  }
+
+  expect film(edit list, [1000, 1100, 1200]) == ["0 0 []", "0 53 []", "0 60 []"]
+}
+
+test "an undo during the collapse turns it around without a jump" {
+  var list = new_inbox(200ms)
+  swipe_away(edit list, "a", 0)
+  before = film(edit list, [350])
+  expect list.undo("a", 350ms)
+  expect film(edit list, [350, 550]) == before + ["0 60 []"]
+}
+
+test "a finger can catch a row as it slides" {
+  var list = new_inbox(200ms)
+  slow_swipe(edit list, "a", 300, 210, 0)
+  list.touch_down("a", at(100, 350))
+  list.touch_move(at(111, 400))
+  expect film(edit list, [400, 900]) == ["-135 60 [67, 68]", "-135 60 [67, 68]"]
+}
+
+test "the buttons of a row that's closing can't be pressed" {
+  var list = new_inbox(200ms)
+  slow_swipe(edit list, "a", 300, 210, 0)
+  list.close(1s)
+  list.touch_down("a", at(355, 1010))
+  list.touch_up(at(355, 1020))
+  expect commands_by(edit list, 9000).is_empty()
+}
+
+test "a row that narrows as it slides stays inside its width" {
+  var list = new_inbox(200ms)
+  swipe_away(edit list, "a", 0)
+  list.set_rows([Row { ..mail("a"), width: 100 }])
+  expect offsets(list) == [-100]
+}
+
+test "the list says when it next needs the time" {
+  var list = new_inbox(200ms)
+  expect list.next_wake() is none
+  list.touch_down("a", at(340, 0))
+  list.touch_move(at(40, 100))
+  expect list.next_wake() == 200ms
+  list.touch_up(at(40, 300))
+  expect list.next_wake() == 300ms
+  list.advance(500ms)
+  expect list.next_wake() == 5300ms and heights(list) == [0, 60, 60]
+  list.advance(6s)
+  expect list.next_wake() == 6s
+  expect commands_by(edit list, 6000) == ["delete a"] and list.next_wake() is none
+}
