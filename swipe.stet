@@ -61,11 +61,11 @@ pub type SwipeList<K: Key + Copy + Owned, Id: Equal + Copy + Owned> {
   // The row that rests open. It stays set while that row is swiped again, until the finger lifts.
   pub readonly open: OpenRow<K>? = none,
   rows: Map<K, Row<K, Id>> = Map(),
-  drag: Drag<K, Id>? = none,
+  internal readonly drag: Drag<K, Id>? = none,
   armed: K? = none,  // The row that the cues have said is armed.
   cues: List<Cue<K>> = [],
-  motions: Map<K, Motion> = Map(),
-  outbox: Outbox<K, Id>,
+  internal readonly motions: Map<K, Motion> = Map(),
+  internal readonly outbox: Outbox<K, Id>,
 
   // Rows whose removals were delivered, but which the caller still lists. They stay collapsed, so
   // that they can't be removed again while the caller's own data catches up.
@@ -74,6 +74,24 @@ pub type SwipeList<K: Key + Copy + Owned, Id: Equal + Copy + Owned> {
   // The latest time that the list has been told.
   pub readonly now: Duration = -forever,
 }
+  claim every key, row in @rows { row.key == key }
+  claim if @open is some(open) { @rows.has(open.key) }
+
+  // The finger is never on a row that has changed or been removed since it landed.
+  claim if @drag is some(held) {
+    is_listed_alike(held.row, @rows)
+      and not @outbox.pending.has(held.row.key)
+      and not @gone.has(held.row.key)
+  }
+
+  // Only these methods add an action, drop one or deliver one.
+  claim every pub method except [touch_up, perform, undo, take_commands, flush] {
+    identical(@outbox, old @outbox)
+  }
+
+  // Only lifting a finger opens a row.
+  claim every pub method except [touch_up] { @open is none or @open == old @open }
+  claim every pub method { @now >= old @now and @settings == old @settings }
 
 pub fn SwipeList.new(settings: Settings = Settings {}) -> SwipeList<K, Id> {
   SwipeList { settings, outbox: Outbox.new() }
@@ -189,6 +207,8 @@ pub fn SwipeList.perform(edit self, key: K, id: Id, time: Duration) -> ignorable
 }
 
 fn SwipeList.set_open(edit self, take open: OpenRow<K>?) {
+  proved require if open is some(row) { @rows.has(row.key) }
+
   if open == @open { return }
   if @open is some(before) { @animate(before.key) }
   if open is some(after) {
@@ -200,6 +220,8 @@ fn SwipeList.set_open(edit self, take open: OpenRow<K>?) {
 }
 
 fn SwipeList.commit(edit self, row: Row<K, Id>, side: Side, action: Action<Id>) {
+  proved require @drag is none and not @is_removed(row.key)
+
   @set_open(none)
   if action.effect is :removal {
     takeover = if row.actions(side).first() == action { buttons.whole } else { 0 }

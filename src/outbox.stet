@@ -15,12 +15,25 @@ pub type Outbox<K: Key + Copy + Owned, Id: Equal + Copy + Owned> {
   // Each row's removal. They're oldest first, which is why `swap_remove` isn't used on them.
   pub readonly pending: Map<K, Removal<K, Id>> = Map(),
 }
+  claim every command in @ready { command.effect != :removal }
 
 pub fn Outbox.new() -> Outbox<K, Id> { Outbox {} }
 
 // The deadline only matters for a removal.
 pub fn Outbox.add(edit self, take command: Command<K, Id>, deadline: Duration) {
   require not @pending.has(command.key)
+
+  claim if (old command).effect is :removal {
+    @ready == old @ready
+      and @pending.get((old command).key)
+        == Removal { key: (old command).key, action: (old command).action, deadline }
+  } else {
+    @ready == old @ready + [old command] and identical(@pending, old @pending)
+  }
+
+  claim every other: K {
+    other == (old command).key or @pending.get(other) == (old @pending).get(other)
+  }
 
   if command.effect is :removal {
     @pending[command.key] = Removal { key: command.key, action: command.action, deadline }
@@ -35,6 +48,12 @@ pub fn Outbox.can_undo(self, key: K, now: Duration) -> Bool {
 
 // Returns whether there was a removal that could still be undone.
 pub fn Outbox.undo(edit self, key: K, now: Duration) -> Bool {
+  claim result == ((old @pending).get(key) is some(removal) and now < removal.deadline)
+  claim @ready == old @ready
+  claim every other: K {
+    @pending.get(other) == if result and other == key { none } else { (old @pending).get(other) }
+  }
+
   if not @can_undo(key, now) { return false }
   @pending.retain((other, _) => other != key)
   true
@@ -42,8 +61,30 @@ pub fn Outbox.undo(edit self, key: K, now: Duration) -> Bool {
 
 // Hands over the actions that are ready, and then the removals whose deadlines have come.
 pub fn Outbox.deliver(edit self, now: Duration) -> List<Command<K, Id>> {
+  claim @ready.is_empty() and result.filter(command => command.effect != :removal) == old @ready
+
+  // Each removal that's due comes once, and is no longer pending. The others are left as they were.
+  claim every key: K {
+    times = result.count(command => command.effect == :removal and command.key == key)
+    if (old @pending).get(key) is some(removal) and removal.deadline <= now {
+      times == 1 and not @pending.has(key)
+    } else {
+      times == 0 and @pending.get(key) == (old @pending).get(key)
+    }
+  }
+
+  claim every command in result {
+    if command.effect == :removal { (old @pending).get(command.key)?.action == command.action }
+  }
+
   var commands = replace(edit @ready, [])
   for key, removal in @pending {
+    invariant every other: K {
+      is_done = not _rest.has(other) and @pending.get(other) is some(due) and due.deadline <= now
+      times = commands.count(command => command.effect == :removal and command.key == other)
+      times == if is_done { 1 } else { 0 }
+    }
+
     if removal.deadline <= now {
       commands.push(Command { key, action: removal.action, effect: :removal })
     }

@@ -1,0 +1,96 @@
+// The rules that span several calls. Each function makes those calls on any list at all, and its
+// claims say what comes of them. This file has no "pub module" line, so users can't import it.
+import ./swipe { Command, Row, SwipeList, Touch }
+
+type Inbox = SwipeList<Int, Int>
+
+// Every call that changes a list.
+pub type Call =
+  | set_rows(List<Row<Int, Int>>)
+  | advance(Duration)
+  | touch_down(Int, Touch)
+  | touch_move(Touch)
+  | touch_up(Touch)
+  | touch_cancel(Touch)
+  | close(Duration)
+  | perform(Int, Int, Duration)
+  | undo(Int, Duration)
+  | restore(Int, Duration)
+  | take_cues
+  | take_commands
+  | flush
+
+// What came of one call: the row whose removal it undid, and the commands that it returned.
+data Outcome { undone: Int? = none, commands: List<Command<Int, Int>> = [] }
+
+fn deliveries(commands: [Command<Int, Int>], key: Int) -> Int {
+  commands.count(command => command.effect == :removal and command.key == key)
+}
+
+fn make(edit list: Inbox, call: Call) -> Outcome {
+  // A removal stays just as it is until it's undone in time, or delivered when it's due.
+  claim every key: Int {
+    times = deliveries(result.commands, key)
+    after = list.outbox.pending.get(key)
+    if (old list).outbox.pending.get(key) is some(removal) {
+      is_due = removal.deadline <= list.now
+      is_delivered = call is :flush or (call is :take_commands and is_due)
+      is_undone = call is :undo(undone, _) and undone == key and not is_due
+      times == (if is_delivered { 1 } else { 0 })
+        and (result.undone == key) == is_undone
+        and after == if is_delivered or is_undone { none } else { some(removal) }
+    } else {
+      times == 0 and result.undone != key
+    }
+  }
+
+  // What's delivered is the action that was chosen.
+  claim every command in result.commands {
+    if command.effect == :removal {
+      (old list).outbox.pending.get(command.key)?.action == command.action
+    }
+  }
+
+  match call {
+    :set_rows(rows) => list.set_rows(rows) catch _ {}
+    :advance(time) => list.advance(time)
+    :touch_down(key, touch) => list.touch_down(key, touch)
+    :touch_move(touch) => list.touch_move(touch)
+    :touch_up(touch) => list.touch_up(touch)
+    :touch_cancel(touch) => list.touch_cancel(touch)
+    :close(time) => list.close(time)
+    :perform(key, id, time) => list.perform(key, id, time)
+    :undo(key, time) => if list.undo(key, time) { return Outcome { undone: key } }
+    :restore(key, time) => list.restore(key, time)
+    :take_cues => _ = list.take_cues()
+    :take_commands => return Outcome { commands: list.take_commands() }
+    :flush => return Outcome { commands: list.flush() }
+  }
+
+  Outcome {}
+}
+
+pub data Tally { begun: Int = 0, undone: Int = 0, delivered: Int = 0 }
+
+// Over any session that ends with a flush, a row's removals are each undone or delivered, once.
+pub fn removals_add_up(edit list: Inbox, key: Int, calls: [Call]) -> Tally {
+  claim result.begun == result.undone + result.delivered
+
+  var tally = Tally { begun: pending_count(list, key) }
+  for call in calls {
+    invariant tally.begun == tally.undone + tally.delivered + pending_count(list, key)
+
+    before = pending_count(list, key)
+    outcome = make(edit list, call)
+    if pending_count(list, key) > before { tally.begun += 1 }
+    if outcome.undone == key { tally.undone += 1 }
+    tally.delivered += deliveries(outcome.commands, key)
+  }
+
+  tally.delivered += deliveries(make(edit list, :flush).commands, key)
+  tally
+}
+
+fn pending_count(list: Inbox, key: Int) -> Int {
+  if list.outbox.pending.has(key) { 1 } else { 0 }
+}
