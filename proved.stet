@@ -94,3 +94,94 @@ pub fn removals_add_up(edit list: Inbox, key: Int, calls: [Call]) -> Tally {
 fn pending_count(list: Inbox, key: Int) -> Int {
   if list.outbox.pending.has(key) { 1 } else { 0 }
 }
+
+// What can happen between a finger's landing and its lifting.
+pub type Meanwhile = move(Touch) | frame(Duration) | relist(List<Row<Int, Int>>)
+
+// One whole drag, from `first` to `last`, that lands on the row with this key.
+pub fn one_drag(edit list: Inbox, key: Int, first: Touch, between: [Meanwhile], last: Touch) {
+  require list.gesture() == :idle and last.finger == first.finger
+
+  spec settings = old list.settings
+  spec before = old list.outbox
+  spec sideways = (Int(last.x) - first.x).abs()
+
+  // It runs one action at most, and that's on the row first touched. No other row opens.
+  claim list.outbox.ready == before.ready or adds_ready(before.ready, list.outbox.ready, key)
+  claim list.outbox.ready == before.ready or identical(list.outbox.pending, before.pending)
+  claim every other: Int {
+    other == key or list.outbox.pending.get(other) == before.pending.get(other)
+  }
+
+  claim if list.open is some(open) { open.key == key }
+
+  // A removal that it begins can be undone for the whole grace period.
+  claim if list.outbox.pending.get(key) is some(removal) and not before.pending.has(key) {
+    removal.deadline == list.now + settings.grace and list.now >= last.time
+  }
+
+  // If it's mostly vertical, it opens nothing and runs nothing.
+  spec height = max(sideways, settings.slop + 1)
+  claim if strays(:move(last), first, height)
+      or between.any(event => strays(event, first, height)) {
+    identical(list.outbox, before) and (list.open is none or list.open == old list.open)
+  }
+
+  // If it's a quick flick, it destroys nothing, however far it goes and however late the frames
+  // are.
+  spec limit = first.time + settings.hold
+  claim if sideways > settings.slop
+      and last.time < limit
+      and between.all(event => is_before(event, limit)) {
+    identical(list.outbox.pending, before.pending)
+      and (list.outbox.ready == before.ready or list.outbox.ready.last()?.effect == :harmless)
+  }
+
+  list.touch_down(key, first)
+  for done, event in between {
+    invariant identical(list.outbox, before) and list.settings == settings
+    invariant list.open is none or (list.open == old list.open and list.open?.key == key)
+    invariant if list.drag is some(held) {
+      held.row.key == key
+        and held.first == first
+        and (held.phase is not :undecided or held.drift <= settings.slop)
+        and (held.drift >= height or not between[..done].any(past => strays(past, first, height)))
+        and (held.last.time == first.time
+          or held.last.time < limit
+          or not between[..done].all(past => is_before(past, limit)))
+    }
+
+    match event {
+      :move(touch) => list.touch_move(touch)
+      :frame(time) => list.advance(time)
+      :relist(rows) => list.set_rows(rows) catch _ {}
+    }
+  }
+
+  list.touch_up(last)
+}
+
+spec fn adds_ready(before: [Command<Int, Int>], after: [Command<Int, Int>], key: Int) -> Bool {
+  after.last() is some(command) and command.key == key and after == before + [command]
+}
+
+// Whether the event takes the first touch's finger at least this far up or down.
+spec fn strays(event: Meanwhile, first: Touch, height: Int) -> Bool {
+  event is :move(touch)
+    and touch.finger == first.finger
+    and (Int(touch.y) - first.y).abs() >= height
+}
+
+spec fn is_before(event: Meanwhile, limit: Duration) -> Bool {
+  if event is :move(touch) { touch.time < limit } else { true }
+}
+
+// Once no finger is swiping and the rows have had time to stop, any row that's aside is the one
+// open row. This returns the offset of the row with this key.
+pub fn offset_at_rest(edit list: Inbox, key: Int) -> Int? {
+  require list.gesture() != :swiping
+  claim if result is some(offset) and offset != 0 { list.open?.key == key }
+
+  list.advance(list.now + list.settings.animation)
+  list.view(key)?.offset
+}

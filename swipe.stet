@@ -64,7 +64,7 @@ pub type SwipeList<K: Key + Copy + Owned, Id: Equal + Copy + Owned> {
   internal readonly drag: Drag<K, Id>? = none,
   armed: K? = none,  // The row that the cues have said is armed.
   cues: List<Cue<K>> = [],
-  internal readonly motions: Map<K, Motion> = Map(),
+  motions: Map<K, Motion> = Map(),
   internal readonly outbox: Outbox<K, Id>,
 
   // Rows whose removals were delivered, but which the caller still lists. They stay collapsed, so
@@ -76,6 +76,7 @@ pub type SwipeList<K: Key + Copy + Owned, Id: Equal + Copy + Owned> {
 }
   claim every key, row in @rows { row.key == key }
   claim if @open is some(open) { @rows.has(open.key) }
+  claim every _, motion in @motions { motion.end <= @now + @settings.animation }
 
   // The finger is never on a row that has changed or been removed since it landed.
   claim if @drag is some(held) {
@@ -344,7 +345,10 @@ pub fn SwipeList.next_wake(self) -> Duration? {
   if not @outbox.ready.is_empty() or @motions.any((_, motion) => motion.end > @now) { return @now }
 
   var times = @outbox.pending.map((_, removal) => max(removal.deadline, @now))
-  if @armed is none and @drag?.arms_at(@settings) is some(time) { times.push(time) }
+  if @armed is none and @drag?.time_to_arm(@now, @settings) is some(wait) {
+    times.push(@now + wait)
+  }
+
   times.min()
 }
 

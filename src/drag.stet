@@ -37,6 +37,8 @@ pub type Drag<K: Owned, Id: Owned> {
   pub readonly past_since: Duration? = none,
   trail: Trail,
 }
+  claim @first.time <= @last.time
+  claim if @past_since is some(since) { @first.time <= since }
 
 pub fn Drag.new(take row: Row<K, Id>, take tap: Tap<Id>, touch: Touch) -> Drag<K, Id> {
   var trail = Trail.new()
@@ -48,6 +50,13 @@ pub fn Drag.new(take row: Row<K, Id>, take tap: Tap<Id>, touch: Touch) -> Drag<K
 // it up without a jump.
 pub fn Drag.move(edit self, touch: Touch, offset: Int, settings: Settings) {
   require offset.abs() <= @row.width
+
+  // The time past the threshold starts with a report that's past it, and ends with one that isn't.
+  claim if @past_since is some(since) {
+    (since == @last.time or old @past_since == since)
+      and @phase is :swiping(swipe)
+      and @pull(swipe) >= @row.threshold(swipe.side, settings) - settings.hysteresis
+  }
 
   @last = Touch { ..touch, time: max(touch.time, @last.time) }
   @drift = max(@drift, (Int(touch.y) - @first.y).abs())
@@ -108,16 +117,17 @@ fn Drag.is_past_threshold(self, settings: Settings) -> Bool {
   not @is_mostly_vertical() and @pull(swipe) >= @row.threshold(swipe.side, settings) - leeway
 }
 
-// The time from which the main action is armed, if the finger stays where it is.
-pub fn Drag.arms_at(self, settings: Settings) -> Duration? {
+// How much longer the finger has to stay where it is for the main action to arm. It's none if
+// waiting won't do it.
+pub fn Drag.time_to_arm(self, now: Duration, settings: Settings) -> Duration? {
   :swiping(swipe) = @phase else return none
   since = try @past_since
   main = try @row.swipe_action(swipe.side)
-  if main.effect is :harmless { since } else { since + settings.hold }
+  if main.effect is :harmless { 0s } else { max(settings.hold - (now - since), 0s) }
 }
 
-pub fn Drag.is_armed(self, time: Duration, settings: Settings) -> Bool {
-  @arms_at(settings) is some(from) and from <= time
+pub fn Drag.is_armed(self, now: Duration, settings: Settings) -> Bool {
+  @time_to_arm(now, settings) == 0s
 }
 
 // Decides what becomes of the row if the finger lifts where it last was.
@@ -126,6 +136,16 @@ pub fn Drag.verdict<K: Owned, Id: Owned + Copy>(
   swipe: Swipe,
   settings: Settings,
 ) -> Verdict<Id> {
+  proved require @phase == :swiping(swipe)
+
+  claim if result is :commit(action) and action.effect != :harmless {
+    @past_since is some(since) and @last.time - since >= settings.hold
+  }
+
+  claim if result is :commit(action) {
+    @row.actions(swipe.side).first() == action and not action.needs_tap
+  }
+
   if @is_mostly_vertical() { return :revert }
 
   gap = @gap(swipe)

@@ -137,3 +137,10 @@ test "wide buttons push the threshold out" {
 test "catching a row that's far out doesn't arm it" {
   expect lifted(dragged([(-15, 0, 50), (-15, 0, 900)], offset: -300)) == :open
 }
+
+test "the hold still applies at the latest time that there is" {
+  time = Duration.from_seconds(Int.max_value())
+  var drag = Drag.new(mail(), :select, Touch { x: 0, y: 0, time })
+  drag.move(Touch { x: -350, y: 0, time }, 0, Settings {})
+  expect lifted(drag) == :open
+}
