@@ -5,6 +5,8 @@
 
 pub module
 
+must only panic explicitly
+
 import ./src/buttons
 import ./src/drag { Drag, Tap }
 import ./src/motion { Motion, Pose }

@@ -6,7 +6,7 @@ pub const whole = 1000
 pub type Share = Int where 0 <= it <= whole
 
 // `x` is the button's left edge, measured from where the row's left edge is when it's closed.
-pub data Button<Id> { action: Id, x: Int, width: Length }
+pub data Button<Id> { action: Id, x: Length, width: Length }
 
 // Divides the gap among the actions, in proportion to their own widths. The main action first gets
 // `takeover` of the gap to itself, which is how it covers the others when it's armed.
@@ -39,7 +39,10 @@ pub fn layout<K, Id: Copy>(row: rows.Row<K, Id>, offset: Int, takeover: Share) -
   if offset == 0 { return [] }
   actions = row.actions(if offset > 0 { :left } else { :right })
   var buttons = List<Button<Id>>(), used = 0
-  for index, width in widths(actions, offset.abs(), takeover) {
+  shares = widths(actions, offset.abs(), takeover)
+  for index, width in shares {
+    invariant used == shares[..index].sum()
+
     x = if offset > 0 { used } else { row.width - used - width }
     buttons.push(Button { action: actions[index].id, x, width })
     used += width

@@ -32,11 +32,11 @@ pub fn Trail.speed(self, slop: Length) -> Int {
   last = @samples[@samples.size - 1]
   span = min(last.time - first.time, window)
   step = second.time - first.time
-  if span <= 0s or step <= 0s { panic("a trail's samples are in order") }
 
   // A finger that's held still sends no reports, so the first sample can be very old. Only the part
   // of its step that's inside the window counts.
   inside = span - (last.time - second.time)
+  if span <= 0s or not (0s < inside <= step) { panic("a trail's samples are in order") }
   first_part = (i128(second.x) - first.x) * inside.micros() / step.micros()
   distance = first_part + last.x - second.x
   Int(distance * 1s.micros() / span.micros())
