@@ -40,6 +40,17 @@ pub type Gesture = idle | undecided | scrolling | swiping
 // `disarmed` or a `committed` for the same row.
 pub type Cue<K> = armed(K) | disarmed(K) | opened(K) | committed(K)
 
+Cue<K: Shown> is Shown {
+  fn text(self) -> Text {
+    match self {
+      :armed(key) => "armed {key}"
+      :disarmed(key) => "disarmed {key}"
+      :opened(key) => "opened {key}"
+      :committed(key) => "committed {key}"
+    }
+  }
+}
+
 // How to draw a row. Its content is moved right by `offset`, or left if that's negative.
 pub data RowView<K, Id> {
   key: K,

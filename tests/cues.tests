@@ -1,3 +1,4 @@
+import swipe { Cue }
 import ./inbox { at, mails, new_inbox, slow_swipe }
 
 test "crossing the threshold is cued once each way, however the finger shakes" {
@@ -54,4 +55,9 @@ test "a row that stays open isn't cued again" {
   slow_swipe(edit list, "a", 300, 190, 0)
   slow_swipe(edit list, "a", 200, 220, 1000)
   expect list.take_cues() == [:opened("a")]
+}
+
+test "a cue can be printed" {
+  cues: List<Cue<Int>> = [:armed(1), :disarmed(2), :opened(3), :committed(4)]
+  expect cues.map(cue => "{cue}") == ["armed 1", "disarmed 2", "opened 3", "committed 4"]
 }
