@@ -27,6 +27,16 @@ fn deliveries(commands: [Command<Int, Int>], key: Int) -> Int {
   commands.count(command => command.effect == :removal and command.key == key)
 }
 
+spec fn time_of(call: Call) -> Duration? {
+  match call {
+    :advance(time) | :close(time) | :perform(_, _, time) | :undo(_, time) | :restore(_, time) =>
+      time
+    :touch_down(_, touch) | :touch_move(touch) | :touch_up(touch) | :touch_cancel(touch) =>
+      touch.time
+    :set_rows(_) | :take_cues | :take_commands | :flush => none
+  }
+}
+
 fn make(edit list: Inbox, call: Call) -> Outcome {
   // A removal stays just as it is until it's undone in time, or delivered when it's due.
   claim every key: Int {
@@ -43,6 +53,9 @@ fn make(edit list: Inbox, call: Call) -> Outcome {
       times == 0 and result.undone != key
     }
   }
+
+  // The list's clock, which deadlines go by, is the latest time that it has been told.
+  claim list.now == max(old list.now, time_of(call) else old list.now)
 
   // What's delivered is the action that was chosen.
   claim every command in result.commands {
