@@ -12,3 +12,16 @@
 4. Each removal is either undone or delivered exactly once, and I can undo it for the whole grace period.
 5. An action goes to the row that I first touched, even if the list reorders under my finger.
 6. The buttons exactly fill the gap that the row leaves.
+
+## Other rules
+- A drag that first leaves the slop vertically, or exactly diagonally, is a scroll until it lifts. So is one toward a side with no actions.
+- Scrolling, or touching another row, closes the open row. A tap that closes a row does nothing else.
+- A swipe that's canceled, or that turns mostly vertical, leaves its row open or closed as it was.
+- A swipe keeps to the side that it started on. Past the buttons, a side that no swipe can run moves a third as far as the finger.
+- Buttons that are wider than their row are squeezed into it. The main button covers the others while it's armed.
+- While one finger is down, others are ignored. If the same finger lands again, its earlier touch is canceled.
+- A row whose width or actions change closes, and a touch on it is canceled.
+- `perform` closes the open row and cancels any touch, whichever row they're on.
+- Several removals can wait at once, each with its own deadline, and they're delivered oldest first.
+- A row whose removal was delivered stays collapsed until it's restored, or left out of the rows. After that, its key can be a new row.
+- The list's time never goes back. An undo is judged by the latest time that the list has been told, even if it's stamped earlier.
