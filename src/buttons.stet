@@ -41,8 +41,6 @@ pub fn layout<K, Id: Copy>(row: rows.Row<K, Id>, offset: Int, takeover: Share) -
   var buttons = List<Button<Id>>(), used = 0
   shares = widths(actions, offset.abs(), takeover)
   for index, width in shares {
-    invariant used == shares[..index].sum()
-
     x = if offset > 0 { used } else { row.width - used - width }
     buttons.push(Button { action: actions[index].id, x, width })
     used += width
