@@ -1,5 +1,10 @@
 // The rules that span several calls. Each function makes those calls on any list at all, and its
 // claims say what comes of them. This file has no "pub module" line, so users can't import it.
+
+// This covers the whole package. In swipe.stet it would make a user's release fail, since that
+// doesn't use SwipeList's claims to rule out the guards for the user's own key type.
+must only panic explicitly
+
 import ./swipe { Command, Row, SwipeList, Touch }
 
 type Inbox = SwipeList<Int, Int>

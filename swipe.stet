@@ -5,8 +5,6 @@
 
 pub module
 
-must only panic explicitly
-
 import ./src/buttons
 import ./src/drag { Drag, Tap }
 import ./src/motion { Motion, Pose }
