@@ -20,7 +20,7 @@
 - A swipe keeps to the side that it started on. Past the buttons, a side that no swipe can run moves a third as far as the finger.
 - Buttons that are wider than their row are squeezed into it. The main button covers the others while it's armed.
 - While one finger is down, others are ignored. If the same finger lands again, its earlier touch is canceled.
-- A row whose width or actions change closes, and a touch on it is canceled.
+- A row whose width or actions change closes, and a touch on it is canceled. If the side that it's showing has no actions left, it shuts at once, with no slide.
 - `perform` closes the open row and cancels any touch, whichever row they're on.
 - Several removals can wait at once, each with its own deadline, and they're delivered oldest first.
 - A row whose removal was delivered stays collapsed until it's restored, or left out of the rows. After that, its key can be a new row.

@@ -5,7 +5,9 @@
 // doesn't use SwipeList's claims to rule out the guards for the user's own key type.
 must only panic explicitly
 
-import ./swipe { Command, Row, SwipeList, Touch }
+part proofs/views
+
+import ./swipe { Command, Row, RowView, SwipeList, Touch }
 
 type Inbox = SwipeList<Int, Int>
 
@@ -192,14 +194,4 @@ spec fn strays(event: Meanwhile, first: Touch, height: Int) -> Bool {
 
 spec fn is_before(event: Meanwhile, limit: Duration) -> Bool {
   if event is :move(touch) { touch.time < limit } else { true }
-}
-
-// Once no finger is swiping and the rows have had time to stop, any row that's aside is the one
-// open row. This returns the offset of the row with this key.
-pub fn offset_at_rest(edit list: Inbox, key: Int) -> Int? {
-  require list.gesture() != :swiping
-  claim if result is some(offset) and offset != 0 { list.open?.key == key }
-
-  list.advance(list.now + list.settings.animation)
-  list.view(key)?.offset
 }

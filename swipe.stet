@@ -71,7 +71,7 @@ pub type SwipeList<K: Key + Copy + Owned, Id: Equal + Copy + Owned> {
 
   // The row that rests open. It stays set while that row is swiped again, until the finger lifts.
   pub readonly open: OpenRow<K>? = none,
-  rows: Map<K, Row<K, Id>> = Map(),
+  internal readonly rows: Map<K, Row<K, Id>> = Map(),
   internal readonly drag: Drag<K, Id>? = none,
   armed: K? = none,  // The row that the cues have said is armed.
   cues: List<Cue<K>> = [],
@@ -381,8 +381,8 @@ fn SwipeList.pose(self, row: Row<K, Id>) -> Pose {
     pose.offset = offset
   }
 
-  // The row may have become narrower since its motion began.
-  Pose { ..pose, offset: pose.offset.clamp(-row.width, row.width) }
+  // Since its motion began, the row may have become narrower, or lost the actions on that side.
+  Pose { ..pose, offset: pose.offset.clamp(-row.widest_gap(:right), row.widest_gap(:left)) }
 }
 
 fn SwipeList.resting_pose(self, row: Row<K, Id>) -> Pose {

@@ -36,15 +36,36 @@ pub fn widths<Id>(actions: [Action<Id>], gap: Length, takeover: Share) -> List<L
 pub fn layout<K, Id: Copy>(row: rows.Row<K, Id>, offset: Int, takeover: Share) -> List<Button<Id>> {
   require offset.abs() <= row.width
 
+  spec shown = row.actions(if offset > 0 { :left } else { :right })
+
+  claim result.size == if offset == 0 { 0 } else { shown.size }
+  claim if not result.is_empty() { result.sum(button => button.width) == offset.abs() }
+  claim every index, button in result {
+    button.action == shown[index].id
+      and inset(button, row.width, offset) == result[..index].sum(outer => outer.width)
+  }
+
   if offset == 0 { return [] }
   actions = row.actions(if offset > 0 { :left } else { :right })
   var buttons = List<Button<Id>>(), used = 0
   shares = widths(actions, offset.abs(), takeover)
   for index, width in shares {
+    invariant buttons.size == index and used == shares[..index].sum()
+    invariant used == buttons.sum(button => button.width)
+    invariant every at, button in buttons {
+      button.action == actions[at].id
+        and inset(button, row.width, offset) == buttons[..at].sum(outer => outer.width)
+    }
+
     x = if offset > 0 { used } else { row.width - used - width }
     buttons.push(Button { action: actions[index].id, x, width })
     used += width
   }
 
   buttons
+}
+
+// How far a button is from the edge that the row has uncovered.
+spec fn inset<Id>(button: Button<Id>, row_width: Int, offset: Int) -> Int {
+  if offset > 0 { button.x } else { row_width - button.x - button.width }
 }

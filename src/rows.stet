@@ -64,6 +64,11 @@ pub fn Row.open_width(self, side: Side) -> Length {
   total
 }
 
+// How far the row can ever move. A side with no actions has nothing to fill a gap with.
+pub fn Row.widest_gap(self, side: Side) -> Length {
+  if @actions(side).is_empty() { 0 } else { @width }
+}
+
 // One report of where a finger is. `x` is measured from the left edge of a closed row, and `y` on
 // the screen, so that it doesn't scroll with the list. `time` is since any moment that the caller
 // likes, on a clock that doesn't jump.

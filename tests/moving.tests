@@ -72,6 +72,24 @@ test "a row that narrows as it slides stays inside its width" {
   expect offsets(list) == [-100]
 }
 
+test "a row that loses the actions that it's showing shuts at once" {
+  var list = new_inbox(200ms)
+  (to, bare) =
+    each((i32(90), Row { ..mail("a"), right: [] }), (i32(270), Row { ..mail("a"), left: [] }))
+  slow_swipe(edit list, "a", 200, to, 0)
+  list.advance(1s)
+  list.set_rows([bare])
+  expect film(edit list, [1000, 1100]) == ["0 60 []", "0 60 []"]
+}
+
+test "a row whose actions change slides shut over its new buttons" {
+  var list = new_inbox(200ms)
+  slow_swipe(edit list, "a", 300, 190, 0)
+  list.advance(1s)
+  list.set_rows([Row { ..mail("a"), left: [], right: mail("a").left }])
+  expect film(edit list, [1000, 1100, 1200]) == ["-144 60 [144]", "-18 60 [18]", "0 60 []"]
+}
+
 test "the list says when it next needs the time" {
   var list = new_inbox(200ms)
   expect list.next_wake() is none

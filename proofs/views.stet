@@ -1,0 +1,45 @@
+// The rules about what a caller is given to draw.
+part of proved
+
+// There's a button for each action on the uncovered side. They're in order from the edge inward,
+// each starts where the one before ends, and together they're as wide as the gap.
+spec fn fills_gap(view: RowView<Int, Int>, row: Row<Int, Int>) -> Bool {
+  actions = if view.offset > 0 { row.left } else { row.right }
+  view.key == row.key
+    and view.offset.abs() <= row.width
+    and view.buttons.size == (if view.offset == 0 { 0 } else { actions.size })
+    and view.buttons.sum(button => button.width) == view.offset.abs()
+    and every index, button in view.buttons {
+      inset = view.buttons[..index].sum(outer => outer.width)
+      button.action == actions[index].id
+        and button.x == if view.offset > 0 { inset } else { row.width - inset - button.width }
+    }
+}
+
+// Every listed row has a view, and its buttons fill its gap, whether it's held, moving or at rest.
+pub fn one_view(list: Inbox, key: Int) -> RowView<Int, Int>? {
+  claim if list.rows.get(key) is some(row) {
+    result is some(view) and fills_gap(view, row)
+  } else {
+    result is none
+  }
+
+  list.view(key)
+}
+
+pub fn all_views(list: Inbox) -> List<RowView<Int, Int>> {
+  claim result.size == list.rows.size
+  claim every index, entry in list.rows.entry_list() { fills_gap(result[index], entry.value) }
+
+  list.views()
+}
+
+// Once no finger is swiping and the rows have had time to stop, any row that's aside is the one
+// open row. This returns the offset of the row with this key.
+pub fn offset_at_rest(edit list: Inbox, key: Int) -> Int? {
+  require list.gesture() != :swiping
+  claim if result is some(offset) and offset != 0 { list.open?.key == key }
+
+  list.advance(list.now + list.settings.animation)
+  list.view(key)?.offset
+}
