@@ -89,6 +89,10 @@ pub type SwipeList<K: Key + Copy + Owned, Id: Equal + Copy + Owned> {
   claim if @open is some(open) { @rows.has(open.key) }
   claim every _, motion in @motions { motion.end <= @now + @settings.animation }
 
+  // A key that's dropped leaves nothing for a new row to inherit, apart from a waiting removal.
+  claim every key, _ in @motions { @rows.has(key) }
+  claim every key in @gone { @rows.has(key) }
+
   // The finger is never on a row that has changed or been removed since it landed.
   claim if @drag is some(held) {
     is_listed_alike(held.row, @rows)
@@ -122,6 +126,7 @@ pub fn SwipeList.set_rows(edit self, new_rows: [Row<K, Id>]) fails DuplicateKey 
   if @drag is some(held) and not is_listed_alike(held.row, by_key) { @let_go() }
   if @open is some(open) and not is_listed_alike(@rows[open.key], by_key) { @set_open(none) }
   @gone.retain(key => by_key.has(key))
+  @motions.retain((key, _) => by_key.has(key))
   @rows = by_key
 }
 

@@ -34,12 +34,29 @@ pub fn all_views(list: Inbox) -> List<RowView<Int, Int>> {
   list.views()
 }
 
-// Once no finger is swiping and the rows have had time to stop, any row that's aside is the one
-// open row. This returns the offset of the row with this key.
-pub fn offset_at_rest(edit list: Inbox, key: Int) -> Int? {
+// The rows that the other claims speak of are the caller's own.
+pub fn relist(edit list: Inbox, rows: [Row<Int, Int>], key: Int) {
+  claim if succeeds { list.rows.values() == rows } else { identical(list, old list) }
+
+  // A row that wasn't listed before is closed, and whole unless its removal is still waiting.
+  claim if not (old list).rows.has(key) and list.view(key) is some(view) {
+    view.offset == 0
+      and view.height == if list.outbox.pending.has(key) { 0 } else { list.rows[key].height }
+  }
+
+  list.set_rows(rows)
+}
+
+// How a row looks once no finger is swiping, and the rows have had time to stop.
+pub fn view_at_rest(edit list: Inbox, key: Int) -> RowView<Int, Int>? {
   require list.gesture() != :swiping
-  claim if result is some(offset) and offset != 0 { list.open?.key == key }
+
+  // Any row that's aside is the one open row, and only the removed rows are collapsed.
+  claim if result is some(view) and view.offset != 0 { list.open?.key == key }
+  claim if result is some(view) {
+    view.height == if list.is_removed(key) { 0 } else { list.rows[key].height }
+  }
 
   list.advance(list.now + list.settings.animation)
-  list.view(key)?.offset
+  list.view(key)
 }

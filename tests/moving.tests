@@ -1,5 +1,7 @@
 import swipe { Row }
-import ./inbox { Inbox, at, commands_by, heights, mail, new_inbox, offsets, slow_swipe, swipe_away }
+import ./inbox {
+  Inbox, at, commands_by, heights, mail, mails, new_inbox, offsets, slow_swipe, swipe_away,
+}
 
 // Row "a" at each of these times, as its offset, its height and its buttons' widths.
 fn film(edit list: Inbox, times: [Int]) -> List<Text> {
@@ -88,6 +90,25 @@ test "a row whose actions change slides shut over its new buttons" {
   list.advance(1s)
   list.set_rows([Row { ..mail("a"), left: [], right: mail("a").left }])
   expect film(edit list, [1000, 1100, 1200]) == ["-144 60 [144]", "-18 60 [18]", "0 60 []"]
+}
+
+test "a new row doesn't inherit the collapse of one that had its key" {
+  var list = new_inbox(200ms)
+  swipe_away(edit list, "a", 0)
+  if each(false, true) { list.set_rows([]) }
+  expect list.flush().size == 1
+  list.set_rows([])
+  list.set_rows(mails(["a"]))
+  expect film(edit list, [300, 400]) == ["0 60 []", "0 60 []"]
+}
+
+test "a row that's undone while it's filtered out doesn't go on collapsing" {
+  var list = new_inbox(200ms)
+  swipe_away(edit list, "a", 0)
+  list.set_rows([])
+  expect list.undo("a", 350ms) and list.next_wake() is none
+  list.set_rows(mails(["a"]))
+  expect film(edit list, [350, 490]) == ["0 60 []", "0 60 []"]
 }
 
 test "the list says when it next needs the time" {
