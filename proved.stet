@@ -5,9 +5,11 @@
 // doesn't use SwipeList's claims to rule out the guards for the user's own key type.
 must only panic explicitly
 
-part proofs/views
+part proofs/drags, proofs/views
 
-import ./swipe { Command, Row, RowView, SwipeList, Touch }
+import ./src/drag { Drag }
+import ./src/outbox { Outbox }
+import ./swipe { Command, OpenRow, Removal, Row, RowView, SwipeList, Touch }
 
 type Inbox = SwipeList<Int, Int>
 
@@ -71,12 +73,27 @@ fn make(edit list: Inbox, call: Call) -> Outcome {
     }
   }
 
+  // Any other action is handed over once, at the next chance. Only a lift or `perform` adds one.
+  claim if call is :take_commands | :flush {
+    result.commands.filter(command => command.effect != :removal) == (old list).outbox.ready
+      and list.outbox.ready.is_empty()
+  } else {
+    call is :touch_up(_) | :perform(_, _, _) or list.outbox.ready == (old list).outbox.ready
+  }
+
+  // Nor does any other call begin a removal.
+  claim every key: Int {
+    if list.outbox.pending.has(key) and not (old list).outbox.pending.has(key) {
+      call is :touch_up(_) | :perform(_, _, _)
+    }
+  }
+
   match call {
     :set_rows(rows) => list.set_rows(rows) catch _ {}
     :advance(time) => list.advance(time)
-    :touch_down(key, touch) => list.touch_down(key, touch)
-    :touch_move(touch) => list.touch_move(touch)
-    :touch_up(touch) => list.touch_up(touch)
+    :touch_down(key, touch) => land(edit list, key, touch)
+    :touch_move(touch) => move(edit list, touch)
+    :touch_up(touch) => _ = lift(edit list, touch)
     :touch_cancel(touch) => list.touch_cancel(touch)
     :close(time) => list.close(time)
     :perform(key, id, time) => list.perform(key, id, time)
@@ -113,85 +130,4 @@ pub fn removals_add_up(edit list: Inbox, key: Int, calls: [Call]) -> Tally {
 
 fn pending_count(list: Inbox, key: Int) -> Int {
   if list.outbox.pending.has(key) { 1 } else { 0 }
-}
-
-// What can happen between a finger's landing and its lifting.
-pub type Meanwhile = move(Touch) | frame(Duration) | relist(List<Row<Int, Int>>)
-
-// One whole drag, from `first` to `last`, that lands on the row with this key.
-pub fn one_drag(edit list: Inbox, key: Int, first: Touch, between: [Meanwhile], last: Touch) {
-  require list.gesture() == :idle and last.finger == first.finger
-
-  spec settings = old list.settings
-  spec before = old list.outbox
-  spec sideways = (Int(last.x) - first.x).abs()
-
-  // It runs one action at most, and that's on the row first touched. No other row opens.
-  claim list.outbox.ready == before.ready or adds_ready(before.ready, list.outbox.ready, key)
-  claim list.outbox.ready == before.ready or identical(list.outbox.pending, before.pending)
-  claim every other: Int {
-    other == key or list.outbox.pending.get(other) == before.pending.get(other)
-  }
-
-  claim if list.open is some(open) { open.key == key }
-
-  // A removal that it begins can be undone for the whole grace period.
-  claim if list.outbox.pending.get(key) is some(removal) and not before.pending.has(key) {
-    removal.deadline == list.now + settings.grace and list.now >= last.time
-  }
-
-  // If it's mostly vertical, it opens nothing and runs nothing.
-  spec height = max(sideways, settings.slop + 1)
-  claim if strays(:move(last), first, height)
-      or between.any(event => strays(event, first, height)) {
-    identical(list.outbox, before) and (list.open is none or list.open == old list.open)
-  }
-
-  // If it's a quick flick, it destroys nothing, however far it goes and however late the frames
-  // are.
-  spec limit = first.time + settings.hold
-  claim if sideways > settings.slop
-      and last.time < limit
-      and between.all(event => is_before(event, limit)) {
-    identical(list.outbox.pending, before.pending)
-      and (list.outbox.ready == before.ready or list.outbox.ready.last()?.effect == :harmless)
-  }
-
-  list.touch_down(key, first)
-  for done, event in between {
-    invariant identical(list.outbox, before) and list.settings == settings
-    invariant list.open is none or (list.open == old list.open and list.open?.key == key)
-    invariant if list.drag is some(held) {
-      held.row.key == key
-        and held.first == first
-        and (held.phase is not :undecided or held.drift <= settings.slop)
-        and (held.drift >= height or not between[..done].any(past => strays(past, first, height)))
-        and (held.last.time == first.time
-          or held.last.time < limit
-          or not between[..done].all(past => is_before(past, limit)))
-    }
-
-    match event {
-      :move(touch) => list.touch_move(touch)
-      :frame(time) => list.advance(time)
-      :relist(rows) => list.set_rows(rows) catch _ {}
-    }
-  }
-
-  list.touch_up(last)
-}
-
-spec fn adds_ready(before: [Command<Int, Int>], after: [Command<Int, Int>], key: Int) -> Bool {
-  after.last() is some(command) and command.key == key and after == before + [command]
-}
-
-// Whether the event takes the first touch's finger at least this far up or down.
-spec fn strays(event: Meanwhile, first: Touch, height: Int) -> Bool {
-  event is :move(touch)
-    and touch.finger == first.finger
-    and (Int(touch.y) - first.y).abs() >= height
-}
-
-spec fn is_before(event: Meanwhile, limit: Duration) -> Bool {
-  if event is :move(touch) { touch.time < limit } else { true }
 }

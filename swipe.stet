@@ -105,6 +105,13 @@ pub type SwipeList<K: Key + Copy + Owned, Id: Equal + Copy + Owned> {
     identical(@outbox, old @outbox)
   }
 
+  claim every pub method except [set_rows] { identical(@rows, old @rows) }
+
+  // Any other call can only end a drag.
+  claim every pub method except [touch_down, touch_move] {
+    @drag is none or identical(@drag, old @drag)
+  }
+
   // Only lifting a finger opens a row.
   claim every pub method except [touch_up] { @open is none or @open == old @open }
   claim every pub method { @now >= old @now and @settings == old @settings }
@@ -148,6 +155,8 @@ pub fn SwipeList.advance(edit self, time: Duration) {
 // A finger has landed on the row with this key, which closes any other row. While one finger is
 // down, the others are ignored.
 pub fn SwipeList.touch_down(edit self, key: K, touch: Touch) {
+  claim @now == max(old @now, touch.time)
+
   @advance(touch.time)
   if @drag is some(held) and held.first.finger != touch.finger { return }
 
@@ -171,6 +180,8 @@ fn SwipeList.tap_at(self, row: Row<K, Id>, x: Int) -> Tap<Id> {
 }
 
 pub fn SwipeList.touch_move(edit self, touch: Touch) {
+  claim @now == max(old @now, touch.time)
+
   @advance(touch.time)
   key = @held_by(touch.finger) else return
   offset = @pose(@rows[key]).offset
@@ -183,6 +194,8 @@ pub fn SwipeList.touch_move(edit self, touch: Touch) {
 // A finger has lifted. If it tapped a row while none was open, this returns that row's key, so that
 // you can do what a tap does. A tap on a button runs its action, and any other closes the open row.
 pub fn SwipeList.touch_up(edit self, touch: Touch) -> ignorable K? {
+  claim @now == max(old @now, touch.time)
+
   @touch_move(touch)
   key = try @held_by(touch.finger)
   held = try @drag
@@ -214,6 +227,8 @@ pub fn SwipeList.touch_up(edit self, touch: Touch) -> ignorable K? {
 // Runs one of a row's actions without a touch, as for a keyboard or a screen reader. Returns false
 // if the row isn't listed, has been removed or has no such action.
 pub fn SwipeList.perform(edit self, key: K, id: Id, time: Duration) -> ignorable Bool {
+  claim @now == max(old @now, time)
+
   @advance(time)
   if @is_removed(key) { return false }
   row = @rows.get(key) else return false

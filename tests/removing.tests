@@ -62,6 +62,20 @@ test "a removal is for the row first touched, however the list changes" {
   expect commands_by(edit list, 9000) == ["delete a"]
 }
 
+test "a swipe carries on through deliveries, an undo, a restore and a second finger" {
+  var list = new_inbox()
+  expect list.perform("b", :delete, 0s) and list.perform("c", :delete, 1s)
+  list.touch_down("a", at(340, 4900))
+  list.touch_move(at(40, 5000))
+  expect commands_by(edit list, 5000) == ["delete b"]
+  expect list.restore("b", 5010ms) and list.undo("c", 5020ms)
+  list.touch_down("c", at(340, 5030, finger: 1))
+  expect list.touch_up(at(340, 5040, finger: 1)) is none
+  _ = list.take_cues()
+  list.touch_up(at(40, 5200))
+  expect commands_by(edit list, 99_000) == ["delete a"] and heights(list) == [0, 60, 60]
+}
+
 test "a row that's filtered out and back during its grace period is still collapsed" {
   var list = new_inbox()
   swipe_away(edit list, "a", 0)
