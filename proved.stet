@@ -46,6 +46,11 @@ spec fn time_of(call: Call) -> Duration? {
   }
 }
 
+// Whether the row is still collapsed, though its removal is no longer waiting.
+spec fn is_spent(list: Inbox, key: Int) -> Bool {
+  list.is_removed(key) and not list.outbox.pending.has(key)
+}
+
 fn make(edit list: Inbox, call: Call) -> Outcome {
   // A removal stays just as it is until it's undone in time, or delivered when it's due.
   claim every key: Int {
@@ -88,6 +93,23 @@ fn make(edit list: Inbox, call: Call) -> Outcome {
     }
   }
 
+  // A delivered row stays removed for as long as it's listed, unless it's restored.
+  claim every key: Int {
+    is_delivered = is_spent(old list, key) or deliveries(result.commands, key) > 0
+    is_restored = call is :restore(restored, _) and restored == key
+    is_spent(list, key) == (is_delivered and list.rows.has(key) and not is_restored)
+  }
+
+  // A removed row can't be removed again.
+  claim every key: Int {
+    if is_spent(old list, key) { not list.outbox.pending.has(key) }
+  }
+
+  // Only the caller drops a row.
+  claim every key: Int {
+    if (old list).rows.has(key) and keeps_row(call, key) { list.rows.has(key) }
+  }
+
   match call {
     :set_rows(rows) => list.set_rows(rows) catch _ {}
     :advance(time) => list.advance(time)
@@ -126,6 +148,33 @@ pub fn removals_add_up(edit list: Inbox, key: Int, calls: [Call]) -> Tally {
 
   tally.delivered += deliveries(make(edit list, :flush).commands, key)
   tally
+}
+
+// `removals_add_up` would count a second removal of the same row as another good one. So this says
+// that a row that the caller goes on listing, and doesn't restore, is delivered once at most.
+pub fn times_delivered(edit list: Inbox, key: Int, calls: [Call]) -> Int {
+  require list.rows.has(key)
+  proved require every call in calls { keeps_row(call, key) }
+
+  claim result <= if is_spent(old list, key) { 0 } else { 1 }
+
+  var times = 0
+  for call in calls {
+    invariant list.rows.has(key) and 0 <= times <= if is_spent(old list, key) { 0 } else { 1 }
+    invariant is_spent(list, key) == (times > 0 or is_spent(old list, key))
+
+    times += deliveries(make(edit list, call).commands, key)
+  }
+
+  times
+}
+
+spec fn keeps_row(call: Call, key: Int) -> Bool {
+  match call {
+    :set_rows(rows) => rows.any(row => row.key == key)
+    :restore(restored, _) => restored != key
+    else => true
+  }
 }
 
 fn pending_count(list: Inbox, key: Int) -> Int {

@@ -91,7 +91,7 @@ pub type SwipeList<K: Key + Copy + Owned, Id: Equal + Copy + Owned> {
 
   // A key that's dropped leaves nothing for a new row to inherit, apart from a waiting removal.
   claim every key, _ in @motions { @rows.has(key) }
-  claim every key in @gone { @rows.has(key) }
+  claim every key in @gone { @rows.has(key) and not @outbox.pending.has(key) }
 
   // The finger is never on a row that has changed or been removed since it landed.
   claim if @drag is some(held) {
@@ -106,6 +106,9 @@ pub type SwipeList<K: Key + Copy + Owned, Id: Equal + Copy + Owned> {
   }
 
   claim every pub method except [set_rows] { identical(@rows, old @rows) }
+  claim every pub method except [set_rows, restore, take_commands, flush] {
+    identical(@gone, old @gone)
+  }
 
   // Any other call can only end a drag.
   claim every pub method except [touch_down, touch_move] {
@@ -124,6 +127,10 @@ pub fn SwipeList.new(settings: Settings = Settings {}) -> SwipeList<K, Id> {
 // or its actions have changed, it closes and the finger loses hold of it, so that nobody runs an
 // action that they didn't see.
 pub fn SwipeList.set_rows(edit self, new_rows: [Row<K, Id>]) fails DuplicateKey {
+  claim if succeeds {
+    every row in new_rows { @rows.has(row.key) }
+  }
+
   var by_key = Map<K, Row<K, Id>>()
   for second, row in new_rows {
     if by_key.position(row.key) is some(first) { fail DuplicateKey { first, second } }
@@ -320,12 +327,25 @@ pub fn SwipeList.take_commands(edit self) -> List<Command<K, Id>> { @deliver(@no
 pub fn SwipeList.flush(edit self) -> List<Command<K, Id>> { @deliver(forever) }
 
 fn SwipeList.deliver(edit self, time: Duration) -> List<Command<K, Id>> {
+  claim every key: K {
+    @gone.has(key) == ((old @gone).has(key) or (@rows.has(key) and removes(result, key)))
+  }
+
   commands = @outbox.deliver(time)
-  for command in commands {
+  for done, command in commands {
+    invariant every key: K {
+      @gone.has(key)
+        == ((old @gone).has(key) or (@rows.has(key) and removes(commands[..done], key)))
+    }
+
     if command.effect is :removal and @rows.has(command.key) { @gone.add(command.key) }
   }
 
   commands
+}
+
+spec fn removes<K: Key, Id>(commands: [Command<K, Id>], key: K) -> Bool {
+  commands.count(command => command.effect == :removal and command.key == key) > 0
 }
 
 // The removals that can be undone now, oldest first.
