@@ -9,7 +9,7 @@ part proofs/drags, proofs/views
 
 import ./src/drag { Drag }
 import ./src/outbox { Outbox }
-import ./swipe { Command, OpenRow, Removal, Row, RowView, SwipeList, Touch }
+import ./swipe { Command, OpenRow, Removal, Row, RowView, Settings, SwipeList, Touch }
 
 type Inbox = SwipeList<Int, Int>
 
@@ -113,9 +113,9 @@ fn make(edit list: Inbox, call: Call) -> Outcome {
   match call {
     :set_rows(rows) => list.set_rows(rows) catch _ {}
     :advance(time) => list.advance(time)
-    :touch_down(key, touch) => land(edit list, key, touch)
-    :touch_move(touch) => move(edit list, touch)
-    :touch_up(touch) => _ = lift(edit list, touch)
+    :touch_down(key, touch) => list.touch_down(key, touch)
+    :touch_move(touch) => list.touch_move(touch)
+    :touch_up(touch) => list.touch_up(touch)
     :touch_cancel(touch) => list.touch_cancel(touch)
     :close(time) => list.close(time)
     :perform(key, id, time) => list.perform(key, id, time)

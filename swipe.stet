@@ -88,6 +88,8 @@ pub type SwipeList<K: Key + Copy + Owned, Id: Equal + Copy + Owned> {
   claim every key, row in @rows { row.key == key }
   claim if @open is some(open) { @rows.has(open.key) }
   claim every _, motion in @motions { motion.end <= @now + @settings.animation }
+  claim if @drag is some(held) { held.last.time <= @now }
+  claim @armed is none or @armed == @drag?.row.key
 
   // A key that's dropped leaves nothing for a new row to inherit, apart from a waiting removal.
   claim every key, _ in @motions { @rows.has(key) }
@@ -290,17 +292,17 @@ pub fn SwipeList.close(edit self, time: Duration) {
 // Stops following the finger. An armed row is cued as disarmed, unless it commits.
 fn SwipeList.let_go(edit self, commits: Bool = false) {
   if @drag is some(held) and held.phase is :swiping(_) { @animate(held.row.key) }
+  if commits { @armed = none } else { @set_armed(none) }
   @drag = none
-  if commits { @armed = none }
-  @update_armed()
 }
 
 fn SwipeList.update_armed(edit self) {
-  armed: K? = if @drag is some(held) and held.is_armed(@now, @settings) {
-    held.row.key
-  } else {
-    none
-  }
+  held = @drag else return
+  @set_armed(if held.is_armed(@now, @settings) { held.row.key } else { none })
+}
+
+fn SwipeList.set_armed(edit self, take armed: K?) {
+  proved require armed is none or armed == @drag?.row.key
 
   if armed == @armed { return }
   if (copy @armed) is some(key) {

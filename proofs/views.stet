@@ -41,6 +41,7 @@ pub fn relist(edit list: Inbox, rows: [Row<Int, Int>], key: Int) {
   // A row that wasn't listed before is closed, and whole unless its removal is still waiting.
   claim if not (old list).rows.has(key) and list.view(key) is some(view) {
     view.offset == 0
+      and not view.is_armed
       and view.height == if list.outbox.pending.has(key) { 0 } else { list.rows[key].height }
   }
 
