@@ -1,7 +1,7 @@
 # Notes
 
 ## Open questions
-- **Is a flick that's both quick and long a "long swipe" or a "quick flick"?** It's taken as a flick. A destructive action arms only once the row has stayed past the threshold for `hold` (100 ms), by the touches' own timestamps. Released sooner, the row just rests open.
+- **Is a flick that's both quick and long a "long swipe" or a "quick flick"?** It's taken as a flick. A destructive action arms only once the swipe has lasted `flick_time` (200 ms) since it left the slop, and the row has stayed past the threshold for `hold` (100 ms), by the touches' own timestamps. Released sooner, the row just rests open. The spec gives neither number, and they haven't been tried with real fingers.
 - **When is a drag "mostly vertical"?** When it has strayed up or down at least as far as it now is sideways from where it began. That's asked when the finger first leaves the slop, and again until it lifts, so a drag that only starts sideways opens nothing.
 - **What if the caller stops listing a row while its undo is offered?** The removal is still delivered, since the row may only be filtered out, and the user did ask for it.
 

@@ -65,8 +65,8 @@ Each side lists its actions from the edge inward, and the first is its main acti
 | Its `effect` | A swipe runs it | Its command comes |
 |-|-|-|
 | `:harmless` | past the threshold, or by a flick that gets halfway there from the open buttons | at once |
-| `:destructive` | once it has been held past the threshold | at once |
-| `:removal` | once it has been held past the threshold | after the grace period, unless it's undone |
+| `:destructive` | once it has outlasted a flick, and been held past the threshold | at once |
+| `:removal` | once it has outlasted a flick, and been held past the threshold | after the grace period, unless it's undone |
 
 Any other swipe leaves the row open if it shows half of the buttons or is flicked outward, and otherwise closes it. A flick back always closes it.
 
@@ -80,6 +80,7 @@ Pass these as `SwipeList.new(Settings { grace: 10s })`. The defaults suit CSS pi
 | `threshold_percent` | 50 | How much of the row's width arms the main action. It's pushed out to twice `hysteresis` past the open buttons, if they're wide. |
 | `hysteresis` | 16 | How far back from the threshold it disarms. |
 | `hold` | 100ms | How long a destructive action has to stay past the threshold. |
+| `flick_time` | 200ms | A swipe that's over sooner is a quick flick, and runs nothing destructive. It's timed from the first report outside the slop. |
 | `grace` | 5s | How long a removal can be undone. |
 | `animation` | 250ms | How long a row takes to slide or collapse. Use 0s for reduced motion. |
 

@@ -13,6 +13,7 @@ pub data Swipe {
   side: Side,
   origin: Distance,   // The x from which the row follows the finger.
   first_gap: Length,  // How far the row had already moved by then.
+  start: Duration,    // The time of the first report outside the slop.
 }
 
 // A drag is `undecided` until it leaves the slop, and then it never changes its mind.
@@ -78,7 +79,7 @@ fn Drag.recognize(self, offset: Int, slop: Length) -> Phase {
   if @row.actions(side).is_empty() { return :scrolling }
 
   origin = Int(@first.x) + slop * @sideways().sign()
-  :swiping(Swipe { side, origin, first_gap: offset.abs() })
+  :swiping(Swipe { side, origin, first_gap: offset.abs(), start: @last.time })
 }
 
 fn Drag.sideways(self) -> Int { Int(@last.x) - @first.x }
@@ -123,7 +124,9 @@ pub fn Drag.time_to_arm(self, now: Duration, settings: Settings) -> Duration? {
   :swiping(swipe) = @phase else return none
   since = try @past_since
   main = try @row.swipe_action(swipe.side)
-  if main.effect is :harmless { 0s } else { max(settings.hold - (now - since), 0s) }
+  if main.effect is :harmless { return 0s }
+  wait = max(settings.hold - (now - since), settings.flick_time - (now - swipe.start))
+  max(wait, 0s)
 }
 
 pub fn Drag.is_armed(self, now: Duration, settings: Settings) -> Bool {

@@ -110,7 +110,12 @@ test "a destructive action has to be held past the threshold" {
   row = Row { ..mail(), left: [Action { id: "x", effect: each(Effect.destructive, :removal) }] }
   expect lifted(dragged([(350, 0, 50)], row)) == :open
   expect lifted(dragged([(190, 0, 50), (350, 0, 149)], row)) == :open
-  expect lifted(dragged([(190, 0, 50), (350, 0, 150)], row)) is :commit(_)
+  expect lifted(dragged([(20, 0, 50), (190, 0, 250), (350, 0, 349)], row)) == :open
+  expect lifted(dragged([(20, 0, 50), (190, 0, 250), (350, 0, 350)], row)) is :commit(_)
+
+  // The swipe also has to last longer than a flick.
+  expect lifted(dragged([(190, 0, 50), (350, 0, each(150, 249))], row)) == :open
+  expect lifted(dragged([(190, 0, 50), (350, 0, 250)], row)) is :commit(_)
 
   // Time that's spent short of the threshold doesn't count, and nor does an earlier visit.
   expect lifted(dragged([(20, 0, 50), (21, 0, 5000), (350, 0, 5050)], row)) == :open

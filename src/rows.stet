@@ -93,8 +93,11 @@ pub data Settings {
   hysteresis: Width = 16,
 
   // A destructive action isn't armed until the row has stayed past the threshold for this long.
-  // That's what tells a long swipe from a quick flick.
   hold: Hold = 100ms,
+
+  // Nor is it armed until the swipe has lasted this long. `hold` alone doesn't rule out a quick
+  // flick, since one that starts on an open row is past the threshold almost at once.
+  flick_time: Span = 200ms,
 
   // How long a removal can be undone.
   grace: Span = 5s,

@@ -17,6 +17,7 @@ test "crossing the threshold is cued once each way, however the finger shakes" {
 test "a destructive action arms while the finger is held still" {
   var list = new_inbox()
   list.touch_down("a", at(340, 0))
+  list.touch_move(at(320, 0))
   list.touch_move(at(40, 100))
   list.advance(199ms)
   expect list.take_cues().is_empty()
@@ -24,6 +25,16 @@ test "a destructive action arms while the finger is held still" {
   expect list.take_cues() == [:armed("a")]
   list.touch_up(at(40, 300))
   expect list.take_cues() == [:committed("a")]
+}
+
+test "a destructive action isn't armed while its swipe could still be a flick" {
+  var list = new_inbox()
+  list.touch_down("a", at(340, 0))
+  list.touch_move(at(40, 100))
+  list.advance(299ms)
+  expect list.take_cues().is_empty() and list.next_wake() == 300ms
+  list.advance(300ms)
+  expect list.take_cues() == [:armed("a")]
 }
 
 test "an armed row that doesn't commit is disarmed" {

@@ -138,3 +138,18 @@ test "a quick flick only opens the row, even if a slow frame holds up its report
   list.touch_up(at(0, 60))
   expect commands_by(edit list, 9000).is_empty() and offsets(list) == [-144, 0, 0]
 }
+
+test "a steady flick destroys nothing, even on an open row or after a rest" {
+  var list = new_inbox()
+  if each(false, true) { slow_swipe(edit list, "a", 300, 190, 0) }
+  start = each(1000, 3000)
+  length = each(60, 150, 199)
+  pixels_per_ms = each(1, 2, 5)
+  list.touch_down("a", at(200, 1000))
+  for ms in 10..length by 10 {
+    list.touch_move(at(i32(200 - ms * pixels_per_ms), start + ms))
+  }
+
+  list.touch_up(at(i32(200 - length * pixels_per_ms), start + length))
+  expect commands_by(edit list, 9000).is_empty() and list.take_cues() == [:opened("a")]
+}
