@@ -89,7 +89,7 @@ pub type SwipeList<K: Key + Copy + Owned, Id: Equal + Copy + Owned> {
   claim if @open is some(open) { @rows.has(open.key) }
   claim every _, motion in @motions { motion.end <= @now + @settings.animation }
   claim if @drag is some(held) { held.last.time <= @now }
-  claim @armed is none or @armed == @drag?.row.key
+  claim if @armed is some(key) { is_swiping(@drag, key) }
 
   // A key that's dropped leaves nothing for a new row to inherit, apart from a waiting removal.
   claim every key, _ in @motions { @rows.has(key) }
@@ -117,9 +117,25 @@ pub type SwipeList<K: Key + Copy + Owned, Id: Equal + Copy + Owned> {
     @drag is none or identical(@drag, old @drag)
   }
 
+  // Nothing else moves a shut row from under the finger.
+  claim every pub method except [touch_down, touch_move] {
+    if @drag is some(held) and held.phase is :undecided and (old self).is_shut(held.row.key) {
+      @is_shut(held.row.key)
+    }
+  }
+
   // Only lifting a finger opens a row.
   claim every pub method except [touch_up] { @open is none or @open == old @open }
   claim every pub method { @now >= old @now and @settings == old @settings }
+
+spec fn is_swiping<K: Key + Owned, Id: Owned>(drag: Drag<K, Id>?, key: K) -> Bool {
+  drag is some(held) and held.row.key == key and held.phase is :swiping(_)
+}
+
+// Whether a row is closed, and isn't moving.
+internal spec fn SwipeList.is_shut(self, key: K) -> Bool {
+  @open?.key != key and not @motions.has(key)
+}
 
 pub fn SwipeList.new(settings: Settings = Settings {}) -> SwipeList<K, Id> {
   SwipeList { settings, outbox: Outbox.new() }
@@ -302,7 +318,7 @@ fn SwipeList.update_armed(edit self) {
 }
 
 fn SwipeList.set_armed(edit self, take armed: K?) {
-  proved require armed is none or armed == @drag?.row.key
+  proved require if armed is some(key) { is_swiping(@drag, key) }
 
   if armed == @armed { return }
   if (copy @armed) is some(key) {

@@ -51,22 +51,98 @@ pub fn one_drag(edit list: Inbox, key: Int, first: Touch, between: [Call], last:
     result.ran is none and result.opened is none
   }
 
-  // If it's a quick flick, it destroys nothing, however far it goes and however late the frames
-  // are.
-  spec limit = first.time + settings.hold
-  claim if sideways > settings.slop
-      and last.time < limit
-      and between.all(call => is_before(call, first.finger, limit)) {
-    not destroys(result)
-  }
-
   land(edit list, key, first)
-  carry_on(edit list, first, between)
+  carry_on(edit list, first, between, first.time)
   lift(edit list, last)
 }
 
-spec fn destroys(ending: Ending) -> Bool {
-  ending.ran is some(command) and command.effect != :harmless
+// The same drag, if it leaves the slop. This returns whether it ran anything destructive. `moment`
+// is any time at all, and the claims go by the finger's own stamps, however late the frames are.
+pub fn swipe_destroys(
+  edit list: Inbox,
+  key: Int,
+  first: Touch,
+  between: [Call],
+  last: Touch,
+  moment: Duration,
+) -> Bool {
+  require last.finger == first.finger
+  proved require every call in between { not lands_or_lifts(call, first.finger) }
+  proved require leaves(:touch_move(last), first, list.settings.slop)
+    or between.any(call => leaves(call, first, list.settings.slop))
+
+  spec settings = old list.settings
+
+  // A quick flick destroys nothing, however far it goes and however long the finger rested first.
+  claim if rests_until(between, first, moment, settings)
+      and ends_within(between, first, moment, settings.flick_time)
+      and last.time - moment < settings.flick_time
+      and settings.flick_time > 0s {
+    not result
+  }
+
+  // Nor does a swipe that's shorter than `hold`, whatever `flick_time` is.
+  spec is_short =
+    ends_within(between, first, moment, settings.hold) and last.time - moment < settings.hold
+  claim if is_short and rests_until(between, first, moment, settings) { not result }
+
+  // However slow it is, a swipe on a shut row has to be far enough across for its last `hold`.
+  claim if (old list).gesture() == :idle
+      and (old list).is_shut(key)
+      and (old list).rows.get(key) is some(row)
+      and result {
+    not (is_short and falls_short_until(between, first, moment, row.width, settings))
+      and reaches(:touch_move(last), first, far_enough(row.width, settings) - settings.hysteresis)
+  }
+
+  land(edit list, key, first)
+  carry_on(edit list, first, between, moment)
+  lift(edit list, last).ran is some(command) and command.effect != :harmless
+}
+
+// Whether the finger stays inside the slop until this moment.
+spec fn rests_until(calls: [Call], first: Touch, moment: Duration, settings: Settings) -> Bool {
+  moment <= first.time
+    or calls.all(call => not leaves(call, first, settings.slop) or is_from(call, first, moment))
+}
+
+// Whether every report comes less than `length` after this moment.
+spec fn ends_within(calls: [Call], first: Touch, moment: Duration, length: Duration) -> Bool {
+  calls.all(call => not (report(call, first) is some(touch) and touch.time - moment >= length))
+}
+
+// Whether the finger gets far enough no sooner than this moment, or is more than the hysteresis
+// short of that afterward.
+spec fn falls_short_until(
+  calls: [Call],
+  first: Touch,
+  moment: Duration,
+  width: Int,
+  settings: Settings,
+) -> Bool {
+  far = far_enough(width, settings)
+  calls.all(call => not reaches(call, first, far) or is_from(call, first, moment))
+    or calls.any(
+      call => is_from(call, first, moment) and not reaches(call, first, far - settings.hysteresis)
+    )
+}
+
+// How far a finger has to go to take a shut row `threshold_percent` of the way across.
+spec fn far_enough(width: Int, settings: Settings) -> Int {
+  width * settings.threshold_percent / 100 + settings.slop
+}
+
+// Where the call moves the first touch's finger, if it does.
+spec fn report(call: Call, first: Touch) -> Touch? {
+  if call is :touch_move(touch) and touch.finger == first.finger { touch } else { none }
+}
+
+spec fn is_from(call: Call, first: Touch, moment: Duration) -> Bool {
+  report(call, first) is some(touch) and touch.time >= moment
+}
+
+spec fn reaches(call: Call, first: Touch, distance: Int) -> Bool {
+  report(call, first) is some(touch) and (Int(touch.x) - first.x).abs() >= distance
 }
 
 spec fn lands_or_lifts(call: Call, finger: Int) -> Bool {
@@ -76,18 +152,13 @@ spec fn lands_or_lifts(call: Call, finger: Int) -> Bool {
   }
 }
 
-// Whether the call takes the first touch's finger at least this far up or down.
+// Whether the call takes the finger at least this far up or down.
 spec fn strays(call: Call, first: Touch, height: Int) -> Bool {
-  call is :touch_move(touch)
-    and touch.finger == first.finger
-    and (Int(touch.y) - first.y).abs() >= height
+  report(call, first) is some(touch) and (Int(touch.y) - first.y).abs() >= height
 }
 
-// Whether the call takes the first touch's finger out of the slop.
 spec fn leaves(call: Call, first: Touch, slop: Int) -> Bool {
-  call is :touch_move(touch)
-    and touch.finger == first.finger
-    and max((Int(touch.x) - first.x).abs(), (Int(touch.y) - first.y).abs()) > slop
+  reaches(call, first, slop + 1) or strays(call, first, slop + 1)
 }
 
 // Whether this is what a tap at x should run: the button there, if the row is open on that side.
@@ -132,10 +203,6 @@ fn advanced(list: Inbox, time: Duration) -> Inbox {
   later
 }
 
-spec fn is_before(call: Call, finger: Int, limit: Duration) -> Bool {
-  if call is :touch_move(touch) and touch.finger == finger { touch.time < limit } else { true }
-}
-
 // The list's drag, if it's this finger's.
 spec fn followed(list: Inbox, finger: Int) -> Drag<Int, Int>? {
   if list.drag?.first.finger == finger { list.drag } else { none }
@@ -158,15 +225,18 @@ fn land(edit list: Inbox, key: Int, touch: Touch) {
     held.row.key == key and has_just_landed(held, touch) and (old list).rows.get(key) == held.row
   }
 
+  claim if (old list).drag is none and (old list).is_shut(key) { list.is_shut(key) }
+
   list.touch_down(key, touch)
 }
 
 // Makes the calls that come while the finger is down.
-fn carry_on(edit list: Inbox, first: Touch, between: [Call]) {
+fn carry_on(edit list: Inbox, first: Touch, between: [Call], moment: Duration) {
   proved require every call in between { not lands_or_lifts(call, first.finger) }
   proved require if followed(list, first.finger) is some(held) { has_just_landed(held, first) }
 
   spec landed = followed(old list, first.finger)
+  spec was_shut = landed is some(start) and starts_shut(old list, start)
   spec is_alone = between.all(call => call is not :touch_up(_))
 
   claim list.settings == old list.settings
@@ -177,6 +247,18 @@ fn carry_on(edit list: Inbox, first: Touch, between: [Call]) {
       and remembers(held, first, between, list.settings)
   }
 
+  claim if followed(list, first.finger) is some(held) {
+    remembers_times(held, first, between, moment, list.settings)
+  }
+
+  claim if was_shut and followed(list, first.finger) is some(held) {
+    starts_shut(list, held)
+      and if held.past_since is some(since) {
+        since >= moment
+          or not falls_short_until(between, first, moment, held.row.width, list.settings)
+      }
+  }
+
   for done, call in between {
     invariant list.settings == old list.settings
     invariant if is_alone { list.open is none or list.open == old list.open }
@@ -184,6 +266,18 @@ fn carry_on(edit list: Inbox, first: Touch, between: [Call]) {
       landed is some(start)
         and is_same_drag(held, start)
         and remembers(held, first, between[..done], list.settings)
+    }
+
+    invariant if followed(list, first.finger) is some(held) {
+      remembers_times(held, first, between[..done], moment, list.settings)
+    }
+
+    invariant if was_shut and followed(list, first.finger) is some(held) {
+      starts_shut(list, held)
+        and if held.past_since is some(since) {
+          since >= moment
+            or not falls_short_until(between[..done], first, moment, held.row.width, list.settings)
+        }
     }
 
     if call is :touch_move(touch) and touch.finger == first.finger {
@@ -204,13 +298,39 @@ spec fn is_same_drag(held: Drag<Int, Int>, before: Drag<Int, Int>) -> Bool {
 
 // What a drag knows of the reports among these calls.
 spec fn remembers(held: Drag<Int, Int>, first: Touch, calls: [Call], settings: Settings) -> Bool {
-  limit = first.time + settings.hold
   (held.phase is :undecided) == (not calls.any(call => leaves(call, first, settings.slop)))
     and (held.phase is not :undecided or held.drift <= settings.slop)
     and (every call in calls { not strays(call, first, held.drift + 1) })
+}
+
+// What a drag knows of when those reports came.
+spec fn remembers_times(
+  held: Drag<Int, Int>,
+  first: Touch,
+  calls: [Call],
+  moment: Duration,
+  settings: Settings,
+) -> Bool {
+  (held.last.time == first.time
+      or held.last.time - moment < settings.hold
+      or not ends_within(calls, first, moment, settings.hold))
     and (held.last.time == first.time
-      or held.last.time < limit
-      or not calls.all(call => is_before(call, first.finger, limit)))
+      or held.last.time - moment < settings.flick_time
+      or not ends_within(calls, first, moment, settings.flick_time))
+    and (held.last.time >= moment or not calls.any(call => is_from(call, first, moment)))
+    and if held.phase is :swiping(swipe) {
+      swipe.start >= moment or not rests_until(calls, first, moment, settings)
+    }
+}
+
+// Whether the drag's row is still shut, or was when the swipe picked it up.
+spec fn starts_shut(list: Inbox, held: Drag<Int, Int>) -> Bool {
+  match held.phase {
+    :undecided => list.is_shut(held.row.key)
+    :scrolling => true
+    :swiping(swipe) =>
+      swipe.first_gap == 0 and swipe.origin == held.first.x + list.settings.slop * swipe.side.sign
+  }
 }
 
 fn move(edit list: Inbox, touch: Touch) {
@@ -223,6 +343,27 @@ fn move(edit list: Inbox, touch: Touch) {
       and (held.phase is :undecided) == stays_a_tap(before, touch, list.settings.slop)
   } else {
     identical(list.drag, old list.drag)
+  }
+
+  claim if followed(old list, touch.finger) is some(before)
+      and list.drag is some(held)
+      and held.phase is :swiping(swipe) {
+    held.phase == before.phase or (before.phase is :undecided and swipe.start == held.last.time)
+  }
+
+  claim if followed(old list, touch.finger) is some(before)
+      and starts_shut(old list, before)
+      and list.drag is some(held) {
+    far = far_enough(held.row.width, list.settings)
+    starts_shut(list, held)
+      and if held.past_since is some(since) {
+        since == (before.past_since else held.last.time)
+          and reaches(
+            :touch_move(touch),
+            held.first,
+            if before.past_since is none { far } else { far - list.settings.hysteresis },
+          )
+      }
   }
 
   list.touch_move(touch)
@@ -242,6 +383,9 @@ fn interrupt(edit list: Inbox, call: Call, finger: Int) {
   claim followed(list, finger) is none or identical(list.drag, old list.drag)
   claim call is :touch_up(_) or list.open is none or list.open == old list.open
   claim list.settings == old list.settings
+  claim if followed(list, finger) is some(held) and starts_shut(old list, held) {
+    starts_shut(list, held)
+  }
 
   _ = make(edit list, call)
 }
@@ -274,6 +418,26 @@ fn lift(edit list: Inbox, touch: Touch) -> Ending {
       }
   } else {
     result.shown is none
+  }
+
+  claim if followed(old list, touch.finger) is some(held)
+      and not stays_a_tap(held, touch, list.settings.slop)
+      and result.ran is some(command)
+      and command.effect != :harmless {
+    time = max(touch.time, held.last.time)
+    held.phase is :swiping(swipe)
+      and time - swipe.start >= list.settings.flick_time
+      and held.past_since is some(since)
+      and time - since >= list.settings.hold
+  }
+
+  claim if followed(old list, touch.finger) is some(held)
+      and starts_shut(old list, held)
+      and held.phase is :swiping(_)
+      and result.ran is some(command)
+      and command.effect != :harmless {
+    far = far_enough(held.row.width, list.settings)
+    reaches(:touch_move(touch), held.first, far - list.settings.hysteresis)
   }
 
   before = copy list

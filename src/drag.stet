@@ -39,7 +39,8 @@ pub type Drag<K: Owned, Id: Owned> {
   trail: Trail,
 }
   claim @first.time <= @last.time
-  claim if @past_since is some(since) { @first.time <= since }
+  claim if @phase is :swiping(swipe) { @first.time <= swipe.start <= @last.time }
+  claim if @past_since is some(since) { @phase is :swiping(swipe) and swipe.start <= since }
 
 pub fn Drag.new(take row: Row<K, Id>, take tap: Tap<Id>, touch: Touch) -> Drag<K, Id> {
   var trail = Trail.new()
@@ -142,7 +143,9 @@ pub fn Drag.verdict<K: Owned, Id: Owned + Copy>(
   proved require @phase == :swiping(swipe)
 
   claim if result is :commit(action) and action.effect != :harmless {
-    @past_since is some(since) and @last.time - since >= settings.hold
+    @past_since is some(since)
+      and @last.time - since >= settings.hold
+      and @last.time - swipe.start >= settings.flick_time
   }
 
   claim if result is :commit(action) {
