@@ -5,7 +5,7 @@
 // doesn't use SwipeList's claims to rule out the guards for the user's own key type.
 must only panic explicitly
 
-part proofs/drags, proofs/views
+part proofs/drags, proofs/drag_steps, proofs/views
 
 import ./src/drag { Drag }
 import ./src/outbox { Outbox }

@@ -203,292 +203,6 @@ fn advanced(list: Inbox, time: Duration) -> Inbox {
   later
 }
 
-// The list's drag, if it's this finger's.
-spec fn followed(list: Inbox, finger: Int) -> Drag<Int, Int>? {
-  if list.drag?.first.finger == finger { list.drag } else { none }
-}
-
-// What the drag would run if it turned out to be a tap.
-spec fn tapped(held: Drag<Int, Int>) -> Command<Int, Int>? {
-  :press(_, action) = held.tap else return none
-  Command { key: held.row.key, action: action.id, effect: action.effect }
-}
-
-fn land(edit list: Inbox, key: Int, touch: Touch) {
-  claim if (old list).drag is none and list.drag is some(held) {
-    advanced(old list, touch.time).view(key) is some(view)
-      and presses(view, held.row, old list.open, touch.x, tapped(held))
-  }
-
-  claim if (old list).drag is none and list.open is some(open) { open.key == key }
-  claim if followed(list, touch.finger) is some(held) {
-    held.row.key == key and has_just_landed(held, touch) and (old list).rows.get(key) == held.row
-  }
-
-  claim if (old list).drag is none and (old list).is_shut(key) { list.is_shut(key) }
-
-  list.touch_down(key, touch)
-}
-
-// Makes the calls that come while the finger is down.
-fn carry_on(edit list: Inbox, first: Touch, between: [Call], moment: Duration) {
-  proved require every call in between { not lands_or_lifts(call, first.finger) }
-  proved require if followed(list, first.finger) is some(held) { has_just_landed(held, first) }
-
-  spec landed = followed(old list, first.finger)
-  spec was_shut = landed is some(start) and starts_shut(old list, start)
-  spec is_alone = between.all(call => call is not :touch_up(_))
-
-  claim list.settings == old list.settings
-  claim if is_alone { list.open is none or list.open == old list.open }
-  claim if followed(list, first.finger) is some(held) {
-    landed is some(start)
-      and is_same_drag(held, start)
-      and remembers(held, first, between, list.settings)
-  }
-
-  claim if followed(list, first.finger) is some(held) {
-    remembers_times(held, first, between, moment, list.settings)
-  }
-
-  claim if was_shut and followed(list, first.finger) is some(held) {
-    starts_shut(list, held)
-      and if held.past_since is some(since) {
-        since >= moment
-          or not falls_short_until(between, first, moment, held.row.width, list.settings)
-      }
-  }
-
-  for done, call in between {
-    invariant list.settings == old list.settings
-    invariant if is_alone { list.open is none or list.open == old list.open }
-    invariant if followed(list, first.finger) is some(held) {
-      landed is some(start)
-        and is_same_drag(held, start)
-        and remembers(held, first, between[..done], list.settings)
-    }
-
-    invariant if followed(list, first.finger) is some(held) {
-      remembers_times(held, first, between[..done], moment, list.settings)
-    }
-
-    invariant if was_shut and followed(list, first.finger) is some(held) {
-      starts_shut(list, held)
-        and if held.past_since is some(since) {
-          since >= moment
-            or not falls_short_until(between[..done], first, moment, held.row.width, list.settings)
-        }
-    }
-
-    if call is :touch_move(touch) and touch.finger == first.finger {
-      move(edit list, touch)
-    } else {
-      interrupt(edit list, call, first.finger)
-    }
-  }
-}
-
-spec fn has_just_landed(held: Drag<Int, Int>, touch: Touch) -> Bool {
-  held.first == touch and held.last == touch and held.drift == 0 and held.phase is :undecided
-}
-
-spec fn is_same_drag(held: Drag<Int, Int>, before: Drag<Int, Int>) -> Bool {
-  identical(held.row, before.row) and identical(held.tap, before.tap) and held.first == before.first
-}
-
-// What a drag knows of the reports among these calls.
-spec fn remembers(held: Drag<Int, Int>, first: Touch, calls: [Call], settings: Settings) -> Bool {
-  (held.phase is :undecided) == (not calls.any(call => leaves(call, first, settings.slop)))
-    and (held.phase is not :undecided or held.drift <= settings.slop)
-    and (every call in calls { not strays(call, first, held.drift + 1) })
-}
-
-// What a drag knows of when those reports came.
-spec fn remembers_times(
-  held: Drag<Int, Int>,
-  first: Touch,
-  calls: [Call],
-  moment: Duration,
-  settings: Settings,
-) -> Bool {
-  (held.last.time == first.time
-      or held.last.time - moment < settings.hold
-      or not ends_within(calls, first, moment, settings.hold))
-    and (held.last.time == first.time
-      or held.last.time - moment < settings.flick_time
-      or not ends_within(calls, first, moment, settings.flick_time))
-    and (held.last.time >= moment or not calls.any(call => is_from(call, first, moment)))
-    and if held.phase is :swiping(swipe) {
-      swipe.start >= moment or not rests_until(calls, first, moment, settings)
-    }
-}
-
-// Whether the drag's row is still shut, or was when the swipe picked it up.
-spec fn starts_shut(list: Inbox, held: Drag<Int, Int>) -> Bool {
-  match held.phase {
-    :undecided => list.is_shut(held.row.key)
-    :scrolling => true
-    :swiping(swipe) =>
-      swipe.first_gap == 0 and swipe.origin == held.first.x + list.settings.slop * swipe.side.sign
-  }
-}
-
-fn move(edit list: Inbox, touch: Touch) {
-  claim if followed(old list, touch.finger) is some(before) {
-    list.drag is some(held)
-      and is_same_drag(held, before)
-      and held.last.time == max(touch.time, before.last.time)
-      and held.drift == max(before.drift, (Int(touch.y) - held.first.y).abs())
-      and (held.phase is not :undecided or held.drift <= list.settings.slop)
-      and (held.phase is :undecided) == stays_a_tap(before, touch, list.settings.slop)
-  } else {
-    identical(list.drag, old list.drag)
-  }
-
-  claim if followed(old list, touch.finger) is some(before)
-      and list.drag is some(held)
-      and held.phase is :swiping(swipe) {
-    held.phase == before.phase or (before.phase is :undecided and swipe.start == held.last.time)
-  }
-
-  claim if followed(old list, touch.finger) is some(before)
-      and starts_shut(old list, before)
-      and list.drag is some(held) {
-    far = far_enough(held.row.width, list.settings)
-    starts_shut(list, held)
-      and if held.past_since is some(since) {
-        since == (before.past_since else held.last.time)
-          and reaches(
-            :touch_move(touch),
-            held.first,
-            if before.past_since is none { far } else { far - list.settings.hysteresis },
-          )
-      }
-  }
-
-  list.touch_move(touch)
-}
-
-spec fn stays_a_tap(held: Drag<Int, Int>, touch: Touch, slop: Int) -> Bool {
-  held.phase is :undecided
-    and held.drift <= slop
-    and not leaves(:touch_move(touch), held.first, slop)
-}
-
-// A call that isn't a report of this finger can end its drag, but can't change it or start one.
-fn interrupt(edit list: Inbox, call: Call, finger: Int) {
-  proved require not lands_or_lifts(call, finger)
-  require not (call is :touch_move(touch) and touch.finger == finger)
-
-  claim followed(list, finger) is none or identical(list.drag, old list.drag)
-  claim call is :touch_up(_) or list.open is none or list.open == old list.open
-  claim list.settings == old list.settings
-  claim if followed(list, finger) is some(held) and starts_shut(old list, held) {
-    starts_shut(list, held)
-  }
-
-  _ = make(edit list, call)
-}
-
-fn lift(edit list: Inbox, touch: Touch) -> Ending {
-  // The result is all that happened. So one action runs at most, and if it's a removal, it can be
-  // undone for the whole grace period.
-  claim if result.ran is some(command) {
-    adds(old list.outbox, list.outbox, command, list.now + list.settings.grace)
-  } else {
-    identical(list.outbox, old list.outbox)
-  }
-
-  claim if result.ran is not none or result.opened is not none {
-    followed(old list, touch.finger) is some(held)
-      and (result.ran?.key else held.row.key) == held.row.key
-      and (result.opened?.key else held.row.key) == held.row.key
-      and max(held.drift, (Int(touch.y) - held.first.y).abs())
-        < max((Int(touch.x) - held.first.x).abs(), list.settings.slop + 1)
-  }
-
-  claim result.opened == if list.open == old list.open { none } else { list.open }
-
-  claim if followed(old list, touch.finger) is some(held) {
-    result.shown is some(view)
-      and if stays_a_tap(held, touch, list.settings.slop) {
-        result.ran == tapped(held)
-      } else {
-        if result.ran is some(command) { offers(view, held.row, command) }
-      }
-  } else {
-    result.shown is none
-  }
-
-  claim if followed(old list, touch.finger) is some(held)
-      and not stays_a_tap(held, touch, list.settings.slop)
-      and result.ran is some(command)
-      and command.effect != :harmless {
-    time = max(touch.time, held.last.time)
-    held.phase is :swiping(swipe)
-      and time - swipe.start >= list.settings.flick_time
-      and held.past_since is some(since)
-      and time - since >= list.settings.hold
-  }
-
-  claim if followed(old list, touch.finger) is some(held)
-      and starts_shut(old list, held)
-      and held.phase is :swiping(_)
-      and result.ran is some(command)
-      and command.effect != :harmless {
-    far = far_enough(held.row.width, list.settings)
-    reaches(:touch_move(touch), held.first, far - list.settings.hysteresis)
-  }
-
-  before = copy list
-  list.touch_up(touch)
-  opened = if list.open == before.open { none } else { list.open }
-  if before.drag is some(held) and held.first.finger == touch.finger {
-    ran = newest(before.outbox, list.outbox, held.row.key)
-    prove if ran is some(command) {
-      adds(before.outbox, list.outbox, command, list.now + list.settings.grace)
-    }
-
-    Ending { ran, opened, shown: moved(before, touch).view(held.row.key) }
-  } else {
-    Ending { ran: none, opened, shown: none }
-  }
-}
-
-fn moved(list: Inbox, touch: Touch) -> Inbox {
-  var later = list
-  later.touch_move(touch)
-  later
-}
-
-// The action that has been added, if it's this row's removal or isn't a removal.
-fn newest(before: Outbox<Int, Int>, after: Outbox<Int, Int>, key: Int) -> Command<Int, Int>? {
-  removal = after.pending.get(key) else return after.ready.get(before.ready.size)
-  Command { key, action: removal.action, effect: :removal }
-}
-
-// Whether this command has been added, and nothing else has changed.
-spec fn adds(
-  before: Outbox<Int, Int>,
-  after: Outbox<Int, Int>,
-  command: Command<Int, Int>,
-  deadline: Duration,
-) -> Bool {
-  opaque
-
-  if command.effect is :removal {
-    after.ready == before.ready
-      and not before.pending.has(command.key)
-      and after.pending.get(command.key)
-        == Removal { key: command.key, action: command.action, deadline }
-      and every other: Int {
-        other == command.key or after.pending.get(other) == before.pending.get(other)
-      }
-  } else {
-    after.ready == before.ready + [command] and identical(after.pending, before.pending)
-  }
-}
-
 // While one finger is being followed, another one's reports only tell the time.
 pub fn second_finger(edit list: Inbox, call: Call) -> ProofOnly<Bool> {
   claim result
