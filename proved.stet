@@ -180,3 +180,38 @@ spec fn keeps_row(call: Call, key: Int) -> Bool {
 fn pending_count(list: Inbox, key: Int) -> Int {
   if list.outbox.pending.has(key) { 1 } else { 0 }
 }
+
+// The offers that a user sees are exactly the undos that would work.
+pub fn undo_as_offered(edit list: Inbox, key: Int) -> Bool {
+  claim result == (old list).undo_offers().any(offer => offer.key == key)
+
+  list.undo(key, list.now)
+}
+
+pub proof fn offers_are_waiting(list: Inbox) {
+  claim every offer in list.undo_offers() { list.outbox.pending.get(offer.key) == offer }
+}
+
+// `perform` runs just the action that it names, whenever a row that's still there has it. If that's
+// a removal, it gets the whole grace period.
+pub fn perform(edit list: Inbox, key: Int, id: Int, time: Duration) -> Bool {
+  claim if (old list).rows.get(key) is some(row) and not (old list).is_removed(key) {
+    result == (row.left + row.right).any(action => action.id == id)
+  } else {
+    not result
+  }
+
+  claim if result {
+    newest(old list.outbox, list.outbox, key) is some(command)
+      and command.key == key
+      and command.action == id
+      and (list.rows[key].left + list.rows[key].right).any(
+        action => action.id == id and action.effect == command.effect
+      )
+      and adds(old list.outbox, list.outbox, command, list.now + list.settings.grace)
+  } else {
+    identical(list.outbox, old list.outbox)
+  }
+
+  list.perform(key, id, time)
+}

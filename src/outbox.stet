@@ -16,6 +16,7 @@ pub type Outbox<K: Key + Copy + Owned, Id: Equal + Copy + Owned> {
   pub readonly pending: Map<K, Removal<K, Id>> = Map(),
 }
   claim every command in @ready { command.effect != :removal }
+  claim every key, removal in @pending { removal.key == key }
 
 pub fn Outbox.new() -> Outbox<K, Id> { Outbox {} }
 

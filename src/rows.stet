@@ -48,6 +48,12 @@ pub fn Row.swipe_action(self, side: Side) -> read Action<Id>? {
 }
 
 pub fn Row.find_action<K, Id: Equal + Copy>(self, id: Id) -> (Side, Action<Id>)? {
+  claim if result is some((side, action)) {
+    action.id == id and @actions(side).has(action)
+  } else {
+    every action in @left + @right { action.id != id }
+  }
+
   for side in Side.all {
     if @actions(side).first_where(action => action.id == id) is some(action) {
       return (side, action)
