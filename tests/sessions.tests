@@ -1,8 +1,9 @@
 // Plays sessions of jumbled touches, changes and slow frames, and watches them from outside for a
 // broken rule. The referee has its own records, and uses none of the package's helpers.
 import random
-import swipe { Action, Command, Row, Touch }
+import swipe { Action, Command, OpenRow, Row, Touch }
 import ./inbox { Inbox, Verb, at, mail, mails, new_inbox }
+import ./stroke { Ending, Stroke, open_gap, uncovered }
 
 type Name = a | b | c
 type Finger = Int where 0 <= it <= 1
@@ -28,16 +29,18 @@ type Step =
   | collect
   | flush
 
-// `reach` and `drift` are the furthest that the finger has been sideways, and up or down.
-data Stroke { key: Text, first: Touch, reach: Int = 0, drift: Int = 0 }
-
 data Referee {
   list: Inbox,
+  rows: List<Row<Text, Verb>>,
   ms: Int = 0,
-  latest_ms: Int = 0,
+  now: Duration = 0s,  // The latest time that the list has been told.
   stroke: Stroke? = none,
+  selects: Bool = false,  // Whether the stroke began with no row open.
+  open: OpenRow<Text>? = none,
   armed: Text? = none,
-  owed: List<(Text, Int)> = [],  // Each removal's row, and when it's due.
+  ready: List<Command<Text, Verb>> = [],
+  owed: List<(Text, Duration)> = [],  // Each removal's row, and when it's due.
+  spent: List<Text> = [],             // The listed rows whose removals were delivered.
   delivered: Int = 0,
   undone: Int = 0,
 }
@@ -49,133 +52,213 @@ fn row_of(listed: Listed) -> Row<Text, Verb> {
   }
 }
 
-fn Referee.play(edit self, step: Step) {
-  was_open = copy @list.open
-  time = @ms * 1ms
+fn Referee.row(self, key: Str) -> Row<Text, Verb>? { @rows.first_where(row => row.key == key) }
 
-  // The row that this step may open, and the row that it may act on.
-  var may_open: Text? = none, may_act: Text? = none, may_destroy = true
+fn Referee.is_removed(self, key: Str) -> Bool {
+  @spent.has(key) or @owed.any(((other, _)) => other == key)
+}
+
+fn Referee.play(edit self, step: Step) {
+  was_open = copy @open
+  time = @ms * 1ms
+  var acted_on: Text? = none
   match step {
-    :land(name, x, finger) => {
-      @list.touch_down(name.name, at(x, @ms, finger: finger))
-      if @stroke is none or @stroke?.first.finger == finger {
-        @stroke = Stroke { key: name.name, first: at(x, @ms, finger: finger) }
-      }
-    }
+    :land(name, x, finger) => @land(name.name, at(x, @ms, finger: finger))
     :move(x, y, finger) => {
+      @follow(at(x, @ms, y, finger))
       @list.touch_move(at(x, @ms, y, finger))
-      @follow(at(x, @ms, y, finger))
     }
-    :lift(x, y, finger) => {
-      tapped = @list.touch_up(at(x, @ms, y, finger))
-      @follow(at(x, @ms, y, finger))
-      if @stroke is some(stroke) and stroke.first.finger == finger {
-        distance = (Int(x) - stroke.first.x).abs()
-        is_tap = stroke.reach <= 10 and stroke.drift <= 10
-        is_sideways = not is_tap and distance > stroke.drift
-        is_press = is_tap and was_open?.key == stroke.key
-        if is_sideways { may_open = stroke.key }
-        if is_sideways or is_press { may_act = stroke.key }
-        may_destroy = is_press or (time - stroke.first.time >= 100ms and stroke.reach >= 46)
-        expect tapped is none or (is_tap and tapped == stroke.key)
-        @stroke = none
-      }
+    :lift(x, y, finger) => acted_on = @lift(at(x, @ms, y, finger))
+    :cancel(finger) => {
+      @list.touch_cancel(at(0, @ms, finger: finger))
+      if @stroke?.first.finger == finger { @stroke = none }
     }
-    :cancel(finger) => @list.touch_cancel(at(0, @ms, finger: finger))
     :wait(ms) => {
       @ms += ms
-      @list.advance(@ms * 1ms)
+      @frame(@ms * 1ms)
     }
-    :slow_frame(ms) => {
-      @list.advance((@ms + ms) * 1ms)
-      @latest_ms = max(@latest_ms, @ms + ms)
-    }
-    :relist(listed) => @list.set_rows(listed.map(row_of)) catch _ {}
-    :perform(name, verb) => if @list.perform(name.name, verb, time) { may_act = name.name }
+    :slow_frame(ms) => @frame((@ms + ms) * 1ms)
+    :relist(listed) => @relist(listed.map(row_of))
+    :perform(name, verb) => acted_on = @perform(name.name, verb)
     :undo(name) => {
-      is_in_time = @owed.any(((key, due)) => key == name.name and @latest_ms < due)
+      is_in_time = @owed.any(((key, due)) => key == name.name and @now < due)
       expect @list.undo(name.name, time) == is_in_time
       if is_in_time {
         @owed.retain(((key, _)) => key != name.name)
         @undone += 1
       }
     }
-    :restore(name) => @list.restore(name.name, time)
-    :close => @list.close(time)
-    :collect => expect @collect(@list.take_commands(), @latest_ms).is_empty()
-    :flush => expect @collect(@list.flush(), Int.max_value()).is_empty()
+    :restore(name) => {
+      expect @list.restore(name.name, time) == @spent.has(name.name)
+      @spent.retain(key => key != name.name)
+    }
+    :close => {
+      @list.close(time)
+      @stroke = none
+      @open = none
+    }
+    :collect => @collect(@list.take_commands(), @now)
+    :flush => @collect(@list.flush(), Duration.from_seconds(Int.max_value()))
   }
 
-  @latest_ms = max(@latest_ms, @ms)
-  if @list.gesture() == :idle { @stroke = none }
-  if @list.open != was_open and @list.open is some(open) { expect open.key == may_open }
-  @check_cues(may_act, may_destroy)
+  expect @list.open == @open and @list.gesture() == (@stroke?.gesture else :idle)
+  @check_cues(acted_on, opened: if @open == was_open { none } else { @open?.key })
   @check_views()
+}
+
+fn Referee.frame(edit self, time: Duration) {
+  @list.advance(time)
+  @now = max(@now, time)
+}
+
+fn Referee.land(edit self, key: Str, touch: Touch) {
+  @list.touch_down(key, touch)
+  if @stroke is some(stroke) and stroke.first.finger != touch.finger { return }
+  @stroke = none
+  @selects = @open is none
+  if @open?.key != key { @open = none }
+  if @row(key) is some(row) and not @is_removed(key) and @list.view(key) is some(view) {
+    index = view.buttons.find_where(button => button.x <= touch.x < button.x + button.width)
+    is_open = @open?.side.sign == view.offset.sign()
+    pressed = if is_open { index.map(found => uncovered(row, view.offset)[found]) } else { none }
+    @stroke = Stroke.new(row, touch, pressed, @list.settings)
+  }
 }
 
 fn Referee.follow(edit self, touch: Touch) {
   if edit @stroke is some(stroke) and stroke.first.finger == touch.finger {
-    stroke.reach = max(stroke.reach, (Int(touch.x) - stroke.first.x).abs())
-    stroke.drift = max(stroke.drift, (Int(touch.y) - stroke.first.y).abs())
+    stroke.follow(touch, @list.view(stroke.row.key)?.offset else panic("a held row is listed"))
+    if stroke.gesture == :scrolling { @open = none }
   }
 }
 
-// Checks that the removals are exactly those that are due, and returns the other commands.
-fn Referee.collect(
-  edit self,
-  commands: [Command<Text, Verb>],
-  by_ms: Int,
-) -> List<Command<Text, Verb>> {
-  removed = commands.filter(command => command.action == :delete).map(command => command.key)
-  expect removed == @owed.filter(((_, due)) => due <= by_ms).map(((key, _)) => key)
-  @owed.retain(((_, due)) => due > by_ms)
-  @delivered += removed.size
-  commands.filter(command => command.action != :delete)
+// Returns the row that it acted on.
+fn Referee.lift(edit self, touch: Touch) -> Text? {
+  @follow(touch)
+  tapped = @list.touch_up(touch)
+  if @stroke?.first.finger != touch.finger {
+    expect tapped is none
+    return none
+  }
+
+  stroke = try @stroke.take()
+  key = stroke.row.key
+  expect tapped == if stroke.gesture == :undecided and @selects { some(key) } else { none }
+
+  // Where there's a choice, this takes the one that the list made.
+  var flushed = copy @list
+  has_run = flushed.flush().size > @ready.size + @owed.size
+  endings = stroke.endings(touch.time)
+  chosen = endings.first_where(
+    ending => (ending is :run(_)) == has_run and @open_after(ending, key) == @list.open
+  )
+  expect chosen is not none
+
+  // Whatever the model says, nothing comes of a vertical drag, and a brief swipe destroys nothing.
+  is_tap = stroke.gesture == :undecided
+  is_sideways = not is_tap and (Int(touch.x) - stroke.first.x).abs() > stroke.drift
+  expect is_sideways or @list.open is none or @list.open == @open
+  @open = @list.open
+  :run(action) = try chosen else return none
+  is_brief = touch.time - stroke.first.time < max(@list.settings.hold, @list.settings.flick_time)
+  expect is_tap or (is_sideways and (action.effect == :harmless or not is_brief))
+  @run(key, action)
+  key
 }
 
-fn Referee.check_cues(edit self, may_act: Text?, may_destroy: Bool) {
+fn Referee.open_after(self, ending: Ending, key: Str) -> OpenRow<Text>? {
+  match ending {
+    :stay => @open
+    :open(sign) => OpenRow { key, side: if sign > 0 { :left } else { :right } }
+    :close | :run(_) => none
+  }
+}
+
+// Returns the row that it acted on.
+fn Referee.perform(edit self, key: Str, verb: Verb) -> Text? {
+  actions = if @row(key) is some(row) and not @is_removed(key) { row.left + row.right } else { [] }
+  action = actions.first_where(other => other.id == verb)
+  expect @list.perform(key, verb, @ms * 1ms) == (action is not none)
+  @run(key, try action)
+  key
+}
+
+fn Referee.run(edit self, key: Str, action: Action<Verb>) {
+  expect not @is_removed(key)
+  @stroke = none
+  @open = none
+  if action.effect == :removal {
+    @owed.push((key, @now + @list.settings.grace))
+  } else {
+    @ready.push(Command { key, action: action.id, effect: action.effect })
+  }
+}
+
+fn Referee.relist(edit self, take rows: List<Row<Text, Verb>>) {
+  if Set.of(rows.map(row => row.key)).size < rows.size {
+    expect @list.set_rows(rows) fails _
+    return
+  }
+
+  @list.set_rows(rows)
+  unchanged = @rows.filter(row => rows.any(other => Row { ..other, height: row.height } == row))
+  if not unchanged.any(row => row.key == @stroke?.row.key) { @stroke = none }
+  if not unchanged.any(row => row.key == @open?.key) { @open = none }
+  @spent.retain(key => rows.any(row => row.key == key))
+  @rows = rows
+}
+
+// Checks that the commands are exactly those that are ready, and then the removals that are due.
+fn Referee.collect(edit self, commands: [Command<Text, Verb>], time: Duration) {
+  removed = @owed.filter(((_, due)) => due <= time).map(((key, _)) => key)
+  removals = removed.map(key => Command<Text, Verb> { key, action: :delete, effect: :removal })
+  expect commands == replace(edit @ready, []) + removals
+  @owed.retain(((_, due)) => due > time)
+  @spent += removed.filter(key => @row(key) is not none)
+  @delivered += removed.size
+}
+
+fn Referee.check_cues(edit self, take acted_on: Text?, take opened: Text?) {
   for cue in @list.take_cues() {
     match cue {
       :armed(key) => expect replace(edit @armed, key) is none
       :disarmed(key) => expect @armed.take() == key
-      :opened(key) => expect @list.open?.key == key
-      :committed(key) => {
-        expect may_act == key and (@armed.take() else key) == key
-        if @list.is_removed(key) {
-          expect may_destroy and @owed.all(((other, _)) => other != key)
-          @owed.push((key, @latest_ms + 5000))
-        } else {
-          others = @collect(@list.take_commands(), @latest_ms)
-          expect others.size == 1 and others[0].key == key
-          expect may_destroy or others[0].action != :clear
-        }
-      }
+      :opened(key) => expect opened.take() == key
+      :committed(key) => expect acted_on.take() == key and (@armed.take() else key) == key
     }
   }
+
+  expect acted_on is none and opened is none
+  is_armed = @stroke?.arms_at() is some(time) and time <= @now
+  expect @armed == if is_armed { @stroke?.row.key } else { none }
 }
 
 fn Referee.check_views(self) {
-  offered = @owed.filter(((_, due)) => due > @latest_ms).map(((key, due)) => (key, due * 1ms))
+  offered = @owed.filter(((_, due)) => due > @now)
   expect @list.undo_offers().map(offer => (offer.key, offer.deadline)) == offered
   for row in @list.views() {
     expect row.buttons.sum(button => Int(button.width)) == row.offset.abs() <= 360
     expect row.is_armed == (@armed == row.key)
+    expect @list.is_removed(row.key) == @is_removed(row.key)
+    if @stroke?.row.key == row.key and @stroke?.offset() is some(held) { expect row.offset == held }
   }
 
   // If nothing else were to happen, this is how the list would come to rest.
   var later = copy @list
   if @stroke is some(stroke) { later.touch_cancel(stroke.first) }
-  later.advance((@latest_ms + 250) * 1ms)
-  aside = later.views().filter(row => row.offset != 0).map(row => row.key)
-  expect aside.size <= 1 and aside.first() == later.open?.key
-  for row in later.views() {
-    expect row.height == if later.is_removed(row.key) { 0 } else { 60 }
-    expect later.is_removed(row.key) or @owed.all(((key, _)) => key != row.key)
-  }
+  later.advance(@now + later.settings.animation)
+  expect later.views().map(view => (view.key, (view.offset, Int(view.height))))
+    == @rows.map(row => (row.key, @at_rest(row)))
+}
+
+// The offset and the height that a row should end up with.
+fn Referee.at_rest(self, row: Row<Text, Verb>) -> (Int, Int) {
+  sign = if @open is some(open) and open.key == row.key { open.side.sign } else { 0 }
+  (open_gap(row, sign) * sign, if @is_removed(row.key) { 0 } else { row.height })
 }
 
 fn played(steps: [Step]) -> Referee {
-  var referee = Referee { list: new_inbox(250ms) }
+  var referee = Referee { list: new_inbox(250ms), rows: mails(["a", "b", "c"]) }
   for step in [Step.wait(0)] + steps + [Step.flush] { referee.play(step) }
   referee
 }

@@ -1,0 +1,126 @@
+// What the README says one finger does, for the referee of sessions.tests. It uses none of the
+// package's helpers, and it only knows a finger's speed when that has stopped.
+import swipe { Action, Gesture, Row, Settings, Touch }
+import ./inbox { Verb }
+
+// `open` holds the sign of the row's offset.
+pub type Ending = stay | close | open(Int) | run(Action<Verb>)
+
+// Where and when a swipe picked its row up.
+data Grip { sign: Int, x: Int, gap: Int, time: Duration }
+
+pub type Stroke {
+  pub readonly row: Row<Text, Verb>,
+  pub readonly first: Touch,
+  pub readonly gesture: Gesture = :undecided,
+  pub readonly drift: Int = 0,
+  settings: Settings,
+  pressed: Action<Verb>?,
+  stopped: Touch,  // The first report from where the finger now is.
+  grip: Grip? = none,
+  past_since: Duration? = none,
+}
+
+pub fn Stroke.new(
+  take row: Row<Text, Verb>,
+  first: Touch,
+  pressed: Action<Verb>?,
+  settings: Settings,
+) -> Stroke {
+  Stroke { row, first, settings, pressed, stopped: first }
+}
+
+pub fn uncovered(row: Row<Text, Verb>, offset: Int) -> List<Action<Verb>> {
+  if offset == 0 { [] } else if offset > 0 { row.left } else { row.right }
+}
+
+pub fn open_gap(row: Row<Text, Verb>, sign: Int) -> Int {
+  min(uncovered(row, sign).sum(action => Int(action.width)), row.width)
+}
+
+// `offset` is where the row was drawn just before this report.
+pub fn Stroke.follow(edit self, touch: Touch, offset: Int) {
+  if touch.x != @stopped.x { @stopped = touch }
+  @drift = max(@drift, (Int(touch.y) - @first.y).abs())
+  sideways = Int(touch.x) - @first.x
+  if @gesture == :undecided and max(sideways.abs(), @drift) > @settings.slop {
+    sign = if offset != 0 { offset.sign() } else { sideways.sign() }
+    if @is_vertical() or uncovered(@row, sign).is_empty() {
+      @gesture = :scrolling
+    } else {
+      @gesture = :swiping
+      x = Int(@first.x) + sideways.sign() * @settings.slop
+      @grip = Grip { sign, x, gap: offset.abs(), time: touch.time }
+    }
+  }
+
+  grip = @grip else return
+  short_by = @threshold(grip) - @pull(grip)
+  if @is_vertical() or short_by > @settings.hysteresis {
+    @past_since = none
+  } else if short_by <= 0 and @past_since is none {
+    @past_since = touch.time
+  }
+}
+
+fn Stroke.is_vertical(self) -> Bool { @drift >= (Int(@stopped.x) - @first.x).abs() }
+
+fn Stroke.threshold(self, grip: Grip) -> Int {
+  max(
+    @row.width * @settings.threshold_percent / 100,
+    open_gap(@row, grip.sign) + 2 * @settings.hysteresis,
+  )
+}
+
+fn Stroke.pull(self, grip: Grip) -> Int {
+  min(grip.gap, open_gap(@row, grip.sign)) + (Int(@stopped.x) - grip.x) * grip.sign
+}
+
+fn Stroke.main(self, grip: Grip) -> Action<Verb> { uncovered(@row, grip.sign)[0] }
+
+// Where the finger holds the row, if it's swiping.
+pub fn Stroke.offset(self) -> Int? {
+  grip = try @grip
+  gap = grip.gap + (Int(@stopped.x) - grip.x) * grip.sign
+  excess = if @main(grip).needs_tap {
+    max(gap - max(grip.gap, open_gap(@row, grip.sign)), 0)
+  } else {
+    0
+  }
+
+  (gap - excess + excess / 3).clamp(0, @row.width) * grip.sign
+}
+
+// When the main action arms, if the finger stays where it is.
+pub fn Stroke.arms_at(self) -> Duration? {
+  grip = try @grip
+  since = try @past_since
+  if @main(grip).needs_tap { return none }
+  if @main(grip).effect == :harmless { return since }
+  max(since + @settings.hold, grip.time + @settings.flick_time)
+}
+
+// What may come of lifting at this time. There's only a choice if the finger could be flicking.
+pub fn Stroke.endings(self, time: Duration) -> List<Ending> {
+  if @gesture == :undecided and @pressed is some(action) { return [:run(action)] }
+  grip = @grip else return [:close]
+  gap = (@offset() else 0).abs()
+  if @is_vertical() { return [:stay] }
+  if gap == 0 { return [:close] }
+
+  main = @main(grip)
+  has_stopped = time - @stopped.time >= 100ms
+  if @arms_at() is some(armed) and armed <= time {
+    return if has_stopped { [:run(main)] } else { [:run(main), :close] }
+  }
+
+  buttons = open_gap(@row, grip.sign)
+  if has_stopped {
+    return if 2 * gap >= buttons { [:open(grip.sign)] } else { [:close] }
+  }
+
+  var endings: List<Ending> = [:open(grip.sign), :close]
+  is_halfway = 2 * @pull(grip) >= buttons + @threshold(grip)
+  if is_halfway and main.effect == :harmless and not main.needs_tap { endings.push(:run(main)) }
+  endings
+}
