@@ -1,18 +1,22 @@
 // Plays sessions of jumbled touches, changes and slow frames, and watches them from outside for a
 // broken rule. The referee has its own records, and uses none of the package's helpers.
 import random
-import swipe { Action, Command, OpenRow, Row, Touch }
-import ./inbox { Inbox, Verb, at, mail, mails, new_inbox }
+import swipe { Action, Command, Effect, Length, OpenRow, Row, RowView, Settings, Touch, Width }
+import ./inbox { Inbox, Verb, at, mail }
 import ./stroke { Ending, Stroke, open_gap, uncovered }
 
+type View = RowView<Text, Verb>
 type Name = a | b | c
 type Finger = Int where 0 <= it <= 1
 type Across = i32 where -20 <= it <= 380
 type Down = i32 where -200 <= it <= 200
 type Pause = Int where 0 <= it <= 6000
 
-// A row whose right side's main action is destructive, but isn't a removal.
-type Listed = usual(Name) | chat(Name)
+data Offered { verb: Verb, width: Width, needs_tap: Bool }
+data Shape { width: Width, height: Length, left: List<Offered>, right: List<Offered> }
+
+// A chat's right side has a main action that's destructive, but isn't a removal.
+type Listed = usual(Name) | chat(Name) | shaped(Name, Shape)
 
 type Step =
   | land(Name, Across, Finger)
@@ -31,7 +35,7 @@ type Step =
 
 data Referee {
   list: Inbox,
-  rows: List<Row<Text, Verb>>,
+  rows: List<Row<Text, Verb>> = [],
   ms: Int = 0,
   now: Duration = 0s,  // The latest time that the list has been told.
   stroke: Stroke? = none,
@@ -43,13 +47,37 @@ data Referee {
   spent: List<Text> = [],             // The listed rows whose removals were delivered.
   delivered: Int = 0,
   undone: Int = 0,
+  taps_run: Int = 0,
+  destructive_swipes: Int = 0,
 }
 
 fn row_of(listed: Listed) -> Row<Text, Verb> {
   match listed {
     :usual(name) => mail(name.name)
     :chat(name) => Row { ..mail(name.name), right: [Action { id: :clear, effect: :destructive }] }
+    :shaped(name, shape) => Row {
+      key: name.name,
+      width: shape.width,
+      height: shape.height,
+      left: shape.left.map(action_of),
+      right: shape.right.map(action_of),
+    }
   }
+}
+
+fn action_of(offered: Offered) -> Action<Verb> {
+  Action {
+    id: offered.verb,
+    effect: effect_of(offered.verb),
+    width: offered.width,
+    needs_tap: offered.needs_tap,
+  }
+}
+
+table effect_of(verb: Verb) -> Effect {
+  :mark_read or :flag => :harmless
+  :clear              => :destructive
+  :delete             => :removal
 }
 
 fn Referee.row(self, key: Str) -> Row<Text, Verb>? { @rows.first_where(row => row.key == key) }
@@ -162,6 +190,7 @@ fn Referee.lift(edit self, touch: Touch) -> Text? {
   :run(action) = try chosen else return none
   is_brief = touch.time - stroke.first.time < max(@list.settings.hold, @list.settings.flick_time)
   expect is_tap or (is_sideways and (action.effect == :harmless or not is_brief))
+  if is_tap { @taps_run += 1 } else if action.effect != :harmless { @destructive_swipes += 1 }
   @run(key, action)
   key
 }
@@ -236,11 +265,12 @@ fn Referee.check_cues(edit self, take acted_on: Text?, take opened: Text?) {
 fn Referee.check_views(self) {
   offered = @owed.filter(((_, due)) => due > @now)
   expect @list.undo_offers().map(offer => (offer.key, offer.deadline)) == offered
-  for row in @list.views() {
-    expect row.buttons.sum(button => Int(button.width)) == row.offset.abs() <= 360
-    expect row.is_armed == (@armed == row.key)
+  for row in @rows {
+    view = @list.view(row.key) else panic("a listed row has a view")
+    check_buttons(view, row)
+    expect view.is_armed == (@armed == row.key)
     expect @list.is_removed(row.key) == @is_removed(row.key)
-    if @stroke?.row.key == row.key and @stroke?.offset() is some(held) { expect row.offset == held }
+    if @held_at(row.key) is some(offset) { expect view.offset == offset }
   }
 
   // If nothing else were to happen, this is how the list would come to rest.
@@ -251,19 +281,38 @@ fn Referee.check_views(self) {
     == @rows.map(row => (row.key, @at_rest(row)))
 }
 
+fn Referee.held_at(self, key: Str) -> Int? {
+  if @stroke?.row.key == key { @stroke?.offset() } else { none }
+}
+
+fn check_buttons(view: View, row: Row<Text, Verb>) {
+  expect view.buttons.map(button => button.action)
+    == uncovered(row, view.offset).map(action => action.id)
+  var filled = 0
+  for button in view.buttons {
+    expect button.x == if view.offset > 0 { filled } else { row.width - filled - button.width }
+    filled += button.width
+  }
+
+  expect filled == view.offset.abs() <= row.width
+}
+
 // The offset and the height that a row should end up with.
 fn Referee.at_rest(self, row: Row<Text, Verb>) -> (Int, Int) {
   sign = if @open is some(open) and open.key == row.key { open.side.sign } else { 0 }
   (open_gap(row, sign) * sign, if @is_removed(row.key) { 0 } else { row.height })
 }
 
-fn played(steps: [Step]) -> Referee {
-  var referee = Referee { list: new_inbox(250ms), rows: mails(["a", "b", "c"]) }
-  for step in [Step.wait(0)] + steps + [Step.flush] { referee.play(step) }
+fn played(steps: [Step], settings: Settings = Settings {}) -> Referee {
+  var referee = Referee { list: Inbox.new(settings) }
+  opening: List<Step> = [:wait(0), :relist(Name.all.map(name => Listed.usual(name)))]
+  for step in opening + steps + [Step.flush] { referee.play(step) }
   referee
 }
 
-test "no session breaks a rule" (steps: List<Step>) { expect played(steps).owed.is_empty() }
+test "no session breaks a rule" (steps: List<Step>, settings: Settings) {
+  expect played(steps).owed.is_empty() and played(steps, settings).owed.is_empty()
+}
 
 // Generated steps seldom add up to a whole swipe, so these are weighted to.
 fn likely_step(edit rng: random.Rng, edit x: Across) -> Step {
@@ -301,4 +350,94 @@ test "no long session breaks a rule" {
   var rng = random.new(each(1..=4)), x: Across = 0
   referee = played(List.filled_by(60_000, _ => likely_step(edit rng, edit x)))
   expect referee.delivered >= 20 and referee.undone >= 20
+}
+
+fn one_of(edit rng: random.Rng, choices: [Int]) -> Int { choices[rng.below(choices.size)] }
+
+fn odd_settings(edit rng: random.Rng) -> Settings {
+  Settings {
+    slop: one_of(edit rng, [0, 3, 10, 60]),
+    flick_speed: one_of(edit rng, [1, 400, 100_000]),
+    threshold_percent: one_of(edit rng, [0, 30, 50, 100]),
+    hysteresis: one_of(edit rng, [1, 16, 70]),
+    hold: one_of(edit rng, [1, 100, 400]) * 1ms,
+    flick_time: one_of(edit rng, [0, 50, 200]) * 1ms,
+    grace: one_of(edit rng, [0, 100, 5000]) * 1ms,
+    animation: one_of(edit rng, [0, 1, 250, 8000]) * 1ms,
+  }
+}
+
+fn odd_side(edit rng: random.Rng) -> List<Offered> {
+  size = rng.below(4)
+  List.filled_by(size, _ => Offered {
+    verb: Verb.all[rng.below(4)],
+    width: one_of(edit rng, [1, 7, 40, 72, 500]),
+    needs_tap: rng.below(4) == 0,
+  })
+}
+
+fn odd_shape(edit rng: random.Rng) -> Shape {
+  Shape {
+    width: one_of(edit rng, [1, 50, 201, 360, 1000]),
+    height: one_of(edit rng, [0, 1, 60, 500]),
+    left: odd_side(edit rng),
+    right: odd_side(edit rng),
+  }
+}
+
+fn reshape(edit rng: random.Rng, edit shape: Shape) {
+  other = odd_shape(edit rng)
+  match rng.below(5) {
+    0 => shape.width = other.width
+    1 => shape.height = other.height
+    2 => shape.left = other.left
+    3 => shape.right = other.right
+    else => shape = other
+  }
+}
+
+// Likely steps, but a row changes whenever they're listed. It takes more to run an action on such
+// rows, so a landing is often followed by a held swipe, and a lift by a tap.
+fn odd_steps(edit rng: random.Rng, count: Size) -> List<Step> {
+  var shapes = Name.all.map(_ => odd_shape(edit rng))
+  var steps = List<Step>(), x: Across = 0, touched = Name.a
+  for _ in 0..count {
+    step = likely_step(edit rng, edit x)
+    if step is :relist(listed) {
+      changed = rng.below(3)
+      reshape(edit rng, edit shapes[changed])
+      steps.push(:relist(listed.map(row => match row {
+        :usual(name) | :chat(name) | :shaped(name, _) => Listed.shaped(name, shapes[Int(name)])
+      })))
+    } else {
+      steps.push(step)
+    }
+
+    if step is :land(name, _, _) {
+      touched = name
+      if rng.below(2) == 0 {
+        x = Across(rng.below(401) - 20)
+        steps += [:move(x, 0, 0), :wait(rng.below(500))]
+      }
+    }
+
+    if step is :lift(_, _, _) and rng.below(2) == 0 {
+      spot = Across(one_of(edit rng, [0, 6, 7, 40, 49, 50, 161, 200, 288, 359]))
+      steps += [:land(touched, spot, 0), :lift(spot, 0, 0)]
+    }
+  }
+
+  steps
+}
+
+test "no session breaks a rule, with odd settings and rows" {
+  var rng = random.new(each(1..=4))
+  referees = List.filled_by(100, _ => {
+    settings = odd_settings(edit rng)
+    played(odd_steps(edit rng, 1000), settings)
+  })
+
+  expect referees.sum(referee => referee.undone) >= 20
+  expect referees.sum(referee => referee.taps_run) >= 10
+  expect referees.sum(referee => referee.destructive_swipes) >= 20
 }
