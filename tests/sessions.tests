@@ -24,7 +24,8 @@ type Step =
   | lift(Across, Down, Finger)
   | cancel(Finger)
   | wait(Pause)
-  | slow_frame(Pause)  // The list's clock gets ahead of the touches'.
+  | miss_frames(Pause)  // Time passes, and the list only learns that from a later call.
+  | slow_frame(Pause)   // The list's clock gets ahead of the touches'.
   | relist(List<Listed>)
   | perform(Name, Verb)
   | undo(Name)
@@ -90,12 +91,20 @@ fn Referee.play(edit self, step: Step) {
   was_open = copy @open
   time = @ms * 1ms
   var acted_on: Text? = none
+
+  // `before` is how the rows look at the time of this step, just before it's taken.
+  @now = max(@now, told(step, @ms) else @now)
+  var waited = copy @list
+  waited.advance(@now)
+  before = waited.views()
+  @check_easing(@list.views(), before)
+
+  rows_before = copy @rows
+  if step is :move(x, y, finger) | :lift(x, y, finger) { @follow(at(x, @ms, y, finger), before) }
+  stroke_before = copy @stroke
   match step {
     :land(name, x, finger) => @land(name.name, at(x, @ms, finger: finger))
-    :move(x, y, finger) => {
-      @follow(at(x, @ms, y, finger))
-      @list.touch_move(at(x, @ms, y, finger))
-    }
+    :move(x, y, finger) => @list.touch_move(at(x, @ms, y, finger))
     :lift(x, y, finger) => acted_on = @lift(at(x, @ms, y, finger))
     :cancel(finger) => {
       @list.touch_cancel(at(0, @ms, finger: finger))
@@ -103,9 +112,10 @@ fn Referee.play(edit self, step: Step) {
     }
     :wait(ms) => {
       @ms += ms
-      @frame(@ms * 1ms)
+      @list.advance(@ms * 1ms)
     }
-    :slow_frame(ms) => @frame((@ms + ms) * 1ms)
+    :miss_frames(ms) => @ms += ms
+    :slow_frame(ms) => @list.advance((@ms + ms) * 1ms)
     :relist(listed) => @relist(listed.map(row_of))
     :perform(name, verb) => acted_on = @perform(name.name, verb)
     :undo(name) => {
@@ -132,11 +142,17 @@ fn Referee.play(edit self, step: Step) {
   expect @list.open == @open and @list.gesture() == (@stroke?.gesture else :idle)
   @check_cues(acted_on, opened: if @open == was_open { none } else { @open?.key })
   @check_views()
+  @check_jumps(rows_before, before, stroke_before)
+  @check_wake()
 }
 
-fn Referee.frame(edit self, time: Duration) {
-  @list.advance(time)
-  @now = max(@now, time)
+// The time that a step tells the list, if any.
+fn told(step: Step, ms: Int) -> Duration? {
+  match step {
+    :relist(_) | :collect | :flush | :miss_frames(_) => none
+    :wait(pause) | :slow_frame(pause) => (ms + pause) * 1ms
+    else => ms * 1ms
+  }
 }
 
 fn Referee.land(edit self, key: Str, touch: Touch) {
@@ -153,16 +169,17 @@ fn Referee.land(edit self, key: Str, touch: Touch) {
   }
 }
 
-fn Referee.follow(edit self, touch: Touch) {
+fn Referee.follow(edit self, touch: Touch, views: [View]) {
   if edit @stroke is some(stroke) and stroke.first.finger == touch.finger {
-    stroke.follow(touch, @list.view(stroke.row.key)?.offset else panic("a held row is listed"))
+    view =
+      views.first_where(other => other.key == stroke.row.key) else panic("a held row is listed")
+    stroke.follow(touch, view.offset)
     if stroke.gesture == :scrolling { @open = none }
   }
 }
 
 // Returns the row that it acted on.
 fn Referee.lift(edit self, touch: Touch) -> Text? {
-  @follow(touch)
   tapped = @list.touch_up(touch)
   if @stroke?.first.finger != touch.finger {
     expect tapped is none
@@ -297,6 +314,48 @@ fn check_buttons(view: View, row: Row<Text, Verb>) {
   expect filled == view.offset.abs() <= row.width
 }
 
+// As time passes, a row only gets nearer to where it belongs, though a removed one slides out
+// first.
+fn Referee.check_easing(self, earlier: [View], later: [View]) {
+  for index, row in @rows {
+    (offset, height) = @at_rest(row)
+    from = earlier[index]
+    to = later[index]
+    expect is_between(to.height, from.height, height)
+    if not @is_removed(row.key) {
+      expect is_between(to.offset, from.offset, @held_at(row.key) else offset)
+    }
+  }
+}
+
+fn is_between(value: Int, from: Int, to: Int) -> Bool { min(from, to) <= value <= max(from, to) }
+
+// A new row starts at rest. No call makes another jump, unless it changes or a finger moves it.
+fn Referee.check_jumps(self, rows_before: [Row<Text, Verb>], before: [View], stroke: Stroke?) {
+  for index, view in @list.views() {
+    row = @rows[index]
+    if rows_before.all(other => other.key != row.key) {
+      expect (view.offset, Int(view.height)) == @at_rest(row)
+    } else if rows_before.find(row) is some(place) and @list.settings.animation > 0s {
+      was = before[place]
+      held = if stroke?.row.key == row.key { stroke?.offset() } else { none }
+      expect view.offset == (held else was.offset) and view.height == was.height
+      expect view.offset != was.offset or view.buttons == was.buttons
+    }
+  }
+}
+
+// A caller that sleeps until `next_wake` misses nothing.
+fn Referee.check_wake(self) {
+  wake = @list.next_wake() else (@now + 24h)
+  if wake == @now { return }
+
+  var later = copy @list
+  later.advance(wake - 1us)
+  expect wake > @now and later.views() == @list.views()
+  expect later.take_cues().is_empty() and later.take_commands().is_empty()
+}
+
 // The offset and the height that a row should end up with.
 fn Referee.at_rest(self, row: Row<Text, Verb>) -> (Int, Int) {
   sign = if @open is some(open) and open.key == row.key { open.side.sign } else { 0 }
@@ -324,7 +383,8 @@ fn likely_step(edit rng: random.Rng, edit x: Across) -> Step {
     0..=7 => :land(name, x, finger)
     8..=23 => :move(x, y, finger)
     24..=31 => :lift(x, y, finger)
-    32..=46 => :wait(rng.below(150))
+    32..=43 => :wait(rng.below(150))
+    44..=46 => :miss_frames(rng.below(150))
     47 => :wait(rng.below(6000))
     48 => :slow_frame(rng.below(500))
     49 | 50 => {
