@@ -30,6 +30,13 @@ test "the main button spreads when it arms, and the row slides out and collapses
   expect film(edit list, [500, 600, 700]) == ["-200 60 [200, 0]", "-340 7 [340, 0]", "0 0 []"]
 }
 
+test "a removal that isn't the main action slides out over all the buttons" {
+  var list = new_inbox(2s)
+  list.set_rows([Row { ..mail("a"), right: mail("a").right.reversed() }])
+  expect list.perform("a", :delete, 0s)
+  expect film(edit list, [1000, 2000]) == ["-315 7 [157, 158]", "0 0 []"]
+}
+
 test "an undone or restored row grows back" {
   var list = new_inbox(200ms)
   swipe_away(edit list, "a", 0)
@@ -126,4 +133,11 @@ test "the list says when it next needs the time" {
   list.advance(6s)
   expect list.next_wake() == 6s
   expect commands_by(edit list, 6000) == ["delete a"] and list.next_wake() is none
+}
+
+test "a finger that holds an armed row still needs no frames" {
+  var list = new_inbox()
+  list.touch_down("a", at(0, 0))
+  list.touch_move(at(300, 100))
+  expect list.view("a")?.is_armed == true and list.next_wake() is none
 }

@@ -1,5 +1,5 @@
-import swipe { DuplicateKey, OpenRow, Row }
-import ./inbox { at, mail, mails, new_inbox, offsets, slow_swipe }
+import swipe { DuplicateKey, OpenRow, Row, Settings }
+import ./inbox { Inbox, at, mail, mails, new_inbox, offsets, slow_swipe }
 
 test "a row follows the finger, and then rests open on its buttons" {
   var list = new_inbox()
@@ -101,4 +101,25 @@ test "rows that share a key are refused, and nothing changes" {
   slow_swipe(edit list, "a", 300, 190, 0)
   expect list.set_rows(mails(["x", "y", "z", "y"])) fails DuplicateKey { first: 1, second: 3 }
   expect offsets(list) == [-144, 0, 0]
+}
+
+test "flick_speed says which short swipes open a row, and which close it" {
+  (ms, is_flick) = each((200, true), (250, false))
+  var list = Inbox.new(Settings { flick_speed: 100, animation: 0s })
+  list.set_rows(mails(["a"]))
+  was_open = each(false, true)
+  if was_open { slow_swipe(edit list, "a", 300, 190, 0) }
+  list.touch_down("a", at(100, 1000))
+  list.touch_up(at(if was_open { 120 } else { 80 }, 1000 + ms))
+  expect (list.open is not none) == (was_open != is_flick)
+}
+
+test "slop says whether a finger twitched or flicked back" {
+  (slop, offset) = each((4, 0), (5, -144))
+  var list = Inbox.new(Settings { slop, animation: 0s })
+  list.set_rows(mails(["a"]))
+  list.touch_down("a", at(300, 0))
+  list.touch_move(at(200, 40))
+  list.touch_up(at(205, 50))
+  expect offsets(list) == [offset]
 }
