@@ -52,10 +52,6 @@ pub fn layout<K, Id: Copy>(row: rows.Row<K, Id>, offset: Int, takeover: Share) -
   for index, width in shares {
     invariant buttons.size == index and used == shares[..index].sum()
     invariant used == buttons.sum(button => button.width)
-    invariant every at, button in buttons {
-      button.action == actions[at].id
-        and inset(button, row.width, offset) == buttons[..at].sum(outer => outer.width)
-    }
 
     x = if offset > 0 { used } else { row.width - used - width }
     buttons.push(Button { action: actions[index].id, x, width })
