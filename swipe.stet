@@ -147,7 +147,11 @@ pub fn SwipeList.new(settings: Settings = Settings {}) -> SwipeList<K, Id> {
 pub fn SwipeList.set_rows(edit self, new_rows: [Row<K, Id>]) fails DuplicateKey {
   claim if succeeds {
     every row in new_rows { @rows.has(row.key) }
+  } else {
+    identical(self, old self)
   }
+
+  claim every key: K { @gone.has(key) == ((old @gone).has(key) and @rows.has(key)) }
 
   var by_key = Map<K, Row<K, Id>>()
   for second, row in new_rows {
