@@ -9,8 +9,8 @@
 1. At most one row rests open.
 2. Scrolling never opens a row or runs an action, and nor does any other mostly vertical drag.
 3. A quick flick never destroys anything.
-4. Each removal is either undone or delivered exactly once, and I can undo it for the whole grace period.
-5. An action goes to the row that I first touched, even if the list reorders under my finger.
+4. Each removal is either undone or delivered exactly once, and I can undo it for the whole grace period. A delivered row that's still listed can't be removed again, unless it's restored.
+5. An action goes to the row that I first touched, even if the list reorders under my finger, and it's the one that I pressed or swiped to.
 6. The buttons exactly fill the gap that the row leaves.
 
 ## Other rules
@@ -19,9 +19,10 @@
 - A swipe that's canceled, or that turns mostly vertical, leaves its row open or closed as it was.
 - A swipe keeps to the side that it started on. Past the buttons, a side that no swipe can run moves a third as far as the finger.
 - Buttons that are wider than their row are squeezed into it. The main button covers the others while it's armed.
-- While one finger is down, others are ignored. If the same finger lands again, its earlier touch is canceled.
+- While one finger is being followed, others are ignored. Once the list has let go of it, another can land. If the same finger lands again, its earlier touch is canceled.
 - A row whose width or actions change closes, and a touch on it is canceled. If the side that it's showing has no actions left, it shuts at once, with no slide.
 - `perform` closes the open row and cancels any touch, whichever row they're on.
 - Several removals can wait at once, each with its own deadline, and they're delivered oldest first.
 - A row whose removal was delivered stays collapsed until it's restored, or left out of the rows. After that, its key can be a new row.
+- A row that's left out of the rows stops moving. If its key is listed again, it starts at rest.
 - The list's time never goes back. An undo is judged by the latest time that the list has been told, even if it's stamped earlier.

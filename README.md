@@ -85,15 +85,35 @@ Pass these as `SwipeList.new(Settings { grace: 10s })`. The defaults suit CSS pi
 | `animation` | 250ms | How long a row takes to slide or collapse. Use 0s for reduced motion. |
 
 ## What's proved
-The proofs are checked for Int keys and action ids, with any rows and settings. Most are in proved.stet. Those about a drag cover one finger, with any moves, frames and changes of rows before it lifts.
+The proofs are checked for Int keys and action ids, with any rows and settings. Text keys are only tested.
 
-- Once no finger is swiping and the rows have stopped, only the one open row is aside. Only lifting a finger opens a row.
+**What you draw** (proofs/views.stet)
+- Once no finger is swiping and the rows have stopped, only the one open row is aside, and only the removed rows are collapsed. Only lifting a finger opens a row.
+- In all that `view` and `views` return, the buttons exactly fill the gap, even while a row is held or moving. There's one for each of that side's actions, in order, and each starts where the last ends.
+- A key that wasn't listed before starts closed, unarmed and at its full height, or collapsed if its removal is still waiting.
+
+**What a finger does** (proofs/drags.stet). These hold whatever calls come between its landing and its lifting.
+- Only `perform` and lifting a finger run an action. While one finger is being followed, another's reports only tell the time.
+- A drag runs at most one action, on the row first touched, and can only open that row.
 - A drag that leaves the slop upward or downward, and strays at least as far that way as it ends up sideways, opens no row and runs no action.
-- A drag that ends sideways of the slop, less than `hold` after it began, runs nothing destructive, however far it goes.
-- A drag runs at most one action, on the row first touched.
-- A removal that a drag begins gets the whole grace period. Over any calls that end with a `flush`, each removal is either undone or delivered exactly once, with its own row and action. An undo works exactly until the deadline, and only `flush` delivers before it.
-- A side's button widths add up to the gap that they're given.
-- No index, sum or conversion can panic. That the samples of a finger's speed are in order is checked at run time.
+- A tap runs the open row's button that was drawn under it when it landed, and nothing if there was none, or if the list has let go of the finger. That's for a tap that begins with no finger down.
+- A swipe can only run the main action of the side that it's showing, as that was when the finger landed, and never one that needs a tap. If it's destructive, the row was armed by the time that the finger lifted.
+- A swipe that ends less than `flick_time`, or less than `hold`, after it left the slop runs nothing destructive. That's so however far it goes, however long the finger rested first, and whether or not the row was open.
+- On a row that was closed and still, with no finger down, a swipe runs nothing destructive unless it took the row `threshold_percent` of the way across, and came back no more than `hysteresis` from there during its last `hold`.
+
+**Removals** (proved.stet)
+- A removal gets the whole grace period, whether a finger or `perform` began it. `perform` runs the action that it names, exactly when a listed row that isn't removed has it.
+- Over any calls that end with a `flush`, each removal is either undone or delivered exactly once, with its own row and action. Any other action is returned once, by the next `take_commands` or `flush`.
+- A row that's listed when its removal is delivered can't be removed or delivered again, until you restore it or stop listing it.
+- An undo works exactly until the deadline, and only `flush` delivers before it. `undo_offers` lists just the undos that would work.
+
+No index, sum or conversion can panic. That the samples of a finger's speed are in order is checked at run time.
 
 ## What's only tested
-That swipes and taps do open rows and run actions when they should, where the threshold is, that a slower swipe has to spend its `hold` past it, the finger's speed, second fingers, `perform` and `restore`, the cues, the animations and where the buttons are placed. Besides examples of each, tests/sessions.tests plays long random sessions, and checks the rules from outside after each step.
+- That a swipe does open its row or run its action when it should, and that the list only lets go of a finger when it should.
+- Where the threshold is for a row that's open, moving or has wide buttons, and that such a row spends its `hold` past it.
+- The finger's speed, and so which short swipes open or close a row, or run a harmless action.
+- Which button is pressed by a finger that lands again without lifting, and what `touch_up` and `restore` return.
+- That removals come oldest first, the cues, `next_wake`, how far an open row rests aside, and how rows ease into place.
+
+Besides examples, tests/sessions.tests plays long random sessions, with all kinds of settings and rows. After each step it compares the list with a model, and checks that no row jumps or moves the wrong way. The model doesn't work out speeds, so it allows a choice of endings for a finger that lifts while it's moving.
