@@ -73,3 +73,13 @@ test "a row that's removed from under an armed swipe is only removed once" {
   list.touch_up(at(40, 600))
   expect commands_by(edit list, 9000) == ["delete a"]
 }
+
+test "a finger that lands again without lifting presses what it saw" {
+  // The row is held shut, or with flag from 300 to 330. Letting go puts delete under the finger.
+  (x, command) = each((i32(300), ""), (i32(194), "flag a"))
+  var list = opened()
+  list.touch_down("a", at(100, 1000))
+  list.touch_move(at(x, 1100))
+  expect tap(edit list, "a", 320, 2000) is none
+  expect commands_by(edit list, 9000).join(", ") == command
+}
