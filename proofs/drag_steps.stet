@@ -14,7 +14,7 @@ spec fn tapped(held: Drag<Int, Int>) -> Command<Int, Int>? {
 }
 
 fn land(edit list: Inbox, key: Int, touch: Touch) {
-  claim if (old list).drag is none and list.drag is some(held) {
+  claim if followed(list, touch.finger) is some(held) {
     advanced(old list, touch.time).view(key) is some(view)
       and presses(view, held.row, old list.open, touch.x, tapped(held))
   }

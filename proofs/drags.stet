@@ -29,7 +29,7 @@ pub fn one_drag(edit list: Inbox, key: Int, first: Touch, between: [Call], last:
   // A tap runs the button that it landed on, if there was one, and nothing else.
   spec is_tap = not leaves(:touch_move(last), first, settings.slop)
     and not between.any(call => leaves(call, first, settings.slop))
-  claim if is_tap and was_idle and result.shown is not none {
+  claim if is_tap and result.shown is not none {
     listed is some(row)
       and landed_on is some(view)
       and presses(view, row, old list.open, first.x, result.ran)

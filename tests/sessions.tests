@@ -103,7 +103,7 @@ fn Referee.play(edit self, step: Step) {
   if step is :move(x, y, finger) | :lift(x, y, finger) { @follow(at(x, @ms, y, finger), before) }
   stroke_before = copy @stroke
   match step {
-    :land(name, x, finger) => @land(name.name, at(x, @ms, finger: finger))
+    :land(name, x, finger) => @land(name.name, at(x, @ms, finger: finger), before)
     :move(x, y, finger) => @list.touch_move(at(x, @ms, y, finger))
     :lift(x, y, finger) => acted_on = @lift(at(x, @ms, y, finger))
     :cancel(finger) => {
@@ -155,13 +155,14 @@ fn told(step: Step, ms: Int) -> Duration? {
   }
 }
 
-fn Referee.land(edit self, key: Str, touch: Touch) {
+fn Referee.land(edit self, key: Str, touch: Touch, views: [View]) {
   @list.touch_down(key, touch)
   if @stroke is some(stroke) and stroke.first.finger != touch.finger { return }
   @stroke = none
   @selects = @open is none
   if @open?.key != key { @open = none }
-  if @row(key) is some(row) and not @is_removed(key) and @list.view(key) is some(view) {
+  if @row(key) is some(row) and not @is_removed(key) {
+    view = views.first_where(other => other.key == key) else panic("a listed row has a view")
     index = view.buttons.find_where(button => button.x <= touch.x < button.x + button.width)
     is_open = @open?.side.sign == view.offset.sign()
     pressed = if is_open { index.map(found => uncovered(row, view.offset)[found]) } else { none }
