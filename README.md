@@ -96,7 +96,7 @@ The proofs are checked for Int keys and action ids, with any rows and settings. 
 - Only `perform` and lifting a finger run an action. While one finger is being followed, another's reports only tell the time.
 - A drag runs at most one action, on the row first touched, and can only open that row.
 - A drag that leaves the slop upward or downward, and strays at least as far that way as it ends up sideways, opens no row and runs no action.
-- A tap runs the open row's button that was drawn under it when it landed, and nothing if there was none, or if the list has let go of the finger. That's for a tap that begins with no finger down.
+- A tap runs the open row's button that was drawn under it when it landed, and nothing if there was none, or if the list has let go of the finger.
 - A swipe can only run the main action of the side that it's showing, as that was when the finger landed, and never one that needs a tap. If it's destructive, the row was armed by the time that the finger lifted.
 - A swipe that ends less than `flick_time`, or less than `hold`, after it left the slop runs nothing destructive. That's so however far it goes, however long the finger rested first, and whether or not the row was open.
 - On a row that was closed and still, with no finger down, a swipe runs nothing destructive unless it took the row `threshold_percent` of the way across, and came back no more than `hysteresis` from there during its last `hold`.
@@ -113,7 +113,7 @@ No index, sum or conversion can panic. That the samples of a finger's speed are 
 - That a swipe does open its row or run its action when it should, and that the list only lets go of a finger when it should.
 - Where the threshold is for a row that's open, moving or has wide buttons, and that such a row spends its `hold` past it.
 - The finger's speed, and so which short swipes open or close a row, or run a harmless action.
-- Which button is pressed by a finger that lands again without lifting, and what `touch_up` and `restore` return.
+- What `touch_up` and `restore` return.
 - That removals come oldest first, the cues, `next_wake`, how far an open row rests aside, and how rows ease into place.
 
 Besides examples, tests/sessions.tests plays long random sessions, with all kinds of settings and rows. After each step it compares the list with a model, and checks that no row jumps or moves the wrong way. The model doesn't work out speeds, so it allows a choice of endings for a finger that lifts while it's moving.

@@ -189,12 +189,15 @@ pub fn SwipeList.touch_down(edit self, key: K, touch: Touch) {
   @advance(touch.time)
   if @drag is some(held) and held.first.finger != touch.finger { return }
 
-  // If the same finger lands twice, the report that it lifted was lost.
-  @let_go()
+  var landed: Drag<K, Id>? = none
   if @rows.get(key) is some(row) and not @is_removed(key) {
-    @drag = Drag.new(row, @tap_at(row, touch.x), touch)
+    landed = Drag.new(row, @tap_at(row, touch.x), touch)
   }
 
+  // If the same finger lands twice, the report that it lifted was lost. Letting go can move its
+  // row, so this comes after the look at what's under the finger.
+  @let_go()
+  @drag = landed
   if @open is some(open) and open.key != key { @set_open(none) }
 }
 
