@@ -153,3 +153,14 @@ test "a steady flick destroys nothing, even on an open row or after a rest" {
   list.touch_up(at(i32(200 - length * pixels_per_ms), start + length))
   expect commands_by(edit list, 9000).is_empty() and list.take_cues() == [:opened("a")]
 }
+
+test "a flick back calls off a removal, even just after the finger wavered" {
+  var list = new_inbox()
+  list.touch_down("a", at(340, 0))
+  for (x, ms) in [(i32(40), 100), (i32(40), 500), (i32(80), 530), (i32(45), 570)] {
+    list.touch_move(at(x, ms))
+  }
+
+  list.touch_up(at(75, 600))
+  expect commands_by(edit list, 9000).is_empty() and offsets(list) == [0, 0, 0]
+}
