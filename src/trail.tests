@@ -42,3 +42,25 @@ test "a long drag keeps only its latest samples" {
   for ms in 0..10_000 { trail.add(0, ms * 1ms) }
   expect trail.samples.size == 101
 }
+
+type Spot = i32 where -40 <= it <= 40
+type Leg = Int where 11 <= it <= 60
+type Lapse = Int where 1 <= it <= 40
+
+test "nothing before the last turn changes the speed" (
+  earlier: List<(Spot, Lapse)>,
+  out: (Leg, Lapse),
+  back: (Leg, Lapse),
+) {
+  sign = each(1, -1)
+  var points = List<(i32, Int)>(), ms = 0
+  for (x, lapse) in earlier {
+    points.push((x, ms))
+    ms += lapse
+  }
+
+  points.push((i32(sign * out.0), ms))
+  points.push((0, ms + out.1))
+  points.push((i32(sign * back.0), ms + out.1 + back.1))
+  expect speed_of(points) == sign * back.0 * 1000 / back.1
+}
