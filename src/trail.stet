@@ -49,8 +49,10 @@ fn Trail.last_turn(self, slop: Length) -> Size {
   for index in reverse 0..@samples.size {
     distance = Int(last.x) - @samples[index].x
     if direction == 0 and distance.abs() > slop { direction = distance.sign() }
+    if direction == 0 { continue }
     along = if direction < 0 { -distance } else { distance }
-    if direction != 0 and along >= furthest {
+    if along < furthest - slop { break }
+    if along >= furthest {
       turn = index
       furthest = along
     }
