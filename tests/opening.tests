@@ -123,3 +123,13 @@ test "slop says whether a finger twitched or flicked back" {
   list.touch_up(at(205, 50))
   expect offsets(list) == [offset]
 }
+
+test "a flick back closes an open row, even if it ends where the finger landed" {
+  var list = new_inbox()
+  slow_swipe(edit list, "a", 300, 190, 0)
+  list.touch_down("a", at(200, 1000))
+  list.touch_move(at(100, 1200))
+  list.touch_move(at(100, 1500))
+  list.touch_up(each(at(200, 1550), at(210, 1550, y: 15)))
+  expect offsets(list) == [0, 0, 0]
+}
