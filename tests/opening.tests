@@ -133,3 +133,28 @@ test "a flick back closes an open row, even if it ends where the finger landed" 
   list.touch_up(each(at(200, 1550), at(210, 1550, y: 15)))
   expect offsets(list) == [0, 0, 0]
 }
+
+type Spot = i32 where 0 <= it <= 360
+type Stray = i32 where -200 <= it <= 200
+type Lapse = Int where 1 <= it <= 400
+
+test "a flick back closes the row and runs nothing, wherever the swipe has been" (
+  path: List<(Spot, Stray, Lapse)>,
+  x: Spot,
+  y: Stray,
+) {
+  sign: i32 = each(1, -1)
+  var list = new_inbox(), ms = 1000
+  if each(false, true) { slow_swipe(edit list, "a", 180, 180 + 100 * sign, 0) }
+  list.touch_down("a", at(180, ms))
+  list.touch_move(at(180 + 20 * sign, ms))
+  for (across, down, lapse) in path {
+    ms += lapse
+    list.touch_move(at(across, ms, down))
+  }
+
+  list.touch_move(at(x + 50 * sign, ms + 1, y))
+  list.touch_move(at(x + 50 * sign, ms + 200, y))
+  list.touch_up(at(x, ms + 250, y))
+  expect offsets(list) == [0, 0, 0] and list.flush().is_empty()
+}
