@@ -16,7 +16,7 @@
 ## Other rules
 - A drag that first leaves the slop vertically, or exactly diagonally, is a scroll until it lifts. So is one toward a side with no actions.
 - Scrolling, or touching another row, closes the open row. A tap that closes a row does nothing else.
-- A swipe that's canceled, or that turns mostly vertical, leaves its row open or closed as it was.
+- A swipe that's canceled, or that turns mostly vertical, leaves its row open or closed as it was. But a flick back closes it, wherever the finger has been.
 - A swipe keeps to the side that it started on. Past the buttons, a side that no swipe can run moves a third as far as the finger.
 - Buttons that are wider than their row are squeezed into it. The main button covers the others while it's armed.
 - While one finger is being followed, others are ignored. Once the list has let go of it, another can land. If the same finger lands again, its earlier touch is canceled.

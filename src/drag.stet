@@ -152,11 +152,13 @@ pub fn Drag.verdict<K: Owned, Id: Owned + Copy>(
     @row.actions(swipe.side).first() == action and not action.needs_tap
   }
 
+  // A flick back comes first, since even a level one counts as vertical near where it landed.
+  speed = @trail.speed(settings.slop) * swipe.side.sign
+  if speed <= -settings.flick_speed { return :close }
   if @is_mostly_vertical() { return :revert }
 
   gap = @gap(swipe)
-  speed = @trail.speed(settings.slop) * swipe.side.sign
-  if gap == 0 or speed <= -settings.flick_speed { return :close }
+  if gap == 0 { return :close }
 
   is_flick = speed >= settings.flick_speed
   open_width = @row.open_width(swipe.side)

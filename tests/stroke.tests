@@ -105,11 +105,14 @@ pub fn Stroke.endings(self, time: Duration) -> List<Ending> {
   if @gesture == :undecided and @pressed is some(action) { return [:run(action)] }
   grip = @grip else return [:close]
   gap = (@offset() else 0).abs()
-  if @is_vertical() { return [:stay] }
+  has_stopped = time - @stopped.time >= 100ms
+  if @is_vertical() {
+    return if has_stopped { [:stay] } else { [:stay, :close] }
+  }
+
   if gap == 0 { return [:close] }
 
   main = @main(grip)
-  has_stopped = time - @stopped.time >= 100ms
   if @arms_at() is some(armed) and armed <= time {
     return if has_stopped { [:run(main)] } else { [:run(main), :close] }
   }
