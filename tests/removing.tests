@@ -164,3 +164,14 @@ test "a flick back calls off a removal, even just after the finger wavered" {
   list.touch_up(at(75, 600))
   expect commands_by(edit list, 9000).is_empty() and offsets(list) == [0, 0, 0]
 }
+
+test "a flick destroys nothing after a resting finger has rolled just out of the slop" {
+  var list = new_inbox()
+  slow_swipe(edit list, "a", 300, 190, 0)
+  list.touch_down("a", at(200, 1000))
+  list.touch_move(at(189, 1100))
+  for ms in 10..150 by 10 { list.touch_move(at(i32(189 - ms), 3000 + ms)) }
+
+  list.touch_up(at(39, 3150))
+  expect commands_by(edit list, 9000).is_empty() and list.take_cues() == [:opened("a")]
+}
