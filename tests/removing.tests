@@ -175,3 +175,39 @@ test "a flick destroys nothing after a resting finger has rolled just out of the
   list.touch_up(at(39, 3150))
   expect commands_by(edit list, 9000).is_empty() and list.take_cues() == [:opened("a")]
 }
+
+type Spot = i32 where 0 <= it <= 360
+type Lapse = Int where 1 <= it <= 400
+type Rest = Int where 100 <= it <= 2000
+type Tremble = i32 where -5 <= it <= 5
+
+test "a flick from rest destroys nothing, wherever the swipe had stopped short" (
+  path: List<(Spot, Lapse)>,
+  stop: Spot,
+  rest: Rest,
+  trembles: List<Tremble>,
+) {
+  var list = new_inbox(), ms = 1000
+  if each(false, true) { slow_swipe(edit list, "a", 300, 190, 0) }
+  list.touch_down("a", at(200, ms))
+  list.touch_move(at(189, ms))
+  for (x, lapse) in path {
+    ms += lapse
+    list.touch_move(at(x, ms))
+  }
+
+  // It stops where the gap is at least 6 short of where an armed row disarms.
+  x = stop + if list.open is none { i32(32) } else { 176 }
+  list.touch_move(at(x, ms))
+  for index, tremble in trembles {
+    list.touch_move(at(x + tremble, ms + rest * index / trembles.size))
+  }
+
+  // Only a swipe that goes on for the whole of flick_time deletes the row.
+  (length, commands) = each((120, 0), (199, 0), (250, 1))
+  ms += rest
+  for step in 0..length by 10 { list.touch_move(at(x - i32(20 + 8 * step), ms + step)) }
+
+  list.touch_up(at(x - i32(20 + 8 * length), ms + length))
+  expect list.flush().size == commands
+}
