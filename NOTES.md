@@ -1,7 +1,7 @@
 # Notes
 
 ## Open questions
-- **Is a flick that's both quick and long a "long swipe" or a "quick flick"?** It's taken as a flick. A destructive action arms only once the swipe has lasted `flick_time` (200 ms) since it left the slop, and the row has stayed past the threshold for `hold` (100 ms), by the touches' own timestamps. Released sooner, the row just rests open. The spec gives neither number, and they haven't been tried with real fingers.
+- **Is a flick that's both quick and long a "long swipe" or a "quick flick"?** It's taken as a flick. A destructive action arms only once the swipe has lasted `flick_time` (200 ms) since it left the slop or last rested short of the threshold, and the row has stayed past the threshold for `hold` (100 ms), by the touches' own timestamps. Released sooner, the row just rests open. The spec gives neither number, and they haven't been tried with real fingers.
 - **When is a drag "mostly vertical"?** When it has strayed up or down at least as far as it now is sideways from where it began. That's asked when the finger first leaves the slop, and again until it lifts, so a drag that only starts sideways opens nothing.
 - **What if the caller stops listing a row while its undo is offered?** The removal is still delivered, since the row may only be filtered out, and the user did ask for it.
 
@@ -17,6 +17,7 @@
 - A drag that first leaves the slop vertically, or exactly diagonally, is a scroll until it lifts. So is one toward a side with no actions.
 - Scrolling, or touching another row, closes the open row. A tap that closes a row does nothing else.
 - A swipe that's canceled, or that turns mostly vertical, leaves its row open or closed as it was. But a flick back closes it, wherever the finger has been.
+- A finger has rested if it stayed within the slop of one place, or sent no report, for 100 ms. Its speed is an average over the last 100 ms, or since it last turned back by more than the slop.
 - A swipe keeps to the side that it started on. Past the buttons, a side that no swipe can run moves a third as far as the finger.
 - Buttons that are wider than their row are squeezed into it. The main button covers the others while it's armed.
 - While one finger is being followed, others are ignored. Once the list has let go of it, another can land. If the same finger lands again, its earlier touch is canceled.

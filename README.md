@@ -80,7 +80,7 @@ Pass these as `SwipeList.new(Settings { grace: 10s })`. The defaults suit CSS pi
 | `threshold_percent` | 50 | How much of the row's width arms the main action. It's pushed out to twice `hysteresis` past the open buttons, if they're wide. |
 | `hysteresis` | 16 | How far back from the threshold it disarms. |
 | `hold` | 100ms | How long a destructive action has to stay past the threshold. |
-| `flick_time` | 200ms | A swipe that's over sooner is a quick flick, and runs nothing destructive. It's timed from the first report outside the slop. |
+| `flick_time` | 200ms | A swipe that's over sooner is a quick flick, and runs nothing destructive. It's timed from the first report outside the slop, and starts again if the finger rests short of the threshold. |
 | `grace` | 5s | How long a removal can be undone. |
 | `animation` | 250ms | How long a row takes to slide or collapse. Use 0s for reduced motion. |
 
@@ -98,7 +98,7 @@ The proofs are checked for Int keys and action ids, with any rows and settings. 
 - A drag that leaves the slop upward or downward, and strays at least as far that way as it ends up sideways, opens no row and runs no action.
 - A tap runs the open row's button that was drawn under it when it landed, and nothing if there was none, or if the list has let go of the finger.
 - A swipe can only run the main action of the side that it's showing, as that was when the finger landed, and never one that needs a tap. If it's destructive, the row was armed by the time that the finger lifted.
-- A swipe that ends less than `flick_time`, or less than `hold`, after it left the slop runs nothing destructive. That's so however far it goes, however long the finger rested first, and whether or not the row was open.
+- A swipe that ends less than `flick_time`, or less than `hold`, after it left the slop runs nothing destructive. That's so however far it goes, however long the finger rested inside the slop first, and whether or not the row was open.
 - On a row that was closed and still, with no finger down, a swipe runs nothing destructive unless it took the row `threshold_percent` of the way across, and came back no more than `hysteresis` from there during its last `hold`.
 
 **Removals** (proved.stet)
@@ -112,6 +112,7 @@ No index, sum or conversion can panic. That the samples of a finger's speed are 
 ## What's only tested
 - That a swipe does open its row or run its action when it should, and that the list only lets go of a finger when it should.
 - Where the threshold is for a row that's open, moving or has wide buttons, and that such a row spends its `hold` past it.
+- That a flick destroys nothing when it starts from a rest in the middle of a swipe.
 - The finger's speed, and so which short swipes open or close a row, or run a harmless action.
 - What `touch_up` and `restore` return.
 - That removals come oldest first, the cues, `next_wake`, how far an open row rests aside, and how rows ease into place.

@@ -147,7 +147,7 @@ fn move(edit list: Inbox, touch: Touch) {
   claim if followed(old list, touch.finger) is some(before)
       and list.drag is some(held)
       and held.phase is :swiping(swipe) {
-    held.phase == before.phase or (before.phase is :undecided and swipe.start == held.last.time)
+    held.phase == before.phase or (before.phase is not :scrolling and swipe.start == held.last.time)
   }
 
   claim if followed(old list, touch.finger) is some(before)

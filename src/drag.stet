@@ -13,7 +13,7 @@ pub data Swipe {
   side: Side,
   origin: Distance,   // The x from which the row follows the finger.
   first_gap: Length,  // How far the row had already moved by then.
-  start: Duration,    // The time of the first report outside the slop.
+  start: Duration,    // The time of the first report outside the slop, or after a rest.
 }
 
 // A drag is `undecided` until it leaves the slop, and then it never changes its mind.
@@ -62,6 +62,12 @@ pub fn Drag.move(edit self, touch: Touch, offset: Int, settings: Settings) {
 
   @last = Touch { ..touch, time: max(touch.time, @last.time) }
   @drift = max(@drift, (Int(touch.y) - @first.y).abs())
+
+  // A flick is no less a flick for starting from a rest in the middle of a swipe.
+  if @past_since is none and @trail.has_rested(@last.time, settings.slop) {
+    if edit @phase is :swiping(swipe) { swipe.start = @last.time }
+  }
+
   @trail.add(@last.x, @last.time)
   if @phase is :undecided { @phase = @recognize(offset, settings.slop) }
   @past_since = if @is_past_threshold(settings) { @past_since else @last.time } else { none }

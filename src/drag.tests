@@ -110,12 +110,18 @@ test "a destructive action has to be held past the threshold" {
   row = Row { ..mail(), left: [Action { id: "x", effect: each(Effect.destructive, :removal) }] }
   expect lifted(dragged([(350, 0, 50)], row)) == :open
   expect lifted(dragged([(190, 0, 50), (350, 0, 149)], row)) == :open
-  expect lifted(dragged([(20, 0, 50), (190, 0, 250), (350, 0, 349)], row)) == :open
-  expect lifted(dragged([(20, 0, 50), (190, 0, 250), (350, 0, 350)], row)) is :commit(_)
+  steady: List<(i32, i32, Int)> = [(20, 0, 50), (80, 0, 120), (140, 0, 190), (190, 0, 250)]
+  expect lifted(dragged(steady + [(350, 0, 349)], row)) == :open
+  expect lifted(dragged(steady + [(350, 0, 350)], row)) is :commit(_)
 
   // The swipe also has to last longer than a flick.
   expect lifted(dragged([(190, 0, 50), (350, 0, each(150, 249))], row)) == :open
   expect lifted(dragged([(190, 0, 50), (350, 0, 250)], row)) is :commit(_)
+
+  // A rest of 100 ms short of the threshold starts that time again.
+  expect lifted(dragged([(20, 0, 50), (190, 0, 149), (350, 0, 300)], row)) is :commit(_)
+  expect lifted(dragged([(20, 0, 50), (190, 0, 150), (350, 0, 349)], row)) == :open
+  expect lifted(dragged([(20, 0, 50), (190, 0, 150), (350, 0, 350)], row)) is :commit(_)
 
   // Time that's spent short of the threshold doesn't count, and nor does an earlier visit.
   expect lifted(dragged([(20, 0, 50), (21, 0, 5000), (350, 0, 5050)], row)) == :open

@@ -1,7 +1,8 @@
 // Measures how fast a finger is moving sideways.
 import ./rows { Length }
 
-// The speed is an average over this long, so that a twitch as the finger lifts isn't a flick.
+// The speed is an average over this long, so that a twitch as the finger lifts isn't a flick. A
+// finger that stays put for this long is at rest.
 const window = 100ms
 
 data Sample { x: i32, time: Duration }
@@ -20,6 +21,18 @@ pub fn Trail.add(edit self, x: i32, time: Duration) {
 
     _ = @samples.pop_front()
   }
+}
+
+// Whether the finger has stayed within the slop of where it is, for the whole window before `now`.
+pub fn Trail.has_rested(self, now: Duration, slop: Length) -> Bool {
+  last = @samples.last() else return false
+  for index in reverse 0..@samples.size {
+    sample = @samples[index]
+    if (Int(sample.x) - last.x).abs() > slop { return false }
+    if now - sample.time >= window { return true }
+  }
+
+  false
 }
 
 // In pixels a second, and positive to the right. It's 0 until there are samples from two times.

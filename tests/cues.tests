@@ -18,6 +18,7 @@ test "a destructive action arms while the finger is held still" {
   var list = new_inbox()
   list.touch_down("a", at(340, 0))
   list.touch_move(at(320, 0))
+  list.touch_move(at(240, 50))
   list.touch_move(at(40, 100))
   list.advance(199ms)
   expect list.take_cues().is_empty()

@@ -23,6 +23,7 @@ test "the main button spreads when it arms, and the row slides out and collapses
   var list = new_inbox(200ms)
   list.touch_down("a", at(340, 0))
   list.touch_move(at(320, 0))
+  list.touch_move(at(240, 50))
   list.touch_move(at(130, 100))
   expect film(edit list, [200, 300, 400])
     == ["-200 60 [100, 100]", "-200 60 [187, 13]", "-200 60 [200, 0]"]
@@ -124,6 +125,7 @@ test "the list says when it next needs the time" {
   expect list.next_wake() is none
   list.touch_down("a", at(340, 0))
   list.touch_move(at(320, 0))
+  list.touch_move(at(240, 50))
   list.touch_move(at(40, 100))
   expect list.next_wake() == 200ms
   list.touch_up(at(40, 300))

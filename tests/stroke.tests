@@ -6,7 +6,7 @@ import ./inbox { Verb }
 // `open` holds the sign of the row's offset.
 pub type Ending = stay | close | open(Int) | run(Action<Verb>)
 
-// Where and when a swipe picked its row up.
+// Where a swipe picked its row up, and when the finger last set off.
 data Grip { sign: Int, x: Int, gap: Int, time: Duration }
 
 pub type Stroke {
@@ -17,6 +17,7 @@ pub type Stroke {
   settings: Settings,
   pressed: Action<Verb>?,
   stopped: Touch,  // The first report from where the finger now is.
+  reports: List<Touch>,
   grip: Grip? = none,
   past_since: Duration? = none,
 }
@@ -27,7 +28,7 @@ pub fn Stroke.new(
   pressed: Action<Verb>?,
   settings: Settings,
 ) -> Stroke {
-  Stroke { row, first, settings, pressed, stopped: first }
+  Stroke { row, first, settings, pressed, stopped: first, reports: [first] }
 }
 
 pub fn uncovered(row: Row<Text, Verb>, offset: Int) -> List<Action<Verb>> {
@@ -40,6 +41,12 @@ pub fn open_gap(row: Row<Text, Verb>, sign: Int) -> Int {
 
 // `offset` is where the row was drawn just before this report.
 pub fn Stroke.follow(edit self, touch: Touch, offset: Int) {
+  if @past_since is none and @has_rested(touch.time) and edit @grip is some(held) {
+    held.time = touch.time
+  }
+
+  @reports.retain(report => report.time < touch.time)
+  @reports.push(touch)
   if touch.x != @stopped.x { @stopped = touch }
   @drift = max(@drift, (Int(touch.y) - @first.y).abs())
   sideways = Int(touch.x) - @first.x
@@ -61,6 +68,12 @@ pub fn Stroke.follow(edit self, touch: Touch, offset: Int) {
   } else if short_by <= 0 and @past_since is none {
     @past_since = touch.time
   }
+}
+
+// Whether the finger has been within the slop of its last report for the 100 ms before this time.
+fn Stroke.has_rested(self, time: Duration) -> Bool {
+  from = @reports.find_last_where(report => report.time <= time - 100ms) else return false
+  @reports[from..].all(report => (Int(report.x) - @stopped.x).abs() <= @settings.slop)
 }
 
 fn Stroke.is_vertical(self) -> Bool { @drift >= (Int(@stopped.x) - @first.x).abs() }
