@@ -1,9 +1,13 @@
 # Notes
 
 ## Open questions
-- **Is a flick that's both quick and long a "long swipe" or a "quick flick"?** It's taken as a flick. A destructive action arms only once the swipe has lasted `flick_time` (200 ms) since it left the slop or last rested short of the threshold, and the row has stayed past the threshold for `hold` (100 ms), by the touches' own timestamps. Released sooner, the row just rests open. The spec gives neither number, and they haven't been tried with real fingers.
-- **When is a drag "mostly vertical"?** When it has strayed up or down at least as far as it now is sideways from where it began. That's asked when the finger first leaves the slop, and again until it lifts, so a drag that only starts sideways opens nothing.
-- **What if the caller stops listing a row while its undo is offered?** The removal is still delivered, since the row may only be filtered out, and the user did ask for it.
+- **Is a flick that's both quick and long a "long swipe" or a "quick flick"?** It's taken as a flick. A destructive action arms only once the swipe has lasted `flick_time` (200 ms) since it left the slop or last rested short of the threshold, and the row has stayed past the threshold for `hold` (100 ms), by the touches' own timestamps. Released sooner, the row just rests open. The spec gives neither number, and they haven't been tried with real fingers. A flick that follows a drag with no rest between counts as one long swipe. A `hold` of 200 ms would refuse that too, but would make every long swipe wait longer.
+- **When is a drag "mostly vertical"?** When it has strayed up or down at least as far as it now is sideways from where it began. That's asked when the finger first leaves the slop, and again until it lifts, so a drag that only starts sideways opens nothing. But one that starts sideways, goes 100 pixels up and then 200 down, and ends 110 across does open its row. Measuring from its highest point to its lowest would refuse it.
+- **What if the caller stops listing a row while its undo is offered?** The removal is still delivered, since the row may only be filtered out, and the user did ask for it. If the key is then listed again from stale data, it's a new row, which can be removed a second time. Remembering delivered keys would stop that, but no key could be reused.
+- **Should a late tap or undo be judged by its own timestamp?** It's judged by the latest time that the list has been told. So if a frame is handled ahead of it, an undo that was pressed just in time is refused, and a tap on a row that was still sliding open can press a button that hadn't reached the finger. The list could instead honor an undo until the removal is taken, and ignore a tap that's stamped before the latest frame.
+- **Should a new finger take over from one whose lift was lost?** Only one with the same number does. Where each touch gets a new number, the list ignores them all until `touch_cancel` or `close`. Letting any finger take over would let a stray one end a swipe.
+- **Should a swipe the other way work on a row that's still sliding shut?** It keeps to the side that's showing, even by one pixel, so for about 200 ms such a swipe does nothing. It could instead cross over once that side is shut.
+- **Should a swipe run an action when the buttons fill the whole row?** The threshold is then beyond the row's width, so a swipe across the closed row only opens it. On the open row, 42 more pixels arm the action, though the row can't move. Such a side could instead take only taps.
 
 ## Rules that must always hold
 1. At most one row rests open.
