@@ -1,11 +1,8 @@
 # Notes
 
 ## Open questions
-- **Is a flick that's both quick and long a "long swipe" or a "quick flick"?** It's taken as a flick. A destructive action arms only once the swipe has lasted `flick_time` (200 ms) since it left the slop or last rested short of the threshold, and the row has stayed past the threshold for `hold` (100 ms), by the touches' own timestamps. Released sooner, the row just rests open. The spec gives neither number, and they haven't been tried with real fingers. A flick that follows a drag with no rest between counts as one long swipe. A `hold` of 200 ms would refuse that too, but would make every long swipe wait longer.
 - **When is a drag "mostly vertical"?** When it has strayed up or down at least as far as it now is sideways from where it began. That's asked when the finger first leaves the slop, and again until it lifts, so a drag that only starts sideways opens nothing. But one that starts sideways, goes 100 pixels up and then 200 down, and ends 110 across does open its row. Measuring from its highest point to its lowest would refuse it.
-- **What if the caller stops listing a row while its undo is offered?** The removal is still delivered, since the row may only be filtered out, and the user did ask for it. If the key is then listed again from stale data, it's a new row, which can be removed a second time. Remembering delivered keys would stop that, but no key could be reused.
 - **Should a late tap or undo be judged by its own timestamp?** It's judged by the latest time that the list has been told. So if a frame is handled ahead of it, an undo that was pressed just in time is refused, and a tap on a row that was still sliding open can press a button that hadn't reached the finger. The list could instead honor an undo until the removal is taken, and ignore a tap that's stamped before the latest frame.
-- **Should a new finger take over from one whose lift was lost?** Only one with the same number does. Where each touch gets a new number, the list ignores them all until `touch_cancel` or `close`. Letting any finger take over would let a stray one end a swipe.
 - **Should a swipe the other way work on a row that's still sliding shut?** It keeps to the side that's showing, even by one pixel, so for about 200 ms such a swipe does nothing. It could instead cross over once that side is shut.
 - **Should a swipe run an action when the buttons fill the whole row?** The threshold is then beyond the row's width, so a swipe across the closed row only opens it. On the open row, 42 more pixels arm the action, though the row can't move. Such a side could instead take only taps.
 
@@ -20,14 +17,16 @@
 ## Other rules
 - A drag that first leaves the slop vertically, or exactly diagonally, is a scroll until it lifts. So is one toward a side with no actions.
 - Scrolling, or touching another row, closes the open row. A tap that closes a row does nothing else.
-- A swipe that's canceled, or that turns mostly vertical, leaves its row open or closed as it was. But a flick back closes it, wherever the finger has been.
+- Whether a swipe is mostly vertical is judged until it lifts. One that ends so, or that's canceled, leaves its row open or closed as it was. But a flick back closes it, wherever the finger has been.
+- A flick that's long but quick only opens a destructive side. A flick that follows a drag with no rest between is one long swipe.
 - A finger has rested if it stayed within the slop of one place, or sent no report, for 100 ms. Its speed is an average over the last 100 ms, or since it last turned back by more than the slop.
 - A swipe keeps to the side that it started on. Past the buttons, a side that no swipe can run moves a third as far as the finger.
 - Buttons that are wider than their row are squeezed into it. The main button covers the others while it's armed.
-- While one finger is being followed, others are ignored. Once the list has let go of it, another can land. If the same finger lands again, its earlier touch is canceled.
+- While one finger is being followed, others are ignored. Once the list has let go of it, another can land. If the same finger lands again, its earlier touch is canceled. A finger with another number never takes over from one whose lift was lost.
 - A row whose width or actions change closes, and a touch on it is canceled. If the side that it's showing has no actions left, it shuts at once, with no slide.
 - `perform` closes the open row and cancels any touch, whichever row they're on.
 - Several removals can wait at once, each with its own deadline, and they're delivered oldest first.
+- A removal is delivered even if its row is no longer listed. A key that's listed again after that is a new row.
 - A row whose removal was delivered stays collapsed until it's restored, or left out of the rows. After that, its key can be a new row.
 - A row that's left out of the rows stops moving. If its key is listed again, it starts at rest.
 - The list's time never goes back. An undo is judged by the latest time that the list has been told, even if it's stamped earlier.

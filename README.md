@@ -59,6 +59,8 @@ Pass on the touches and undos that are waiting before you `advance` to a frame's
 
 Keep listing a removed row until its command comes, so that an undo has something to bring back. Then drop it. Removals that are waiting are only in memory, so if the program dies, their rows stay.
 
+**Don't relist a removed row from stale data.** Its command comes even if you've stopped listing it, as under a filter. A key that has been both delivered and left out is forgotten, so if you list it again it's a new row, which shows and can be removed a second time.
+
 A touch, a frame or a `view` costs the same however many rows there are. A touch or a frame looks at each row that's moving, and a frame or an `undo` at each removal that's waiting.
 
 ## Actions
