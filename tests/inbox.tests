@@ -35,6 +35,31 @@ pub fn slow_swipe(edit list: Inbox, key: Str, from: i32, to: i32, start_ms: Int)
   list.touch_up(at(to, start_ms + 300))
 }
 
+// The reports of a finger that goes steadily from each of these points to the next, every 10 ms.
+pub fn steady(points: [Touch]) -> List<Touch> {
+  var reports = List<Touch>()
+  for index, to in points[1..] {
+    from = points[index]
+    steps = (to.time - from.time) / 10ms
+    for step in 1..=steps {
+      reports.push(Touch {
+        x: i32(from.x + (to.x - from.x) * step / steps),
+        y: i32(from.y + (to.y - from.y) * step / steps),
+        time: from.time + step * 10ms,
+      })
+    }
+  }
+
+  reports
+}
+
+// Lands at the first point, goes steadily through the others, and lifts at the last.
+pub fn drag_through(edit list: Inbox, key: Str, points: [Touch]) -> ignorable Text? {
+  list.touch_down(key, points[0])
+  for report in steady(points) { list.touch_move(report) }
+  list.touch_up(points[points.size - 1])
+}
+
 pub fn offsets(list: Inbox) -> List<Int> { list.views().map(row => row.offset) }
 
 pub fn heights(list: Inbox) -> List<Int> { list.views().map(row => Int(row.height)) }

@@ -1,4 +1,6 @@
-import ./inbox { Inbox, at, commands_by, heights, mails, new_inbox, offsets, slow_swipe }
+import ./inbox {
+  Inbox, at, commands_by, drag_through, heights, mails, new_inbox, offsets, slow_swipe,
+}
 
 // Row "a" rests open, with flag from 216 to 288, and delete from there to 360.
 fn opened() -> Inbox {
@@ -82,4 +84,34 @@ test "a finger that lands again without lifting presses what it saw" {
   list.touch_move(at(x, 1100))
   expect tap(edit list, "a", 320, 2000) is none
   expect commands_by(edit list, 9000).join(", ") == command
+}
+
+// Row "a" slides open from 40 ms to 290 ms. Flag passes under x 325, and then delete stops there.
+fn flicked_open() -> Inbox {
+  var list = new_inbox(250ms)
+  drag_through(edit list, "a", [at(340, 0), at(300, 40)])
+  list
+}
+
+test "a tap on a row that's sliding open presses the button that's passing" {
+  var list = flicked_open()
+  list.advance(each(40ms, 50ms))
+  expect tap(edit list, "a", 325, 50) is none
+  expect commands_by(edit list, 9000) == ["flag a"]
+}
+
+test "a late tap on a row that was still sliding open only closes it" {
+  var list = flicked_open()
+  (frame, ms) = each((90ms, 50), (1040ms, 50), (1040ms, 289))
+  list.advance(frame)
+  expect tap(edit list, "a", 325, ms) is none
+  expect commands_by(edit list, 9000) == [] and offsets(list) == [0, 0, 0]
+}
+
+test "a late tap on a row that was at rest presses its button" {
+  var list = flicked_open()
+  list.advance(1040ms)
+  list.touch_down("a", at(325, each(290, 1000)))
+  list.touch_up(at(325, 1060))
+  expect list.undo_offers().map(offer => (offer.action, offer.deadline)) == [(:delete, 6060ms)]
 }
