@@ -56,6 +56,34 @@ pub fn one_drag(edit list: Inbox, key: Int, first: Touch, between: [Call], last:
   lift(edit list, last)
 }
 
+// The same drag, if it's a tap and a frame of any later time is handled ahead of it.
+pub fn late_tap(
+  edit list: Inbox,
+  frame: Duration,
+  key: Int,
+  first: Touch,
+  between: [Call],
+  last: Touch,
+) -> Ending {
+  require list.now <= first.time <= frame and last.finger == first.finger
+  proved require every call in between { not lands_or_lifts(call, first.finger) }
+  proved require not leaves(:touch_move(last), first, list.settings.slop)
+    and not between.any(call => leaves(call, first, list.settings.slop))
+
+  // It only runs the button that was under the finger when it landed. If the rows had had time to
+  // stop by then, it does run it.
+  spec had_stopped =
+    (old list).gesture() != :swiping and first.time >= old list.now + old list.settings.animation
+  claim if result.ran is not none or (had_stopped and result.shown is not none) {
+    (old list).rows.get(key) is some(row)
+      and advanced(old list, first.time).view(key) is some(seen)
+      and presses(seen, row, old list.open, first.x, result.ran)
+  }
+
+  list.advance(frame)
+  one_drag(edit list, key, first, between, last)
+}
+
 // The same drag, if it leaves the slop. This returns whether it ran anything destructive. `moment`
 // is any time at all, and the claims go by the finger's own stamps, however late the frames are.
 pub fn swipe_destroys(

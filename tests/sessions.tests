@@ -1,7 +1,9 @@
 // Plays sessions of jumbled touches, changes and slow frames, and watches them from outside for a
 // broken rule. The referee has its own records, and uses none of the package's helpers.
 import random
-import swipe { Action, Command, Effect, Length, OpenRow, Row, RowView, Settings, Touch, Width }
+import swipe {
+  Action, Button, Command, Effect, Length, OpenRow, Row, RowView, Settings, Touch, Width,
+}
 import ./inbox { Inbox, Verb, at, mail }
 import ./stroke { Ending, Stroke, open_gap, uncovered }
 
@@ -38,9 +40,11 @@ data Referee {
   list: Inbox,
   rows: List<Row<Text, Verb>> = [],
   ms: Int = 0,
-  now: Duration = 0s,  // The latest time that the list has been told.
+  now: Duration = 0s,           // The latest time that the list has been told.
+  overtaken: List<Inbox> = [],  // The list before each frame that's ahead of the touches.
   stroke: Stroke? = none,
-  selects: Bool = false,  // Whether the stroke began with no row open.
+  under_finger: Verb? = none,  // The button that was where the stroke landed, at that time.
+  selects: Bool = false,       // Whether the stroke began with no row open.
   open: OpenRow<Text>? = none,
   armed: Text? = none,
   ready: List<Command<Text, Verb>> = [],
@@ -115,7 +119,11 @@ fn Referee.play(edit self, step: Step) {
       @list.advance(@ms * 1ms)
     }
     :miss_frames(ms) => @ms += ms
-    :slow_frame(ms) => @list.advance((@ms + ms) * 1ms)
+    :slow_frame(ms) => {
+      if @list.now <= time { @overtaken.clear() }
+      @overtaken.push(@list)
+      @list.advance((@ms + ms) * 1ms)
+    }
     :relist(listed) => @relist(listed.map(row_of))
     :perform(name, verb) => acted_on = @perform(name.name, verb)
     :undo(name) => {
@@ -163,11 +171,22 @@ fn Referee.land(edit self, key: Str, touch: Touch, views: [View]) {
   if @open?.key != key { @open = none }
   if @row(key) is some(row) and not @is_removed(key) {
     view = views.first_where(other => other.key == key) else panic("a listed row has a view")
-    index = view.buttons.find_where(button => button.x <= touch.x < button.x + button.width)
+    seen = if touch.time < @now { @earlier_view(key, touch.time) } else { some(view) }
+    @under_finger = seen?.buttons.first_where(button => covers(button, touch.x))?.action
+    index = view.buttons.find_where(button => covers(button, touch.x))
     is_open = @open?.side.sign == view.offset.sign()
     pressed = if is_open { index.map(found => uncovered(row, view.offset)[found]) } else { none }
     @stroke = Stroke.new(row, touch, pressed, @list.settings)
   }
+}
+
+fn covers(button: Button<Verb>, x: Int) -> Bool { button.x <= x < button.x + button.width }
+
+// How a row looked at a time that a slow frame has passed over.
+fn Referee.earlier_view(self, key: Str, time: Duration) -> View? {
+  var list = copy @overtaken.last_where(was => was.now <= time) else panic("a frame passed it")
+  list.advance(time)
+  list.view(key)
 }
 
 fn Referee.follow(edit self, touch: Touch, views: [View]) {
@@ -208,6 +227,9 @@ fn Referee.lift(edit self, touch: Touch) -> Text? {
   :run(action) = try chosen else return none
   is_brief = touch.time - stroke.first.time < max(@list.settings.hold, @list.settings.flick_time)
   expect is_tap or (is_sideways and (action.effect == :harmless or not is_brief))
+
+  // Nor does a tap run a button that wasn't under it when it landed.
+  expect not is_tap or @under_finger == action.id
   if is_tap { @taps_run += 1 } else if action.effect != :harmless { @destructive_swipes += 1 }
   @run(key, action)
   key
