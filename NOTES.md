@@ -2,7 +2,7 @@
 
 ## Open questions
 - **When is a drag "mostly vertical"?** When it has strayed up or down at least as far as it now is sideways from where it began. That's asked when the finger first leaves the slop, and again until it lifts, so a drag that only starts sideways opens nothing. But one that starts sideways, goes 100 pixels up and then 200 down, and ends 110 across does open its row. Measuring from its highest point to its lowest would refuse it.
-- **Should a late tap or undo be judged by its own timestamp?** It's judged by the latest time that the list has been told. So if a frame is handled ahead of it, an undo that was pressed just in time is refused, and a tap on a row that was still sliding open can press a button that hadn't reached the finger. The list could instead honor an undo until the removal is taken, and ignore a tap that's stamped before the latest frame.
+- **Should a late undo be judged by its own timestamp?** It's judged by the latest time that the list has been told. So if a frame is handled ahead of it, an undo that was pressed just in time is refused. The list could instead honor an undo until the removal is taken.
 - **Should a swipe the other way work on a row that's still sliding shut?** It keeps to the side that's showing, even by one pixel, so for about 200 ms such a swipe does nothing. It could instead cross over once that side is shut.
 - **Should a swipe run an action when the buttons fill the whole row?** The threshold is then beyond the row's width, so a swipe across the closed row only opens it. On the open row, 42 more pixels arm the action, though the row can't move. Such a side could instead take only taps.
 
@@ -11,12 +11,13 @@
 2. Scrolling never opens a row or runs an action, and nor does any other mostly vertical drag.
 3. A quick flick never destroys anything.
 4. Each removal is either undone or delivered exactly once, and I can undo it for the whole grace period. A delivered row that's still listed can't be removed again, unless it's restored.
-5. An action goes to the row that I first touched, even if the list reorders under my finger, and it's the one that I pressed or swiped to.
+5. An action goes to the row that I first touched, even if the list reorders under my finger, and it's the one that I pressed or swiped to. A tap never runs a button that wasn't under my finger when it landed, however late it's handled.
 6. The buttons exactly fill the gap that the row leaves.
 
 ## Other rules
 - A drag that first leaves the slop vertically, or exactly diagonally, is a scroll until it lifts. So is one toward a side with no actions.
 - Scrolling, or touching another row, closes the open row. A tap that closes a row does nothing else.
+- For a late tap, an open row has come to rest one `animation` after the list let go of its last swipe, however little it had to slide.
 - Whether a swipe is mostly vertical is judged until it lifts. One that ends so, or that's canceled, leaves its row open or closed as it was. But a flick back closes it, wherever the finger has been.
 - A flick that's long but quick only opens a destructive side. A flick that follows a drag with no rest between is one long swipe.
 - A finger has rested if it stayed within the slop of one place, or sent no report, for 100 ms. Its speed is an average over the last 100 ms, or since it last turned back by more than the slop.

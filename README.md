@@ -55,7 +55,7 @@ demo/main.stet is a whole inbox to start from. Build it with `stet build demo/ma
 
 Distances are whole pixels. A touch's `x` is from the left edge of a closed row, and its `y` is on the screen, so that it doesn't scroll with the list. Times are Durations on one steady clock of your choice. Give each touch the time when it happened, and not when you handled it.
 
-Pass on the touches and undos that are waiting before you `advance` to a frame's time, since a late one meets the rows and deadlines as they are by then. Do `advance` before `set_rows`, or a row that it closes may jump shut. And end every touch with `touch_up` or `touch_cancel`, because other fingers are ignored until then.
+Pass on the touches and undos that are waiting before you `advance` to a frame's time, since a late one meets the rows and deadlines as they are by then. A tap that's stamped before the list's time, and before its row came to rest open, only closes the row. Do `advance` before `set_rows`, or a row that it closes may jump shut. And end every touch with `touch_up` or `touch_cancel`, because other fingers are ignored until then.
 
 Keep listing a removed row until its command comes, so that an undo has something to bring back. Then drop it. Removals that are waiting are only in memory, so if the program dies, their rows stay.
 
@@ -100,7 +100,8 @@ The proofs are checked for Int keys and action ids, with any rows and settings. 
 - Only `perform` and lifting a finger run an action. While one finger is being followed, another's reports only tell the time.
 - A drag runs at most one action, on the row first touched, and can only open that row.
 - A drag that leaves the slop upward or downward, and strays at least as far that way as it ends up sideways, opens no row and runs no action.
-- A tap runs the open row's button that was under it when it landed, and nothing if there was none, or if the list has let go of the finger. If the list had already been told a later time, it's the button that was there at that time.
+- A tap that isn't late runs the open row's button that was under it when it landed, and nothing if there was none, or if the list has let go of the finger.
+- If a later frame is handled ahead of a tap, it runs that same button or nothing, and it does run it if the rows had had time to stop before it landed.
 - A swipe can only run the main action of the side that it's showing, as that was when the finger landed, and never one that needs a tap. If it's destructive, the row was armed by the time that the finger lifted.
 - A swipe that ends less than `flick_time`, or less than `hold`, after it left the slop runs nothing destructive. That's so however far it goes, however long the finger rested inside the slop first, and whether or not the row was open.
 - On a row that was closed and still, with no finger down, a swipe runs nothing destructive unless it took the row `threshold_percent` of the way across, and came back no more than `hysteresis` from there during its last `hold`.
@@ -118,6 +119,7 @@ No index, sum or conversion can panic. That the samples of a finger's speed are 
 - Where the threshold is for a row that's open, moving or has wide buttons, and that such a row spends its `hold` past it.
 - That a flick destroys nothing when it starts from a rest in the middle of a swipe.
 - The finger's speed, and so which short swipes open or close a row, or run a harmless action.
+- That a late tap runs no other button when more than frames was handled ahead of it, such as the late lift that opened its row.
 - What `touch_up` and `restore` return.
 - That removals come oldest first, the cues, `next_wake`, how far an open row rests aside, and how rows ease into place.
 

@@ -71,6 +71,7 @@ pub type SwipeList<K: Key + Copy + Owned, Id: Equal + Copy + Owned> {
 
   // The row that rests open. It stays set while that row is swiped again, until the finger lifts.
   pub readonly open: OpenRow<K>? = none,
+  rests_from: Duration = -forever,  // When the open row's latest motion ends.
   internal readonly rows: Map<K, Row<K, Id>> = Map(),
   internal readonly drag: Drag<K, Id>? = none,
   armed: K? = none,  // The row that the cues have said is armed.
@@ -90,6 +91,12 @@ pub type SwipeList<K: Key + Copy + Owned, Id: Equal + Copy + Owned> {
   claim every _, motion in @motions { motion.end <= @now + @settings.animation }
   claim if @drag is some(held) { held.last.time <= @now }
   claim if @armed is some(key) { is_swiping(@drag, key) }
+
+  // `rests_from` outlasts the motion, which is dropped by the first frame after it ends.
+  claim @rests_from <= @now + @settings.animation
+  claim if @open is some(open) and @motions.get(open.key) is some(motion) {
+    motion.end <= @rests_from
+  }
 
   // A key that's dropped leaves nothing for a new row to inherit, apart from a waiting removal.
   claim every key, _ in @motions { @rows.has(key) }
@@ -191,7 +198,7 @@ pub fn SwipeList.touch_down(edit self, key: K, touch: Touch) {
 
   var landed: Drag<K, Id>? = none
   if @rows.get(key) is some(row) and not @is_removed(key) {
-    landed = Drag.new(row, @tap_at(row, touch.x), touch)
+    landed = Drag.new(row, @tap_at(row, touch), touch)
   }
 
   // If the same finger lands twice, the report that it lifted was lost. Letting go can move its
@@ -202,13 +209,21 @@ pub fn SwipeList.touch_down(edit self, key: K, touch: Touch) {
 }
 
 // Only the open row's buttons can be pressed, and not those of a row that's on its way to closing.
-fn SwipeList.tap_at(self, row: Row<K, Id>, x: Int) -> Tap<Id> {
+fn SwipeList.tap_at(self, row: Row<K, Id>, touch: Touch) -> Tap<Id> {
   open = @open else return :select
+  if @has_moved_since(touch.time) { return :dismiss }
   view = @view_of(row)
   if open.key != row.key or view.offset.sign() != open.side.sign { return :dismiss }
+  x = touch.x
   index =
     view.buttons.find_where(button => button.x <= x < button.x + button.width) else return :dismiss
   :press(open.side, row.actions(open.side)[index])
+}
+
+// Whether the list is past this time, and the open row hadn't come to rest by then. If so, its
+// buttons may not be where they were.
+internal fn SwipeList.has_moved_since(self, time: Duration) -> Bool {
+  time < @now and (time < @rests_from or @gesture() == :swiping)
 }
 
 pub fn SwipeList.touch_move(edit self, touch: Touch) {
@@ -277,6 +292,7 @@ fn SwipeList.set_open(edit self, take open: OpenRow<K>?) {
   if @open is some(before) { @animate(before.key) }
   if open is some(after) {
     @animate(after.key)
+    @rests_from = @now + @settings.animation
     @cues.push(:opened(after.key))
   }
 
@@ -467,6 +483,7 @@ fn SwipeList.animate(edit self, key: K, exit: Pose? = none) {
   row = @rows.get(key) else return
   motion = Motion { from: @pose(row), start: @now, end: @now + @settings.animation, exit }
   @motions[key] = motion
+  if @open?.key == key { @rests_from = motion.end }
 }
 
 // The key of the row that this finger is on, if it's the finger that's being followed.

@@ -15,8 +15,12 @@ spec fn tapped(held: Drag<Int, Int>) -> Command<Int, Int>? {
 
 fn land(edit list: Inbox, key: Int, touch: Touch) {
   claim if followed(list, touch.finger) is some(held) {
-    advanced(old list, touch.time).view(key) is some(view)
-      and presses(view, held.row, old list.open, touch.x, tapped(held))
+    if (old list).has_moved_since(touch.time) {
+      tapped(held) is none
+    } else {
+      advanced(old list, touch.time).view(key) is some(view)
+        and presses(view, held.row, old list.open, touch.x, tapped(held))
+    }
   }
 
   claim if (old list).drag is none and list.open is some(open) { open.key == key }

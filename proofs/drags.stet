@@ -26,10 +26,13 @@ pub fn one_drag(edit list: Inbox, key: Int, first: Touch, between: [Call], last:
   claim if result.ran is some(command) { command.key == key and result.shown is not none }
   claim if result.opened is some(open) { open.key == key }
 
-  // A tap runs the button that it landed on, if there was one, and nothing else.
+  // A tap runs the button that it landed on, if there was one, and nothing else. If it's handled
+  // too late to tell which that was, it runs nothing.
   spec is_tap = not leaves(:touch_move(last), first, settings.slop)
     and not between.any(call => leaves(call, first, settings.slop))
-  claim if is_tap and result.shown is not none {
+  spec is_too_late = (old list).has_moved_since(first.time)
+  claim if is_tap and is_too_late { result.ran is none }
+  claim if is_tap and not is_too_late and result.shown is not none {
     listed is some(row)
       and landed_on is some(view)
       and presses(view, row, old list.open, first.x, result.ran)

@@ -46,6 +46,7 @@ data Referee {
   under_finger: Verb? = none,  // The button that was where the stroke landed, at that time.
   selects: Bool = false,       // Whether the stroke began with no row open.
   open: OpenRow<Text>? = none,
+  still_from: Duration? = none,  // When the open row comes to rest. It's none while it's held.
   armed: Text? = none,
   ready: List<Command<Text, Verb>> = [],
   owed: List<(Text, Duration)> = [],  // Each removal's row, and when it's due.
@@ -147,6 +148,12 @@ fn Referee.play(edit self, step: Step) {
     :flush => @collect(@list.flush(), Duration.from_seconds(Int.max_value()))
   }
 
+  if @stroke?.gesture == :swiping {
+    @still_from = none
+  } else if stroke_before?.gesture == :swiping {
+    @still_from = @now + @list.settings.animation
+  }
+
   expect @list.open == @open and @list.gesture() == (@stroke?.gesture else :idle)
   @check_cues(acted_on, opened: if @open == was_open { none } else { @open?.key })
   @check_views()
@@ -174,8 +181,9 @@ fn Referee.land(edit self, key: Str, touch: Touch, views: [View]) {
     seen = if touch.time < @now { @earlier_view(key, touch.time) } else { some(view) }
     @under_finger = seen?.buttons.first_where(button => covers(button, touch.x))?.action
     index = view.buttons.find_where(button => covers(button, touch.x))
-    is_open = @open?.side.sign == view.offset.sign()
-    pressed = if is_open { index.map(found => uncovered(row, view.offset)[found]) } else { none }
+    is_in_time = touch.time == @now or (@still_from is some(still) and still <= touch.time)
+    is_live = is_in_time and @open?.side.sign == view.offset.sign()
+    pressed = if is_live { index.map(found => uncovered(row, view.offset)[found]) } else { none }
     @stroke = Stroke.new(row, touch, pressed, @list.settings)
   }
 }

@@ -115,3 +115,13 @@ test "a late tap on a row that was at rest presses its button" {
   list.touch_up(at(325, 1060))
   expect list.undo_offers().map(offer => (offer.action, offer.deadline)) == [(:delete, 6060ms)]
 }
+
+test "a late tap presses nothing on a row that was held, or was sliding back from a swipe" {
+  var list = flicked_open()
+  list.touch_down("a", at(100, 1000))
+  list.touch_move(at(194, 1100))
+  if each(false, true) { list.touch_cancel(at(194, 1200)) }
+  list.advance(2s)
+  expect tap(edit list, "a", 320, 1210) is none
+  expect commands_by(edit list, 9000) == [] and offsets(list) == [0, 0, 0]
+}
