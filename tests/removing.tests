@@ -42,6 +42,30 @@ test "a late undo is refused, whether or not the removal has been taken" {
   expect not list.undo("a", 1s)
 }
 
+// Row "a" was removed at 0, and a frame has come just after its deadline.
+fn overdue() -> Inbox {
+  var list = new_inbox(250ms)
+  expect list.perform("a", :delete, 0s)
+  list.advance(5010ms)
+  list
+}
+
+test "an undo that was pressed in time works after a frame that's past the deadline" {
+  var list = overdue()
+  expect list.undo_offers().is_empty() and not list.undo("a", 5000ms)
+  expect list.undo("a", 4990ms)
+  expect list.flush().is_empty()
+  list.advance(5260ms)
+  expect heights(list) == [60, 60, 60]
+}
+
+test "an undo that was pressed in time is refused once the removal is handed over" {
+  var list = overdue()
+  expect commands_by(edit list, 5010) == ["delete a"]
+  expect not list.undo("a", 4990ms)
+  expect list.flush().is_empty() and heights(list) == [0, 60, 60]
+}
+
 test "removing a row again after an undo starts a new grace period" {
   var list = new_inbox()
   swipe_away(edit list, "a", 0)
