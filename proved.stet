@@ -52,14 +52,15 @@ spec fn is_spent(list: Inbox, key: Int) -> Bool {
 }
 
 fn make(edit list: Inbox, call: Call) -> Outcome {
-  // A removal stays just as it is until it's undone in time, or delivered when it's due.
+  // A removal stays just as it is until it's undone in time, or delivered when it's due. An undo
+  // goes by its own time, and a delivery by the list's.
   claim every key: Int {
     times = deliveries(result.commands, key)
     after = list.outbox.pending.get(key)
     if (old list).outbox.pending.get(key) is some(removal) {
       is_due = removal.deadline <= list.now
       is_delivered = call is :flush or (call is :take_commands and is_due)
-      is_undone = call is :undo(undone, _) and undone == key and not is_due
+      is_undone = call is :undo(undone, time) and undone == key and time < removal.deadline
       times == (if is_delivered { 1 } else { 0 })
         and (result.undone == key) == is_undone
         and after == if is_delivered or is_undone { none } else { some(removal) }
@@ -181,7 +182,7 @@ fn pending_count(list: Inbox, key: Int) -> Int {
   if list.outbox.pending.has(key) { 1 } else { 0 }
 }
 
-// The offers that a user sees are exactly the undos that would work.
+// The offers that a user sees are exactly the undos that would work if they were pressed now.
 pub fn undo_as_offered(edit list: Inbox, key: Int) -> Bool {
   claim result == (old list).undo_offers().any(offer => offer.key == key)
 

@@ -128,7 +128,7 @@ fn Referee.play(edit self, step: Step) {
     :relist(listed) => @relist(listed.map(row_of))
     :perform(name, verb) => acted_on = @perform(name.name, verb)
     :undo(name) => {
-      is_in_time = @owed.any(((key, due)) => key == name.name and @now < due)
+      is_in_time = @owed.any(((key, due)) => key == name.name and time < due)
       expect @list.undo(name.name, time) == is_in_time
       if is_in_time {
         @owed.retain(((key, _)) => key != name.name)
