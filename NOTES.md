@@ -2,7 +2,6 @@
 
 ## Open questions
 - **When is a drag "mostly vertical"?** When it has strayed up or down at least as far as it now is sideways from where it began. That's asked when the finger first leaves the slop, and again until it lifts, so a drag that only starts sideways opens nothing. But one that starts sideways, goes 100 pixels up and then 200 down, and ends 110 across does open its row. Measuring from its highest point to its lowest would refuse it.
-- **Should a late undo be judged by its own timestamp?** It's judged by the latest time that the list has been told. So if a frame is handled ahead of it, an undo that was pressed just in time is refused. The list could instead honor an undo until the removal is taken.
 - **Should a swipe the other way work on a row that's still sliding shut?** It keeps to the side that's showing, even by one pixel, so for about 200 ms such a swipe does nothing. It could instead cross over once that side is shut.
 - **Should a swipe run an action when the buttons fill the whole row?** The threshold is then beyond the row's width, so a swipe across the closed row only opens it. On the open row, 42 more pixels arm the action, though the row can't move. Such a side could instead take only taps.
 
@@ -10,7 +9,7 @@
 1. At most one row rests open.
 2. Scrolling never opens a row or runs an action, and nor does any other mostly vertical drag.
 3. A quick flick never destroys anything.
-4. Each removal is either undone or delivered exactly once, and I can undo it for the whole grace period. A delivered row that's still listed can't be removed again, unless it's restored.
+4. Each removal is either undone or delivered exactly once, and I can undo it for the whole grace period. An undo that I pressed in time works unless the removal was already handed over. A delivered row that's still listed can't be removed again, unless it's restored.
 5. An action goes to the row that I first touched, even if the list reorders under my finger, and it's the one that I pressed or swiped to. A tap never runs a button that wasn't under my finger when it landed, however late it's handled.
 6. The buttons exactly fill the gap that the row leaves.
 
@@ -30,4 +29,4 @@
 - A removal is delivered even if its row is no longer listed. A key that's listed again after that is a new row.
 - A row whose removal was delivered stays collapsed until it's restored, or left out of the rows. After that, its key can be a new row.
 - A row that's left out of the rows stops moving. If its key is listed again, it starts at rest.
-- The list's time never goes back. An undo is judged by the latest time that the list has been told, even if it's stamped earlier.
+- The list's time never goes back. Offers and deliveries go by it, but an undo goes by its own stamp.

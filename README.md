@@ -55,7 +55,9 @@ demo/main.stet is a whole inbox to start from. Build it with `stet build demo/ma
 
 Distances are whole pixels. A touch's `x` is from the left edge of a closed row, and its `y` is on the screen, so that it doesn't scroll with the list. Times are Durations on one steady clock of your choice. Give each touch the time when it happened, and not when you handled it.
 
-Pass on the touches and undos that are waiting before you `advance` to a frame's time, since a late one meets the rows and deadlines as they are by then. A tap that's stamped before the list's time, and before its row came to rest open, only closes the row. Do `advance` before `set_rows`, or a row that it closes may jump shut. And end every touch with `touch_up` or `touch_cancel`, because other fingers are ignored until then.
+Pass on the touches and undos that are waiting before you `advance` to a frame's time and take its commands. A tap that's stamped before the list's time, and before its row came to rest open, only closes the row. An undo is judged by its own time, but can't call back a command that you've taken.
+
+Do `advance` before `set_rows`, or a row that it closes may jump shut. And end every touch with `touch_up` or `touch_cancel`, because other fingers are ignored until then.
 
 Keep listing a removed row until its command comes, so that an undo has something to bring back. Then drop it. Removals that are waiting are only in memory, so if the program dies, their rows stay.
 
@@ -110,7 +112,7 @@ The proofs are checked for Int keys and action ids, with any rows and settings. 
 - A removal gets the whole grace period, whether a finger or `perform` began it. `perform` runs the action that it names, exactly when a listed row that isn't removed has it.
 - Over any calls that end with a `flush`, each removal is either undone or delivered exactly once, with its own row and action. Any other action is returned once, by the next `take_commands` or `flush`.
 - A row that's listed when its removal is delivered can't be removed or delivered again, until you restore it or stop listing it.
-- An undo works exactly until the deadline, and only `flush` delivers before it. `undo_offers` lists just the undos that would work.
+- An undo works exactly when it's stamped before the deadline and the removal hasn't been handed over. Only `flush` delivers before the list's time reaches the deadline. `undo_offers` lists just the undos that would work if they were stamped with the list's time.
 
 No index, sum or conversion can panic. That the samples of a finger's speed are in order is checked at run time.
 

@@ -394,13 +394,13 @@ pub fn SwipeList.undo_offers(self) -> List<Removal<K, Id>> {
   @outbox.pending.values().filter(removal => removal.deadline > @now)
 }
 
-// Calls off a row's removal, and brings the row back. Returns false if there's none to call off, or
-// it's too late.
+// Calls off a row's removal, and brings the row back. It works if `time` is before the deadline,
+// whatever the list's own time is, unless the removal has been handed over. Returns whether it did.
 pub fn SwipeList.undo(edit self, key: K, time: Duration) -> ignorable Bool {
   @advance(time)
-  if not @outbox.can_undo(key, @now) { return false }
+  if not @outbox.can_undo(key, time) { return false }
   @animate(key)
-  @outbox.undo(key, @now)
+  @outbox.undo(key, time)
 }
 
 // Brings back a row whose removal was delivered, for when you couldn't carry it out. Returns false

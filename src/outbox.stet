@@ -43,19 +43,19 @@ pub fn Outbox.add(edit self, take command: Command<K, Id>, deadline: Duration) {
   }
 }
 
-pub fn Outbox.can_undo(self, key: K, now: Duration) -> Bool {
-  @pending.get(key) is some(removal) and now < removal.deadline
+pub fn Outbox.can_undo(self, key: K, time: Duration) -> Bool {
+  @pending.get(key) is some(removal) and time < removal.deadline
 }
 
 // Returns whether there was a removal that could still be undone.
-pub fn Outbox.undo(edit self, key: K, now: Duration) -> Bool {
-  claim result == ((old @pending).get(key) is some(removal) and now < removal.deadline)
+pub fn Outbox.undo(edit self, key: K, time: Duration) -> Bool {
+  claim result == ((old @pending).get(key) is some(removal) and time < removal.deadline)
   claim @ready == old @ready
   claim every other: K {
     @pending.get(other) == if result and other == key { none } else { (old @pending).get(other) }
   }
 
-  if not @can_undo(key, now) { return false }
+  if not @can_undo(key, time) { return false }
   @pending.retain((other, _) => other != key)
   true
 }
