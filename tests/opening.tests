@@ -1,5 +1,5 @@
 import swipe { DuplicateKey, OpenRow, Row, Settings }
-import ./inbox { Inbox, at, mail, mails, new_inbox, offsets, slow_swipe }
+import ./inbox { Inbox, at, drag_through, mail, mails, new_inbox, offsets, slow_swipe }
 
 test "a row follows the finger, and then rests open on its buttons" {
   var list = new_inbox()
@@ -44,6 +44,20 @@ test "a swipe that's canceled or turns vertical leaves the row as it was" {
   }
 
   expect offsets(list) == [if was_open { -144 } else { 0 }, 0, 0]
+}
+
+test "a zigzag opens nothing if it's as tall as it ends up across" {
+  (top, bottom, offset) = each((200, 400, 0), (245, 355, 0), (246, 354, -144))
+  var list = new_inbox(250ms)
+  drag_through(edit list, "a", [
+    at(340, 0, y: 300),
+    at(320, 100, y: 300),
+    at(285, 400, y: i32(top)),
+    at(230, 900, y: i32(bottom)),
+    at(230, 1100, y: i32(bottom)),
+  ])
+  list.advance(2s)
+  expect offsets(list) == [offset, 0, 0]
 }
 
 test "a second finger is ignored" {

@@ -22,6 +22,11 @@ test "a tap on a closed row is passed on, and a drag isn't" {
   expect commands_by(edit list, 9000).is_empty()
 }
 
+test "a tap can wander both above and below where it landed" {
+  var list = new_inbox()
+  expect drag_through(edit list, "a", [at(300, 0), at(300, 40, y: -8), at(300, 120, y: 8)]) == "a"
+}
+
 test "a tap on a button runs its action, and closes the row" {
   var list = opened()
   expect tap(edit list, "a", each(216, 287), 1000) is none
