@@ -47,11 +47,13 @@ pub fn one_drag(edit list: Inbox, key: Int, first: Touch, between: [Call], last:
   spec is_alone = was_idle and between.all(call => call is not :touch_up(_))
   claim if is_alone and list.open is some(open) { open.key == key }
 
-  // If it's mostly vertical, it opens nothing and runs nothing.
-  spec height = max(sideways, settings.slop + 1)
-  claim if strays(:touch_move(last), first, height)
-      or between.any(call => strays(call, first, height)) {
-    result.ran is none and result.opened is none
+  // If it's mostly vertical, it opens nothing and runs nothing. That takes any two of its points
+  // that are as far apart in height as it ends up sideways.
+  spec path = [Call.touch_move(first)] + between + [Call.touch_move(last)]
+  claim if not is_tap and (result.ran is not none or result.opened is not none) {
+    every low in path {
+      every high in path { y_of(low, first) - y_of(high, first) < sideways }
+    }
   }
 
   land(edit list, key, first)
@@ -182,6 +184,9 @@ spec fn lands_or_lifts(call: Call, finger: Int) -> Bool {
     else => false
   }
 }
+
+// A call that isn't a report of the finger counts as its landing.
+spec fn y_of(call: Call, first: Touch) -> Int { (report(call, first) else first).y }
 
 // Whether the call takes the finger at least this far up or down.
 spec fn strays(call: Call, first: Touch, height: Int) -> Bool {

@@ -229,7 +229,7 @@ fn Referee.lift(edit self, touch: Touch) -> Text? {
 
   // Whatever the model says, nothing comes of a vertical drag, and a brief swipe destroys nothing.
   is_tap = stroke.gesture == :undecided
-  is_sideways = not is_tap and (Int(touch.x) - stroke.first.x).abs() > stroke.drift
+  is_sideways = not is_tap and (Int(touch.x) - stroke.first.x).abs() > stroke.height()
   expect is_sideways or @list.open is none or @list.open == @open
   @open = @list.open
   :run(action) = try chosen else return none

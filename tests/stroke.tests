@@ -13,7 +13,7 @@ pub type Stroke {
   pub readonly row: Row<Text, Verb>,
   pub readonly first: Touch,
   pub readonly gesture: Gesture = :undecided,
-  pub readonly drift: Int = 0,
+  ys: List<Int>,
   settings: Settings,
   pressed: Action<Verb>?,
   stopped: Touch,  // The first report from where the finger now is.
@@ -28,7 +28,7 @@ pub fn Stroke.new(
   pressed: Action<Verb>?,
   settings: Settings,
 ) -> Stroke {
-  Stroke { row, first, settings, pressed, stopped: first, reports: [first] }
+  Stroke { row, first, ys: [first.y], settings, pressed, stopped: first, reports: [first] }
 }
 
 pub fn uncovered(row: Row<Text, Verb>, offset: Int) -> List<Action<Verb>> {
@@ -48,9 +48,10 @@ pub fn Stroke.follow(edit self, touch: Touch, offset: Int) {
   @reports.retain(report => report.time < touch.time)
   @reports.push(touch)
   if touch.x != @stopped.x { @stopped = touch }
-  @drift = max(@drift, (Int(touch.y) - @first.y).abs())
+  @ys.push(touch.y)
   sideways = Int(touch.x) - @first.x
-  if @gesture == :undecided and max(sideways.abs(), @drift) > @settings.slop {
+  if @gesture == :undecided
+      and max(sideways.abs(), (Int(touch.y) - @first.y).abs()) > @settings.slop {
     sign = if offset != 0 { offset.sign() } else { sideways.sign() }
     if @is_vertical() or uncovered(@row, sign).is_empty() {
       @gesture = :scrolling
@@ -76,7 +77,10 @@ fn Stroke.has_rested(self, time: Duration) -> Bool {
   @reports[from..].all(report => (Int(report.x) - @stopped.x).abs() <= @settings.slop)
 }
 
-fn Stroke.is_vertical(self) -> Bool { @drift >= (Int(@stopped.x) - @first.x).abs() }
+// From the highest point to the lowest.
+pub fn Stroke.height(self) -> Int { (@ys.max() else 0) - (@ys.min() else 0) }
+
+fn Stroke.is_vertical(self) -> Bool { @height() >= (Int(@stopped.x) - @first.x).abs() }
 
 fn Stroke.threshold(self, grip: Grip) -> Int {
   max(
