@@ -1,7 +1,6 @@
 # Notes
 
 ## Open questions
-- **When is a drag "mostly vertical"?** When it has strayed up or down at least as far as it now is sideways from where it began. That's asked when the finger first leaves the slop, and again until it lifts, so a drag that only starts sideways opens nothing. But one that starts sideways, goes 100 pixels up and then 200 down, and ends 110 across does open its row. Measuring from its highest point to its lowest would refuse it.
 - **Should a swipe the other way work on a row that's still sliding shut?** It keeps to the side that's showing, even by one pixel, so for about 200 ms such a swipe does nothing. It could instead cross over once that side is shut.
 - **Should a swipe run an action when the buttons fill the whole row?** The threshold is then beyond the row's width, so a swipe across the closed row only opens it. On the open row, 42 more pixels arm the action, though the row can't move. Such a side could instead take only taps.
 
@@ -14,7 +13,8 @@
 6. The buttons exactly fill the gap that the row leaves.
 
 ## Other rules
-- A drag that first leaves the slop vertically, or exactly diagonally, is a scroll until it lifts. So is one toward a side with no actions.
+- A drag is mostly vertical while the distance from its highest point to its lowest is at least its sideways distance from where it landed. But one that stays within the slop of where it landed is a tap.
+- A drag that's mostly vertical when it first leaves the slop is a scroll until it lifts. So is one toward a side with no actions.
 - Scrolling, or touching another row, closes the open row. A tap that closes a row does nothing else.
 - For a late tap, an open row has come to rest one `animation` after the list let go of its last swipe, however little it had to slide.
 - Whether a swipe is mostly vertical is judged until it lifts. One that ends so, or that's canceled, leaves its row open or closed as it was. But a flick back closes it, wherever the finger has been.

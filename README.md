@@ -101,7 +101,7 @@ The proofs are checked for Int keys and action ids, with any rows and settings. 
 **What a finger does** (proofs/drags.stet). These hold whatever calls come between its landing and its lifting.
 - Only `perform` and lifting a finger run an action. While one finger is being followed, another's reports only tell the time.
 - A drag runs at most one action, on the row first touched, and can only open that row.
-- A drag that leaves the slop upward or downward, and strays at least as far that way as it ends up sideways, opens no row and runs no action.
+- A drag that leaves the slop opens no row and runs no action if, from its highest point to its lowest, it goes at least as far as it ends up sideways.
 - A tap that isn't late runs the open row's button that was under it when it landed, and nothing if there was none, or if the list has let go of the finger.
 - If a later frame is handled ahead of a tap, it runs that same button or nothing, and it does run it if the rows had had time to stop before it landed.
 - A swipe can only run the main action of the side that it's showing, as that was when the finger landed, and never one that needs a tap. If it's destructive, the row was armed by the time that the finger lifted.

@@ -92,7 +92,11 @@ fn carry_on(edit list: Inbox, first: Touch, between: [Call], moment: Duration) {
 }
 
 spec fn has_just_landed(held: Drag<Int, Int>, touch: Touch) -> Bool {
-  held.first == touch and held.last == touch and held.drift == 0 and held.phase is :undecided
+  held.first == touch
+    and held.last == touch
+    and held.top == touch.y
+    and held.bottom == touch.y
+    and held.phase is :undecided
 }
 
 spec fn is_same_drag(held: Drag<Int, Int>, before: Drag<Int, Int>) -> Bool {
@@ -102,8 +106,8 @@ spec fn is_same_drag(held: Drag<Int, Int>, before: Drag<Int, Int>) -> Bool {
 // What a drag knows of the reports among these calls.
 spec fn remembers(held: Drag<Int, Int>, first: Touch, calls: [Call], settings: Settings) -> Bool {
   (held.phase is :undecided) == (not calls.any(call => leaves(call, first, settings.slop)))
-    and (held.phase is not :undecided or held.drift <= settings.slop)
-    and (every call in calls { not strays(call, first, held.drift + 1) })
+    and held.top <= first.y <= held.bottom
+    and (every call in calls { held.top <= y_of(call, first) <= held.bottom })
 }
 
 // What a drag knows of when those reports came.
@@ -141,8 +145,8 @@ fn move(edit list: Inbox, touch: Touch) {
     list.drag is some(held)
       and is_same_drag(held, before)
       and held.last.time == max(touch.time, before.last.time)
-      and held.drift == max(before.drift, (Int(touch.y) - held.first.y).abs())
-      and (held.phase is not :undecided or held.drift <= list.settings.slop)
+      and held.top == min(before.top, touch.y)
+      and held.bottom == max(before.bottom, touch.y)
       and (held.phase is :undecided) == stays_a_tap(before, touch, list.settings.slop)
   } else {
     identical(list.drag, old list.drag)
@@ -173,9 +177,7 @@ fn move(edit list: Inbox, touch: Touch) {
 }
 
 spec fn stays_a_tap(held: Drag<Int, Int>, touch: Touch, slop: Int) -> Bool {
-  held.phase is :undecided
-    and held.drift <= slop
-    and not leaves(:touch_move(touch), held.first, slop)
+  held.phase is :undecided and not leaves(:touch_move(touch), held.first, slop)
 }
 
 // A call that isn't a report of this finger can end its drag, but can't change it or start one.
@@ -206,8 +208,8 @@ fn lift(edit list: Inbox, touch: Touch) -> Ending {
     followed(old list, touch.finger) is some(held)
       and (result.ran?.key else held.row.key) == held.row.key
       and (result.opened?.key else held.row.key) == held.row.key
-      and max(held.drift, (Int(touch.y) - held.first.y).abs())
-        < max((Int(touch.x) - held.first.x).abs(), list.settings.slop + 1)
+      and (stays_a_tap(held, touch, list.settings.slop)
+        or max(held.bottom, touch.y) - min(held.top, touch.y) < (Int(touch.x) - held.first.x).abs())
   }
 
   claim result.opened == if list.open == old list.open { none } else { list.open }

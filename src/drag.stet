@@ -31,7 +31,8 @@ pub type Drag<K: Owned, Id: Owned> {
   pub readonly tap: Tap<Id>,
   pub readonly first: Touch,
   pub readonly last: Touch,
-  pub readonly drift: Distance = 0,  // The furthest that the finger has strayed up or down.
+  pub readonly top: i32,     // The least y that the finger has been at.
+  pub readonly bottom: i32,  // And the greatest.
   pub readonly phase: Phase = :undecided,
 
   // When the swipe passed the threshold, if it's still past it.
@@ -45,7 +46,7 @@ pub type Drag<K: Owned, Id: Owned> {
 pub fn Drag.new(take row: Row<K, Id>, take tap: Tap<Id>, touch: Touch) -> Drag<K, Id> {
   var trail = Trail.new()
   trail.add(touch.x, touch.time)
-  Drag { row, tap, first: touch, last: touch, trail }
+  Drag { row, tap, first: touch, last: touch, top: touch.y, bottom: touch.y, trail }
 }
 
 // Follows the finger to a new place. `offset` is where the row is drawn, so that a swipe can pick
@@ -61,7 +62,8 @@ pub fn Drag.move(edit self, touch: Touch, offset: Int, settings: Settings) {
   }
 
   @last = Touch { ..touch, time: max(touch.time, @last.time) }
-  @drift = max(@drift, (Int(touch.y) - @first.y).abs())
+  @top = min(@top, touch.y)
+  @bottom = max(@bottom, touch.y)
 
   // A flick is no less a flick for starting from a rest in the middle of a swipe.
   if @past_since is none and @trail.has_rested(@last.time, settings.slop) {
@@ -76,7 +78,7 @@ pub fn Drag.move(edit self, touch: Touch, offset: Int, settings: Settings) {
 fn Drag.recognize(self, offset: Int, slop: Length) -> Phase {
   require offset.abs() <= @row.width
 
-  if max(@sideways().abs(), @drift) <= slop { return :undecided }
+  if max(@sideways().abs(), (Int(@last.y) - @first.y).abs()) <= slop { return :undecided }
   if @is_mostly_vertical() { return :scrolling }
 
   heading = if offset != 0 { offset } else { @sideways() }
@@ -91,7 +93,7 @@ fn Drag.recognize(self, offset: Int, slop: Length) -> Phase {
 
 fn Drag.sideways(self) -> Int { Int(@last.x) - @first.x }
 
-pub fn Drag.is_mostly_vertical(self) -> Bool { @drift >= @sideways().abs() }
+pub fn Drag.is_mostly_vertical(self) -> Bool { Int(@bottom) - @top >= @sideways().abs() }
 
 // How far the finger has moved in the direction that opens the row.
 fn Drag.travel(self, swipe: Swipe) -> Int { (Int(@last.x) - swipe.origin) * swipe.side.sign }
