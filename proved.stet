@@ -7,7 +7,7 @@ must only panic explicitly
 
 part proofs/drags, proofs/drag_steps, proofs/views
 
-import ./src/drag { Drag }
+import ./src/drag { Drag, Swipe }
 import ./src/outbox { Outbox }
 import ./swipe { Command, OpenRow, Removal, Row, RowView, Settings, SwipeList, Touch }
 

@@ -152,10 +152,14 @@ fn move(edit list: Inbox, touch: Touch) {
     identical(list.drag, old list.drag)
   }
 
-  claim if followed(old list, touch.finger) is some(before)
-      and list.drag is some(held)
-      and held.phase is :swiping(swipe) {
-    held.phase == before.phase or (before.phase is not :scrolling and swipe.start == held.last.time)
+  // A swipe keeps its side, origin and first gap. Only its start can move, up to this report.
+  claim if followed(old list, touch.finger) is some(before) and list.drag is some(held) {
+    match before.phase {
+      :undecided => if held.phase is :swiping(swipe) { swipe.start == held.last.time }
+      :scrolling => held.phase is :scrolling
+      :swiping(was) => held.phase is :swiping(swipe)
+        and (swipe == was or swipe == Swipe { ..was, start: held.last.time })
+    }
   }
 
   claim if followed(old list, touch.finger) is some(before)

@@ -1,5 +1,5 @@
 import swipe { DuplicateKey, OpenRow, Row, Settings }
-import ./inbox { Inbox, at, drag_through, mail, mails, new_inbox, offsets, slow_swipe }
+import ./inbox { Inbox, at, drag_through, mail, mails, new_inbox, offsets, slow_swipe, steady }
 
 test "a row follows the finger, and then rests open on its buttons" {
   var list = new_inbox()
@@ -58,6 +58,19 @@ test "a zigzag opens nothing if it's as tall as it ends up across" {
   ])
   list.advance(2s)
   expect offsets(list) == [offset, 0, 0]
+}
+
+test "a swipe that shuts an open row never shows its other side, even after a rest" {
+  var list = new_inbox(250ms)
+  slow_swipe(edit list, "a", 300, 190, 0)
+  list.touch_down("a", at(20, 1000))
+  for report in steady([at(20, 1000), at(200, 1300), at(200, 1600), at(350, 1900)]) {
+    list.touch_move(report)
+    expect offsets(list)[0] <= 0
+  }
+
+  list.touch_up(at(350, 2100))
+  expect list.open is none and offsets(list) == [0, 0, 0] and list.flush().is_empty()
 }
 
 test "a second finger is ignored" {
