@@ -1,6 +1,8 @@
 // Swipes that pick up a row as it slides shut.
 import swipe { OpenRow, Row }
-import ./inbox { Inbox, at, commands_by, drag_through, mail, new_inbox, offsets, steady }
+import ./inbox {
+  Inbox, at, commands_by, drag_through, mail, new_inbox, offsets, slow_swipe, steady,
+}
 
 // Row "a" has been marked read, and slides shut from 240 at 300 ms to 0 at 550 ms.
 fn just_read() -> Inbox {
@@ -52,4 +54,84 @@ test "a swipe keeps to its side if the row is only sliding back to its buttons" 
   drag_through(edit list, "a", [at(340, 0), at(40, 80)])
   drag_through(edit list, "a", [at(0, 90), at(900, 600), at(900, 800)])
   expect offsets(list) == [0, 0, 0] and list.open is none and list.flush().is_empty()
+}
+
+type Spot = i32 where 0 <= it <= 360
+type Lapse = Int where 1 <= it <= 400
+type Delay = Int where 0 <= it <= 300
+type Rest = Int where 100 <= it <= 2000
+type Closer = close | perform | tap | flick_back
+
+test "a long swipe runs the other side's action, however and whenever the row was closed" (
+  closer: Closer,
+  delay: Delay,
+) {
+  (sign, command) = each((i32(1), "delete a"), (i32(-1), "mark_read a"))
+  var list = new_inbox(250ms)
+  slow_swipe(edit list, "a", 180, 180 + 100 * sign, 0)
+  match closer {
+    :close => list.close(1s)
+    :perform => expect list.perform("b", :flag, 1s) and list.flush().size == 1
+    :tap => drag_through(edit list, "a", [at(180, 950), at(180, 1000)])
+    :flick_back => drag_through(edit list, "a", [at(180, 970), at(180 - 30 * sign, 1000)])
+  }
+
+  ms = 1000 + delay
+  end = 180 - 175 * sign
+  drag_through(edit list, "a", [at(180 + 175 * sign, ms), at(end, ms + 300), at(end, ms + 500)])
+  expect commands_by(edit list, 9000) == [command]
+}
+
+test "a flick from rest through shut destroys nothing, whatever it did on the first side" (
+  path: List<(Spot, Lapse)>,
+  stop: Spot,
+  rest: Rest,
+) {
+  // The row is picked up at 240, and is shut when the finger is at 0. Read arms from 180.
+  var list = just_read(), ms = 300
+  list.touch_down("a", at(250, ms))
+  list.touch_move(at(239, ms))
+  for (x, lapse) in path {
+    ms += lapse
+    list.touch_move(at(x, ms))
+  }
+
+  list.touch_move(at(stop, ms))
+
+  // Only a swipe that goes on for the whole of flick_time deletes the row.
+  (length, commands) = each((0, 0), (120, 0), (199, 0), (200, 1))
+  ms += rest
+  if each(false, true) { list.touch_move(at(stop - 20, ms)) }
+  list.touch_move(at(-200, ms + min(length, 10)))
+  list.touch_up(at(-300, ms + length))
+  expect list.flush().size == commands
+}
+
+test "only what a swipe does on its new side counts" {
+  // It sets off leftward, turns back to arm Read, and then crosses in one report, at x 0.
+  (x, ms, offset, commands) = each(
+    (-71, 900, 0, 0),
+    (-72, 900, -144, 0),
+    (-179, 900, -144, 0),
+    (-180, 709, -144, 0),
+    (-180, 710, 0, 1),
+  )
+  var list = just_read()
+  list.touch_down("a", at(250, 300))
+  list.touch_move(at(239, 300))
+  for report in steady([at(239, 300), at(350, 600)]) { list.touch_move(report) }
+  expect list.view("a")?.is_armed == true
+  list.touch_move(at(i32(x), 610))
+  expect list.view("a")?.is_armed == false and offsets(list) == [x, 0, 0]
+  list.touch_up(at(i32(x), ms))
+  expect commands_by(edit list, 9000).size == commands and offsets(list) == [offset, 0, 0]
+}
+
+test "a swipe only crosses once" {
+  var list = just_read()
+  list.touch_down("a", at(200, 400))
+  list.touch_move(at(100, 420))
+  expect offsets(list) == [-57, 0, 0]
+  list.touch_move(at(350, 600))
+  expect offsets(list) == [0, 0, 0]
 }

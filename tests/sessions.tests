@@ -198,10 +198,11 @@ fn Referee.earlier_view(self, key: Str, time: Duration) -> View? {
 }
 
 fn Referee.follow(edit self, touch: Touch, views: [View]) {
+  open_sign = @open?.side.sign else 0
   if edit @stroke is some(stroke) and stroke.first.finger == touch.finger {
     view =
       views.first_where(other => other.key == stroke.row.key) else panic("a held row is listed")
-    stroke.follow(touch, view.offset)
+    stroke.follow(touch, view.offset, open_sign)
     if stroke.gesture == :scrolling { @open = none }
   }
 }

@@ -19,6 +19,8 @@ pub type Stroke {
   stopped: Touch,  // The first report from where the finger now is.
   reports: List<Touch>,
   grip: Grip? = none,
+  goes_through: Bool = false,        // Whether the row will go on through shut.
+  after_rests: List<Duration> = [],  // The time of each report that followed a rest.
   past_since: Duration? = none,
 }
 
@@ -39,10 +41,11 @@ pub fn open_gap(row: Row<Text, Verb>, sign: Int) -> Int {
   min(uncovered(row, sign).sum(action => Int(action.width)), row.width)
 }
 
-// `offset` is where the row was drawn just before this report.
-pub fn Stroke.follow(edit self, touch: Touch, offset: Int) {
-  if @past_since is none and @has_rested(touch.time) and edit @grip is some(held) {
-    held.time = touch.time
+// `offset` is where the row was drawn just before this report, and `open_sign` is 0 if it's closed.
+pub fn Stroke.follow(edit self, touch: Touch, offset: Int, open_sign: Int) {
+  if @has_rested(touch.time) {
+    @after_rests.push(touch.time)
+    if @past_since is none and edit @grip is some(held) { held.time = touch.time }
   }
 
   @reports.retain(report => report.time < touch.time)
@@ -59,6 +62,19 @@ pub fn Stroke.follow(edit self, touch: Touch, offset: Int) {
       @gesture = :swiping
       x = Int(@first.x) + sideways.sign() * @settings.slop
       @grip = Grip { sign, x, gap: offset.abs(), time: touch.time }
+      @goes_through =
+        open_sign != sign and sideways.sign() != sign and not uncovered(@row, -sign).is_empty()
+    }
+  }
+
+  // Past the x at which the row is shut, it's as if the swipe had been on the other side all along.
+  if @goes_through and @grip is some(was) {
+    shut_at = was.x - was.gap * was.sign
+    if (touch.x - shut_at).sign() == -was.sign {
+      time = max(was.time, @after_rests.last() else was.time)
+      @grip = Grip { sign: -was.sign, x: shut_at, gap: 0, time }
+      @goes_through = false
+      @past_since = none
     }
   }
 
