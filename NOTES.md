@@ -1,13 +1,12 @@
 # Notes
 
 ## Open questions
-- **Should a swipe the other way work on a row that's still sliding shut?** It keeps to the side that's showing, even by one pixel, so for about 200 ms such a swipe does nothing. It could instead cross over once that side is shut.
 - **Should a swipe run an action when the buttons fill the whole row?** The threshold is then beyond the row's width, so a swipe across the closed row only opens it. On the open row, 42 more pixels arm the action, though the row can't move. Such a side could instead take only taps.
 
 ## Rules that must always hold
 1. At most one row rests open.
-2. Scrolling never opens a row or runs an action, and nor does any other mostly vertical drag.
-3. A quick flick never destroys anything.
+2. Scrolling never opens a row or runs an action, and nor does any other mostly vertical drag, even one that crosses sides.
+3. A quick flick never destroys anything, even if it crosses sides.
 4. Each removal is either undone or delivered exactly once, and I can undo it for the whole grace period. An undo that I pressed in time works unless the removal was already handed over. A delivered row that's still listed can't be removed again, unless it's restored.
 5. An action goes to the row that I first touched, even if the list reorders under my finger, and it's the one that I pressed or swiped to. A tap never runs a button that wasn't under my finger when it landed, however late it's handled.
 6. The buttons exactly fill the gap that the row leaves.
@@ -20,7 +19,9 @@
 - Whether a swipe is mostly vertical is judged until it lifts. One that ends so, or that's canceled, leaves its row open or closed as it was. But a flick back closes it, wherever the finger has been.
 - A flick that's long but quick only opens a destructive side. A flick that follows a drag with no rest between is one long swipe.
 - A finger has rested if it stayed within the slop of one place, or sent no report, for 100 ms. Its speed is an average over the last 100 ms, or since it last turned back by more than the slop.
-- A swipe keeps to the side that it started on. Past the buttons, a side that no swipe can run moves a third as far as the finger.
+- A swipe picks its row up when it leaves the slop. The row counts as sliding shut if the side that it's showing then isn't open.
+- A swipe crosses sides once at most, and until then it's an ordinary swipe on the first side. Crossing starts `hold` again. It doesn't start `flick_time` again, but any rest on the first side does, even one past that side's threshold.
+- Past the buttons, a side that no swipe can run moves a third as far as the finger.
 - Buttons that are wider than their row are squeezed into it. The main button covers the others while it's armed.
 - While one finger is being followed, others are ignored. Once the list has let go of it, another can land. If the same finger lands again, its earlier touch is canceled. A finger with another number never takes over from one whose lift was lost.
 - A row whose width or actions change closes, and a touch on it is canceled. If the side that it's showing has no actions left, it shuts at once, with no slide.

@@ -76,6 +76,8 @@ Each side lists its actions from the edge inward, and the first is its main acti
 
 Any other swipe leaves the row open if it shows half of the buttons or is flicked outward, and otherwise closes it. A flick back always closes it.
 
+A swipe keeps to one side, so that closing a row can't open its other side. But if the row is already sliding shut, and the swipe sets off the same way, the row follows the finger through shut and into its other side, if that has actions. Only the gap on that side then counts.
+
 ## Settings
 Pass these as `SwipeList.new(Settings { grace: 10s })`. The defaults suit CSS pixels, points or dp.
 

@@ -232,8 +232,9 @@ pub fn SwipeList.touch_move(edit self, touch: Touch) {
   @advance(touch.time)
   key = @held_by(touch.finger) else return
   offset = @pose(@rows[key]).offset
+  open = @open?.side  // Landing has closed any other row.
   edit held = @drag else return
-  held.move(touch, offset, @settings)
+  held.move(touch, offset, open, @settings)
   if held.phase is :scrolling { @set_open(none) }
   @update_armed()
 }

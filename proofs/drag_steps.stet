@@ -135,8 +135,9 @@ spec fn starts_shut(list: Inbox, held: Drag<Int, Int>) -> Bool {
   match held.phase {
     :undecided => list.is_shut(held.row.key)
     :scrolling => true
-    :swiping(swipe) =>
-      swipe.first_gap == 0 and swipe.origin == held.first.x + list.settings.slop * swipe.side.sign
+    :swiping(swipe) => not swipe.can_cross
+      and swipe.first_gap == 0
+      and swipe.origin == held.first.x + list.settings.slop * swipe.side.sign
   }
 }
 
@@ -152,14 +153,30 @@ fn move(edit list: Inbox, touch: Touch) {
     identical(list.drag, old list.drag)
   }
 
-  // A swipe keeps its side, origin and first gap. Only its start can move, up to this report.
+  // A swipe keeps its side, origin and first gap, and only its start can move, up to this report.
+  // But it crosses when it passes shut, if it set off the way that its row was sliding shut.
   claim if followed(old list, touch.finger) is some(before) and list.drag is some(held) {
     match before.phase {
       :undecided => if held.phase is :swiping(swipe) { swipe.start == held.last.time }
       :scrolling => held.phase is :scrolling
       :swiping(was) => held.phase is :swiping(swipe)
-        and (swipe == was or swipe == Swipe { ..was, start: held.last.time })
+        and if was.can_cross and (touch.x - shut_at(was)) * was.side.sign < 0 {
+          swipe.side != was.side
+            and swipe.origin == shut_at(was)
+            and swipe.first_gap == 0
+            and swipe.start >= was.start
+            and not swipe.can_cross
+        } else {
+          swipe == was or swipe == Swipe { ..was, start: held.last.time }
+        }
     }
+  }
+
+  claim if followed(old list, touch.finger)?.phase == :undecided
+      and list.drag is some(held)
+      and held.phase is :swiping(swipe)
+      and swipe.can_cross {
+    (old list).open?.side != swipe.side and (Int(touch.x) - held.first.x) * swipe.side.sign < 0
   }
 
   claim if followed(old list, touch.finger) is some(before)
@@ -179,6 +196,9 @@ fn move(edit list: Inbox, touch: Touch) {
 
   list.touch_move(touch)
 }
+
+// Where the finger is when it holds the row just shut.
+spec fn shut_at(swipe: Swipe) -> Int { swipe.origin - swipe.first_gap * swipe.side.sign }
 
 spec fn stays_a_tap(held: Drag<Int, Int>, touch: Touch, slop: Int) -> Bool {
   held.phase is :undecided and not leaves(:touch_move(touch), held.first, slop)

@@ -8,12 +8,14 @@ const resistance = 3
 // The distance between two of a touch's coordinates, give or take the slop.
 type Distance = Int where -(1 << 33) <= it <= 1 << 33
 
-// A swipe keeps to one side, so that closing a row briskly can't open its other side.
+// A swipe keeps to one side, so that closing a row briskly can't open its other side. But one that
+// sets off the way that a row is already sliding shut is meant for the other side, and can cross.
 pub data Swipe {
   side: Side,
   origin: Distance,   // The x from which the row follows the finger.
   first_gap: Length,  // How far the row had already moved by then.
   start: Duration,    // The time of the first report outside the slop, or after a rest.
+  can_cross: Bool,
 }
 
 // A drag is `undecided` until it leaves the slop, and then it never changes its mind.
@@ -37,21 +39,32 @@ pub type Drag<K: Owned, Id: Owned> {
 
   // When the swipe passed the threshold, if it's still past it.
   pub readonly past_since: Duration? = none,
+  // The time of the first report after the finger's last rest, or of its landing.
+  set_off: Duration,
   trail: Trail,
 }
-  claim @first.time <= @last.time
+  claim @first.time <= @set_off <= @last.time
   claim if @phase is :swiping(swipe) { @first.time <= swipe.start <= @last.time }
   claim if @past_since is some(since) { @phase is :swiping(swipe) and swipe.start <= since }
 
 pub fn Drag.new(take row: Row<K, Id>, take tap: Tap<Id>, touch: Touch) -> Drag<K, Id> {
   var trail = Trail.new()
   trail.add(touch.x, touch.time)
-  Drag { row, tap, first: touch, last: touch, top: touch.y, bottom: touch.y, trail }
+  Drag {
+    row,
+    tap,
+    first: touch,
+    last: touch,
+    top: touch.y,
+    bottom: touch.y,
+    set_off: touch.time,
+    trail,
+  }
 }
 
 // Follows the finger to a new place. `offset` is where the row is drawn, so that a swipe can pick
-// it up without a jump.
-pub fn Drag.move(edit self, touch: Touch, offset: Int, settings: Settings) {
+// it up without a jump. `open` is the side that it's open on, if any.
+pub fn Drag.move(edit self, touch: Touch, offset: Int, open: Side?, settings: Settings) {
   require offset.abs() <= @row.width
 
   // The time past the threshold starts with a report that's past it, and ends with one that isn't.
@@ -66,16 +79,18 @@ pub fn Drag.move(edit self, touch: Touch, offset: Int, settings: Settings) {
   @bottom = max(@bottom, touch.y)
 
   // A flick is no less a flick for starting from a rest in the middle of a swipe.
-  if @past_since is none and @trail.has_rested(@last.time, settings.slop) {
-    if edit @phase is :swiping(swipe) { swipe.start = @last.time }
+  if @trail.has_rested(@last.time, settings.slop) {
+    @set_off = @last.time
+    if @past_since is none and edit @phase is :swiping(swipe) { swipe.start = @last.time }
   }
 
   @trail.add(@last.x, @last.time)
-  if @phase is :undecided { @phase = @recognize(offset, settings.slop) }
+  if @phase is :undecided { @phase = @recognize(offset, open, settings.slop) }
+  @cross_if_past_shut()
   @past_since = if @is_past_threshold(settings) { @past_since else @last.time } else { none }
 }
 
-fn Drag.recognize(self, offset: Int, slop: Length) -> Phase {
+fn Drag.recognize(self, offset: Int, open: Side?, slop: Length) -> Phase {
   require offset.abs() <= @row.width
 
   if max(@sideways().abs(), (Int(@last.y) - @first.y).abs()) <= slop { return :undecided }
@@ -88,7 +103,25 @@ fn Drag.recognize(self, offset: Int, slop: Length) -> Phase {
   if @row.actions(side).is_empty() { return :scrolling }
 
   origin = Int(@first.x) + slop * @sideways().sign()
-  :swiping(Swipe { side, origin, first_gap: offset.abs(), start: @last.time })
+  follows_slide = open != side and @sideways().sign() != side.sign
+  can_cross = follows_slide and not @row.actions(side.other()).is_empty()
+  :swiping(Swipe { side, origin, first_gap: offset.abs(), start: @last.time, can_cross })
+}
+
+// The swipe goes on as if it had picked the row up shut. The first side's threshold no longer
+// matters, so time that was spent past it doesn't count, and a rest there does.
+fn Drag.cross_if_past_shut(edit self) {
+  :swiping(swipe) = @phase else return
+  if not swipe.can_cross or swipe.first_gap + @travel(swipe) >= 0 { return }
+
+  @past_since = none
+  @phase = :swiping(Swipe {
+    side: swipe.side.other(),
+    origin: swipe.origin - swipe.first_gap * swipe.side.sign,
+    first_gap: 0,
+    start: max(swipe.start, @set_off),
+    can_cross: false,
+  })
 }
 
 fn Drag.sideways(self) -> Int { Int(@last.x) - @first.x }

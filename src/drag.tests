@@ -11,7 +11,8 @@ fn mail() -> Row<Int, Text> {
   }
 }
 
-// Lands at (0, 0) at time 0, and goes through each (x, y, milliseconds).
+// Lands at (0, 0) at time 0, and goes through each (x, y, milliseconds). A row with an offset is
+// open on its right side.
 fn dragged(
   points: [(i32, i32, Int)],
   row: Row<Int, Text> = mail(),
@@ -19,7 +20,12 @@ fn dragged(
 ) -> Drag<Int, Text> {
   var drag = Drag.new(row, :select, Touch { x: 0, y: 0, time: 0s })
   for (x, y, ms) in points {
-    drag.move(Touch { x, y, time: ms * 1ms }, offset, Settings {})
+    drag.move(
+      Touch { x, y, time: ms * 1ms },
+      offset,
+      if offset == 0 { none } else { :right },
+      Settings {},
+    )
   }
 
   drag
@@ -152,6 +158,6 @@ test "catching a row that's far out doesn't arm it" {
 test "the hold still applies at the latest time that there is" {
   time = Duration.from_seconds(Int.max_value())
   var drag = Drag.new(mail(), :select, Touch { x: 0, y: 0, time })
-  drag.move(Touch { x: -350, y: 0, time }, 0, Settings {})
+  drag.move(Touch { x: -350, y: 0, time }, 0, none, Settings {})
   expect lifted(drag) == :open
 }

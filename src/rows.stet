@@ -12,6 +12,10 @@ pub table Side | sign: Int {
   right        | -1
 }
 
+pub fn Side.other(self) -> Side {
+  if self is :left { :right } else { :left }
+}
+
 // What an action does to its row.
 pub type Effect =
   | harmless     // It's easy to take back, like marking a message as read, so a flick may run it.

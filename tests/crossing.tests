@@ -102,7 +102,7 @@ test "a flick from rest through shut destroys nothing, whatever it did on the fi
   (length, commands) = each((0, 0), (120, 0), (199, 0), (200, 1))
   ms += rest
   if each(false, true) { list.touch_move(at(stop - 20, ms)) }
-  list.touch_move(at(-200, ms + min(length, 10)))
+  list.touch_move(at(-200, ms))
   list.touch_up(at(-300, ms + length))
   expect list.flush().size == commands
 }
