@@ -43,6 +43,11 @@ pub fn one_drag(edit list: Inbox, key: Int, first: Touch, between: [Call], last:
     listed is some(row) and result.shown is some(view) and offers(view, row, command)
   }
 
+  // And it has to have drawn the row out past its buttons, on a side with room for the threshold.
+  claim if not is_tap and result.ran is not none {
+    listed is some(row) and result.shown is some(view) and is_drawn_out(view, row, settings)
+  }
+
   // No other row stays open, unless another finger had a turn.
   spec is_alone = was_idle and between.all(call => call is not :touch_up(_))
   claim if is_alone and list.open is some(open) { open.key == key }
@@ -231,6 +236,14 @@ spec fn offers(view: RowView<Int, Int>, row: Row<Int, Int>, command: Command<Int
     and command.effect == main.effect
     and not main.needs_tap
     and (view.is_armed or main.effect == :harmless)
+}
+
+spec fn is_drawn_out(view: RowView<Int, Int>, row: Row<Int, Int>, settings: Settings) -> Bool {
+  opaque
+
+  actions = if view.offset > 0 { row.left } else { row.right }
+  buttons = actions.sum(action => action.width)
+  view.offset.abs() > buttons and buttons + 2 * settings.hysteresis <= row.width
 }
 
 fn advanced(list: Inbox, time: Duration) -> Inbox {

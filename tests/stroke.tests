@@ -111,11 +111,15 @@ fn Stroke.pull(self, grip: Grip) -> Int {
 
 fn Stroke.main(self, grip: Grip) -> Action<Verb> { uncovered(@row, grip.sign)[0] }
 
+fn Stroke.takes_only_taps(self, grip: Grip) -> Bool {
+  @main(grip).needs_tap or @threshold(grip) > @row.width
+}
+
 // Where the finger holds the row, if it's swiping.
 pub fn Stroke.offset(self) -> Int? {
   grip = try @grip
   gap = grip.gap + (Int(@stopped.x) - grip.x) * grip.sign
-  excess = if @main(grip).needs_tap {
+  excess = if @takes_only_taps(grip) {
     max(gap - max(grip.gap, open_gap(@row, grip.sign)), 0)
   } else {
     0
@@ -128,7 +132,7 @@ pub fn Stroke.offset(self) -> Int? {
 pub fn Stroke.arms_at(self) -> Duration? {
   grip = try @grip
   since = try @past_since
-  if @main(grip).needs_tap { return none }
+  if @takes_only_taps(grip) { return none }
   if @main(grip).effect == :harmless { return since }
   max(since + @settings.hold, grip.time + @settings.flick_time)
 }
@@ -157,6 +161,9 @@ pub fn Stroke.endings(self, time: Duration) -> List<Ending> {
 
   var endings: List<Ending> = [:open(grip.sign), :close]
   is_halfway = 2 * @pull(grip) >= buttons + @threshold(grip)
-  if is_halfway and main.effect == :harmless and not main.needs_tap { endings.push(:run(main)) }
+  if is_halfway and main.effect == :harmless and not @takes_only_taps(grip) {
+    endings.push(:run(main))
+  }
+
   endings
 }
