@@ -1,7 +1,7 @@
 # Notes
 
 ## Open questions
-- **Should a swipe run an action when the buttons fill the whole row?** The threshold is then beyond the row's width, so a swipe across the closed row only opens it. On the open row, 42 more pixels arm the action, though the row can't move. Such a side could instead take only taps.
+None.
 
 ## Rules that must always hold
 1. At most one row rests open.

@@ -66,7 +66,7 @@ Keep listing a removed row until its command comes, so that an undo has somethin
 A touch, a frame or a `view` costs the same however many rows there are. A touch or a frame looks at each row that's moving, and a frame or an `undo` at each removal that's waiting.
 
 ## Actions
-Each side lists its actions from the edge inward, and the first is its main action. A tap on a button runs any of them. A swipe can run the main one, unless it has `needs_tap: true`.
+Each side lists its actions from the edge inward, and the first is its main action. A tap on a button runs any of them. A swipe can run the main one, unless it has `needs_tap: true`, or the buttons are so wide that the side's threshold is more than the row's width.
 
 | Its `effect` | A swipe runs it | Its command comes |
 |-|-|-|
@@ -107,6 +107,7 @@ The proofs are checked for Int keys and action ids, with any rows and settings. 
 - A tap that isn't late runs the open row's button that was under it when it landed, and nothing if there was none, or if the list has let go of the finger.
 - If a later frame is handled ahead of a tap, it runs that same button or nothing, and it does run it if the rows had had time to stop before it landed.
 - A swipe can only run the main action of the side that it's showing, as that was when the finger landed, and never one that needs a tap. If it's destructive, the row was armed by the time that the finger lifted.
+- A swipe runs nothing unless it has drawn the row out past its buttons, on a side where they leave twice `hysteresis` of the row's width to spare.
 - A swipe that ends less than `flick_time`, or less than `hold`, after it left the slop runs nothing destructive. That's so however far it goes, however long the finger rested inside the slop first, and whether or not the row was open.
 - On a row that was closed and still, with no finger down, a swipe runs nothing destructive unless it took the row `threshold_percent` of the way across, and came back no more than `hysteresis` from there during its last `hold`.
 

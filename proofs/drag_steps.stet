@@ -251,6 +251,12 @@ fn lift(edit list: Inbox, touch: Touch) -> Ending {
 
   claim if followed(old list, touch.finger) is some(held)
       and not stays_a_tap(held, touch, list.settings.slop)
+      and result.ran is not none {
+    result.shown is some(view) and is_drawn_out(view, held.row, list.settings)
+  }
+
+  claim if followed(old list, touch.finger) is some(held)
+      and not stays_a_tap(held, touch, list.settings.slop)
       and result.ran is some(command)
       and command.effect != :harmless {
     time = max(touch.time, held.last.time)

@@ -132,9 +132,9 @@ pub fn Drag.is_mostly_vertical(self) -> Bool { Int(@bottom) - @top >= @sideways(
 fn Drag.travel(self, swipe: Swipe) -> Int { (Int(@last.x) - swipe.origin) * swipe.side.sign }
 
 // The width of the gap that the row has left.
-fn Drag.gap(self, swipe: Swipe) -> Length {
+fn Drag.gap(self, swipe: Swipe, settings: Settings) -> Length {
   var gap = swipe.first_gap + @travel(swipe)
-  if @row.swipe_action(swipe.side) is none {
+  if @row.swipe_action(swipe.side, settings) is none {
     limit = max(@row.open_width(swipe.side), swipe.first_gap)
     if gap > limit { gap = limit + (gap - limit) / resistance }
   }
@@ -143,9 +143,9 @@ fn Drag.gap(self, swipe: Swipe) -> Length {
 }
 
 // Where the finger holds the row, if it's swiping.
-pub fn Drag.offset(self) -> Int? {
+pub fn Drag.offset(self, settings: Settings) -> Int? {
   :swiping(swipe) = @phase else return none
-  @gap(swipe) * swipe.side.sign
+  @gap(swipe, settings) * swipe.side.sign
 }
 
 // The gap that counts toward the threshold. A row that was caught as it slid back from further out
@@ -165,7 +165,7 @@ fn Drag.is_past_threshold(self, settings: Settings) -> Bool {
 pub fn Drag.time_to_arm(self, now: Duration, settings: Settings) -> Duration? {
   :swiping(swipe) = @phase else return none
   since = try @past_since
-  main = try @row.swipe_action(swipe.side)
+  main = try @row.swipe_action(swipe.side, settings)
   if main.effect is :harmless { return 0s }
   wait = max(settings.hold - (now - since), settings.flick_time - (now - swipe.start))
   max(wait, 0s)
@@ -198,12 +198,12 @@ pub fn Drag.verdict<K: Owned, Id: Owned + Copy>(
   if speed <= -settings.flick_speed { return :close }
   if @is_mostly_vertical() { return :revert }
 
-  gap = @gap(swipe)
+  gap = @gap(swipe, settings)
   if gap == 0 { return :close }
 
   is_flick = speed >= settings.flick_speed
   open_width = @row.open_width(swipe.side)
-  if @row.swipe_action(swipe.side) is some(main) {
+  if @row.swipe_action(swipe.side, settings) is some(main) {
     // This goes by the touch's own time, and not the latest frame's. Otherwise a flick whose
     // reports were held up by a slow frame would seem to have been held.
     if @is_armed(@last.time, settings) { return :commit(main) }

@@ -36,8 +36,8 @@ test "a finger inside the slop has decided nothing" {
 }
 
 test "a sideways drag moves the row, without a jump at the slop" {
-  expect dragged([(11, 0, 50)]).offset() == 1
-  expect dragged([(-11, 0, 50), (-110, 20, 200)]).offset() == -100
+  expect dragged([(11, 0, 50)]).offset(Settings {}) == 1
+  expect dragged([(-11, 0, 50), (-110, 20, 200)]).offset(Settings {}) == -100
 }
 
 test "a drag that starts up, down or diagonally scrolls for good" {
@@ -50,19 +50,19 @@ test "a drag toward a side with no actions isn't a swipe" {
 }
 
 test "a swipe picks the row up where it is, and keeps to that side" {
-  expect dragged([(30, 0, 50)], offset: -144).offset() == -124
-  expect dragged([(300, 0, 50)], offset: -144).offset() == 0
-  expect dragged([(-50, 0, 50), (200, 0, 300)]).offset() == 0
+  expect dragged([(30, 0, 50)], offset: -144).offset(Settings {}) == -124
+  expect dragged([(300, 0, 50)], offset: -144).offset(Settings {}) == 0
+  expect dragged([(-50, 0, 50), (200, 0, 300)]).offset(Settings {}) == 0
 }
 
 test "a row goes no further than its own width" {
-  expect dragged([(i32.min_value(), 0, 50)]).offset() == -360
+  expect dragged([(i32.min_value(), 0, 50)]).offset(Settings {}) == -360
 }
 
 test "a side that only takes taps resists past its buttons" {
   row = Row { ..mail(), left: [Action { id: "pay", effect: :destructive, needs_tap: true }] }
-  expect dragged([(82, 0, 50)], row).offset() == 72
-  expect dragged([(172, 0, 50)], row).offset() == 102
+  expect dragged([(82, 0, 50)], row).offset(Settings {}) == 72
+  expect dragged([(172, 0, 50)], row).offset(Settings {}) == 102
 }
 
 fn lifted(drag: Drag<Int, Text>) -> Verdict<Text> {

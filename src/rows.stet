@@ -45,10 +45,11 @@ pub fn Row.actions(self, side: Side) -> [Action<Id>] {
   }
 }
 
-// The action that swiping can run on this side, if there is one.
-pub fn Row.swipe_action(self, side: Side) -> read Action<Id>? {
+// The action that swiping can run on this side, if there is one. There's none if the row can't move
+// as far as its threshold.
+pub fn Row.swipe_action(self, side: Side, settings: Settings) -> read Action<Id>? {
   main = try @actions(side).first()
-  if main.needs_tap { none } else { main }
+  if main.needs_tap or @threshold(side, settings) > @width { none } else { main }
 }
 
 pub fn Row.find_action<K, Id: Equal + Copy>(self, id: Id) -> (Side, Action<Id>)? {
@@ -69,8 +70,15 @@ pub fn Row.find_action<K, Id: Equal + Copy>(self, id: Id) -> (Side, Action<Id>)?
 
 // How far the row has moved when it rests open. Buttons that don't fit in it are squeezed.
 pub fn Row.open_width(self, side: Side) -> Length {
+  claim result == min(@actions(side).sum(action => action.width), @width)
+
   var total: Length = 0
-  for action in @actions(side) { total = min(total + action.width, @width) }
+  for done, action in @actions(side) {
+    invariant total == min(@actions(side)[..done].sum(outer => outer.width), @width)
+
+    total = min(total + action.width, @width)
+  }
+
   total
 }
 
