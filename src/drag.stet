@@ -15,7 +15,7 @@ pub data Swipe {
   origin: Distance,   // The x from which the row follows the finger.
   first_gap: Length,  // How far the row had already moved by then.
   start: Duration,    // The time of the first report outside the slop, or after a rest.
-  can_cross: Bool,
+  can_cross: Bool,    // Whether it goes on to the other side once it's past shut.
 }
 
 // A drag is `undecided` until it leaves the slop, and then it never changes its mind.
@@ -39,6 +39,7 @@ pub type Drag<K: Owned, Id: Owned> {
 
   // When the swipe passed the threshold, if it's still past it.
   pub readonly past_since: Duration? = none,
+
   // The time of the first report after the finger's last rest, or of its landing.
   set_off: Duration,
   trail: Trail,

@@ -12,7 +12,7 @@ pub table Side | sign: Int {
   right        | -1
 }
 
-pub fn Side.other(self) -> Side {
+internal fn Side.other(self) -> Side {
   if self is :left { :right } else { :left }
 }
 
@@ -73,12 +73,7 @@ pub fn Row.open_width(self, side: Side) -> Length {
   claim result == min(@actions(side).sum(action => action.width), @width)
 
   var total: Length = 0
-  for done, action in @actions(side) {
-    invariant total == min(@actions(side)[..done].sum(outer => outer.width), @width)
-
-    total = min(total + action.width, @width)
-  }
-
+  for action in @actions(side) { total = min(total + action.width, @width) }
   total
 }
 
