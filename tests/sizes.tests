@@ -23,3 +23,16 @@ test "the widest row can be swiped from one end of the coordinates to the other"
   expect list.view("a")?.height == widest / 8
   expect commands_by(edit list, 5000) == ["delete a"]
 }
+
+test "the widest row can be swiped from wide open, through shut, to the end of its other side" {
+  widest = Int(i32.max_value())
+  var list = Inbox.new()
+  list.set_rows([Row { ..mail("a"), width: widest }])
+  list.touch_down("a", at(i32.min_value(), 0))
+  list.touch_up(at(i32.max_value(), 100))
+  list.touch_down("a", at(i32.max_value(), 100))
+  list.touch_move(at(i32.min_value(), 100))
+  expect list.view("a")?.offset == 9 - widest
+  list.touch_up(at(i32.min_value(), 300))
+  expect commands_by(edit list, 5300) == ["mark_read a", "delete a"]
+}
