@@ -104,11 +104,11 @@ The proofs are checked for Int keys and action ids, with any rows and settings. 
 - Only `perform` and lifting a finger run an action. While one finger is being followed, another's reports only tell the time.
 - A drag runs at most one action, on the row first touched, and can only open that row.
 - A drag that leaves the slop opens no row and runs no action if, from its highest point to its lowest, it goes at least as far as it ends up sideways.
-- A tap that isn't late runs the open row's button that was under it when it landed, and nothing if there was none, or if the list has let go of the finger.
-- If a later frame is handled ahead of a tap, it runs that same button or nothing, and it does run it if the rows had had time to stop before it landed.
+- A tap that's stamped no earlier than the list's time runs the open row's button that was under it when it landed, and nothing if there was none, or if the list has let go of the finger.
+- If a later frame is handled ahead of a tap, it runs that same button or nothing. If the rows had had time to stop before it landed, the frame makes no difference to what it presses.
 - A swipe can only run the main action of the side that it's showing, as that was when the finger landed, and never one that needs a tap. If it's destructive, the row was armed by the time that the finger lifted.
 - A swipe runs nothing unless it has drawn the row out past its buttons, on a side where they leave twice `hysteresis` of the row's width to spare.
-- A swipe that ends less than `flick_time`, or less than `hold`, after it left the slop runs nothing destructive. That's so however far it goes, however long the finger rested inside the slop first, and whether or not the row was open.
+- A swipe that ends less than `flick_time`, or less than `hold`, after it left the slop runs nothing destructive. That's so however far it goes, however long the finger rested inside the slop first, and whether or not the row was open or the swipe crossed sides.
 - On a row that was closed and still, with no finger down, a swipe runs nothing destructive unless it took the row `threshold_percent` of the way across, and came back no more than `hysteresis` from there during its last `hold`.
 
 **Removals** (proved.stet)
@@ -124,7 +124,8 @@ No index, sum or conversion can panic. That the samples of a finger's speed are 
 - Where the threshold is for a row that's open, moving or has wide buttons, and that such a row spends its `hold` past it.
 - That a flick destroys nothing when it starts from a rest in the middle of a swipe.
 - The finger's speed, and so which short swipes open or close a row, or run a harmless action.
-- That a late tap runs no other button when more than frames was handled ahead of it, such as the late lift that opened its row.
+- Exactly which late taps only close their row, and that one runs no wrong button when calls other than a frame got ahead of it.
+- Which swipes cross to the other side, that the row doesn't jump as they do, and that only the new side's gap counts.
 - What `touch_up` and `restore` return.
 - That removals come oldest first, the cues, `next_wake`, how far an open row rests aside, and how rows ease into place.
 
