@@ -8,8 +8,10 @@ None.
 2. Scrolling never opens a row or runs an action, and nor does any other mostly vertical drag, even one that crosses sides.
 3. A quick flick never destroys anything, even if it crosses sides.
 4. Each removal is either undone or delivered exactly once, and I can undo it for the whole grace period. An undo that I pressed in time works unless the removal was already handed over. A delivered row that's still listed can't be removed again, unless it's restored.
-5. An action goes to the row that I first touched, even if the list reorders under my finger, and it's the one that I pressed or swiped to. A tap never runs a button that wasn't under my finger when it landed, however late it's handled.
+5. An action goes to the row that I first touched, and reaches only that row and those that stayed selected with it from landing to lift, even if the list reorders under my finger. It's the one that I pressed or swiped to. A tap never runs a button that wasn't under my finger when it landed, however late it's handled.
 6. The buttons exactly fill the gap that the row leaves.
+7. Rows that I removed together are all undone or all delivered, each exactly once.
+8. With nothing selected and long presses off, no touch selects a row, and an action reaches one row.
 
 ## Other rules
 - A drag is mostly vertical while the distance from its highest point to its lowest is at least its sideways distance from where it landed. But one that stays within the slop of where it landed is a tap.
@@ -30,4 +32,10 @@ None.
 - A removal is delivered even if its row is no longer listed. A key that's listed again after that is a new row.
 - A row whose removal was delivered stays collapsed until it's restored, or left out of the rows. After that, its key can be a new row.
 - A row that's left out of the rows stops moving. If its key is listed again, it starts at rest.
+- Selecting a row that's already selected is no break in its selection.
+- A row is selected as of the list's time, or as of its own stamp if a tap did it. So a landing that's handled late leaves out of its group the rows that were selected after its stamp.
+- A touched row that's selected, but isn't in the touch's group, is acted on alone, and leaves the selection.
+- If a row has the same action twice, a swipe on another row reaches it unless both need a tap.
+- Whether a touch can be a long press is settled when it lands. If the caller selects its row first, the long press still lets go of the finger, and gives no cue.
+- A report tells the time before it says where the finger is. So one that's stamped at or after the end of a long press comes too late to stop it.
 - The list's time never goes back. Offers and deliveries go by it, but an undo goes by its own stamp.
