@@ -25,6 +25,9 @@ pub type Call =
   | perform(Int, Int, Duration)
   | undo(Int, Duration)
   | restore(Int, Duration)
+  | select(Int)
+  | deselect(Int)
+  | clear_selection
   | take_cues
   | take_commands
   | flush
@@ -43,6 +46,7 @@ spec fn time_of(call: Call) -> Duration? {
     :touch_down(_, touch) | :touch_move(touch) | :touch_up(touch) | :touch_cancel(touch) =>
       touch.time
     :set_rows(_) | :take_cues | :take_commands | :flush => none
+    :select(_) | :deselect(_) | :clear_selection => none
   }
 }
 
@@ -122,6 +126,9 @@ fn make(edit list: Inbox, call: Call) -> Outcome {
     :perform(key, id, time) => list.perform(key, id, time)
     :undo(key, time) => if list.undo(key, time) { return Outcome { undone: key } }
     :restore(key, time) => list.restore(key, time)
+    :select(key) => list.select(key)
+    :deselect(key) => list.deselect(key)
+    :clear_selection => list.clear_selection()
     :take_cues => _ = list.take_cues()
     :take_commands => return Outcome { commands: list.take_commands() }
     :flush => return Outcome { commands: list.flush() }

@@ -56,6 +56,7 @@ pub data RowView<K, Id> {
   height: Length,
   buttons: List<Button<Id>>,
   is_armed: Bool,
+  is_selected: Bool,
 }
 
 // Two rows had the same key. These are their positions.
@@ -78,6 +79,7 @@ pub type SwipeList<K: Key + Copy + Owned, Id: Equal + Copy + Owned> {
   cues: List<Cue<K>> = [],
   motions: Map<K, Motion> = Map(),
   internal readonly outbox: Outbox<K, Id>,
+  internal readonly selected: Set<K> = Set(),
 
   // Rows whose removals were delivered, but which the caller still lists. They stay collapsed, so
   // that they can't be removed again while the caller's own data catches up.
@@ -101,6 +103,11 @@ pub type SwipeList<K: Key + Copy + Owned, Id: Equal + Copy + Owned> {
   // A key that's dropped leaves nothing for a new row to inherit, apart from a waiting removal.
   claim every key, _ in @motions { @rows.has(key) }
   claim every key in @gone { @rows.has(key) and not @outbox.pending.has(key) }
+
+  // Only a row that's listed, and isn't removed, can be selected.
+  claim every key in @selected {
+    @rows.has(key) and not @outbox.pending.has(key) and not @gone.has(key)
+  }
 
   // The finger is never on a row that has changed or been removed since it landed.
   claim if @drag is some(held) {
@@ -170,6 +177,7 @@ pub fn SwipeList.set_rows(edit self, new_rows: [Row<K, Id>]) fails DuplicateKey 
   if @open is some(open) and not is_listed_alike(@rows[open.key], by_key) { @set_open(none) }
   @gone.retain(key => by_key.has(key))
   @motions.retain((key, _) => by_key.has(key))
+  @selected.retain(key => by_key.has(key))
   @rows = by_key
 }
 
@@ -178,6 +186,24 @@ fn is_listed_alike<K: Key, Id: Equal>(row: Row<K, Id>, listed: Map<K, Row<K, Id>
     and now.width == row.width
     and now.left == row.left
     and now.right == row.right
+}
+
+// Selects a row, unless it's unlisted or removed.
+pub fn SwipeList.select(edit self, key: K) {
+  if @rows.has(key) and not @is_removed(key) { @selected.add(key) }
+}
+
+pub fn SwipeList.deselect(edit self, key: K) { @selected.swap_remove(key) }
+
+pub fn SwipeList.clear_selection(edit self) { @selected = Set() }
+
+// The selected rows, in the list's order.
+pub fn SwipeList.selection(self) -> List<K> { @in_order(@selected.keys()) }
+
+// Sorting costs the same however many other rows there are.
+fn SwipeList.in_order(self, take keys: List<K>) -> List<K> {
+  keys.sort_by_int(key => @rows.position(key) else panic("a selected row is listed"))
+  keys
 }
 
 // Lets time pass. A time that's earlier than one that the list has seen changes nothing.
@@ -309,6 +335,7 @@ fn SwipeList.commit(edit self, row: Row<K, Id>, side: Side, action: Action<Id>) 
     @animate(row.key, Pose { offset: row.width * side.sign, height: 0, takeover })
   }
 
+  @deselect(row.key)
   @cues.push(:committed(row.key))
   @outbox.add(
     Command { key: row.key, action: action.id, effect: action.effect },
@@ -453,6 +480,7 @@ fn SwipeList.view_of(self, row: Row<K, Id>) -> RowView<K, Id> {
     height: pose.height,
     buttons: buttons.layout(row, pose.offset, pose.takeover),
     is_armed: @armed == row.key,
+    is_selected: @selected.has(row.key),
   }
 }
 

@@ -24,6 +24,14 @@ pub fn new_inbox(animation: Span = 0s) -> Inbox {
   list
 }
 
+// Rows "a" to "e", with these selected.
+pub fn five_rows(selected: [Str], settings: Settings = Settings {}) -> Inbox {
+  var list = Inbox.new(settings)
+  list.set_rows(mails(["a", "b", "c", "d", "e"]))
+  for key in selected { list.select(key) }
+  list
+}
+
 pub fn at(x: i32, ms: Int, y: i32 = 0, finger: Int = 0) -> Touch {
   Touch { x, y, time: ms * 1ms, finger }
 }

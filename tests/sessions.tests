@@ -32,6 +32,9 @@ type Step =
   | perform(Name, Verb)
   | undo(Name)
   | restore(Name)
+  | select(Name)
+  | deselect(Name)
+  | clear_selection
   | close
   | collect
   | flush
@@ -51,6 +54,7 @@ data Referee {
   ready: List<Command<Text, Verb>> = [],
   owed: List<(Text, Duration)> = [],  // Each removal's row, and when it's due.
   spent: List<Text> = [],             // The listed rows whose removals were delivered.
+  selected: Set<Text> = Set(),
   delivered: Int = 0,
   undone: Int = 0,
   taps_run: Int = 0,
@@ -139,6 +143,18 @@ fn Referee.play(edit self, step: Step) {
       expect @list.restore(name.name, time) == @spent.has(name.name)
       @spent.retain(key => key != name.name)
     }
+    :select(name) => {
+      @list.select(name.name)
+      if @row(name.name) is not none and not @is_removed(name.name) { @selected.add(name.name) }
+    }
+    :deselect(name) => {
+      @list.deselect(name.name)
+      @selected.swap_remove(name.name)
+    }
+    :clear_selection => {
+      @list.clear_selection()
+      @selected.clear()
+    }
     :close => {
       @list.close(time)
       @stroke = none
@@ -165,6 +181,7 @@ fn Referee.play(edit self, step: Step) {
 fn told(step: Step, ms: Int) -> Duration? {
   match step {
     :relist(_) | :collect | :flush | :miss_frames(_) => none
+    :select(_) | :deselect(_) | :clear_selection => none
     :wait(pause) | :slow_frame(pause) => (ms + pause) * 1ms
     else => ms * 1ms
   }
@@ -265,6 +282,7 @@ fn Referee.run(edit self, key: Str, action: Action<Verb>) {
   expect not @is_removed(key)
   @stroke = none
   @open = none
+  @selected.swap_remove(key)
   if action.effect == :removal {
     @owed.push((key, @now + @list.settings.grace))
   } else {
@@ -283,6 +301,7 @@ fn Referee.relist(edit self, take rows: List<Row<Text, Verb>>) {
   if not unchanged.any(row => row.key == @stroke?.row.key) { @stroke = none }
   if not unchanged.any(row => row.key == @open?.key) { @open = none }
   @spent.retain(key => rows.any(row => row.key == key))
+  @selected.retain(key => rows.any(row => row.key == key))
   @rows = rows
 }
 
@@ -314,10 +333,11 @@ fn Referee.check_cues(edit self, take acted_on: Text?, take opened: Text?) {
 fn Referee.check_views(self) {
   offered = @owed.filter(((_, due)) => due > @now)
   expect @list.undo_offers().map(offer => (offer.key, offer.deadline)) == offered
+  expect @list.selection() == @rows.map(row => row.key).filter(key => @selected.has(key))
   for row in @rows {
     view = @list.view(row.key) else panic("a listed row has a view")
     check_buttons(view, row)
-    expect view.is_armed == (@armed == row.key)
+    expect view.is_armed == (@armed == row.key) and view.is_selected == @selected.has(row.key)
     expect @list.is_removed(row.key) == @is_removed(row.key)
     if @held_at(row.key) is some(offset) { expect view.offset == offset }
   }
@@ -438,6 +458,24 @@ fn likely_step(edit rng: random.Rng, edit x: Across) -> Step {
   }
 }
 
+// The same steps, with the caller changing the selection now and then.
+fn with_selecting(edit rng: random.Rng, steps: [Step]) -> List<Step> {
+  var mixed = List<Step>()
+  for step in steps {
+    name = Name.all[rng.below(3)]
+    match rng.below(100) {
+      0..=14 => mixed.push(:select(name))
+      15..=17 => mixed.push(:deselect(name))
+      18 => mixed.push(:clear_selection)
+      else => {}
+    }
+
+    mixed.push(step)
+  }
+
+  mixed
+}
+
 test "no long session breaks a rule" {
   var rng = random.new(each(1..=4)), x: Across = 0
   referee = played(List.filled_by(60_000, _ => likely_step(edit rng, edit x)))
@@ -532,4 +570,21 @@ test "no session breaks a rule, with odd settings and rows" {
   expect referees.sum(referee => referee.undone) >= 20
   expect referees.sum(referee => referee.taps_run) >= 10
   expect referees.sum(referee => referee.destructive_swipes) >= 20
+}
+
+test "no session breaks a rule while rows are selected" {
+  var rng = random.new(each(1..=4)), x: Across = 0
+  steps = List.filled_by(30_000, _ => likely_step(edit rng, edit x))
+  expect played(with_selecting(edit rng, steps)).delivered >= 20
+}
+
+test "no session breaks a rule while rows are selected, with odd settings and rows" {
+  var rng = random.new(each(1..=4))
+  referees = List.filled_by(50, _ => {
+    settings = odd_settings(edit rng)
+    steps = odd_steps(edit rng, 1000)
+    played(with_selecting(edit rng, steps), settings)
+  })
+
+  expect referees.sum(referee => referee.delivered) >= 20
 }
