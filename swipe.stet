@@ -35,8 +35,8 @@ pub data OpenRow<K> { key: K, side: Side }
 pub type Gesture = idle | undecided | scrolling | swiping
 
 // A moment for a haptic tick or a sound, with its row's key. Each `armed` is followed by a
-// `disarmed` or a `committed` for the same row.
-pub type Cue<K> = armed(K) | disarmed(K) | opened(K) | committed(K)
+// `disarmed` or a `committed` for the same row. Only a finger gives `selected` or `deselected`.
+pub type Cue<K> = armed(K) | disarmed(K) | opened(K) | committed(K) | selected(K) | deselected(K)
 
 Cue<K: Shown> is Shown {
   fn text(self) -> Text {
@@ -45,6 +45,8 @@ Cue<K: Shown> is Shown {
       :disarmed(key) => "disarmed {key}"
       :opened(key) => "opened {key}"
       :committed(key) => "committed {key}"
+      :selected(key) => "selected {key}"
+      :deselected(key) => "deselected {key}"
     }
   }
 }
@@ -236,7 +238,7 @@ pub fn SwipeList.touch_down(edit self, key: K, touch: Touch) {
 
 // Only the open row's buttons can be pressed, and not those of a row that's on its way to closing.
 fn SwipeList.tap_at(self, row: Row<K, Id>, touch: Touch) -> Tap<Id> {
-  open = @open else return :select
+  open = @open else return :plain
   if @has_moved_since(touch.time) { return :dismiss }
   view = @view_of(row)
   if open.key != row.key or view.offset.sign() != open.side.sign { return :dismiss }
@@ -267,6 +269,7 @@ pub fn SwipeList.touch_move(edit self, touch: Touch) {
 
 // A finger has lifted. If it tapped a row while none was open, this returns that row's key, so that
 // you can do what a tap does. A tap on a button runs its action, and any other closes the open row.
+// While any row is selected, a tap that would return a key selects or deselects that row instead.
 pub fn SwipeList.touch_up(edit self, touch: Touch) -> ignorable K? {
   claim @now == max(old @now, touch.time)
 
@@ -277,7 +280,8 @@ pub fn SwipeList.touch_up(edit self, touch: Touch) -> ignorable K? {
     :undecided => {
       @close(touch.time)
       match held.tap {
-        :select => return key
+        :plain if @selected.is_empty() => return key
+        :plain => @toggle(key)
         :dismiss => {}
         :press(side, action) => @commit(held.row, side, action)
       }
@@ -296,6 +300,16 @@ pub fn SwipeList.touch_up(edit self, touch: Touch) -> ignorable K? {
   }
 
   none
+}
+
+fn SwipeList.toggle(edit self, key: K) {
+  if @selected.has(key) {
+    @deselect(key)
+    @cues.push(:deselected(key))
+  } else {
+    @select(key)
+    @cues.push(:selected(key))
+  }
 }
 
 // Runs one of a row's actions without a touch, as for a keyboard or a screen reader. Returns false

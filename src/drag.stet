@@ -25,7 +25,7 @@ pub type Phase = undecided | scrolling | swiping(Swipe)
 pub type Verdict<Id> = revert | close | open | commit(Action<Id>)
 
 // What a touch does if it turns out to be a tap. `dismiss` only closes the open row.
-pub type Tap<Id> = select | dismiss | press(Side, Action<Id>)
+pub type Tap<Id> = plain | dismiss | press(Side, Action<Id>)
 
 pub type Drag<K: Owned, Id: Owned> {
   // The row as it was when it was touched. Nothing later depends on its place in the list.

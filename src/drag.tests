@@ -18,7 +18,7 @@ fn dragged(
   row: Row<Int, Text> = mail(),
   offset: Int = 0,
 ) -> Drag<Int, Text> {
-  var drag = Drag.new(row, :select, Touch { x: 0, y: 0, time: 0s })
+  var drag = Drag.new(row, :plain, Touch { x: 0, y: 0, time: 0s })
   for (x, y, ms) in points {
     drag.move(
       Touch { x, y, time: ms * 1ms },
@@ -157,7 +157,7 @@ test "catching a row that's far out doesn't arm it" {
 
 test "the hold still applies at the latest time that there is" {
   time = Duration.from_seconds(Int.max_value())
-  var drag = Drag.new(mail(), :select, Touch { x: 0, y: 0, time })
+  var drag = Drag.new(mail(), :plain, Touch { x: 0, y: 0, time })
   drag.move(Touch { x: -350, y: 0, time }, 0, none, Settings {})
   expect lifted(drag) == :open
 }

@@ -68,6 +68,11 @@ pub fn drag_through(edit list: Inbox, key: Str, points: [Touch]) -> ignorable Te
   list.touch_up(points[points.size - 1])
 }
 
+// Lands a finger, and lifts it 50 ms later.
+pub fn tap_row(edit list: Inbox, key: Str, ms: Int, x: i32 = 100) -> ignorable Text? {
+  drag_through(edit list, key, [at(x, ms), at(x, ms + 50)])
+}
+
 pub fn offsets(list: Inbox) -> List<Int> { list.views().map(row => row.offset) }
 
 pub fn heights(list: Inbox) -> List<Int> { list.views().map(row => Int(row.height)) }

@@ -1,5 +1,5 @@
 import swipe { Row }
-import ./inbox { at, five_rows, mail, mails, slow_swipe }
+import ./inbox { at, five_rows, mail, mails, slow_swipe, tap_row }
 
 test "the selection is read in the list's order, and shows in the views" {
   var list = five_rows(["d", "a", "b", "a"])
@@ -39,4 +39,30 @@ test "a row stays selected when it moves or changes, but not when it's left out"
   expect list.set_rows(mails(["b", "b"])) fails _
   list.set_rows(mails(["a", "b", "c"]))
   expect list.selection() == ["a", "c"] and list.take_cues().is_empty()
+}
+
+test "while any row is selected, a tap selects or deselects its row" {
+  var list = five_rows(["b"])
+  expect tap_row(edit list, "d", 0) is none and list.selection() == ["b", "d"]
+  expect tap_row(edit list, "b", 100) is none and tap_row(edit list, "d", 200) is none
+  expect tap_row(edit list, "c", 300) == "c" and list.selection().is_empty()
+  expect list.take_cues() == [:selected("d"), :deselected("b"), :deselected("d")]
+}
+
+test "a tap goes by the selection when it lifts" {
+  var list = five_rows([])
+  list.touch_down("a", at(100, 0))
+  list.select("b")
+  expect list.touch_up(at(100, 50)) is none and list.selection() == ["a", "b"]
+  list.touch_down("a", at(100, 100))
+  list.clear_selection()
+  expect list.touch_up(at(100, 150)) == "a" and list.selection().is_empty()
+}
+
+test "a tap that closes a row doesn't change the selection" {
+  var list = five_rows(["a", "b"])
+  slow_swipe(edit list, "b", 300, 190, 0)
+  expect tap_row(edit list, each("a", "b", "c"), 1000) is none
+  expect list.open is none and list.selection() == ["a", "b"]
+  expect list.take_cues() == [:opened("b")]
 }

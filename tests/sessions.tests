@@ -2,7 +2,7 @@
 // broken rule. The referee has its own records, and uses none of the package's helpers.
 import random
 import swipe {
-  Action, Button, Command, Effect, Length, OpenRow, Row, RowView, Settings, Touch, Width,
+  Action, Button, Command, Cue, Effect, Length, OpenRow, Row, RowView, Settings, Touch, Width,
 }
 import ./inbox { Inbox, Verb, at, mail }
 import ./stroke { Ending, Stroke, open_gap, uncovered }
@@ -47,7 +47,7 @@ data Referee {
   overtaken: List<Inbox> = [],  // The list before each frame that's ahead of the touches.
   stroke: Stroke? = none,
   under_finger: Verb? = none,  // The button that was where the stroke landed, at that time.
-  selects: Bool = false,       // Whether the stroke began with no row open.
+  is_plain: Bool = false,      // Whether the stroke began with no row open.
   open: OpenRow<Text>? = none,
   still_from: Duration? = none,  // When the open row comes to rest. It's none while it's held.
   armed: Text? = none,
@@ -55,6 +55,7 @@ data Referee {
   owed: List<(Text, Duration)> = [],  // Each removal's row, and when it's due.
   spent: List<Text> = [],             // The listed rows whose removals were delivered.
   selected: Set<Text> = Set(),
+  toggles: List<Cue<Text>> = [],  // The cues that are owed for a finger's changes to the selection.
   delivered: Int = 0,
   undone: Int = 0,
   taps_run: Int = 0,
@@ -191,7 +192,7 @@ fn Referee.land(edit self, key: Str, touch: Touch, views: [View]) {
   @list.touch_down(key, touch)
   if @stroke is some(stroke) and stroke.first.finger != touch.finger { return }
   @stroke = none
-  @selects = @open is none
+  @is_plain = @open is none
   if @open?.key != key { @open = none }
   if @row(key) is some(row) and not @is_removed(key) {
     view = views.first_where(other => other.key == key) else panic("a listed row has a view")
@@ -234,7 +235,9 @@ fn Referee.lift(edit self, touch: Touch) -> Text? {
 
   stroke = try @stroke.take()
   key = stroke.row.key
-  expect tapped == if stroke.gesture == :undecided and @selects { some(key) } else { none }
+  is_plain_tap = stroke.gesture == :undecided and @is_plain
+  expect tapped == if is_plain_tap and @selected.is_empty() { some(key) } else { none }
+  if is_plain_tap and not @selected.is_empty() { @toggle(key) }
 
   // Where there's a choice, this takes the one that the list made.
   var flushed = copy @list
@@ -259,6 +262,15 @@ fn Referee.lift(edit self, touch: Touch) -> Text? {
   if is_tap { @taps_run += 1 } else if action.effect != :harmless { @destructive_swipes += 1 }
   @run(key, action)
   key
+}
+
+fn Referee.toggle(edit self, key: Str) {
+  if @selected.swap_remove(key) {
+    @toggles.push(:deselected(key))
+  } else {
+    @selected.add(key)
+    @toggles.push(:selected(key))
+  }
 }
 
 fn Referee.open_after(self, ending: Ending, key: Str) -> OpenRow<Text>? {
@@ -316,16 +328,18 @@ fn Referee.collect(edit self, commands: [Command<Text, Verb>], time: Duration) {
 }
 
 fn Referee.check_cues(edit self, take acted_on: Text?, take opened: Text?) {
+  var toggles = List<Cue<Text>>()
   for cue in @list.take_cues() {
     match cue {
       :armed(key) => expect replace(edit @armed, key) is none
       :disarmed(key) => expect @armed.take() == key
       :opened(key) => expect opened.take() == key
       :committed(key) => expect acted_on.take() == key and (@armed.take() else key) == key
+      :selected(_) | :deselected(_) => toggles.push(cue)
     }
   }
 
-  expect acted_on is none and opened is none
+  expect acted_on is none and opened is none and toggles == replace(edit @toggles, [])
   is_armed = @stroke?.arms_at() is some(time) and time <= @now
   expect @armed == if is_armed { @stroke?.row.key } else { none }
 }
