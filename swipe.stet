@@ -214,6 +214,15 @@ pub fn SwipeList.advance(edit self, time: Duration) {
   @now = time
   @motions.retain((_, motion) => motion.end > time)
   @update_armed()
+  @finish_long_press()
+}
+
+fn SwipeList.finish_long_press(edit self) {
+  if @drag is some(held) and held.long_press_due() is some(due) and due <= @now {
+    key = held.row.key
+    @let_go()
+    if not @selected.has(key) { @toggle(key) }
+  }
 }
 
 // A finger has landed on the row with this key, which closes any other row. While one finger is
@@ -226,7 +235,9 @@ pub fn SwipeList.touch_down(edit self, key: K, touch: Touch) {
 
   var landed: Drag<K, Id>? = none
   if @rows.get(key) is some(row) and not @is_removed(key) {
-    landed = Drag.new(row, @tap_at(row, touch), touch)
+    tap = @tap_at(row, touch)
+    long_press = if tap is :plain and not @selected.has(key) { @settings.long_press } else { none }
+    landed = Drag.new(row, tap, touch, long_press.map(length => @now + length))
   }
 
   // If the same finger lands twice, the report that it lifted was lost. Letting go can move its
@@ -483,6 +494,7 @@ pub fn SwipeList.next_wake(self) -> Duration? {
     times.push(@now + wait)
   }
 
+  if @drag?.long_press_due() is some(due) { times.push(due) }
   times.min()
 }
 

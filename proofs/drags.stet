@@ -252,7 +252,8 @@ fn advanced(list: Inbox, time: Duration) -> Inbox {
   later
 }
 
-// While one finger is being followed, another one's reports only tell the time.
+// While one finger is being followed, another one's reports only tell the time. That may end a
+// long press, after which the first finger is no longer followed.
 pub fn second_finger(edit list: Inbox, call: Call) -> ProofOnly<Bool> {
   claim result
 
@@ -263,7 +264,7 @@ pub fn second_finger(edit list: Inbox, call: Call) -> ProofOnly<Bool> {
 
   var undisturbed = copy list
   undisturbed.advance(touch.time)
-  is_second = list.drag is some(held) and held.first.finger != touch.finger
+  is_second = undisturbed.drag is some(held) and held.first.finger != touch.finger
   _ = make(edit list, call)
   proof_only(not is_second or identical(list, undisturbed))
 }

@@ -31,6 +31,7 @@ pub type Drag<K: Owned, Id: Owned> {
   // The row as it was when it was touched. Nothing later depends on its place in the list.
   pub readonly row: Row<K, Id>,
   pub readonly tap: Tap<Id>,
+  pub readonly selects_at: Duration?,  // The list's time at which a tap becomes a long press.
   pub readonly first: Touch,
   pub readonly last: Touch,
   pub readonly top: i32,     // The least y that the finger has been at.
@@ -48,12 +49,18 @@ pub type Drag<K: Owned, Id: Owned> {
   claim if @phase is :swiping(swipe) { @first.time <= swipe.start <= @last.time }
   claim if @past_since is some(since) { @phase is :swiping(swipe) and swipe.start <= since }
 
-pub fn Drag.new(take row: Row<K, Id>, take tap: Tap<Id>, touch: Touch) -> Drag<K, Id> {
+pub fn Drag.new(
+  take row: Row<K, Id>,
+  take tap: Tap<Id>,
+  touch: Touch,
+  selects_at: Duration? = none,
+) -> Drag<K, Id> {
   var trail = Trail.new()
   trail.add(touch.x, touch.time)
   Drag {
     row,
     tap,
+    selects_at,
     first: touch,
     last: touch,
     top: touch.y,
@@ -123,6 +130,11 @@ fn Drag.cross_if_past_shut(edit self) {
     start: max(swipe.start, @set_off),
     can_cross: false,
   })
+}
+
+// When the finger selects its row, if it stays within the slop.
+pub fn Drag.long_press_due(self) -> Duration? {
+  if @phase is :undecided { @selects_at } else { none }
 }
 
 fn Drag.sideways(self) -> Int { Int(@last.x) - @first.x }

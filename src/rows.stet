@@ -117,6 +117,9 @@ pub data Settings {
 
   // How long a row takes to slide, collapse or come back. Use 0s for reduced motion.
   animation: Span = 250ms,
+
+  // How long a finger has to stay on a row to select it. With none, there are no long presses.
+  long_press: Hold? = none,
 }
 
 // The gap at which the main action arms. It's always well clear of the open buttons, so that an

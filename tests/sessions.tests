@@ -46,8 +46,9 @@ data Referee {
   now: Duration = 0s,           // The latest time that the list has been told.
   overtaken: List<Inbox> = [],  // The list before each frame that's ahead of the touches.
   stroke: Stroke? = none,
-  under_finger: Verb? = none,  // The button that was where the stroke landed, at that time.
-  is_plain: Bool = false,      // Whether the stroke began with no row open.
+  under_finger: Verb? = none,    // The button that was where the stroke landed, at that time.
+  is_plain: Bool = false,        // Whether the stroke began with no row open.
+  presses_at: Duration? = none,  // When the stroke becomes a long press, if it can.
   open: OpenRow<Text>? = none,
   still_from: Duration? = none,  // When the open row comes to rest. It's none while it's held.
   armed: Text? = none,
@@ -59,6 +60,7 @@ data Referee {
   delivered: Int = 0,
   undone: Int = 0,
   taps_run: Int = 0,
+  long_presses: Int = 0,
   destructive_swipes: Int = 0,
 }
 
@@ -108,6 +110,7 @@ fn Referee.play(edit self, step: Step) {
   waited.advance(@now)
   before = waited.views()
   @check_easing(@list.views(), before)
+  @press_if_due()
 
   rows_before = copy @rows
   if step is :move(x, y, finger) | :lift(x, y, finger) { @follow(at(x, @ms, y, finger), before) }
@@ -188,11 +191,26 @@ fn told(step: Step, ms: Int) -> Duration? {
   }
 }
 
+fn Referee.press_if_due(edit self) {
+  due = @presses_at else return
+  if due > @now or @stroke?.gesture != :undecided { return }
+  stroke = @stroke.take() else return
+  if not @selected.has(stroke.row.key) { @toggle(stroke.row.key) }
+  @long_presses += 1
+}
+
 fn Referee.land(edit self, key: Str, touch: Touch, views: [View]) {
   @list.touch_down(key, touch)
   if @stroke is some(stroke) and stroke.first.finger != touch.finger { return }
   @stroke = none
   @is_plain = @open is none
+  can_press = @open is none and not @selected.has(key)
+  @presses_at = if can_press and @list.settings.long_press is some(wait) {
+    @now + wait
+  } else {
+    none
+  }
+
   if @open?.key != key { @open = none }
   if @row(key) is some(row) and not @is_removed(key) {
     view = views.first_where(other => other.key == key) else panic("a listed row has a view")
@@ -589,13 +607,15 @@ test "no session breaks a rule, with odd settings and rows" {
 test "no session breaks a rule while rows are selected" {
   var rng = random.new(each(1..=4)), x: Across = 0
   steps = List.filled_by(30_000, _ => likely_step(edit rng, edit x))
-  expect played(with_selecting(edit rng, steps)).delivered >= 20
+  referee = played(with_selecting(edit rng, steps), Settings { long_press: 150ms })
+  expect referee.delivered >= 20 and referee.long_presses >= 20
 }
 
 test "no session breaks a rule while rows are selected, with odd settings and rows" {
   var rng = random.new(each(1..=4))
   referees = List.filled_by(50, _ => {
-    settings = odd_settings(edit rng)
+    var settings = odd_settings(edit rng)
+    if rng.below(4) > 0 { settings.long_press = one_of(edit rng, [1, 100, 500]) * 1ms }
     steps = odd_steps(edit rng, 1000)
     played(with_selecting(edit rng, steps), settings)
   })
