@@ -32,8 +32,8 @@ pub type Call =
   | take_commands
   | flush
 
-// What came of one call: the row whose removal it undid, and the commands that it returned.
-data Outcome { undone: Int? = none, commands: List<Command<Int, Int>> = [] }
+// What came of one call: the rows whose removal it undid, and the commands that it returned.
+data Outcome { undone: List<Int> = [], commands: List<Command<Int, Int>> = [] }
 
 fn deliveries(commands: [Command<Int, Int>], key: Int) -> Int {
   commands.count(command => command.effect == :removal and command.key == key)
@@ -60,16 +60,17 @@ fn make(edit list: Inbox, call: Call) -> Outcome {
   // goes by its own time, and a delivery by the list's.
   claim every key: Int {
     times = deliveries(result.commands, key)
-    after = list.outbox.pending.get(key)
-    if (old list).outbox.pending.get(key) is some(removal) {
+    after = list.outbox.removal_of(key)
+    if (old list).outbox.removal_of(key) is some(removal) {
       is_due = removal.deadline <= list.now
       is_delivered = call is :flush or (call is :take_commands and is_due)
-      is_undone = call is :undo(undone, time) and undone == key and time < removal.deadline
+      is_undone =
+        call is :undo(undone, time) and removal.keys.has(undone) and time < removal.deadline
       times == (if is_delivered { 1 } else { 0 })
-        and (result.undone == key) == is_undone
+        and result.undone.has(key) == is_undone
         and after == if is_delivered or is_undone { none } else { some(removal) }
     } else {
-      times == 0 and result.undone != key
+      times == 0 and not result.undone.has(key)
     }
   }
 
@@ -79,7 +80,7 @@ fn make(edit list: Inbox, call: Call) -> Outcome {
   // What's delivered is the action that was chosen.
   claim every command in result.commands {
     if command.effect == :removal {
-      (old list).outbox.pending.get(command.key)?.action == command.action
+      (old list).outbox.removal_of(command.key)?.action == command.action
     }
   }
 
@@ -124,7 +125,15 @@ fn make(edit list: Inbox, call: Call) -> Outcome {
     :touch_cancel(touch) => list.touch_cancel(touch)
     :close(time) => list.close(time)
     :perform(key, id, time) => list.perform(key, id, time)
-    :undo(key, time) => if list.undo(key, time) { return Outcome { undone: key } }
+    :undo(key, time) => {
+      undone: List<Int> = if list.outbox.removal_of(key) is some(removal) {
+        removal.keys.value
+      } else {
+        []
+      }
+
+      if list.undo(key, time) { return Outcome { undone } }
+    }
     :restore(key, time) => list.restore(key, time)
     :select(key) => list.select(key)
     :deselect(key) => list.deselect(key)
@@ -150,7 +159,7 @@ pub fn removals_add_up(edit list: Inbox, key: Int, calls: [Call]) -> Tally {
     before = pending_count(list, key)
     outcome = make(edit list, call)
     if pending_count(list, key) > before { tally.begun += 1 }
-    if outcome.undone == key { tally.undone += 1 }
+    if outcome.undone.has(key) { tally.undone += 1 }
     tally.delivered += deliveries(outcome.commands, key)
   }
 
@@ -191,13 +200,13 @@ fn pending_count(list: Inbox, key: Int) -> Int {
 
 // The offers that a user sees are exactly the undos that would work if they were pressed now.
 pub fn undo_as_offered(edit list: Inbox, key: Int) -> Bool {
-  claim result == (old list).undo_offers().any(offer => offer.key == key)
+  claim result == (old list).undo_offers().any(offer => offer.keys.has(key))
 
   list.undo(key, list.now)
 }
 
 pub proof fn offers_are_waiting(list: Inbox) {
-  claim every offer in list.undo_offers() { list.outbox.pending.get(offer.key) == offer }
+  claim every offer in list.undo_offers() { list.outbox.removal_of(offer.key) == offer }
 }
 
 // `perform` runs just the action that it names, whenever a row that's still there has it. If that's

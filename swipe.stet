@@ -364,6 +364,7 @@ fn SwipeList.commit(edit self, row: Row<K, Id>, side: Side, action: Action<Id>) 
   @cues.push(:committed(row.key))
   @outbox.add(
     Command { key: row.key, action: action.id, effect: action.effect },
+    [row.key],
     @now + @settings.grace,
   )
 }
@@ -444,7 +445,7 @@ spec fn removes<K: Key, Id>(commands: [Command<K, Id>], key: K) -> Bool {
 
 // The removals that can be undone now, oldest first.
 pub fn SwipeList.undo_offers(self) -> List<Removal<K, Id>> {
-  @outbox.pending.values().filter(removal => removal.deadline > @now)
+  @outbox.removals.values().filter(removal => removal.deadline > @now)
 }
 
 // Calls off a row's removal, and brings the row back. It works if `time` is before the deadline,
@@ -489,7 +490,7 @@ pub fn SwipeList.views(self) -> List<RowView<K, Id>> { @rows.map((_, row) => @vi
 pub fn SwipeList.next_wake(self) -> Duration? {
   if not @outbox.ready.is_empty() or @motions.any((_, motion) => motion.end > @now) { return @now }
 
-  var times = @outbox.pending.map((_, removal) => max(removal.deadline, @now))
+  var times = @outbox.removals.map((_, removal) => max(removal.deadline, @now))
   if @armed is none and @drag?.time_to_arm(@now, @settings) is some(wait) {
     times.push(@now + wait)
   }

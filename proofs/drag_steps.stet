@@ -298,7 +298,7 @@ fn moved(list: Inbox, touch: Touch) -> Inbox {
 
 // The action that has been added, if it's this row's removal or isn't a removal.
 fn newest(before: Outbox<Int, Int>, after: Outbox<Int, Int>, key: Int) -> Command<Int, Int>? {
-  removal = after.pending.get(key) else return after.ready.get(before.ready.size)
+  removal = after.removal_of(key) else return after.ready.get(before.ready.size)
   Command { key, action: removal.action, effect: :removal }
 }
 
@@ -314,10 +314,14 @@ spec fn adds(
   if command.effect is :removal {
     after.ready == before.ready
       and not before.pending.has(command.key)
-      and after.pending.get(command.key)
-        == Removal { key: command.key, action: command.action, deadline }
+      and after.removal_of(command.key) == Removal {
+        key: command.key,
+        action: command.action,
+        deadline,
+        keys: Frozen.of([command.key]),
+      }
       and every other: Int {
-        other == command.key or after.pending.get(other) == before.pending.get(other)
+        other == command.key or after.removal_of(other) == before.removal_of(other)
       }
   } else {
     after.ready == before.ready + [command] and identical(after.pending, before.pending)

@@ -19,7 +19,8 @@ test "a long swipe runs an action that keeps its row at once, and closes the row
 test "a removed row collapses, and its removal is delivered once, when the grace period ends" {
   var list = new_inbox()
   swipe_away(edit list, "b", 0)
-  expect list.undo_offers() == [Removal { key: "b", action: :delete, deadline: 5300ms }]
+  expect list.undo_offers()
+    == [Removal { key: "b", action: :delete, deadline: 5300ms, keys: Frozen.of(["b"]) }]
   expect commands_by(edit list, 5299).is_empty() and heights(list) == [60, 0, 60]
   expect commands_by(edit list, 5300) == ["delete b"]
   expect commands_by(edit list, 99_000).is_empty() and list.undo_offers().is_empty()
