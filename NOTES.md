@@ -33,7 +33,7 @@ None.
 - A row whose removal was delivered stays collapsed until it's restored, or left out of the rows. After that, its key can be a new row.
 - A row that's left out of the rows stops moving. If its key is listed again, it starts at rest.
 - Selecting a row that's already selected is no break in its selection.
-- A row is selected as of the list's time, or as of its own stamp if a tap did it. So a landing that's handled late leaves out of its group the rows that were selected after its stamp.
+- A row is selected as of the list's time, or as of the end of the tap or long press that did it. So a landing that's handled late leaves out of its group the rows that were selected after its stamp.
 - A touched row that's selected, but isn't in the touch's group, is acted on alone, and leaves the selection.
 - If a row has the same action twice, a swipe on another row reaches it unless both need a tap.
 - Whether a touch can be a long press is settled when it lands. If the caller selects its row first, the long press still lets go of the finger, and gives no cue.

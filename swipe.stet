@@ -10,6 +10,7 @@ import ./src/drag { Drag, Tap }
 import ./src/motion { Motion, Pose }
 import ./src/outbox { Outbox }
 import ./src/rows
+import ./src/stamp { Stamp }
 
 pub type Action<Id> = rows.Action<Id>
 pub type Button<Id> = buttons.Button<Id>
@@ -81,7 +82,9 @@ pub type SwipeList<K: Key + Copy + Owned, Id: Equal + Copy + Owned> {
   cues: List<Cue<K>> = [],
   motions: Map<K, Motion> = Map(),
   internal readonly outbox: Outbox<K, Id>,
-  internal readonly selected: Set<K> = Set(),
+  internal readonly selected: Map<K, Stamp> = Map(),  // The selected rows, and since when.
+  internal readonly selects: Int = 0,
+  internal readonly landing: Stamp = Stamp { selects: 0, time: -forever },  // When `drag` began.
 
   // Rows whose removals were delivered, but which the caller still lists. They stay collapsed, so
   // that they can't be removed again while the caller's own data catches up.
@@ -107,7 +110,7 @@ pub type SwipeList<K: Key + Copy + Owned, Id: Equal + Copy + Owned> {
   claim every key in @gone { @rows.has(key) and not @outbox.pending.has(key) }
 
   // Only a row that's listed, and isn't removed, can be selected.
-  claim every key in @selected {
+  claim every key, _ in @selected {
     @rows.has(key) and not @outbox.pending.has(key) and not @gone.has(key)
   }
 
@@ -179,7 +182,7 @@ pub fn SwipeList.set_rows(edit self, new_rows: [Row<K, Id>]) fails DuplicateKey 
   if @open is some(open) and not is_listed_alike(@rows[open.key], by_key) { @set_open(none) }
   @gone.retain(key => by_key.has(key))
   @motions.retain((key, _) => by_key.has(key))
-  @selected.retain(key => by_key.has(key))
+  @selected.retain((key, _) => by_key.has(key))
   @rows = by_key
 }
 
@@ -191,13 +194,19 @@ fn is_listed_alike<K: Key, Id: Equal>(row: Row<K, Id>, listed: Map<K, Row<K, Id>
 }
 
 // Selects a row, unless it's unlisted or removed.
-pub fn SwipeList.select(edit self, key: K) {
-  if @rows.has(key) and not @is_removed(key) { @selected.add(key) }
+pub fn SwipeList.select(edit self, key: K) { @select_at(key, @now) }
+
+fn SwipeList.select_at(edit self, key: K, time: Duration) {
+  if not @rows.has(key) or @is_removed(key) or @selected.has(key) { return }
+  @selected[key] = @stamp(time)
+  @selects += 1
 }
+
+fn SwipeList.stamp(self, time: Duration) -> Stamp { Stamp { selects: @selects, time } }
 
 pub fn SwipeList.deselect(edit self, key: K) { @selected.swap_remove(key) }
 
-pub fn SwipeList.clear_selection(edit self) { @selected = Set() }
+pub fn SwipeList.clear_selection(edit self) { @selected = Map() }
 
 // The selected rows, in the list's order.
 pub fn SwipeList.selection(self) -> List<K> { @in_order(@selected.keys()) }
@@ -221,7 +230,7 @@ fn SwipeList.finish_long_press(edit self) {
   if @drag is some(held) and held.long_press_due() is some(due) and due <= @now {
     key = held.row.key
     @let_go()
-    if not @selected.has(key) { @toggle(key) }
+    if not @selected.has(key) { @toggle(key, due) }
   }
 }
 
@@ -244,6 +253,7 @@ pub fn SwipeList.touch_down(edit self, key: K, touch: Touch) {
   // row, so this comes after the look at what's under the finger.
   @let_go()
   @drag = landed
+  @landing = @stamp(touch.time)
   if @open is some(open) and open.key != key { @set_open(none) }
 }
 
@@ -292,9 +302,9 @@ pub fn SwipeList.touch_up(edit self, touch: Touch) -> ignorable K? {
       @close(touch.time)
       match held.tap {
         :plain if @selected.is_empty() => return key
-        :plain => @toggle(key)
+        :plain => @toggle(key, held.last.time)
         :dismiss => {}
-        :press(side, action) => @commit(held.row, side, action)
+        :press(side, action) => @commit(held.row, side, action, @landing)
       }
     }
     :scrolling => @let_go()
@@ -305,7 +315,7 @@ pub fn SwipeList.touch_up(edit self, touch: Touch) -> ignorable K? {
         :revert => {}
         :close => @set_open(none)
         :open => @set_open(OpenRow { key, side: swipe.side })
-        :commit(action) => @commit(held.row, swipe.side, action)
+        :commit(action) => @commit(held.row, swipe.side, action, @landing, is_swipe: true)
       }
     }
   }
@@ -313,18 +323,19 @@ pub fn SwipeList.touch_up(edit self, touch: Touch) -> ignorable K? {
   none
 }
 
-fn SwipeList.toggle(edit self, key: K) {
+fn SwipeList.toggle(edit self, key: K, time: Duration) {
   if @selected.has(key) {
     @deselect(key)
     @cues.push(:deselected(key))
   } else {
-    @select(key)
+    @select_at(key, time)
     @cues.push(:selected(key))
   }
 }
 
 // Runs one of a row's actions without a touch, as for a keyboard or a screen reader. Returns false
-// if the row isn't listed, has been removed or has no such action.
+// if the row isn't listed, has been removed or has no such action. If the row is selected, the
+// action also goes to the other selected rows that have it.
 pub fn SwipeList.perform(edit self, key: K, id: Id, time: Duration) -> ignorable Bool {
   claim @now == max(old @now, time)
 
@@ -333,7 +344,7 @@ pub fn SwipeList.perform(edit self, key: K, id: Id, time: Duration) -> ignorable
   row = @rows.get(key) else return false
   (side, action) = row.find_action(id) else return false
   @close(time)
-  @commit(row, side, action)
+  @commit(row, side, action, @stamp(@now))
   true
 }
 
@@ -351,21 +362,63 @@ fn SwipeList.set_open(edit self, take open: OpenRow<K>?) {
   @open = open
 }
 
-fn SwipeList.commit(edit self, row: Row<K, Id>, side: Side, action: Action<Id>) {
+fn SwipeList.commit(
+  edit self,
+  row: Row<K, Id>,
+  side: Side,
+  action: Action<Id>,
+  landing: Stamp,
+  is_swipe: Bool = false,
+) {
   proved require @drag is none and not @is_removed(row.key)
 
+  keys = @reached(row.key, action, landing, is_swipe)
   @set_open(none)
   if action.effect is :removal {
     takeover = if row.actions(side).first() == action { buttons.whole } else { 0 }
-    @animate(row.key, Pose { offset: row.width * side.sign, height: 0, takeover })
+    exit = Pose { offset: row.width * side.sign, height: 0, takeover }
+    for key in keys {
+      @animate(key, if key == row.key { exit } else { none })
+    }
   }
 
-  @deselect(row.key)
+  for key in keys { @deselect(key) }
   @cues.push(:committed(row.key))
   @outbox.add(
     Command { key: row.key, action: action.id, effect: action.effect },
-    [row.key],
+    keys,
     @now + @settings.grace,
+  )
+}
+
+// The rows that an action on the touched row goes to, in the list's order.
+fn SwipeList.reached(
+  self,
+  touched: K,
+  action: Action<Id>,
+  landing: Stamp,
+  is_swipe: Bool,
+) -> List<K> {
+  if not (@selected.get(touched) is some(stamp) and stamp.is_before(landing)) { return [touched] }
+
+  var keys = List<K>()
+  for key, since in @selected {
+    if since.is_before(landing) and (key == touched or accepts(@rows[key], action, is_swipe)) {
+      keys.push(key)
+    }
+  }
+
+  @in_order(keys)
+}
+
+// Whether an action that's run on another row of its group can run on this one too.
+fn accepts<K, Id: Equal>(row: Row<K, Id>, action: Action<Id>, is_swipe: Bool) -> Bool {
+  Side.all.any(
+    side => row.actions(side).any(
+      own => own.id == action.id
+        and own.effect == action.effect
+        and not (is_swipe and own.needs_tap)
+    )
   )
 }
 
@@ -448,12 +501,16 @@ pub fn SwipeList.undo_offers(self) -> List<Removal<K, Id>> {
   @outbox.removals.values().filter(removal => removal.deadline > @now)
 }
 
-// Calls off a row's removal, and brings the row back. It works if `time` is before the deadline,
-// whatever the list's own time is, unless the removal has been handed over. Returns whether it did.
+// Calls off a row's removal, and brings back all the rows that were removed with it. It works if
+// `time` is before the deadline, whatever the list's own time is, unless the removal has been
+// handed over. Returns whether it did.
 pub fn SwipeList.undo(edit self, key: K, time: Duration) -> ignorable Bool {
   @advance(time)
   if not @outbox.can_undo(key, time) { return false }
-  @animate(key)
+  if (copy @outbox.removal_of(key)) is some(removal) {
+    for row in removal.keys.value { @animate(row) }
+  }
+
   @outbox.undo(key, time)
 }
 

@@ -39,6 +39,9 @@ type Step =
   | collect
   | flush
 
+// A removal: the row that was touched, all its rows, and when it's due.
+data Owed { key: Text, keys: List<Text>, due: Duration }
+
 data Referee {
   list: Inbox,
   rows: List<Row<Text, Verb>> = [],
@@ -53,14 +56,16 @@ data Referee {
   still_from: Duration? = none,  // When the open row comes to rest. It's none while it's held.
   armed: Text? = none,
   ready: List<Command<Text, Verb>> = [],
-  owed: List<(Text, Duration)> = [],  // Each removal's row, and when it's due.
-  spent: List<Text> = [],             // The listed rows whose removals were delivered.
-  selected: Set<Text> = Set(),
+  owed: List<Owed> = [],
+  spent: List<Text> = [],  // The listed rows whose removals were delivered.
+  selected: Map<Text, Duration> = Map(),  // When each was selected.
+  group: List<Text> = [],  // The rows that have stayed selected since the stroke landed.
   toggles: List<Cue<Text>> = [],  // The cues that are owed for a finger's changes to the selection.
   delivered: Int = 0,
   undone: Int = 0,
   taps_run: Int = 0,
   long_presses: Int = 0,
+  group_touches: Int = 0,
   destructive_swipes: Int = 0,
 }
 
@@ -96,7 +101,7 @@ table effect_of(verb: Verb) -> Effect {
 fn Referee.row(self, key: Str) -> Row<Text, Verb>? { @rows.first_where(row => row.key == key) }
 
 fn Referee.is_removed(self, key: Str) -> Bool {
-  @spent.has(key) or @owed.any(((other, _)) => other == key)
+  @spent.has(key) or @owed.any(owed => owed.keys.has(key))
 }
 
 fn Referee.play(edit self, step: Step) {
@@ -136,10 +141,10 @@ fn Referee.play(edit self, step: Step) {
     :relist(listed) => @relist(listed.map(row_of))
     :perform(name, verb) => acted_on = @perform(name.name, verb)
     :undo(name) => {
-      is_in_time = @owed.any(((key, due)) => key == name.name and time < due)
+      is_in_time = @owed.any(owed => owed.keys.has(name.name) and time < owed.due)
       expect @list.undo(name.name, time) == is_in_time
       if is_in_time {
-        @owed.retain(((key, _)) => key != name.name)
+        @owed.retain(owed => not owed.keys.has(name.name))
         @undone += 1
       }
     }
@@ -149,7 +154,9 @@ fn Referee.play(edit self, step: Step) {
     }
     :select(name) => {
       @list.select(name.name)
-      if @row(name.name) is not none and not @is_removed(name.name) { @selected.add(name.name) }
+      if @row(name.name) is not none and not @is_removed(name.name) {
+        _ = @selected.get_or_insert(name.name, @now)
+      }
     }
     :deselect(name) => {
       @list.deselect(name.name)
@@ -168,6 +175,7 @@ fn Referee.play(edit self, step: Step) {
     :flush => @collect(@list.flush(), Duration.from_seconds(Int.max_value()))
   }
 
+  @group.retain(key => @selected.has(key))
   if @stroke?.gesture == :swiping {
     @still_from = none
   } else if stroke_before?.gesture == :swiping {
@@ -195,7 +203,7 @@ fn Referee.press_if_due(edit self) {
   due = @presses_at else return
   if due > @now or @stroke?.gesture != :undecided { return }
   stroke = @stroke.take() else return
-  if not @selected.has(stroke.row.key) { @toggle(stroke.row.key) }
+  if not @selected.has(stroke.row.key) { @toggle(stroke.row.key, due) }
   @long_presses += 1
 }
 
@@ -203,6 +211,7 @@ fn Referee.land(edit self, key: Str, touch: Touch, views: [View]) {
   @list.touch_down(key, touch)
   if @stroke is some(stroke) and stroke.first.finger != touch.finger { return }
   @stroke = none
+  @group = @selected.filter((_, since) => since <= touch.time).keys()
   @is_plain = @open is none
   can_press = @open is none and not @selected.has(key)
   @presses_at = if can_press and @list.settings.long_press is some(wait) {
@@ -255,11 +264,11 @@ fn Referee.lift(edit self, touch: Touch) -> Text? {
   key = stroke.row.key
   is_plain_tap = stroke.gesture == :undecided and @is_plain
   expect tapped == if is_plain_tap and @selected.is_empty() { some(key) } else { none }
-  if is_plain_tap and not @selected.is_empty() { @toggle(key) }
+  if is_plain_tap and not @selected.is_empty() { @toggle(key, touch.time) }
 
   // Where there's a choice, this takes the one that the list made.
   var flushed = copy @list
-  has_run = flushed.flush().size > @ready.size + @owed.size
+  has_run = flushed.flush().size > @ready.size + @owed.sum(owed => owed.keys.size)
   endings = stroke.endings(touch.time)
   chosen = endings.first_where(
     ending => (ending is :run(_)) == has_run and @open_after(ending, key) == @list.open
@@ -278,15 +287,15 @@ fn Referee.lift(edit self, touch: Touch) -> Text? {
   // Nor does a tap run a button that wasn't under it when it landed.
   expect not is_tap or @under_finger == action.id
   if is_tap { @taps_run += 1 } else if action.effect != :harmless { @destructive_swipes += 1 }
-  @run(key, action)
+  if @run(key, action, @group, is_tap) > 1 { @group_touches += 1 }
   key
 }
 
-fn Referee.toggle(edit self, key: Str) {
-  if @selected.swap_remove(key) {
+fn Referee.toggle(edit self, key: Str, time: Duration) {
+  if @selected.swap_remove(key) is not none {
     @toggles.push(:deselected(key))
   } else {
-    @selected.add(key)
+    @selected[key] = time
     @toggles.push(:selected(key))
   }
 }
@@ -304,20 +313,31 @@ fn Referee.perform(edit self, key: Str, verb: Verb) -> Text? {
   actions = if @row(key) is some(row) and not @is_removed(key) { row.left + row.right } else { [] }
   action = actions.first_where(other => other.id == verb)
   expect @list.perform(key, verb, @ms * 1ms) == (action is not none)
-  @run(key, try action)
+  _ = @run(key, try action, @selected.keys(), is_tap: true)
   key
 }
 
-fn Referee.run(edit self, key: Str, action: Action<Verb>) {
-  expect not @is_removed(key)
+// Returns how many rows the action reached.
+fn Referee.run(edit self, key: Str, action: Action<Verb>, group: [Text], is_tap: Bool) -> Int {
+  keys = @rows
+    .filter(row => if group.has(key) { group.has(row.key) } else { row.key == key })
+    .filter(
+      row => (row.left + row.right).any(
+        own => own.id == action.id and (is_tap or not own.needs_tap)
+      )
+    )
+    .map(row => row.key)
+  expect keys.has(key) and not keys.any(other => @is_removed(other))
   @stroke = none
   @open = none
-  @selected.swap_remove(key)
+  @selected.retain((other, _) => not keys.has(other))
   if action.effect == :removal {
-    @owed.push((key, @now + @list.settings.grace))
+    @owed.push(Owed { key, keys, due: @now + @list.settings.grace })
   } else {
-    @ready.push(Command { key, action: action.id, effect: action.effect })
+    @ready += keys.map(other => Command { key: other, action: action.id, effect: action.effect })
   }
+
+  keys.size
 }
 
 fn Referee.relist(edit self, take rows: List<Row<Text, Verb>>) {
@@ -331,16 +351,16 @@ fn Referee.relist(edit self, take rows: List<Row<Text, Verb>>) {
   if not unchanged.any(row => row.key == @stroke?.row.key) { @stroke = none }
   if not unchanged.any(row => row.key == @open?.key) { @open = none }
   @spent.retain(key => rows.any(row => row.key == key))
-  @selected.retain(key => rows.any(row => row.key == key))
+  @selected.retain((key, _) => rows.any(row => row.key == key))
   @rows = rows
 }
 
 // Checks that the commands are exactly those that are ready, and then the removals that are due.
 fn Referee.collect(edit self, commands: [Command<Text, Verb>], time: Duration) {
-  removed = @owed.filter(((_, due)) => due <= time).map(((key, _)) => key)
+  removed = @owed.filter(owed => owed.due <= time).flat_map(owed => owed.keys)
   removals = removed.map(key => Command<Text, Verb> { key, action: :delete, effect: :removal })
   expect commands == replace(edit @ready, []) + removals
-  @owed.retain(((_, due)) => due > time)
+  @owed.retain(owed => owed.due > time)
   @spent += removed.filter(key => @row(key) is not none)
   @delivered += removed.size
 }
@@ -363,8 +383,10 @@ fn Referee.check_cues(edit self, take acted_on: Text?, take opened: Text?) {
 }
 
 fn Referee.check_views(self) {
-  offered = @owed.filter(((_, due)) => due > @now)
-  expect @list.undo_offers().map(offer => (offer.key, offer.deadline)) == offered
+  offered = @owed.filter(owed => owed.due > @now)
+  expect @list.undo_offers()
+      .map(offer => Owed { key: offer.key, keys: offer.keys.value, due: offer.deadline })
+    == offered
   expect @list.selection() == @rows.map(row => row.key).filter(key => @selected.has(key))
   for row in @rows {
     view = @list.view(row.key) else panic("a listed row has a view")
@@ -608,7 +630,7 @@ test "no session breaks a rule while rows are selected" {
   var rng = random.new(each(1..=4)), x: Across = 0
   steps = List.filled_by(30_000, _ => likely_step(edit rng, edit x))
   referee = played(with_selecting(edit rng, steps), Settings { long_press: 150ms })
-  expect referee.delivered >= 20 and referee.long_presses >= 20
+  expect referee.delivered >= 20 and referee.long_presses >= 20 and referee.group_touches >= 10
 }
 
 test "no session breaks a rule while rows are selected, with odd settings and rows" {
