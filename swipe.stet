@@ -80,7 +80,10 @@ pub type SwipeList<K: Key + Copy + Owned, Id: Equal + Copy + Owned> {
   internal readonly drag: Drag<K, Id>? = none,
   armed: K? = none,  // The row that the cues have said is armed.
   cues: List<Cue<K>> = [],
+
+  // The motions are all dropped when the last one ends, so that a frame needn't look at each.
   motions: Map<K, Motion> = Map(),
+  moves_until: Duration = -forever,
   internal readonly outbox: Outbox<K, Id>,
   internal readonly selected: Map<K, Stamp> = Map(),  // The selected rows, and since when.
   internal readonly selects: Int = 0,
@@ -95,11 +98,12 @@ pub type SwipeList<K: Key + Copy + Owned, Id: Equal + Copy + Owned> {
 }
   claim every key, row in @rows { row.key == key }
   claim if @open is some(open) { @rows.has(open.key) }
-  claim every _, motion in @motions { motion.end <= @now + @settings.animation }
+  claim every _, motion in @motions { motion.end <= @moves_until }
+  claim @moves_until <= @now + @settings.animation
   claim if @drag is some(held) { held.last.time <= @now }
   claim if @armed is some(key) { is_swiping(@drag, key) }
 
-  // `rests_from` outlasts the motion, which is dropped by the first frame after it ends.
+  // `rests_from` outlasts the motion, which may be dropped once it ends.
   claim @rests_from <= @now + @settings.animation
   claim if @open is some(open) and @motions.get(open.key) is some(motion) {
     motion.end <= @rests_from
@@ -153,7 +157,7 @@ spec fn is_swiping<K: Key + Owned, Id: Owned>(drag: Drag<K, Id>?, key: K) -> Boo
 
 // Whether a row is closed, and isn't moving.
 internal spec fn SwipeList.is_shut(self, key: K) -> Bool {
-  @open?.key != key and not @motions.has(key)
+  @open?.key != key and (@motions.get(key)?.end else @now) <= @now
 }
 
 pub fn SwipeList.new(settings: Settings = Settings {}) -> SwipeList<K, Id> {
@@ -182,6 +186,7 @@ pub fn SwipeList.set_rows(edit self, new_rows: [Row<K, Id>]) fails DuplicateKey 
   if @open is some(open) and not is_listed_alike(@rows[open.key], by_key) { @set_open(none) }
   @gone.retain(key => by_key.has(key))
   @motions.retain((key, _) => by_key.has(key))
+  @moves_until = @motions.map((_, motion) => motion.end).max() else -forever
   @selected.retain((key, _) => by_key.has(key))
   @rows = by_key
 }
@@ -221,7 +226,7 @@ fn SwipeList.in_order(self, take keys: List<K>) -> List<K> {
 pub fn SwipeList.advance(edit self, time: Duration) {
   if time <= @now { return }
   @now = time
-  @motions.retain((_, motion) => motion.end > time)
+  if time >= @moves_until and not @motions.is_empty() { @motions = Map() }
   @update_armed()
   @finish_long_press()
 }
@@ -545,7 +550,7 @@ pub fn SwipeList.views(self) -> List<RowView<K, Id>> { @rows.map((_, row) => @vi
 // When to call `advance` next, if nothing else happens first. While anything is moving it's `now`,
 // which means the next frame. It's none when there's nothing to wait for.
 pub fn SwipeList.next_wake(self) -> Duration? {
-  if not @outbox.ready.is_empty() or @motions.any((_, motion) => motion.end > @now) { return @now }
+  if not @outbox.ready.is_empty() or @moves_until > @now { return @now }
 
   var times = @outbox.removals.map((_, removal) => max(removal.deadline, @now))
   if @armed is none and @drag?.time_to_arm(@now, @settings) is some(wait) {
@@ -596,6 +601,7 @@ fn SwipeList.animate(edit self, key: K, exit: Pose? = none) {
   row = @rows.get(key) else return
   motion = Motion { from: @pose(row), start: @now, end: @now + @settings.animation, exit }
   @motions[key] = motion
+  @moves_until = motion.end
   if @open?.key == key { @rests_from = motion.end }
 }
 
