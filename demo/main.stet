@@ -1,6 +1,6 @@
 // An inbox that's drawn as text, with a scripted finger. To make it your own, replace `Inbox.drag`
 // with your toolkit's touch events, and `Inbox.draw` with real drawing.
-import swipe { Action, Row, RowView, SwipeList, Touch }
+import swipe { Action, Row, RowView, Settings, SwipeList, Touch }
 
 const row_width = 360
 const row_height = 60
@@ -60,13 +60,15 @@ fn Inbox.draw(self) {
   }
 
   for offer in @list.undo_offers() {
-    Console.print("  Mail {offer.key} deleted. Undo? ({(offer.deadline - @time).seconds()} s left)")
+    ids = offer.keys.map(id => "{id}").join(", ")
+    Console.print("  Mail {ids} deleted. Undo? ({(offer.deadline - @time).seconds()} s left)")
   }
 }
 
 fn line_for(mail: Mail, view: RowView<Int, Verb>) -> Text {
   mark = if mail.is_flagged { "!" } else if mail.is_read { " " } else { "*" }
-  content = " {mark} {mail.id}. {mail.subject}"
+  tick = if view.is_selected { ">" } else { " " }
+  content = "{tick}{mark} {mail.id}. {mail.subject}"
   var cells = List.filled(row_width / pixels_per_letter, u8(' '))
   paint(edit cells, view.offset / pixels_per_letter, content)
   for button in view.buttons {
@@ -123,7 +125,7 @@ fn main() {
     "Minutes of the allotment society's spring meeting",
   ]
   mails = List.filled_by(subjects.size, index => Mail { id: index + 1, subject: subjects[index] })
-  var inbox = Inbox { mails, list: SwipeList.new() }
+  var inbox = Inbox { mails, list: SwipeList.new(Settings { long_press: 500ms }) }
   inbox.relist()
 
   Console.print("A mostly vertical drag opens nothing.")
@@ -156,6 +158,26 @@ fn main() {
   Console.print("\nWithout an undo, a removal is delivered when its time is up.")
   inbox.lift(inbox.drag(1, x: 340, right: -320, down: 0, frames: 25))
   inbox.wait(5s)
+  inbox.draw()
+
+  Console.print("\nA long press selects a mail.")
+  inbox.lift(inbox.drag(3, x: 100, right: 0, down: 0, frames: 35))
+
+  Console.print("\nA tap now selects another.")
+  inbox.lift(inbox.drag(4, x: 100, right: 0, down: 0, frames: 3))
+
+  Console.print("\nOne swipe removes them both.")
+  inbox.lift(inbox.drag(3, x: 340, right: -320, down: 0, frames: 25))
+
+  Console.print("\nOne undo brings them both back.")
+  inbox.list.undo(3, inbox.time)
+  inbox.wait(400ms)
+  inbox.draw()
+
+  Console.print("\nA toolbar selects them again, and flags them.")
+  for id in [3, 4] { inbox.list.select(id) }
+  inbox.list.perform(3, :flag, inbox.time)
+  inbox.frame()
   inbox.draw()
 
   // Removals that are still waiting would be lost with the list.
