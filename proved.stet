@@ -8,7 +8,7 @@ must only panic explicitly
 part proofs/drags, proofs/drag_steps, proofs/views
 
 import ./src/drag { Drag, Swipe }
-import ./src/outbox { Outbox }
+import ./src/outbox { Outbox, adds }
 import ./swipe { Command, OpenRow, Removal, Row, RowView, Settings, SwipeList, Touch }
 
 type Inbox = SwipeList<Int, Int>

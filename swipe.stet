@@ -7,8 +7,9 @@ pub module
 
 import ./src/buttons
 import ./src/drag { Drag, Tap }
+import ./src/keys { remove_all }
 import ./src/motion { Motion, Pose }
-import ./src/outbox { Outbox }
+import ./src/outbox { Outbox, added_keys, adds }
 import ./src/rows
 import ./src/stamp { Stamp }
 
@@ -118,6 +119,22 @@ pub type SwipeList<K: Key + Copy + Owned, Id: Equal + Copy + Owned> {
     @rows.has(key) and not @outbox.pending.has(key) and not @gone.has(key)
   }
 
+  claim @landing.selects <= @selects
+  claim every _, since in @selected { since.selects < @selects and since.time <= @now }
+  claim if @drag is some(held) and held.selects_at is not none {
+    held.tap is :plain and @settings.long_press is not none
+  }
+
+  // A row only joins a group when a finger lands, and only leaves it by leaving the selection.
+  claim every pub method except [touch_down] {
+    every key, _ in @selected { @is_grouped(key) == (old self).is_grouped(key) }
+  }
+
+  // With long presses off, only the caller can begin a selection.
+  claim every pub method except [select] {
+    if (old @selected).is_empty() and @settings.long_press is none { @selected.is_empty() }
+  }
+
   // The finger is never on a row that has changed or been removed since it landed.
   claim if @drag is some(held) {
     is_listed_alike(held.row, @rows)
@@ -158,6 +175,13 @@ spec fn is_swiping<K: Key + Owned, Id: Owned>(drag: Drag<K, Id>?, key: K) -> Boo
 // Whether a row is closed, and isn't moving.
 internal spec fn SwipeList.is_shut(self, key: K) -> Bool {
   @open?.key != key and (@motions.get(key)?.end else @now) <= @now
+}
+
+// Whether a row is in the latest touch's group.
+internal spec fn SwipeList.is_grouped(self, key: K) -> Bool { @was_selected(key, @landing) }
+
+spec fn SwipeList.was_selected(self, key: K, landing: Stamp) -> Bool {
+  @selected.get(key) is some(since) and since.is_before(landing)
 }
 
 pub fn SwipeList.new(settings: Settings = Settings {}) -> SwipeList<K, Id> {
@@ -202,6 +226,8 @@ fn is_listed_alike<K: Key, Id: Equal>(row: Row<K, Id>, listed: Map<K, Row<K, Id>
 pub fn SwipeList.select(edit self, key: K) { @select_at(key, @now) }
 
 fn SwipeList.select_at(edit self, key: K, time: Duration) {
+  proved require time <= @now
+
   if not @rows.has(key) or @is_removed(key) or @selected.has(key) { return }
   @selected[key] = @stamp(time)
   @selects += 1
@@ -218,6 +244,8 @@ pub fn SwipeList.selection(self) -> List<K> { @in_order(@selected.keys()) }
 
 // Sorting costs the same however many other rows there are.
 fn SwipeList.in_order(self, take keys: List<K>) -> List<K> {
+  claim every key: K { result.count_of(key) == (old keys).count_of(key) }
+
   keys.sort_by_int(key => @rows.position(key) else panic("a selected row is listed"))
   keys
 }
@@ -234,7 +262,7 @@ pub fn SwipeList.advance(edit self, time: Duration) {
 fn SwipeList.finish_long_press(edit self) {
   if @drag is some(held) and held.long_press_due() is some(due) and due <= @now {
     key = held.row.key
-    @let_go()
+    @drag = none
     if not @selected.has(key) { @toggle(key, due) }
   }
 }
@@ -329,6 +357,8 @@ pub fn SwipeList.touch_up(edit self, touch: Touch) -> ignorable K? {
 }
 
 fn SwipeList.toggle(edit self, key: K, time: Duration) {
+  proved require time <= @now
+
   if @selected.has(key) {
     @deselect(key)
     @cues.push(:deselected(key))
@@ -377,17 +407,25 @@ fn SwipeList.commit(
 ) {
   proved require @drag is none and not @is_removed(row.key)
 
+  spec command = Command { key: row.key, action: action.id, effect: action.effect }
+
+  claim @open is none and @drag is none and @selected.size <= (old @selected).size
+  claim adds(old @outbox, @outbox, command, @now + @settings.grace)
+  claim every key: K {
+    is_reached = (old self).reaches(row.key, key, action, landing, is_swipe)
+    added_keys(old @outbox, @outbox, command).count_of(key) == (if is_reached { 1 } else { 0 })
+      and @selected.get(key) == if is_reached { none } else { (old @selected).get(key) }
+  }
+
   keys = @reached(row.key, action, landing, is_swipe)
   @set_open(none)
   if action.effect is :removal {
     takeover = if row.actions(side).first() == action { buttons.whole } else { 0 }
-    exit = Pose { offset: row.width * side.sign, height: 0, takeover }
-    for key in keys {
-      @animate(key, if key == row.key { exit } else { none })
-    }
+    @animate_all(keys)
+    @animate(row.key, Pose { offset: row.width * side.sign, height: 0, takeover })
   }
 
-  for key in keys { @deselect(key) }
+  remove_all(edit @selected, keys)
   @cues.push(:committed(row.key))
   @outbox.add(
     Command { key: row.key, action: action.id, effect: action.effect },
@@ -404,16 +442,40 @@ fn SwipeList.reached(
   landing: Stamp,
   is_swipe: Bool,
 ) -> List<K> {
+  claim every key: K {
+    result.count_of(key) == if @reaches(touched, key, action, landing, is_swipe) { 1 } else { 0 }
+  }
+
   if not (@selected.get(touched) is some(stamp) and stamp.is_before(landing)) { return [touched] }
 
   var keys = List<K>()
   for key, since in @selected {
+    invariant every other: K {
+      is_with = @was_selected(other, landing)
+        and (other == touched or accepts(@rows[other], action, is_swipe))
+      keys.count_of(other) == if is_with and not _rest.has(other) { 1 } else { 0 }
+    }
+
     if since.is_before(landing) and (key == touched or accepts(@rows[key], action, is_swipe)) {
       keys.push(key)
     }
   }
 
   @in_order(keys)
+}
+
+spec fn SwipeList.reaches(
+  self,
+  touched: K,
+  key: K,
+  action: Action<Id>,
+  landing: Stamp,
+  is_swipe: Bool,
+) -> Bool {
+  key == touched
+    or (@was_selected(touched, landing)
+      and @was_selected(key, landing)
+      and accepts(@rows[key], action, is_swipe))
 }
 
 // Whether an action that's run on another row of its group can run on this one too.
@@ -512,10 +574,7 @@ pub fn SwipeList.undo_offers(self) -> List<Removal<K, Id>> {
 pub fn SwipeList.undo(edit self, key: K, time: Duration) -> ignorable Bool {
   @advance(time)
   if not @outbox.can_undo(key, time) { return false }
-  if (copy @outbox.removal_of(key)) is some(removal) {
-    for row in removal.keys.value { @animate(row) }
-  }
-
+  if (copy @outbox.removal_of(key)) is some(removal) { @animate_all(removal.keys.value) }
   @outbox.undo(key, time)
 }
 
@@ -603,6 +662,20 @@ fn SwipeList.animate(edit self, key: K, exit: Pose? = none) {
   @motions[key] = motion
   @moves_until = motion.end
   if @open?.key == key { @rests_from = motion.end }
+}
+
+fn SwipeList.animate_all(edit self, keys: [K]) {
+  claim every key: K {
+    keys.has(key) or @motions.get(key) == (old @motions).get(key)
+  }
+
+  for key in keys {
+    invariant every other: K {
+      keys.has(other) or @motions.get(other) == (old @motions).get(other)
+    }
+
+    @animate(key)
+  }
 }
 
 // The key of the row that this finger is on, if it's the finger that's being followed.

@@ -142,7 +142,13 @@ spec fn starts_shut(list: Inbox, held: Drag<Int, Int>) -> Bool {
 }
 
 fn move(edit list: Inbox, touch: Touch) {
-  claim if followed(old list, touch.finger) is some(before) {
+  spec ends_long_press = (old list).drag?.long_press_due() is some(due)
+    and due <= touch.time
+    and old list.now < touch.time
+
+  claim if ends_long_press {
+    list.drag is none
+  } else if followed(old list, touch.finger) is some(before) {
     list.drag is some(held)
       and is_same_drag(held, before)
       and held.last.time == max(touch.time, before.last.time)
@@ -275,6 +281,41 @@ fn lift(edit list: Inbox, touch: Touch) -> Ending {
     reaches(:touch_move(touch), held.first, far - list.settings.hysteresis)
   }
 
+  _ = moved(list, touch)  // The claims of `release` suppose that this returns.
+  release(edit list, touch)
+}
+
+// A lift carries out what the drag has come to at its last report.
+fn release(edit list: Inbox, touch: Touch) -> Ending {
+  spec later = moved(old list, touch)
+
+  claim if result.ran is some(command) {
+    adds(old list.outbox, list.outbox, command, list.now + list.settings.grace)
+  } else {
+    identical(list.outbox, old list.outbox)
+  }
+
+  claim list.settings == old list.settings
+  claim result.opened == if list.open == old list.open { none } else { list.open }
+  claim if followed(old list, touch.finger) is some(held) {
+    result.shown == later.view(held.row.key)
+  } else {
+    result.shown is none
+  }
+
+  claim if followed(later, touch.finger) is some(held) {
+    result.ran == chosen(held, list.settings)
+  } else {
+    result.ran is none
+  }
+
+  claim if result.opened is some(open) {
+    followed(later, touch.finger) is some(held)
+      and open.key == held.row.key
+      and held.phase is :swiping(_)
+      and not held.is_mostly_vertical()
+  }
+
   before = copy list
   list.touch_up(touch)
   opened = if list.open == before.open { none } else { list.open }
@@ -290,40 +331,29 @@ fn lift(edit list: Inbox, touch: Touch) -> Ending {
   }
 }
 
+// What the drag would run if it lifted where it is.
+spec fn chosen(held: Drag<Int, Int>, settings: Settings) -> Command<Int, Int>? {
+  if held.phase is :undecided { return tapped(held) }
+  :swiping(swipe) = held.phase else return none
+  :commit(action) = held.verdict(swipe, settings) else return none
+  Command { key: held.row.key, action: action.id, effect: action.effect }
+}
+
 fn moved(list: Inbox, touch: Touch) -> Inbox {
   var later = list
   later.touch_move(touch)
   later
 }
 
-// The action that has been added, if it's this row's removal or isn't a removal.
+// This row's command for the action that has been added, if that's its removal or isn't a removal.
 fn newest(before: Outbox<Int, Int>, after: Outbox<Int, Int>, key: Int) -> Command<Int, Int>? {
-  removal = after.removal_of(key) else return after.ready.get(before.ready.size)
-  Command { key, action: removal.action, effect: :removal }
-}
-
-// Whether this command has been added, and nothing else has changed.
-spec fn adds(
-  before: Outbox<Int, Int>,
-  after: Outbox<Int, Int>,
-  command: Command<Int, Int>,
-  deadline: Duration,
-) -> Bool {
-  opaque
-
-  if command.effect is :removal {
-    after.ready == before.ready
-      and not before.pending.has(command.key)
-      and after.removal_of(command.key) == Removal {
-        key: command.key,
-        action: command.action,
-        deadline,
-        keys: Frozen.of([command.key]),
-      }
-      and every other: Int {
-        other == command.key or after.removal_of(other) == before.removal_of(other)
-      }
-  } else {
-    after.ready == before.ready + [command] and identical(after.pending, before.pending)
+  claim every command: Command<Int, Int> {
+    every deadline: Duration {
+      if adds(before, after, command, deadline) and command.key == key { result == command }
+    }
   }
+
+  removal = after.removal_of(key)
+    else return Command { ..try after.ready.get(before.ready.size), key }
+  Command { key, action: removal.action, effect: :removal }
 }

@@ -3,7 +3,7 @@ part of proved
 
 // What came of lifting a finger.
 pub data Ending {
-  ran: Command<Int, Int>?,
+  ran: Command<Int, Int>?,  // The touched row's command.
   opened: OpenRow<Int>?,
 
   // How its row looked where it lifted. It's none if the list had let go of the finger.
@@ -22,7 +22,8 @@ pub fn one_drag(edit list: Inbox, key: Int, first: Touch, between: [Call], last:
   spec landed_on = advanced(old list, first.time).view(key)
   spec sideways = (Int(last.x) - first.x).abs()
 
-  // It can only act on the row first touched, or open that row.
+  // Its action goes to the row first touched, and it can only open that row. groups.stet says which
+  // other rows the action reaches.
   claim if result.ran is some(command) { command.key == key and result.shown is not none }
   claim if result.opened is some(open) { open.key == key }
 

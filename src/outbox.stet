@@ -1,5 +1,6 @@
 // Keeps the actions that the user has chosen until the caller takes them, and holds removals back
 // while they can still be undone.
+import ./keys { remove_all }
 import ./rows { Effect }
 
 // An action for the caller to carry out on the row with this key.
@@ -27,40 +28,49 @@ pub type Outbox<K: Key + Copy + Owned, Id: Equal + Copy + Owned> {
   pub readonly pending: Map<K, K> = Map(),
 }
   claim every command in @ready { command.effect != :removal }
-  claim every key, removal in @removals { removal.key == key }
+  claim every key, removal in @removals { removal.key == key and @pending.get(key) == key }
+  claim every _, key in @pending { @removals.has(key) }
+
+  // A removal lists just its own rows, once each.
+  claim every key, removal in @removals {
+    every row: K {
+      removal.keys.count_of(row) == if @pending.get(row) == key { 1 } else { 0 }
+    }
+  }
 
 pub fn Outbox.new() -> Outbox<K, Id> { Outbox {} }
 
 // The removal that this row is waiting in.
 pub fn Outbox.removal_of(self, key: K) -> read Removal<K, Id>? {
+  claim if result is some(removal) {
+    every other: K {
+      removal.keys.has(other) == (@pending.get(other) == removal.key)
+    }
+  }
+
   @removals.get(try @pending.get(key))
 }
 
 // Adds the touched row's command for each of these rows, which include that one. The deadline only
 // matters for a removal.
 pub fn Outbox.add(edit self, command: Command<K, Id>, take keys: List<K>, deadline: Duration) {
-  require not @pending.has(command.key)
-
-  claim if command.effect is :removal {
-    @ready == old @ready and every key: K {
-      if (old keys).has(key) {
-        @removal_of(key) is some(removal)
-          and removal.key == command.key
-          and removal.action == command.action
-          and removal.deadline == deadline
-          and removal.keys.value == old keys
-      } else {
-        @removal_of(key) == (old self).removal_of(key)
-      }
-    }
-  } else {
-    @ready == old @ready + (old keys).map(key => Command { ..command, key })
-      and identical(@removals, old @removals)
-      and identical(@pending, old @pending)
+  proved require keys.has(command.key)
+  proved require every key: K {
+    keys.count_of(key) <= if @pending.has(key) { 0 } else { 1 }
   }
 
+  claim adds(old self, self, command, deadline) and added_keys(old self, self, command) == old keys
+
   if command.effect is :removal {
-    for key in keys { @pending[key] = command.key }
+    for done, key in keys {
+      invariant every row: K {
+        @pending.get(row)
+          == if keys[..done].has(row) { some(command.key) } else { (old @pending).get(row) }
+      }
+
+      @pending[key] = command.key
+    }
+
     @removals[command.key] = Removal {
       key: command.key,
       action: command.action,
@@ -70,6 +80,65 @@ pub fn Outbox.add(edit self, command: Command<K, Id>, take keys: List<K>, deadli
   } else {
     @ready += keys.map(key => Command { ..command, key })
   }
+}
+
+// The rows that this command's action has been added for.
+pub spec fn added_keys<K: Key + Copy + Owned, Id: Equal + Copy + Owned>(
+  before: Outbox<K, Id>,
+  after: Outbox<K, Id>,
+  command: Command<K, Id>,
+) -> [K] {
+  opaque
+
+  if after.removal_of(command.key) is some(removal) { return removal.keys.value }
+  after.ready[min(before.ready.size, after.ready.size)..].map(added => added.key)
+}
+
+// Whether this command has been added, for its own row and maybe others, and nothing else has
+// changed.
+pub spec fn adds<K: Key + Copy + Owned, Id: Equal + Copy + Owned>(
+  before: Outbox<K, Id>,
+  after: Outbox<K, Id>,
+  command: Command<K, Id>,
+  deadline: Duration,
+) -> Bool {
+  opaque
+
+  claim if result {
+    if command.effect is :removal {
+      after.removal_of(command.key)?.action == command.action
+    } else {
+      not after.pending.has(command.key)
+        and after.ready.get(before.ready.size) is some(first)
+        and first.action == command.action
+        and first.effect == command.effect
+    }
+  }
+
+  claim if result {
+    every key, _ in before.pending { after.removal_of(key) == before.removal_of(key) }
+  }
+
+  keys = added_keys(before, after, command)
+  keys.has(command.key)
+    and not before.pending.has(command.key)
+    and if command.effect is :removal {
+      after.ready == before.ready and every key: K {
+        if keys.has(key) {
+          not before.pending.has(key)
+            and after.removal_of(key) is some(removal)
+            and removal.key == command.key
+            and removal.action == command.action
+            and removal.deadline == deadline
+        } else {
+          after.removal_of(key) == before.removal_of(key)
+        }
+      }
+    } else {
+      after.ready == before.ready + keys.map(key => Command { ..command, key })
+        and identical(after.pending, before.pending)
+        and identical(after.removals, before.removals)
+    }
 }
 
 pub fn Outbox.can_undo(self, key: K, time: Duration) -> Bool {
@@ -90,7 +159,7 @@ pub fn Outbox.undo(edit self, key: K, time: Duration) -> Bool {
 
   if not @can_undo(key, time) { return false }
   removal = copy @removals[@pending[key]]
-  for row in removal.keys.value { @pending.swap_remove(row) }
+  remove_all(edit @pending, removal.keys.value)
   @removals.retain((other, _) => other != removal.key)
   true
 }
@@ -101,7 +170,7 @@ pub fn Outbox.deliver(edit self, now: Duration) -> List<Command<K, Id>> {
 
   // Each row that's due comes once, and is no longer pending. The others are left as they were.
   claim every key: K {
-    times = result.count(command => command.effect == :removal and command.key == key)
+    times = times_removed(result, key)
     if (old self).removal_of(key) is some(removal) and removal.deadline <= now {
       times == 1 and not @pending.has(key)
     } else {
@@ -115,13 +184,49 @@ pub fn Outbox.deliver(edit self, now: Duration) -> List<Command<K, Id>> {
 
   var commands = replace(edit @ready, [])
   for _, removal in @removals {
-    if removal.deadline > now { continue }
-    for key in removal.keys.value {
-      commands.push(Command { key, action: removal.action, effect: :removal })
-      @pending.swap_remove(key)
+    invariant every row: K {
+      is_done =
+        (old self).removal_of(row) is some(due) and due.deadline <= now and not _rest.has(due.key)
+      times = times_removed(commands, row)
+      times == (if is_done { 1 } else { 0 })
+        and @pending.get(row) == if is_done { none } else { (old @pending).get(row) }
+    }
+
+    if removal.deadline <= now {
+      push_commands(edit commands, removal)
+      remove_all(edit @pending, removal.keys.value)
     }
   }
 
   @removals.retain((_, removal) => removal.deadline > now)
   commands
+}
+
+spec fn times_removed<K: Key, Id>(commands: [Command<K, Id>], key: K) -> Int {
+  commands.count(command => command.effect == :removal and command.key == key)
+}
+
+fn push_commands<K: Key + Copy + Owned, Id: Equal + Copy + Owned>(
+  edit commands: List<Command<K, Id>>,
+  removal: Removal<K, Id>,
+) {
+  claim every row: K {
+    times_removed(commands, row) == times_removed(old commands, row) + removal.keys.count_of(row)
+  }
+
+  claim commands.filter(command => command.effect != :removal)
+    == (old commands).filter(command => command.effect != :removal)
+  claim every command in commands {
+    (old commands).has(command)
+      or (removal.keys.has(command.key) and command.action == removal.action)
+  }
+
+  for done, key in removal.keys.value {
+    invariant every row: K {
+      times_removed(commands, row)
+        == times_removed(old commands, row) + removal.keys.value[..done].count_of(row)
+    }
+
+    commands.push(Command { key, action: removal.action, effect: :removal })
+  }
 }
