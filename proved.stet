@@ -5,10 +5,10 @@
 // doesn't use SwipeList's claims to rule out the guards for the user's own key type.
 must only panic explicitly
 
-part proofs/drags, proofs/drag_steps, proofs/views
+part proofs/drags, proofs/drag_steps, proofs/groups, proofs/views
 
 import ./src/drag { Drag, Swipe }
-import ./src/outbox { Outbox, adds }
+import ./src/outbox { Outbox, added_keys, adds }
 import ./swipe { Command, OpenRow, Removal, Row, RowView, Settings, SwipeList, Touch }
 
 type Inbox = SwipeList<Int, Int>

@@ -127,7 +127,8 @@ pub type SwipeList<K: Key + Copy + Owned, Id: Equal + Copy + Owned> {
 
   // A row only joins a group when a finger lands, and only leaves it by leaving the selection.
   claim every pub method except [touch_down] {
-    every key, _ in @selected { @is_grouped(key) == (old self).is_grouped(key) }
+    @landing == old @landing
+      and every key, _ in @selected { @is_grouped(key) == (old self).is_grouped(key) }
   }
 
   // With long presses off, only the caller can begin a selection.
@@ -310,6 +311,7 @@ internal fn SwipeList.has_moved_since(self, time: Duration) -> Bool {
 
 pub fn SwipeList.touch_move(edit self, touch: Touch) {
   claim @now == max(old @now, touch.time)
+  claim @drag is none or identical(@selected, old @selected)
 
   @advance(touch.time)
   key = @held_by(touch.finger) else return
@@ -497,6 +499,8 @@ pub fn SwipeList.touch_cancel(edit self, touch: Touch) {
 
 // Closes the open row and lets go of any touch, as for a tap outside the list or a scroll wheel.
 pub fn SwipeList.close(edit self, time: Duration) {
+  claim time > old @now or identical(@selected, old @selected)
+
   @advance(time)
   @let_go()
   @set_open(none)
