@@ -1,5 +1,5 @@
 # swipe
-Swipe actions for the rows of a list, as in an inbox. You give it keyed rows, the actions on each side and timed touches. It tells swiping from scrolling, stretches the buttons, arms the main action past a threshold, and collapses a removed row while an undo is offered. You get back what to draw, when to give feedback and which actions to carry out. It has no clock, and draws nothing itself.
+Swipe actions for the rows of a list, as in an inbox. You give it keyed rows, the actions on each side and timed touches. It tells swiping from scrolling, stretches the buttons, arms the main action past a threshold, and collapses a removed row while an undo is offered. Several rows can be selected, and then share one swipe and one undo. You get back what to draw, when to give feedback and which actions to carry out. It has no clock, and draws nothing itself.
 
 Add it with `stet add PATH/TO/THIS/FOLDER ui/swipe`.
 
@@ -42,15 +42,16 @@ demo/main.stet is a whole inbox to start from. Build it with `stet build demo/ma
 | Call | What it does |
 |-|-|
 | `set_rows(rows)` | Replaces the rows, even during a swipe. It fails if two share a key. |
-| `touch_down(key, touch)`, `touch_move`, `touch_up`, `touch_cancel` | Follow a finger. You say which row it landed on. `touch_up` returns the row's key after a plain tap. |
+| `touch_down(key, touch)`, `touch_move`, `touch_up`, `touch_cancel` | Follow a finger. You say which row it landed on. `touch_up` returns the row's key after a plain tap, unless any row is selected. |
+| `select(key)`, `deselect(key)`, `clear_selection()`, `selection()` | Change the selection, and read it in list order. |
 | `gesture()` | Says what the finger is doing. Don't scroll while it's `:swiping`. |
 | `advance(time)`, `next_wake()` | Let time pass, and say when that's next needed. |
-| `views()`, `view(key)` | Give a row's offset, height, buttons (each with an `x` and a `width`) and whether it's armed. |
-| `take_cues()` | Returns the moments for haptics or sound: `armed`, `disarmed`, `opened` and `committed`. |
+| `views()`, `view(key)` | Give a row's offset, height, buttons (each with an `x` and a `width`), and whether it's armed or selected. |
+| `take_cues()` | Returns the moments for haptics or sound: `armed`, `disarmed`, `opened`, `committed`, `selected` and `deselected`. |
 | `take_commands()`, `flush()` | Return the actions to carry out. `flush` also ends every grace period. |
-| `undo_offers()`, `undo(key, time)` | List the removals that can be undone, and undo one. |
-| `restore(key, time)` | Brings back a row whose removal you couldn't carry out. |
-| `perform(key, action, time)` | Runs an action for a keyboard or a screen reader. |
+| `undo_offers()`, `undo(key, time)` | List the removals that can be undone, and undo one by the key of any of its rows. |
+| `restore(key, time)` | Brings back one row whose removal you couldn't carry out. |
+| `perform(key, action, time)` | Runs an action for a keyboard, a toolbar or a screen reader. |
 | `close(time)` | Closes the open row, and lets go of the finger. |
 
 Distances are whole pixels. A touch's `x` is from the left edge of a closed row, and its `y` is on the screen, so that it doesn't scroll with the list. Times are Durations on one steady clock of your choice. Give each touch the time when it happened, and not when you handled it.
@@ -63,7 +64,7 @@ Keep listing a removed row until its command comes, so that an undo has somethin
 
 **Don't relist a removed row from stale data.** Its command comes even if you've stopped listing it, as under a filter. A key that has been both delivered and left out is forgotten, so if you list it again it's a new row, which shows and can be removed a second time.
 
-A touch, a frame or a `view` costs the same however many rows there are. A touch or a frame looks at each row that's moving, and a frame or an `undo` at each removal that's waiting.
+A frame, a `view` or a touch that runs nothing costs the same however many rows are listed, selected or moving. A frame or an `undo` looks at each removal that's waiting, and a group counts as one. `selection()` copies and sorts the selected keys, so draw from each view's `is_selected`. Selecting, removing, undoing or delivering 100,000 rows each takes under a tenth of a second.
 
 ## Actions
 Each side lists its actions from the edge inward, and the first is its main action. A tap on a button runs any of them. A swipe can run the main one, unless it has `needs_tap: true`, or the buttons are so wide that the side's threshold is more than the row's width.
@@ -78,6 +79,15 @@ Any other swipe leaves the row open if it shows half of the buttons or is flicke
 
 A swipe keeps to one side, so that closing a row can't open its other side. But if the row is already sliding shut, and the swipe sets off the same way, the row follows the finger through shut and into its other side, if that has actions. Only the gap on that side then counts.
 
+## Selecting
+You can select any row that's listed and isn't removed. It stays selected when it moves or changes, but not when it's left out. Selecting opens and closes nothing.
+
+If you set `long_press`, a finger selects an unselected row by landing on it while none is open, and staying within the slop that long. It's timed from when you pass on the landing, and `next_wake` allows for it. The rest of that touch does nothing. While any row is selected, a tap that would have returned its row's key selects or deselects the row instead. Only those two give the cues `selected` and `deselected`.
+
+A touch's group is the rows that stay selected from before it lands until it lifts. If the touched row is one of them, its action goes to each that has an action with the same id and effect, on either side. A swipe skips those where that needs a tap. `perform` on a selected row reaches the same rows as a tap on its button. Pass on waiting touches before you change the selection, so that the list knows which came first.
+
+Only the touched row slides and gets a `committed` cue. Each row that's reached gets a command, in list order, and leaves the selection. Rows that are removed together make one offer, whose `key` is the touched row and whose `keys` are all of them. They're undone together, and come back unselected, or else they're delivered together.
+
 ## Settings
 Pass these as `SwipeList.new(Settings { grace: 10s })`. The defaults suit CSS pixels, points or dp.
 
@@ -91,6 +101,7 @@ Pass these as `SwipeList.new(Settings { grace: 10s })`. The defaults suit CSS pi
 | `flick_time` | 200ms | A swipe that's over sooner is a quick flick, and runs nothing destructive. It's timed from the first report outside the slop, and starts again if the finger rests short of the threshold. |
 | `grace` | 5s | How long a removal can be undone. |
 | `animation` | 250ms | How long a row takes to slide or collapse. Use 0s for reduced motion. |
+| `long_press` | none | How long a finger has to stay on a row to select it, such as 500ms. With none, it's off. |
 
 ## What's proved
 The proofs are checked for Int keys and action ids, with any rows and settings. Text keys are only tested.
@@ -102,7 +113,7 @@ The proofs are checked for Int keys and action ids, with any rows and settings. 
 
 **What a finger does** (proofs/drags.stet). These hold whatever calls come between its landing and its lifting.
 - Only `perform` and lifting a finger run an action. While one finger is being followed, another's reports only tell the time.
-- A drag runs at most one action, on the row first touched, and can only open that row.
+- A drag runs at most one action, which always reaches the row first touched, and it can only open that row.
 - A drag that leaves the slop opens no row and runs no action if, from its highest point to its lowest, it goes at least as far as it ends up sideways.
 - A tap that's stamped no earlier than the list's time runs the open row's button that was under it when it landed, and nothing if there was none, or if the list has let go of the finger.
 - If a later frame is handled ahead of a tap, it runs that same button or nothing. If the rows had had time to stop before it landed, the frame makes no difference to what it presses.
@@ -117,7 +128,15 @@ The proofs are checked for Int keys and action ids, with any rows and settings. 
 - A row that's listed when its removal is delivered can't be removed or delivered again, until you restore it or stop listing it.
 - An undo works exactly when it's stamped before the deadline and the removal hasn't been handed over. Only `flush` delivers before the list's time reaches the deadline. `undo_offers` lists just the undos that would work if they were stamped with the list's time.
 
-No index, sum or conversion can panic. That the samples of a finger's speed are in order is checked at run time.
+**Groups** (proofs/groups.stet)
+- Besides the touched row, a drag's action only reaches rows that stayed selected with it from landing to lift, and that have the action, without needing a tap if it's a swipe. It reaches each once. Unless the landing was handled late, it reaches them all.
+- `perform` on a selected row reaches just the selected rows that have its action, and on any other row it reaches that one alone.
+- The rows that are reached leave the selection, and the rest stay in it.
+- Rows that were removed together have one deadline, and are undone or delivered by the same call.
+- `selection` and `view` agree on which rows are selected, and none of those is unlisted or removed.
+- With long presses off, an empty selection stays empty until you call `select`.
+
+No index, sum or conversion can panic, short of selecting a row 2^63 times. That the samples of a finger's speed are in order, and that a key being sorted is listed, are checked at run time.
 
 ## What's only tested
 - That a swipe does open its row or run its action when it should, and that the list only lets go of a finger when it should.
@@ -126,6 +145,9 @@ No index, sum or conversion can panic. That the samples of a finger's speed are 
 - The finger's speed, and so which short swipes open or close a row, or run a harmless action.
 - Exactly which late taps only close their row, and that one runs no wrong button when calls other than a frame got ahead of it.
 - Which swipes cross to the other side, that the row doesn't jump as they do, and that only the new side's gap counts.
+- When a long press or a tap changes the selection, and that `select`, `deselect`, `clear_selection` and `set_rows` change just the rows that they should.
+- That the selection and a group's commands are in list order, and which rows a late landing leaves out of its group.
+- The time that 100,000 rows take (test/large.stet).
 - What `touch_up` and `restore` return.
 - That removals come oldest first, the cues, `next_wake`, how far an open row rests aside, and how rows ease into place.
 
