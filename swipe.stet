@@ -673,13 +673,7 @@ fn SwipeList.animate_all(edit self, keys: [K]) {
     keys.has(key) or @motions.get(key) == (old @motions).get(key)
   }
 
-  for key in keys {
-    invariant every other: K {
-      keys.has(other) or @motions.get(other) == (old @motions).get(other)
-    }
-
-    @animate(key)
-  }
+  for key in keys { @animate(key) }
 }
 
 // The key of the row that this finger is on, if it's the finger that's being followed.

@@ -5,11 +5,5 @@ pub fn remove_all<K: Key, V>(edit map: Map<K, V>, keys: [K]) {
     identical(map.get(key), if keys.has(key) { none } else { (old map).get(key) })
   }
 
-  for done, key in keys {
-    invariant every other: K {
-      identical(map.get(other), if keys[..done].has(other) { none } else { (old map).get(other) })
-    }
-
-    _ = map.swap_remove(key)
-  }
+  for key in keys { _ = map.swap_remove(key) }
 }

@@ -221,12 +221,7 @@ fn push_commands<K: Key + Copy + Owned, Id: Equal + Copy + Owned>(
       or (removal.keys.has(command.key) and command.action == removal.action)
   }
 
-  for done, key in removal.keys.value {
-    invariant every row: K {
-      times_removed(commands, row)
-        == times_removed(old commands, row) + removal.keys.value[..done].count_of(row)
-    }
-
+  for key in removal.keys.value {
     commands.push(Command { key, action: removal.action, effect: :removal })
   }
 }
