@@ -330,11 +330,34 @@ pub fn SwipeList.touch_up(edit self, touch: Touch) -> ignorable K? {
   claim @now == max(old @now, touch.time)
 
   @touch_move(touch)
-  key = try @held_by(touch.finger)
+  if @held_by(touch.finger) is none { none } else { @end_drag() }
+}
+
+// Carries out what the drag has come to at its last report.
+fn SwipeList.end_drag(edit self) -> K? {
+  claim @drag is none and @now == old @now
+  claim if old @drag is some(held) and chosen(held, @settings) is some(command) {
+    adds(old @outbox, @outbox, command, @now + @settings.grace)
+  } else {
+    identical(@outbox, old @outbox)
+  }
+
+  claim if old @drag is some(held) and chosen(held, @settings) is some(command) {
+    (old self).acts_on_group(self, held, command)
+  }
+
+  claim if @open != old @open and @open is some(open) {
+    old @drag is some(held)
+      and open.key == held.row.key
+      and held.phase is :swiping(_)
+      and not held.is_mostly_vertical()
+  }
+
   held = try @drag
+  key = held.row.key
   match held.phase {
     :undecided => {
-      @close(touch.time)
+      @close(@now)
       match held.tap {
         :plain if @selected.is_empty() => return key
         :plain => @toggle(key, held.last.time)
@@ -356,6 +379,35 @@ pub fn SwipeList.touch_up(edit self, touch: Touch) -> ignorable K? {
   }
 
   none
+}
+
+// What a drag would run if it lifted where it is.
+internal spec fn chosen<K: Owned + Copy, Id: Owned + Copy>(
+  held: Drag<K, Id>,
+  settings: Settings,
+) -> Command<K, Id>? {
+  action = match held.phase {
+    :undecided if held.tap is :press(_, pressed) => pressed
+    :swiping(swipe) if held.verdict(swipe, settings) is :commit(main) => main
+    else => return none
+  }
+
+  Command { key: held.row.key, action: action.id, effect: action.effect }
+}
+
+// Whether, by `after`, just the rows that this drag reaches have its command and are deselected.
+internal spec fn SwipeList.acts_on_group(
+  self,
+  after: SwipeList<K, Id>,
+  held: Drag<K, Id>,
+  command: Command<K, Id>,
+) -> Bool {
+  action = Action { id: command.action, effect: command.effect }
+  every key: K {
+    is_reached = @reaches(held.row.key, key, action, @landing, held.phase is :swiping(_))
+    added_keys(@outbox, after.outbox, command).count_of(key) == (if is_reached { 1 } else { 0 })
+      and after.selected.has(key) == (@selected.has(key) and not is_reached)
+  }
 }
 
 fn SwipeList.toggle(edit self, key: K, time: Duration) {

@@ -281,13 +281,20 @@ fn lift(edit list: Inbox, touch: Touch) -> Ending {
     reaches(:touch_move(touch), held.first, far - list.settings.hysteresis)
   }
 
-  _ = moved(list, touch)  // The claims of `release` suppose that this returns.
-  release(edit list, touch)
+  later = moved(list, touch)
+  shown = if list.drag is some(held) and held.first.finger == touch.finger {
+    later.view(held.row.key)
+  } else {
+    none
+  }
+
+  Ending { ..release(edit list, touch), shown }
 }
 
-// A lift carries out what the drag has come to at its last report.
+// A lift carries out what the drag has come to at its last report. This leaves `shown` to `lift`.
 fn release(edit list: Inbox, touch: Touch) -> Ending {
   spec later = moved(old list, touch)
+  spec last = followed(later, touch.finger)
 
   claim if result.ran is some(command) {
     adds(old list.outbox, list.outbox, command, list.now + list.settings.grace)
@@ -295,25 +302,18 @@ fn release(edit list: Inbox, touch: Touch) -> Ending {
     identical(list.outbox, old list.outbox)
   }
 
-  claim list.settings == old list.settings
+  claim list.settings == old list.settings and identical(list.rows, old list.rows)
   claim result.opened == if list.open == old list.open { none } else { list.open }
-  claim if followed(old list, touch.finger) is some(held) {
-    result.shown == later.view(held.row.key)
-  } else {
-    result.shown is none
-  }
-
-  claim if followed(later, touch.finger) is some(held) {
-    result.ran == chosen(held, list.settings)
-  } else {
-    result.ran is none
-  }
-
+  claim result.ran == if last is some(held) { chosen(held, list.settings) } else { none }
   claim if result.opened is some(open) {
-    followed(later, touch.finger) is some(held)
+    last is some(held)
       and open.key == held.row.key
       and held.phase is :swiping(_)
       and not held.is_mostly_vertical()
+  }
+
+  claim if result.ran is some(command) and last is some(held) {
+    later.acts_on_group(list, held, command)
   }
 
   before = copy list
@@ -325,18 +325,10 @@ fn release(edit list: Inbox, touch: Touch) -> Ending {
       adds(before.outbox, list.outbox, command, list.now + list.settings.grace)
     }
 
-    Ending { ran, opened, shown: moved(before, touch).view(held.row.key) }
+    Ending { ran, opened, shown: none }
   } else {
     Ending { ran: none, opened, shown: none }
   }
-}
-
-// What the drag would run if it lifted where it is.
-spec fn chosen(held: Drag<Int, Int>, settings: Settings) -> Command<Int, Int>? {
-  if held.phase is :undecided { return tapped(held) }
-  :swiping(swipe) = held.phase else return none
-  :commit(action) = held.verdict(swipe, settings) else return none
-  Command { key: held.row.key, action: action.id, effect: action.effect }
 }
 
 fn moved(list: Inbox, touch: Touch) -> Inbox {

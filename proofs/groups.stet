@@ -163,8 +163,18 @@ fn lift_group(edit list: Inbox, key: Int, touch: Touch, other: Int) -> Command<I
 
   claim if result is some(command) { deselects_reached(old list, list, command, other) }
 
-  outbox = copy list.outbox
-  is_followed = list.drag?.first.finger == touch.finger
-  list.touch_up(touch)
-  if is_followed { newest(outbox, list.outbox, key) } else { none }
+  later = moved(list, touch)
+
+  // The last report changes nothing that the group depends on, unless it ends the drag.
+  prove if followed(later, touch.finger) is some(last) {
+    followed(list, touch.finger) is some(held)
+      and last.row.key == key
+      and (last.phase is :undecided) == stays_a_tap(held, touch, list.settings.slop)
+      and identical(later.selected, list.selected)
+      and identical(later.outbox, list.outbox)
+      and identical(later.rows, list.rows)
+      and later.landing == list.landing
+  }
+
+  release(edit list, touch).ran
 }
