@@ -1,7 +1,9 @@
 # Notes
 
 ## Open questions
-None.
+What should a touch run if its own action is replaced under the finger? New buttons are to work like any others, but rule 5 says that an action is the one that I pressed or swiped to. Rule 5 wins, and the touch runs neither the old action nor the new one:
+- A tap whose button has gone only closes the row.
+- A swipe disarms at once. It only runs the new main action if the finger then takes the row across the threshold, or across the point halfway there. So a finger that's already past the threshold has to come back first, and if it lifts where it is, the row opens.
 
 ## Rules that must always hold
 1. At most one row rests open.
@@ -12,6 +14,8 @@ None.
 6. The buttons exactly fill the gap that the row leaves.
 7. Rows that I removed together are all undone or all delivered, each exactly once.
 8. With nothing selected and long presses off, no touch selects a row, and an action reaches one row.
+9. Changing a row's actions never, by itself, opens a row or runs an action.
+10. A change on the side that I'm not using makes no difference to my swipe or my tap.
 
 ## Other rules
 - A drag is mostly vertical while the distance from its highest point to its lowest is at least its sideways distance from where it landed. But one that stays within the slop of where it landed is a tap.
@@ -26,7 +30,15 @@ None.
 - Past the buttons, a side that no swipe can run moves a third as far as the finger.
 - Buttons that are wider than their row are squeezed into it. The main button covers the others while it's armed.
 - While one finger is being followed, others are ignored. Once the list has let go of it, another can land. If the same finger lands again, its earlier touch is canceled. A finger with another number never takes over from one whose lift was lost.
-- A row whose width or actions change closes, and a touch on it is canceled. If the side that it's showing has no actions left, it shuts at once, with no slide.
+- A row whose actions change stays open, with no cue, and a touch on it carries on with its group. It shows its new buttons at once, and eases to its new resting place over one `animation`. A swipe goes by their width and threshold from its next report.
+- A row whose width changes closes, and a touch on it is canceled.
+- If the side that a row is showing has no actions left, it shuts at once, with no slide, and a touch on it is canceled. It stays shut if they come back. A row that's only just shut counts as showing the side that it's being swiped on, or else the one that it's open on.
+- A tap runs the button that it landed on if that side has an action with the same id and effect when it lifts, wherever that now is.
+- A main action is replaced if its id, its effect or `needs_tap` changes. A report that's stamped before then doesn't count as swiping to the new one.
+- A tap that's stamped before the open side's actions changed, and is handled afterward, only closes the row.
+- If a change brings the threshold back past the finger, or first gives a side room for one, `hold` starts at the next report.
+- A swipe only crosses if the other side has actions both when it picks the row up and when it passes shut.
+- A removal that's waiting keeps its action and its deadline, whatever becomes of its rows' actions.
 - `perform` closes the open row and cancels any touch, whichever row they're on.
 - Several removals can wait at once, each with its own deadline, and they're delivered oldest first.
 - A removal is delivered even if its row is no longer listed. A key that's listed again after that is a new row.
