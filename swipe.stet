@@ -76,7 +76,7 @@ pub type SwipeList<K: Key + Copy + Owned, Id: Equal + Copy + Owned> {
 
   // The row that rests open. It stays set while that row is swiped again, until the finger lifts.
   pub readonly open: OpenRow<K>? = none,
-  rests_from: Duration = -forever,  // When the open row's latest motion ends.
+  rests_from: Duration = -forever,  // When the open row's buttons last change or stop moving.
   internal readonly rows: Map<K, Row<K, Id>> = Map(),
   internal readonly drag: Drag<K, Id>? = none,
   armed: K? = none,  // The row that the cues have said is armed.
@@ -189,9 +189,9 @@ pub fn SwipeList.new(settings: Settings = Settings {}) -> SwipeList<K, Id> {
   SwipeList { settings, outbox: Outbox.new() }
 }
 
-// Replaces the rows, at any time. A row keeps its state as long as it keeps its key. If its width
-// or its actions have changed, it closes and the finger loses hold of it, so that nobody runs an
-// action that they didn't see.
+// Replaces the rows, at any time. A row keeps its state as long as it keeps its key. But it closes
+// if its width has changed, or the side that it's showing has no actions left. The finger loses
+// hold of a row whose width or actions have changed.
 pub fn SwipeList.set_rows(edit self, new_rows: [Row<K, Id>]) fails DuplicateKey {
   claim if succeeds {
     every row in new_rows { @rows.has(row.key) }
@@ -207,13 +207,64 @@ pub fn SwipeList.set_rows(edit self, new_rows: [Row<K, Id>]) fails DuplicateKey 
     by_key[row.key] = row
   }
 
+  @carry_open_over(by_key)
   if @drag is some(held) and not is_listed_alike(held.row, by_key) { @let_go() }
-  if @open is some(open) and not is_listed_alike(@rows[open.key], by_key) { @set_open(none) }
+  emptied = @motions.filter_map((key, _) => if @loses_its_side(key, by_key) { key } else { none })
   @gone.retain(key => by_key.has(key))
   @motions.retain((key, _) => by_key.has(key))
   @moves_until = @motions.map((_, motion) => motion.end).max() else -forever
   @selected.retain((key, _) => by_key.has(key))
   @rows = by_key
+
+  // These have shut at once. Their old slides would show again if their actions came back.
+  @animate_all(emptied)
+}
+
+// Gets the open row ready for its new buttons, or else closes it.
+fn SwipeList.carry_open_over(edit self, listed: Map<K, Row<K, Id>>) {
+  open = @open else return
+  if not @carries_over(open.key, listed) or listed[open.key].actions(open.side).is_empty() {
+    @set_open(none)
+    return
+  }
+
+  before = @rows[open.key]
+  after = listed[open.key]
+  if after.actions(open.side) == before.actions(open.side) { return }
+
+  // A tap from before now may yet be handled, and it didn't land on these buttons.
+  @rests_from = max(@rests_from, @now)
+  if after.open_width(open.side) != before.open_width(open.side) { @animate(open.key) }
+}
+
+// Whether a row is listed again with the same width, and with actions on any side that it's
+// showing.
+fn SwipeList.carries_over(self, key: K, listed: Map<K, Row<K, Id>>) -> Bool {
+  before = @rows[key]
+  after = listed.get(key) else return false
+  after.width == before.width
+    and not (@shown_side(before) is some(side) and after.actions(side).is_empty())
+}
+
+// Whether a row is drawn aside, over a side that has no actions left. A removed row doesn't count,
+// since it has to go on collapsing.
+fn SwipeList.loses_its_side(self, key: K, listed: Map<K, Row<K, Id>>) -> Bool {
+  after = listed.get(key) else return false
+  @drawn_side(@rows[key]) is some(side) and after.actions(side).is_empty() and not @is_removed(key)
+}
+
+// A row can be swiped or open on a side, though it has no gap just now.
+fn SwipeList.shown_side(self, row: Row<K, Id>) -> Side? {
+  if @drag is some(held) and held.row.key == row.key and held.phase is :swiping(swipe) {
+    return swipe.side
+  }
+
+  @drawn_side(row) else if @open?.key == row.key { @open?.side } else { none }
+}
+
+fn SwipeList.drawn_side(self, row: Row<K, Id>) -> Side? {
+  offset = @pose(row).offset
+  if offset == 0 { none } else if offset > 0 { :left } else { :right }
 }
 
 fn is_listed_alike<K: Key, Id: Equal>(row: Row<K, Id>, listed: Map<K, Row<K, Id>>) -> Bool {
@@ -303,8 +354,8 @@ fn SwipeList.tap_at(self, row: Row<K, Id>, touch: Touch) -> Tap<Id> {
   :press(open.side, row.actions(open.side)[index])
 }
 
-// Whether the list is past this time, and the open row hadn't come to rest by then. If so, its
-// buttons may not be where they were.
+// Whether the list is past this time, and the open row's buttons have moved or changed since. If
+// so, what's under a finger now may not be what it landed on.
 internal fn SwipeList.has_moved_since(self, time: Duration) -> Bool {
   time < @now and (time < @rests_from or @gesture() == :swiping)
 }

@@ -1,7 +1,7 @@
 // An inbox and a finger for the other tests to use.
-import swipe { Action, Row, Settings, Span, SwipeList, Touch }
+import swipe { Action, Effect, Row, Settings, Span, SwipeList, Touch }
 
-pub type Verb = mark_read | delete | flag | clear
+pub type Verb = mark_read | delete | flag | clear | mark_unread | unflag | snooze | move
 pub type Inbox = SwipeList<Text, Verb>
 
 // The left side opens to 72, and the right to 144.
@@ -13,6 +13,16 @@ pub fn mail(key: Str) -> Row<Text, Verb> {
     left: [Action { id: :mark_read, effect: :harmless }],
     right: [Action { id: :delete, effect: :removal }, Action { id: :flag, effect: :harmless }],
   }
+}
+
+pub table effect_of(verb: Verb) -> Effect {
+  :clear  => :destructive
+  :delete => :removal
+  else    => :harmless
+}
+
+pub fn actions(verbs: [Verb]) -> List<Action<Verb>> {
+  verbs.map(verb => Action { id: verb, effect: effect_of(verb) })
 }
 
 pub fn mails(keys: [Str]) -> List<Row<Text, Verb>> { keys.map(key => mail(key)) }

@@ -93,12 +93,12 @@ test "a row that loses the actions that it's showing shuts at once" {
   expect film(edit list, [1000, 1100]) == ["0 60 []", "0 60 []"]
 }
 
-test "a row whose actions change slides shut over its new buttons" {
+test "an open row whose actions change eases to its new buttons" {
   var list = new_inbox(200ms)
   slow_swipe(edit list, "a", 300, 190, 0)
   list.advance(1s)
   list.set_rows([Row { ..mail("a"), left: [], right: mail("a").left }])
-  expect film(edit list, [1000, 1100, 1200]) == ["-144 60 [144]", "-18 60 [18]", "0 60 []"]
+  expect film(edit list, [1000, 1100, 1200]) == ["-144 60 [144]", "-81 60 [81]", "-72 60 [72]"]
 }
 
 test "a new row doesn't inherit the collapse of one that had its key" {

@@ -110,15 +110,13 @@ test "a swipe stays with its row when the list reorders" {
   expect offsets(list) == [0, -144]
 }
 
-test "a row that goes, or whose width or actions change, closes and lets go of the finger" {
+test "a row that goes, changes width or loses its open side closes, and lets go of the finger" {
   var list = new_inbox()
   slow_swipe(edit list, "a", 300, 190, 0)
   list.touch_down("a", at(200, 1000))
   list.touch_move(at(150, 1100))
   a = mail("a")
-  list.set_rows([
-    each(mail("b"), Row { ..a, width: 100 }, Row { ..a, right: a.left }, Row { ..a, left: [] }),
-  ])
+  list.set_rows([each(mail("b"), Row { ..a, width: 100 }, Row { ..a, right: [] })])
   list.touch_up(at(150, 1500))
   expect list.open is none and offsets(list) == [0]
 }

@@ -1,10 +1,8 @@
 // Plays sessions of jumbled touches, changes and slow frames, and watches them from outside for a
 // broken rule. The referee has its own records, and uses none of the package's helpers.
 import random
-import swipe {
-  Action, Button, Command, Cue, Effect, Length, OpenRow, Row, RowView, Settings, Touch, Width,
-}
-import ./inbox { Inbox, Verb, at, mail }
+import swipe { Action, Button, Command, Cue, Length, OpenRow, Row, RowView, Settings, Touch, Width }
+import ./inbox { Inbox, Verb, at, effect_of, mail }
 import ./stroke { Ending, Stroke, open_gap, uncovered }
 
 type View = RowView<Text, Verb>
@@ -92,12 +90,6 @@ fn action_of(offered: Offered) -> Action<Verb> {
   }
 }
 
-table effect_of(verb: Verb) -> Effect {
-  :mark_read or :flag => :harmless
-  :clear              => :destructive
-  :delete             => :removal
-}
-
 fn Referee.row(self, key: Str) -> Row<Text, Verb>? { @rows.first_where(row => row.key == key) }
 
 fn Referee.is_removed(self, key: Str) -> Bool {
@@ -138,7 +130,7 @@ fn Referee.play(edit self, step: Step) {
       @overtaken.push(@list)
       @list.advance((@ms + ms) * 1ms)
     }
-    :relist(listed) => @relist(listed.map(row_of))
+    :relist(listed) => @relist(listed.map(row_of), before)
     :perform(name, verb) => acted_on = @perform(name.name, verb)
     :undo(name) => {
       is_in_time = @owed.any(owed => owed.keys.has(name.name) and time < owed.due)
@@ -340,7 +332,7 @@ fn Referee.run(edit self, key: Str, action: Action<Verb>, group: [Text], is_tap:
   keys.size
 }
 
-fn Referee.relist(edit self, take rows: List<Row<Text, Verb>>) {
+fn Referee.relist(edit self, take rows: List<Row<Text, Verb>>, views: [View]) {
   if Set.of(rows.map(row => row.key)).size < rows.size {
     expect @list.set_rows(rows) fails _
     return
@@ -348,11 +340,36 @@ fn Referee.relist(edit self, take rows: List<Row<Text, Verb>>) {
 
   @list.set_rows(rows)
   unchanged = @rows.filter(row => rows.any(other => Row { ..other, height: row.height } == row))
+  kept = rows.filter(row => @keeps(row, views))
   if not unchanged.any(row => row.key == @stroke?.row.key) { @stroke = none }
-  if not unchanged.any(row => row.key == @open?.key) { @open = none }
+  if (copy @open) is some(open) {
+    sign = open.side.sign
+    if kept.first_where(row => row.key == open.key and open_gap(row, sign) > 0) is some(row) {
+      was = @row(open.key) else panic("the open row is listed")
+      if @still_from is some(still) and uncovered(row, sign) != uncovered(was, sign) {
+        slides = open_gap(row, sign) != open_gap(was, sign)
+        @still_from = max(still, if slides { @now + @list.settings.animation } else { @now })
+      }
+    } else {
+      @open = none
+    }
+  }
+
   @spent.retain(key => rows.any(row => row.key == key))
   @selected.retain((key, _) => rows.any(row => row.key == key))
   @rows = rows
+}
+
+// Whether a row that's being listed has the width that it had, and actions on the side that it
+// shows.
+fn Referee.keeps(self, row: Row<Text, Verb>, views: [View]) -> Bool {
+  signs = [
+    if @stroke?.row.key == row.key { @stroke?.sign() else 0 } else { 0 },
+    views.first_where(view => view.key == row.key)?.offset else 0,
+    if @open?.key == row.key { @open?.side.sign else 0 } else { 0 },
+  ]
+  @row(row.key)?.width == row.width
+    and not (signs.first_where(sign => sign != 0) is some(shown) and open_gap(row, shown) == 0)
 }
 
 // Checks that the commands are exactly those that are ready, and then the removals that are due.
@@ -436,17 +453,26 @@ fn Referee.check_easing(self, earlier: [View], later: [View]) {
 
 fn is_between(value: Int, from: Int, to: Int) -> Bool { min(from, to) <= value <= max(from, to) }
 
-// A new row starts at rest. No call makes another jump, unless it changes or a finger moves it.
+// A new row starts at rest. No call makes another jump, unless a finger moves it, its size changes
+// or it loses the actions that it's showing. A removed row may jump whenever it changes.
 fn Referee.check_jumps(self, rows_before: [Row<Text, Verb>], before: [View], stroke: Stroke?) {
   for index, view in @list.views() {
     row = @rows[index]
-    if rows_before.all(other => other.key != row.key) {
+    place = rows_before.find_where(other => other.key == row.key) else {
       expect (view.offset, Int(view.height)) == @at_rest(row)
-    } else if rows_before.find(row) is some(place) and @list.settings.animation > 0s {
-      was = before[place]
-      held = if stroke?.row.key == row.key { stroke?.offset() } else { none }
-      expect view.offset == (held else was.offset) and view.height == was.height
-      expect view.offset != was.offset or view.buttons == was.buttons
+      continue
+    }
+
+    was = before[place]
+    listed = rows_before[place]
+    is_excused = if @is_removed(row.key) { listed != row } else { listed.width != row.width }
+    if is_excused or @list.settings.animation == 0s { continue }
+    held = if stroke?.row.key == row.key { stroke?.offset() } else { none }
+    offset = held else was.offset
+    expect view.offset == if open_gap(row, offset) == 0 { 0 } else { offset }
+    expect view.height == was.height or listed.height != row.height
+    if view.offset == was.offset and uncovered(row, offset) == uncovered(listed, offset) {
+      expect view.buttons == was.buttons
     }
   }
 }

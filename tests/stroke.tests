@@ -93,6 +93,9 @@ fn Stroke.has_rested(self, time: Duration) -> Bool {
   @reports[from..].all(report => (Int(report.x) - @stopped.x).abs() <= @settings.slop)
 }
 
+// The sign of the offsets on the side that's being swiped.
+pub fn Stroke.sign(self) -> Int? { @grip?.sign }
+
 // From the highest point to the lowest.
 pub fn Stroke.height(self) -> Int { (@ys.max() else 0) - (@ys.min() else 0) }
 
