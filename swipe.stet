@@ -136,7 +136,7 @@ pub type SwipeList<K: Key + Copy + Owned, Id: Equal + Copy + Owned> {
     if (old @selected).is_empty() and @settings.long_press is none { @selected.is_empty() }
   }
 
-  // The finger is never on a row that has changed or been removed since it landed.
+  // The finger is never on a row that has been removed, and it knows of any change to its row.
   claim if @drag is some(held) {
     is_listed_alike(held.row, @rows)
       and not @outbox.pending.has(held.row.key)
@@ -154,7 +154,7 @@ pub type SwipeList<K: Key + Copy + Owned, Id: Equal + Copy + Owned> {
   }
 
   // Any other call can only end a drag.
-  claim every pub method except [touch_down, touch_move] {
+  claim every pub method except [touch_down, touch_move, set_rows] {
     @drag is none or identical(@drag, old @drag)
   }
 
@@ -190,8 +190,8 @@ pub fn SwipeList.new(settings: Settings = Settings {}) -> SwipeList<K, Id> {
 }
 
 // Replaces the rows, at any time. A row keeps its state as long as it keeps its key. But it closes
-// if its width has changed, or the side that it's showing has no actions left. The finger loses
-// hold of a row whose width or actions have changed.
+// if its width has changed, or the side that it's showing has no actions left. The finger then
+// loses hold of it, as it does of a row whose actions change during a swipe.
 pub fn SwipeList.set_rows(edit self, new_rows: [Row<K, Id>]) fails DuplicateKey {
   claim if succeeds {
     every row in new_rows { @rows.has(row.key) }
@@ -207,13 +207,20 @@ pub fn SwipeList.set_rows(edit self, new_rows: [Row<K, Id>]) fails DuplicateKey 
     by_key[row.key] = row
   }
 
+  loses_hold = @drag is some(held)
+    and (not @carries_over(held.row.key, by_key)
+      or (held.phase is :swiping(_) and not is_listed_alike(held.row, by_key)))
   @carry_open_over(by_key)
-  if @drag is some(held) and not is_listed_alike(held.row, by_key) { @let_go() }
+  if loses_hold { @let_go() }
   emptied = @motions.filter_map((key, _) => if @loses_its_side(key, by_key) { key } else { none })
   @gone.retain(key => by_key.has(key))
   @motions.retain((key, _) => by_key.has(key))
   @moves_until = @motions.map((_, motion) => motion.end).max() else -forever
   @selected.retain((key, _) => by_key.has(key))
+  if edit @drag is some(held) and not is_listed_alike(held.row, by_key) {
+    held.relist(by_key[held.row.key])
+  }
+
   @rows = by_key
 
   // These have shut at once. Their old slides would show again if their actions came back.
@@ -412,8 +419,9 @@ fn SwipeList.end_drag(edit self) -> K? {
       match held.tap {
         :plain if @selected.is_empty() => return key
         :plain => @toggle(key, held.last.time)
-        :dismiss => {}
-        :press(side, action) => @commit(held.row, side, action, @landing)
+        :press(side, action) if held.offers(side, action) =>
+          @commit(held.row, side, action, @landing)
+        :press(_, _) | :dismiss => {}
       }
     }
     :scrolling => @let_go()
@@ -433,12 +441,12 @@ fn SwipeList.end_drag(edit self) -> K? {
 }
 
 // What a drag would run if it lifted where it is.
-internal spec fn chosen<K: Owned + Copy, Id: Owned + Copy>(
+internal spec fn chosen<K: Owned + Copy, Id: Equal + Owned + Copy>(
   held: Drag<K, Id>,
   settings: Settings,
 ) -> Command<K, Id>? {
   action = match held.phase {
-    :undecided if held.tap is :press(_, pressed) => pressed
+    :undecided if held.tap is :press(side, pressed) and held.offers(side, pressed) => pressed
     :swiping(swipe) if held.verdict(swipe, settings) is :commit(main) => main
     else => return none
   }

@@ -28,7 +28,7 @@ pub type Verdict<Id> = revert | close | open | commit(Action<Id>)
 pub type Tap<Id> = plain | dismiss | press(Side, Action<Id>)
 
 pub type Drag<K: Owned, Id: Owned> {
-  // The row as it was when it was touched. Nothing later depends on its place in the list.
+  // The row that was touched. Nothing depends on its place in the list.
   pub readonly row: Row<K, Id>,
   pub readonly tap: Tap<Id>,
   pub readonly selects_at: Duration?,  // The list's time at which a tap becomes a long press.
@@ -69,6 +69,9 @@ pub fn Drag.new(
     trail,
   }
 }
+
+// The row has been listed again with other actions.
+pub fn Drag.relist(edit self, take row: Row<K, Id>) { @row = row }
 
 // Follows the finger to a new place. `offset` is where the row is drawn, so that a swipe can pick
 // it up without a jump. `open` is the side that it's open on, if any.
@@ -130,6 +133,11 @@ fn Drag.cross_if_past_shut(edit self) {
     start: max(swipe.start, @set_off),
     can_cross: false,
   })
+}
+
+// Whether this side of the row still has an action with the same id and effect.
+pub fn Drag.offers<K: Owned, Id: Owned + Equal>(self, side: Side, action: Action<Id>) -> Bool {
+  @row.actions(side).any(own => own.id == action.id and own.effect == action.effect)
 }
 
 // When the finger selects its row, if it stays within the slop.

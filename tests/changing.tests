@@ -1,7 +1,7 @@
 // Rows whose actions change while they're open, or a finger is on them.
-import swipe { OpenRow, Row }
+import swipe { Action, OpenRow, Row, Settings }
 import ./inbox {
-  Inbox, Verb, actions, at, commands_by, mail, new_inbox, offsets, slow_swipe, tap_row,
+  Inbox, Verb, actions, at, commands_by, five_rows, mail, new_inbox, offsets, slow_swipe, tap_row,
 }
 
 fn with_left(verbs: [Verb]) -> Row<Text, Verb> { Row { ..mail("a"), left: actions(verbs) } }
@@ -97,4 +97,82 @@ test "a late tap isn't put off by a change on the other side" {
   change(edit list, 2000, each(with_left([:mark_unread]), with_left([])))
   expect tap_row(edit list, "a", 1900, x: 250) is none
   expect commands_by(edit list, 9000) == ["flag a"]
+}
+
+test "a tap on a closed row carries on" {
+  var list = new_inbox(250ms)
+  list.touch_down("a", at(100, 0))
+  change(edit list, 40, each(with_left([:mark_unread]), with_left([]), with_right([])))
+  expect list.touch_up(at(100, 80)) == "a"
+}
+
+test "a long press carries on" {
+  var list = five_rows([], Settings { long_press: 500ms })
+  list.touch_down("a", at(100, 0))
+  change(edit list, 40, with_left([:mark_unread]))
+  list.advance(499ms)
+  expect list.selection() == [] and list.next_wake() == 500ms
+  list.advance(500ms)
+  expect list.selection() == ["a"] and list.take_cues() == [:selected("a")]
+}
+
+test "a scroll carries on, even toward a side that has gained actions" {
+  var list = new_inbox()
+  change(edit list, 0, with_right([]))
+  list.touch_down("a", at(340, 0))
+  list.touch_move(each(at(340, 50, y: 50), at(290, 50)))
+  change(edit list, 60, mail("a"))
+  list.touch_move(at(40, 100))
+  expect list.gesture() == :scrolling and list.touch_up(at(40, 700)) is none
+  expect list.open is none and list.flush() == []
+}
+
+// Lands on the open row's flag, and lifts after the row has changed. Returns what that ran.
+fn press_flag_with(row: Row<Text, Verb>) -> List<Text> {
+  var list = opened()
+  list.touch_down("a", at(250, 1000))
+  change(edit list, 1040, row)
+  expect list.touch_up(at(250, each(1030, 1080, 2000))) is none and list.open is none
+  commands_by(edit list, 9000)
+}
+
+test "a tap runs the button that it landed on, wherever that has gone on its side" {
+  row = each(
+    with_left([]),
+    with_right([:flag, :delete]),
+    with_right([:flag]),
+    with_right([:delete, :snooze, :flag]),
+    Row {
+      ..mail("a"),
+      right: [Action { id: :flag, effect: :harmless, width: 20, needs_tap: true }],
+    },
+  )
+  expect press_flag_with(row) == ["flag a"]
+}
+
+test "a tap whose button has gone only closes the row" {
+  row = each(
+    with_right([:delete, :unflag]),
+    with_right([]),
+    Row { ..with_right([:delete]), left: actions([:flag]) },
+    Row { ..mail("a"), right: [Action { id: :flag, effect: :destructive }] },
+  )
+  expect press_flag_with(row) == []
+}
+
+test "a tap doesn't press a button that slides under it" {
+  var list = opened()
+  list.touch_down("a", at(180, 1000))
+  change(edit list, 1040, with_right([:delete, :flag, :snooze]))
+  expect list.touch_up(at(180, 1500)) is none
+  expect list.open is none and list.flush() == []
+}
+
+test "a tap on a row that's sliding shut is canceled if that side loses its actions" {
+  var list = opened()
+  list.close(1s)
+  list.touch_down("a", at(100, 1010))
+  (row, is_canceled) = each((with_right([]), true), (with_left([]), false))
+  change(edit list, 1020, row)
+  expect (list.touch_up(at(100, 1080)) is none) == is_canceled
 }

@@ -73,7 +73,7 @@ test "a finger that the list has let go of selects nothing" {
   match each(0..3) {
     0 => list.touch_cancel(at(340, 100))
     1 => list.close(100ms)
-    else => list.set_rows([Row { ..mail("b"), left: [] }])
+    else => list.set_rows([Row { ..mail("b"), width: 400 }])
   }
 
   list.advance(1s)

@@ -3,7 +3,7 @@
 import random
 import swipe { Action, Button, Command, Cue, Length, OpenRow, Row, RowView, Settings, Touch, Width }
 import ./inbox { Inbox, Verb, at, effect_of, mail }
-import ./stroke { Ending, Stroke, open_gap, uncovered }
+import ./stroke { Ending, Press, Stroke, open_gap, uncovered }
 
 type View = RowView<Text, Verb>
 type Name = a | b | c
@@ -220,7 +220,12 @@ fn Referee.land(edit self, key: Str, touch: Touch, views: [View]) {
     index = view.buttons.find_where(button => covers(button, touch.x))
     is_in_time = touch.time == @now or (@still_from is some(still) and still <= touch.time)
     is_live = is_in_time and @open?.side.sign == view.offset.sign()
-    pressed = if is_live { index.map(found => uncovered(row, view.offset)[found]) } else { none }
+    pressed: Press? = if is_live and index is some(found) {
+      Press { action: uncovered(row, view.offset)[found], sign: view.offset.sign() }
+    } else {
+      none
+    }
+
     @stroke = Stroke.new(row, touch, pressed, @list.settings)
   }
 }
@@ -341,7 +346,16 @@ fn Referee.relist(edit self, take rows: List<Row<Text, Verb>>, views: [View]) {
   @list.set_rows(rows)
   unchanged = @rows.filter(row => rows.any(other => Row { ..other, height: row.height } == row))
   kept = rows.filter(row => @keeps(row, views))
-  if not unchanged.any(row => row.key == @stroke?.row.key) { @stroke = none }
+  if @stroke?.gesture == :swiping and not unchanged.any(row => row.key == @stroke?.row.key) {
+    @stroke = none
+  }
+
+  if kept.first_where(row => row.key == @stroke?.row.key) is some(row) {
+    if edit @stroke is some(stroke) { stroke.relist(row) }
+  } else {
+    @stroke = none
+  }
+
   if (copy @open) is some(open) {
     sign = open.side.sign
     if kept.first_where(row => row.key == open.key and open_gap(row, sign) > 0) is some(row) {

@@ -6,6 +6,9 @@ import ./inbox { Verb }
 // `open` holds the sign of the row's offset.
 pub type Ending = stay | close | open(Int) | run(Action<Verb>)
 
+// The button that a finger landed on, and the sign of the row's offset then.
+pub data Press { action: Action<Verb>, sign: Int }
+
 // Where a swipe picked its row up, and when the finger last set off.
 data Grip { sign: Int, x: Int, gap: Int, time: Duration }
 
@@ -15,7 +18,7 @@ pub type Stroke {
   pub readonly gesture: Gesture = :undecided,
   ys: List<Int>,
   settings: Settings,
-  pressed: Action<Verb>?,
+  pressed: Press?,
   stopped: Touch,  // The first report from where the finger now is.
   reports: List<Touch>,
   grip: Grip? = none,
@@ -27,7 +30,7 @@ pub type Stroke {
 pub fn Stroke.new(
   take row: Row<Text, Verb>,
   first: Touch,
-  pressed: Action<Verb>?,
+  pressed: Press?,
   settings: Settings,
 ) -> Stroke {
   Stroke { row, first, ys: [first.y], settings, pressed, stopped: first, reports: [first] }
@@ -40,6 +43,8 @@ pub fn uncovered(row: Row<Text, Verb>, offset: Int) -> List<Action<Verb>> {
 pub fn open_gap(row: Row<Text, Verb>, sign: Int) -> Int {
   min(uncovered(row, sign).sum(action => Int(action.width)), row.width)
 }
+
+pub fn Stroke.relist(edit self, take row: Row<Text, Verb>) { @row = row }
 
 // `offset` is where the row was drawn just before this report, and `open_sign` is 0 if it's closed.
 pub fn Stroke.follow(edit self, touch: Touch, offset: Int, open_sign: Int) {
@@ -142,7 +147,11 @@ pub fn Stroke.arms_at(self) -> Duration? {
 
 // What may come of lifting at this time. There's only a choice if the finger could be flicking.
 pub fn Stroke.endings(self, time: Duration) -> List<Ending> {
-  if @gesture == :undecided and @pressed is some(action) { return [:run(action)] }
+  if @gesture == :undecided and @pressed is some(press) {
+    is_still_there = uncovered(@row, press.sign).any(action => action.id == press.action.id)
+    return if is_still_there { [:run(press.action)] } else { [:close] }
+  }
+
   grip = @grip else return [:close]
   gap = (@offset() else 0).abs()
   has_stopped = time - @stopped.time >= 100ms
