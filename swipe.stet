@@ -138,7 +138,7 @@ pub type SwipeList<K: Key + Copy + Owned, Id: Equal + Copy + Owned> {
 
   // The finger is never on a row that has been removed, and it knows of any change to its row.
   claim if @drag is some(held) {
-    is_listed_alike(held.row, @rows)
+    is_listed_alike(held.listed(), @rows)
       and not @outbox.pending.has(held.row.key)
       and not @gone.has(held.row.key)
   }
@@ -191,7 +191,7 @@ pub fn SwipeList.new(settings: Settings = Settings {}) -> SwipeList<K, Id> {
 
 // Replaces the rows, at any time. A row keeps its state as long as it keeps its key. But it closes
 // if its width has changed, or the side that it's showing has no actions left. The finger then
-// loses hold of it, as it does of a row whose actions change during a swipe.
+// loses hold of it, as it does if its swipe's main action is replaced.
 pub fn SwipeList.set_rows(edit self, new_rows: [Row<K, Id>]) fails DuplicateKey {
   claim if succeeds {
     every row in new_rows { @rows.has(row.key) }
@@ -209,7 +209,7 @@ pub fn SwipeList.set_rows(edit self, new_rows: [Row<K, Id>]) fails DuplicateKey 
 
   loses_hold = @drag is some(held)
     and (not @carries_over(held.row.key, by_key)
-      or (held.phase is :swiping(_) and not is_listed_alike(held.row, by_key)))
+      or (held.phase is :swiping(swipe) and held.replaces_main(by_key[held.row.key], swipe.side)))
   @carry_open_over(by_key)
   if loses_hold { @let_go() }
   emptied = @motions.filter_map((key, _) => if @loses_its_side(key, by_key) { key } else { none })
@@ -217,7 +217,7 @@ pub fn SwipeList.set_rows(edit self, new_rows: [Row<K, Id>]) fails DuplicateKey 
   @motions.retain((key, _) => by_key.has(key))
   @moves_until = @motions.map((_, motion) => motion.end).max() else -forever
   @selected.retain((key, _) => by_key.has(key))
-  if edit @drag is some(held) and not is_listed_alike(held.row, by_key) {
+  if edit @drag is some(held) and not is_listed_alike(held.listed(), by_key) {
     held.relist(by_key[held.row.key])
   }
 

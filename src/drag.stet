@@ -28,8 +28,9 @@ pub type Verdict<Id> = revert | close | open | commit(Action<Id>)
 pub type Tap<Id> = plain | dismiss | press(Side, Action<Id>)
 
 pub type Drag<K: Owned, Id: Owned> {
-  // The row that was touched. Nothing depends on its place in the list.
+  // The row as it was at the finger's last report. Nothing depends on its place in the list.
   pub readonly row: Row<K, Id>,
+  pub readonly relisted: Row<K, Id>? = none,  // The row as it is now, if that's different.
   pub readonly tap: Tap<Id>,
   pub readonly selects_at: Duration?,  // The list's time at which a tap becomes a long press.
   pub readonly first: Touch,
@@ -45,6 +46,7 @@ pub type Drag<K: Owned, Id: Owned> {
   set_off: Duration,
   trail: Trail,
 }
+  claim if @relisted is some(row) { identical(row.key, @row.key) and row.width == @row.width }
   claim @first.time <= @set_off <= @last.time
   claim if @phase is :swiping(swipe) { @first.time <= swipe.start <= @last.time }
   claim if @past_since is some(since) { @phase is :swiping(swipe) and swipe.start <= since }
@@ -70,8 +72,24 @@ pub fn Drag.new(
   }
 }
 
-// The row has been listed again with other actions.
-pub fn Drag.relist(edit self, take row: Row<K, Id>) { @row = row }
+// The row as it was last listed.
+pub fn Drag.listed(self) -> read Row<K, Id> {
+  if @relisted is some(row) { row } else { @row }
+}
+
+// The row has been listed again with other actions. The drag goes by them from its next report.
+pub fn Drag.relist(edit self, take row: Row<K, Id>) {
+  proved require identical(row.key, @row.key) and row.width == @row.width
+
+  @relisted = row
+}
+
+// Whether this row has another main action on this side. A button's width makes no difference.
+pub fn Drag.replaces_main<K: Owned, Id: Owned + Equal>(self, row: Row<K, Id>, side: Side) -> Bool {
+  before = @listed().actions(side).first() else return not row.actions(side).is_empty()
+  after = row.actions(side).first() else return true
+  after.id != before.id or after.effect != before.effect or after.needs_tap != before.needs_tap
+}
 
 // Follows the finger to a new place. `offset` is where the row is drawn, so that a swipe can pick
 // it up without a jump. `open` is the side that it's open on, if any.
@@ -85,6 +103,7 @@ pub fn Drag.move(edit self, touch: Touch, offset: Int, open: Side?, settings: Se
       and @pull(swipe) >= @row.threshold(swipe.side, settings) - settings.hysteresis
   }
 
+  if @relisted.take() is some(row) { @row = row }
   @last = Touch { ..touch, time: max(touch.time, @last.time) }
   @top = min(@top, touch.y)
   @bottom = max(@bottom, touch.y)
@@ -124,6 +143,12 @@ fn Drag.recognize(self, offset: Int, open: Side?, slop: Length) -> Phase {
 fn Drag.cross_if_past_shut(edit self) {
   :swiping(swipe) = @phase else return
   if not swipe.can_cross or swipe.first_gap + @travel(swipe) >= 0 { return }
+
+  // The other side has lost its actions. If they came back, crossing would make the row jump.
+  if @row.actions(swipe.side.other()).is_empty() {
+    @phase = :swiping(Swipe { ..swipe, can_cross: false })
+    return
+  }
 
   @past_since = none
   @phase = :swiping(Swipe {
@@ -175,10 +200,13 @@ fn Drag.pull(self, swipe: Swipe) -> Int {
   min(swipe.first_gap, @row.open_width(swipe.side)) + @travel(swipe)
 }
 
+// A side that only takes taps has no threshold, so it can't store up a hold for when it gets one.
 fn Drag.is_past_threshold(self, settings: Settings) -> Bool {
   :swiping(swipe) = @phase else return false
   leeway = if @past_since is none { 0 } else { settings.hysteresis }
-  not @is_mostly_vertical() and @pull(swipe) >= @row.threshold(swipe.side, settings) - leeway
+  not @is_mostly_vertical()
+    and @pull(swipe) >= @row.threshold(swipe.side, settings) - leeway
+    and @row.swipe_action(swipe.side, settings) is not none
 }
 
 // How much longer the finger has to stay where it is for the main action to arm. It's none if

@@ -1,7 +1,8 @@
 // Rows whose actions change while they're open, or a finger is on them.
 import swipe { Action, OpenRow, Row, Settings }
 import ./inbox {
-  Inbox, Verb, actions, at, commands_by, five_rows, mail, new_inbox, offsets, slow_swipe, tap_row,
+  Inbox, Verb, actions, at, commands_by, drag_through, five_rows, mail, new_inbox, offsets,
+  slow_swipe, steady, tap_row,
 }
 
 fn with_left(verbs: [Verb]) -> Row<Text, Verb> { Row { ..mail("a"), left: actions(verbs) } }
@@ -175,4 +176,116 @@ test "a tap on a row that's sliding shut is canceled if that side loses its acti
   (row, is_canceled) = each((with_right([]), true), (with_left([]), false))
   change(edit list, 1020, row)
   expect (list.touch_up(at(100, 1080)) is none) == is_canceled
+}
+
+// The part of the long swipe that comes after one time, up to another. It lands on row "a" at 0,
+// and goes steadily from 340 to 40, which it reaches at 500.
+fn swipe_on(edit list: Inbox, after: Int, until: Int) {
+  if after == 0 { list.touch_down("a", at(340, 0)) }
+  for report in steady([at(340, 0), at(40, 500)]) {
+    if after * 1ms < report.time <= until * 1ms { list.touch_move(report) }
+  }
+}
+
+// The long swipe holds row "a" at -290, with delete armed.
+fn armed() -> Inbox {
+  var list = new_inbox(250ms)
+  swipe_on(edit list, 0, 500)
+  expect list.take_cues() == [:armed("a")]
+  list
+}
+
+fn offers(list: Inbox) -> List<Text> {
+  list.undo_offers().map(offer => "{offer.key}: {offer.keys.join(" ")} until {offer.deadline.ms()}")
+}
+
+test "an armed swipe carries on through a change that leaves it its action" {
+  var list = armed()
+  row = each(with_left([:mark_unread]), with_left([]), with_right([:delete, :unflag, :snooze]))
+  change(edit list, 600, row)
+  expect list.gesture() == :swiping and list.views()[0].is_armed and offsets(list)[0] == -290
+  list.touch_up(at(40, 700))
+  expect offers(list) == ["a: a until 5700"] and list.take_cues() == [:committed("a")]
+}
+
+const four_buttons = with_right([:delete, :flag, :snooze, :move])
+
+test "more buttons put the threshold out of a swipe's reach" {
+  var list = new_inbox(250ms)
+  swipe_on(edit list, 0, 100)
+  change(edit list, 100, four_buttons)
+  swipe_on(edit list, 100, 500)
+  expect offsets(list)[0] == -290
+  list.touch_up(at(40, 700))
+  expect list.take_cues() == [:opened("a")] and offset_at(edit list, 950) == -288
+  expect list.flush() == []
+}
+
+test "an armed swipe goes by a further threshold from its next report" {
+  var list = armed()
+  change(edit list, 600, four_buttons)
+  expect offset_at(edit list, 690) == -290 and list.views()[0].is_armed
+  expect buttons(list).size == 4
+  list.touch_up(at(40, 700))
+  expect list.take_cues() == [:disarmed("a"), :opened("a")] and list.flush() == []
+}
+
+test "a swipe goes by a nearer threshold from its next report, and has to be held past it" {
+  // With five buttons there's no room for a threshold, however far the finger goes.
+  (wide, x) =
+    each((four_buttons, i32(40)), (with_right([:delete, :flag, :snooze, :move, :clear]), i32(-100)))
+  var list = new_inbox(250ms)
+  change(edit list, 0, wide)
+  swipe_on(edit list, 0, 500)
+  list.touch_move(at(x, 510))
+  offset = offsets(list)[0]
+  change(edit list, 600, mail("a"))
+  expect offset_at(edit list, 1000) == offset and list.take_cues() == []
+  if each(false, true) {
+    list.touch_up(at(x, 1000))
+    expect list.take_cues() == [:opened("a")] and list.flush() == []
+  } else {
+    list.touch_move(at(x, 1000))
+    expect list.next_wake() == 1200ms
+    list.touch_up(at(x, 1200))
+    expect offers(list) == ["a: a until 6200"]
+  }
+}
+
+test "a swipe is canceled if its side loses its actions, or its row changes width" {
+  var list = armed()
+  (row, offset) = each((with_right([]), 0), (Row { ..mail("a"), width: 400 }, -290))
+  change(edit list, 600, row)
+  expect offsets(list)[0] == offset and list.take_cues() == [:disarmed("a")]
+  list.touch_up(at(40, 700))
+  expect offset_at(edit list, 850) == 0 and list.flush() == [] and list.take_cues() == []
+}
+
+test "a swipe keeps its group, and a waiting removal keeps its action and its deadline" {
+  var list = five_rows(["a", "b"])
+  swipe_on(edit list, 0, 300)
+  unread = with_left([:mark_unread])
+  list.set_rows([unread, Row { ..unread, key: "b" }])
+  swipe_on(edit list, 300, 500)
+  list.touch_up(at(40, 700))
+  expect offers(list) == ["a: a b until 5700"]
+  list.advance(1s)
+  list.set_rows([with_right([:flag]), Row { ..with_right([:flag]), key: "b" }])
+  expect commands_by(edit list, 5699) == []
+  expect commands_by(edit list, 5700) == ["delete a", "delete b"]
+}
+
+test "a swipe doesn't cross to a side that has lost its actions, even if they come back" {
+  var list = new_inbox(250ms)
+  drag_through(edit list, "a", [at(20, 0), at(270, 300)])
+  expect commands_by(edit list, 300) == ["mark_read a"]
+  list.touch_down("a", at(340, 400))
+  list.touch_move(at(328, 420))
+  change(edit list, 420, with_right([]))
+  list.touch_move(at(40, 500))
+  expect list.gesture() == :swiping and offsets(list)[0] == 0
+  if each(false, true) { change(edit list, 600, mail("a")) }
+  list.touch_move(at(40, 700))
+  list.touch_up(at(40, 1100))
+  expect offsets(list)[0] == 0 and list.open is none and list.flush() == []
 }

@@ -13,7 +13,8 @@ pub data Press { action: Action<Verb>, sign: Int }
 data Grip { sign: Int, x: Int, gap: Int, time: Duration }
 
 pub type Stroke {
-  pub readonly row: Row<Text, Verb>,
+  pub readonly row: Row<Text, Verb>,  // As it was at the last report.
+  listed: Row<Text, Verb>,
   pub readonly first: Touch,
   pub readonly gesture: Gesture = :undecided,
   ys: List<Int>,
@@ -33,7 +34,16 @@ pub fn Stroke.new(
   pressed: Press?,
   settings: Settings,
 ) -> Stroke {
-  Stroke { row, first, ys: [first.y], settings, pressed, stopped: first, reports: [first] }
+  Stroke {
+    row,
+    listed: row,
+    first,
+    ys: [first.y],
+    settings,
+    pressed,
+    stopped: first,
+    reports: [first],
+  }
 }
 
 pub fn uncovered(row: Row<Text, Verb>, offset: Int) -> List<Action<Verb>> {
@@ -44,10 +54,16 @@ pub fn open_gap(row: Row<Text, Verb>, sign: Int) -> Int {
   min(uncovered(row, sign).sum(action => Int(action.width)), row.width)
 }
 
-pub fn Stroke.relist(edit self, take row: Row<Text, Verb>) { @row = row }
+pub fn Stroke.relist(edit self, take row: Row<Text, Verb>) { @listed = row }
+
+// The main action on a side, apart from its width.
+pub fn main_of(row: Row<Text, Verb>, sign: Int) -> Action<Verb>? {
+  uncovered(row, sign).first().map(main => Action { ..main, width: 1 })
+}
 
 // `offset` is where the row was drawn just before this report, and `open_sign` is 0 if it's closed.
 pub fn Stroke.follow(edit self, touch: Touch, offset: Int, open_sign: Int) {
+  @row = @listed
   if @has_rested(touch.time) {
     @after_rests.push(touch.time)
     if @past_since is none and edit @grip is some(held) { held.time = touch.time }
@@ -75,17 +91,17 @@ pub fn Stroke.follow(edit self, touch: Touch, offset: Int, open_sign: Int) {
   // Past the x at which the row is shut, it's as if the swipe had been on the other side all along.
   if @goes_through and @grip is some(was) {
     shut_at = was.x - was.gap * was.sign
-    if (touch.x - shut_at).sign() == -was.sign {
+    @goes_through = (touch.x - shut_at).sign() != -was.sign
+    if not @goes_through and not uncovered(@row, -was.sign).is_empty() {
       time = max(was.time, @after_rests.last() else was.time)
       @grip = Grip { sign: -was.sign, x: shut_at, gap: 0, time }
-      @goes_through = false
       @past_since = none
     }
   }
 
   grip = @grip else return
   short_by = @threshold(grip) - @pull(grip)
-  if @is_vertical() or short_by > @settings.hysteresis {
+  if @is_vertical() or @takes_only_taps(grip) or short_by > @settings.hysteresis {
     @past_since = none
   } else if short_by <= 0 and @past_since is none {
     @past_since = touch.time
@@ -140,7 +156,6 @@ pub fn Stroke.offset(self) -> Int? {
 pub fn Stroke.arms_at(self) -> Duration? {
   grip = try @grip
   since = try @past_since
-  if @takes_only_taps(grip) { return none }
   if @main(grip).effect == :harmless { return since }
   max(since + @settings.hold, grip.time + @settings.flick_time)
 }
