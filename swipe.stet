@@ -189,9 +189,10 @@ pub fn SwipeList.new(settings: Settings = Settings {}) -> SwipeList<K, Id> {
   SwipeList { settings, outbox: Outbox.new() }
 }
 
-// Replaces the rows, at any time. A row keeps its state as long as it keeps its key. But it closes
-// if its width has changed, or the side that it's showing has no actions left. The finger then
-// loses hold of it, as it does if its swipe's main action is replaced.
+// Replaces the rows, at any time. A row keeps its state as long as it keeps its key, even if its
+// actions change. But it closes, and the finger loses hold of it, if its width has changed or the
+// side that it's showing has no actions left. Advance to the time of the change first, so that a
+// touch from before then can't run an action that nobody had seen.
 pub fn SwipeList.set_rows(edit self, new_rows: [Row<K, Id>]) fails DuplicateKey {
   claim if succeeds {
     every row in new_rows { @rows.has(row.key) }
@@ -207,9 +208,7 @@ pub fn SwipeList.set_rows(edit self, new_rows: [Row<K, Id>]) fails DuplicateKey 
     by_key[row.key] = row
   }
 
-  loses_hold = @drag is some(held)
-    and (not @carries_over(held.row.key, by_key)
-      or (held.phase is :swiping(swipe) and held.replaces_main(by_key[held.row.key], swipe.side)))
+  loses_hold = @drag is some(held) and not @carries_over(held.row.key, by_key)
   @carry_open_over(by_key)
   if loses_hold { @let_go() }
   emptied = @motions.filter_map((key, _) => if @loses_its_side(key, by_key) { key } else { none })
@@ -218,10 +217,11 @@ pub fn SwipeList.set_rows(edit self, new_rows: [Row<K, Id>]) fails DuplicateKey 
   @moves_until = @motions.map((_, motion) => motion.end).max() else -forever
   @selected.retain((key, _) => by_key.has(key))
   if edit @drag is some(held) and not is_listed_alike(held.listed(), by_key) {
-    held.relist(by_key[held.row.key])
+    held.relist(by_key[held.row.key], @now)
   }
 
   @rows = by_key
+  @update_armed()
 
   // These have shut at once. Their old slides would show again if their actions came back.
   @animate_all(emptied)

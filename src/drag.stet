@@ -42,6 +42,9 @@ pub type Drag<K: Owned, Id: Owned> {
   // When the swipe passed the threshold, if it's still past it.
   pub readonly past_since: Duration? = none,
 
+  // For each side, when its main action was replaced, until the finger has swiped to the new one.
+  pub readonly replaced_at: [Duration?; 2] = [none, none],
+
   // The time of the first report after the finger's last rest, or of its landing.
   set_off: Duration,
   trail: Trail,
@@ -77,15 +80,20 @@ pub fn Drag.listed(self) -> read Row<K, Id> {
   if @relisted is some(row) { row } else { @row }
 }
 
-// The row has been listed again with other actions. The drag goes by them from its next report.
-pub fn Drag.relist(edit self, take row: Row<K, Id>) {
+// The row has been listed again with other actions. The drag goes by them from its next report,
+// but a main action that has been replaced can't run from now on.
+pub fn Drag.relist<K: Owned, Id: Owned + Equal>(edit self, take row: Row<K, Id>, now: Duration) {
   proved require identical(row.key, @row.key) and row.width == @row.width
+
+  for side in Side.all {
+    if @replaces_main(row, side) { @replaced_at[Int(side)] = now }
+  }
 
   @relisted = row
 }
 
 // Whether this row has another main action on this side. A button's width makes no difference.
-pub fn Drag.replaces_main<K: Owned, Id: Owned + Equal>(self, row: Row<K, Id>, side: Side) -> Bool {
+fn Drag.replaces_main<K: Owned, Id: Owned + Equal>(self, row: Row<K, Id>, side: Side) -> Bool {
   before = @listed().actions(side).first() else return not row.actions(side).is_empty()
   after = row.actions(side).first() else return true
   after.id != before.id or after.effect != before.effect or after.needs_tap != before.needs_tap
@@ -104,6 +112,7 @@ pub fn Drag.move(edit self, touch: Touch, offset: Int, open: Side?, settings: Se
   }
 
   if @relisted.take() is some(row) { @row = row }
+  from = @last.x
   @last = Touch { ..touch, time: max(touch.time, @last.time) }
   @top = min(@top, touch.y)
   @bottom = max(@bottom, touch.y)
@@ -117,6 +126,7 @@ pub fn Drag.move(edit self, touch: Touch, offset: Int, open: Side?, settings: Se
   @trail.add(@last.x, @last.time)
   if @phase is :undecided { @phase = @recognize(offset, open, settings.slop) }
   @cross_if_past_shut()
+  @reach_new_main(from, settings)
   @past_since = if @is_past_threshold(settings) { @past_since else @last.time } else { none }
 }
 
@@ -160,6 +170,22 @@ fn Drag.cross_if_past_shut(edit self) {
   })
 }
 
+// A finger has swiped to a new main action once it takes the row out across the threshold, or
+// across the point halfway there. One that was past the threshold has to come back by the
+// hysteresis first.
+fn Drag.reach_new_main(edit self, from: i32, settings: Settings) {
+  :swiping(swipe) = @phase else return
+  replaced = @replaced_at[Int(swipe.side)] else return
+  if @last.time < replaced or @past_since is not none { return }
+
+  after = @pull(swipe)
+  before = after - (Int(@last.x) - from) * swipe.side.sign
+  if before < @halfway(swipe.side, settings) <= after
+      or before < @row.threshold(swipe.side, settings) <= after {
+    @replaced_at[Int(swipe.side)] = none
+  }
+}
+
 // Whether this side of the row still has an action with the same id and effect.
 pub fn Drag.offers<K: Owned, Id: Owned + Equal>(self, side: Side, action: Action<Id>) -> Bool {
   @row.actions(side).any(own => own.id == action.id and own.effect == action.effect)
@@ -200,6 +226,16 @@ fn Drag.pull(self, swipe: Swipe) -> Int {
   min(swipe.first_gap, @row.open_width(swipe.side)) + @travel(swipe)
 }
 
+// A flick only has to get halfway from the open buttons to the threshold.
+fn Drag.halfway(self, side: Side, settings: Settings) -> Int {
+  (@row.open_width(side) + @row.threshold(side, settings)).ceil_div(2)
+}
+
+// The action that this swipe can run, if there is one.
+fn Drag.main(self, swipe: Swipe, settings: Settings) -> read Action<Id>? {
+  if @replaced_at[Int(swipe.side)] is none { @row.swipe_action(swipe.side, settings) } else { none }
+}
+
 // A side that only takes taps has no threshold, so it can't store up a hold for when it gets one.
 fn Drag.is_past_threshold(self, settings: Settings) -> Bool {
   :swiping(swipe) = @phase else return false
@@ -214,7 +250,7 @@ fn Drag.is_past_threshold(self, settings: Settings) -> Bool {
 pub fn Drag.time_to_arm(self, now: Duration, settings: Settings) -> Duration? {
   :swiping(swipe) = @phase else return none
   since = try @past_since
-  main = try @row.swipe_action(swipe.side, settings)
+  main = try @main(swipe, settings)
   if main.effect is :harmless { return 0s }
   wait = max(settings.hold - (now - since), settings.flick_time - (now - swipe.start))
   max(wait, 0s)
@@ -251,16 +287,14 @@ pub fn Drag.verdict<K: Owned, Id: Owned + Copy>(
   if gap == 0 { return :close }
 
   is_flick = speed >= settings.flick_speed
-  open_width = @row.open_width(swipe.side)
-  if @row.swipe_action(swipe.side, settings) is some(main) {
+  if @main(swipe, settings) is some(main) {
     // This goes by the touch's own time, and not the latest frame's. Otherwise a flick whose
     // reports were held up by a slow frame would seem to have been held.
     if @is_armed(@last.time, settings) { return :commit(main) }
 
-    // A flick only has to get halfway from the open buttons to the threshold.
-    is_halfway = 2 * @pull(swipe) >= open_width + @row.threshold(swipe.side, settings)
+    is_halfway = @pull(swipe) >= @halfway(swipe.side, settings)
     if main.effect is :harmless and is_flick and is_halfway { return :commit(main) }
   }
 
-  if is_flick or 2 * gap >= open_width { :open } else { :close }
+  if is_flick or 2 * gap >= @row.open_width(swipe.side) { :open } else { :close }
 }

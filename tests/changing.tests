@@ -1,5 +1,5 @@
 // Rows whose actions change while they're open, or a finger is on them.
-import swipe { Action, OpenRow, Row, Settings }
+import swipe { Action, OpenRow, Row, Settings, Touch }
 import ./inbox {
   Inbox, Verb, actions, at, commands_by, drag_through, five_rows, mail, new_inbox, offsets,
   slow_swipe, steady, tap_row,
@@ -288,4 +288,103 @@ test "a swipe doesn't cross to a side that has lost its actions, even if they co
   list.touch_move(at(40, 700))
   list.touch_up(at(40, 1100))
   expect offsets(list)[0] == 0 and list.open is none and list.flush() == []
+}
+
+const delete = Action<Verb> { id: :delete, effect: :removal }
+
+fn with_main(main: Action<Verb>) -> Row<Text, Verb> {
+  Row { ..mail("a"), right: [main] + actions([:flag]) }
+}
+
+// Each of these differs from the others in its id, its effect or whether it needs a tap.
+const mains: List<Action<Verb>> = actions([:delete, :clear, :snooze, :move])
+  + [Action { ..delete, effect: :destructive }, Action { ..delete, needs_tap: true }]
+
+test "a swipe runs nothing if its main action is replaced while it's past the threshold" {
+  before = mains[each(0..mains.size)]
+  after = mains[each(0..mains.size)]
+  if before == after { return }
+
+  var list = new_inbox(250ms)
+  change(edit list, 0, with_main(before))
+  swipe_on(edit list, 0, 500)
+  change(edit list, 600, with_main(after))
+  expect list.gesture() == :swiping and not list.views()[0].is_armed
+  expect list.take_cues() == if before.needs_tap { [] } else { [:armed("a"), :disarmed("a")] }
+
+  // It makes no difference how long the finger waits, or how much further it goes.
+  drag = each(at(40, 610), at(0, 650), at(40, 3000))
+  list.touch_move(drag)
+  list.touch_up(Touch { ..drag, time: drag.time + each(0s, 1s) })
+  expect list.take_cues() == [:opened("a")] and list.flush() == []
+}
+
+test "a swipe runs a new main action that came before it got to the threshold" {
+  var list = new_inbox(250ms)
+  ms = each(10, 100, 310)
+  swipe_on(edit list, 0, ms)
+  verb = each(Verb.snooze, :clear)
+  change(edit list, ms, with_right([verb, :flag]))
+  swipe_on(edit list, ms, 500)
+  list.touch_up(at(40, 700))
+  expect list.take_cues() == [:armed("a"), :committed("a")]
+  expect commands_by(edit list, 700) == ["{verb} a"]
+}
+
+test "a finger gets to a new main action by coming back from the threshold, and passing it again" {
+  // The threshold is at x 150, and the hysteresis ends at 166.
+  (back, has_run) = each((i32(166), false), (i32(167), true))
+  var list = armed()
+  change(edit list, 600, with_right([:clear, :flag]))
+  for report in steady([at(40, 600), at(back, 900), at(100, 1200)]) { list.touch_move(report) }
+  list.touch_up(at(100, 1500))
+  expect commands_by(edit list, 9000) == if has_run { ["clear a"] } else { [] }
+}
+
+test "a flick only runs a new main action if it then gets halfway to the threshold" {
+  // Halfway is at x 136.
+  (x, has_run) = each((i32(135), true), (i32(136), false))
+  var list = new_inbox(250ms)
+  list.touch_down("a", at(0, 0))
+  list.touch_move(at(x, 40))
+  change(edit list, 45, with_left([:mark_unread]))
+  list.touch_up(at(160, 50))
+  expect commands_by(edit list, 9000) == if has_run { ["mark_unread a"] } else { [] }
+}
+
+test "a quick flick doesn't run a destructive action that takes a harmless one's place" {
+  var list = new_inbox(250ms)
+  list.touch_down("a", at(0, 0))
+  list.touch_move(at(each(i32(5), 50, 300), 40))
+  change(edit list, 45, with_left([:delete]))
+  list.touch_move(at(350, 50))
+  list.touch_up(at(350, 190))
+  expect list.flush() == []
+}
+
+test "late reports don't swipe to a main action that came after them" {
+  var list = new_inbox(250ms)
+  ms = each(10, 100)
+  swipe_on(edit list, 0, ms)
+  change(edit list, 600, with_right([each(Verb.snooze, :clear), :flag]))
+  swipe_on(edit list, ms, 500)
+  list.touch_up(at(40, each(590, 700)))
+  expect list.take_cues() == [:opened("a")] and list.flush() == []
+}
+
+test "moving the threshold past a still finger doesn't take it to a new main action" {
+  var list = armed()
+  change(edit list, 600, with_right([:snooze, :flag, :move, :unflag]))
+  list.touch_move(at(40, 700))
+  change(edit list, 800, with_right([:snooze]))
+  list.touch_move(at(40, 900))
+  list.touch_up(at(40, 1500))
+  expect list.take_cues() == [:disarmed("a"), :opened("a")] and list.flush() == []
+}
+
+test "a main action whose button changes width is still the same action" {
+  var list = armed()
+  change(edit list, 600, with_main(Action { ..delete, width: 100 }))
+  list.touch_up(at(40, 700))
+  expect offers(list) == ["a: a until 5700"]
 }

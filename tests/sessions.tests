@@ -3,7 +3,7 @@
 import random
 import swipe { Action, Button, Command, Cue, Length, OpenRow, Row, RowView, Settings, Touch, Width }
 import ./inbox { Inbox, Verb, at, effect_of, mail }
-import ./stroke { Ending, Press, Stroke, main_of, open_gap, uncovered }
+import ./stroke { Ending, Press, Stroke, open_gap, uncovered }
 
 type View = RowView<Text, Verb>
 type Name = a | b | c
@@ -346,10 +346,7 @@ fn Referee.relist(edit self, take rows: List<Row<Text, Verb>>, views: [View]) {
   @list.set_rows(rows)
   kept = rows.filter(row => @keeps(row, views))
   if kept.first_where(row => row.key == @stroke?.row.key) is some(row) {
-    if edit @stroke is some(stroke) { stroke.relist(row) }
-    if @stroke?.sign() is some(sign) and @row(row.key) is some(was) {
-      if main_of(row, sign) != main_of(was, sign) { @stroke = none }
-    }
+    if edit @stroke is some(stroke) { stroke.relist(row, @now) }
   } else {
     @stroke = none
   }

@@ -26,6 +26,9 @@ pub type Stroke {
   goes_through: Bool = false,        // Whether the row will go on through shut.
   after_rests: List<Duration> = [],  // The time of each report that followed a rest.
   past_since: Duration? = none,
+
+  // The signs of the sides with a new main action that the finger hasn't swiped to, and since when.
+  unmet: Map<Int, Duration> = Map(),
 }
 
 pub fn Stroke.new(
@@ -54,16 +57,23 @@ pub fn open_gap(row: Row<Text, Verb>, sign: Int) -> Int {
   min(uncovered(row, sign).sum(action => Int(action.width)), row.width)
 }
 
-pub fn Stroke.relist(edit self, take row: Row<Text, Verb>) { @listed = row }
+pub fn Stroke.relist(edit self, take row: Row<Text, Verb>, now: Duration) {
+  for sign in [1, -1] {
+    if main_of(row, sign) != main_of(@listed, sign) { @unmet[sign] = now }
+  }
+
+  @listed = row
+}
 
 // The main action on a side, apart from its width.
-pub fn main_of(row: Row<Text, Verb>, sign: Int) -> Action<Verb>? {
+fn main_of(row: Row<Text, Verb>, sign: Int) -> Action<Verb>? {
   uncovered(row, sign).first().map(main => Action { ..main, width: 1 })
 }
 
 // `offset` is where the row was drawn just before this report, and `open_sign` is 0 if it's closed.
 pub fn Stroke.follow(edit self, touch: Touch, offset: Int, open_sign: Int) {
   @row = @listed
+  from = @stopped.x
   if @has_rested(touch.time) {
     @after_rests.push(touch.time)
     if @past_since is none and edit @grip is some(held) { held.time = touch.time }
@@ -100,6 +110,14 @@ pub fn Stroke.follow(edit self, touch: Touch, offset: Int, open_sign: Int) {
   }
 
   grip = @grip else return
+  if @unmet.get(grip.sign) is some(since) and since <= touch.time and @past_since is none {
+    was = @pull(grip) + (Int(from) - touch.x) * grip.sign
+    doubled_lines = [open_gap(@row, grip.sign) + @threshold(grip), 2 * @threshold(grip)]
+    if doubled_lines.any(line => 2 * was < line <= 2 * @pull(grip)) {
+      @unmet.swap_remove(grip.sign)
+    }
+  }
+
   short_by = @threshold(grip) - @pull(grip)
   if @is_vertical() or @takes_only_taps(grip) or short_by > @settings.hysteresis {
     @past_since = none
@@ -156,6 +174,7 @@ pub fn Stroke.offset(self) -> Int? {
 pub fn Stroke.arms_at(self) -> Duration? {
   grip = try @grip
   since = try @past_since
+  if @unmet.has(grip.sign) { return none }
   if @main(grip).effect == :harmless { return since }
   max(since + @settings.hold, grip.time + @settings.flick_time)
 }
@@ -188,9 +207,8 @@ pub fn Stroke.endings(self, time: Duration) -> List<Ending> {
 
   var endings: List<Ending> = [:open(grip.sign), :close]
   is_halfway = 2 * @pull(grip) >= buttons + @threshold(grip)
-  if is_halfway and main.effect == :harmless and not @takes_only_taps(grip) {
-    endings.push(:run(main))
-  }
+  can_run = not @takes_only_taps(grip) and not @unmet.has(grip.sign)
+  if is_halfway and main.effect == :harmless and can_run { endings.push(:run(main)) }
 
   endings
 }
