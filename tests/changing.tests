@@ -1,4 +1,5 @@
 // Rows whose actions change while they're open, or a finger is on them.
+import random
 import swipe { Action, OpenRow, Row, Settings, Touch }
 import ./inbox {
   Inbox, Verb, actions, at, commands_by, drag_through, five_rows, mail, new_inbox, offsets,
@@ -387,4 +388,45 @@ test "a main action whose button changes width is still the same action" {
   change(edit list, 600, with_main(Action { ..delete, width: 100 }))
   list.touch_up(at(40, 700))
   expect offers(list) == ["a: a until 5700"]
+}
+
+// All that a caller can see of a list. This takes its cues and its commands.
+fn seen(edit list: Inbox) -> Text {
+  views = list.views().map(view => "{view}")
+  "{views} {list.gesture()} {list.take_cues()} {list.take_commands()} {offers(list)}"
+    + " {list.next_wake() else 24h}"
+}
+
+test "changes on the other side make no difference to any touch" {
+  var rng = random.new(each(1..=4)), runs = 0
+  for _ in 0..500 {
+    // The row is closed, sliding open or open. The finger taps, or else sets off to the left.
+    var calm = if rng.below(2) == 0 { opened() } else { new_inbox(250ms) }
+    change(edit calm, 300, mail("a"))
+    var busy = copy calm, touch = at(i32(rng.below(360)), 300 + rng.below(500))
+    calm.touch_down("a", touch)
+    busy.touch_down("a", touch)
+    for report in 0..rng.below(8) {
+      touch.time += rng.below(150) * 1ms
+      frame = touch.time + rng.below(2) * 50ms
+      left = List.filled_by(rng.below(6), _ => Verb.all[rng.below(Verb.all.size)])
+      calm.advance(frame)
+      change(edit busy, frame.ms(), with_left(left))
+      expect seen(edit busy) == seen(edit calm)
+
+      if calm.gesture() == :swiping {
+        touch.x += i32(rng.below(200) - 130)
+      } else if report == 1 {
+        touch.x -= i32(rng.below(200))
+      }
+
+      calm.touch_move(touch)
+      busy.touch_move(touch)
+    }
+
+    expect busy.touch_up(touch) == calm.touch_up(touch) and seen(edit busy) == seen(edit calm)
+    runs += calm.flush().size
+  }
+
+  expect runs >= 20
 }

@@ -65,6 +65,7 @@ data Referee {
   long_presses: Int = 0,
   group_touches: Int = 0,
   destructive_swipes: Int = 0,
+  changed_runs: Int = 0,  // Touches that ran an action, though their row changed under them.
 }
 
 fn row_of(listed: Listed) -> Row<Text, Verb> {
@@ -284,6 +285,7 @@ fn Referee.lift(edit self, touch: Touch) -> Text? {
   // Nor does a tap run a button that wasn't under it when it landed.
   expect not is_tap or @under_finger == action.id
   if is_tap { @taps_run += 1 } else if action.effect != :harmless { @destructive_swipes += 1 }
+  if stroke.row != stroke.landed_on { @changed_runs += 1 }
   if @run(key, action, @group, is_tap) > 1 { @group_touches += 1 }
   key
 }
@@ -678,4 +680,63 @@ test "no session breaks a rule while rows are selected, with odd settings and ro
   })
 
   expect referees.sum(referee => referee.delivered) >= 20
+}
+
+// One thing about a side changes, as it might in a sync.
+fn change_side(edit rng: random.Rng, edit side: List<Offered>) {
+  other = Offered { verb: Verb.all[rng.below(4)], width: 72, needs_tap: false }
+  if side.is_empty() {
+    side.push(other)
+    return
+  }
+
+  index = rng.below(side.size)
+  match rng.below(10) {
+    0 | 1 => side.insert(rng.below(side.size + 1), other)
+    2..=4 => _ = side.remove(index)
+    5 | 6 => side[index] = other
+    7 => side[index].width = one_of(edit rng, [20, 72, 150])
+    8 => side[index].needs_tap = rng.below(3) == 0
+    else => side.reverse()
+  }
+}
+
+// The same steps, but the row that was last touched keeps having its actions changed.
+fn with_changes(edit rng: random.Rng, steps: [Step]) -> List<Step> {
+  delete = Offered { verb: :delete, width: 72, needs_tap: false }
+  usual = Shape {
+    width: 360,
+    height: 60,
+    left: [Offered { ..delete, verb: :flag }],
+    right: [delete],
+  }
+
+  var shapes = Name.all.map(_ => usual), mixed = List<Step>(), touched = Name.a
+  for step in steps {
+    if step is :land(name, _, _) { touched = name }
+    if step is not :relist(_) { mixed.push(step) }
+    if rng.below(4) > 0 { continue }
+    edit shape = shapes[Int(touched)]
+    if rng.below(2) == 0 {
+      change_side(edit rng, edit shape.left)
+    } else {
+      change_side(edit rng, edit shape.right)
+    }
+
+    mixed.push(:relist(Name.all.map(name => Listed.shaped(name, shapes[Int(name)]))))
+  }
+
+  mixed
+}
+
+test "no session breaks a rule while actions keep changing" {
+  var rng = random.new(each(1..=4))
+  referees = List.filled_by(40, round => {
+    settings = if round % 4 == 0 { odd_settings(edit rng) } else { Settings { long_press: 400ms } }
+    steps = odd_steps(edit rng, 1000)
+    selecting = if round % 3 == 0 { with_selecting(edit rng, steps) } else { steps }
+    played(with_changes(edit rng, selecting), settings)
+  })
+
+  expect referees.sum(referee => referee.changed_runs) >= 50
 }

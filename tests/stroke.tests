@@ -14,6 +14,7 @@ data Grip { sign: Int, x: Int, gap: Int, time: Duration }
 
 pub type Stroke {
   pub readonly row: Row<Text, Verb>,  // As it was at the last report.
+  pub readonly landed_on: Row<Text, Verb>,
   listed: Row<Text, Verb>,
   pub readonly first: Touch,
   pub readonly gesture: Gesture = :undecided,
@@ -39,6 +40,7 @@ pub fn Stroke.new(
 ) -> Stroke {
   Stroke {
     row,
+    landed_on: row,
     listed: row,
     first,
     ys: [first.y],
