@@ -211,7 +211,7 @@ pub fn SwipeList.set_rows(edit self, new_rows: [Row<K, Id>]) fails DuplicateKey 
   loses_hold = @drag is some(held) and not @carries_over(held.row.key, by_key)
   @carry_open_over(by_key)
   if loses_hold { @let_go() }
-  emptied = @motions.filter_map((key, _) => if @loses_its_side(key, by_key) { key } else { none })
+  emptied = @emptied_rows(by_key)
   @gone.retain(key => by_key.has(key))
   @motions.retain((key, _) => by_key.has(key))
   @moves_until = @motions.map((_, motion) => motion.end).max() else -forever
@@ -253,11 +253,18 @@ fn SwipeList.carries_over(self, key: K, listed: Map<K, Row<K, Id>>) -> Bool {
     and not (@shown_side(before) is some(side) and after.actions(side).is_empty())
 }
 
-// Whether a row is drawn aside, over a side that has no actions left. A removed row doesn't count,
-// since it has to go on collapsing.
-fn SwipeList.loses_its_side(self, key: K, listed: Map<K, Row<K, Id>>) -> Bool {
-  after = listed.get(key) else return false
-  @drawn_side(@rows[key]) is some(side) and after.actions(side).is_empty() and not @is_removed(key)
+// The rows that are sliding over a side that has no actions left. Removed rows don't count, since
+// they have to go on collapsing.
+fn SwipeList.emptied_rows(self, listed: Map<K, Row<K, Id>>) -> List<K> {
+  var keys = List<K>()
+  for key, motion in @motions {
+    // A whole group may be collapsing or coming back, and those rows needn't be looked up.
+    if motion.from.offset == 0 or @is_removed(key) { continue }
+    side = @drawn_side(@rows[key]) else continue
+    if listed.get(key) is some(after) and after.actions(side).is_empty() { keys.push(key) }
+  }
+
+  keys
 }
 
 // A row can be swiped or open on a side, though it has no gap just now.
