@@ -9,7 +9,7 @@ part proofs/drags, proofs/drag_steps, proofs/groups, proofs/views
 
 import ./src/drag { Drag, Swipe }
 import ./src/outbox { Outbox, added_keys, adds }
-import ./swipe { Command, OpenRow, Removal, Row, RowView, Settings, SwipeList, Touch, chosen }
+import ./swipe { Command, OpenRow, Removal, Row, RowView, Settings, Side, SwipeList, Touch, chosen }
 
 type Inbox = SwipeList<Int, Int>
 

@@ -195,12 +195,14 @@ pub fn SwipeList.new(settings: Settings = Settings {}) -> SwipeList<K, Id> {
 // touch from before then can't run an action that nobody had seen.
 pub fn SwipeList.set_rows(edit self, new_rows: [Row<K, Id>]) fails DuplicateKey {
   claim if succeeds {
-    every row in new_rows { @rows.has(row.key) }
+    @rows.values() == new_rows and every row in new_rows { @rows.has(row.key) }
   } else {
     identical(self, old self)
   }
 
   claim every key: K { @gone.has(key) == ((old @gone).has(key) and @rows.has(key)) }
+  claim every key, _ in @motions { (old @rows).has(key) }
+  claim if @drag is some(held) { old @drag is some(before) and held.is_as_far_as(before) }
 
   var by_key = Map<K, Row<K, Id>>()
   for second, row in new_rows {
@@ -247,6 +249,8 @@ fn SwipeList.carry_open_over(edit self, listed: Map<K, Row<K, Id>>) {
 // Whether a row is listed again with the same width, and with actions on any side that it's
 // showing.
 fn SwipeList.carries_over(self, key: K, listed: Map<K, Row<K, Id>>) -> Bool {
+  proved require @rows.has(key)
+
   before = @rows[key]
   after = listed.get(key) else return false
   after.width == before.width
@@ -256,6 +260,10 @@ fn SwipeList.carries_over(self, key: K, listed: Map<K, Row<K, Id>>) -> Bool {
 // The rows that are sliding over a side that has no actions left. Removed rows don't count, since
 // they have to go on collapsing.
 fn SwipeList.emptied_rows(self, listed: Map<K, Row<K, Id>>) -> List<K> {
+  claim every key in result {
+    @rows.has(key) and (not @is_shut(key) or is_swiping(@drag, key))
+  }
+
   var keys = List<K>()
   for key, motion in @motions {
     // A whole group may be collapsing or coming back, and those rows needn't be looked up.

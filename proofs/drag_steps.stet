@@ -7,8 +7,8 @@ spec fn followed(list: Inbox, finger: Int) -> Drag<Int, Int>? {
   if list.drag?.first.finger == finger { list.drag } else { none }
 }
 
-// What the drag would run if it turned out to be a tap.
-spec fn tapped(held: Drag<Int, Int>) -> Command<Int, Int>? {
+// The command of the button that the finger landed on.
+fn tapped(held: Drag<Int, Int>) -> Command<Int, Int>? {
   :press(_, action) = held.tap else return none
   Command { key: held.row.key, action: action.id, effect: action.effect }
 }
@@ -21,6 +21,10 @@ fn land(edit list: Inbox, key: Int, touch: Touch) {
       advanced(old list, touch.time).view(key) is some(view)
         and presses(view, held.row, old list.open, touch.x, tapped(held))
     }
+  }
+
+  claim if followed(list, touch.finger) is some(held) and held.tap is :press(side, _) {
+    (old list).open?.side == side
   }
 
   claim if (old list).drag is none and list.open is some(open) { open.key == key }
@@ -100,7 +104,10 @@ spec fn has_just_landed(held: Drag<Int, Int>, touch: Touch) -> Bool {
 }
 
 spec fn is_same_drag(held: Drag<Int, Int>, before: Drag<Int, Int>) -> Bool {
-  identical(held.row, before.row) and identical(held.tap, before.tap) and held.first == before.first
+  held.row.key == before.row.key
+    and held.row.width == before.row.width
+    and identical(held.tap, before.tap)
+    and held.first == before.first
 }
 
 // What a drag knows of the reports among these calls.
@@ -160,18 +167,21 @@ fn move(edit list: Inbox, touch: Touch) {
   }
 
   // A swipe keeps its side, origin and first gap, and only its start can move, up to this report.
-  // But it crosses when it passes shut, if it set off the way that its row was sliding shut.
+  // But it crosses when it passes shut, if it set off the way that its row was sliding shut, and
+  // the other side still has actions.
   claim if followed(old list, touch.finger) is some(before) and list.drag is some(held) {
     match before.phase {
       :undecided => if held.phase is :swiping(swipe) { swipe.start == held.last.time }
       :scrolling => held.phase is :scrolling
       :swiping(was) => held.phase is :swiping(swipe)
         and if was.can_cross and (touch.x - shut_at(was)) * was.side.sign < 0 {
-          swipe.side != was.side
-            and swipe.origin == shut_at(was)
-            and swipe.first_gap == 0
-            and swipe.start >= was.start
+          swipe.start >= was.start
             and not swipe.can_cross
+            and if held.row.actions(if was.side == :left { :right } else { :left }).is_empty() {
+              swipe == Swipe { ..was, start: swipe.start, can_cross: false }
+            } else {
+              swipe.side != was.side and swipe.origin == shut_at(was) and swipe.first_gap == 0
+            }
         } else {
           swipe == was or swipe == Swipe { ..was, start: held.last.time }
         }
@@ -210,12 +220,16 @@ spec fn stays_a_tap(held: Drag<Int, Int>, touch: Touch, slop: Int) -> Bool {
   held.phase is :undecided and not leaves(:touch_move(touch), held.first, slop)
 }
 
-// A call that isn't a report of this finger can end its drag, but can't change it or start one.
+// A call that isn't a report of this finger can end its drag or relist its row, but can't move it
+// or start one.
 fn interrupt(edit list: Inbox, call: Call, finger: Int) {
   proved require not lands_or_lifts(call, finger)
   require not (call is :touch_move(touch) and touch.finger == finger)
 
-  claim followed(list, finger) is none or identical(list.drag, old list.drag)
+  claim if followed(list, finger) is some(held) {
+    old list.drag is some(before) and held.is_as_far_as(before)
+  }
+
   claim call is :touch_up(_) or list.open is none or list.open == old list.open
   claim list.settings == old list.settings
   claim if followed(list, finger) is some(held) and starts_shut(old list, held) {
@@ -247,9 +261,17 @@ fn lift(edit list: Inbox, touch: Touch) -> Ending {
   claim if followed(old list, touch.finger) is some(held) {
     result.shown is some(view)
       and if stays_a_tap(held, touch, list.settings.slop) {
-        result.ran == tapped(held)
+        result.pressed == tapped(held)
+          and result.ran
+            == if held.tap is :press(side, _) {
+              if_offered(list, side, result.pressed)
+            } else {
+              none
+            }
       } else {
-        if result.ran is some(command) { offers(view, held.row, command) }
+        if result.ran is some(command) {
+          list.rows.get(held.row.key) is some(row) and offers(view, row, command)
+        }
       }
   } else {
     result.shown is none
@@ -258,7 +280,9 @@ fn lift(edit list: Inbox, touch: Touch) -> Ending {
   claim if followed(old list, touch.finger) is some(held)
       and not stays_a_tap(held, touch, list.settings.slop)
       and result.ran is not none {
-    result.shown is some(view) and is_drawn_out(view, held.row, list.settings)
+    result.shown is some(view)
+      and list.rows.get(held.row.key) is some(row)
+      and is_drawn_out(view, row, list.settings)
   }
 
   claim if followed(old list, touch.finger) is some(held)
@@ -288,10 +312,12 @@ fn lift(edit list: Inbox, touch: Touch) -> Ending {
     none
   }
 
-  Ending { ..release(edit list, touch), shown }
+  pressed = if list.drag is some(held) { tapped(held) } else { none }
+  Ending { ..release(edit list, touch), shown, pressed }
 }
 
-// A lift carries out what the drag has come to at its last report. This leaves `shown` to `lift`.
+// A lift carries out what the drag has come to at its last report. This leaves `shown` and
+// `pressed` to `lift`.
 fn release(edit list: Inbox, touch: Touch) -> Ending {
   spec later = moved(old list, touch)
   spec last = followed(later, touch.finger)

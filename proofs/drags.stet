@@ -8,6 +8,7 @@ pub data Ending {
 
   // How its row looked where it lifted. It's none if the list had let go of the finger.
   shown: RowView<Int, Int>?,
+  pressed: Command<Int, Int>? = none,  // The command of the button that it landed on.
 }
 
 // One whole drag, from `first` to `last`, that lands on the row with this key. Any calls at all can
@@ -27,8 +28,8 @@ pub fn one_drag(edit list: Inbox, key: Int, first: Touch, between: [Call], last:
   claim if result.ran is some(command) { command.key == key and result.shown is not none }
   claim if result.opened is some(open) { open.key == key }
 
-  // A tap runs the button that it landed on, if there was one, and nothing else. If it's handled
-  // too late to tell which that was, it runs nothing.
+  // A tap runs the button that it landed on, if there was one and that side still has it, and
+  // nothing else. If it's handled too late to tell which that was, it runs nothing.
   spec is_tap = not leaves(:touch_move(last), first, settings.slop)
     and not between.any(call => leaves(call, first, settings.slop))
   spec is_too_late = (old list).has_moved_since(first.time)
@@ -36,17 +37,21 @@ pub fn one_drag(edit list: Inbox, key: Int, first: Touch, between: [Call], last:
   claim if is_tap and not is_too_late and result.shown is not none {
     listed is some(row)
       and landed_on is some(view)
-      and presses(view, row, old list.open, first.x, result.ran)
+      and presses(view, row, old list.open, first.x, result.pressed)
+      and result.ran == if_offered(list, (old list).open?.side, result.pressed)
   }
 
-  // A swipe only runs the main action that it's showing, as that was when the finger landed.
+  // A swipe only runs the main action that it's showing, as that's listed when the finger lifts.
+  // changes.stet says when it can run one that has replaced another.
   claim if not is_tap and result.ran is some(command) {
-    listed is some(row) and result.shown is some(view) and offers(view, row, command)
+    list.rows.get(key) is some(row) and result.shown is some(view) and offers(view, row, command)
   }
 
   // And it has to have drawn the row out past its buttons, on a side with room for the threshold.
   claim if not is_tap and result.ran is not none {
-    listed is some(row) and result.shown is some(view) and is_drawn_out(view, row, settings)
+    list.rows.get(key) is some(row)
+      and result.shown is some(view)
+      and is_drawn_out(view, row, settings)
   }
 
   // No other row stays open, unless another finger had a turn.
@@ -82,13 +87,14 @@ pub fn late_tap(
     and not between.any(call => leaves(call, first, list.settings.slop))
 
   // It only runs the button that was under the finger when it landed. If the rows had had time to
-  // stop by then, it does run it.
+  // stop by then, it does run it, if that side still has it.
   spec had_stopped =
     (old list).gesture() != :swiping and first.time >= old list.now + old list.settings.animation
   claim if result.ran is not none or (had_stopped and result.shown is not none) {
     (old list).rows.get(key) is some(row)
       and advanced(old list, first.time).view(key) is some(seen)
-      and presses(seen, row, old list.open, first.x, result.ran)
+      and presses(seen, row, old list.open, first.x, result.pressed)
+      and result.ran == if_offered(list, (old list).open?.side, result.pressed)
   }
 
   list.advance(frame)
@@ -223,6 +229,18 @@ spec fn presses(
     }
   } else {
     not is_open or every button in view.buttons { not (button.x <= x < button.x + button.width) }
+  }
+}
+
+// The command, if its row has that action on this side.
+spec fn if_offered(list: Inbox, side: Side?, pressed: Command<Int, Int>?) -> Command<Int, Int>? {
+  command = try pressed
+  row = try list.rows.get(command.key)
+  actions = if side == :left { row.left } else { row.right }
+  if actions.any(own => own.id == command.action and own.effect == command.effect) {
+    command
+  } else {
+    none
   }
 }
 

@@ -92,6 +92,11 @@ pub fn Drag.relist<K: Owned, Id: Owned + Equal>(edit self, take row: Row<K, Id>,
   @relisted = row
 }
 
+// Whether nothing has happened to a drag, except that its row may have been listed again.
+pub spec fn Drag.is_as_far_as(self, before: Drag<K, Id>) -> Bool {
+  identical(self, Drag { ..before, relisted: @relisted, replaced_at: @replaced_at })
+}
+
 // Whether this row has another main action on this side. A button's width makes no difference.
 fn Drag.replaces_main<K: Owned, Id: Owned + Equal>(self, row: Row<K, Id>, side: Side) -> Bool {
   before = @listed().actions(side).first() else return not row.actions(side).is_empty()
