@@ -5,7 +5,7 @@
 // doesn't use SwipeList's claims to rule out the guards for the user's own key type.
 must only panic explicitly
 
-part proofs/drags, proofs/drag_steps, proofs/groups, proofs/views
+part proofs/changes, proofs/drags, proofs/drag_steps, proofs/groups, proofs/views
 
 import ./src/drag { Drag, Swipe }
 import ./src/outbox { Outbox, added_keys, adds }

@@ -202,7 +202,15 @@ pub fn SwipeList.set_rows(edit self, new_rows: [Row<K, Id>]) fails DuplicateKey 
 
   claim every key: K { @gone.has(key) == ((old @gone).has(key) and @rows.has(key)) }
   claim every key, _ in @motions { (old @rows).has(key) }
-  claim if @drag is some(held) { old @drag is some(before) and held.is_as_far_as(before) }
+  claim if @drag is some(held) {
+    old @drag is some(before)
+      and held.is_as_far_as(before)
+      and held.notes_new_mains(before, @rows[held.row.key], @now)
+  }
+
+  claim if @open is some(open) and @rests_from < @now {
+    @rows[open.key].actions(open.side) == (old @rows)[open.key].actions(open.side)
+  }
 
   var by_key = Map<K, Row<K, Id>>()
   for second, row in new_rows {
@@ -210,23 +218,66 @@ pub fn SwipeList.set_rows(edit self, new_rows: [Row<K, Id>]) fails DuplicateKey 
     by_key[row.key] = row
   }
 
-  loses_hold = @drag is some(held) and not @carries_over(held.row.key, by_key)
-  @carry_open_over(by_key)
-  if loses_hold { @let_go() }
+  @make_way_for(by_key)
   emptied = @emptied_rows(by_key)
-  @gone.retain(key => by_key.has(key))
-  @motions.retain((key, _) => by_key.has(key))
-  @moves_until = @motions.map((_, motion) => motion.end).max() else -forever
-  @selected.retain((key, _) => by_key.has(key))
-  if edit @drag is some(held) and not is_listed_alike(held.listed(), by_key) {
-    held.relist(by_key[held.row.key], @now)
-  }
-
-  @rows = by_key
-  @update_armed()
+  @swap_rows(by_key)
 
   // These have shut at once. Their old slides would show again if their actions came back.
   @animate_all(emptied)
+}
+
+// Does what has to go by the old rows, so that any slide starts from where its row is drawn.
+fn SwipeList.make_way_for(edit self, listed: Map<K, Row<K, Id>>) {
+  claim @fits(listed) and (@drag is none or identical(@drag, old @drag))
+  claim if @open is some(open) and @rests_from < @now {
+    listed.get(open.key)?.actions(open.side) == @rows[open.key].actions(open.side)
+  }
+
+  claim if @drag is some(held) and (old self).is_shut(held.row.key) { @is_shut(held.row.key) }
+
+  loses_hold = @drag is some(held) and not @carries_over(held.row.key, listed)
+  @carry_open_over(listed)
+  if loses_hold { @let_go() }
+}
+
+// Whether the open row is among these, and so is the held one, with its width.
+spec fn SwipeList.fits(self, listed: Map<K, Row<K, Id>>) -> Bool {
+  (if @open is some(open) { listed.has(open.key) })
+    and if @drag is some(held) { listed.get(held.row.key)?.width == held.row.width }
+}
+
+fn SwipeList.swap_rows(edit self, take listed: Map<K, Row<K, Id>>) {
+  proved require @fits(listed) and every key, row in listed { row.key == key }
+
+  claim identical(@rows, old listed) and @rests_from >= old @rests_from
+  claim every key: K {
+    @gone.has(key) == ((old @gone).has(key) and @rows.has(key))
+      and @selected.get(key) == if @rows.has(key) { (old @selected).get(key) } else { none }
+  }
+
+  claim @selected.size <= (old @selected).size
+  claim every key, _ in @motions { (old @rows).has(key) }
+  claim if old @drag is some(before) {
+    @drag is some(held)
+      and held.is_as_far_as(before)
+      and held.notes_new_mains(before, @rows[held.row.key], @now)
+      and if held.phase is :undecided and (old self).is_shut(held.row.key) {
+        @is_shut(held.row.key)
+      }
+  } else {
+    @drag is none
+  }
+
+  @gone.retain(key => listed.has(key))
+  @motions.retain((key, _) => listed.has(key))
+  @moves_until = @motions.map((_, motion) => motion.end).max() else -forever
+  @selected.retain((key, _) => listed.has(key))
+  if edit @drag is some(held) and not is_listed_alike(held.listed(), listed) {
+    held.relist(listed[held.row.key], @now)
+  }
+
+  @rows = listed
+  @update_armed()
 }
 
 // Gets the open row ready for its new buttons, or else closes it.
@@ -795,6 +846,7 @@ fn SwipeList.animate(edit self, key: K, exit: Pose? = none) {
 }
 
 fn SwipeList.animate_all(edit self, keys: [K]) {
+  claim @rests_from >= old @rests_from
   claim every key: K {
     keys.has(key) or @motions.get(key) == (old @motions).get(key)
   }

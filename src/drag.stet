@@ -85,6 +85,8 @@ pub fn Drag.listed(self) -> read Row<K, Id> {
 pub fn Drag.relist<K: Owned, Id: Owned + Equal>(edit self, take row: Row<K, Id>, now: Duration) {
   proved require identical(row.key, @row.key) and row.width == @row.width
 
+  claim @notes_new_mains(old self, row, now)
+
   for side in Side.all {
     if @replaces_main(row, side) { @replaced_at[Int(side)] = now }
   }
@@ -95,6 +97,19 @@ pub fn Drag.relist<K: Owned, Id: Owned + Equal>(edit self, take row: Row<K, Id>,
 // Whether nothing has happened to a drag, except that its row may have been listed again.
 pub spec fn Drag.is_as_far_as(self, before: Drag<K, Id>) -> Bool {
   identical(self, Drag { ..before, relisted: @relisted, replaced_at: @replaced_at })
+}
+
+// Whether just the sides on which this row has another main action have been marked with this time.
+pub spec fn Drag.notes_new_mains<K: Owned, Id: Owned + Equal>(
+  self,
+  before: Drag<K, Id>,
+  row: Row<K, Id>,
+  now: Duration,
+) -> Bool {
+  every side: Side {
+    @replaced_at[Int(side)]
+      == if before.replaces_main(row, side) { some(now) } else { before.replaced_at[Int(side)] }
+  }
 }
 
 // Whether this row has another main action on this side. A button's width makes no difference.
@@ -114,6 +129,14 @@ pub fn Drag.move(edit self, touch: Touch, offset: Int, open: Side?, settings: Se
     (since == @last.time or old @past_since == since)
       and @phase is :swiping(swipe)
       and @pull(swipe) >= @row.threshold(swipe.side, settings) - settings.hysteresis
+  }
+
+  // Only a report that takes the finger further out can get it to a new main action.
+  claim every side: Side {
+    if (old @replaced_at)[Int(side)] is some(replaced) {
+      @replaced_at[Int(side)] == replaced
+        or (@last.time >= replaced and (Int(touch.x) - old @last.x) * side.sign > 0)
+    }
   }
 
   if @relisted.take() is some(row) { @row = row }
