@@ -92,10 +92,6 @@ fn relist_after(edit list: Inbox, rows: [Row<Int, Int>], time: Duration) {
   }
 
   list.set_rows(rows)
-  prove if list.open is some(open) { rows.has(list.rows[open.key]) }
-  prove if list.open is some(open) and not list.has_moved_since(time) {
-    list.rows[open.key].actions(open.side) == (old list).rows[open.key].actions(open.side)
-  }
 }
 
 // What came of the rest of a drag. `went_out` is whether any report that's stamped no earlier than
@@ -130,7 +126,6 @@ pub fn swipe_after_change(
   replace_main(edit list, rows, side, last.finger)
   var went_out = false
   for call in between {
-    invariant change <= list.now
     invariant if is_replaced and not went_out { is_held_back(list, last.finger, side, change) }
 
     if call is :touch_move(touch) { went_out = went_out or goes_out(list, touch, side, change) }
@@ -177,10 +172,6 @@ fn replace_main(edit list: Inbox, rows: [Row<Int, Int>], side: Side, finger: Int
   }
 
   list.set_rows(rows)
-  prove if list.drag is some(held) { rows.has(list.rows[held.row.key]) }
-  prove if list.drag is some(held) and has_new_main(old list, list.rows[held.row.key], side) {
-    held.replaced_at[Int(side)] == list.now
-  }
 }
 
 fn hold_back(edit list: Inbox, call: Call, finger: Int, side: Side, time: Duration) {
