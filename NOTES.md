@@ -30,7 +30,7 @@ What should a touch run if its own action is replaced under the finger? New butt
 - Past the buttons, a side that no swipe can run moves a third as far as the finger.
 - Buttons that are wider than their row are squeezed into it. The main button covers the others while it's armed.
 - While one finger is being followed, others are ignored. Once the list has let go of it, another can land. If the same finger lands again, its earlier touch is canceled. A finger with another number never takes over from one whose lift was lost.
-- A row whose actions change stays open, with no cue, and a touch on it carries on with its group. It shows its new buttons at once, and eases to its new resting place over one `animation`. A swipe goes by their width and threshold from its next report.
+- A row whose actions change stays open, with no cue, and a touch on it carries on with its group. It shows its new buttons at once, and eases to its new resting place over one `animation`. A swipe goes by their width and threshold from its next report, when the row can jump if the side starts or stops resisting.
 - A row whose width changes closes, and a touch on it is canceled.
 - If the side that a row is showing has no actions left, it shuts at once, with no slide, and a touch on it is canceled. It stays shut if they come back. A row that's only just shut counts as showing the side that it's being swiped on, or else the one that it's open on.
 - A tap runs the button that it landed on if that side has an action with the same id and effect when it lifts, wherever that now is.

@@ -58,7 +58,7 @@ Distances are whole pixels. A touch's `x` is from the left edge of a closed row,
 
 Pass on the touches and undos that are waiting before you `advance` to a frame's time and take its commands. A tap that's stamped before the list's time, and before its row came to rest open, only closes the row. An undo is judged by its own time, but can't call back a command that you've taken.
 
-Do `advance` before `set_rows`, or a row that it closes may jump shut. And end every touch with `touch_up` or `touch_cancel`, because other fingers are ignored until then.
+Do `advance` before `set_rows`, or a row that it moves may jump, and a late tap may press a button that wasn't there yet. And end every touch with `touch_up` or `touch_cancel`, because other fingers are ignored until then.
 
 Keep listing a removed row until its command comes, so that an undo has something to bring back. Then drop it. Removals that are waiting are only in memory, so if the program dies, their rows stay.
 
@@ -78,6 +78,11 @@ Each side lists its actions from the edge inward, and the first is its main acti
 Any other swipe leaves the row open if it shows half of the buttons or is flicked outward, and otherwise closes it. A flick back always closes it.
 
 A swipe keeps to one side, so that closing a row can't open its other side. But if the row is already sliding shut, and the swipe sets off the same way, the row follows the finger through shut and into its other side, if that has actions. Only the gap on that side then counts.
+
+## Changing a row's actions
+List a row with new actions whenever you like. If it's open it stays open, shows the new buttons at once, and eases to the room that they take. A touch on it carries on, and a swipe goes by the new buttons from its next report. But a row closes, and its touch is canceled, if its width changes or the side that it's showing has no actions left.
+
+Nobody runs an action that they didn't choose. A tap runs the button that it landed on, or only closes the row if that side no longer has it. If a swipe's main action is replaced, it disarms, and can only run the new one once the finger takes the row out across the threshold, or across the point halfway there. So a finger that's already past the threshold has to come back first.
 
 ## Selecting
 You can select any row that's listed and isn't removed. It stays selected when it moves or changes, but not when it's left out. Selecting opens and closes nothing.
@@ -115,12 +120,18 @@ The proofs are checked for Int keys and action ids, with any rows and settings. 
 - Only `perform` and lifting a finger run an action. While one finger is being followed, another's reports only tell the time.
 - A drag runs at most one action, which always reaches the row first touched, and it can only open that row.
 - A drag that leaves the slop opens no row and runs no action if, from its highest point to its lowest, it goes at least as far as it ends up sideways.
-- A tap that's stamped no earlier than the list's time runs the open row's button that was under it when it landed, and nothing if there was none, or if the list has let go of the finger.
+- A tap that's stamped no earlier than the list's time runs the open row's button that was under it when it landed, and nothing if there was none, if that side no longer has it, or if the list has let go of the finger.
 - If a later frame is handled ahead of a tap, it runs that same button or nothing. If the rows had had time to stop before it landed, the frame makes no difference to what it presses.
-- A swipe can only run the main action of the side that it's showing, as that was when the finger landed, and never one that needs a tap. If it's destructive, the row was armed by the time that the finger lifted.
+- A swipe can only run the main action of the side that it's showing, as that's listed when the finger lifts, and never one that needs a tap. If it's destructive, the row was armed by the time that the finger lifted.
 - A swipe runs nothing unless it has drawn the row out past its buttons, on a side where they leave twice `hysteresis` of the row's width to spare.
 - A swipe that ends less than `flick_time`, or less than `hold`, after it left the slop runs nothing destructive. That's so however far it goes, however long the finger rested inside the slop first, and whether or not the row was open or the swipe crossed sides.
 - On a row that was closed and still, with no finger down, a swipe runs nothing destructive unless it took the row `threshold_percent` of the way across, and came back no more than `hysteresis` from there during its last `hold`.
+
+**Changing a row's actions** (proofs/changes.stet)
+- `set_rows` never makes a row the open one, runs an action or changes a waiting removal.
+- A row stays open, and keeps its finger, if it keeps its width and has actions on any side that it's open, drawn aside or being swiped on. It closes, and loses its finger, if its width changes or it's drawn aside over a side with no actions left.
+- A tap that's stamped before the list's time at a change to the open side's actions, and is handled right after that change, runs nothing.
+- If a side's main action is replaced during a swipe, the swipe runs nothing on that side unless the finger then moves further out. A report that's stamped before the change doesn't count. How far it has to move is only tested.
 
 **Removals** (proved.stet)
 - A removal gets the whole grace period, whether a finger or `perform` began it. `perform` runs the action that it names, exactly when a listed row that isn't removed has it.
@@ -143,8 +154,9 @@ No index, sum or conversion can panic, short of selecting a row 2^63 times. That
 - Where the threshold is for a row that's open, moving or has wide buttons, and that such a row spends its `hold` past it.
 - That a flick destroys nothing when it starts from a rest in the middle of a swipe.
 - The finger's speed, and so which short swipes open or close a row, or run a harmless action.
-- Exactly which late taps only close their row, and that one runs no wrong button when calls other than a frame got ahead of it.
+- Exactly which late taps only close their row, and that one runs no wrong button when calls other than one frame or one change got ahead of it.
 - Which swipes cross to the other side, that the row doesn't jump as they do, and that only the new side's gap counts.
+- That a change on the other side makes no difference to a touch, that a swipe keeps to its old buttons until its next report, and that a row which lost its side stays shut.
 - When a long press or a tap changes the selection, and that `select`, `deselect`, `clear_selection` and `set_rows` change just the rows that they should.
 - That the selection and a group's commands are in list order, and which rows a late landing leaves out of its group.
 - The time that 100,000 rows take (test/large.stet).
