@@ -120,8 +120,8 @@ The proofs are checked for Int keys and action ids, with any rows and settings. 
 - Only `perform` and lifting a finger run an action. While one finger is being followed, another's reports only tell the time.
 - A drag runs at most one action, which always reaches the row first touched, and it can only open that row.
 - A drag that leaves the slop opens no row and runs no action if, from its highest point to its lowest, it goes at least as far as it ends up sideways.
-- A tap that's stamped no earlier than the list's time runs the open row's button that was under it when it landed, and nothing if there was none, if that side no longer has it, or if the list has let go of the finger.
-- If a later frame is handled ahead of a tap, it runs that same button or nothing. If the rows had had time to stop before it landed, the frame makes no difference to what it presses.
+- A tap can only run the open row's button that was under it when it landed, and only if that side still has it. That's proved for a tap that's passed on in time, or after one later frame.
+- Such a tap does run its button if it lands after the list has been idle for one `animation`, unless the touch is canceled. That a tap which lands sooner runs its button is only tested.
 - A swipe can only run the main action of the side that it's showing, as that's listed when the finger lifts, and never one that needs a tap. If it's destructive, the row was armed by the time that the finger lifted.
 - A swipe runs nothing unless it has drawn the row out past its buttons, on a side where they leave twice `hysteresis` of the row's width to spare.
 - A swipe that ends less than `flick_time`, or less than `hold`, after it left the slop runs nothing destructive. That's so however far it goes, however long the finger rested inside the slop first, and whether or not the row was open or the swipe crossed sides.
@@ -130,8 +130,9 @@ The proofs are checked for Int keys and action ids, with any rows and settings. 
 **Changing a row's actions** (proofs/changes.stet)
 - `set_rows` never makes a row the open one, runs an action or changes a waiting removal.
 - A row stays open, and keeps its finger, if it keeps its width and has actions on any side that it's open, drawn aside or being swiped on. It closes, and loses its finger, if its width changes or it's drawn aside over a side with no actions left.
-- A tap that's stamped before the list's time at a change to the open side's actions, and is handled right after that change, runs nothing.
-- If a side's main action is replaced during a swipe, the swipe runs nothing on that side unless the finger then moves further out. A report that's stamped before the change doesn't count. How far it has to move is only tested.
+- A tap that lands before the open side's actions change, but is passed on right after the change, runs no action. The time of a change is the list's time when you call `set_rows`.
+- If a side's main action is replaced while `gesture()` is `:swiping`, that swipe runs nothing on that side unless the finger then moves further out. A report that's stamped before the change doesn't count. How far it has to move is only tested.
+- Neither of those covers a swipe whose landing you pass on after the change. It can run the new main action, even if it was over before the change (REVIEWS.md, bug 2).
 
 **Removals** (proved.stet)
 - A removal gets the whole grace period, whether a finger or `perform` began it. `perform` runs the action that it names, exactly when a listed row that isn't removed has it.
@@ -152,11 +153,12 @@ No index, sum or conversion can panic, short of selecting a row 2^63 times. That
 ## What's only tested
 - That a swipe does open its row or run its action when it should, and that the list only lets go of a finger when it should.
 - Where the threshold is for a row that's open, moving or has wide buttons, and that such a row spends its `hold` past it.
-- That a flick destroys nothing when it starts from a rest in the middle of a swipe.
+- That a flick destroys nothing when it starts from a rest in the middle of a swipe. One can, if the row's actions changed during the rest (REVIEWS.md, bug 1).
 - The finger's speed, and so which short swipes open or close a row, or run a harmless action.
 - Exactly which late taps only close their row, and that one runs no wrong button when calls other than one frame or one change got ahead of it.
 - Which swipes cross to the other side, that the row doesn't jump as they do, and that only the new side's gap counts.
 - That a change on the other side makes no difference to a touch, that a swipe keeps to its old buttons until its next report, and that a row which lost its side stays shut.
+- That an armed swipe stays armed through a change that leaves it its action and its threshold. On an open row that loses a button, it may not (REVIEWS.md, bug 3).
 - When a long press or a tap changes the selection, and that `select`, `deselect`, `clear_selection` and `set_rows` change just the rows that they should.
 - That the selection and a group's commands are in list order, and which rows a late landing leaves out of its group.
 - The time that 100,000 rows take (test/large.stet).
