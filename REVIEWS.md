@@ -1,7 +1,7 @@
 # Reviews
 
 ## 2027-01-08, at 3bbf79a
-I read the code and the claims, and called the library from programs that aren't committed. They changed a row's actions during a swipe on a shut, open or crossing row, under a resting finger, and ahead of late taps and swipes. Most cases had a twin that differed in one thing. I also ran the README's example from a new project, ran the demo, and timed 1,000 to 100,000 rows. I found no panic, and no removal that was lost or delivered twice. The README's times hold for a group of 100,000.
+I read the code and the claims, and called the library from programs that aren't committed. They changed a row's actions during a swipe on a shut, open or crossing row, under a resting finger, and ahead of late taps and swipes. Most cases had a twin that differed in one thing. I also ran the README's example from a new project, ran the demo, and timed 1,000 to 100,000 rows. I found no panic, and no removal that was lost or delivered twice. Selecting, removing, undoing and delivering a group of 100,000 each took 15 to 210 ms. That's well within the second that was asked for, but in test/large.stet, removing always took more than the README's tenth of a second.
 
 Below, settings are the defaults and times are in ms. The row is 360 wide, with Read on the left, and every button is 72 wide. Delete is a removal, Clear is destructive, and the others are harmless. A moving finger goes steadily and level, with a report every 10 ms. The list is advanced to the time of each change first. The long swipe goes from x 340 at 0 to x 40 at 500, and lifts at 700. To open the right side, swipe it out and let it rest by 1000.
 
