@@ -36,3 +36,37 @@ These follow the ticket, README.md or NOTES.md, but could hurt a user.
 - **Separate removals slow every frame.** With 10,000 waiting, a frame takes about 1 ms, and with 100,000 it takes 27 ms. A group of that size costs nothing.
 
 Two more behave as the owner has already settled. A key that's relisted from stale data can be removed again, and a lost lift locks out fingers with other numbers.
+
+## 2027-01-08, at 1bd0ce3
+The last review changed rows' actions, so this one left them alone. I tried the finger's speed and rests, late swipes on rows that were closing, the ends of the clock, 1,000 to 100,000 rows with record keys, and releasing programs that import the package.
+
+I also played 3,000 random sessions of about 300 calls, with groups, long presses, undos, two fingers, reordering and odd settings. Offers, undos and deliveries matched a separate model, the cues paired up, and nothing changed before `next_wake`. I replayed each session mirrored, on a shifted clock and with extra frames. The only differences were when the easing of a newly armed row starts, and that `perform` takes the left side's action if both sides have its id. I found no panic, and no removal that was lost or delivered twice.
+
+The terms are as above. The right side has Clear, Flag, and Clear comes at once, with no undo. The bugs are numbered on from the last review's, which are still open.
+
+### Bugs, worst first
+6. **A flick back runs the destructive action that it was meant to call off, if the finger was still before it.**
+   - Input: swipe from x 340 at 0 to x 40 at 500, which arms Clear. Keep still, with no reports. Then flick back, with reports of x 70 at 1010 and x 100 at 1020, and lift there at 1020.
+   - Right: the row closes, and nothing runs. README.md says that a flick back always closes it. NOTES.md says that a finger which sends no report is resting, and that its speed is an average over the last 100 ms. That's 600 pixels a second here, and a flick is 400. The row does close if the still finger sends one report at 1000, or if it flicks back with no rest.
+   - Seen: the cues are armed and committed, and Clear comes. With Delete in its place, the row is removed. So too for 48 pixels back in three reports, and for 120 in one. The same happens outward: land at x 340 at 0, keep still until 500, flick to x 292 at 530 and lift. The row stays shut, but opens if there was a report at 500.
+7. **A program that calls `undo` can't be released if its keys are records, tuples or variants.**
+   - Input: in a new project, add the package and copy README.md's example. Make its key `MailId { id: 1 }`, with `data MailId { id: Int }`, and call `undo` on that key at 1s, before the `advance`. Run `stet release`.
+   - Right: it's released. SPEC.md asks for a package that other programs import, `SwipeList` takes any key type, and undo is a main feature. README.md says which keys the proofs cover, but not that others can't ship. With Int or Text keys, a program that makes every call is released. So is the example with a record key and no `undo`.
+   - Seen: "release: FAILED: the claim at deps/ui.swipe/src/outbox.stet:32 isn't proved", for `Outbox.undo<MailId, Verb>`. It's the same for `(Int, Int)`, `(Text, Int)`, a record of an account and an id, and `mail(Int) | thread(Int)`. The caller has no claim or `must` line of its own. With `(Text, Int)` I also tried `stet prove --thorough`, which fails too, and `stet build`, which works. So nothing warns of it until the caller proves or ships.
+8. **A late swipe that should only close its row runs the other side's main action, if the caller closed the row first.**
+   - Input: the row rests open on the left. Call `close` at 2010. Then pass on a swipe from x 340 at 2000 to x 40 at 2500, which lifts at 2700. Only its landing is late, by 10 ms.
+   - Right: the row closes, and nothing runs. README.md says that closing a row can't open its other side, and that `close` lets go of the finger. Nothing runs without the `close`, or if the landing is passed on before it. README.md advises passing touches on before a frame or a change of selection, but doesn't mention `close` or `perform`.
+   - Seen: the row crosses to its right side, and Clear comes. With Delete in its place, the row is removed. So too if the row was closed by `perform` on another row or by a new width, and if the `close` came at 2800, after the whole swipe.
+9. **A quick flick runs a destructive action, if the finger trembled as it rested.**
+   - Input: swipe from x 340 at 0 to x 232 at 300. For a second, go to and fro between x 232 and x 248, taking 100 ms each way. Flick from x 232 at 1300 to x 20 at 1380, and lift at 1470.
+   - Right: the row opens, and nothing runs. NOTES.md says that a finger has rested if it stayed within the slop of one place, and this one stayed within 8 of x 240. So `flick_time` starts again, and the flick took 170 ms. It does only open the row if the finger stays within 5 of x 240.
+   - Seen: the cues are armed and committed, and Clear comes. If the finger goes between x 230 and x 250, taking 50 ms each way, a flick of 140 ms is enough.
+
+### For the owner to decide
+These follow a ticket, README.md or NOTES.md, or one reading of them, but could hurt a user.
+- **After a rest, a flick back has to cover 40 pixels, even if the still finger sends reports.** So 36 pixels back in 30 ms, which is three times `flick_speed`, runs an armed Clear. With no rest, 12 pixels in 30 ms calls it off. Mending bug 6 alone would leave this.
+- **One pixel of jitter can turn a twitch into a flick.** Drag from x 20 to x 150, rest until 1000 with reports, and lift at x 160 at 1010. The row opens. If the report at 1000 says x 149, Read runs. Likewise, one pixel decides whether a twitch of 10 calls off an armed Delete.
+- **A slow frame can turn pushing a row shut into running its other side's action.** Run Read by a swipe from x 20 at 0 to x 270 at 300. Swipe back from x 300 at 310 to x 90 at 410, and lift at 610. The row gets to -14 and closes. If the list is advanced to 440 before that landing is passed on, Clear comes. README.md advises against that order, though a tap that's as late is safe.
+- **A double tap on a button also opens the mail.** The row rests open on the right. Tap Clear at x 340 at 2000, and again at 2150. The first runs it, and the second returns the row's key, though the buttons are still sliding away.
+- **A group's swipe removes a row that no swipe of its own could.** If five buttons fill a row, its Delete takes only taps, "just as if" it needed one. But select it with an ordinary row and swipe that one, and both are removed. A row with `needs_tap` is skipped.
+- **An undo can call off a removal that began after it was pressed.** Remove a row at 0, undo at 1000, and remove it again at 2000. A repeat of the undo, still stamped 1000, undoes the second removal.
