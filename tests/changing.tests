@@ -2,18 +2,8 @@
 import random
 import swipe { Action, OpenRow, Row, Settings, Touch }
 import ./inbox {
-  Inbox, Verb, actions, at, commands_by, drag_through, five_rows, mail, new_inbox, offsets,
-  slow_swipe, steady, tap_row,
-}
-
-fn with_left(verbs: [Verb]) -> Row<Text, Verb> { Row { ..mail("a"), left: actions(verbs) } }
-
-fn with_right(verbs: [Verb]) -> Row<Text, Verb> { Row { ..mail("a"), right: actions(verbs) } }
-
-// Lists row "a" like this, at this time.
-fn change(edit list: Inbox, ms: Int, row: Row<Text, Verb>) {
-  list.advance(ms * 1ms)
-  list.set_rows([row, mail("b")])
+  Inbox, Verb, actions, at, change, commands_by, drag_through, five_rows, mail, new_inbox, offsets,
+  slow_swipe, steady, tap_row, with_left, with_right,
 }
 
 fn offset_at(edit list: Inbox, ms: Int) -> Int {

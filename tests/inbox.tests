@@ -42,6 +42,23 @@ pub fn five_rows(selected: [Str], settings: Settings = Settings {}) -> Inbox {
   list
 }
 
+pub fn with_left(verbs: [Verb]) -> Row<Text, Verb> { Row { ..mail("a"), left: actions(verbs) } }
+
+pub fn with_right(verbs: [Verb]) -> Row<Text, Verb> { Row { ..mail("a"), right: actions(verbs) } }
+
+// Lists row "a" like this, at this time.
+pub fn change(edit list: Inbox, ms: Int, row: Row<Text, Verb>) {
+  list.advance(ms * 1ms)
+  list.set_rows([row, mail("b")])
+}
+
+// A list with the default settings, whose row "a" has had these on its right from the start.
+pub fn inbox_with(right: [Verb]) -> Inbox {
+  var list = Inbox.new()
+  change(edit list, 0, with_right(right))
+  list
+}
+
 pub fn at(x: i32, ms: Int, y: i32 = 0, finger: Int = 0) -> Touch {
   Touch { x, y, time: ms * 1ms, finger }
 }
@@ -71,10 +88,15 @@ pub fn steady(points: [Touch]) -> List<Touch> {
   reports
 }
 
+// Takes a finger that's at the first point steadily through the others.
+pub fn move_through(edit list: Inbox, points: [Touch]) {
+  for report in steady(points) { list.touch_move(report) }
+}
+
 // Lands at the first point, goes steadily through the others, and lifts at the last.
 pub fn drag_through(edit list: Inbox, key: Str, points: [Touch]) -> ignorable Text? {
   list.touch_down(key, points[0])
-  for report in steady(points) { list.touch_move(report) }
+  move_through(edit list, points)
   list.touch_up(points[points.size - 1])
 }
 
