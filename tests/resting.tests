@@ -31,3 +31,49 @@ test "a flick outward after a silent rest opens the row" {
   list.touch_up(at(292, 530))
   expect list.open?.side == :right and list.flush() == []
 }
+
+// Lengths of time, in the 10 ms that come between a moving finger's reports.
+type RestTicks = Int where 9 <= it <= 300
+type FlickTicks = Int where 1 <= it <= 10
+
+type ShortWay = i32 where 0 <= it <= 80
+
+test "40 pixels back call a swipe off and fewer don't, however long the finger was still" (
+  rest: RestTicks,
+  is_silent: Bool,
+  way: ShortWay,
+  moves: FlickTicks,
+  lifts: FlickTicks,
+) {
+  main = each(Verb.clear, :delete, :snooze)
+  var list = swiped_to(40, [main, :flag])
+  sets_off = 500 + 10 * rest
+  if not is_silent { move_through(edit list, [at(40, 500), at(40, sets_off)]) }
+  move_through(edit list, [at(40, sets_off), at(40 + way, sets_off + 10 * moves)])
+  list.touch_up(at(40 + way, sets_off + 10 * max(moves, lifts)))
+  expect list.flush().map(command => command.action) == if way >= 40 { [] } else { [main] }
+  expect list.open is none
+}
+
+type Stride = i32 where -150 <= it <= 150
+
+// A finger keeps still, if there's a rest, and then moves steadily.
+data Leg { rest: RestTicks?, stride: Stride, moves: FlickTicks }
+
+test "it makes no difference to any drag whether a still finger reports" (legs: [Leg; 4]) {
+  var silent = inbox_with([:clear, :flag]), x: i32 = 180, ms = 0
+  silent.touch_down("a", at(x, ms))
+  var reporting = copy silent
+  for leg in legs[..each(1..=4)] {
+    sets_off = ms + 10 * (leg.rest else 0)
+    move_through(edit reporting, [at(x, ms), at(x, sets_off)])
+    ms = sets_off + 10 * leg.moves
+    path = [at(x, sets_off), at(x + leg.stride, ms)]
+    move_through(edit silent, path)
+    move_through(edit reporting, path)
+    x += leg.stride
+  }
+
+  expect silent.touch_up(at(x, ms)) == reporting.touch_up(at(x, ms))
+  expect silent.take_cues() == reporting.take_cues() and silent.flush() == reporting.flush()
+}
