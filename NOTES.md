@@ -16,6 +16,7 @@ What should a touch run if its own action is replaced under the finger? New butt
 8. With nothing selected and long presses off, no touch selects a row, and an action reaches one row.
 9. Changing a row's actions never, by itself, opens a row or runs an action.
 10. A change on the side that I'm not using makes no difference to my swipe or my tap.
+11. A flick back calls my swipe off, however long I held still before it.
 
 ## Other rules
 - A drag is mostly vertical while the distance from its highest point to its lowest is at least its sideways distance from where it landed. But one that stays within the slop of where it landed is a tap.

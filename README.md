@@ -77,6 +77,8 @@ Each side lists its actions from the edge inward, and the first is its main acti
 
 Any other swipe leaves the row open if it shows half of the buttons or is flicked outward, and otherwise closes it. A flick back always closes it.
 
+A finger's speed is an average over its last 100 ms, and one that sends no report for 100 ms or more has stayed where it was until its next report. **So by default, a flick from a rest has to cover 40 pixels,** however fast it is. A shorter move back doesn't call off an action that's still armed. Over a shorter silence, the finger is taken to have moved steadily.
+
 A swipe keeps to one side, so that closing a row can't open its other side. But if the row is already sliding shut, and the swipe sets off the same way, the row follows the finger through shut and into its other side, if that has actions. Only the gap on that side then counts.
 
 ## Changing a row's actions

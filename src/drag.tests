@@ -70,11 +70,17 @@ fn lifted(drag: Drag<Int, Text>) -> Verdict<Text> {
   drag.verdict(swipe, Settings {})
 }
 
+// The finger stops before it lifts, so its last move isn't a flick.
+fn lifted_at_rest(take drag: Drag<Int, Text>) -> Verdict<Text> {
+  drag.move(Touch { ..drag.last, time: drag.last.time + 100ms }, 0, none, Settings {})
+  lifted(drag)
+}
+
 test "a slow swipe stays open if it shows half of the buttons" {
-  expect lifted(dragged([(-81, 0, 1000)])) == :close
-  expect lifted(dragged([(-82, 0, 1000)])) == :open
-  expect lifted(dragged([(82, 0, 1000)], offset: -144)) == :open
-  expect lifted(dragged([(83, 0, 1000)], offset: -144)) == :close
+  expect lifted_at_rest(dragged([(-81, 0, 1000)])) == :close
+  expect lifted_at_rest(dragged([(-82, 0, 1000)])) == :open
+  expect lifted_at_rest(dragged([(82, 0, 1000)], offset: -144)) == :open
+  expect lifted_at_rest(dragged([(83, 0, 1000)], offset: -144)) == :close
 }
 
 test "a flick opens or closes the row, however short it is" {
@@ -89,9 +95,9 @@ test "a flick that never uncovers the buttons opens nothing" {
 }
 
 test "a swipe that turns mostly vertical counts for nothing" {
-  expect lifted(dragged([(-30, 0, 100), (-130, 129, 1000)])) == :open
-  expect lifted(dragged([(-30, 0, 100), (-130, 130, 1000)])) == :revert
-  expect lifted(dragged([(-30, 0, 100), (-60, -400, 500), (-130, 0, 1000)])) == :revert
+  expect lifted_at_rest(dragged([(-30, 0, 100), (-130, 129, 1000)])) == :open
+  expect lifted_at_rest(dragged([(-30, 0, 100), (-130, 130, 1000)])) == :revert
+  expect lifted_at_rest(dragged([(-30, 0, 100), (-60, -400, 500), (-130, 0, 1000)])) == :revert
 }
 
 test "a report that's stamped too early takes the time of the one before" {
@@ -100,11 +106,11 @@ test "a report that's stamped too early takes the time of the one before" {
 }
 
 test "a harmless action arms at the threshold, and disarms a little short of it" {
-  expect lifted(dragged([(189, 0, 1000)])) == :open
-  expect lifted(dragged([(190, 0, 1000)])) is :commit(Action { id: "read", .. })
-  expect lifted(dragged([(190, 0, 1000), (174, 0, 2000)])) is :commit(_)
-  expect lifted(dragged([(190, 0, 1000), (173, 0, 2000)])) == :open
-  expect lifted(dragged([(190, 0, 1000), (173, 0, 2000), (189, 0, 3000)])) == :open
+  expect lifted_at_rest(dragged([(189, 0, 1000)])) == :open
+  expect lifted_at_rest(dragged([(190, 0, 1000)])) is :commit(Action { id: "read", .. })
+  expect lifted_at_rest(dragged([(190, 0, 1000), (174, 0, 2000)])) is :commit(_)
+  expect lifted_at_rest(dragged([(190, 0, 1000), (173, 0, 2000)])) == :open
+  expect lifted_at_rest(dragged([(190, 0, 1000), (173, 0, 2000), (189, 0, 3000)])) == :open
 }
 
 test "a flick from halfway to the threshold commits a harmless action" {
@@ -147,8 +153,8 @@ test "an action that needs a tap never arms" {
 
 test "wide buttons push the threshold out" {
   row = Row { ..mail(), left: [Action { id: "read", effect: :harmless, width: 250 }] }
-  expect lifted(dragged([(291, 0, 1000)], row)) == :open
-  expect lifted(dragged([(292, 0, 1000)], row)) is :commit(_)
+  expect lifted_at_rest(dragged([(291, 0, 1000)], row)) == :open
+  expect lifted_at_rest(dragged([(292, 0, 1000)], row)) is :commit(_)
 }
 
 test "catching a row that's far out doesn't arm it" {

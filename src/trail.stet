@@ -46,11 +46,12 @@ pub fn Trail.speed(self, slop: Length) -> Int {
   span = min(last.time - first.time, window)
   step = second.time - first.time
 
-  // A finger that's held still sends no reports, so the first sample can be very old. Only the part
-  // of its step that's inside the window counts.
+  // Only the part of the first step that's inside the window counts. But a finger that was silent
+  // for a whole window stayed where it was until the step's end, so then that's all of it.
   inside = span - (last.time - second.time)
   if span <= 0s or not (0s < inside <= step) { panic("a trail's samples are in order") }
-  first_part = (i128(second.x) - first.x) * inside.micros() / step.micros()
+  stride = i128(second.x) - first.x
+  first_part = if step >= window { stride } else { stride * inside.micros() / step.micros() }
   distance = first_part + last.x - second.x
   Int(distance * 1s.micros() / span.micros())
 }

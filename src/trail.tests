@@ -5,9 +5,10 @@ fn speed_of(points: [(i32, Int)]) -> Int {
   trail.speed(10)
 }
 
-test "a steady finger has its speed, however often it's reported" {
-  step = each(1, 8, 30, 120, 240)
-  expect speed_of(List.filled_by(240 / step + 1, i => (i32(-2 * i * step), i * step))) == -2000
+test "a steady finger has its speed, unless it's silent for 100 ms between reports" {
+  (step, speed) =
+    each((1, -2000), (8, -2000), (30, -2000), (99, -2000), (100, -2000), (120, -2400), (240, -4800))
+  expect speed_of(List.filled_by(240 / step + 1, i => (i32(-2 * i * step), i * step))) == speed
 }
 
 test "a finger that stopped before it lifted has no speed" {
@@ -15,8 +16,13 @@ test "a finger that stopped before it lifted has no speed" {
 }
 
 test "a twitch after a pause is slow, and a flick after one is fast" {
-  expect speed_of([(0, 0), (1, 1000), (4, 1008)]) == 30
-  expect speed_of([(0, 0), (1, 1000), (61, 1040)]) == 600
+  expect speed_of([(0, 0), (1, 1000), (4, 1008)]) == 40
+  expect speed_of([(0, 0), (1, 1000), (61, 1040)]) == 610
+}
+
+test "a step counts whole after 100 ms of silence, and is spread over a shorter one" {
+  expect speed_of([(0, 0), (99, 100), (99, 150)]) == 990
+  expect speed_of([(0, 0), (99, 99), (99, 149)]) == 500
 }
 
 test "a finger that turns back has the speed of the way back, unless it only twitched" {

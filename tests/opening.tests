@@ -134,8 +134,7 @@ test "flick_speed says which short swipes open a row, and which close it" {
   list.set_rows(mails(["a"]))
   was_open = each(false, true)
   if was_open { slow_swipe(edit list, "a", 300, 190, 0) }
-  list.touch_down("a", at(100, 1000))
-  list.touch_up(at(if was_open { 120 } else { 80 }, 1000 + ms))
+  drag_through(edit list, "a", [at(100, 1000), at(if was_open { 120 } else { 80 }, 1000 + ms)])
   expect (list.open is not none) == (was_open != is_flick)
 }
 
