@@ -38,6 +38,8 @@ fn main() {
 
 demo/main.stet is a whole inbox to start from. Build it with `stet build demo/main.stet -o tmp/demo`, and run tmp/demo.
 
+Your release proves some of the package's claims again, for your own type of key, with no proof work by you. These kinds of key are known to release: Int, Text, `(Int, Int)`, `(Text, Int)`, a record of an Int, a record of a Text and an Int, and a variant such as `mail(Int) | thread(Int)`. slow/releases.sh tries each. With any other kind, run `stet release` early, since a build proves nothing.
+
 ## Calls
 | Call | What it does |
 |-|-|

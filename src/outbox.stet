@@ -160,6 +160,10 @@ pub fn Outbox.undo(edit self, key: K, time: Duration) -> Bool {
   if not @can_undo(key, time) { return false }
   removal = copy @removals[@pending[key]]
   remove_all(edit @pending, removal.keys.value)
+
+  // Without this step, a user's release can't prove the type's claims for a record, a tuple or a
+  // variant as the key, though Int and Text don't need it.
+  prove every _, owner in @pending { owner != removal.key and @removals.has(owner) }
   @removals.retain((other, _) => other != removal.key)
   true
 }
