@@ -100,6 +100,13 @@ pub fn drag_through(edit list: Inbox, key: Str, points: [Touch]) -> ignorable Te
   list.touch_up(points[points.size - 1])
 }
 
+// What has come of a drag, such as "runs clear", "opens right" or "closes". It takes the commands.
+pub fn outcome(edit list: Inbox) -> Text {
+  var parts = list.flush().map(command => "runs {command.action}")
+  if list.open is some(open) { parts.push("opens {open.side}") }
+  if parts.is_empty() { "closes" } else { parts.join(", ") }
+}
+
 // Lands a finger, and lifts it 50 ms later.
 pub fn tap_row(edit list: Inbox, key: Str, ms: Int, x: i32 = 100) -> ignorable Text? {
   drag_through(edit list, key, [at(x, ms), at(x, ms + 50)])

@@ -1,5 +1,5 @@
 // Flicks that start from a rest.
-import ./inbox { Inbox, Verb, at, inbox_with, move_through }
+import ./inbox { Inbox, Verb, at, inbox_with, move_through, outcome }
 
 // Lands on row "a" at x 340 at 0, and goes steadily to this x, which it reaches at 500.
 fn swiped_to(x: i32, right: [Verb]) -> Inbox {
@@ -76,4 +76,14 @@ test "it makes no difference to any drag whether a still finger reports" (legs: 
 
   expect silent.touch_up(at(x, ms)) == reporting.touch_up(at(x, ms))
   expect silent.take_cues() == reporting.take_cues() and silent.flush() == reporting.flush()
+}
+
+test "a quick flick from a trembling rest only opens the row" {
+  var list = inbox_with([:clear, :flag])
+  (lift, expected) = each((1470, "opens right"), (1700, "runs clear"))
+  tremble = List.filled_by(11, turn => at(if turn % 2 == 0 { 232 } else { 248 }, 300 + 100 * turn))
+  list.touch_down("a", at(340, 0))
+  move_through(edit list, [at(340, 0)] + tremble + [at(20, 1380)])
+  list.touch_up(at(20, lift))
+  expect outcome(edit list) == expected
 }
