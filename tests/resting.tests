@@ -87,3 +87,34 @@ test "a quick flick from a trembling rest only opens the row" {
   list.touch_up(at(20, lift))
   expect outcome(edit list) == expected
 }
+
+// Flicks from this place to the row's far edge. It's a quick flick if `lasts` is 200 ms or less.
+fn flick_out(edit list: Inbox, x: i32, ms: Int, moves: FlickTicks, lasts: Int) {
+  move_through(edit list, [at(x, ms), at(0, ms + 10 * moves)])
+  list.touch_up(at(0, ms + max(lasts, 10 * moves)))
+}
+
+type Quick = Int where 10 <= it <= 200
+type Wander = i32 where -10 <= it <= 10
+
+// A finger within the slop of such an x is short of the threshold, which is at x 150.
+type Place = i32 where 161 <= it <= 310
+
+test "a quick flick destroys nothing, however the finger wandered within the slop of one place" (
+  place: Place,
+  wanders: [Wander; 10],
+  rest: RestTicks,
+  moves: FlickTicks,
+  lasts: Quick,
+) {
+  main = each(Verb.clear, :delete)
+  var list = swiped_to(place, [main, :flag]), x: i32 = place
+  for tick in 1..=rest {
+    x = place + wanders[tick % wanders.size]
+    list.touch_move(at(x, 500 + 10 * tick))
+  }
+
+  is_quick = each(true, false)
+  flick_out(edit list, x, 500 + 10 * rest, moves, if is_quick { lasts } else { 300 })
+  expect outcome(edit list) == if is_quick { "opens right" } else { "runs {main}" }
+}
