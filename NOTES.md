@@ -25,7 +25,7 @@ What should a touch run if its own action is replaced under the finger? New butt
 - For a late tap, an open row has come to rest one `animation` after the list let go of its last swipe, however little it had to slide.
 - Whether a swipe is mostly vertical is judged until it lifts. One that ends so, or that's canceled, leaves its row open or closed as it was. But a flick back closes it, wherever the finger has been.
 - A flick that's long but quick only opens a destructive side. A flick that follows a drag with no rest between is one long swipe.
-- A finger has rested if it stayed within the slop of one place, or sent no report, for 100 ms. Its speed is an average over the last 100 ms, or since it last turned back by more than the slop.
+- A finger has rested if it stayed within the slop of one place, or sent no report, for 100 ms. By default that includes one that creeps at 200 pixels a second. Its speed is an average over the last 100 ms, or since it last turned back by more than the slop.
 - A swipe picks its row up when it leaves the slop. The row counts as sliding shut if the side that it's showing then isn't open.
 - A swipe crosses sides once at most, and until then it's an ordinary swipe on the first side. Crossing starts `hold` again. It doesn't start `flick_time` again, but any rest on the first side does, even one past that side's threshold.
 - Past the buttons, a side that no swipe can run moves a third as far as the finger.

@@ -131,8 +131,9 @@ test "a destructive action has to be held past the threshold" {
   expect lifted(dragged([(190, 0, 50), (350, 0, 250)], row)) is :commit(_)
 
   // A rest of 100 ms short of the threshold starts that time again.
-  expect lifted(dragged([(20, 0, 50), (190, 0, 149), (350, 0, 300)], row)) is :commit(_)
-  expect lifted(dragged([(20, 0, 50), (190, 0, 150), (350, 0, 349)], row)) == :open
+  expect lifted(dragged([(21, 0, 50), (190, 0, 149), (350, 0, 300)], row)) is :commit(_)
+  expect lifted(dragged([(20, 0, 50), (190, 0, 149), (350, 0, 300)], row)) == :open
+  expect lifted(dragged([(each(i32(20), 21), 0, 50), (190, 0, 150), (350, 0, 349)], row)) == :open
   expect lifted(dragged([(20, 0, 50), (190, 0, 150), (350, 0, 350)], row)) is :commit(_)
 
   // Time that's spent short of the threshold doesn't count, and nor does an earlier visit.

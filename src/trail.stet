@@ -23,12 +23,15 @@ pub fn Trail.add(edit self, x: i32, time: Duration) {
   }
 }
 
-// Whether the finger has stayed within the slop of where it is, for the whole window before `now`.
+// Whether the finger has stayed within the slop of one place, for the whole window before `now`.
 pub fn Trail.has_rested(self, now: Duration, slop: Length) -> Bool {
   last = @samples.last() else return false
+  var least = last.x, most = last.x
   for index in reverse 0..@samples.size {
     sample = @samples[index]
-    if (Int(sample.x) - last.x).abs() > slop { return false }
+    least = min(least, sample.x)
+    most = max(most, sample.x)
+    if Int(most) - least > 2 * slop { return false }
     if now - sample.time >= window { return true }
   }
 

@@ -31,6 +31,15 @@ test "a finger that turns back has the speed of the way back, unless it only twi
   expect speed_of([(0, 0), (100, 40), (95, 50)]) == 1900
 }
 
+test "a finger has rested just if some place is within the slop of all its reports" {
+  (far, has_rested) = each((i32(20), true), (i32(21), false))
+  var trail = Trail {}
+  trail.add(far, 0ms)
+  trail.add(0, 40ms)
+  trail.add(each(i32(0), 10, 20), 80ms)
+  expect trail.has_rested(100ms, 10) == has_rested and not trail.has_rested(99ms, 10)
+}
+
 test "reports that share a time count as the last of them" {
   expect speed_of([(0, 0), (50, 0)]) == 0
   expect speed_of([(0, 0), (90, 10), (20, 10)]) == 2000

@@ -128,10 +128,12 @@ pub fn Stroke.follow(edit self, touch: Touch, offset: Int, open_sign: Int) {
   }
 }
 
-// Whether the finger has been within the slop of its last report for the 100 ms before this time.
+// Whether the finger has been within the slop of one place for the 100 ms before this time.
 fn Stroke.has_rested(self, time: Duration) -> Bool {
   from = @reports.find_last_where(report => report.time <= time - 100ms) else return false
-  @reports[from..].all(report => (Int(report.x) - @stopped.x).abs() <= @settings.slop)
+  xs = @reports[from..].map(report => Int(report.x))
+  place = (xs.min() else 0) + @settings.slop
+  xs.all(x => (x - place).abs() <= @settings.slop)
 }
 
 // The sign of the offsets on the side that's being swiped.
