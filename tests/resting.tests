@@ -1,5 +1,5 @@
 // Flicks that start from a rest.
-import ./inbox { Inbox, Verb, at, inbox_with, move_through, outcome }
+import ./inbox { Inbox, Verb, at, change, inbox_with, move_through, outcome, with_right }
 
 // Lands on row "a" at x 340 at 0, and goes steadily to this x, which it reaches at 500.
 fn swiped_to(x: i32, right: [Verb]) -> Inbox {
@@ -117,4 +117,12 @@ test "a quick flick destroys nothing, however the finger wandered within the slo
   is_quick = each(true, false)
   flick_out(edit list, x, 500 + 10 * rest, moves, if is_quick { lasts } else { 300 })
   expect outcome(edit list) == if is_quick { "opens right" } else { "runs {main}" }
+}
+
+test "a quick flick only opens the row, if a change left the resting finger short" {
+  var list = swiped_to(140, [:flag])
+  (lasts, expected) = each((150, "opens right"), (400, "runs clear"))
+  change(edit list, 600, with_right([:clear, :flag, :snooze]))
+  flick_out(edit list, 140, 2000, moves: each(10, 5), lasts: lasts)
+  expect outcome(edit list) == expected
 }
