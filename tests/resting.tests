@@ -1,4 +1,5 @@
 // Flicks that start from a rest.
+import random
 import ./inbox { Inbox, Verb, at, change, inbox_with, move_through, outcome, with_right }
 
 // Lands on row "a" at x 340 at 0, and goes steadily to this x, which it reaches at 500.
@@ -124,5 +125,53 @@ test "a quick flick only opens the row, if a change left the resting finger shor
   (lasts, expected) = each((150, "opens right"), (400, "runs clear"))
   change(edit list, 600, with_right([:clear, :flag, :snooze]))
   flick_out(edit list, 140, 2000, moves: each(10, 5), lasts: lasts)
+  expect outcome(edit list) == expected
+}
+
+// Each is the right side's buttons after its main one, and the gap at which that then arms.
+const layouts: List<(List<Verb>, Int)> = [
+  ([], 180),
+  ([:flag], 180),
+  ([:flag, :move], 248),
+  ([:flag, :move, :unflag], 320),
+]
+
+const mains: List<Verb> = [:clear, :delete, :snooze]
+
+test "a quick flick from a rest short of the threshold destroys nothing, whatever changed" {
+  var rng = random.new(each(1..=4)), left_short = 0
+  for _ in 0..2000 {
+    gap = 20 + rng.below(300)
+    x = i32(330 - gap)
+    (others, first_threshold) = layouts[rng.below(4)]
+    var list = swiped_to(x, [mains[rng.below(3)]] + others), ms = 600, threshold = first_threshold
+    for _ in 0..=rng.below(3) {
+      if rng.below(3) == 0 { list.touch_move(at(x, ms)) }
+      layout = layouts[rng.below(4)]
+      threshold = layout.1
+      change(edit list, ms, with_right([mains[rng.below(2)]] + layout.0))
+      ms += rng.below(300)
+    }
+
+    // A swipe that was past the threshold still is, until it's short by more than the hysteresis.
+    if gap >= threshold - 16 { continue }
+    if gap >= first_threshold { left_short += 1 }
+    moves = 1 + rng.below(10)
+    var slow = copy list
+    flick_out(edit list, x, ms, moves, lasts: 10 + rng.below(191))
+    expect outcome(edit list) == "opens right"
+    flick_out(edit slow, x, ms, moves, lasts: 400)
+    expect outcome(edit slow).starts_with("runs")
+  }
+
+  expect left_short >= 100
+}
+
+test "nor does it if the change comes just after the finger has set off" {
+  var list = swiped_to(140, [mains[each(0..3)]])
+  list.touch_move(at(118, 2010))
+  change(edit list, 2010, with_right([:clear, :flag, :snooze]))
+  (lasts, expected) = each((140, "opens right"), (200, "runs clear"))
+  flick_out(edit list, 118, 2010, moves: 9, lasts: lasts)
   expect outcome(edit list) == expected
 }
