@@ -17,6 +17,7 @@ What should a touch run if its own action is replaced under the finger? New butt
 9. Changing a row's actions never, by itself, opens a row or runs an action.
 10. A change on the side that I'm not using makes no difference to my swipe or my tap.
 11. A flick back calls my swipe off, however long I held still before it.
+12. A quick flick from a rest short of the threshold never destroys anything, whether my finger was silent or trembling, and whatever changed as it rested.
 
 ## Other rules
 - A drag is mostly vertical while the distance from its highest point to its lowest is at least its sideways distance from where it landed. But one that stays within the slop of where it landed is a tap.
@@ -38,6 +39,7 @@ What should a touch run if its own action is replaced under the finger? New butt
 - A main action is replaced if its id, its effect or `needs_tap` changes. A report that's stamped before then doesn't count as swiping to the new one.
 - A tap that's stamped before the open side's actions changed, and is handled afterward, only closes the row.
 - If a change brings the threshold back past the finger, or first gives a side room for one, `hold` starts at the next report.
+- If a change leaves the finger short of the threshold, its last rest counts as short of it too. A swipe that was past the threshold is only short of it once it's more than `hysteresis` away, whichever of them moved.
 - A swipe only crosses if the other side has actions both when it picks the row up and when it passes shut.
 - A removal that's waiting keeps its action and its deadline, whatever becomes of its rows' actions.
 - `perform` closes the open row and cancels any touch, whichever row they're on.

@@ -139,7 +139,10 @@ pub fn Drag.move(edit self, touch: Touch, offset: Int, open: Side?, settings: Se
     }
   }
 
+  // New buttons can move the threshold out beyond where the finger has been waiting.
   if @relisted.take() is some(row) { @row = row }
+  is_left_short = @past_since is not none and not @is_past_threshold(settings)
+
   from = @last.x
   @last = Touch { ..touch, time: max(touch.time, @last.time) }
   @top = min(@top, touch.y)
@@ -148,7 +151,7 @@ pub fn Drag.move(edit self, touch: Touch, offset: Int, open: Side?, settings: Se
   // A flick is no less a flick for starting from a rest in the middle of a swipe.
   if @trail.has_rested(@last.time, settings.slop) {
     @set_off = @last.time
-    if @past_since is none and edit @phase is :swiping(swipe) { swipe.start = @last.time }
+    if @past_since is none or is_left_short { @start_again() }
   }
 
   @trail.add(@last.x, @last.time)
@@ -156,6 +159,15 @@ pub fn Drag.move(edit self, touch: Touch, offset: Int, open: Side?, settings: Se
   @cross_if_past_shut()
   @reach_new_main(from, settings)
   @past_since = if @is_past_threshold(settings) { @past_since else @last.time } else { none }
+
+  // The change may have come just after the rest.
+  if is_left_short and @past_since is none { @start_again() }
+}
+
+// Times the swipe from the end of the finger's last rest, as one that's short of the threshold.
+fn Drag.start_again(edit self) {
+  @past_since = none
+  if edit @phase is :swiping(swipe) { swipe.start = max(swipe.start, @set_off) }
 }
 
 fn Drag.recognize(self, offset: Int, open: Side?, slop: Length) -> Phase {

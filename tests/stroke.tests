@@ -76,8 +76,10 @@ fn main_of(row: Row<Text, Verb>, sign: Int) -> Action<Verb>? {
 pub fn Stroke.follow(edit self, touch: Touch, offset: Int, open_sign: Int) {
   @row = @listed
   from = @stopped.x
+  is_overtaken = @past_since is not none and @grip is some(before) and @falls_back(before)
   if @has_rested(touch.time) {
     @after_rests.push(touch.time)
+    if is_overtaken { @past_since = none }
     if @past_since is none and edit @grip is some(held) { held.time = touch.time }
   }
 
@@ -120,12 +122,20 @@ pub fn Stroke.follow(edit self, touch: Touch, offset: Int, open_sign: Int) {
     }
   }
 
-  short_by = @threshold(grip) - @pull(grip)
-  if @is_vertical() or @takes_only_taps(grip) or short_by > @settings.hysteresis {
+  if @falls_back(grip) {
     @past_since = none
-  } else if short_by <= 0 and @past_since is none {
+    if is_overtaken and @after_rests.last() is some(rested) {
+      @grip = Grip { ..grip, time: max(grip.time, rested) }
+    }
+  } else if @pull(grip) >= @threshold(grip) and @past_since is none {
     @past_since = touch.time
   }
+}
+
+// Whether a swipe that had passed the threshold would no longer count as past it.
+fn Stroke.falls_back(self, grip: Grip) -> Bool {
+  short_by = @threshold(grip) - @pull(grip)
+  @is_vertical() or @takes_only_taps(grip) or short_by > @settings.hysteresis
 }
 
 // Whether the finger has been within the slop of one place for the 100 ms before this time.
