@@ -70,6 +70,14 @@ pub fn slow_swipe(edit list: Inbox, key: Str, from: i32, to: i32, start_ms: Int)
   list.touch_up(at(to, start_ms + 300))
 }
 
+// Like `inbox_with`, but the row has been swiped open on its right, and rests there by 1000.
+pub fn opened_on(right: [Verb]) -> Inbox {
+  var list = inbox_with(right)
+  slow_swipe(edit list, "a", 340, i32(330 - 72 * right.size), 0)
+  expect list.take_cues() == [:opened("a")]
+  list
+}
+
 // The reports of a finger that goes steadily from each of these points to the next, every 10 ms.
 pub fn steady(points: [Touch]) -> List<Touch> {
   var reports = List<Touch>()
