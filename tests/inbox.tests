@@ -1,4 +1,5 @@
 // An inbox and a finger for the other tests to use.
+import random
 import swipe { Action, Effect, Row, Settings, Span, SwipeList, Touch }
 
 pub type Verb = mark_read | delete | flag | clear | mark_unread | unflag | snooze | move
@@ -23,6 +24,12 @@ pub table effect_of(verb: Verb) -> Effect {
 
 pub fn actions(verbs: [Verb]) -> List<Action<Verb>> {
   verbs.map(verb => Action { id: verb, effect: effect_of(verb) })
+}
+
+// One to four buttons, whose main one has any effect.
+pub fn any_buttons(edit rng: random.Rng) -> List<Verb> {
+  verbs = [[Verb.clear, :delete, :snooze][rng.below(3)], :flag, :move, :unflag]
+  verbs[..1 + rng.below(4)]
 }
 
 pub fn mails(keys: [Str]) -> List<Row<Text, Verb>> { keys.map(key => mail(key)) }

@@ -1,5 +1,9 @@
 // Swipes on an open row whose buttons then take more or less room.
-import ./inbox { Inbox, Verb, at, change, move_through, offsets, opened_on, outcome, with_right }
+import random
+import ./inbox {
+  Inbox, Verb, any_buttons, at, change, inbox_with, move_through, offsets, opened_on, outcome,
+  with_right,
+}
 
 // A finger at x 110 has held the row at -224 since 2300.
 fn swiped_further(right: [Verb]) -> Inbox {
@@ -32,4 +36,46 @@ test "an armed swipe stays armed when another button goes" {
   list.touch_up(at(110, 2600))
   expect list.undo_offers().map(offer => offer.deadline) == [7600ms]
   expect list.take_cues() == [:armed("a"), :committed("a")]
+}
+
+test "two swipes that show the same gap do the same, whether the row was open or shut" {
+  var rng = random.new(each(1..=4)), runs = 0
+  for _ in 0..1000 {
+    // Both fingers hold their row shut at x 400, and neither comes back to where it landed.
+    right = any_buttons(edit rng)
+    var open = opened_on(right), shut = inbox_with(right), touch = at(51, 2100)
+    open.touch_down("a", at(i32(410 - 72 * right.size), 2000))
+    shut.touch_down("a", at(410, 2000))
+    for _ in 0..=rng.below(8) {
+      if rng.below(2) == 0 {
+        row = with_right(any_buttons(edit rng))
+        change(edit open, touch.time.ms(), row)
+        change(edit shut, touch.time.ms(), row)
+      }
+
+      open.touch_move(touch)
+      shut.touch_move(touch)
+      expect offsets(open) == offsets(shut) and open.take_cues() == shut.take_cues()
+      touch.time += rng.below(200) * 1ms
+      if rng.below(3) > 0 { touch.x = i32(41 + 2 * rng.below(150)) }
+    }
+
+    open.touch_up(touch)
+    shut.touch_up(touch)
+    ending = outcome(edit shut)
+    expect outcome(edit open) == ending
+    if ending.starts_with("runs") { runs += 1 }
+  }
+
+  expect runs >= 50
+}
+
+test "catching a row as it eases in to fewer buttons doesn't arm it" {
+  var list = opened_on([:delete, :flag, :snooze, :move])
+  change(edit list, 2000, with_right([:delete]))
+  list.touch_down("a", at(200, 2000))
+  list.touch_move(at(185, 2010))
+  expect offsets(list)[0] < -180
+  list.touch_up(at(185, 2900))
+  expect outcome(edit list) == "opens right"
 }
