@@ -28,6 +28,7 @@ What should a touch run if its own action is replaced under the finger? New butt
 - A flick that's long but quick only opens a destructive side. A flick that follows a drag with no rest between is one long swipe.
 - A finger has rested if it stayed within the slop of one place, or sent no report, for 100 ms. By default that includes one that creeps at 200 pixels a second. Its speed is an average over the last 100 ms, or since it last turned back by more than the slop.
 - A swipe picks its row up when it leaves the slop. The row counts as sliding shut if the side that it's showing then isn't open.
+- What counts toward the threshold is the gap that's drawn. But if a swipe picks a row up from further out than its buttons have reached since the finger landed, that extra part doesn't count.
 - A swipe crosses sides once at most, and until then it's an ordinary swipe on the first side. Crossing starts `hold` again. It doesn't start `flick_time` again, but any rest on the first side does, even one past that side's threshold.
 - Past the buttons, a side that no swipe can run moves a third as far as the finger.
 - Buttons that are wider than their row are squeezed into it. The main button covers the others while it's armed.

@@ -45,6 +45,9 @@ pub type Drag<K: Owned, Id: Owned> {
   // For each side, when its main action was replaced, until the finger has swiped to the new one.
   pub readonly replaced_at: [Duration?; 2] = [none, none],
 
+  // For each side, the most room that its buttons have taken since the finger landed.
+  widest: [Length; 2],
+
   // The time of the first report after the finger's last rest, or of its landing.
   set_off: Duration,
   trail: Trail,
@@ -62,6 +65,7 @@ pub fn Drag.new(
 ) -> Drag<K, Id> {
   var trail = Trail.new()
   trail.add(touch.x, touch.time)
+  widest = [row.open_width(:left), row.open_width(:right)]
   Drag {
     row,
     tap,
@@ -70,6 +74,7 @@ pub fn Drag.new(
     last: touch,
     top: touch.y,
     bottom: touch.y,
+    widest,
     set_off: touch.time,
     trail,
   }
@@ -89,6 +94,7 @@ pub fn Drag.relist<K: Owned, Id: Owned + Equal>(edit self, take row: Row<K, Id>,
 
   for side in Side.all {
     if @replaces_main(row, side) { @replaced_at[Int(side)] = now }
+    @widest[Int(side)] = max(@widest[Int(side)], row.open_width(side))
   }
 
   @relisted = row
@@ -96,7 +102,12 @@ pub fn Drag.relist<K: Owned, Id: Owned + Equal>(edit self, take row: Row<K, Id>,
 
 // Whether nothing has happened to a drag, except that its row may have been listed again.
 pub spec fn Drag.is_as_far_as(self, before: Drag<K, Id>) -> Bool {
-  identical(self, Drag { ..before, relisted: @relisted, replaced_at: @replaced_at })
+  identical(self, Drag {
+    ..before,
+    relisted: @relisted,
+    replaced_at: @replaced_at,
+    widest: @widest,
+  })
 }
 
 // Whether just the sides on which this row has another main action have been marked with this time.
@@ -261,9 +272,10 @@ pub fn Drag.offset(self, settings: Settings) -> Int? {
 }
 
 // The gap that counts toward the threshold. A row that was caught as it slid back from further out
-// gets no credit for that, so the finger always has to cover the distance itself.
+// gets no credit for that, so the finger always has to cover the distance itself. But buttons that
+// come to take less room under the finger don't take away a gap that counted.
 fn Drag.pull(self, swipe: Swipe) -> Int {
-  min(swipe.first_gap, @row.open_width(swipe.side)) + @travel(swipe)
+  min(swipe.first_gap, @widest[Int(swipe.side)]) + @travel(swipe)
 }
 
 // A flick only has to get halfway from the open buttons to the threshold.

@@ -46,8 +46,8 @@ test "two swipes that show the same gap do the same, whether the row was open or
     var open = opened_on(right), shut = inbox_with(right), touch = at(51, 2100)
     open.touch_down("a", at(i32(410 - 72 * right.size), 2000))
     shut.touch_down("a", at(410, 2000))
-    for _ in 0..=rng.below(8) {
-      if rng.below(2) == 0 {
+    for report in 0..=rng.below(8) {
+      if report > 0 and rng.below(2) == 0 {
         row = with_right(any_buttons(edit rng))
         change(edit open, touch.time.ms(), row)
         change(edit shut, touch.time.ms(), row)
@@ -68,6 +68,19 @@ test "two swipes that show the same gap do the same, whether the row was open or
   }
 
   expect runs >= 50
+}
+
+test "the gap counts too if the buttons change while the finger is still inside the slop" {
+  var list = opened_on([:delete, :flag, :snooze])
+  (main, expected) = each((Verb.delete, "runs delete"), (Verb.clear, "opens right"))
+  list.touch_down("a", at(200, 2000))
+  change(edit list, 2100, with_right([main]))
+  list.touch_move(at(189, 2100))
+  expect offsets(list)[0] == -217
+  x = each(i32(180), 0)
+  move_through(edit list, [at(189, 2100), at(x, 2400)])
+  list.touch_up(at(x, 2900))
+  expect outcome(edit list) == expected
 }
 
 test "catching a row as it eases in to fewer buttons doesn't arm it" {

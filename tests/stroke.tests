@@ -16,6 +16,7 @@ pub type Stroke {
   pub readonly row: Row<Text, Verb>,  // As it was at the last report.
   pub readonly landed_on: Row<Text, Verb>,
   listed: Row<Text, Verb>,
+  versions: List<Row<Text, Verb>>,  // Each that it has had since the finger landed.
   pub readonly first: Touch,
   pub readonly gesture: Gesture = :undecided,
   ys: List<Int>,
@@ -42,6 +43,7 @@ pub fn Stroke.new(
     row,
     landed_on: row,
     listed: row,
+    versions: [row],
     first,
     ys: [first.y],
     settings,
@@ -64,6 +66,7 @@ pub fn Stroke.relist(edit self, take row: Row<Text, Verb>, now: Duration) {
     if main_of(row, sign) != main_of(@listed, sign) { @unmet[sign] = now }
   }
 
+  @versions.push_unique(row)
   @listed = row
 }
 
@@ -162,7 +165,8 @@ fn Stroke.threshold(self, grip: Grip) -> Int {
 }
 
 fn Stroke.pull(self, grip: Grip) -> Int {
-  min(grip.gap, open_gap(@row, grip.sign)) + (Int(@stopped.x) - grip.x) * grip.sign
+  room = @versions.map(row => open_gap(row, grip.sign)).max() else 0
+  min(grip.gap, room) + (Int(@stopped.x) - grip.x) * grip.sign
 }
 
 fn Stroke.main(self, grip: Grip) -> Action<Verb> { uncovered(@row, grip.sign)[0] }
