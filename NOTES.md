@@ -1,9 +1,7 @@
 # Notes
 
 ## Open questions
-What should a touch run if its own action is replaced under the finger? New buttons are to work like any others, but rule 5 says that an action is the one that I pressed or swiped to. Rule 5 wins, and the touch runs neither the old action nor the new one:
-- A tap whose button has gone only closes the row.
-- A swipe disarms at once. It only runs the new main action if the finger then takes the row across the threshold, or across the point halfway there. So a finger that's already past the threshold has to come back first, and if it lifts where it is, the row opens.
+None.
 
 ## Rules that must always hold
 1. At most one row rests open.
@@ -18,6 +16,7 @@ What should a touch run if its own action is replaced under the finger? New butt
 10. A change on the side that I'm not using makes no difference to my swipe or my tap.
 11. A flick back calls my swipe off, however long I held still before it.
 12. A quick flick from a rest short of the threshold never destroys anything, whether my finger was silent or trembling, and whatever changed as it rested.
+13. A swipe only runs an action that was there when I swiped to it, however late it's handled.
 
 ## Other rules
 - A drag is mostly vertical while the distance from its highest point to its lowest is at least its sideways distance from where it landed. But one that stays within the slop of where it landed is a tap.
@@ -28,7 +27,7 @@ What should a touch run if its own action is replaced under the finger? New butt
 - A flick that's long but quick only opens a destructive side. A flick that follows a drag with no rest between is one long swipe.
 - A finger has rested if it stayed within the slop of one place, or sent no report, for 100 ms. By default that includes one that creeps at 200 pixels a second. Its speed is an average over the last 100 ms, or since it last turned back by more than the slop.
 - A swipe picks its row up when it leaves the slop. The row counts as sliding shut if the side that it's showing then isn't open.
-- What counts toward the threshold is the gap that's drawn. But if a swipe picks a row up from further out than its buttons have reached since the finger landed, that extra part doesn't count.
+- What counts toward the threshold is the gap that's drawn. But if a swipe picks a row up from further out than its buttons have reached since the finger landed, that extra part doesn't count. A landing that's passed on after its buttons came to take less room goes by the most that they ever took.
 - A swipe crosses sides once at most, and until then it's an ordinary swipe on the first side. Crossing starts `hold` again. It doesn't start `flick_time` again, but any rest on the first side does, even one past that side's threshold.
 - Past the buttons, a side that no swipe can run moves a third as far as the finger.
 - Buttons that are wider than their row are squeezed into it. The main button covers the others while it's armed.
@@ -37,7 +36,8 @@ What should a touch run if its own action is replaced under the finger? New butt
 - A row whose width changes closes, and a touch on it is canceled.
 - If the side that a row is showing has no actions left, it shuts at once, with no slide, and a touch on it is canceled. It stays shut if they come back. A row that's only just shut counts as showing the side that it's being swiped on, or else the one that it's open on.
 - A tap runs the button that it landed on if that side has an action with the same id and effect when it lifts, wherever that now is.
-- A main action is replaced if its id, its effect or `needs_tap` changes. A report that's stamped before then doesn't count as swiping to the new one.
+- A main action is replaced if its id, its effect or `needs_tap` changes. A report that's stamped before then doesn't count as swiping to the new one, even if the landing is passed on afterward too. A row's main actions are also new when its key is first listed, or listed again.
+- A touch whose own action is replaced under the finger runs neither the old action nor the new one, unless it swipes to the new one afresh.
 - A tap that's stamped before the open side's actions changed, and is handled afterward, only closes the row.
 - If a change brings the threshold back past the finger, or first gives a side room for one, `hold` starts at the next report.
 - If a change leaves the finger short of the threshold, its last rest counts as short of it too. A swipe that was past the threshold is only short of it once it's more than `hysteresis` away, whichever of them moved.

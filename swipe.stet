@@ -7,6 +7,7 @@ pub module
 
 import ./src/buttons
 import ./src/drag { Drag, Tap }
+import ./src/history { History }
 import ./src/keys { remove_all }
 import ./src/motion { Motion, Pose }
 import ./src/outbox { Outbox, added_keys, adds }
@@ -78,6 +79,7 @@ pub type SwipeList<K: Key + Copy + Owned, Id: Equal + Copy + Owned> {
   pub readonly open: OpenRow<K>? = none,
   rests_from: Duration = -forever,  // When the open row's buttons last change or stop moving.
   internal readonly rows: Map<K, Row<K, Id>> = Map(),
+  internal readonly histories: List<[History; 2]> = [],  // For each side of each row, in order.
   internal readonly drag: Drag<K, Id>? = none,
   armed: K? = none,  // The row that the cues have said is armed.
   cues: List<Cue<K>> = [],
@@ -98,6 +100,7 @@ pub type SwipeList<K: Key + Copy + Owned, Id: Equal + Copy + Owned> {
   pub readonly now: Duration = -forever,
 }
   claim every key, row in @rows { row.key == key }
+  claim @histories.size == @rows.size
   claim if @open is some(open) { @rows.has(open.key) }
   claim every _, motion in @motions { motion.end <= @moves_until }
   claim @moves_until <= @now + @settings.animation
@@ -276,6 +279,7 @@ fn SwipeList.swap_rows(edit self, take listed: Map<K, Row<K, Id>>) {
     held.relist(listed[held.row.key], @now)
   }
 
+  @histories = history.updated(@histories, @rows, listed, @now)
   @rows = listed
   @update_armed()
 }
@@ -401,10 +405,12 @@ pub fn SwipeList.touch_down(edit self, key: K, touch: Touch) {
   if @drag is some(held) and held.first.finger != touch.finger { return }
 
   var landed: Drag<K, Id>? = none
-  if @rows.get(key) is some(row) and not @is_removed(key) {
+  if @rows.position(key) is some(position) and not @is_removed(key) {
+    row = @rows.value_at(position)
     tap = @tap_at(row, touch)
     long_press = if tap is :plain and not @selected.has(key) { @settings.long_press } else { none }
-    landed = Drag.new(row, tap, touch, long_press.map(length => @now + length))
+    selects_at = long_press.map(length => @now + length)
+    landed = Drag.new(row, tap, touch, selects_at, @histories[position])
   }
 
   // If the same finger lands twice, the report that it lifted was lost. Letting go can move its

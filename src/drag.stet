@@ -1,4 +1,5 @@
 // Follows one finger from when it lands on a row, and tells a swipe from a scroll.
+import ./history { History }
 import ./rows { Action, Length, Row, Settings, Side, Touch }
 import ./trail { Trail }
 
@@ -57,15 +58,22 @@ pub type Drag<K: Owned, Id: Owned> {
   claim if @phase is :swiping(swipe) { @first.time <= swipe.start <= @last.time }
   claim if @past_since is some(since) { @phase is :swiping(swipe) and swipe.start <= since }
 
+// `history` is that of each side. The changes in it that came after the landing count as if the
+// finger had been followed through them.
 pub fn Drag.new(
   take row: Row<K, Id>,
   take tap: Tap<Id>,
   touch: Touch,
   selects_at: Duration? = none,
+  history: [History; 2] = [History {}; 2],
 ) -> Drag<K, Id> {
   var trail = Trail.new()
   trail.add(touch.x, touch.time)
-  widest = [row.open_width(:left), row.open_width(:right)]
+  [left, right] = history
+  widest = [
+    left.widest_since(touch.time, row.open_width(:left)),
+    right.widest_since(touch.time, row.open_width(:right)),
+  ]
   Drag {
     row,
     tap,
@@ -74,6 +82,7 @@ pub fn Drag.new(
     last: touch,
     top: touch.y,
     bottom: touch.y,
+    replaced_at: [left.replaced_after(touch.time), right.replaced_after(touch.time)],
     widest,
     set_off: touch.time,
     trail,
@@ -93,7 +102,7 @@ pub fn Drag.relist<K: Owned, Id: Owned + Equal>(edit self, take row: Row<K, Id>,
   claim @notes_new_mains(old self, row, now)
 
   for side in Side.all {
-    if @replaces_main(row, side) { @replaced_at[Int(side)] = now }
+    if row.replaces_main(@listed(), side) { @replaced_at[Int(side)] = now }
     @widest[Int(side)] = max(@widest[Int(side)], row.open_width(side))
   }
 
@@ -119,15 +128,12 @@ pub spec fn Drag.notes_new_mains<K: Owned, Id: Owned + Equal>(
 ) -> Bool {
   every side: Side {
     @replaced_at[Int(side)]
-      == if before.replaces_main(row, side) { some(now) } else { before.replaced_at[Int(side)] }
+      == if row.replaces_main(before.listed(), side) {
+        some(now)
+      } else {
+        before.replaced_at[Int(side)]
+      }
   }
-}
-
-// Whether this row has another main action on this side. A button's width makes no difference.
-fn Drag.replaces_main<K: Owned, Id: Owned + Equal>(self, row: Row<K, Id>, side: Side) -> Bool {
-  before = @listed().actions(side).first() else return not row.actions(side).is_empty()
-  after = row.actions(side).first() else return true
-  after.id != before.id or after.effect != before.effect or after.needs_tap != before.needs_tap
 }
 
 // Follows the finger to a new place. `offset` is where the row is drawn, so that a swipe can pick

@@ -52,6 +52,13 @@ pub fn Row.swipe_action(self, side: Side, settings: Settings) -> read Action<Id>
   if main.needs_tap or @threshold(side, settings) > @width { none } else { main }
 }
 
+// Whether this side has another main action than it had. A button's width makes no difference.
+internal fn Row.replaces_main<K, Id: Equal>(self, was: Row<K, Id>, side: Side) -> Bool {
+  before = was.actions(side).first() else return not @actions(side).is_empty()
+  after = @actions(side).first() else return true
+  after.id != before.id or after.effect != before.effect or after.needs_tap != before.needs_tap
+}
+
 pub fn Row.find_action<K, Id: Equal + Copy>(self, id: Id) -> (Side, Action<Id>)? {
   claim if result is some((side, action)) {
     action.id == id and @actions(side).has(action)

@@ -3,7 +3,7 @@
 import random
 import swipe { Action, Button, Command, Cue, Length, OpenRow, Row, RowView, Settings, Touch, Width }
 import ./inbox { Inbox, Verb, at, effect_of, mail }
-import ./stroke { Ending, Press, Stroke, open_gap, uncovered }
+import ./stroke { Ending, Press, Stroke, Version, open_gap, uncovered }
 
 type View = RowView<Text, Verb>
 type Name = a | b | c
@@ -43,6 +43,7 @@ data Owed { key: Text, keys: List<Text>, due: Duration }
 data Referee {
   list: Inbox,
   rows: List<Row<Text, Verb>> = [],
+  versions: Map<Text, List<Version>> = Map(),  // Those of each row since its key was last left out.
   ms: Int = 0,
   now: Duration = 0s,           // The latest time that the list has been told.
   overtaken: List<Inbox> = [],  // The list before each frame that's ahead of the touches.
@@ -227,7 +228,9 @@ fn Referee.land(edit self, key: Str, touch: Touch, views: [View]) {
       none
     }
 
-    @stroke = Stroke.new(row, touch, pressed, @list.settings)
+    var landed = Stroke.new(row, touch, pressed, @list.settings)
+    landed.catch_up(@versions[key])
+    @stroke = landed
   }
 }
 
@@ -368,6 +371,13 @@ fn Referee.relist(edit self, take rows: List<Row<Text, Verb>>, views: [View]) {
 
   @spent.retain(key => rows.any(row => row.key == key))
   @selected.retain((key, _) => rows.any(row => row.key == key))
+  @versions.retain((key, _) => rows.any(row => row.key == key))
+  for row in rows {
+    if @row(row.key) != row {
+      @versions.get_or_insert(row.key, []).push(Version { row, since: @now })
+    }
+  }
+
   @rows = rows
 }
 

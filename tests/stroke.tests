@@ -9,6 +9,9 @@ pub type Ending = stay | close | open(Int) | run(Action<Verb>)
 // The button that a finger landed on, and the sign of the row's offset then.
 pub data Press { action: Action<Verb>, sign: Int }
 
+// A row as it was listed from some time on.
+pub data Version { row: Row<Text, Verb>, since: Duration }
+
 // Where a swipe picked its row up, and when the finger last set off.
 data Grip { sign: Int, x: Int, gap: Int, time: Duration }
 
@@ -16,7 +19,7 @@ pub type Stroke {
   pub readonly row: Row<Text, Verb>,  // As it was at the last report.
   pub readonly landed_on: Row<Text, Verb>,
   listed: Row<Text, Verb>,
-  versions: List<Row<Text, Verb>>,  // Each that it has had since the finger landed.
+  rooms: List<Int>,  // Each offset at which the row could have rested open since the landing.
   pub readonly first: Touch,
   pub readonly gesture: Gesture = :undecided,
   ys: List<Int>,
@@ -43,7 +46,7 @@ pub fn Stroke.new(
     row,
     landed_on: row,
     listed: row,
-    versions: [row],
+    rooms: [open_gap(row, 1), -open_gap(row, -1)],
     first,
     ys: [first.y],
     settings,
@@ -64,10 +67,27 @@ pub fn open_gap(row: Row<Text, Verb>, sign: Int) -> Int {
 pub fn Stroke.relist(edit self, take row: Row<Text, Verb>, now: Duration) {
   for sign in [1, -1] {
     if main_of(row, sign) != main_of(@listed, sign) { @unmet[sign] = now }
+    @rooms.push_unique(open_gap(row, sign) * sign)
   }
 
-  @versions.push_unique(row)
   @listed = row
+}
+
+// Learns of the changes that came after the landing, but were handled ahead of it.
+pub fn Stroke.catch_up(edit self, versions: [Version]) {
+  for index, version in versions {
+    if version.since <= @first.time { continue }
+    was = versions.get(index - 1)?.row
+    for sign in [1, -1] {
+      if not (was is some(row) and main_of(row, sign) == main_of(version.row, sign)) {
+        @unmet[sign] = version.since
+      }
+
+      if was is some(row) and open_gap(row, sign) > open_gap(version.row, sign) {
+        @rooms += versions[..index].map(earlier => open_gap(earlier.row, sign) * sign)
+      }
+    }
+  }
 }
 
 // The main action on a side, apart from its width.
@@ -165,7 +185,7 @@ fn Stroke.threshold(self, grip: Grip) -> Int {
 }
 
 fn Stroke.pull(self, grip: Grip) -> Int {
-  room = @versions.map(row => open_gap(row, grip.sign)).max() else 0
+  room = @rooms.map(offset => offset * grip.sign).max() else 0
   min(grip.gap, room) + (Int(@stopped.x) - grip.x) * grip.sign
 }
 
