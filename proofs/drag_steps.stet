@@ -166,9 +166,9 @@ fn move(edit list: Inbox, touch: Touch) {
     identical(list.drag, old list.drag)
   }
 
-  // A swipe keeps its side, origin and first gap, and only its start can move, up to this report.
-  // But it crosses when it passes shut, if it set off the way that its row was sliding shut, and
-  // the other side still has actions.
+  // A swipe keeps its side, origin and first gap, and only its start can move, up to the end of
+  // the last rest. But it crosses when it passes shut, if it set off the way that its row was
+  // sliding shut, and the other side still has actions.
   claim if followed(old list, touch.finger) is some(before) and list.drag is some(held) {
     match before.phase {
       :undecided => if held.phase is :swiping(swipe) { swipe.start == held.last.time }
@@ -183,7 +183,7 @@ fn move(edit list: Inbox, touch: Touch) {
               swipe.side != was.side and swipe.origin == shut_at(was) and swipe.first_gap == 0
             }
         } else {
-          swipe == was or swipe == Swipe { ..was, start: held.last.time }
+          swipe == was or swipe == Swipe { ..was, start: max(was.start, held.set_off) }
         }
     }
   }
@@ -201,11 +201,11 @@ fn move(edit list: Inbox, touch: Touch) {
     far = far_enough(held.row.width, list.settings)
     starts_shut(list, held)
       and if held.past_since is some(since) {
-        since == (before.past_since else held.last.time)
+        (before.past_since == since or since == held.last.time)
           and reaches(
             :touch_move(touch),
             held.first,
-            if before.past_since is none { far } else { far - list.settings.hysteresis },
+            if before.past_since == since { far - list.settings.hysteresis } else { far },
           )
       }
   }
@@ -358,6 +358,19 @@ fn release(edit list: Inbox, touch: Touch) -> Ending {
 }
 
 fn moved(list: Inbox, touch: Touch) -> Inbox {
+  claim if result.drag is some(held) { list.drag is some(before) and is_same_drag(held, before) }
+  claim identical(result.outbox, list.outbox)
+    and identical(result.rows, list.rows)
+    and result.settings == list.settings
+  claim if followed(result, touch.finger) is some(held)
+      and held.phase is :swiping(_)
+      and chosen(held, list.settings) is some(command) {
+    result.view(held.row.key) is some(view)
+      and list.rows.get(held.row.key) is some(row)
+      and offers(view, row, command)
+      and is_drawn_out(view, row, list.settings)
+  }
+
   var later = list
   later.touch_move(touch)
   later

@@ -50,7 +50,7 @@ pub type Drag<K: Owned, Id: Owned> {
   widest: [Length; 2],
 
   // The time of the first report after the finger's last rest, or of its landing.
-  set_off: Duration,
+  pub readonly set_off: Duration,
   trail: Trail,
 }
   claim if @relisted is some(row) { identical(row.key, @row.key) and row.width == @row.width }
