@@ -205,6 +205,7 @@ pub fn SwipeList.set_rows(edit self, new_rows: [Row<K, Id>]) fails DuplicateKey 
 
   claim every key: K { @gone.has(key) == ((old @gone).has(key) and @rows.has(key)) }
   claim every key, _ in @motions { (old @rows).has(key) }
+  claim if succeeds { history.dates_new_mains(@histories, old @rows, @rows, @now) }
   claim if @drag is some(held) {
     old @drag is some(before)
       and held.is_as_far_as(before)
@@ -260,6 +261,7 @@ fn SwipeList.swap_rows(edit self, take listed: Map<K, Row<K, Id>>) {
 
   claim @selected.size <= (old @selected).size
   claim every key, _ in @motions { (old @rows).has(key) }
+  claim history.dates_new_mains(@histories, old @rows, @rows, @now)
   claim if old @drag is some(before) {
     @drag is some(held)
       and held.is_as_far_as(before)

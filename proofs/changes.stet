@@ -119,11 +119,71 @@ pub fn swipe_after_change(
     result.went_out
   }
 
-  spec is_replaced = followed(list, last.finger) is some(was)
-    and was.phase is :swiping(_)
-    and rows.all(row => row.key != was.row.key or has_new_main(list, row, side))
-  change = list.now
   replace_main(edit list, rows, side, last.finger)
+  finish_drag(edit list, side, list.now, between, last)
+}
+
+// A drag lands before the rows are listed again, but its landing is passed on afterward.
+pub fn swipe_before_change(
+  edit list: Inbox,
+  rows: [Row<Int, Int>],
+  side: Side,
+  key: Int,
+  first: Touch,
+  between: [Call],
+  last: Touch,
+) -> Sequel {
+  require first.time < list.now and last.finger == first.finger
+  proved require every call in between { not lands_or_lifts(call, last.finger) }
+
+  // The same goes for it. On a row that's open on its other side, it could be a tap on a button.
+  claim if succeeds
+      and ((old list).open?.side else side) == side
+      and rows.all(row => row.key != key or has_new_main(old list, row, side))
+      and result.ending.ran is not none
+      and result.ending.shown is some(view)
+      and view.offset * side.sign > 0 {
+    result.went_out
+  }
+
+  land_late(edit list, rows, side, key, first)
+  finish_drag(edit list, side, list.now, between, last)
+}
+
+fn land_late(edit list: Inbox, rows: [Row<Int, Int>], side: Side, key: Int, first: Touch) {
+  require first.time < list.now
+
+  claim list.now == old list.now
+  claim if succeeds
+      and ((old list).open?.side else side) == side
+      and rows.all(row => row.key != key or has_new_main(old list, row, side)) {
+    is_held_back(list, first.finger, side, list.now)
+  }
+
+  list.set_rows(rows)
+  list.touch_down(key, first)
+}
+
+// Makes the rest of a drag's calls, after a change at this time.
+fn finish_drag(
+  edit list: Inbox,
+  side: Side,
+  change: Duration,
+  between: [Call],
+  last: Touch,
+) -> Sequel {
+  proved require every call in between { not lands_or_lifts(call, last.finger) }
+  proved require change <= list.now
+
+  spec is_replaced = is_held_back(old list, last.finger, side, change)
+
+  claim if is_replaced
+      and result.ending.ran is not none
+      and result.ending.shown is some(view)
+      and view.offset * side.sign > 0 {
+    result.went_out
+  }
+
   var went_out = false
   for call in between {
     invariant if is_replaced and not went_out { is_held_back(list, last.finger, side, change) }
@@ -152,11 +212,13 @@ fn goes_out(list: Inbox, touch: Touch, side: Side, time: Duration) -> Bool {
     and (Int(touch.x) - held.last.x) * side.sign > 0
 }
 
-// Whether the finger, if it's followed, has yet to swipe to a main action that came at this time or
-// later.
+// Whether the finger, if it's followed, can't press a button, and has yet to swipe to a main action
+// that came at this time or later.
 spec fn is_held_back(list: Inbox, finger: Int, side: Side, time: Duration) -> Bool {
   if followed(list, finger) is some(held) {
-    held.phase is :swiping(_) and held.replaced_at[Int(side)] is some(replaced) and replaced >= time
+    (held.phase is :swiping(_) or tapped(held) is none)
+      and held.replaced_at[Int(side)] is some(replaced)
+      and replaced >= time
   } else {
     true
   }

@@ -371,6 +371,14 @@ fn moved(list: Inbox, touch: Touch) -> Inbox {
       and is_drawn_out(view, row, list.settings)
   }
 
+  claim if list.drag is some(before) and result.drag is some(held) {
+    (before.phase is not :swiping(_) or held.phase is :swiping(_)) and every side: Side {
+      if before.replaced_at[Int(side)] is some(replaced) {
+        held.replaced_at[Int(side)] == replaced or goes_out(list, touch, side, replaced)
+      }
+    }
+  }
+
   var later = list
   later.touch_move(touch)
   later

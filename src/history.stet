@@ -49,10 +49,17 @@ pub fn updated<K: Key, Id: Equal>(
   require histories.size == before.size
 
   claim result.size == after.size
+  claim dates_new_mains(result, before, after, now)
 
   var kept = List<[History; 2]>(), next: Size = 0
   kept.reserve(after.size)
-  for key, row in after {
+  for index in 0..after.size {
+    invariant kept.size == index
+    invariant dates_new_mains(kept, before, after, now)
+
+    key = after.key_at(index)
+    row = after.value_at(index)
+
     // Most rows follow the one that they followed before, and needn't be looked up.
     found = if next < before.size and before.key_at(next) == key {
       some(next)
@@ -71,4 +78,20 @@ pub fn updated<K: Key, Id: Equal>(
   }
 
   kept
+}
+
+// Whether these histories of the rows `after` give this time for each main action that's new.
+pub spec fn dates_new_mains<K: Key, Id: Equal>(
+  histories: [[History; 2]],
+  before: Map<K, Row<K, Id>>,
+  after: Map<K, Row<K, Id>>,
+  now: Duration,
+) -> Bool {
+  histories.size <= after.size and every index, sides in histories {
+    listed = before.get(after.key_at(index))
+    every side: Side {
+      (listed is some(was) and not after.value_at(index).replaces_main(was, side))
+        or sides[Int(side)].replaced_at == now
+    }
+  }
 }
