@@ -1,7 +1,8 @@
 # Notes
 
 ## Open questions
-None.
+- Is a finger short of the threshold, for rule 12, if its swipe is still armed? That happens within `hysteresis` of the threshold, whether the finger came back or the threshold moved out. It's taken not to be. Lifting there would run the action, so a flick from there does too.
+- Should fewer buttons be able to arm a swipe on an open row that has hardly moved? The gap that's drawn is what counts, so they do, if the threshold falls inside it and the main action stays. A swipe from shut that shows the same gap does the same.
 
 ## Rules that must always hold
 1. At most one row rests open.
@@ -12,9 +13,9 @@ None.
 6. The buttons exactly fill the gap that the row leaves.
 7. Rows that I removed together are all undone or all delivered, each exactly once.
 8. With nothing selected and long presses off, no touch selects a row, and an action reaches one row.
-9. Changing a row's actions never, by itself, opens a row or runs an action.
-10. A change on the side that I'm not using makes no difference to my swipe or my tap.
-11. A flick back calls my swipe off, however long I held still before it.
+9. Changing a row's actions never, by itself, opens a row or runs an action. But it can move the threshold past a swipe, whose lift then does.
+10. A change on the side that I'm not using makes no difference to my swipe or my tap. A swipe that's about to cross is still using the side that it's leaving.
+11. A flick back calls my swipe off, however long I held still before it. By default, a flick from a rest has to cover 40 pixels.
 12. A quick flick from a rest short of the threshold never destroys anything, whether my finger was silent or trembling, and whatever changed as it rested.
 13. A swipe only runs an action that was there when I swiped to it, however late it's handled.
 
@@ -38,9 +39,9 @@ None.
 - A tap runs the button that it landed on if that side has an action with the same id and effect when it lifts, wherever that now is.
 - A main action is replaced if its id, its effect or `needs_tap` changes. A report that's stamped before then doesn't count as swiping to the new one, even if the landing is passed on afterward too. A row's main actions are also new when its key is first listed, or listed again.
 - A touch whose own action is replaced under the finger runs neither the old action nor the new one, unless it swipes to the new one afresh.
-- A tap that's stamped before the open side's actions changed, and is handled afterward, only closes the row.
+- A tap that's stamped before the open side's actions changed, and is handled afterward, only closes the row. But if that change, or any other call, has closed the row, a late tap or swipe is taken as one on a closed row. So the caller has to pass on waiting touches before any call that closes a row.
 - If a change brings the threshold back past the finger, or first gives a side room for one, `hold` starts at the next report.
-- If a change leaves the finger short of the threshold, its last rest counts as short of it too. A swipe that was past the threshold is only short of it once it's more than `hysteresis` away, whichever of them moved.
+- If a change leaves the finger short of the threshold, its last rest counts as short of it too.
 - A swipe only crosses if the other side has actions both when it picks the row up and when it passes shut.
 - A removal that's waiting keeps its action and its deadline, whatever becomes of its rows' actions.
 - `perform` closes the open row and cancels any touch, whichever row they're on.

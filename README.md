@@ -58,15 +58,17 @@ Your release proves some of the package's claims again, for your own type of key
 
 Distances are whole pixels. A touch's `x` is from the left edge of a closed row, and its `y` is on the screen, so that it doesn't scroll with the list. Times are Durations on one steady clock of your choice. Give each touch the time when it happened, and not when you handled it.
 
-Pass on the touches and undos that are waiting before you `advance` to a frame's time and take its commands. A tap that's stamped before the list's time, and before its row came to rest open, only closes the row. An undo is judged by its own time, but can't call back a command that you've taken.
+Pass on the touches and undos that are waiting before you `advance` to a frame's time and take its commands. A tap that's stamped before the list's time, and before its row came to rest open, only closes the row. A late swipe picks its row up where it's drawn by then, so one that was pushing a sliding row shut can run the other side's action. An undo is judged by its own time, but can't call back a command that you've taken. Pass each on just once, since a repeat can undo a later removal of the same row.
 
-Do `advance` before `set_rows`, or a row that it moves may jump, and a late tap may press a button that wasn't there yet. And end every touch with `touch_up` or `touch_cancel`, because other fingers are ignored until then.
+**Pass on waiting touches before any call that closes a row:** `close`, `perform`, or a `set_rows` that changes the row's width or leaves its side no actions. A landing that you pass on afterward finds the row closed. So a tap on a button becomes a tap on the row, and a swipe that was only closing the row can run the other side's main action.
+
+Do `advance` before `set_rows`, or a row that it moves may jump, and a late touch may run an action that wasn't there yet. And end every touch with `touch_up` or `touch_cancel`, because other fingers are ignored until then.
 
 Keep listing a removed row until its command comes, so that an undo has something to bring back. Then drop it. Removals that are waiting are only in memory, so if the program dies, their rows stay.
 
 **Don't relist a removed row from stale data.** Its command comes even if you've stopped listing it, as under a filter. A key that has been both delivered and left out is forgotten, so if you list it again it's a new row, which shows and can be removed a second time.
 
-A frame, a `view` or a touch that runs nothing costs the same however many rows are listed, selected or moving. A frame or an `undo` looks at each removal that's waiting, and a group counts as one. `selection()` copies and sorts the selected keys, so draw from each view's `is_selected`. Selecting, removing, undoing or delivering 100,000 rows each takes under a tenth of a second.
+A frame, a `view` or a touch that runs nothing costs the same however many rows are listed, selected or moving. A frame or an `undo` looks at each removal that's waiting, and a group counts as one. With 10,000 separate removals, a frame takes about 1 ms. `selection()` copies and sorts the selected keys, so draw from each view's `is_selected`. Selecting, removing, undoing or delivering 100,000 rows each takes well under a second.
 
 ## Actions
 Each side lists its actions from the edge inward, and the first is its main action. A tap on a button runs any of them. A swipe can run the main one, unless it has `needs_tap: true`, or the buttons are so wide that the side's threshold is more than the row's width.
@@ -77,23 +79,32 @@ Each side lists its actions from the edge inward, and the first is its main acti
 | `:destructive` | once it has outlasted a flick, and been held past the threshold | at once |
 | `:removal` | once it has outlasted a flick, and been held past the threshold | after the grace period, unless it's undone |
 
-Any other swipe leaves the row open if it shows half of the buttons or is flicked outward, and otherwise closes it. A flick back always closes it.
+Any other swipe leaves the row open if it shows half of the buttons or is flicked outward, and otherwise closes it. A flick back closes it, even if it's armed.
 
-A finger's speed is an average over its last 100 ms, and one that sends no report for 100 ms or more has stayed where it was until its next report. **So by default, a flick from a rest has to cover 40 pixels,** however fast it is. A shorter move back doesn't call off an action that's still armed. Over a shorter silence, the finger is taken to have moved steadily.
+A finger's speed is an average over its last 100 ms, and one that sends no report for 100 ms or more has stayed where it was until its next report. **So by default, a flick from a rest has to cover 40 pixels,** however fast it is. A shorter move back doesn't call off an action that's still armed. Over a shorter silence, the finger is taken to have moved steadily. If it has turned back by more than the slop, only the way back counts, so a finger that wasn't quite still can flick in as few as 11 pixels.
 
-A swipe keeps to one side, so that closing a row can't open its other side. But if the row is already sliding shut, and the swipe sets off the same way, the row follows the finger through shut and into its other side, if that has actions. Only the gap on that side then counts.
+A swipe keeps to one side, so that closing an open row can't open its other side. But if the row is already sliding shut, and the swipe sets off the same way, the row follows the finger through shut and into its other side, if that has actions. Only the gap on that side then counts.
+
+A row is closed as soon as it starts to slide shut. So the second tap of a double tap on a button is a tap on the row.
 
 ## Changing a row's actions
 List a row with new actions whenever you like. If it's open it stays open, shows the new buttons at once, and eases to the room that they take. A touch on it carries on, and a swipe goes by the new buttons from its next report. But a row closes, and its touch is canceled, if its width changes or the side that it's showing has no actions left.
 
-Nobody runs an action that they didn't choose. A tap runs the button that it landed on, or only closes the row if that side no longer has it. If a swipe's main action is replaced, it disarms, and can only run the new one once the finger takes the row out across the threshold, or across the point halfway there. So a finger that's already past the threshold has to come back first.
+A tap runs the button that it landed on, or only closes the row if that side no longer has it. If a swipe's main action is replaced, it disarms, and can only run the new one once the finger takes the row out across the threshold, or across the point halfway there. So a finger that's already past the threshold has to come back first. Reports that are stamped before the change don't count toward that, even if you pass on the landing afterward too.
+
+A change can still surprise a user in these ways:
+- A new button works at once, before anyone could have seen it.
+- Fewer buttons can bring the threshold back past the finger, on a row that was open or shut. If the main action is the same, it then arms with no further movement. Late reports go by the new threshold too.
+- If more buttons bring a new main action, a finger that was past the old threshold has to be more than `hysteresis` short of the new one, at rest or in a later report. Otherwise it can cross it without arming.
+- A main action that goes and comes straight back counts as replaced.
+- A swipe that's about to cross is canceled if the side that it's leaving loses its actions.
 
 ## Selecting
 You can select any row that's listed and isn't removed. It stays selected when it moves or changes, but not when it's left out. Selecting opens and closes nothing.
 
 If you set `long_press`, a finger selects an unselected row by landing on it while none is open, and staying within the slop that long. It's timed from when you pass on the landing, and `next_wake` allows for it. The rest of that touch does nothing. While any row is selected, a tap that would have returned its row's key selects or deselects the row instead. Only those two give the cues `selected` and `deselected`.
 
-A touch's group is the rows that stay selected from before it lands until it lifts. If the touched row is one of them, its action goes to each that has an action with the same id and effect, on either side. A swipe skips those where that needs a tap. `perform` on a selected row reaches the same rows as a tap on its button. Pass on waiting touches before you change the selection, so that the list knows which came first.
+A touch's group is the rows that stay selected from before it lands until it lifts. If the touched row is one of them, its action goes to each that has an action with the same id and effect, on either side. A swipe skips those where that has `needs_tap`, but not those whose buttons are just too wide for a swipe of their own. `perform` on a selected row reaches the same rows as a tap on its button. Pass on waiting touches before you change the selection, so that the list knows which came first.
 
 Only the touched row slides and gets a `committed` cue. Each row that's reached gets a command, in list order, and leaves the selection. Rows that are removed together make one offer, whose `key` is the touched row and whose `keys` are all of them. They're undone together, and come back unselected, or else they're delivered together.
 
@@ -113,7 +124,7 @@ Pass these as `SwipeList.new(Settings { grace: 10s })`. The defaults suit CSS pi
 | `long_press` | none | How long a finger has to stay on a row to select it, such as 500ms. With none, it's off. |
 
 ## What's proved
-The proofs are checked for Int keys and action ids, with any rows and settings. Text keys are only tested.
+The proofs are checked for Int keys and action ids, with any rows and settings. For other keys, a release proves only the claims that the package's own types need. Text keys are also tested.
 
 **What you draw** (proofs/views.stet)
 - Once no finger is swiping and the rows have stopped, only the one open row is aside, and only the removed rows are collapsed. Only lifting a finger opens a row.
@@ -136,7 +147,7 @@ The proofs are checked for Int keys and action ids, with any rows and settings. 
 - A row stays open, and keeps its finger, if it keeps its width and has actions on any side that it's open, drawn aside or being swiped on. It closes, and loses its finger, if its width changes or it's drawn aside over a side with no actions left.
 - A tap that lands before the open side's actions change, but is passed on right after the change, runs no action. The time of a change is the list's time when you call `set_rows`.
 - If a side's main action is replaced while `gesture()` is `:swiping`, that swipe runs nothing on that side unless the finger then moves further out. A report that's stamped before the change doesn't count. How far it has to move is only tested.
-- Neither of those covers a swipe whose landing you pass on after the change. It can run the new main action, even if it was over before the change (REVIEWS.md, bug 2).
+- The same holds for a swipe that lands before the change, but is passed on right after it, unless a row was open on the other side. It also holds if that change first lists the row.
 
 **Removals** (proved.stet)
 - A removal gets the whole grace period, whether a finger or `perform` began it. `perform` runs the action that it names, exactly when a listed row that isn't removed has it.
@@ -157,15 +168,15 @@ No index, sum or conversion can panic, short of selecting a row 2^63 times. That
 ## What's only tested
 - That a swipe does open its row or run its action when it should, and that the list only lets go of a finger when it should.
 - Where the threshold is for a row that's open, moving or has wide buttons, and that such a row spends its `hold` past it.
-- That a flick destroys nothing when it starts from a rest in the middle of a swipe. One can, if the row's actions changed during the rest (REVIEWS.md, bug 1).
-- The finger's speed, and so which short swipes open or close a row, or run a harmless action.
-- Exactly which late taps only close their row, and that one runs no wrong button when calls other than one frame or one change got ahead of it.
+- That a flick destroys nothing when it starts from a rest short of the threshold in the middle of a swipe, whether the finger was silent or trembling, and whatever changed as it rested.
+- The finger's speed, and so which short swipes open or close a row, or run a harmless action, and that a flick back after a rest calls a swipe off.
+- Exactly which late taps only close their row, and that one runs no wrong button when calls other than one frame or one change got ahead of it. Likewise that a late swipe runs no new main action when more than one change got ahead of it.
 - Which swipes cross to the other side, that the row doesn't jump as they do, and that only the new side's gap counts.
 - That a change on the other side makes no difference to a touch, that a swipe keeps to its old buttons until its next report, and that a row which lost its side stays shut.
-- That an armed swipe stays armed through a change that leaves it its action and its threshold. On an open row that loses a button, it may not (REVIEWS.md, bug 3).
+- That an armed swipe stays armed through a change that leaves it its action and its threshold, and that the same gap counts alike on a row that was open and one that was shut.
 - When a long press or a tap changes the selection, and that `select`, `deselect`, `clear_selection` and `set_rows` change just the rows that they should.
 - That the selection and a group's commands are in list order, and which rows a late landing leaves out of its group.
-- The time that 100,000 rows take (test/large.stet).
+- The time that 100,000 rows take (test/large.stet), and that a program which imports the package can be released (test/release.sh).
 - What `touch_up` and `restore` return.
 - That removals come oldest first, the cues, `next_wake`, how far an open row rests aside, and how rows ease into place.
 

@@ -1,4 +1,5 @@
 # Reviews
+Bugs 1, 2, 3, 6, 7 and 9 have since been fixed. The owner chose to leave the rest, and README.md gives those limits.
 
 ## 2027-01-08, at 3bbf79a
 I read the code and the claims, and called the library from programs that aren't committed. They changed a row's actions during a swipe on a shut, open or crossing row, under a resting finger, and ahead of late taps and swipes. Most cases had a twin that differed in one thing. I also ran the README's example from a new project, ran the demo, and timed 1,000 to 100,000 rows. I found no panic, and no removal that was lost or delivered twice. Selecting, removing, undoing and delivering a group of 100,000 each took 15 to 210 ms. That's well within the second that was asked for, but in test/large.stet, removing always took more than the README's tenth of a second.

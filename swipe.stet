@@ -683,6 +683,7 @@ pub fn SwipeList.touch_cancel(edit self, touch: Touch) {
 }
 
 // Closes the open row and lets go of any touch, as for a tap outside the list or a scroll wheel.
+// Pass on any waiting touches first, or they'll be taken as touches on a closed row.
 pub fn SwipeList.close(edit self, time: Duration) {
   claim time > old @now or identical(@selected, old @selected)
 
