@@ -68,7 +68,7 @@ Keep listing a removed row until its command comes, so that an undo has somethin
 
 **Don't relist a removed row from stale data.** Its command comes even if you've stopped listing it, as under a filter. A key that has been both delivered and left out is forgotten, so if you list it again it's a new row, which shows and can be removed a second time.
 
-A frame, a `view` or a touch that runs nothing costs the same however many rows are listed, selected or moving. A frame or an `undo` looks at each removal that's waiting, and a group counts as one. With 10,000 separate removals, a frame takes about 1 ms. `selection()` copies and sorts the selected keys, so draw from each view's `is_selected`. Selecting, removing, undoing or delivering 100,000 rows each takes well under a second.
+A frame, a `view` or a touch that runs nothing costs the same however many rows are listed, selected or moving. A frame or an `undo` looks at each removal that's waiting, and a group counts as one. With 10,000 separate removals, a frame takes about 1 ms, and with 100,000 about 27 ms. `selection()` copies and sorts the selected keys, so draw from each view's `is_selected`. Selecting, removing, undoing or delivering 100,000 rows each takes well under a second.
 
 ## Actions
 Each side lists its actions from the edge inward, and the first is its main action. A tap on a button runs any of them. A swipe can run the main one, unless it has `needs_tap: true`, or the buttons are so wide that the side's threshold is more than the row's width.
