@@ -3,7 +3,7 @@ import random
 import swipe { Action, OpenRow, Row, Settings, Touch }
 import ./inbox {
   Inbox, Verb, actions, at, change, commands_by, drag_through, five_rows, mail, new_inbox, offsets,
-  slow_swipe, steady, tap_row, with_left, with_right,
+  opened, steady, tap_row, with_left, with_right,
 }
 
 fn offset_at(edit list: Inbox, ms: Int) -> Int {
@@ -18,16 +18,8 @@ fn buttons(list: Inbox) -> List<Text> {
 
 const open_right = OpenRow<Text> { key: "a", side: :right }
 
-// Row "a" rests open from 550 ms, with flag from 216 to 288, and delete from there to 360.
-fn opened() -> Inbox {
-  var list = new_inbox(250ms)
-  slow_swipe(edit list, "a", 300, 190, 0)
-  expect list.take_cues() == [:opened("a")]
-  list
-}
-
 test "an open row stays open, and its new button works" {
-  var list = opened()
+  var list = opened(250ms)
   change(edit list, 2000, with_right([:delete, :unflag]))
   expect list.open == open_right and list.take_cues() == [] and list.next_wake() is none
   expect offsets(list)[0] == -144 and buttons(list) == ["delete 288 72", "unflag 216 72"]
@@ -36,7 +28,7 @@ test "an open row stays open, and its new button works" {
 }
 
 test "an open row eases to the room that its new buttons take" {
-  var list = opened()
+  var list = opened(250ms)
   change(edit list, 2000, with_right([:delete, :flag, :snooze]))
   expect offsets(list)[0] == -144 and list.open == open_right
   expect buttons(list) == ["delete 312 48", "flag 264 48", "snooze 216 48"]
@@ -48,7 +40,7 @@ test "an open row eases to the room that its new buttons take" {
 }
 
 test "a row that's sliding open keeps its pace, unless it has a new place to go" {
-  var list = opened()
+  var list = opened(250ms)
   (row, offset) = each(
     (with_left([]), -144),
     (with_right([:delete, :unflag]), -144),
@@ -59,7 +51,7 @@ test "a row that's sliding open keeps its pace, unless it has a new place to go"
 }
 
 test "a row that lost the actions that it was showing stays shut when they come back" {
-  var list = opened()
+  var list = opened(250ms)
   if each(false, true) { list.close(1990ms) }
   change(edit list, 2000, with_right([]))
   change(edit list, each(2000, 2050), mail("a"))
@@ -68,7 +60,7 @@ test "a row that lost the actions that it was showing stays shut when they come 
 }
 
 test "a late tap doesn't press a button that came after it landed" {
-  var list = opened()
+  var list = opened(250ms)
   row = each(with_right([:delete, :unflag]), with_right([:flag, :delete]), with_right([:move]))
   change(edit list, 2000, row)
   list.advance(each(2s, 5s))
@@ -77,7 +69,7 @@ test "a late tap doesn't press a button that came after it landed" {
 }
 
 test "a late tap presses a new button that was there when it landed" {
-  var list = opened()
+  var list = opened(250ms)
   change(edit list, 2000, with_right([:delete, :unflag]))
   list.advance(5s)
   expect tap_row(edit list, "a", 2000, x: 250) is none
@@ -85,7 +77,7 @@ test "a late tap presses a new button that was there when it landed" {
 }
 
 test "a late tap isn't put off by a change on the other side" {
-  var list = opened()
+  var list = opened(250ms)
   change(edit list, 2000, each(with_left([:mark_unread]), with_left([])))
   expect tap_row(edit list, "a", 1900, x: 250) is none
   expect commands_by(edit list, 9000) == ["flag a"]
@@ -121,7 +113,7 @@ test "a scroll carries on, even toward a side that has gained actions" {
 
 // Lands on the open row's flag, and lifts after the row has changed. Returns what that ran.
 fn press_flag_with(row: Row<Text, Verb>) -> List<Text> {
-  var list = opened()
+  var list = opened(250ms)
   list.touch_down("a", at(250, 1000))
   change(edit list, 1040, row)
   expect list.touch_up(at(250, each(1030, 1080, 2000))) is none and list.open is none
@@ -153,7 +145,7 @@ test "a tap whose button has gone only closes the row" {
 }
 
 test "a tap doesn't press a button that slides under it" {
-  var list = opened()
+  var list = opened(250ms)
   list.touch_down("a", at(180, 1000))
   change(edit list, 1040, with_right([:delete, :flag, :snooze]))
   expect list.touch_up(at(180, 1500)) is none
@@ -161,7 +153,7 @@ test "a tap doesn't press a button that slides under it" {
 }
 
 test "a tap on a row that's sliding shut is canceled if that side loses its actions" {
-  var list = opened()
+  var list = opened(250ms)
   list.close(1s)
   list.touch_down("a", at(100, 1010))
   (row, is_canceled) = each((with_right([]), true), (with_left([]), false))
@@ -391,7 +383,7 @@ test "changes on the other side make no difference to any touch" {
   var rng = random.new(each(1..=4)), runs = 0
   for _ in 0..500 {
     // The row is closed, sliding open or open. The finger taps, or else sets off to the left.
-    var calm = if rng.below(2) == 0 { opened() } else { new_inbox(250ms) }
+    var calm = if rng.below(2) == 0 { opened(250ms) } else { new_inbox(250ms) }
     change(edit calm, 300, mail("a"))
     var busy = copy calm, touch = at(i32(rng.below(360)), 300 + rng.below(500))
     calm.touch_down("a", touch)

@@ -1,5 +1,5 @@
 import swipe { Cue }
-import ./inbox { at, mails, new_inbox, slow_swipe }
+import ./inbox { at, mails, new_inbox, open_row, slow_swipe }
 
 test "crossing the threshold is cued once each way, however the finger shakes" {
   var list = new_inbox()
@@ -64,7 +64,7 @@ test "a flick that only seemed to be held is disarmed before it opens" {
 
 test "a row that stays open isn't cued again" {
   var list = new_inbox()
-  slow_swipe(edit list, "a", 300, 190, 0)
+  open_row(edit list, "a")
   slow_swipe(edit list, "a", 200, 220, 1000)
   expect list.take_cues() == [:opened("a")]
 }

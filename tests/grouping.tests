@@ -1,7 +1,7 @@
 import swipe { Action, Removal, Row, Settings }
 import ./inbox {
-  Inbox, Verb, at, commands_by, drag_through, five_rows, heights, mail, mails, offsets, slow_swipe,
-  steady, swipe_away, tap_row,
+  Inbox, Verb, at, change, commands_by, drag_through, five_rows, heights, mail, mails, offsets,
+  open_row, steady, swipe_away, tap_row,
 }
 
 // Goes from 340 at 0 to 40 at 500, and lifts at 700. `change` comes at 300.
@@ -109,7 +109,7 @@ test "a swipe skips a row whose action is missing, has another effect or needs a
 test "a button or a keyboard also reaches a row whose action needs a tap" {
   var list = mixed_rows()
   if each(false, true) {
-    slow_swipe(edit list, "b", 300, 190, 0)
+    open_row(edit list, "b")
     tap_row(edit list, "b", 1000, x: 340)
   } else {
     expect list.perform("b", :delete, 1s)

@@ -77,14 +77,6 @@ pub fn slow_swipe(edit list: Inbox, key: Str, from: i32, to: i32, start_ms: Int)
   list.touch_up(at(to, start_ms + 300))
 }
 
-// Like `inbox_with`, but the row has been swiped open on its right, and rests there by 1000.
-pub fn opened_on(right: [Verb]) -> Inbox {
-  var list = inbox_with(right)
-  slow_swipe(edit list, "a", 340, i32(330 - 72 * right.size), 0)
-  expect list.take_cues() == [:opened("a")]
-  list
-}
-
 // The reports of a finger that goes steadily from each of these points to the next, every 10 ms.
 pub fn steady(points: [Touch]) -> List<Touch> {
   var reports = List<Touch>()
@@ -113,6 +105,27 @@ pub fn drag_through(edit list: Inbox, key: Str, points: [Touch]) -> ignorable Te
   list.touch_down(key, points[0])
   move_through(edit list, points)
   list.touch_up(points[points.size - 1])
+}
+
+// Draws a row out to -100, which is enough to open its right side, and lifts 300 ms after landing.
+pub fn open_row(edit list: Inbox, key: Str, start_ms: Int = 0) {
+  slow_swipe(edit list, key, 300, 190, start_ms)
+}
+
+// A new inbox whose row "a" was let go at 300, to rest open with flag from 216 to 288, and delete
+// from there to 360.
+pub fn opened(animation: Span = 0s) -> Inbox {
+  var list = new_inbox(animation)
+  open_row(edit list, "a")
+  expect list.take_cues() == [:opened("a")]
+  list
+}
+
+// Opens the right side of row "a", however wide its buttons are, by a short flick that lifts at 40.
+pub fn flicked_open(take list: Inbox) -> Inbox {
+  drag_through(edit list, "a", [at(340, 0), at(300, 40)])
+  expect list.take_cues() == [:opened("a")]
+  list
 }
 
 // What has come of a drag, such as "runs clear", "opens right" or "closes". It takes the commands.

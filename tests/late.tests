@@ -2,8 +2,8 @@
 import random
 import swipe { Row }
 import ./inbox {
-  Verb, actions, any_buttons, at, change, drag_through, inbox_with, mail, move_through, opened_on,
-  outcome, with_right,
+  Verb, actions, any_buttons, at, change, drag_through, flicked_open, inbox_with, mail,
+  move_through, outcome, with_right,
 }
 
 test "a late swipe doesn't run a main action that came after it" {
@@ -62,7 +62,7 @@ test "a swipe does the same whether its landing is passed on before later change
   var rng = random.new(each(1..=4)), runs = 0
   for _ in 0..1000 {
     right = any_buttons(edit rng)
-    var late = if rng.below(2) == 0 { opened_on(right) } else { inbox_with(right) }
+    var late = if rng.below(2) == 0 { flicked_open(inbox_with(right)) } else { inbox_with(right) }
     var prompt = copy late, ms = 2000
     prompt.touch_down("a", at(340, ms))
     for _ in 0..=rng.below(3) {

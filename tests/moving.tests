@@ -1,6 +1,6 @@
 import swipe { Row }
 import ./inbox {
-  Inbox, at, commands_by, heights, mail, mails, new_inbox, offsets, slow_swipe, swipe_away,
+  Inbox, at, commands_by, heights, mail, mails, new_inbox, offsets, opened, slow_swipe, swipe_away,
 }
 
 // Row "a" at each of these times, as its offset, its height and its buttons' widths.
@@ -94,8 +94,7 @@ test "a row that loses the actions that it's showing shuts at once" {
 }
 
 test "an open row whose actions change eases to its new buttons" {
-  var list = new_inbox(200ms)
-  slow_swipe(edit list, "a", 300, 190, 0)
+  var list = opened(200ms)
   list.advance(1s)
   list.set_rows([Row { ..mail("a"), left: [], right: mail("a").left }])
   expect film(edit list, [1000, 1100, 1200]) == ["-144 60 [144]", "-81 60 [81]", "-72 60 [72]"]

@@ -1,13 +1,13 @@
 // Swipes on an open row whose buttons then take more or less room.
 import random
 import ./inbox {
-  Inbox, Verb, any_buttons, at, change, inbox_with, move_through, offsets, opened_on, outcome,
+  Inbox, Verb, any_buttons, at, change, flicked_open, inbox_with, move_through, offsets, outcome,
   with_right,
 }
 
 // A finger at x 110 has held the row at -224 since 2300.
 fn swiped_further(right: [Verb]) -> Inbox {
-  var list = opened_on(right)
+  var list = flicked_open(inbox_with(right))
   list.touch_down("a", at(200, 2000))
   move_through(edit list, [at(200, 2000), at(110, 2300)])
   expect offsets(list)[0] == -224
@@ -43,7 +43,7 @@ test "two swipes that show the same gap do the same, whether the row was open or
   for _ in 0..1000 {
     // Both fingers hold their row shut at x 400, and neither comes back to where it landed.
     right = any_buttons(edit rng)
-    var open = opened_on(right), shut = inbox_with(right), touch = at(51, 2100)
+    var open = flicked_open(inbox_with(right)), shut = inbox_with(right), touch = at(51, 2100)
     open.touch_down("a", at(i32(410 - 72 * right.size), 2000))
     shut.touch_down("a", at(410, 2000))
     for report in 0..=rng.below(8) {
@@ -71,7 +71,7 @@ test "two swipes that show the same gap do the same, whether the row was open or
 }
 
 test "the gap counts too if the buttons change while the finger is still inside the slop" {
-  var list = opened_on([:delete, :flag, :snooze])
+  var list = flicked_open(inbox_with([:delete, :flag, :snooze]))
   (main, expected) = each((Verb.delete, "runs delete"), (Verb.clear, "opens right"))
   list.touch_down("a", at(200, 2000))
   change(edit list, 2100, with_right([main]))
@@ -84,7 +84,7 @@ test "the gap counts too if the buttons change while the finger is still inside 
 }
 
 test "catching a row as it eases in to fewer buttons doesn't arm it" {
-  var list = opened_on([:delete, :flag, :snooze, :move])
+  var list = flicked_open(inbox_with([:delete, :flag, :snooze, :move]))
   change(edit list, 2000, with_right([:delete]))
   list.touch_down("a", at(200, 2000))
   list.touch_move(at(185, 2010))

@@ -1,5 +1,8 @@
 import swipe { DuplicateKey, OpenRow, Row, Settings }
-import ./inbox { Inbox, at, drag_through, mail, mails, new_inbox, offsets, slow_swipe, steady }
+import ./inbox {
+  Inbox, Verb, at, drag_through, inbox_with, mail, mails, new_inbox, offsets, open_row, opened,
+  slow_swipe, steady,
+}
 
 test "a row follows the finger, and then rests open on its buttons" {
   var list = new_inbox()
@@ -14,16 +17,21 @@ test "a row follows the finger, and then rests open on its buttons" {
   expect offsets(list) == [0, -144, 0]
 }
 
+test "a swipe that just shows the buttons opens the row, however many there are" {
+  count = each(1..=4)
+  var list = inbox_with([each(Verb.clear, :delete, :snooze, :flag), :flag, :move, :unflag][..count])
+  slow_swipe(edit list, "a", 340, i32(330 - 72 * count), 0)
+  expect list.take_cues() == [:opened("a")]
+}
+
 test "opening a row closes the one before" {
-  var list = new_inbox()
-  slow_swipe(edit list, "a", 300, 190, 0)
+  var list = opened()
   slow_swipe(edit list, "c", 50, 120, 1000)
   expect offsets(list) == [0, 0, 72]
 }
 
 test "scrolling from any row closes the open one, and opens none" {
-  var list = new_inbox()
-  slow_swipe(edit list, "a", 300, 190, 0)
+  var list = opened()
   list.touch_down(each("a", "b"), at(200, 1000))
   list.touch_move(at(195, 1050, y: 30))
   expect list.gesture() == :scrolling and list.open is none
@@ -34,7 +42,7 @@ test "scrolling from any row closes the open one, and opens none" {
 test "a swipe that's canceled or turns vertical leaves the row as it was" {
   var list = new_inbox()
   was_open = each(false, true)
-  if was_open { slow_swipe(edit list, "a", 300, 190, 0) }
+  if was_open { open_row(edit list, "a") }
   list.touch_down("a", at(200, 1000))
   list.touch_move(at(80, 1100))
   if each(false, true) {
@@ -61,8 +69,7 @@ test "a zigzag opens nothing if it's as tall as it ends up across" {
 }
 
 test "a swipe that shuts an open row never shows its other side, even after a rest" {
-  var list = new_inbox(250ms)
-  slow_swipe(edit list, "a", 300, 190, 0)
+  var list = opened(250ms)
   list.touch_down("a", at(20, 1000))
   for report in steady([at(20, 1000), at(200, 1300), at(200, 1600), at(350, 1900)]) {
     list.touch_move(report)
@@ -88,14 +95,13 @@ test "a finger that lands again starts over" {
   var list = new_inbox()
   list.touch_down("a", at(300, 0))
   list.touch_move(at(190, 100))
-  slow_swipe(edit list, "b", 300, 190, 1000)
+  open_row(edit list, "b", 1000)
   expect offsets(list) == [0, -144, 0]
 }
 
 test "closing the list, or touching a row that isn't in it, closes the open row" {
-  var list = new_inbox()
-  slow_swipe(edit list, "a", 300, 190, 0)
-  if each(false, true) { list.close(1s) } else { slow_swipe(edit list, "z", 300, 190, 1000) }
+  var list = opened()
+  if each(false, true) { list.close(1s) } else { open_row(edit list, "z", 1000) }
   expect offsets(list) == [0, 0, 0] and list.view("z") is none
 }
 
@@ -111,8 +117,7 @@ test "a swipe stays with its row when the list reorders" {
 }
 
 test "a row that goes, changes width or loses its open side closes, and lets go of the finger" {
-  var list = new_inbox()
-  slow_swipe(edit list, "a", 300, 190, 0)
+  var list = opened()
   list.touch_down("a", at(200, 1000))
   list.touch_move(at(150, 1100))
   a = mail("a")
@@ -122,8 +127,7 @@ test "a row that goes, changes width or loses its open side closes, and lets go 
 }
 
 test "rows that share a key are refused, and nothing changes" {
-  var list = new_inbox()
-  slow_swipe(edit list, "a", 300, 190, 0)
+  var list = opened()
   expect list.set_rows(mails(["x", "y", "z", "y"])) fails DuplicateKey { first: 1, second: 3 }
   expect offsets(list) == [-144, 0, 0]
 }
@@ -133,7 +137,7 @@ test "flick_speed says which short swipes open a row, and which close it" {
   var list = Inbox.new(Settings { flick_speed: 100, animation: 0s })
   list.set_rows(mails(["a"]))
   was_open = each(false, true)
-  if was_open { slow_swipe(edit list, "a", 300, 190, 0) }
+  if was_open { open_row(edit list, "a") }
   drag_through(edit list, "a", [at(100, 1000), at(if was_open { 120 } else { 80 }, 1000 + ms)])
   expect (list.open is not none) == (was_open != is_flick)
 }
@@ -149,8 +153,7 @@ test "slop says whether a finger twitched or flicked back" {
 }
 
 test "a flick back closes an open row, even if it ends where the finger landed" {
-  var list = new_inbox()
-  slow_swipe(edit list, "a", 300, 190, 0)
+  var list = opened()
   list.touch_down("a", at(200, 1000))
   list.touch_move(at(100, 1200))
   list.touch_move(at(100, 1500))

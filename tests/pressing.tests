@@ -1,5 +1,5 @@
 import swipe { Row, Settings }
-import ./inbox { at, drag_through, five_rows, mail, offsets, slow_swipe, tap_row }
+import ./inbox { at, drag_through, five_rows, mail, offsets, open_row, tap_row }
 
 const pressing = Settings { long_press: 500ms }
 
@@ -62,7 +62,7 @@ test "a finger that rests on a selected row is a tap" {
 
 test "a finger that lands while a row is open selects nothing" {
   var list = five_rows([], pressing)
-  slow_swipe(edit list, "b", 300, 190, 0)
+  open_row(edit list, "b")
   drag_through(edit list, each("a", "b"), [at(100, 1000), at(100, 3000)])
   expect list.selection().is_empty() and list.open is none
 }

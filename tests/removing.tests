@@ -1,6 +1,7 @@
 import swipe { Action, Removal, Row, Settings }
 import ./inbox {
-  Inbox, at, commands_by, heights, mail, mails, new_inbox, offsets, slow_swipe, swipe_away,
+  Inbox, at, commands_by, heights, mail, mails, new_inbox, offsets, open_row, slow_swipe,
+  swipe_away,
 }
 
 test "a long swipe runs an action that keeps its row at once, and closes the row" {
@@ -166,7 +167,7 @@ test "a quick flick only opens the row, even if a slow frame holds up its report
 
 test "a steady flick destroys nothing, even on an open row or after a rest" {
   var list = new_inbox()
-  if each(false, true) { slow_swipe(edit list, "a", 300, 190, 0) }
+  if each(false, true) { open_row(edit list, "a") }
   start = each(1000, 3000)
   length = each(60, 150, 199)
   pixels_per_ms = each(1, 2, 5)
@@ -192,7 +193,7 @@ test "a flick back calls off a removal, even just after the finger wavered" {
 
 test "a flick destroys nothing after a resting finger has rolled just out of the slop" {
   var list = new_inbox()
-  slow_swipe(edit list, "a", 300, 190, 0)
+  open_row(edit list, "a")
   list.touch_down("a", at(200, 1000))
   list.touch_move(at(189, 1100))
   for ms in 10..150 by 10 { list.touch_move(at(i32(189 - ms), 3000 + ms)) }
@@ -213,7 +214,7 @@ test "a flick from rest destroys nothing, wherever the swipe had stopped short" 
   trembles: List<Tremble>,
 ) {
   var list = new_inbox(), ms = 1000
-  if each(false, true) { slow_swipe(edit list, "a", 300, 190, 0) }
+  if each(false, true) { open_row(edit list, "a") }
   list.touch_down("a", at(200, ms))
   list.touch_move(at(189, ms))
   for (x, lapse) in path {

@@ -1,5 +1,5 @@
 import swipe { Row }
-import ./inbox { at, five_rows, mail, mails, slow_swipe, tap_row }
+import ./inbox { at, five_rows, mail, mails, open_row, tap_row }
 
 test "the selection is read in the list's order, and shows in the views" {
   var list = five_rows(["d", "a", "b", "a"])
@@ -13,7 +13,7 @@ test "the selection is read in the list's order, and shows in the views" {
 
 test "selecting leaves the open row and the finger alone" {
   var list = five_rows([])
-  slow_swipe(edit list, "b", 300, 190, 0)
+  open_row(edit list, "b")
   list.touch_down("b", at(100, 1000))
   list.select(each("a", "b"))
   list.deselect("b")
@@ -61,7 +61,7 @@ test "a tap goes by the selection when it lifts" {
 
 test "a tap that closes a row doesn't change the selection" {
   var list = five_rows(["a", "b"])
-  slow_swipe(edit list, "b", 300, 190, 0)
+  open_row(edit list, "b")
   expect tap_row(edit list, each("a", "b", "c"), 1000) is none
   expect list.open is none and list.selection() == ["a", "b"]
   expect list.take_cues() == [:opened("b")]

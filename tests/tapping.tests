@@ -1,12 +1,5 @@
 import ./inbox {
-  Inbox, at, commands_by, drag_through, heights, mails, new_inbox, offsets, slow_swipe,
-}
-
-// Row "a" rests open, with flag from 216 to 288, and delete from there to 360.
-fn opened() -> Inbox {
-  var list = new_inbox()
-  slow_swipe(edit list, "a", 300, 190, 0)
-  list
+  Inbox, at, commands_by, drag_through, flicked_open, heights, mails, new_inbox, offsets, opened,
 }
 
 fn tap(edit list: Inbox, key: Str, x: i32, ms: Int) -> Text? {
@@ -91,22 +84,17 @@ test "a finger that lands again without lifting presses what it saw" {
   expect commands_by(edit list, 9000).join(", ") == command
 }
 
-// Row "a" slides open from 40 ms to 290 ms. Flag passes under x 325, and then delete stops there.
-fn flicked_open() -> Inbox {
-  var list = new_inbox(250ms)
-  drag_through(edit list, "a", [at(340, 0), at(300, 40)])
-  list
-}
-
 test "a tap on a row that's sliding open presses the button that's passing" {
-  var list = flicked_open()
+  // Flag passes under x 325, and then delete stops there.
+  var list = flicked_open(new_inbox(250ms))
   list.advance(each(40ms, 50ms))
   expect tap(edit list, "a", 325, 50) is none
   expect commands_by(edit list, 9000) == ["flag a"]
 }
 
 test "a late tap on a row that was still sliding open only closes it" {
-  var list = flicked_open()
+  // The row slides from 40 ms to 290 ms. Flag passes under x 325, and then delete stops there.
+  var list = flicked_open(new_inbox(250ms))
   (frame, ms) = each((90ms, 50), (1040ms, 50), (1040ms, 289))
   list.advance(frame)
   expect tap(edit list, "a", 325, ms) is none
@@ -114,7 +102,7 @@ test "a late tap on a row that was still sliding open only closes it" {
 }
 
 test "a late tap on a row that was at rest presses its button" {
-  var list = flicked_open()
+  var list = flicked_open(new_inbox(250ms))
   list.advance(1040ms)
   list.touch_down("a", at(325, each(290, 1000)))
   list.touch_up(at(325, 1060))
@@ -122,7 +110,7 @@ test "a late tap on a row that was at rest presses its button" {
 }
 
 test "a late tap presses nothing on a row that was held, or was sliding back from a swipe" {
-  var list = flicked_open()
+  var list = flicked_open(new_inbox(250ms))
   list.touch_down("a", at(100, 1000))
   list.touch_move(at(194, 1100))
   if each(false, true) { list.touch_cancel(at(194, 1200)) }
