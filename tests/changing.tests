@@ -2,8 +2,8 @@
 import random
 import swipe { Action, OpenRow, Row, Settings, Touch }
 import ./inbox {
-  Inbox, Verb, actions, at, change, commands_by, drag_through, five_rows, mail, new_inbox, offsets,
-  opened, steady, tap_row, with_left, with_right,
+  Inbox, Verb, actions, at, change, commands_by, drag_through, five_rows, long_swipe_part, mail,
+  move_through, new_inbox, offsets, opened, tap_row, with_left, with_right,
 }
 
 fn offset_at(edit list: Inbox, ms: Int) -> Int {
@@ -161,19 +161,10 @@ test "a tap on a row that's sliding shut is canceled if that side loses its acti
   expect (list.touch_up(at(100, 1080)) is none) == is_canceled
 }
 
-// The part of the long swipe that comes after one time, up to another. It lands on row "a" at 0,
-// and goes steadily from 340 to 40, which it reaches at 500.
-fn swipe_on(edit list: Inbox, after: Int, until: Int) {
-  if after == 0 { list.touch_down("a", at(340, 0)) }
-  for report in steady([at(340, 0), at(40, 500)]) {
-    if after * 1ms < report.time <= until * 1ms { list.touch_move(report) }
-  }
-}
-
 // The long swipe holds row "a" at -290, with delete armed.
 fn armed() -> Inbox {
   var list = new_inbox(250ms)
-  swipe_on(edit list, 0, 500)
+  long_swipe_part(edit list, "a")
   expect list.take_cues() == [:armed("a")]
   list
 }
@@ -195,9 +186,9 @@ const four_buttons = with_right([:delete, :flag, :snooze, :move])
 
 test "more buttons put the threshold out of a swipe's reach" {
   var list = new_inbox(250ms)
-  swipe_on(edit list, 0, 100)
+  long_swipe_part(edit list, "a", until: 100)
   change(edit list, 100, four_buttons)
-  swipe_on(edit list, 100, 500)
+  long_swipe_part(edit list, "a", after: 100)
   expect offsets(list)[0] == -290
   list.touch_up(at(40, 700))
   expect list.take_cues() == [:opened("a")] and offset_at(edit list, 950) == -288
@@ -219,7 +210,7 @@ test "a swipe goes by a nearer threshold from its next report, and has to be hel
     each((four_buttons, i32(40)), (with_right([:delete, :flag, :snooze, :move, :clear]), i32(-100)))
   var list = new_inbox(250ms)
   change(edit list, 0, wide)
-  swipe_on(edit list, 0, 500)
+  long_swipe_part(edit list, "a")
   list.touch_move(at(x, 510))
   offset = offsets(list)[0]
   change(edit list, 600, mail("a"))
@@ -246,10 +237,10 @@ test "a swipe is canceled if its side loses its actions, or its row changes widt
 
 test "a swipe keeps its group, and a waiting removal keeps its action and its deadline" {
   var list = five_rows(["a", "b"])
-  swipe_on(edit list, 0, 300)
+  long_swipe_part(edit list, "a", until: 300)
   unread = with_left([:mark_unread])
   list.set_rows([unread, Row { ..unread, key: "b" }])
-  swipe_on(edit list, 300, 500)
+  long_swipe_part(edit list, "a", after: 300)
   list.touch_up(at(40, 700))
   expect offers(list) == ["a: a b until 5700"]
   list.advance(1s)
@@ -290,7 +281,7 @@ test "a swipe runs nothing if its main action is replaced while it's past the th
 
   var list = new_inbox(250ms)
   change(edit list, 0, with_main(before))
-  swipe_on(edit list, 0, 500)
+  long_swipe_part(edit list, "a")
   change(edit list, 600, with_main(after))
   expect list.gesture() == :swiping and not list.views()[0].is_armed
   expect list.take_cues() == if before.needs_tap { [] } else { [:armed("a"), :disarmed("a")] }
@@ -305,10 +296,10 @@ test "a swipe runs nothing if its main action is replaced while it's past the th
 test "a swipe runs a new main action that came before it got to the threshold" {
   var list = new_inbox(250ms)
   ms = each(10, 100, 310)
-  swipe_on(edit list, 0, ms)
+  long_swipe_part(edit list, "a", until: ms)
   verb = each(Verb.snooze, :clear)
   change(edit list, ms, with_right([verb, :flag]))
-  swipe_on(edit list, ms, 500)
+  long_swipe_part(edit list, "a", after: ms)
   list.touch_up(at(40, 700))
   expect list.take_cues() == [:armed("a"), :committed("a")]
   expect commands_by(edit list, 700) == ["{verb} a"]
@@ -319,7 +310,7 @@ test "a finger gets to a new main action by coming back from the threshold, and 
   (back, has_run) = each((i32(166), false), (i32(167), true))
   var list = armed()
   change(edit list, 600, with_right([:clear, :flag]))
-  for report in steady([at(40, 600), at(back, 900), at(100, 1200)]) { list.touch_move(report) }
+  move_through(edit list, [at(40, 600), at(back, 900), at(100, 1200)])
   list.touch_up(at(100, 1500))
   expect commands_by(edit list, 9000) == if has_run { ["clear a"] } else { [] }
 }
@@ -348,9 +339,9 @@ test "a quick flick doesn't run a destructive action that takes a harmless one's
 test "late reports don't swipe to a main action that came after them" {
   var list = new_inbox(250ms)
   ms = each(10, 100)
-  swipe_on(edit list, 0, ms)
+  long_swipe_part(edit list, "a", until: ms)
   change(edit list, 600, with_right([each(Verb.snooze, :clear), :flag]))
-  swipe_on(edit list, ms, 500)
+  long_swipe_part(edit list, "a", after: ms)
   list.touch_up(at(40, each(590, 700)))
   expect list.take_cues() == [:opened("a")] and list.flush() == []
 }

@@ -1,7 +1,7 @@
 // Swipes that pick up a row as it slides shut.
 import swipe { OpenRow, Row }
 import ./inbox {
-  Inbox, at, commands_by, drag_through, mail, new_inbox, offsets, slow_swipe, steady,
+  Inbox, at, commands_by, drag_through, mail, move_through, new_inbox, offsets, slow_swipe, steady,
 }
 
 // Row "a" has been marked read, and slides shut from 240 at 300 ms to 0 at 550 ms.
@@ -119,7 +119,7 @@ test "only what a swipe does on its new side counts" {
   var list = just_read()
   list.touch_down("a", at(250, 300))
   list.touch_move(at(239, 300))
-  for report in steady([at(239, 300), at(350, 600)]) { list.touch_move(report) }
+  move_through(edit list, [at(239, 300), at(350, 600)])
   expect list.view("a")?.is_armed == true
   list.touch_move(at(i32(x), 610))
   expect list.view("a")?.is_armed == false and offsets(list) == [x, 0, 0]

@@ -1,23 +1,7 @@
 import swipe { Action, Removal, Row, Settings }
 import ./inbox {
-  Inbox, Verb, at, change, commands_by, drag_through, five_rows, heights, mail, mails, offsets,
-  open_row, steady, swipe_away, tap_row,
-}
-
-// Goes from 340 at 0 to 40 at 500, and lifts at 700. `change` comes at 300.
-fn long_swipe_with(edit list: Inbox, key: Str, change: fn(edit Inbox)) {
-  list.touch_down(key, at(340, 0))
-  for report in steady([at(340, 0), at(40, 500)]) {
-    list.touch_move(report)
-    if report.time == 300ms { change(edit list) }
-    expect list.views().all(row => row.key == key or row.offset == 0)
-  }
-
-  list.touch_up(at(40, 700))
-}
-
-fn long_swipe(edit list: Inbox, key: Str) {
-  long_swipe_with(edit list, key, _ => {})
+  Inbox, Verb, at, commands_by, drag_through, five_rows, heights, long_swipe, long_swipe_part, mail,
+  mails, offsets, open_row, tap_row,
 }
 
 fn offers(list: Inbox) -> List<Text> {
@@ -62,25 +46,25 @@ test "a group is undone or delivered whole, even with a row left out" {
 
 test "the group is the rows that stayed selected, in the order at the lift" {
   var list = five_rows(["a", "b", "c", "d"])
-  long_swipe_with(edit list, "b", changed => {
-    changed.set_rows(mails(["e", "d", "c", "b"])) catch _ { panic("the keys differ") }
-    changed.select("e")
-    changed.deselect("c")
-    changed.select("c")
-    changed.select("d")
-  })
-
+  long_swipe_part(edit list, "b", until: 300)
+  list.set_rows(mails(["e", "d", "c", "b"]))
+  list.select("e")
+  list.deselect("c")
+  list.select("c")
+  list.select("d")
+  long_swipe_part(edit list, "b", after: 300)
+  list.touch_up(at(40, 700))
   expect offers(list) == ["b: d b until 5700"] and list.selection() == ["e", "c"]
 }
 
 test "a touched row that has left its group is acted on alone" {
   var list = five_rows(["a", "b", "c", "d"])
   is_selected_again = each(false, true)
-  long_swipe_with(edit list, "b", changed => {
-    changed.deselect("b")
-    if is_selected_again { changed.select("b") }
-  })
-
+  long_swipe_part(edit list, "b", until: 300)
+  list.deselect("b")
+  if is_selected_again { list.select("b") }
+  long_swipe_part(edit list, "b", after: 300)
+  list.touch_up(at(40, 700))
   expect offers(list) == ["b: b until 5700"] and list.selection() == ["a", "c", "d"]
 }
 
@@ -168,7 +152,7 @@ test "a late swipe doesn't reach a row that was selected after it landed" {
   var list = five_rows(["a", "b"])
   list.advance(1s)
   list.select("c")
-  swipe_away(edit list, "b", 500)
+  long_swipe(edit list, "b", 100)
   expect offers(list) == ["b: a b until 6000"] and list.selection() == ["c"]
 }
 
@@ -178,6 +162,6 @@ test "a late swipe does reach the rows that earlier touches selected" {
   list.advance(2s)
   list.touch_up(at(100, 600))
   tap_row(edit list, "b", 700)
-  swipe_away(edit list, "b", 800)
+  long_swipe(edit list, "b", 800)
   expect offers(list) == ["b: a b until 7000"]
 }

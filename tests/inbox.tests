@@ -100,10 +100,15 @@ pub fn move_through(edit list: Inbox, points: [Touch]) {
   for report in steady(points) { list.touch_move(report) }
 }
 
-// Lands at the first point, goes steadily through the others, and lifts at the last.
-pub fn drag_through(edit list: Inbox, key: Str, points: [Touch]) -> ignorable Text? {
+// Lands at the first point, and goes steadily through the others. The finger stays down.
+pub fn land_and_move(edit list: Inbox, key: Str, points: [Touch]) {
   list.touch_down(key, points[0])
   move_through(edit list, points)
+}
+
+// Like `land_and_move`, but the finger lifts at the last point.
+pub fn drag_through(edit list: Inbox, key: Str, points: [Touch]) -> ignorable Text? {
+  land_and_move(edit list, key, points)
   list.touch_up(points[points.size - 1])
 }
 
@@ -128,6 +133,29 @@ pub fn flicked_open(take list: Inbox) -> Inbox {
   list
 }
 
+// The long swipe runs the right side's main action. It lands at x 340, goes steadily to x 40 in
+// 500 ms, and lifts there 700 ms after it landed.
+pub fn long_swipe(edit list: Inbox, key: Str, start_ms: Int = 0) {
+  long_swipe_part(edit list, key, start_ms: start_ms)
+  list.touch_up(at(40, start_ms + 700))
+}
+
+// The part of the long swipe between two times, which count from its landing. The finger stays
+// down, and no other row may slide with it.
+pub fn long_swipe_part(
+  edit list: Inbox,
+  key: Str,
+  after: Int = 0,
+  until: Int = 500,
+  start_ms: Int = 0,
+) {
+  if after == 0 { list.touch_down(key, at(340, start_ms)) }
+  for report in steady([at(340, start_ms), at(40, start_ms + 500)])[after / 10..until / 10] {
+    list.touch_move(report)
+    expect list.views().all(row => row.key == key or row.offset == 0)
+  }
+}
+
 // What has come of a drag, such as "runs clear", "opens right" or "closes". It takes the commands.
 pub fn outcome(edit list: Inbox) -> Text {
   var parts = list.flush().map(command => "runs {command.action}")
@@ -143,11 +171,6 @@ pub fn tap_row(edit list: Inbox, key: Str, ms: Int, x: i32 = 100) -> ignorable T
 pub fn offsets(list: Inbox) -> List<Int> { list.views().map(row => row.offset) }
 
 pub fn heights(list: Inbox) -> List<Int> { list.views().map(row => Int(row.height)) }
-
-// Deletes a row by a long swipe, which ends 300 ms after it starts.
-pub fn swipe_away(edit list: Inbox, key: Str, start_ms: Int) {
-  slow_swipe(edit list, key, 340, 40, start_ms)
-}
 
 // The commands that have come by this time.
 pub fn commands_by(edit list: Inbox, ms: Int) -> List<Text> {

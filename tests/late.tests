@@ -2,14 +2,14 @@
 import random
 import swipe { Row }
 import ./inbox {
-  Verb, actions, any_buttons, at, change, drag_through, flicked_open, inbox_with, mail,
+  Verb, actions, any_buttons, at, change, drag_through, flicked_open, inbox_with, long_swipe, mail,
   move_through, outcome, with_right,
 }
 
 test "a late swipe doesn't run a main action that came after it" {
   var list = inbox_with([:flag])
   change(edit list, 800, with_right([:clear, :flag]))
-  drag_through(edit list, "a", [at(340, 0), at(40, 500), at(40, 700)])
+  long_swipe(edit list, "a")
   expect outcome(edit list) == "opens right"
 }
 
@@ -22,7 +22,7 @@ test "nor does a late flick, though a late swipe runs the other side's, which st
     expect outcome(edit list) == "opens left"
   } else {
     change(edit list, 800, row)
-    drag_through(edit list, "a", [at(340, 0), at(40, 500), at(40, 700)])
+    long_swipe(edit list, "a")
     expect outcome(edit list) == "runs clear"
   }
 }
@@ -54,7 +54,7 @@ test "a late swipe runs its main action just if that has been there ever since" 
     if row.key != "a" or row.right.first()?.id != main { has_stayed = false }
   }
 
-  drag_through(edit list, "a", [at(340, 0), at(40, 500), at(40, 700)])
+  long_swipe(edit list, "a")
   expect list.flush().map(command => command.action) == if has_stayed { [main] } else { [] }
 }
 

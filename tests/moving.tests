@@ -1,6 +1,6 @@
 import swipe { Row }
 import ./inbox {
-  Inbox, at, commands_by, heights, mail, mails, new_inbox, offsets, opened, slow_swipe, swipe_away,
+  Inbox, at, commands_by, heights, long_swipe, mail, mails, new_inbox, offsets, opened, slow_swipe,
 }
 
 // Row "a" at each of these times, as its offset, its height and its buttons' widths.
@@ -40,7 +40,7 @@ test "a removal that isn't the main action slides out over all the buttons" {
 
 test "an undone or restored row grows back" {
   var list = new_inbox(200ms)
-  swipe_away(edit list, "a", 0)
+  long_swipe(edit list, "a")
   if each(false, true) {
     _ = list.flush()
     expect list.restore("a", 1s)
@@ -53,10 +53,10 @@ test "an undone or restored row grows back" {
 
 test "an undo during the collapse turns it around without a jump" {
   var list = new_inbox(200ms)
-  swipe_away(edit list, "a", 0)
-  before = film(edit list, [350])
-  expect list.undo("a", 350ms)
-  expect film(edit list, [350, 550]) == before + ["0 60 []"]
+  long_swipe(edit list, "a")
+  before = film(edit list, [750])
+  expect list.undo("a", 750ms)
+  expect film(edit list, [750, 950]) == before + ["0 60 []"]
 }
 
 test "a finger can catch a row as it slides" {
@@ -78,7 +78,7 @@ test "the buttons of a row that's closing can't be pressed" {
 
 test "a row that narrows as it slides stays inside its width" {
   var list = new_inbox(200ms)
-  swipe_away(edit list, "a", 0)
+  long_swipe(edit list, "a")
   list.set_rows([Row { ..mail("a"), width: 100 }])
   expect offsets(list) == [-100]
 }
@@ -102,21 +102,21 @@ test "an open row whose actions change eases to its new buttons" {
 
 test "a new row doesn't inherit the collapse of one that had its key" {
   var list = new_inbox(200ms)
-  swipe_away(edit list, "a", 0)
+  long_swipe(edit list, "a")
   if each(false, true) { list.set_rows([]) }
   expect list.flush().size == 1
   list.set_rows([])
   list.set_rows(mails(["a"]))
-  expect film(edit list, [300, 400]) == ["0 60 []", "0 60 []"]
+  expect film(edit list, [700, 800]) == ["0 60 []", "0 60 []"]
 }
 
 test "a row that's undone while it's filtered out doesn't go on collapsing" {
   var list = new_inbox(200ms)
-  swipe_away(edit list, "a", 0)
+  long_swipe(edit list, "a")
   list.set_rows([])
-  expect list.undo("a", 350ms) and list.next_wake() is none
+  expect list.undo("a", 750ms) and list.next_wake() is none
   list.set_rows(mails(["a"]))
-  expect film(edit list, [350, 490]) == ["0 60 []", "0 60 []"]
+  expect film(edit list, [750, 890]) == ["0 60 []", "0 60 []"]
 }
 
 test "the list says when it next needs the time" {

@@ -1,15 +1,14 @@
 // Swipes on an open row whose buttons then take more or less room.
 import random
 import ./inbox {
-  Inbox, Verb, any_buttons, at, change, flicked_open, inbox_with, move_through, offsets, outcome,
-  with_right,
+  Inbox, Verb, any_buttons, at, change, flicked_open, inbox_with, land_and_move, move_through,
+  offsets, outcome, with_right,
 }
 
 // A finger at x 110 has held the row at -224 since 2300.
 fn swiped_further(right: [Verb]) -> Inbox {
   var list = flicked_open(inbox_with(right))
-  list.touch_down("a", at(200, 2000))
-  move_through(edit list, [at(200, 2000), at(110, 2300)])
+  land_and_move(edit list, "a", [at(200, 2000), at(110, 2300)])
   expect offsets(list)[0] == -224
   list
 }

@@ -1,7 +1,7 @@
 import swipe { Action, Removal, Row, Settings }
 import ./inbox {
-  Inbox, at, commands_by, heights, mail, mails, new_inbox, offsets, open_row, slow_swipe,
-  swipe_away,
+  Inbox, at, commands_by, heights, long_swipe, mail, mails, new_inbox, offsets, open_row,
+  slow_swipe,
 }
 
 test "a long swipe runs an action that keeps its row at once, and closes the row" {
@@ -11,35 +11,35 @@ test "a long swipe runs an action that keeps its row at once, and closes the row
     Row { ..mail("b"), right: [Action { id: :clear, effect: :destructive }] },
   ])
   slow_swipe(edit list, "a", 20, 300, 0)
-  swipe_away(edit list, "b", 1000)
-  expect commands_by(edit list, 1300) == ["mark_read a", "clear b"]
+  long_swipe(edit list, "b", 1000)
+  expect commands_by(edit list, 1700) == ["mark_read a", "clear b"]
   expect commands_by(edit list, 9000).is_empty()
   expect offsets(list) == [0, 0] and heights(list) == [60, 60] and list.undo_offers().is_empty()
 }
 
 test "a removed row collapses, and its removal is delivered once, when the grace period ends" {
   var list = new_inbox()
-  swipe_away(edit list, "b", 0)
+  long_swipe(edit list, "b")
   expect list.undo_offers()
-    == [Removal { key: "b", action: :delete, deadline: 5300ms, keys: Frozen.of(["b"]) }]
-  expect commands_by(edit list, 5299).is_empty() and heights(list) == [60, 0, 60]
-  expect commands_by(edit list, 5300) == ["delete b"]
+    == [Removal { key: "b", action: :delete, deadline: 5700ms, keys: Frozen.of(["b"]) }]
+  expect commands_by(edit list, 5699).is_empty() and heights(list) == [60, 0, 60]
+  expect commands_by(edit list, 5700) == ["delete b"]
   expect commands_by(edit list, 99_000).is_empty() and list.undo_offers().is_empty()
 }
 
 test "undo brings a row back, and leaves the other removals alone" {
   var list = new_inbox()
-  swipe_away(edit list, "a", 0)
-  swipe_away(edit list, "b", 1000)
-  expect list.undo("a", 5299ms)
-  expect not list.undo("a", 5299ms) and not list.undo("c", 5299ms)
+  long_swipe(edit list, "a")
+  long_swipe(edit list, "b", 1000)
+  expect list.undo("a", 5699ms)
+  expect not list.undo("a", 5699ms) and not list.undo("c", 5699ms)
   expect commands_by(edit list, 9000) == ["delete b"] and heights(list) == [60, 0, 60]
 }
 
 test "a late undo is refused, whether or not the removal has been taken" {
   var list = new_inbox()
-  swipe_away(edit list, "a", 0)
-  expect not list.undo("a", 5300ms) and list.undo_offers().is_empty()
+  long_swipe(edit list, "a")
+  expect not list.undo("a", 5700ms) and list.undo_offers().is_empty()
   expect commands_by(edit list, 0) == ["delete a"]
   expect not list.undo("a", 1s)
 }
@@ -70,11 +70,11 @@ test "an undo that was pressed in time is refused once the removal is handed ove
 
 test "removing a row again after an undo starts a new grace period" {
   var list = new_inbox()
-  swipe_away(edit list, "a", 0)
+  long_swipe(edit list, "a")
   expect list.undo("a", 1s)
-  swipe_away(edit list, "a", 2000)
-  expect commands_by(edit list, 7299).is_empty()
-  expect commands_by(edit list, 7300) == ["delete a"]
+  long_swipe(edit list, "a", 2000)
+  expect commands_by(edit list, 7699).is_empty()
+  expect commands_by(edit list, 7700) == ["delete a"]
 }
 
 test "a removal is for the row first touched, however the list changes" {
@@ -104,7 +104,7 @@ test "a swipe carries on through deliveries, an undo, a restore and a second fin
 
 test "a row that's filtered out and back during its grace period is still collapsed" {
   var list = new_inbox()
-  swipe_away(edit list, "a", 0)
+  long_swipe(edit list, "a")
   list.set_rows([])
   list.set_rows(mails(["a"]))
   expect commands_by(edit list, 1000).is_empty() and heights(list) == [0]
@@ -112,17 +112,17 @@ test "a row that's filtered out and back during its grace period is still collap
 
 test "a removed row can't be removed again while the caller still lists it" {
   var list = new_inbox()
-  swipe_away(edit list, "a", 0)
-  swipe_away(edit list, "a", 1000)
+  long_swipe(edit list, "a")
+  long_swipe(edit list, "a", 1000)
   expect commands_by(edit list, 6000) == ["delete a"]
   list.set_rows(mails(["a", "b"]))
-  swipe_away(edit list, "a", 7000)
+  long_swipe(edit list, "a", 7000)
   expect commands_by(edit list, 99_000).is_empty() and heights(list) == [0, 60]
 }
 
 test "a key that was dropped can come back as a new row" {
   var list = new_inbox()
-  swipe_away(edit list, "a", 0)
+  long_swipe(edit list, "a")
   is_dropped_first = each(false, true)
   if is_dropped_first { list.set_rows([]) }
   expect commands_by(edit list, 6000) == ["delete a"]
@@ -133,7 +133,7 @@ test "a key that was dropped can come back as a new row" {
 
 test "restore only brings back a row whose removal was delivered" {
   var list = new_inbox()
-  swipe_away(edit list, "a", 0)
+  long_swipe(edit list, "a")
   expect not list.restore("a", 1s) and not list.restore("b", 1s)
   expect commands_by(edit list, 6000) == ["delete a"]
   expect list.restore("a", 7s)
@@ -143,8 +143,8 @@ test "restore only brings back a row whose removal was delivered" {
 test "flush delivers everything, even with an endless grace period" {
   var list = Inbox.new(Settings { grace: Duration.from_seconds(Int.max_value()) })
   list.set_rows(mails(["a", "b"]))
-  swipe_away(edit list, "b", 0)
-  swipe_away(edit list, "a", 1000)
+  long_swipe(edit list, "b")
+  long_swipe(edit list, "a", 1000)
   expect list.flush().map(command => command.key) == ["b", "a"]
   expect list.flush().is_empty() and not list.undo("a", 2s)
 }
@@ -152,8 +152,8 @@ test "flush delivers everything, even with an endless grace period" {
 test "with no grace period, a removal comes at once" {
   var list = Inbox.new(Settings { grace: 0s })
   list.set_rows(mails(["a"]))
-  swipe_away(edit list, "a", 0)
-  expect list.undo_offers().is_empty() and commands_by(edit list, 300) == ["delete a"]
+  long_swipe(edit list, "a")
+  expect list.undo_offers().is_empty() and commands_by(edit list, 700) == ["delete a"]
 }
 
 test "a quick flick only opens the row, even if a slow frame holds up its reports" {

@@ -1,17 +1,13 @@
 // Flicks that start from a rest.
 import random
-import ./inbox { Inbox, Verb, at, change, inbox_with, move_through, outcome, with_right }
-
-// Lands on row "a" at x 340 at 0, and goes steadily to this x, which it reaches at 500.
-fn swiped_to(x: i32, right: [Verb]) -> Inbox {
-  var list = inbox_with(right)
-  list.touch_down("a", at(340, 0))
-  move_through(edit list, [at(340, 0), at(x, 500)])
-  list
+import ./inbox {
+  Inbox, Verb, at, change, inbox_with, land_and_move, long_swipe_part, move_through, outcome,
+  with_right,
 }
 
 test "a flick back after a silent rest calls off an armed action" {
-  var list = swiped_to(40, [:clear, :flag])
+  var list = inbox_with([:clear, :flag])
+  long_swipe_part(edit list, "a")
   move_through(edit list, [at(40, 1000), at(100, 1020)])
   list.touch_up(at(100, 1020))
   expect list.open is none and list.flush() == []
@@ -19,7 +15,8 @@ test "a flick back after a silent rest calls off an armed action" {
 }
 
 test "a twitch after a silent rest doesn't call it off" {
-  var list = swiped_to(40, [:clear, :flag])
+  var list = inbox_with([:clear, :flag])
+  long_swipe_part(edit list, "a")
   list.touch_move(at(48, 1010))
   list.touch_up(at(48, 1010))
   expect list.flush().map(command => command.action) == [:clear]
@@ -47,7 +44,8 @@ test "40 pixels back call a swipe off and fewer don't, however long the finger w
   lifts: FlickTicks,
 ) {
   main = each(Verb.clear, :delete, :snooze)
-  var list = swiped_to(40, [main, :flag])
+  var list = inbox_with([main, :flag])
+  long_swipe_part(edit list, "a")
   sets_off = 500 + 10 * rest
   if not is_silent { move_through(edit list, [at(40, 500), at(40, sets_off)]) }
   move_through(edit list, [at(40, sets_off), at(40 + way, sets_off + 10 * moves)])
@@ -83,8 +81,7 @@ test "a quick flick from a trembling rest only opens the row" {
   var list = inbox_with([:clear, :flag])
   (lift, expected) = each((1470, "opens right"), (1700, "runs clear"))
   tremble = List.filled_by(11, turn => at(if turn % 2 == 0 { 232 } else { 248 }, 300 + 100 * turn))
-  list.touch_down("a", at(340, 0))
-  move_through(edit list, [at(340, 0)] + tremble + [at(20, 1380)])
+  land_and_move(edit list, "a", [at(340, 0)] + tremble + [at(20, 1380)])
   list.touch_up(at(20, lift))
   expect outcome(edit list) == expected
 }
@@ -109,7 +106,8 @@ test "a quick flick destroys nothing, however the finger wandered within the slo
   lasts: Quick,
 ) {
   main = each(Verb.clear, :delete)
-  var list = swiped_to(place, [main, :flag]), x: i32 = place
+  var list = inbox_with([main, :flag]), x: i32 = place
+  land_and_move(edit list, "a", [at(340, 0), at(place, 500)])
   for tick in 1..=rest {
     x = place + wanders[tick % wanders.size]
     list.touch_move(at(x, 500 + 10 * tick))
@@ -121,7 +119,8 @@ test "a quick flick destroys nothing, however the finger wandered within the slo
 }
 
 test "a quick flick only opens the row, if a change left the resting finger short" {
-  var list = swiped_to(140, [:flag])
+  var list = inbox_with([:flag])
+  land_and_move(edit list, "a", [at(340, 0), at(140, 500)])
   (lasts, expected) = each((150, "opens right"), (400, "runs clear"))
   change(edit list, 600, with_right([:clear, :flag, :snooze]))
   flick_out(edit list, 140, 2000, moves: each(10, 5), lasts: lasts)
@@ -144,7 +143,8 @@ test "a quick flick from a rest short of the threshold destroys nothing, whateve
     gap = 20 + rng.below(300)
     x = i32(330 - gap)
     (others, first_threshold) = layouts[rng.below(4)]
-    var list = swiped_to(x, [mains[rng.below(3)]] + others), ms = 600, threshold = first_threshold
+    var list = inbox_with([mains[rng.below(3)]] + others), ms = 600, threshold = first_threshold
+    land_and_move(edit list, "a", [at(340, 0), at(x, 500)])
     for _ in 0..=rng.below(3) {
       if rng.below(3) == 0 { list.touch_move(at(x, ms)) }
       layout = layouts[rng.below(4)]
@@ -168,7 +168,8 @@ test "a quick flick from a rest short of the threshold destroys nothing, whateve
 }
 
 test "nor does it if the change comes just after the finger has set off" {
-  var list = swiped_to(140, [mains[each(0..3)]])
+  var list = inbox_with([mains[each(0..3)]])
+  land_and_move(edit list, "a", [at(340, 0), at(140, 500)])
   list.touch_move(at(118, 2010))
   change(edit list, 2010, with_right([:clear, :flag, :snooze]))
   (lasts, expected) = each((140, "opens right"), (200, "runs clear"))
