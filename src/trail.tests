@@ -58,14 +58,14 @@ test "a long drag keeps only its latest samples" {
   expect trail.samples.size == 101
 }
 
-type Spot = i32 where -40 <= it <= 40
+type NearSpot = i32 where -40 <= it <= 40
 type Leg = Int where 11 <= it <= 60
-type Lapse = Int where 1 <= it <= 40
+type ShortLapse = Int where 1 <= it <= 40
 
 test "nothing before the last turn changes the speed" (
-  earlier: List<(Spot, Lapse)>,
-  out: (Leg, Lapse),
-  back: (Leg, Lapse),
+  earlier: List<(NearSpot, ShortLapse)>,
+  out: (Leg, ShortLapse),
+  back: (Leg, ShortLapse),
 ) {
   sign = each(1, -1)
   var points = List<(i32, Int)>(), ms = 0

@@ -2,8 +2,8 @@
 import random
 import swipe { Action, OpenRow, Row, Settings, Touch }
 import ./inbox {
-  Inbox, Verb, actions, at, change, commands_by, drag_through, five_rows, long_swipe_part, mail,
-  move_through, new_inbox, offsets, opened, tap_row, with_left, with_right,
+  Inbox, Verb, actions, at, change, commands_by, delete, five_rows, just_read, long_swipe_part,
+  mail, move_through, new_inbox, offers, offsets, opened, tap_row, with_left, with_right,
 }
 
 fn offset_at(edit list: Inbox, ms: Int) -> Int {
@@ -169,10 +169,6 @@ fn armed() -> Inbox {
   list
 }
 
-fn offers(list: Inbox) -> List<Text> {
-  list.undo_offers().map(offer => "{offer.key}: {offer.keys.join(" ")} until {offer.deadline.ms()}")
-}
-
 test "an armed swipe carries on through a change that leaves it its action" {
   var list = armed()
   row = each(with_left([:mark_unread]), with_left([]), with_right([:delete, :unflag, :snooze]))
@@ -250,9 +246,7 @@ test "a swipe keeps its group, and a waiting removal keeps its action and its de
 }
 
 test "a swipe doesn't cross to a side that has lost its actions, even if they come back" {
-  var list = new_inbox(250ms)
-  drag_through(edit list, "a", [at(20, 0), at(270, 300)])
-  expect commands_by(edit list, 300) == ["mark_read a"]
+  var list = just_read()
   list.touch_down("a", at(340, 400))
   list.touch_move(at(328, 420))
   change(edit list, 420, with_right([]))
@@ -263,8 +257,6 @@ test "a swipe doesn't cross to a side that has lost its actions, even if they co
   list.touch_up(at(40, 1100))
   expect offsets(list)[0] == 0 and list.open is none and list.flush() == []
 }
-
-const delete = Action<Verb> { id: :delete, effect: :removal }
 
 fn with_main(main: Action<Verb>) -> Row<Text, Verb> {
   Row { ..mail("a"), right: [main] + actions([:flag]) }

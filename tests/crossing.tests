@@ -1,15 +1,8 @@
 // Swipes that pick up a row as it slides shut.
 import swipe { OpenRow, Row }
 import ./inbox {
-  Inbox, at, commands_by, drag_through, mail, move_through, new_inbox, offsets, slow_swipe, steady,
-}
-
-// Row "a" has been marked read, and slides shut from 240 at 300 ms to 0 at 550 ms.
-fn just_read() -> Inbox {
-  var list = new_inbox(250ms)
-  drag_through(edit list, "a", [at(20, 0), at(270, 300)])
-  expect commands_by(edit list, 300) == ["mark_read a"]
-  list
+  Lapse, Rest, Spot, at, commands_by, drag_through, just_read, mail, move_through, new_inbox,
+  offsets, slow_swipe, steady,
 }
 
 test "a swipe takes a row that's sliding shut through to its other side" {
@@ -56,15 +49,12 @@ test "a swipe keeps to its side if the row is only sliding back to its buttons" 
   expect offsets(list) == [0, 0, 0] and list.open is none and list.flush().is_empty()
 }
 
-type Spot = i32 where 0 <= it <= 360
-type Lapse = Int where 1 <= it <= 400
-type Delay = Int where 0 <= it <= 300
-type Rest = Int where 100 <= it <= 2000
+type SlideTime = Int where 0 <= it <= 300
 type Closer = close | perform | tap | flick_back
 
 test "a long swipe runs the other side's action, however and whenever the row was closed" (
   closer: Closer,
-  delay: Delay,
+  delay: SlideTime,
 ) {
   (sign, command) = each((i32(1), "delete a"), (i32(-1), "mark_read a"))
   var list = new_inbox(250ms)

@@ -1,11 +1,7 @@
 import swipe { Action, Removal, Row, Settings }
 import ./inbox {
-  Inbox, Verb, at, commands_by, drag_through, five_rows, heights, long_swipe, long_swipe_part, mail,
-  mails, offsets, open_row, tap_row,
-}
-
-fn offers(list: Inbox) -> List<Text> {
-  list.undo_offers().map(offer => "{offer.key}: {offer.keys.join(" ")} until {offer.deadline.ms()}")
+  Inbox, at, commands_by, delete, drag_through, five_rows, heights, long_swipe, long_swipe_part,
+  mail, mails, offers, offsets, open_row, tap_row,
 }
 
 fn without_three() -> Inbox {
@@ -67,8 +63,6 @@ test "a touched row that has left its group is acted on alone" {
   list.touch_up(at(40, 700))
   expect offers(list) == ["b: b until 5700"] and list.selection() == ["a", "c", "d"]
 }
-
-const delete = Action<Verb> { id: :delete, effect: :removal }
 
 // All five rows are selected, but only "a" and "b" have the usual Delete.
 fn mixed_rows() -> Inbox {

@@ -5,6 +5,13 @@ import swipe { Action, Effect, Row, Settings, Span, SwipeList, Touch }
 pub type Verb = mark_read | delete | flag | clear | mark_unread | unflag | snooze | move
 pub type Inbox = SwipeList<Text, Verb>
 
+// These are for generated tests: an x on the row, the ms between two reports, and the ms of a rest.
+pub type Spot = i32 where 0 <= it <= 360
+pub type Lapse = Int where 1 <= it <= 400
+pub type Rest = Int where 100 <= it <= 2000
+
+pub const delete = Action<Verb> { id: :delete, effect: :removal }
+
 // The left side opens to 72, and the right to 144.
 pub fn mail(key: Str) -> Row<Text, Verb> {
   Row {
@@ -12,7 +19,7 @@ pub fn mail(key: Str) -> Row<Text, Verb> {
     width: 360,
     height: 60,
     left: [Action { id: :mark_read, effect: :harmless }],
-    right: [Action { id: :delete, effect: :removal }, Action { id: :flag, effect: :harmless }],
+    right: [delete, Action { id: :flag, effect: :harmless }],
   }
 }
 
@@ -133,6 +140,14 @@ pub fn flicked_open(take list: Inbox) -> Inbox {
   list
 }
 
+// Row "a" has been marked read, and slides shut from 240 at 300 ms to 0 at 550 ms.
+pub fn just_read() -> Inbox {
+  var list = new_inbox(250ms)
+  drag_through(edit list, "a", [at(20, 0), at(270, 300)])
+  expect commands_by(edit list, 300) == ["mark_read a"]
+  list
+}
+
 // The long swipe runs the right side's main action. It lands at x 340, goes steadily to x 40 in
 // 500 ms, and lifts there 700 ms after it landed.
 pub fn long_swipe(edit list: Inbox, key: Str, start_ms: Int = 0) {
@@ -171,6 +186,11 @@ pub fn tap_row(edit list: Inbox, key: Str, ms: Int, x: i32 = 100) -> ignorable T
 pub fn offsets(list: Inbox) -> List<Int> { list.views().map(row => row.offset) }
 
 pub fn heights(list: Inbox) -> List<Int> { list.views().map(row => Int(row.height)) }
+
+// Each offer's touched row, all its rows and its deadline.
+pub fn offers(list: Inbox) -> List<Text> {
+  list.undo_offers().map(offer => "{offer.key}: {offer.keys.join(" ")} until {offer.deadline.ms()}")
+}
 
 // The commands that have come by this time.
 pub fn commands_by(edit list: Inbox, ms: Int) -> List<Text> {

@@ -1,7 +1,7 @@
 import swipe { DuplicateKey, OpenRow, Row, Settings }
 import ./inbox {
-  Inbox, Verb, at, drag_through, inbox_with, mail, mails, new_inbox, offsets, open_row, opened,
-  slow_swipe, steady,
+  Inbox, Lapse, Spot, Verb, at, drag_through, inbox_with, mail, mails, new_inbox, offsets, open_row,
+  opened, slow_swipe, steady,
 }
 
 test "a row follows the finger, and then rests open on its buttons" {
@@ -161,9 +161,7 @@ test "a flick back closes an open row, even if it ends where the finger landed" 
   expect offsets(list) == [0, 0, 0]
 }
 
-type Spot = i32 where 0 <= it <= 360
 type Stray = i32 where -200 <= it <= 200
-type Lapse = Int where 1 <= it <= 400
 
 test "a flick back closes the row and runs nothing, wherever the swipe has been" (
   path: List<(Spot, Stray, Lapse)>,

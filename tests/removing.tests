@@ -1,7 +1,7 @@
 import swipe { Action, Removal, Row, Settings }
 import ./inbox {
-  Inbox, at, commands_by, heights, long_swipe, mail, mails, new_inbox, offsets, open_row,
-  slow_swipe,
+  Inbox, Lapse, Rest, Spot, at, commands_by, heights, long_swipe, mail, mails, new_inbox, offsets,
+  open_row, slow_swipe,
 }
 
 test "a long swipe runs an action that keeps its row at once, and closes the row" {
@@ -202,9 +202,6 @@ test "a flick destroys nothing after a resting finger has rolled just out of the
   expect commands_by(edit list, 9000).is_empty() and list.take_cues() == [:opened("a")]
 }
 
-type Spot = i32 where 0 <= it <= 360
-type Lapse = Int where 1 <= it <= 400
-type Rest = Int where 100 <= it <= 2000
 type Tremble = i32 where -5 <= it <= 5
 
 test "a flick from rest destroys nothing, wherever the swipe had stopped short" (

@@ -135,7 +135,7 @@ const layouts: List<(List<Verb>, Int)> = [
   ([:flag, :move, :unflag], 320),
 ]
 
-const mains: List<Verb> = [:clear, :delete, :snooze]
+const main_verbs: List<Verb> = [:clear, :delete, :snooze]
 
 test "a quick flick from a rest short of the threshold destroys nothing, whatever changed" {
   var rng = random.new(each(1..=4)), left_short = 0
@@ -143,13 +143,15 @@ test "a quick flick from a rest short of the threshold destroys nothing, whateve
     gap = 20 + rng.below(300)
     x = i32(330 - gap)
     (others, first_threshold) = layouts[rng.below(4)]
-    var list = inbox_with([mains[rng.below(3)]] + others), ms = 600, threshold = first_threshold
+    var list = inbox_with([main_verbs[rng.below(3)]] + others)
+    var ms = 600
+    var threshold = first_threshold
     land_and_move(edit list, "a", [at(340, 0), at(x, 500)])
     for _ in 0..=rng.below(3) {
       if rng.below(3) == 0 { list.touch_move(at(x, ms)) }
       layout = layouts[rng.below(4)]
       threshold = layout.1
-      change(edit list, ms, with_right([mains[rng.below(2)]] + layout.0))
+      change(edit list, ms, with_right([main_verbs[rng.below(2)]] + layout.0))
       ms += rng.below(300)
     }
 
@@ -168,7 +170,7 @@ test "a quick flick from a rest short of the threshold destroys nothing, whateve
 }
 
 test "nor does it if the change comes just after the finger has set off" {
-  var list = inbox_with([mains[each(0..3)]])
+  var list = inbox_with([main_verbs[each(0..3)]])
   land_and_move(edit list, "a", [at(340, 0), at(140, 500)])
   list.touch_move(at(118, 2010))
   change(edit list, 2010, with_right([:clear, :flag, :snooze]))
