@@ -59,30 +59,6 @@ test "a row that lost the actions that it was showing stays shut when they come 
   expect list.open is none and list.take_cues() == []
 }
 
-test "a late tap doesn't press a button that came after it landed" {
-  var list = opened(250ms)
-  row = each(with_right([:delete, :unflag]), with_right([:flag, :delete]), with_right([:move]))
-  change(edit list, 2000, row)
-  list.advance(each(2s, 5s))
-  expect tap_row(edit list, "a", 1999, x: 250) is none
-  expect commands_by(edit list, 20_000) == [] and list.open is none
-}
-
-test "a late tap presses a new button that was there when it landed" {
-  var list = opened(250ms)
-  change(edit list, 2000, with_right([:delete, :unflag]))
-  list.advance(5s)
-  expect tap_row(edit list, "a", 2000, x: 250) is none
-  expect commands_by(edit list, 9000) == ["unflag a"]
-}
-
-test "a late tap isn't put off by a change on the other side" {
-  var list = opened(250ms)
-  change(edit list, 2000, each(with_left([:mark_unread]), with_left([])))
-  expect tap_row(edit list, "a", 1900, x: 250) is none
-  expect commands_by(edit list, 9000) == ["flag a"]
-}
-
 test "a tap on a closed row carries on" {
   var list = new_inbox(250ms)
   list.touch_down("a", at(100, 0))
@@ -326,16 +302,6 @@ test "a quick flick doesn't run a destructive action that takes a harmless one's
   list.touch_move(at(350, 50))
   list.touch_up(at(350, 190))
   expect list.flush() == []
-}
-
-test "late reports don't swipe to a main action that came after them" {
-  var list = new_inbox(250ms)
-  ms = each(10, 100)
-  long_swipe_part(edit list, "a", until: ms)
-  change(edit list, 600, with_right([each(Verb.snooze, :clear), :flag]))
-  long_swipe_part(edit list, "a", after: ms)
-  list.touch_up(at(40, each(590, 700)))
-  expect list.take_cues() == [:opened("a")] and list.flush() == []
 }
 
 test "moving the threshold past a still finger doesn't take it to a new main action" {

@@ -1,8 +1,8 @@
 // Swipes that pick up a row as it slides shut.
 import swipe { OpenRow, Row }
 import ./inbox {
-  Lapse, Rest, Spot, at, commands_by, drag_through, just_read, mail, move_through, new_inbox,
-  offsets, slow_swipe, steady,
+  at, commands_by, drag_through, just_read, mail, move_through, new_inbox, offsets, slow_swipe,
+  steady,
 }
 
 test "a swipe takes a row that's sliding shut through to its other side" {
@@ -70,31 +70,6 @@ test "a long swipe runs the other side's action, however and whenever the row wa
   end = 180 - 175 * sign
   drag_through(edit list, "a", [at(180 + 175 * sign, ms), at(end, ms + 300), at(end, ms + 500)])
   expect commands_by(edit list, 9000) == [command]
-}
-
-test "a flick from rest through shut destroys nothing, whatever it did on the first side" (
-  path: List<(Spot, Lapse)>,
-  stop: Spot,
-  rest: Rest,
-) {
-  // The row is picked up at 240, and is shut when the finger is at 0. Read arms from 180.
-  var list = just_read(), ms = 300
-  list.touch_down("a", at(250, ms))
-  list.touch_move(at(239, ms))
-  for (x, lapse) in path {
-    ms += lapse
-    list.touch_move(at(x, ms))
-  }
-
-  list.touch_move(at(stop, ms))
-
-  // Only a swipe that goes on for the whole of flick_time deletes the row.
-  (length, commands) = each((0, 0), (120, 0), (199, 0), (200, 1))
-  ms += rest
-  if each(false, true) { list.touch_move(at(stop - 20, ms)) }
-  list.touch_move(at(-200, ms))
-  list.touch_up(at(-300, ms + length))
-  expect list.flush().size == commands
 }
 
 test "only what a swipe does on its new side counts" {

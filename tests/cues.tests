@@ -1,3 +1,4 @@
+// When the list asks for feedback.
 import swipe { Cue }
 import ./inbox { at, mails, new_inbox, open_row, slow_swipe }
 
@@ -51,15 +52,6 @@ test "an armed row that doesn't commit is disarmed" {
   }
 
   expect list.take_cues() == [:armed("a"), :disarmed("a")]
-}
-
-test "a flick that only seemed to be held is disarmed before it opens" {
-  var list = new_inbox()
-  list.touch_down("a", at(340, 0))
-  list.touch_move(at(40, 30))
-  list.advance(900ms)
-  list.touch_up(at(40, 60))
-  expect list.take_cues() == [:armed("a"), :disarmed("a"), :opened("a")]
 }
 
 test "a row that stays open isn't cued again" {

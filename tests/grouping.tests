@@ -1,4 +1,5 @@
-import swipe { Action, Removal, Row, Settings }
+// Actions that reach several selected rows at once.
+import swipe { Action, Removal, Row }
 import ./inbox {
   Inbox, at, commands_by, delete, drag_through, five_rows, heights, long_swipe, long_swipe_part,
   mail, mails, offers, offsets, open_row, tap_row,
@@ -140,22 +141,4 @@ test "a row that's selected just after a landing isn't in its group" {
   list.touch_move(at(40, 100))
   list.touch_up(at(40, 300))
   expect offers(list) == ["b: a b until 5300"]
-}
-
-test "a late swipe doesn't reach a row that was selected after it landed" {
-  var list = five_rows(["a", "b"])
-  list.advance(1s)
-  list.select("c")
-  long_swipe(edit list, "b", 100)
-  expect offers(list) == ["b: a b until 6000"] and list.selection() == ["c"]
-}
-
-test "a late swipe does reach the rows that earlier touches selected" {
-  var list = five_rows([], Settings { long_press: 500ms })
-  list.touch_down("a", at(100, 0))
-  list.advance(2s)
-  list.touch_up(at(100, 600))
-  tap_row(edit list, "b", 700)
-  long_swipe(edit list, "b", 800)
-  expect offers(list) == ["b: a b until 7000"]
 }

@@ -183,6 +183,12 @@ pub fn tap_row(edit list: Inbox, key: Str, ms: Int, x: i32 = 100) -> ignorable T
   drag_through(edit list, key, [at(x, ms), at(x, ms + 50)])
 }
 
+// Like `tap_row`, but the finger lifts a few pixels from where it landed, with no report between.
+pub fn shaky_tap(edit list: Inbox, key: Str, ms: Int, x: i32) -> Text? {
+  list.touch_down(key, at(x, ms))
+  list.touch_up(at(x + 3, ms + 50, y: 3))
+}
+
 pub fn offsets(list: Inbox) -> List<Int> { list.views().map(row => row.offset) }
 
 pub fn heights(list: Inbox) -> List<Int> { list.views().map(row => Int(row.height)) }

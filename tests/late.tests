@@ -1,9 +1,89 @@
-// Swipes whose landing is passed on after a change that came later.
+// Touches that are passed on after a frame, a change or a selection that came later.
 import random
-import swipe { Row }
+import swipe { Row, Settings }
 import ./inbox {
-  Verb, actions, any_buttons, at, change, drag_through, flicked_open, inbox_with, long_swipe, mail,
-  move_through, outcome, with_right,
+  Verb, actions, any_buttons, at, change, commands_by, drag_through, five_rows, flicked_open,
+  inbox_with, long_swipe, long_swipe_part, mail, move_through, new_inbox, offers, offsets, opened,
+  outcome, shaky_tap, tap_row, with_left, with_right,
+}
+
+test "a late tap on a row that was still sliding open only closes it" {
+  // The row slides from 40 ms to 290 ms. Flag passes under x 325, and then delete stops there.
+  var list = flicked_open(new_inbox(250ms))
+  (frame, ms) = each((90ms, 50), (1040ms, 50), (1040ms, 289))
+  list.advance(frame)
+  expect shaky_tap(edit list, "a", ms, x: 325) is none
+  expect commands_by(edit list, 9000) == [] and offsets(list) == [0, 0, 0]
+}
+
+test "a late tap on a row that was at rest presses its button" {
+  var list = flicked_open(new_inbox(250ms))
+  list.advance(1040ms)
+  list.touch_down("a", at(325, each(290, 1000)))
+  list.touch_up(at(325, 1060))
+  expect list.undo_offers().map(offer => (offer.action, offer.deadline)) == [(:delete, 6060ms)]
+}
+
+test "a late tap presses nothing on a row that was held, or was sliding back from a swipe" {
+  var list = flicked_open(new_inbox(250ms))
+  list.touch_down("a", at(100, 1000))
+  list.touch_move(at(194, 1100))
+  if each(false, true) { list.touch_cancel(at(194, 1200)) }
+  list.advance(2s)
+  expect shaky_tap(edit list, "a", 1210, x: 320) is none
+  expect commands_by(edit list, 9000) == [] and offsets(list) == [0, 0, 0]
+}
+
+test "a late tap doesn't press a button that came after it landed" {
+  var list = opened(250ms)
+  row = each(with_right([:delete, :unflag]), with_right([:flag, :delete]), with_right([:move]))
+  change(edit list, 2000, row)
+  list.advance(each(2s, 5s))
+  expect tap_row(edit list, "a", 1999, x: 250) is none
+  expect commands_by(edit list, 20_000) == [] and list.open is none
+}
+
+test "a late tap presses a new button that was there when it landed" {
+  var list = opened(250ms)
+  change(edit list, 2000, with_right([:delete, :unflag]))
+  list.advance(5s)
+  expect tap_row(edit list, "a", 2000, x: 250) is none
+  expect commands_by(edit list, 9000) == ["unflag a"]
+}
+
+test "a late tap isn't put off by a change on the other side" {
+  var list = opened(250ms)
+  change(edit list, 2000, each(with_left([:mark_unread]), with_left([])))
+  expect tap_row(edit list, "a", 1900, x: 250) is none
+  expect commands_by(edit list, 9000) == ["flag a"]
+}
+
+test "a quick flick only opens the row, even if a slow frame holds up its reports" {
+  var list = new_inbox()
+  list.touch_down("a", at(340, 0))
+  list.touch_move(at(100, 30))
+  list.advance(each(30ms, 900ms))
+  list.touch_up(at(0, 60))
+  expect commands_by(edit list, 9000).is_empty() and offsets(list) == [-144, 0, 0]
+}
+
+test "a flick that only seemed to be held is disarmed before it opens" {
+  var list = new_inbox()
+  list.touch_down("a", at(340, 0))
+  list.touch_move(at(40, 30))
+  list.advance(900ms)
+  list.touch_up(at(40, 60))
+  expect list.take_cues() == [:armed("a"), :disarmed("a"), :opened("a")]
+}
+
+test "late reports don't swipe to a main action that came after them" {
+  var list = new_inbox(250ms)
+  ms = each(10, 100)
+  long_swipe_part(edit list, "a", until: ms)
+  change(edit list, 600, with_right([each(Verb.snooze, :clear), :flag]))
+  long_swipe_part(edit list, "a", after: ms)
+  list.touch_up(at(40, each(590, 700)))
+  expect list.take_cues() == [:opened("a")] and list.flush() == []
 }
 
 test "a late swipe doesn't run a main action that came after it" {
@@ -83,4 +163,22 @@ test "a swipe does the same whether its landing is passed on before later change
   }
 
   expect runs >= 50
+}
+
+test "a late swipe doesn't reach a row that was selected after it landed" {
+  var list = five_rows(["a", "b"])
+  list.advance(1s)
+  list.select("c")
+  long_swipe(edit list, "b", 100)
+  expect offers(list) == ["b: a b until 6000"] and list.selection() == ["c"]
+}
+
+test "a late swipe does reach the rows that earlier touches selected" {
+  var list = five_rows([], Settings { long_press: 500ms })
+  list.touch_down("a", at(100, 0))
+  list.advance(2s)
+  list.touch_up(at(100, 600))
+  tap_row(edit list, "b", 700)
+  long_swipe(edit list, "b", 800)
+  expect offers(list) == ["b: a b until 7000"]
 }

@@ -1,3 +1,4 @@
+// How rows ease into place, and when the list needs a frame.
 import swipe { Row }
 import ./inbox {
   Inbox, at, commands_by, heights, long_swipe, mail, mails, new_inbox, offsets, opened, slow_swipe,

@@ -1,3 +1,4 @@
+// Which drags open a row, and what closes it.
 import swipe { DuplicateKey, OpenRow, Row, Settings }
 import ./inbox {
   Inbox, Lapse, Spot, Verb, at, drag_through, inbox_with, mail, mails, new_inbox, offsets, open_row,

@@ -1,3 +1,4 @@
+// Long presses.
 import swipe { Row, Settings }
 import ./inbox { at, drag_through, five_rows, mail, offsets, open_row, tap_row }
 

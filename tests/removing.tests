@@ -1,7 +1,7 @@
+// Removals, from the swipe to the undo or the delivery.
 import swipe { Action, Removal, Row, Settings }
 import ./inbox {
-  Inbox, Lapse, Rest, Spot, at, commands_by, heights, long_swipe, mail, mails, new_inbox, offsets,
-  open_row, slow_swipe,
+  Inbox, at, commands_by, heights, long_swipe, mail, mails, new_inbox, offsets, slow_swipe,
 }
 
 test "a long swipe runs an action that keeps its row at once, and closes the row" {
@@ -156,30 +156,6 @@ test "with no grace period, a removal comes at once" {
   expect list.undo_offers().is_empty() and commands_by(edit list, 700) == ["delete a"]
 }
 
-test "a quick flick only opens the row, even if a slow frame holds up its reports" {
-  var list = new_inbox()
-  list.touch_down("a", at(340, 0))
-  list.touch_move(at(100, 30))
-  list.advance(each(30ms, 900ms))
-  list.touch_up(at(0, 60))
-  expect commands_by(edit list, 9000).is_empty() and offsets(list) == [-144, 0, 0]
-}
-
-test "a steady flick destroys nothing, even on an open row or after a rest" {
-  var list = new_inbox()
-  if each(false, true) { open_row(edit list, "a") }
-  start = each(1000, 3000)
-  length = each(60, 150, 199)
-  pixels_per_ms = each(1, 2, 5)
-  list.touch_down("a", at(200, 1000))
-  for ms in 10..length by 10 {
-    list.touch_move(at(i32(200 - ms * pixels_per_ms), start + ms))
-  }
-
-  list.touch_up(at(i32(200 - length * pixels_per_ms), start + length))
-  expect commands_by(edit list, 9000).is_empty() and list.take_cues() == [:opened("a")]
-}
-
 test "a flick back calls off a removal, even just after the finger wavered" {
   var list = new_inbox()
   list.touch_down("a", at(340, 0))
@@ -189,48 +165,4 @@ test "a flick back calls off a removal, even just after the finger wavered" {
 
   list.touch_up(at(75, 600))
   expect commands_by(edit list, 9000).is_empty() and offsets(list) == [0, 0, 0]
-}
-
-test "a flick destroys nothing after a resting finger has rolled just out of the slop" {
-  var list = new_inbox()
-  open_row(edit list, "a")
-  list.touch_down("a", at(200, 1000))
-  list.touch_move(at(189, 1100))
-  for ms in 10..150 by 10 { list.touch_move(at(i32(189 - ms), 3000 + ms)) }
-
-  list.touch_up(at(39, 3150))
-  expect commands_by(edit list, 9000).is_empty() and list.take_cues() == [:opened("a")]
-}
-
-type Tremble = i32 where -5 <= it <= 5
-
-test "a flick from rest destroys nothing, wherever the swipe had stopped short" (
-  path: List<(Spot, Lapse)>,
-  stop: Spot,
-  rest: Rest,
-  trembles: List<Tremble>,
-) {
-  var list = new_inbox(), ms = 1000
-  if each(false, true) { open_row(edit list, "a") }
-  list.touch_down("a", at(200, ms))
-  list.touch_move(at(189, ms))
-  for (x, lapse) in path {
-    ms += lapse
-    list.touch_move(at(x, ms))
-  }
-
-  // It stops where the gap is at least 6 short of where an armed row disarms.
-  x = stop + if list.open is none { i32(32) } else { 176 }
-  list.touch_move(at(x, ms))
-  for index, tremble in trembles {
-    list.touch_move(at(x + tremble, ms + rest * index / trembles.size))
-  }
-
-  // Only a swipe that goes on for the whole of flick_time deletes the row.
-  (length, commands) = each((120, 0), (199, 0), (250, 1))
-  ms += rest
-  for step in 0..length by 10 { list.touch_move(at(x - i32(20 + 8 * step), ms + step)) }
-
-  list.touch_up(at(x - i32(20 + 8 * length), ms + length))
-  expect list.flush().size == commands
 }

@@ -1,8 +1,8 @@
 // Flicks that start from a rest.
 import random
 import ./inbox {
-  Inbox, Verb, at, change, inbox_with, land_and_move, long_swipe_part, move_through, outcome,
-  with_right,
+  Inbox, Lapse, Rest, Spot, Verb, at, change, commands_by, inbox_with, just_read, land_and_move,
+  long_swipe_part, move_through, new_inbox, open_row, outcome, with_right,
 }
 
 test "a flick back after a silent rest calls off an armed action" {
@@ -75,6 +75,90 @@ test "it makes no difference to any drag whether a still finger reports" (legs: 
 
   expect silent.touch_up(at(x, ms)) == reporting.touch_up(at(x, ms))
   expect silent.take_cues() == reporting.take_cues() and silent.flush() == reporting.flush()
+}
+
+test "a steady flick destroys nothing, even on an open row or after a rest" {
+  var list = new_inbox()
+  if each(false, true) { open_row(edit list, "a") }
+  start = each(1000, 3000)
+  length = each(60, 150, 199)
+  pixels_per_ms = each(1, 2, 5)
+  list.touch_down("a", at(200, 1000))
+  for ms in 10..length by 10 {
+    list.touch_move(at(i32(200 - ms * pixels_per_ms), start + ms))
+  }
+
+  list.touch_up(at(i32(200 - length * pixels_per_ms), start + length))
+  expect commands_by(edit list, 9000).is_empty() and list.take_cues() == [:opened("a")]
+}
+
+test "a flick destroys nothing after a resting finger has rolled just out of the slop" {
+  var list = new_inbox()
+  open_row(edit list, "a")
+  list.touch_down("a", at(200, 1000))
+  list.touch_move(at(189, 1100))
+  for ms in 10..150 by 10 { list.touch_move(at(i32(189 - ms), 3000 + ms)) }
+
+  list.touch_up(at(39, 3150))
+  expect commands_by(edit list, 9000).is_empty() and list.take_cues() == [:opened("a")]
+}
+
+type Tremble = i32 where -5 <= it <= 5
+
+test "a flick from rest destroys nothing, wherever the swipe had stopped short" (
+  path: List<(Spot, Lapse)>,
+  stop: Spot,
+  rest: Rest,
+  trembles: List<Tremble>,
+) {
+  var list = new_inbox(), ms = 1000
+  if each(false, true) { open_row(edit list, "a") }
+  list.touch_down("a", at(200, ms))
+  list.touch_move(at(189, ms))
+  for (x, lapse) in path {
+    ms += lapse
+    list.touch_move(at(x, ms))
+  }
+
+  // It stops where the gap is at least 6 short of where an armed row disarms.
+  x = stop + if list.open is none { i32(32) } else { 176 }
+  list.touch_move(at(x, ms))
+  for index, tremble in trembles {
+    list.touch_move(at(x + tremble, ms + rest * index / trembles.size))
+  }
+
+  // Only a swipe that goes on for the whole of flick_time deletes the row.
+  (length, commands) = each((120, 0), (199, 0), (250, 1))
+  ms += rest
+  for step in 0..length by 10 { list.touch_move(at(x - i32(20 + 8 * step), ms + step)) }
+
+  list.touch_up(at(x - i32(20 + 8 * length), ms + length))
+  expect list.flush().size == commands
+}
+
+test "a flick from rest through shut destroys nothing, whatever it did on the first side" (
+  path: List<(Spot, Lapse)>,
+  stop: Spot,
+  rest: Rest,
+) {
+  // The row is picked up at 240, and is shut when the finger is at 0. Read arms from 180.
+  var list = just_read(), ms = 300
+  list.touch_down("a", at(250, ms))
+  list.touch_move(at(239, ms))
+  for (x, lapse) in path {
+    ms += lapse
+    list.touch_move(at(x, ms))
+  }
+
+  list.touch_move(at(stop, ms))
+
+  // Only a swipe that goes on for the whole of flick_time deletes the row.
+  (length, commands) = each((0, 0), (120, 0), (199, 0), (200, 1))
+  ms += rest
+  if each(false, true) { list.touch_move(at(stop - 20, ms)) }
+  list.touch_move(at(-200, ms))
+  list.touch_up(at(-300, ms + length))
+  expect list.flush().size == commands
 }
 
 test "a quick flick from a trembling rest only opens the row" {

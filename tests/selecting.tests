@@ -1,3 +1,4 @@
+// Selecting rows by calls and by taps.
 import swipe { Row }
 import ./inbox { at, five_rows, mail, mails, open_row, tap_row }
 

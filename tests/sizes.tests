@@ -1,3 +1,4 @@
+// The longest lists and the widest rows.
 import swipe { Row }
 import ./inbox { Inbox, at, commands_by, mail }
 

@@ -1,15 +1,12 @@
+// Taps on rows and on buttons, and actions that are run without a touch.
 import ./inbox {
-  Inbox, at, commands_by, drag_through, flicked_open, heights, mails, new_inbox, offsets, opened,
-}
-
-fn tap(edit list: Inbox, key: Str, x: i32, ms: Int) -> Text? {
-  list.touch_down(key, at(x, ms))
-  list.touch_up(at(x + 3, ms + 50, y: 3))
+  at, commands_by, drag_through, flicked_open, heights, mails, new_inbox, offsets, opened,
+  shaky_tap,
 }
 
 test "a tap on a closed row is passed on, and a drag isn't" {
   var list = new_inbox()
-  expect tap(edit list, "b", 300, 0) == "b"
+  expect shaky_tap(edit list, "b", 0, x: 300) == "b"
   list.touch_down("b", at(300, 1000))
   expect list.touch_up(each(at(300, 1050, y: 11), at(289, 1050))) is none
   expect commands_by(edit list, 9000).is_empty()
@@ -22,13 +19,13 @@ test "a tap can wander both above and below where it landed" {
 
 test "a tap on a button runs its action, and closes the row" {
   var list = opened()
-  expect tap(edit list, "a", each(216, 287), 1000) is none
+  expect shaky_tap(edit list, "a", 1000, x: each(216, 287)) is none
   expect commands_by(edit list, 2000) == ["flag a"] and offsets(list) == [0, 0, 0]
 }
 
 test "a removal by a tap can be undone too" {
   var list = opened()
-  expect tap(edit list, "a", each(288, 359), 1000) is none
+  expect shaky_tap(edit list, "a", 1000, x: each(288, 359)) is none
   expect commands_by(edit list, 6049).is_empty() and heights(list) == [0, 60, 60]
   expect commands_by(edit list, 6050) == ["delete a"]
 }
@@ -36,7 +33,7 @@ test "a removal by a tap can be undone too" {
 test "a tap anywhere else only closes the open row" {
   var list = opened()
   (key, x) = each(("a", i32(215)), ("a", i32(360)), ("b", i32(300)))
-  expect tap(edit list, key, x, 1000) is none
+  expect shaky_tap(edit list, key, 1000, x: x) is none
   expect commands_by(edit list, 9000).is_empty() and offsets(list) == [0, 0, 0]
 }
 
@@ -80,7 +77,7 @@ test "a finger that lands again without lifting presses what it saw" {
   var list = opened()
   list.touch_down("a", at(100, 1000))
   list.touch_move(at(x, 1100))
-  expect tap(edit list, "a", 320, 2000) is none
+  expect shaky_tap(edit list, "a", 2000, x: 320) is none
   expect commands_by(edit list, 9000).join(", ") == command
 }
 
@@ -88,33 +85,6 @@ test "a tap on a row that's sliding open presses the button that's passing" {
   // Flag passes under x 325, and then delete stops there.
   var list = flicked_open(new_inbox(250ms))
   list.advance(each(40ms, 50ms))
-  expect tap(edit list, "a", 325, 50) is none
+  expect shaky_tap(edit list, "a", 50, x: 325) is none
   expect commands_by(edit list, 9000) == ["flag a"]
-}
-
-test "a late tap on a row that was still sliding open only closes it" {
-  // The row slides from 40 ms to 290 ms. Flag passes under x 325, and then delete stops there.
-  var list = flicked_open(new_inbox(250ms))
-  (frame, ms) = each((90ms, 50), (1040ms, 50), (1040ms, 289))
-  list.advance(frame)
-  expect tap(edit list, "a", 325, ms) is none
-  expect commands_by(edit list, 9000) == [] and offsets(list) == [0, 0, 0]
-}
-
-test "a late tap on a row that was at rest presses its button" {
-  var list = flicked_open(new_inbox(250ms))
-  list.advance(1040ms)
-  list.touch_down("a", at(325, each(290, 1000)))
-  list.touch_up(at(325, 1060))
-  expect list.undo_offers().map(offer => (offer.action, offer.deadline)) == [(:delete, 6060ms)]
-}
-
-test "a late tap presses nothing on a row that was held, or was sliding back from a swipe" {
-  var list = flicked_open(new_inbox(250ms))
-  list.touch_down("a", at(100, 1000))
-  list.touch_move(at(194, 1100))
-  if each(false, true) { list.touch_cancel(at(194, 1200)) }
-  list.advance(2s)
-  expect tap(edit list, "a", 320, 1210) is none
-  expect commands_by(edit list, 9000) == [] and offsets(list) == [0, 0, 0]
 }
