@@ -1,5 +1,5 @@
-// What the README says one finger does, for the referee of sessions.tests. It uses none of the
-// package's helpers, and it only knows a finger's speed when that has stopped.
+// What the README says one finger does, for referee.tests. It uses none of the package's helpers,
+// and it only knows a finger's speed when that has stopped.
 import swipe { Action, Gesture, Row, Settings, Touch }
 import ./inbox { Verb }
 
