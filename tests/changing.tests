@@ -2,8 +2,9 @@
 import random
 import swipe { Action, OpenRow, Row, Settings, Touch }
 import ./inbox {
-  Inbox, Verb, actions, at, change, commands_by, delete, five_rows, just_read, long_swipe_part,
-  mail, move_through, new_inbox, offers, offsets, opened, tap_row, with_left, with_right,
+  Inbox, Verb, actions, at, change, commands_by, delete, drag_through, five_rows, inbox_with,
+  just_read, long_swipe_part, mail, move_through, new_inbox, offers, offsets, opened, outcome,
+  tap_row, with_left, with_right,
 }
 
 fn offset_at(edit list: Inbox, ms: Int) -> Int {
@@ -234,6 +235,24 @@ test "a swipe doesn't cross to a side that has lost its actions, even if they co
   expect offsets(list)[0] == 0 and list.open is none and list.flush() == []
 }
 
+test "a swipe that's about to cross is canceled if the side that it's leaving loses its actions" {
+  var list = inbox_with([:clear, :flag])
+  drag_through(edit list, "a", [at(20, 0), at(270, 300)])
+  expect outcome(edit list) == "runs mark_read"
+  _ = list.take_cues()
+
+  is_emptied = each(false, true)
+  long_swipe_part(edit list, "a", until: 20, start_ms: 450)
+  if is_emptied {
+    change(edit list, 470, Row { ..with_right([:clear, :flag]), left: [] })
+  }
+
+  long_swipe_part(edit list, "a", after: 20, start_ms: 450)
+  list.touch_up(at(40, 1150))
+  expect outcome(edit list) == if is_emptied { "closes" } else { "runs clear" }
+  if is_emptied { expect list.take_cues() == [] and offsets(list)[0] == 0 }
+}
+
 fn with_main(main: Action<Verb>) -> Row<Text, Verb> {
   Row { ..mail("a"), right: [main] + actions([:flag]) }
 }
@@ -259,6 +278,15 @@ test "a swipe runs nothing if its main action is replaced while it's past the th
   list.touch_move(drag)
   list.touch_up(Touch { ..drag, time: drag.time + each(0s, 1s) })
   expect list.take_cues() == [:opened("a")] and list.flush() == []
+}
+
+test "a main action that goes and comes straight back has been replaced" {
+  var list = inbox_with([:clear, :flag])
+  long_swipe_part(edit list, "a")
+  change(edit list, 600, with_right([:flag]))
+  change(edit list, 600, with_right([:clear, :flag]))
+  list.touch_up(at(40, 900))
+  expect list.take_cues() == [:armed("a"), :disarmed("a"), :opened("a")] and list.flush() == []
 }
 
 test "a swipe runs a new main action that came before it got to the threshold" {

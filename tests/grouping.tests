@@ -1,8 +1,8 @@
 // Actions that reach several selected rows at once.
 import swipe { Action, Removal, Row }
 import ./inbox {
-  Inbox, at, commands_by, delete, drag_through, five_rows, heights, long_swipe, long_swipe_part,
-  mail, mails, offers, offsets, open_row, tap_row,
+  Inbox, actions, at, commands_by, delete, drag_through, five_rows, heights, long_swipe,
+  long_swipe_part, mail, mails, offers, offsets, open_row, tap_row,
 }
 
 fn without_three() -> Inbox {
@@ -83,6 +83,14 @@ test "a swipe skips a row whose action is missing, has another effect or needs a
   long_swipe(edit list, "b")
   expect commands_by(edit list, 9000) == ["delete a", "delete b"]
   expect list.selection() == ["c", "d", "e"]
+}
+
+test "a swipe reaches a row whose buttons are too wide for a swipe of its own" {
+  var list = five_rows(["a", "b"])
+  right = actions([:delete, :flag, :snooze, :move, :unflag])
+  list.set_rows([mail("a"), Row { ..mail("b"), right }])
+  long_swipe(edit list, "a")
+  expect offers(list) == ["a: a b until 5700"]
 }
 
 test "a button or a keyboard also reaches a row whose action needs a tap" {

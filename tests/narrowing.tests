@@ -82,6 +82,18 @@ test "the gap counts too if the buttons change while the finger is still inside 
   expect outcome(edit list) == expected
 }
 
+test "fewer buttons arm a swipe that has hardly moved its open row" {
+  var list = flicked_open(inbox_with([:clear, :flag, :snooze, :move]))
+  (lift, expected) = each((2399, "opens right"), (2400, "runs clear"))
+  list.touch_down("a", at(200, 2000))
+  expect offsets(list)[0] == -288
+  list.touch_move(at(189, 2010))
+  change(edit list, 2100, with_right([:clear, :flag]))
+  list.touch_move(at(189, 2200))
+  list.touch_up(at(189, lift))
+  expect outcome(edit list) == expected
+}
+
 test "catching a row as it eases in to fewer buttons doesn't arm it" {
   var list = flicked_open(inbox_with([:delete, :flag, :snooze, :move]))
   change(edit list, 2000, with_right([:delete]))

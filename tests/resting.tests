@@ -161,6 +161,30 @@ test "a flick from rest through shut destroys nothing, whatever it did on the fi
   expect list.flush().size == commands
 }
 
+test "a rest within the hysteresis isn't short of the threshold, so a flick from there commits" {
+  var list = inbox_with([:clear, :flag])
+  x: i32 = each(166, 167)
+  long_swipe_part(edit list, "a")
+  move_through(edit list, [at(40, 500), at(x, 1000)])
+  move_through(edit list, [at(x, 2000), at(20, 2080)])
+  list.touch_up(at(20, 2080))
+  if x == 166 {
+    expect outcome(edit list) == "runs clear"
+    expect list.take_cues() == [:armed("a"), :committed("a")]
+  } else {
+    expect outcome(edit list) == "opens right"
+    expect list.take_cues() == [:armed("a"), :disarmed("a"), :opened("a")]
+  }
+}
+
+test "a finger that creeps at 200 pixels a second is resting" {
+  var list = inbox_with([:clear, :flag])
+  (lift, expected) = each((1149, "opens right"), (1150, "runs clear"))
+  land_and_move(edit list, "a", [at(340, 0), at(150, 950)])
+  list.touch_up(at(150, lift))
+  expect outcome(edit list) == expected
+}
+
 test "a quick flick from a trembling rest only opens the row" {
   var list = inbox_with([:clear, :flag])
   (lift, expected) = each((1470, "opens right"), (1700, "runs clear"))

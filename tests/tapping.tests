@@ -1,7 +1,8 @@
 // Taps on rows and on buttons, and actions that are run without a touch.
+import swipe { Action, Command, Row }
 import ./inbox {
-  at, commands_by, drag_through, flicked_open, heights, mails, new_inbox, offsets, opened,
-  shaky_tap,
+  at, commands_by, delete, drag_through, flicked_open, heights, inbox_with, mail, mails, new_inbox,
+  offers, offsets, opened, shaky_tap, tap_row,
 }
 
 test "a tap on a closed row is passed on, and a drag isn't" {
@@ -21,6 +22,13 @@ test "a tap on a button runs its action, and closes the row" {
   var list = opened()
   expect shaky_tap(edit list, "a", 1000, x: each(216, 287)) is none
   expect commands_by(edit list, 2000) == ["flag a"] and offsets(list) == [0, 0, 0]
+}
+
+test "the second tap of a double tap on a button is a tap on the row" {
+  var list = flicked_open(inbox_with([:clear, :flag]))
+  expect tap_row(edit list, "a", 2000, x: 340) is none
+  expect tap_row(edit list, "a", 2150, x: 340) == "a"
+  expect commands_by(edit list, 9000) == ["clear a"]
 }
 
 test "a removal by a tap can be undone too" {
@@ -60,6 +68,14 @@ test "an action can be run without a touch" {
   expect not list.perform("z", :flag, 1s) and not list.perform("a", :clear, 1s)
   expect commands_by(edit list, 1000) == ["mark_read b"] and list.open is none
   expect commands_by(edit list, 6000) == ["delete c"]
+}
+
+test "perform runs the left side's action if both sides have its id" {
+  var list = new_inbox()
+  list.set_rows([Row { ..mail("a"), left: [Action { ..delete, effect: :harmless }] }])
+  expect list.perform("a", :delete, 0s)
+  expect list.take_commands() == [Command { key: "a", action: :delete, effect: :harmless }]
+  expect offers(list) == []
 }
 
 test "a row that's removed from under an armed swipe is only removed once" {
