@@ -7,6 +7,8 @@ pub module
 
 part src/list/relisting
 part src/list/selecting
+part src/list/touches
+part src/list/actions
 
 import ./src/buttons
 import ./src/drag { Drag, Tap }
@@ -175,20 +177,9 @@ pub type SwipeList<K: Key + Copy + Owned, Id: Equal + Copy + Owned> {
   claim every pub method except [touch_up] { @open is none or @open == old @open }
   claim every pub method { @now >= old @now and @settings == old @settings }
 
-spec fn is_swiping<K: Key + Owned, Id: Owned>(drag: Drag<K, Id>?, key: K) -> Bool {
-  drag is some(held) and held.row.key == key and held.phase is :swiping(_)
-}
-
 // Whether a row is closed, and isn't moving.
 internal spec fn SwipeList.is_shut(self, key: K) -> Bool {
   @open?.key != key and (@motions.get(key)?.end else @now) <= @now
-}
-
-// Whether a row is in the latest touch's group.
-internal spec fn SwipeList.is_grouped(self, key: K) -> Bool { @was_selected(key, @landing) }
-
-spec fn SwipeList.was_selected(self, key: K, landing: Stamp) -> Bool {
-  @selected.get(key) is some(since) and since.is_before(landing)
 }
 
 pub fn SwipeList.new(settings: Settings = Settings {}) -> SwipeList<K, Id> {
@@ -204,174 +195,6 @@ pub fn SwipeList.advance(edit self, time: Duration) {
   @finish_long_press()
 }
 
-fn SwipeList.finish_long_press(edit self) {
-  if @drag is some(held) and held.long_press_due() is some(due) and due <= @now {
-    key = held.row.key
-    @drag = none
-    if not @selected.has(key) { @toggle(key, due) }
-  }
-}
-
-// A finger has landed on the row with this key, which closes any other row. While one finger is
-// down, the others are ignored.
-pub fn SwipeList.touch_down(edit self, key: K, touch: Touch) {
-  claim @now == max(old @now, touch.time)
-
-  @advance(touch.time)
-  if @drag is some(held) and held.first.finger != touch.finger { return }
-
-  var landed: Drag<K, Id>? = none
-  if @rows.position(key) is some(position) and not @is_removed(key) {
-    row = @rows.value_at(position)
-    tap = @tap_at(row, touch)
-    long_press = if tap is :plain and not @selected.has(key) { @settings.long_press } else { none }
-    selects_at = long_press.map(length => @now + length)
-    landed = Drag.new(row, tap, touch, selects_at, @histories[position])
-  }
-
-  // If the same finger lands twice, the report that it lifted was lost. Letting go can move its
-  // row, so this comes after the look at what's under the finger.
-  @let_go()
-  @drag = landed
-  @landing = @stamp(touch.time)
-  if @open is some(open) and open.key != key { @set_open(none) }
-}
-
-// Only the open row's buttons can be pressed, and not those of a row that's on its way to closing.
-fn SwipeList.tap_at(self, row: Row<K, Id>, touch: Touch) -> Tap<Id> {
-  open = @open else return :plain
-  if @has_moved_since(touch.time) { return :dismiss }
-  view = @view_of(row)
-  if open.key != row.key or view.offset.sign() != open.side.sign { return :dismiss }
-  x = touch.x
-  index =
-    view.buttons.find_where(button => button.x <= x < button.x + button.width) else return :dismiss
-  :press(open.side, row.actions(open.side)[index])
-}
-
-// Whether the list is past this time, and the open row's buttons have moved or changed since. If
-// so, what's under a finger now may not be what it landed on.
-internal fn SwipeList.has_moved_since(self, time: Duration) -> Bool {
-  time < @now and (time < @rests_from or @gesture() == :swiping)
-}
-
-pub fn SwipeList.touch_move(edit self, touch: Touch) {
-  claim @now == max(old @now, touch.time)
-  claim @drag is none or identical(@selected, old @selected)
-
-  @advance(touch.time)
-  key = @held_by(touch.finger) else return
-  offset = @pose(@rows[key]).offset
-  open = @open?.side  // Landing has closed any other row.
-  edit held = @drag else return
-  held.move(touch, offset, open, @settings)
-  if held.phase is :scrolling { @set_open(none) }
-  @update_armed()
-}
-
-// A finger has lifted. If it tapped a row while none was open, this returns that row's key, so that
-// you can do what a tap does. A tap on a button runs its action, and any other closes the open row.
-// While any row is selected, a tap that would return a key selects or deselects that row instead.
-pub fn SwipeList.touch_up(edit self, touch: Touch) -> ignorable K? {
-  claim @now == max(old @now, touch.time)
-
-  @touch_move(touch)
-  if @held_by(touch.finger) is none { none } else { @end_drag() }
-}
-
-// Carries out what the drag has come to at its last report.
-fn SwipeList.end_drag(edit self) -> K? {
-  claim @drag is none and @now == old @now
-  claim if old @drag is some(held) and chosen(held, @settings) is some(command) {
-    adds(old @outbox, @outbox, command, @now + @settings.grace)
-  } else {
-    identical(@outbox, old @outbox)
-  }
-
-  claim if old @drag is some(held) and chosen(held, @settings) is some(command) {
-    (old self).acts_on_group(self, held, command)
-  }
-
-  claim if @open != old @open and @open is some(open) {
-    old @drag is some(held)
-      and open.key == held.row.key
-      and held.phase is :swiping(_)
-      and not held.is_mostly_vertical()
-  }
-
-  held = try @drag
-  key = held.row.key
-  match held.phase {
-    :undecided => {
-      @close(@now)
-      match held.tap {
-        :plain if @selected.is_empty() => return key
-        :plain => @toggle(key, held.last.time)
-        :press(side, action) if held.offers(side, action) =>
-          @commit(held.row, side, action, @landing)
-        :press(_, _) | :dismiss => {}
-      }
-    }
-    :scrolling => @let_go()
-    :swiping(swipe) => {
-      verdict = held.verdict(swipe, @settings)
-      @let_go(commits: verdict is :commit(_))
-      match verdict {
-        :revert => {}
-        :close => @set_open(none)
-        :open => @set_open(OpenRow { key, side: swipe.side })
-        :commit(action) => @commit(held.row, swipe.side, action, @landing, is_swipe: true)
-      }
-    }
-  }
-
-  none
-}
-
-// What a drag would run if it lifted where it is.
-internal spec fn chosen<K: Owned + Copy, Id: Equal + Owned + Copy>(
-  held: Drag<K, Id>,
-  settings: Settings,
-) -> Command<K, Id>? {
-  action = match held.phase {
-    :undecided if held.tap is :press(side, pressed) and held.offers(side, pressed) => pressed
-    :swiping(swipe) if held.verdict(swipe, settings) is :commit(main) => main
-    else => return none
-  }
-
-  Command { key: held.row.key, action: action.id, effect: action.effect }
-}
-
-// Whether, by `after`, just the rows that this drag reaches have its command and are deselected.
-internal spec fn SwipeList.acts_on_group(
-  self,
-  after: SwipeList<K, Id>,
-  held: Drag<K, Id>,
-  command: Command<K, Id>,
-) -> Bool {
-  action = Action { id: command.action, effect: command.effect }
-  every key: K {
-    is_reached = @reaches(held.row.key, key, action, @landing, held.phase is :swiping(_))
-    added_keys(@outbox, after.outbox, command).count_of(key) == (if is_reached { 1 } else { 0 })
-      and after.selected.has(key) == (@selected.has(key) and not is_reached)
-  }
-}
-
-// Runs one of a row's actions without a touch, as for a keyboard or a screen reader. Returns false
-// if the row isn't listed, has been removed or has no such action. If the row is selected, the
-// action also goes to the other selected rows that have it.
-pub fn SwipeList.perform(edit self, key: K, id: Id, time: Duration) -> ignorable Bool {
-  claim @now == max(old @now, time)
-
-  @advance(time)
-  if @is_removed(key) { return false }
-  row = @rows.get(key) else return false
-  (side, action) = row.find_action(id) else return false
-  @close(time)
-  @commit(row, side, action, @stamp(@now))
-  true
-}
-
 fn SwipeList.set_open(edit self, take open: OpenRow<K>?) {
   proved require if open is some(row) { @rows.has(row.key) }
 
@@ -384,121 +207,6 @@ fn SwipeList.set_open(edit self, take open: OpenRow<K>?) {
   }
 
   @open = open
-}
-
-fn SwipeList.commit(
-  edit self,
-  row: Row<K, Id>,
-  side: Side,
-  action: Action<Id>,
-  landing: Stamp,
-  is_swipe: Bool = false,
-) {
-  proved require @drag is none and not @is_removed(row.key)
-
-  spec command = Command { key: row.key, action: action.id, effect: action.effect }
-
-  claim @open is none and @drag is none and @selected.size <= (old @selected).size
-  claim adds(old @outbox, @outbox, command, @now + @settings.grace)
-  claim every key: K {
-    is_reached = (old self).reaches(row.key, key, action, landing, is_swipe)
-    added_keys(old @outbox, @outbox, command).count_of(key) == (if is_reached { 1 } else { 0 })
-      and @selected.get(key) == if is_reached { none } else { (old @selected).get(key) }
-  }
-
-  keys = @reached(row.key, action, landing, is_swipe)
-  @set_open(none)
-  if action.effect is :removal {
-    takeover = if row.actions(side).first() == action { buttons.whole } else { 0 }
-    @animate_all(keys)
-    @animate(row.key, Pose { offset: row.width * side.sign, height: 0, takeover })
-  }
-
-  remove_all(edit @selected, keys)
-  @cues.push(:committed(row.key))
-  @outbox.add(
-    Command { key: row.key, action: action.id, effect: action.effect },
-    keys,
-    @now + @settings.grace,
-  )
-}
-
-// The rows that an action on the touched row goes to, in the list's order.
-fn SwipeList.reached(
-  self,
-  touched: K,
-  action: Action<Id>,
-  landing: Stamp,
-  is_swipe: Bool,
-) -> List<K> {
-  claim every key: K {
-    result.count_of(key) == if @reaches(touched, key, action, landing, is_swipe) { 1 } else { 0 }
-  }
-
-  if not (@selected.get(touched) is some(stamp) and stamp.is_before(landing)) { return [touched] }
-
-  var keys = List<K>()
-  for key, since in @selected {
-    invariant every other: K {
-      is_with = @was_selected(other, landing)
-        and (other == touched or accepts(@rows[other], action, is_swipe))
-      keys.count_of(other) == if is_with and not _rest.has(other) { 1 } else { 0 }
-    }
-
-    if since.is_before(landing) and (key == touched or accepts(@rows[key], action, is_swipe)) {
-      keys.push(key)
-    }
-  }
-
-  @in_order(keys)
-}
-
-spec fn SwipeList.reaches(
-  self,
-  touched: K,
-  key: K,
-  action: Action<Id>,
-  landing: Stamp,
-  is_swipe: Bool,
-) -> Bool {
-  key == touched
-    or (@was_selected(touched, landing)
-      and @was_selected(key, landing)
-      and accepts(@rows[key], action, is_swipe))
-}
-
-// Whether an action that's run on another row of its group can run on this one too.
-fn accepts<K, Id: Equal>(row: Row<K, Id>, action: Action<Id>, is_swipe: Bool) -> Bool {
-  Side.all.any(
-    side => row.actions(side).any(
-      own => own.id == action.id
-        and own.effect == action.effect
-        and not (is_swipe and own.needs_tap)
-    )
-  )
-}
-
-// The system has taken a touch away. Its row goes back to where it was, and nothing runs.
-pub fn SwipeList.touch_cancel(edit self, touch: Touch) {
-  @advance(touch.time)
-  if @held_by(touch.finger) is not none { @let_go() }
-}
-
-// Closes the open row and lets go of any touch, as for a tap outside the list or a scroll wheel.
-// Pass on any waiting touches first, or they'll be taken as touches on a closed row.
-pub fn SwipeList.close(edit self, time: Duration) {
-  claim time > old @now or identical(@selected, old @selected)
-
-  @advance(time)
-  @let_go()
-  @set_open(none)
-}
-
-// Stops following the finger. An armed row is cued as disarmed, unless it commits.
-fn SwipeList.let_go(edit self, commits: Bool = false) {
-  if @drag is some(held) and held.phase is :swiping(_) { @animate(held.row.key) }
-  if commits { @armed = none } else { @set_armed(none) }
-  @drag = none
 }
 
 fn SwipeList.update_armed(edit self) {
@@ -583,15 +291,6 @@ pub fn SwipeList.restore(edit self, key: K, time: Duration) -> ignorable Bool {
 // Whether a row is collapsed because it was removed. Such a row can't be touched.
 pub fn SwipeList.is_removed(self, key: K) -> Bool { @outbox.pending.has(key) or @gone.has(key) }
 
-pub fn SwipeList.gesture(self) -> Gesture {
-  held = @drag else return :idle
-  match held.phase {
-    :undecided => :undecided
-    :scrolling => :scrolling
-    :swiping(_) => :swiping
-  }
-}
-
 // How to draw one row, or none if it isn't listed. A long list only has to ask for those on screen.
 pub fn SwipeList.view(self, key: K) -> RowView<K, Id>? { @view_of(try @rows.get(key)) }
 
@@ -663,10 +362,4 @@ fn SwipeList.animate_all(edit self, keys: [K]) {
   }
 
   for key in keys { @animate(key) }
-}
-
-// The key of the row that this finger is on, if it's the finger that's being followed.
-fn SwipeList.held_by(self, finger: Int) -> K? {
-  held = try @drag
-  if held.first.finger == finger { held.row.key } else { none }
 }
