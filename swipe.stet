@@ -5,10 +5,15 @@
 
 pub module
 
-part src/list/relisting
-part src/list/selecting
-part src/list/touches
-part src/list/actions
+// This file has the types. Each part begins with these public calls, and then has their helpers.
+part src/list/relisting  // set_rows
+part src/list/selecting  // select, deselect, clear_selection, selection
+part src/list/touches    // touch_down, touch_move, touch_up, touch_cancel, close, gesture
+part src/list/actions    // perform
+part src/list/delivery   // take_commands, flush, undo_offers, undo, restore, is_removed
+part src/list/clock      // advance, next_wake
+part src/list/cues       // take_cues
+part src/list/drawing    // view, views
 
 import ./src/buttons
 import ./src/drag { Drag, Tap }
@@ -184,182 +189,4 @@ internal spec fn SwipeList.is_shut(self, key: K) -> Bool {
 
 pub fn SwipeList.new(settings: Settings = Settings {}) -> SwipeList<K, Id> {
   SwipeList { settings, outbox: Outbox.new() }
-}
-
-// Lets time pass. A time that's earlier than one that the list has seen changes nothing.
-pub fn SwipeList.advance(edit self, time: Duration) {
-  if time <= @now { return }
-  @now = time
-  if time >= @moves_until and not @motions.is_empty() { @motions = Map() }
-  @update_armed()
-  @finish_long_press()
-}
-
-fn SwipeList.set_open(edit self, take open: OpenRow<K>?) {
-  proved require if open is some(row) { @rows.has(row.key) }
-
-  if open == @open { return }
-  if @open is some(before) { @animate(before.key) }
-  if open is some(after) {
-    @animate(after.key)
-    @rests_from = @now + @settings.animation
-    @cues.push(:opened(after.key))
-  }
-
-  @open = open
-}
-
-fn SwipeList.update_armed(edit self) {
-  held = @drag else return
-  @set_armed(if held.is_armed(@now, @settings) { held.row.key } else { none })
-}
-
-fn SwipeList.set_armed(edit self, take armed: K?) {
-  proved require if armed is some(key) { is_swiping(@drag, key) }
-
-  if armed == @armed { return }
-  if (copy @armed) is some(key) {
-    @animate(key)
-    @cues.push(:disarmed(key))
-  }
-
-  if armed is some(key) {
-    @animate(key)
-    @cues.push(:armed(key))
-  }
-
-  @armed = armed
-}
-
-// Returns the cues since this was last called, in order.
-pub fn SwipeList.take_cues(edit self) -> List<Cue<K>> { replace(edit @cues, []) }
-
-// Returns the actions to carry out now, each of which is only ever returned once. A removal comes
-// when its grace period is over, even if its row is no longer listed.
-pub fn SwipeList.take_commands(edit self) -> List<Command<K, Id>> { @deliver(@now) }
-
-// Like `take_commands`, but it ends every grace period at once. Call it before you drop the list.
-pub fn SwipeList.flush(edit self) -> List<Command<K, Id>> { @deliver(forever) }
-
-fn SwipeList.deliver(edit self, time: Duration) -> List<Command<K, Id>> {
-  claim every key: K {
-    @gone.has(key) == ((old @gone).has(key) or (@rows.has(key) and removes(result, key)))
-  }
-
-  commands = @outbox.deliver(time)
-  for done, command in commands {
-    invariant every key: K {
-      @gone.has(key)
-        == ((old @gone).has(key) or (@rows.has(key) and removes(commands[..done], key)))
-    }
-
-    if command.effect is :removal and @rows.has(command.key) { @gone.add(command.key) }
-  }
-
-  commands
-}
-
-spec fn removes<K: Key, Id>(commands: [Command<K, Id>], key: K) -> Bool {
-  commands.count(command => command.effect == :removal and command.key == key) > 0
-}
-
-// The removals that can be undone now, oldest first.
-pub fn SwipeList.undo_offers(self) -> List<Removal<K, Id>> {
-  @outbox.removals.values().filter(removal => removal.deadline > @now)
-}
-
-// Calls off a row's removal, and brings back all the rows that were removed with it. It works if
-// `time` is before the deadline, whatever the list's own time is, unless the removal has been
-// handed over. Returns whether it did.
-pub fn SwipeList.undo(edit self, key: K, time: Duration) -> ignorable Bool {
-  @advance(time)
-  if not @outbox.can_undo(key, time) { return false }
-  if (copy @outbox.removal_of(key)) is some(removal) { @animate_all(removal.keys.value) }
-  @outbox.undo(key, time)
-}
-
-// Brings back a row whose removal was delivered, for when you couldn't carry it out. Returns false
-// if there's no such row.
-pub fn SwipeList.restore(edit self, key: K, time: Duration) -> ignorable Bool {
-  @advance(time)
-  if not @gone.has(key) { return false }
-  @animate(key)
-  _ = @gone.swap_remove(key)
-  true
-}
-
-// Whether a row is collapsed because it was removed. Such a row can't be touched.
-pub fn SwipeList.is_removed(self, key: K) -> Bool { @outbox.pending.has(key) or @gone.has(key) }
-
-// How to draw one row, or none if it isn't listed. A long list only has to ask for those on screen.
-pub fn SwipeList.view(self, key: K) -> RowView<K, Id>? { @view_of(try @rows.get(key)) }
-
-// How to draw all the rows, in order.
-pub fn SwipeList.views(self) -> List<RowView<K, Id>> { @rows.map((_, row) => @view_of(row)) }
-
-// When to call `advance` next, if nothing else happens first. While anything is moving it's `now`,
-// which means the next frame. It's none when there's nothing to wait for.
-pub fn SwipeList.next_wake(self) -> Duration? {
-  if not @outbox.ready.is_empty() or @moves_until > @now { return @now }
-
-  var times = @outbox.removals.map((_, removal) => max(removal.deadline, @now))
-  if @armed is none and @drag?.time_to_arm(@now, @settings) is some(wait) {
-    times.push(@now + wait)
-  }
-
-  if @drag?.long_press_due() is some(due) { times.push(due) }
-  times.min()
-}
-
-fn SwipeList.view_of(self, row: Row<K, Id>) -> RowView<K, Id> {
-  pose = @pose(row)
-  RowView {
-    key: row.key,
-    offset: pose.offset,
-    height: pose.height,
-    buttons: buttons.layout(row, pose.offset, pose.takeover),
-    is_armed: @armed == row.key,
-    is_selected: @selected.has(row.key),
-  }
-}
-
-fn SwipeList.pose(self, row: Row<K, Id>) -> Pose {
-  var pose = @resting_pose(row)
-  if @motions.get(row.key) is some(motion) { pose = motion.pose(pose, @now) }
-  if @drag is some(held) and held.row.key == row.key and held.offset(@settings) is some(offset) {
-    pose.offset = offset
-  }
-
-  // Since its motion began, the row may have become narrower, or lost the actions on that side.
-  Pose { ..pose, offset: pose.offset.clamp(-row.widest_gap(:right), row.widest_gap(:left)) }
-}
-
-fn SwipeList.resting_pose(self, row: Row<K, Id>) -> Pose {
-  Pose {
-    offset: if @open is some(open) and open.key == row.key {
-      row.open_width(open.side) * open.side.sign
-    } else {
-      0
-    },
-    height: if @is_removed(row.key) { 0 } else { row.height },
-    takeover: if @armed == row.key { buttons.whole } else { 0 },
-  }
-}
-
-// Call this just before a change to where a row belongs, and it eases there from where it is.
-fn SwipeList.animate(edit self, key: K, exit: Pose? = none) {
-  row = @rows.get(key) else return
-  motion = Motion { from: @pose(row), start: @now, end: @now + @settings.animation, exit }
-  @motions[key] = motion
-  @moves_until = motion.end
-  if @open?.key == key { @rests_from = motion.end }
-}
-
-fn SwipeList.animate_all(edit self, keys: [K]) {
-  claim @rests_from >= old @rests_from
-  claim every key: K {
-    keys.has(key) or @motions.get(key) == (old @motions).get(key)
-  }
-
-  for key in keys { @animate(key) }
 }
