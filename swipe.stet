@@ -85,75 +85,99 @@ DuplicateKey is Shown {
 pub type SwipeList<K: Key + Copy + Owned, Id: Equal + Copy + Owned> {
   pub readonly settings: Settings,
 
+  // The latest time that the list has been told.
+  pub readonly now: Duration = -forever,
+  internal readonly rows: Map<K, Row<K, Id>> = Map(),
+  internal readonly histories: List<[History; 2]> = [],  // For each side of each row, in order.
+
   // The row that rests open. It stays set while that row is swiped again, until the finger lifts.
   pub readonly open: OpenRow<K>? = none,
   rests_from: Duration = -forever,  // When the open row's buttons last change or stop moving.
-  internal readonly rows: Map<K, Row<K, Id>> = Map(),
-  internal readonly histories: List<[History; 2]> = [],  // For each side of each row, in order.
-  internal readonly drag: Drag<K, Id>? = none,
-  armed: K? = none,  // The row that the cues have said is armed.
-  cues: List<Cue<K>> = [],
 
   // The motions are all dropped when the last one ends, so that a frame needn't look at each.
   motions: Map<K, Motion> = Map(),
   moves_until: Duration = -forever,
-  internal readonly outbox: Outbox<K, Id>,
-  internal readonly selected: Map<K, Stamp> = Map(),  // The selected rows, and since when.
+
+  // The finger that's being followed.
+  internal readonly drag: Drag<K, Id>? = none,
+  armed: K? = none,  // The row that the cues have said is armed.
+  cues: List<Cue<K>> = [],
+
+  // The selected rows, and since when.
+  internal readonly selected: Map<K, Stamp> = Map(),
   internal readonly selects: Int = 0,
   internal readonly landing: Stamp = Stamp { selects: 0, time: -forever },  // When `drag` began.
+
+  // The actions that the caller hasn't taken yet.
+  internal readonly outbox: Outbox<K, Id>,
 
   // Rows whose removals were delivered, but which the caller still lists. They stay collapsed, so
   // that they can't be removed again while the caller's own data catches up.
   gone: Set<K> = Set(),
-
-  // The latest time that the list has been told.
-  pub readonly now: Duration = -forever,
 }
+  // Time never goes back, and the settings never change.
+  claim every pub method { @now >= old @now and @settings == old @settings }
+
+  // The rows are kept by their own keys, and only `set_rows` changes them.
   claim every key, row in @rows { row.key == key }
   claim @histories.size == @rows.size
+  claim every pub method except [set_rows] { identical(@rows, old @rows) }
+
+  // The open row is listed, and only lifting a finger opens one.
   claim if @open is some(open) { @rows.has(open.key) }
+  claim every pub method except [touch_up] { @open is none or @open == old @open }
+
+  // Only listed rows move, and they stop within one animation. `rests_from` outlasts the open row's
+  // motion, which may be dropped once it ends.
+  claim every key, _ in @motions { @rows.has(key) }
   claim every _, motion in @motions { motion.end <= @moves_until }
   claim @moves_until <= @now + @settings.animation
-  claim if @drag is some(held) { held.last.time <= @now }
-  claim if @armed is some(key) { is_swiping(@drag, key) }
-
-  // `rests_from` outlasts the motion, which may be dropped once it ends.
   claim @rests_from <= @now + @settings.animation
   claim if @open is some(open) and @motions.get(open.key) is some(motion) {
     motion.end <= @rests_from
   }
 
-  // A key that's dropped leaves nothing for a new row to inherit, apart from a waiting removal.
-  claim every key, _ in @motions { @rows.has(key) }
-  claim every key in @gone { @rows.has(key) and not @outbox.pending.has(key) }
-
-  // Only a row that's listed, and isn't removed, can be selected.
-  claim every key, _ in @selected {
-    @rows.has(key) and not @outbox.pending.has(key) and not @gone.has(key)
-  }
-
-  claim @landing.selects <= @selects
-  claim every _, since in @selected { since.selects < @selects and since.time <= @now }
-  claim if @drag is some(held) and held.selects_at is not none {
-    held.tap is :plain and @settings.long_press is not none
-  }
-
-  // A row only joins a group when a finger lands, and only leaves it by leaving the selection.
-  claim every pub method except [touch_down] {
-    @landing == old @landing
-      and every key, _ in @selected { @is_grouped(key) == (old self).is_grouped(key) }
-  }
-
-  // With long presses off, only the caller can begin a selection.
-  claim every pub method except [select] {
-    if (old @selected).is_empty() and @settings.long_press is none { @selected.is_empty() }
-  }
-
-  // The finger is never on a row that has been removed, and it knows of any change to its row.
+  // The finger is never on a row that has been removed, and it knows of any change to its row. Only
+  // a swipe arms a row, and only a plain tap can become a long press.
   claim if @drag is some(held) {
     is_listed_alike(held.listed(), @rows)
       and not @outbox.pending.has(held.row.key)
       and not @gone.has(held.row.key)
+  }
+
+  claim if @drag is some(held) { held.last.time <= @now }
+  claim if @armed is some(key) { is_swiping(@drag, key) }
+  claim if @drag is some(held) and held.selects_at is not none {
+    held.tap is :plain and @settings.long_press is not none
+  }
+
+  // Other calls can end a drag, but can't alter it, or move a shut row from under the finger.
+  claim every pub method except [touch_down, touch_move, set_rows] {
+    @drag is none or identical(@drag, old @drag)
+  }
+
+  claim every pub method except [touch_down, touch_move] {
+    if @drag is some(held) and held.phase is :undecided and (old self).is_shut(held.row.key) {
+      @is_shut(held.row.key)
+    }
+  }
+
+  // Only a row that's listed, and isn't removed, can be selected. With long presses off, only the
+  // caller can begin a selection.
+  claim every key, _ in @selected {
+    @rows.has(key) and not @outbox.pending.has(key) and not @gone.has(key)
+  }
+
+  claim every pub method except [select] {
+    if (old @selected).is_empty() and @settings.long_press is none { @selected.is_empty() }
+  }
+
+  // A row only joins a group when a finger lands, and only leaves it by leaving the selection.
+  claim @landing.selects <= @selects
+  claim every _, since in @selected { since.selects < @selects and since.time <= @now }
+  claim every pub method except [touch_down] {
+    @landing == old @landing
+      and every key, _ in @selected { @is_grouped(key) == (old self).is_grouped(key) }
   }
 
   // Only these methods add an action, drop one or deliver one.
@@ -161,31 +185,11 @@ pub type SwipeList<K: Key + Copy + Owned, Id: Equal + Copy + Owned> {
     identical(@outbox, old @outbox)
   }
 
-  claim every pub method except [set_rows] { identical(@rows, old @rows) }
+  // A delivered row is only remembered while it's listed, so a new row can't inherit its removal.
+  claim every key in @gone { @rows.has(key) and not @outbox.pending.has(key) }
   claim every pub method except [set_rows, restore, take_commands, flush] {
     identical(@gone, old @gone)
   }
-
-  // Any other call can only end a drag.
-  claim every pub method except [touch_down, touch_move, set_rows] {
-    @drag is none or identical(@drag, old @drag)
-  }
-
-  // Nothing else moves a shut row from under the finger.
-  claim every pub method except [touch_down, touch_move] {
-    if @drag is some(held) and held.phase is :undecided and (old self).is_shut(held.row.key) {
-      @is_shut(held.row.key)
-    }
-  }
-
-  // Only lifting a finger opens a row.
-  claim every pub method except [touch_up] { @open is none or @open == old @open }
-  claim every pub method { @now >= old @now and @settings == old @settings }
-
-// Whether a row is closed, and isn't moving.
-internal spec fn SwipeList.is_shut(self, key: K) -> Bool {
-  @open?.key != key and (@motions.get(key)?.end else @now) <= @now
-}
 
 pub fn SwipeList.new(settings: Settings = Settings {}) -> SwipeList<K, Id> {
   SwipeList { settings, outbox: Outbox.new() }

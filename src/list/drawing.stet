@@ -59,3 +59,8 @@ fn SwipeList.animate_all(edit self, keys: [K]) {
 
   for key in keys { @animate(key) }
 }
+
+// Whether a row is closed, and isn't moving.
+internal spec fn SwipeList.is_shut(self, key: K) -> Bool {
+  @open?.key != key and (@motions.get(key)?.end else @now) <= @now
+}
