@@ -9,73 +9,70 @@ pub fn SwipeList.perform(edit self, key: K, id: Id, time: Duration) -> ignorable
 
   @advance(time)
   if @is_removed(key) { return false }
-  row = @rows.get(key) else return false
-  (side, action) = row.find_action(id) else return false
+  (side, action) = @rows.get(key)?.find_action(id) else return false
   @close(time)
-  @commit(row, side, action, @stamp(@now))
+  @commit(Choice { key, action, landing: @stamp(@now), is_swipe: false }, side)
   true
 }
 
-fn SwipeList.commit(
-  edit self,
-  row: Row<K, Id>,
-  side: Side,
+// An action that the user chose on one row, with all that decides which other rows it reaches.
+data Choice<K, Id> {
+  key: K,
   action: Action<Id>,
-  landing: Stamp,
-  is_swipe: Bool = false,
-) {
-  proved require @drag is none and not @is_removed(row.key)
+  landing: Stamp,  // Its group is the rows that have been selected since before this.
+  is_swipe: Bool,  // A swipe skips the rows where the action needs a tap.
+}
 
-  spec command = Command { key: row.key, action: action.id, effect: action.effect }
+// `side` is the one that the action was chosen on, which a removed row slides out over.
+fn SwipeList.commit(edit self, choice: Choice<K, Id>, side: Side) {
+  proved require @drag is none and @rows.has(choice.key) and not @is_removed(choice.key)
+
+  spec command = Command { key: choice.key, action: choice.action.id, effect: choice.action.effect }
 
   claim @open is none and @drag is none and @selected.size <= (old @selected).size
   claim adds(old @outbox, @outbox, command, @now + @settings.grace)
   claim every key: K {
-    is_reached = (old self).reaches(row.key, key, action, landing, is_swipe)
+    is_reached = (old self).reaches(choice, key)
     added_keys(old @outbox, @outbox, command).count_of(key) == (if is_reached { 1 } else { 0 })
       and @selected.get(key) == if is_reached { none } else { (old @selected).get(key) }
   }
 
-  keys = @reached(row.key, action, landing, is_swipe)
+  action = choice.action
+  keys = @reached(choice)
   @set_open(none)
   if action.effect is :removal {
-    takeover = if row.actions(side).first() == action { buttons.whole } else { 0 }
+    exit = exit_pose(@rows[choice.key], side, action)
     @animate_all(keys)
-    @animate(row.key, Pose { offset: row.width * side.sign, height: 0, takeover })
+    @animate(choice.key, exit)
   }
 
   remove_all(edit @selected, keys)
-  @cues.push(:committed(row.key))
+  @cues.push(:committed(choice.key))
   @outbox.add(
-    Command { key: row.key, action: action.id, effect: action.effect },
+    Command { key: choice.key, action: action.id, effect: action.effect },
     keys,
     @now + @settings.grace,
   )
 }
 
-// The rows that an action on the touched row goes to, in the list's order.
-fn SwipeList.reached(
-  self,
-  touched: K,
-  action: Action<Id>,
-  landing: Stamp,
-  is_swipe: Bool,
-) -> List<K> {
+// The rows that the action goes to, in the list's order.
+fn SwipeList.reached(self, choice: Choice<K, Id>) -> List<K> {
   claim every key: K {
-    result.count_of(key) == if @reaches(touched, key, action, landing, is_swipe) { 1 } else { 0 }
+    result.count_of(key) == if @reaches(choice, key) { 1 } else { 0 }
   }
 
-  if not (@selected.get(touched) is some(stamp) and stamp.is_before(landing)) { return [touched] }
+  has_group = @selected.get(choice.key) is some(stamp) and stamp.is_before(choice.landing)
+  if not has_group { return [choice.key] }
 
   var keys = List<K>()
   for key, since in @selected {
     invariant every other: K {
-      is_with = @was_selected(other, landing)
-        and (other == touched or accepts(@rows[other], action, is_swipe))
+      is_with = @was_selected(other, choice.landing)
+        and (other == choice.key or choice.can_run_on(@rows[other]))
       keys.count_of(other) == if is_with and not _rest.has(other) { 1 } else { 0 }
     }
 
-    if since.is_before(landing) and (key == touched or accepts(@rows[key], action, is_swipe)) {
+    if since.is_before(choice.landing) and (key == choice.key or choice.can_run_on(@rows[key])) {
       keys.push(key)
     }
   }
@@ -83,29 +80,22 @@ fn SwipeList.reached(
   @in_order(keys)
 }
 
-// Whether an action that's run on another row of its group can run on this one too.
-fn accepts<K, Id: Equal>(row: Row<K, Id>, action: Action<Id>, is_swipe: Bool) -> Bool {
+// Whether the action can run on this other row of its group too.
+fn Choice.can_run_on<K, Id: Equal>(self, row: Row<K, Id>) -> Bool {
   Side.all.any(
     side => row.actions(side).any(
-      own => own.id == action.id
-        and own.effect == action.effect
-        and not (is_swipe and own.needs_tap)
+      own => own.id == @action.id
+        and own.effect == @action.effect
+        and not (@is_swipe and own.needs_tap)
     )
   )
 }
 
-spec fn SwipeList.reaches(
-  self,
-  touched: K,
-  key: K,
-  action: Action<Id>,
-  landing: Stamp,
-  is_swipe: Bool,
-) -> Bool {
-  key == touched
-    or (@was_selected(touched, landing)
-      and @was_selected(key, landing)
-      and accepts(@rows[key], action, is_swipe))
+spec fn SwipeList.reaches(self, choice: Choice<K, Id>, key: K) -> Bool {
+  key == choice.key
+    or (@was_selected(choice.key, choice.landing)
+      and @was_selected(key, choice.landing)
+      and choice.can_run_on(@rows[key]))
 }
 
 spec fn SwipeList.was_selected(self, key: K, landing: Stamp) -> Bool {
@@ -122,9 +112,15 @@ internal spec fn SwipeList.acts_on_group(
   held: Drag<K, Id>,
   command: Command<K, Id>,
 ) -> Bool {
-  action = Action { id: command.action, effect: command.effect }
+  choice = Choice {
+    key: held.row.key,
+    action: Action { id: command.action, effect: command.effect },
+    landing: @landing,
+    is_swipe: held.phase is :swiping(_),
+  }
+
   every key: K {
-    is_reached = @reaches(held.row.key, key, action, @landing, held.phase is :swiping(_))
+    is_reached = @reaches(choice, key)
     added_keys(@outbox, after.outbox, command).count_of(key) == (if is_reached { 1 } else { 0 })
       and after.selected.has(key) == (@selected.has(key) and not is_reached)
   }

@@ -42,6 +42,12 @@ fn SwipeList.resting_pose(self, row: Row<K, Id>) -> Pose {
   }
 }
 
+// Where a row slides out to when this action removes it.
+fn exit_pose<K, Id: Equal>(row: Row<K, Id>, side: Side, action: Action<Id>) -> Pose {
+  takeover = if row.actions(side).first() == action { buttons.whole } else { 0 }
+  Pose { offset: row.width * side.sign, height: 0, takeover }
+}
+
 // Call this just before a change to where a row belongs, and it eases there from where it is.
 fn SwipeList.animate(edit self, key: K, exit: Pose? = none) {
   row = @rows.get(key) else return

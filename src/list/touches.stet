@@ -128,7 +128,7 @@ fn SwipeList.end_drag(edit self) -> K? {
         :plain if @selected.is_empty() => return key
         :plain => @toggle(key, held.last.time)
         :press(side, action) if held.offers(side, action) =>
-          @commit(held.row, side, action, @landing)
+          @commit(Choice { key, action, landing: @landing, is_swipe: false }, side)
         :press(_, _) | :dismiss => {}
       }
     }
@@ -140,7 +140,8 @@ fn SwipeList.end_drag(edit self) -> K? {
         :revert => {}
         :close => @set_open(none)
         :open => @set_open(OpenRow { key, side: swipe.side })
-        :commit(action) => @commit(held.row, swipe.side, action, @landing, is_swipe: true)
+        :commit(action) =>
+          @commit(Choice { key, action, landing: @landing, is_swipe: true }, swipe.side)
       }
     }
   }
