@@ -133,7 +133,7 @@ spec fn remembers_times(
       or not ends_within(calls, first, moment, settings.flick_time))
     and (held.last.time >= moment or not calls.any(call => is_from(call, first, moment)))
     and if held.phase is :swiping(swipe) {
-      swipe.start >= moment or not rests_until(calls, first, moment, settings)
+      swipe.timed_from >= moment or not rests_until(calls, first, moment, settings)
     }
 }
 
@@ -166,24 +166,25 @@ fn move(edit list: Inbox, touch: Touch) {
     identical(list.drag, old list.drag)
   }
 
-  // A swipe keeps its side, origin and first gap, and only its start can move, up to the end of
+  // A swipe keeps its side, origin and first gap, and only `timed_from` can move, up to the end of
   // the last rest. But it crosses when it passes shut, if it set off the way that its row was
   // sliding shut, and the other side still has actions.
   claim if followed(old list, touch.finger) is some(before) and list.drag is some(held) {
     match before.phase {
-      :undecided => if held.phase is :swiping(swipe) { swipe.start == held.last.time }
+      :undecided => if held.phase is :swiping(swipe) { swipe.timed_from == held.last.time }
       :scrolling => held.phase is :scrolling
       :swiping(was) => held.phase is :swiping(swipe)
         and if was.can_cross and (touch.x - shut_at(was)) * was.side.sign < 0 {
-          swipe.start >= was.start
+          swipe.timed_from >= was.timed_from
             and not swipe.can_cross
             and if held.row.actions(if was.side == :left { :right } else { :left }).is_empty() {
-              swipe == Swipe { ..was, start: swipe.start, can_cross: false }
+              swipe == Swipe { ..was, timed_from: swipe.timed_from, can_cross: false }
             } else {
               swipe.side != was.side and swipe.origin == shut_at(was) and swipe.first_gap == 0
             }
         } else {
-          swipe == was or swipe == Swipe { ..was, start: max(was.start, held.set_off) }
+          swipe == was
+            or swipe == Swipe { ..was, timed_from: max(was.timed_from, held.rest_ended_at) }
         }
     }
   }
@@ -291,7 +292,7 @@ fn lift(edit list: Inbox, touch: Touch) -> Ending {
       and command.effect != :harmless {
     time = max(touch.time, held.last.time)
     held.phase is :swiping(swipe)
-      and time - swipe.start >= list.settings.flick_time
+      and time - swipe.timed_from >= list.settings.flick_time
       and held.past_since is some(since)
       and time - since >= list.settings.hold
   }

@@ -15,8 +15,11 @@ pub data Swipe {
   side: Side,
   origin: Distance,   // The x from which the row follows the finger.
   first_gap: Length,  // How far the row had already moved by then.
-  start: Duration,    // The time of the first report outside the slop, or after a rest.
   can_cross: Bool,    // Whether it goes on to the other side once it's past shut.
+
+  // `flick_time` counts from here. It's the time of the first report outside the slop, or else of
+  // the first after the last rest that was short of the threshold.
+  timed_from: Duration,
 }
 
 // A drag is `undecided` until it leaves the slop, and then it never changes its mind.
@@ -40,7 +43,7 @@ pub type Drag<K: Owned, Id: Owned> {
   pub readonly bottom: i32,  // And the greatest.
   pub readonly phase: Phase = :undecided,
 
-  // When the swipe passed the threshold, if it's still past it.
+  // When the swipe passed the threshold, if it's still past it. `hold` counts from here.
   pub readonly past_since: Duration? = none,
 
   // For each side, when its main action was replaced, until the finger has swiped to the new one.
@@ -49,14 +52,16 @@ pub type Drag<K: Owned, Id: Owned> {
   // For each side, the most room that its buttons have taken since the finger landed.
   widest: [Length; 2],
 
-  // The time of the first report after the finger's last rest, or of its landing.
-  pub readonly set_off: Duration,
+  // The time of the first report after the finger's last rest, wherever that was, or of its
+  // landing. It becomes the swipe's `timed_from` if that rest turns out to have been short of the
+  // threshold, which a later change or crossing can show.
+  pub readonly rest_ended_at: Duration,
   trail: Trail,
 }
   claim if @relisted is some(row) { identical(row.key, @row.key) and row.width == @row.width }
-  claim @first.time <= @set_off <= @last.time
-  claim if @phase is :swiping(swipe) { @first.time <= swipe.start <= @last.time }
-  claim if @past_since is some(since) { @phase is :swiping(swipe) and swipe.start <= since }
+  claim @first.time <= @rest_ended_at <= @last.time
+  claim if @phase is :swiping(swipe) { @first.time <= swipe.timed_from <= @last.time }
+  claim if @past_since is some(since) { @phase is :swiping(swipe) and swipe.timed_from <= since }
 
 // `history` is that of each side. The changes in it that came after the landing count as if the
 // finger had been followed through them.
@@ -84,7 +89,7 @@ pub fn Drag.new(
     bottom: touch.y,
     replaced_at: [left.replaced_after(touch.time), right.replaced_after(touch.time)],
     widest,
-    set_off: touch.time,
+    rest_ended_at: touch.time,
     trail,
   }
 }
@@ -156,35 +161,55 @@ pub fn Drag.move(edit self, touch: Touch, offset: Int, open: Side?, settings: Se
     }
   }
 
-  // New buttons can move the threshold out beyond where the finger has been waiting.
-  if @relisted.take() is some(row) { @row = row }
-  is_left_short = @past_since is not none and not @is_past_threshold(settings)
-
   from = @last.x
+  rested_short = @take_report(touch, settings)
+
+  // The side has to be settled next, since each side has its own threshold and main action.
+  if @phase is :undecided { @phase = @recognize(offset, open, settings.slop) }
+  has_crossed = @cross_if_past_shut()
+
+  // A flick is no less a flick for starting from a rest in the middle of a swipe. Any rest on the
+  // first side is short of the second side's threshold.
+  if (rested_short or has_crossed) and edit @phase is :swiping(swipe) {
+    swipe.timed_from = max(swipe.timed_from, @rest_ended_at)
+  }
+
+  // The hold comes last, since meeting a new main action depends on the hold before this report.
+  @meet_new_main(from, settings)
+  @past_since = if @is_past_threshold(settings) { @past_since else @last.time } else { none }
+}
+
+// Brings the row and the finger's path up to date. Returns whether that shows the finger's last
+// rest to have been short of the threshold. Such a rest, if it has just ended, also ends the hold.
+fn Drag.take_report(edit self, touch: Touch, settings: Settings) -> Bool {
+  // The row comes first, so that its threshold is compared with where the finger was waiting.
+  is_overtaken = @take_next_row(settings)
+  has_rested = @extend_path(touch, settings.slop)
+
+  // With no rest just now, the change may have come right after one.
+  if not has_rested { return is_overtaken and not @is_past_threshold(settings) }
+
+  if is_overtaken { @past_since = none }
+  @past_since is none
+}
+
+// Goes over to the row's new buttons, if it has any. Returns whether they've moved the threshold
+// out beyond a finger that was past it.
+fn Drag.take_next_row(edit self, settings: Settings) -> Bool {
+  @row = @relisted.take() else return false
+  @past_since is not none and not @is_past_threshold(settings)
+}
+
+// Records where the finger is. Returns whether this report ends a rest.
+fn Drag.extend_path(edit self, touch: Touch, slop: Length) -> Bool {
   @last = Touch { ..touch, time: max(touch.time, @last.time) }
   @top = min(@top, touch.y)
   @bottom = max(@bottom, touch.y)
 
-  // A flick is no less a flick for starting from a rest in the middle of a swipe.
-  if @trail.has_rested(@last.time, settings.slop) {
-    @set_off = @last.time
-    if @past_since is none or is_left_short { @start_again() }
-  }
-
+  has_rested = @trail.has_rested(@last.time, slop)
+  if has_rested { @rest_ended_at = @last.time }
   @trail.add(@last.x, @last.time)
-  if @phase is :undecided { @phase = @recognize(offset, open, settings.slop) }
-  @cross_if_past_shut()
-  @reach_new_main(from, settings)
-  @past_since = if @is_past_threshold(settings) { @past_since else @last.time } else { none }
-
-  // The change may have come just after the rest.
-  if is_left_short and @past_since is none { @start_again() }
-}
-
-// Times the swipe from the end of the finger's last rest, as one that's short of the threshold.
-fn Drag.start_again(edit self) {
-  @past_since = none
-  if edit @phase is :swiping(swipe) { swipe.start = max(swipe.start, @set_off) }
+  has_rested
 }
 
 fn Drag.recognize(self, offset: Int, open: Side?, slop: Length) -> Phase {
@@ -202,35 +227,37 @@ fn Drag.recognize(self, offset: Int, open: Side?, slop: Length) -> Phase {
   origin = Int(@first.x) + slop * @sideways().sign()
   follows_slide = open != side and @sideways().sign() != side.sign
   can_cross = follows_slide and not @row.actions(side.other()).is_empty()
-  :swiping(Swipe { side, origin, first_gap: offset.abs(), start: @last.time, can_cross })
+  :swiping(Swipe { side, origin, first_gap: offset.abs(), timed_from: @last.time, can_cross })
 }
 
-// The swipe goes on as if it had picked the row up shut. The first side's threshold no longer
-// matters, so time that was spent past it doesn't count, and a rest there does.
-fn Drag.cross_if_past_shut(edit self) {
-  :swiping(swipe) = @phase else return
-  if not swipe.can_cross or swipe.first_gap + @travel(swipe) >= 0 { return }
+// Returns whether the swipe crossed. If so, it goes on as if it had picked the row up shut, and
+// time that it spent past the first side's threshold doesn't count.
+fn Drag.cross_if_past_shut(edit self) -> Bool {
+  :swiping(swipe) = @phase else return false
+  if not swipe.can_cross or swipe.first_gap + @travel(swipe) >= 0 { return false }
 
   // The other side has lost its actions. If they came back, crossing would make the row jump.
   if @row.actions(swipe.side.other()).is_empty() {
     @phase = :swiping(Swipe { ..swipe, can_cross: false })
-    return
+    return false
   }
 
   @past_since = none
   @phase = :swiping(Swipe {
+    ..swipe,
     side: swipe.side.other(),
     origin: swipe.origin - swipe.first_gap * swipe.side.sign,
     first_gap: 0,
-    start: max(swipe.start, @set_off),
     can_cross: false,
   })
+
+  true
 }
 
 // A finger has swiped to a new main action once it takes the row out across the threshold, or
 // across the point halfway there. One that was past the threshold has to come back by the
 // hysteresis first.
-fn Drag.reach_new_main(edit self, from: i32, settings: Settings) {
+fn Drag.meet_new_main(edit self, from: i32, settings: Settings) {
   :swiping(swipe) = @phase else return
   replaced = @replaced_at[Int(swipe.side)] else return
   if @last.time < replaced or @past_since is not none { return }
@@ -310,7 +337,7 @@ pub fn Drag.time_to_arm(self, now: Duration, settings: Settings) -> Duration? {
   since = try @past_since
   main = try @main(swipe, settings)
   if main.effect is :harmless { return 0s }
-  wait = max(settings.hold - (now - since), settings.flick_time - (now - swipe.start))
+  wait = max(settings.hold - (now - since), settings.flick_time - (now - swipe.timed_from))
   max(wait, 0s)
 }
 
@@ -329,7 +356,7 @@ pub fn Drag.verdict<K: Owned, Id: Owned + Copy>(
   claim if result is :commit(action) and action.effect != :harmless {
     @past_since is some(since)
       and @last.time - since >= settings.hold
-      and @last.time - swipe.start >= settings.flick_time
+      and @last.time - swipe.timed_from >= settings.flick_time
   }
 
   claim if result is :commit(action) {
