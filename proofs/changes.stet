@@ -217,7 +217,7 @@ fn goes_out(list: Inbox, touch: Touch, side: Side, time: Duration) -> Bool {
 spec fn is_held_back(list: Inbox, finger: Int, side: Side, time: Duration) -> Bool {
   if followed(list, finger) is some(held) {
     (held.phase is :swiping(_) or tapped(held) is none)
-      and held.replaced_at[Int(side)] is some(replaced)
+      and held.unmet_main_since(side) is some(replaced)
       and replaced >= time
   } else {
     true

@@ -374,8 +374,8 @@ fn moved(list: Inbox, touch: Touch) -> Inbox {
 
   claim if list.drag is some(before) and result.drag is some(held) {
     (before.phase is not :swiping(_) or held.phase is :swiping(_)) and every side: Side {
-      if before.replaced_at[Int(side)] is some(replaced) {
-        held.replaced_at[Int(side)] == replaced or goes_out(list, touch, side, replaced)
+      if before.unmet_main_since(side) is some(replaced) {
+        held.unmet_main_since(side) == replaced or goes_out(list, touch, side, replaced)
       }
     }
   }

@@ -1,5 +1,5 @@
 // Follows one finger from when it lands on a row, and tells a swipe from a scroll.
-import ./history { History }
+import ./history { Changes, History }
 import ./rows { Action, Length, Row, Settings, Side, Touch }
 import ./trail { Trail }
 
@@ -46,11 +46,7 @@ pub type Drag<K: Owned, Id: Owned> {
   // When the swipe passed the threshold, if it's still past it. `hold` counts from here.
   pub readonly past_since: Duration? = none,
 
-  // For each side, when its main action was replaced, until the finger has swiped to the new one.
-  pub readonly replaced_at: [Duration?; 2] = [none, none],
-
-  // For each side, the most room that its buttons have taken since the finger landed.
-  widest: [Length; 2],
+  pub readonly changes: [Changes; 2],  // For each side.
 
   // The time of the first report after the finger's last rest, wherever that was, or of its
   // landing. It becomes the swipe's `timed_from` if that rest turns out to have been short of the
@@ -75,9 +71,9 @@ pub fn Drag.new(
   var trail = Trail.new()
   trail.add(touch.x, touch.time)
   [left, right] = history
-  widest = [
-    left.widest_since(touch.time, row.open_width(:left)),
-    right.widest_since(touch.time, row.open_width(:right)),
+  changes = [
+    left.changes_since(touch.time, row.open_width(:left)),
+    right.changes_since(touch.time, row.open_width(:right)),
   ]
   Drag {
     row,
@@ -87,8 +83,7 @@ pub fn Drag.new(
     last: touch,
     top: touch.y,
     bottom: touch.y,
-    replaced_at: [left.replaced_after(touch.time), right.replaced_after(touch.time)],
-    widest,
+    changes,
     rest_ended_at: touch.time,
     trail,
   }
@@ -99,6 +94,9 @@ pub fn Drag.listed(self) -> read Row<K, Id> {
   if @relisted is some(row) { row } else { @row }
 }
 
+// When this side's main action was replaced, if the finger has yet to swipe to the new one.
+pub fn Drag.unmet_main_since(self, side: Side) -> Duration? { @changes[Int(side)].unmet_main_since }
+
 // The row has been listed again with other actions. The drag goes by them from its next report,
 // but a main action that has been replaced can't run from now on.
 pub fn Drag.relist<K: Owned, Id: Owned + Equal>(edit self, take row: Row<K, Id>, now: Duration) {
@@ -107,8 +105,7 @@ pub fn Drag.relist<K: Owned, Id: Owned + Equal>(edit self, take row: Row<K, Id>,
   claim @notes_new_mains(old self, row, now)
 
   for side in Side.all {
-    if row.replaces_main(@listed(), side) { @replaced_at[Int(side)] = now }
-    @widest[Int(side)] = max(@widest[Int(side)], row.open_width(side))
+    @changes[Int(side)] = @changes[Int(side)].with_change(@listed(), row, side, now)
   }
 
   @relisted = row
@@ -116,12 +113,7 @@ pub fn Drag.relist<K: Owned, Id: Owned + Equal>(edit self, take row: Row<K, Id>,
 
 // Whether nothing has happened to a drag, except that its row may have been listed again.
 pub spec fn Drag.is_as_far_as(self, before: Drag<K, Id>) -> Bool {
-  identical(self, Drag {
-    ..before,
-    relisted: @relisted,
-    replaced_at: @replaced_at,
-    widest: @widest,
-  })
+  identical(self, Drag { ..before, relisted: @relisted, changes: @changes })
 }
 
 // Whether just the sides on which this row has another main action have been marked with this time.
@@ -132,11 +124,11 @@ pub spec fn Drag.notes_new_mains<K: Owned, Id: Owned + Equal>(
   now: Duration,
 ) -> Bool {
   every side: Side {
-    @replaced_at[Int(side)]
+    @unmet_main_since(side)
       == if row.replaces_main(before.listed(), side) {
         some(now)
       } else {
-        before.replaced_at[Int(side)]
+        before.unmet_main_since(side)
       }
   }
 }
@@ -155,8 +147,8 @@ pub fn Drag.move(edit self, touch: Touch, offset: Int, open: Side?, settings: Se
 
   // Only a report that takes the finger further out can get it to a new main action.
   claim every side: Side {
-    if (old @replaced_at)[Int(side)] is some(replaced) {
-      @replaced_at[Int(side)] == replaced
+    if (old self).unmet_main_since(side) is some(replaced) {
+      @unmet_main_since(side) == replaced
         or (@last.time >= replaced and (Int(touch.x) - old @last.x) * side.sign > 0)
     }
   }
@@ -259,14 +251,14 @@ fn Drag.cross_if_past_shut(edit self) -> Bool {
 // hysteresis first.
 fn Drag.meet_new_main(edit self, from: i32, settings: Settings) {
   :swiping(swipe) = @phase else return
-  replaced = @replaced_at[Int(swipe.side)] else return
+  replaced = @unmet_main_since(swipe.side) else return
   if @last.time < replaced or @past_since is not none { return }
 
   after = @pull(swipe)
   before = after - (Int(@last.x) - from) * swipe.side.sign
   if before < @halfway(swipe.side, settings) <= after
       or before < @row.threshold(swipe.side, settings) <= after {
-    @replaced_at[Int(swipe.side)] = none
+    @changes[Int(swipe.side)].unmet_main_since = none
   }
 }
 
@@ -308,7 +300,7 @@ pub fn Drag.offset(self, settings: Settings) -> Int? {
 // gets no credit for that, so the finger always has to cover the distance itself. But buttons that
 // come to take less room under the finger don't take away a gap that counted.
 fn Drag.pull(self, swipe: Swipe) -> Int {
-  min(swipe.first_gap, @widest[Int(swipe.side)]) + @travel(swipe)
+  min(swipe.first_gap, @changes[Int(swipe.side)].most_room) + @travel(swipe)
 }
 
 // A flick only has to get halfway from the open buttons to the threshold.
@@ -318,7 +310,7 @@ fn Drag.halfway(self, side: Side, settings: Settings) -> Int {
 
 // The action that this swipe can run, if there is one.
 fn Drag.main(self, swipe: Swipe, settings: Settings) -> read Action<Id>? {
-  if @replaced_at[Int(swipe.side)] is none { @row.swipe_action(swipe.side, settings) } else { none }
+  if @unmet_main_since(swipe.side) is none { @row.swipe_action(swipe.side, settings) } else { none }
 }
 
 // A side that only takes taps has no threshold, so it can't store up a hold for when it gets one.
