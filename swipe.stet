@@ -140,9 +140,9 @@ pub type SwipeList<K: Key + Copy + Owned, Id: Equal + Copy + Owned> {
   // The finger is never on a row that has been removed, and it knows of any change to its row. Only
   // a swipe arms a row, and only a plain tap can become a long press.
   claim if @drag is some(held) {
-    is_listed_alike(held.listed(), @rows)
-      and not @outbox.pending.has(held.row.key)
-      and not @gone.has(held.row.key)
+    is_listed_alike(held.next_row else held.row_at_report, @rows)
+      and not @outbox.pending.has(held.key())
+      and not @gone.has(held.key())
   }
 
   claim if @drag is some(held) { held.last.time <= @now }
@@ -157,8 +157,8 @@ pub type SwipeList<K: Key + Copy + Owned, Id: Equal + Copy + Owned> {
   }
 
   claim every pub method except [touch_down, touch_move] {
-    if @drag is some(held) and held.phase is :undecided and (old self).is_shut(held.row.key) {
-      @is_shut(held.row.key)
+    if @drag is some(held) and held.phase is :undecided and (old self).is_shut(held.key()) {
+      @is_shut(held.key())
     }
   }
 

@@ -14,13 +14,13 @@ pub fn change_actions(edit list: Inbox, rows: [Row<Int, Int>], key: Int) {
 
   claim if is_still_usable(old list, list, key)
       and old list.drag is some(was)
-      and was.row.key == key {
+      and was.key() == key {
     list.drag is some(held) and held.is_as_far_as(was)
   }
 
   // One whose width changes closes, and loses its finger.
   claim if (old list).rows.get(key)?.width != list.rows.get(key)?.width {
-    list.open?.key != key and list.drag?.row.key != key
+    list.open?.key != key and list.drag?.key() != key
   }
 
   // So does one that's drawn aside over a side with no actions left.
@@ -28,7 +28,7 @@ pub fn change_actions(edit list: Inbox, rows: [Row<Int, Int>], key: Int) {
       and view.offset != 0
       and list.rows.get(key) is some(row)
       and (if view.offset > 0 { row.left } else { row.right }).is_empty() {
-    list.open?.key != key and list.drag?.row.key != key
+    list.open?.key != key and list.drag?.key() != key
   }
 
   list.set_rows(rows)
@@ -45,7 +45,7 @@ spec fn is_still_usable(list: Inbox, after: Inbox, key: Int) -> Bool {
 spec fn uses_side(list: Inbox, key: Int, side: Side) -> Bool {
   (list.open?.key == key and list.open?.side == side)
     or (list.view(key) is some(view) and view.offset * side.sign > 0)
-    or (list.drag?.row.key == key and swiped_side(list) == side)
+    or (list.drag?.key() == key and swiped_side(list) == side)
 }
 
 spec fn swiped_side(list: Inbox) -> Side? {
@@ -112,7 +112,7 @@ pub fn swipe_after_change(
   claim if succeeds
       and followed(old list, last.finger) is some(held)
       and held.phase is :swiping(_)
-      and rows.all(row => row.key != held.row.key or has_new_main(old list, row, side))
+      and rows.all(row => row.key != held.key() or has_new_main(old list, row, side))
       and result.ending.ran is not none
       and result.ending.shown is some(view)
       and view.offset * side.sign > 0 {
@@ -229,7 +229,7 @@ fn replace_main(edit list: Inbox, rows: [Row<Int, Int>], side: Side, finger: Int
   claim if succeeds
       and followed(old list, finger) is some(held)
       and held.phase is :swiping(_)
-      and rows.all(row => row.key != held.row.key or has_new_main(old list, row, side)) {
+      and rows.all(row => row.key != held.key() or has_new_main(old list, row, side)) {
     is_held_back(list, finger, side, list.now)
   }
 

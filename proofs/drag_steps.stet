@@ -10,7 +10,7 @@ spec fn followed(list: Inbox, finger: Int) -> Drag<Int, Int>? {
 // The command of the button that the finger landed on.
 fn tapped(held: Drag<Int, Int>) -> Command<Int, Int>? {
   :press(_, action) = held.tap else return none
-  Command { key: held.row.key, action: action.id, effect: action.effect }
+  Command { key: held.key(), action: action.id, effect: action.effect }
 }
 
 fn land(edit list: Inbox, key: Int, touch: Touch) {
@@ -19,7 +19,7 @@ fn land(edit list: Inbox, key: Int, touch: Touch) {
       tapped(held) is none
     } else {
       advanced(old list, touch.time).view(key) is some(view)
-        and presses(view, held.row, old list.open, touch.x, tapped(held))
+        and presses(view, held.row_at_report, old list.open, touch.x, tapped(held))
     }
   }
 
@@ -29,7 +29,9 @@ fn land(edit list: Inbox, key: Int, touch: Touch) {
 
   claim if (old list).drag is none and list.open is some(open) { open.key == key }
   claim if followed(list, touch.finger) is some(held) {
-    held.row.key == key and has_just_landed(held, touch) and (old list).rows.get(key) == held.row
+    held.key() == key
+      and has_just_landed(held, touch)
+      and (old list).rows.get(key) == held.row_at_report
   }
 
   claim if (old list).drag is none and (old list).is_shut(key) { list.is_shut(key) }
@@ -62,7 +64,7 @@ fn carry_on(edit list: Inbox, first: Touch, between: [Call], moment: Duration) {
     starts_shut(list, held)
       and if held.past_since is some(since) {
         since >= moment
-          or not falls_short_until(between, first, moment, held.row.width, list.settings)
+          or not falls_short_until(between, first, moment, held.row_at_report.width, list.settings)
       }
   }
 
@@ -83,7 +85,13 @@ fn carry_on(edit list: Inbox, first: Touch, between: [Call], moment: Duration) {
       starts_shut(list, held)
         and if held.past_since is some(since) {
           since >= moment
-            or not falls_short_until(between[..done], first, moment, held.row.width, list.settings)
+            or not falls_short_until(
+              between[..done],
+              first,
+              moment,
+              held.row_at_report.width,
+              list.settings,
+            )
         }
     }
 
@@ -104,8 +112,8 @@ spec fn has_just_landed(held: Drag<Int, Int>, touch: Touch) -> Bool {
 }
 
 spec fn is_same_drag(held: Drag<Int, Int>, before: Drag<Int, Int>) -> Bool {
-  held.row.key == before.row.key
-    and held.row.width == before.row.width
+  held.key() == before.key()
+    and held.row_at_report.width == before.row_at_report.width
     and identical(held.tap, before.tap)
     and held.first == before.first
 }
@@ -140,7 +148,7 @@ spec fn remembers_times(
 // Whether the drag's row is still shut, or was when the swipe picked it up.
 spec fn starts_shut(list: Inbox, held: Drag<Int, Int>) -> Bool {
   match held.phase {
-    :undecided => list.is_shut(held.row.key)
+    :undecided => list.is_shut(held.key())
     :scrolling => true
     :swiping(swipe) => not swipe.can_cross
       and swipe.first_gap == 0
@@ -177,11 +185,12 @@ fn move(edit list: Inbox, touch: Touch) {
         and if was.can_cross and (touch.x - shut_at(was)) * was.side.sign < 0 {
           swipe.timed_from >= was.timed_from
             and not swipe.can_cross
-            and if held.row.actions(if was.side == :left { :right } else { :left }).is_empty() {
-              swipe == Swipe { ..was, timed_from: swipe.timed_from, can_cross: false }
-            } else {
-              swipe.side != was.side and swipe.origin == shut_at(was) and swipe.first_gap == 0
-            }
+            and if held.row_at_report.actions(if was.side == :left { :right } else { :left })
+                .is_empty() {
+                  swipe == Swipe { ..was, timed_from: swipe.timed_from, can_cross: false }
+                } else {
+                  swipe.side != was.side and swipe.origin == shut_at(was) and swipe.first_gap == 0
+                }
         } else {
           swipe == was
             or swipe == Swipe { ..was, timed_from: max(was.timed_from, held.rest_ended_at) }
@@ -199,7 +208,7 @@ fn move(edit list: Inbox, touch: Touch) {
   claim if followed(old list, touch.finger) is some(before)
       and starts_shut(old list, before)
       and list.drag is some(held) {
-    far = far_enough(held.row.width, list.settings)
+    far = far_enough(held.row_at_report.width, list.settings)
     starts_shut(list, held)
       and if held.past_since is some(since) {
         (before.past_since == since or since == held.last.time)
@@ -251,8 +260,8 @@ fn lift(edit list: Inbox, touch: Touch) -> Ending {
 
   claim if result.ran is not none or result.opened is not none {
     followed(old list, touch.finger) is some(held)
-      and (result.ran?.key else held.row.key) == held.row.key
-      and (result.opened?.key else held.row.key) == held.row.key
+      and (result.ran?.key else held.key()) == held.key()
+      and (result.opened?.key else held.key()) == held.key()
       and (stays_a_tap(held, touch, list.settings.slop)
         or max(held.bottom, touch.y) - min(held.top, touch.y) < (Int(touch.x) - held.first.x).abs())
   }
@@ -271,7 +280,7 @@ fn lift(edit list: Inbox, touch: Touch) -> Ending {
             }
       } else {
         if result.ran is some(command) {
-          list.rows.get(held.row.key) is some(row) and offers(view, row, command)
+          list.rows.get(held.key()) is some(row) and offers(view, row, command)
         }
       }
   } else {
@@ -282,7 +291,7 @@ fn lift(edit list: Inbox, touch: Touch) -> Ending {
       and not stays_a_tap(held, touch, list.settings.slop)
       and result.ran is not none {
     result.shown is some(view)
-      and list.rows.get(held.row.key) is some(row)
+      and list.rows.get(held.key()) is some(row)
       and is_drawn_out(view, row, list.settings)
   }
 
@@ -302,13 +311,13 @@ fn lift(edit list: Inbox, touch: Touch) -> Ending {
       and held.phase is :swiping(_)
       and result.ran is some(command)
       and command.effect != :harmless {
-    far = far_enough(held.row.width, list.settings)
+    far = far_enough(held.row_at_report.width, list.settings)
     reaches(:touch_move(touch), held.first, far - list.settings.hysteresis)
   }
 
   later = moved(list, touch)
   shown = if list.drag is some(held) and held.first.finger == touch.finger {
-    later.view(held.row.key)
+    later.view(held.key())
   } else {
     none
   }
@@ -334,7 +343,7 @@ fn release(edit list: Inbox, touch: Touch) -> Ending {
   claim result.ran == if last is some(held) { chosen(held, list.settings) } else { none }
   claim if result.opened is some(open) {
     last is some(held)
-      and open.key == held.row.key
+      and open.key == held.key()
       and held.phase is :swiping(_)
       and not held.is_mostly_vertical()
   }
@@ -347,7 +356,7 @@ fn release(edit list: Inbox, touch: Touch) -> Ending {
   list.touch_up(touch)
   opened = if list.open == before.open { none } else { list.open }
   if before.drag is some(held) and held.first.finger == touch.finger {
-    ran = newest(before.outbox, list.outbox, held.row.key)
+    ran = newest(before.outbox, list.outbox, held.key())
     prove if ran is some(command) {
       adds(before.outbox, list.outbox, command, list.now + list.settings.grace)
     }
@@ -366,8 +375,8 @@ fn moved(list: Inbox, touch: Touch) -> Inbox {
   claim if followed(result, touch.finger) is some(held)
       and held.phase is :swiping(_)
       and chosen(held, list.settings) is some(command) {
-    result.view(held.row.key) is some(view)
-      and list.rows.get(held.row.key) is some(row)
+    result.view(held.key()) is some(view)
+      and list.rows.get(held.key()) is some(row)
       and offers(view, row, command)
       and is_drawn_out(view, row, list.settings)
   }

@@ -36,7 +36,7 @@ pub fn drag_reaches(
   var stayed = land_in_group(edit list, key, first, other)
   for call in between {
     invariant if followed(list, first.finger) is some(held) {
-      held.row.key == key
+      held.key() == key
         and if are_grouped(list, key, other) {
           stayed
         } else {
@@ -126,7 +126,7 @@ spec fn are_grouped(list: Inbox, key: Int, other: Int) -> Bool {
 // Returns whether both rows were selected just before the landing.
 fn land_in_group(edit list: Inbox, key: Int, touch: Touch, other: Int) -> Bool {
   claim if followed(list, touch.finger) is some(held) {
-    held.row.key == key
+    held.key() == key
       and if are_grouped(list, key, other) {
         result
       } else {
@@ -143,7 +143,7 @@ fn keep_group(edit list: Inbox, call: Call, finger: Int) {
   proved require not lands_or_lifts(call, finger)
 
   claim if followed(list, finger) is some(held) {
-    followed(old list, finger)?.row.key == held.row.key
+    followed(old list, finger)?.key() == held.key()
       and every key, _ in list.selected { list.is_grouped(key) == (old list).is_grouped(key) }
   }
 
@@ -151,7 +151,7 @@ fn keep_group(edit list: Inbox, call: Call, finger: Int) {
 }
 
 fn lift_group(edit list: Inbox, key: Int, touch: Touch, other: Int) -> Command<Int, Int>? {
-  proved require if followed(list, touch.finger) is some(held) { held.row.key == key }
+  proved require if followed(list, touch.finger) is some(held) { held.key() == key }
 
   claim result is none or followed(old list, touch.finger) is not none
   claim if result is some(command) and followed(old list, touch.finger) is some(held) {
@@ -168,7 +168,7 @@ fn lift_group(edit list: Inbox, key: Int, touch: Touch, other: Int) -> Command<I
   // The last report changes nothing that the group depends on, unless it ends the drag.
   prove if followed(later, touch.finger) is some(last) {
     followed(list, touch.finger) is some(held)
-      and last.row.key == key
+      and last.key() == key
       and (last.phase is :undecided) == stays_a_tap(held, touch, list.settings.slop)
       and identical(later.selected, list.selected)
       and identical(later.outbox, list.outbox)

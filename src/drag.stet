@@ -32,9 +32,11 @@ pub type Verdict<Id> = revert | close | open | commit(Action<Id>)
 pub type Tap<Id> = plain | dismiss | press(Side, Action<Id>)
 
 pub type Drag<K: Owned, Id: Owned> {
-  // The row as it was at the finger's last report. Nothing depends on its place in the list.
-  pub readonly row: Row<K, Id>,
-  pub readonly relisted: Row<K, Id>? = none,  // The row as it is now, if that's different.
+  // The row as it was at the finger's last report, which is the one that all its decisions go by.
+  pub readonly row_at_report: Row<K, Id>,
+
+  // The row as it has been listed since, if it has changed. It only waits for the next report.
+  pub readonly next_row: Row<K, Id>? = none,
   pub readonly tap: Tap<Id>,
   pub readonly selects_at: Duration?,  // The list's time at which a tap becomes a long press.
   pub readonly first: Touch,
@@ -54,7 +56,9 @@ pub type Drag<K: Owned, Id: Owned> {
   pub readonly rest_ended_at: Duration,
   trail: Trail,
 }
-  claim if @relisted is some(row) { identical(row.key, @row.key) and row.width == @row.width }
+  claim if @next_row is some(row) {
+    identical(row.key, @row_at_report.key) and row.width == @row_at_report.width
+  }
   claim @first.time <= @rest_ended_at <= @last.time
   claim if @phase is :swiping(swipe) { @first.time <= swipe.timed_from <= @last.time }
   claim if @past_since is some(since) { @phase is :swiping(swipe) and swipe.timed_from <= since }
@@ -76,7 +80,7 @@ pub fn Drag.new(
     right.changes_since(touch.time, row.open_width(:right)),
   ]
   Drag {
-    row,
+    row_at_report: row,
     tap,
     selects_at,
     first: touch,
@@ -89,60 +93,61 @@ pub fn Drag.new(
   }
 }
 
-// The row as it was last listed.
-pub fn Drag.listed(self) -> read Row<K, Id> {
-  if @relisted is some(row) { row } else { @row }
-}
+// The key of the row that the finger landed on. Nothing depends on its place in the list.
+pub fn Drag.key(self) -> read K { @row_at_report.key }
 
 // When this side's main action was replaced, if the finger has yet to swipe to the new one.
 pub fn Drag.unmet_main_since(self, side: Side) -> Duration? { @changes[Int(side)].unmet_main_since }
 
-// The row has been listed again with other actions. The drag goes by them from its next report,
-// but a main action that has been replaced can't run from now on.
-pub fn Drag.relist<K: Owned, Id: Owned + Equal>(edit self, take row: Row<K, Id>, now: Duration) {
-  proved require identical(row.key, @row.key) and row.width == @row.width
+// The list has changed the row's actions. The drag goes by them from its next report, but a main
+// action that has been replaced can't run from now on.
+pub fn Drag.relist<K: Owned, Id: Owned + Equal>(
+  edit self,
+  before: Row<K, Id>,
+  take after: Row<K, Id>,
+  now: Duration,
+) {
+  proved require identical(after.key, @key()) and after.width == @row_at_report.width
 
-  claim @notes_new_mains(old self, row, now)
+  claim @notes_new_mains(old self, before, after, now)
 
   for side in Side.all {
-    @changes[Int(side)] = @changes[Int(side)].with_change(@listed(), row, side, now)
+    @changes[Int(side)] = @changes[Int(side)].with_change(before, after, side, now)
   }
 
-  @relisted = row
+  @next_row = after
 }
 
 // Whether nothing has happened to a drag, except that its row may have been listed again.
 pub spec fn Drag.is_as_far_as(self, before: Drag<K, Id>) -> Bool {
-  identical(self, Drag { ..before, relisted: @relisted, changes: @changes })
+  identical(self, Drag { ..before, next_row: @next_row, changes: @changes })
 }
 
-// Whether just the sides on which this row has another main action have been marked with this time.
+// Whether just the sides on which `after` has another main action than `before` have been marked
+// with this time, since the drag was `earlier`.
 pub spec fn Drag.notes_new_mains<K: Owned, Id: Owned + Equal>(
   self,
-  before: Drag<K, Id>,
-  row: Row<K, Id>,
+  earlier: Drag<K, Id>,
+  before: Row<K, Id>,
+  after: Row<K, Id>,
   now: Duration,
 ) -> Bool {
   every side: Side {
     @unmet_main_since(side)
-      == if row.replaces_main(before.listed(), side) {
-        some(now)
-      } else {
-        before.unmet_main_since(side)
-      }
+      == if after.replaces_main(before, side) { some(now) } else { earlier.unmet_main_since(side) }
   }
 }
 
 // Follows the finger to a new place. `offset` is where the row is drawn, so that a swipe can pick
 // it up without a jump. `open` is the side that it's open on, if any.
 pub fn Drag.move(edit self, touch: Touch, offset: Int, open: Side?, settings: Settings) {
-  require offset.abs() <= @row.width
+  require offset.abs() <= @row_at_report.width
 
   // The time past the threshold starts with a report that's past it, and ends with one that isn't.
   claim if @past_since is some(since) {
     (since == @last.time or old @past_since == since)
       and @phase is :swiping(swipe)
-      and @pull(swipe) >= @row.threshold(swipe.side, settings) - settings.hysteresis
+      and @pull(swipe) >= @row_at_report.threshold(swipe.side, settings) - settings.hysteresis
   }
 
   // Only a report that takes the finger further out can get it to a new main action.
@@ -188,7 +193,7 @@ fn Drag.take_report(edit self, touch: Touch, settings: Settings) -> Bool {
 // Goes over to the row's new buttons, if it has any. Returns whether they've moved the threshold
 // out beyond a finger that was past it.
 fn Drag.take_next_row(edit self, settings: Settings) -> Bool {
-  @row = @relisted.take() else return false
+  @row_at_report = @next_row.take() else return false
   @past_since is not none and not @is_past_threshold(settings)
 }
 
@@ -205,7 +210,7 @@ fn Drag.extend_path(edit self, touch: Touch, slop: Length) -> Bool {
 }
 
 fn Drag.recognize(self, offset: Int, open: Side?, slop: Length) -> Phase {
-  require offset.abs() <= @row.width
+  require offset.abs() <= @row_at_report.width
 
   if max(@sideways().abs(), (Int(@last.y) - @first.y).abs()) <= slop { return :undecided }
   if @is_mostly_vertical() { return :scrolling }
@@ -214,11 +219,11 @@ fn Drag.recognize(self, offset: Int, open: Side?, slop: Length) -> Phase {
   side: Side = if heading > 0 { :left } else { :right }
 
   // With nothing to reveal, the drag is left to whatever the list is in, such as a pager.
-  if @row.actions(side).is_empty() { return :scrolling }
+  if @row_at_report.actions(side).is_empty() { return :scrolling }
 
   origin = Int(@first.x) + slop * @sideways().sign()
   follows_slide = open != side and @sideways().sign() != side.sign
-  can_cross = follows_slide and not @row.actions(side.other()).is_empty()
+  can_cross = follows_slide and not @row_at_report.actions(side.other()).is_empty()
   :swiping(Swipe { side, origin, first_gap: offset.abs(), timed_from: @last.time, can_cross })
 }
 
@@ -229,7 +234,7 @@ fn Drag.cross_if_past_shut(edit self) -> Bool {
   if not swipe.can_cross or swipe.first_gap + @travel(swipe) >= 0 { return false }
 
   // The other side has lost its actions. If they came back, crossing would make the row jump.
-  if @row.actions(swipe.side.other()).is_empty() {
+  if @row_at_report.actions(swipe.side.other()).is_empty() {
     @phase = :swiping(Swipe { ..swipe, can_cross: false })
     return false
   }
@@ -257,14 +262,14 @@ fn Drag.meet_new_main(edit self, from: i32, settings: Settings) {
   after = @pull(swipe)
   before = after - (Int(@last.x) - from) * swipe.side.sign
   if before < @halfway(swipe.side, settings) <= after
-      or before < @row.threshold(swipe.side, settings) <= after {
+      or before < @row_at_report.threshold(swipe.side, settings) <= after {
     @changes[Int(swipe.side)].unmet_main_since = none
   }
 }
 
 // Whether this side of the row still has an action with the same id and effect.
 pub fn Drag.offers<K: Owned, Id: Owned + Equal>(self, side: Side, action: Action<Id>) -> Bool {
-  @row.actions(side).any(own => own.id == action.id and own.effect == action.effect)
+  @row_at_report.actions(side).any(own => own.id == action.id and own.effect == action.effect)
 }
 
 // When the finger selects its row, if it stays within the slop.
@@ -282,12 +287,12 @@ fn Drag.travel(self, swipe: Swipe) -> Int { (Int(@last.x) - swipe.origin) * swip
 // The width of the gap that the row has left.
 fn Drag.gap(self, swipe: Swipe, settings: Settings) -> Length {
   var gap = swipe.first_gap + @travel(swipe)
-  if @row.swipe_action(swipe.side, settings) is none {
-    limit = max(@row.open_width(swipe.side), swipe.first_gap)
+  if @row_at_report.swipe_action(swipe.side, settings) is none {
+    limit = max(@row_at_report.open_width(swipe.side), swipe.first_gap)
     if gap > limit { gap = limit + (gap - limit) / resistance }
   }
 
-  gap.clamp(0, @row.width)
+  gap.clamp(0, @row_at_report.width)
 }
 
 // Where the finger holds the row, if it's swiping.
@@ -305,12 +310,16 @@ fn Drag.pull(self, swipe: Swipe) -> Int {
 
 // A flick only has to get halfway from the open buttons to the threshold.
 fn Drag.halfway(self, side: Side, settings: Settings) -> Int {
-  (@row.open_width(side) + @row.threshold(side, settings)).ceil_div(2)
+  (@row_at_report.open_width(side) + @row_at_report.threshold(side, settings)).ceil_div(2)
 }
 
 // The action that this swipe can run, if there is one.
 fn Drag.main(self, swipe: Swipe, settings: Settings) -> read Action<Id>? {
-  if @unmet_main_since(swipe.side) is none { @row.swipe_action(swipe.side, settings) } else { none }
+  if @unmet_main_since(swipe.side) is none {
+    @row_at_report.swipe_action(swipe.side, settings)
+  } else {
+    none
+  }
 }
 
 // A side that only takes taps has no threshold, so it can't store up a hold for when it gets one.
@@ -318,8 +327,8 @@ fn Drag.is_past_threshold(self, settings: Settings) -> Bool {
   :swiping(swipe) = @phase else return false
   leeway = if @past_since is none { 0 } else { settings.hysteresis }
   not @is_mostly_vertical()
-    and @pull(swipe) >= @row.threshold(swipe.side, settings) - leeway
-    and @row.swipe_action(swipe.side, settings) is not none
+    and @pull(swipe) >= @row_at_report.threshold(swipe.side, settings) - leeway
+    and @row_at_report.swipe_action(swipe.side, settings) is not none
 }
 
 // How much longer the finger has to stay where it is for the main action to arm. It's none if
@@ -352,7 +361,7 @@ pub fn Drag.verdict<K: Owned, Id: Owned + Copy>(
   }
 
   claim if result is :commit(action) {
-    @row.actions(swipe.side).first() == action and not action.needs_tap
+    @row_at_report.actions(swipe.side).first() == action and not action.needs_tap
   }
 
   // A flick back comes first, since even a level one counts as vertical near where it landed.
@@ -373,5 +382,5 @@ pub fn Drag.verdict<K: Owned, Id: Owned + Copy>(
     if main.effect is :harmless and is_flick and is_halfway { return :commit(main) }
   }
 
-  if is_flick or 2 * gap >= @row.open_width(swipe.side) { :open } else { :close }
+  if is_flick or 2 * gap >= @row_at_report.open_width(swipe.side) { :open } else { :close }
 }

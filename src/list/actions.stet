@@ -112,8 +112,8 @@ internal spec fn SwipeList.acts_on_group(
   held: Drag<K, Id>,
   command: Command<K, Id>,
 ) -> Bool {
-  choice = Choice {
-    key: held.row.key,
+  choice = Choice<K, Id> {
+    key: held.key(),
     action: Action { id: command.action, effect: command.effect },
     landing: @landing,
     is_swipe: held.phase is :swiping(_),

@@ -20,7 +20,7 @@ fn SwipeList.set_open(edit self, take open: OpenRow<K>?) {
 
 fn SwipeList.update_armed(edit self) {
   held = @drag else return
-  @set_armed(if held.is_armed(@now, @settings) { held.row.key } else { none })
+  @set_armed(if held.is_armed(@now, @settings) { held.key() } else { none })
 }
 
 fn SwipeList.set_armed(edit self, take armed: K?) {

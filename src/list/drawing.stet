@@ -22,7 +22,7 @@ fn SwipeList.view_of(self, row: Row<K, Id>) -> RowView<K, Id> {
 fn SwipeList.pose(self, row: Row<K, Id>) -> Pose {
   var pose = @resting_pose(row)
   if @motions.get(row.key) is some(motion) { pose = motion.pose(pose, @now) }
-  if @drag is some(held) and held.row.key == row.key and held.offset(@settings) is some(offset) {
+  if @drag is some(held) and held.key() == row.key and held.offset(@settings) is some(offset) {
     pose.offset = offset
   }
 

@@ -18,7 +18,7 @@ pub fn SwipeList.set_rows(edit self, new_rows: [Row<K, Id>]) fails DuplicateKey 
   claim if @drag is some(held) {
     old @drag is some(before)
       and held.is_as_far_as(before)
-      and held.notes_new_mains(before, @rows[held.row.key], @now)
+      and held.notes_new_mains(before, (old @rows)[held.key()], @rows[held.key()], @now)
   }
 
   claim if @open is some(open) and @rests_from < @now {
@@ -46,9 +46,9 @@ fn SwipeList.make_way_for(edit self, listed: Map<K, Row<K, Id>>) {
     listed.get(open.key)?.actions(open.side) == @rows[open.key].actions(open.side)
   }
 
-  claim if @drag is some(held) and (old self).is_shut(held.row.key) { @is_shut(held.row.key) }
+  claim if @drag is some(held) and (old self).is_shut(held.key()) { @is_shut(held.key()) }
 
-  loses_hold = @drag is some(held) and not @carries_over(held.row.key, listed)
+  loses_hold = @drag is some(held) and not @carries_over(held.key(), listed)
   @carry_open_over(listed)
   if loses_hold { @let_go() }
 }
@@ -56,7 +56,7 @@ fn SwipeList.make_way_for(edit self, listed: Map<K, Row<K, Id>>) {
 // Whether the open row is among these, and so is the held one, with its width.
 spec fn SwipeList.fits(self, listed: Map<K, Row<K, Id>>) -> Bool {
   (if @open is some(open) { listed.has(open.key) })
-    and if @drag is some(held) { listed.get(held.row.key)?.width == held.row.width }
+    and if @drag is some(held) { listed.get(held.key())?.width == held.row_at_report.width }
 }
 
 // Gets the open row ready for its new buttons, or else closes it.
@@ -89,7 +89,7 @@ fn SwipeList.carries_over(self, key: K, listed: Map<K, Row<K, Id>>) -> Bool {
 
 // A row can be swiped or open on a side, though it has no gap just now.
 fn SwipeList.shown_side(self, row: Row<K, Id>) -> Side? {
-  if @drag is some(held) and held.row.key == row.key and held.phase is :swiping(swipe) {
+  if @drag is some(held) and held.key() == row.key and held.phase is :swiping(swipe) {
     return swipe.side
   }
 
@@ -134,10 +134,8 @@ fn SwipeList.swap_rows(edit self, take listed: Map<K, Row<K, Id>>) {
   claim if old @drag is some(before) {
     @drag is some(held)
       and held.is_as_far_as(before)
-      and held.notes_new_mains(before, @rows[held.row.key], @now)
-      and if held.phase is :undecided and (old self).is_shut(held.row.key) {
-        @is_shut(held.row.key)
-      }
+      and held.notes_new_mains(before, (old @rows)[held.key()], @rows[held.key()], @now)
+      and if held.phase is :undecided and (old self).is_shut(held.key()) { @is_shut(held.key()) }
   } else {
     @drag is none
   }
@@ -146,8 +144,8 @@ fn SwipeList.swap_rows(edit self, take listed: Map<K, Row<K, Id>>) {
   @motions.retain((key, _) => listed.has(key))
   @moves_until = @motions.map((_, motion) => motion.end).max() else -forever
   @selected.retain((key, _) => listed.has(key))
-  if edit @drag is some(held) and not is_listed_alike(held.listed(), listed) {
-    held.relist(listed[held.row.key], @now)
+  if edit @drag is some(held) and not is_listed_alike(@rows[held.key()], listed) {
+    held.relist(@rows[held.key()], listed[held.key()], @now)
   }
 
   @histories = history.updated(@histories, @rows, listed, @now)

@@ -96,7 +96,7 @@ internal fn SwipeList.has_moved_since(self, time: Duration) -> Bool {
 // The key of the row that this finger is on, if it's the finger that's being followed.
 fn SwipeList.held_by(self, finger: Int) -> K? {
   held = try @drag
-  if held.first.finger == finger { held.row.key } else { none }
+  if held.first.finger == finger { held.key() } else { none }
 }
 
 // Carries out what the drag has come to at its last report.
@@ -114,13 +114,13 @@ fn SwipeList.end_drag(edit self) -> K? {
 
   claim if @open != old @open and @open is some(open) {
     old @drag is some(held)
-      and open.key == held.row.key
+      and open.key == held.key()
       and held.phase is :swiping(_)
       and not held.is_mostly_vertical()
   }
 
   held = try @drag
-  key = held.row.key
+  key = held.key()
   match held.phase {
     :undecided => {
       @close(@now)
@@ -160,12 +160,12 @@ internal spec fn chosen<K: Owned + Copy, Id: Equal + Owned + Copy>(
     else => return none
   }
 
-  Command { key: held.row.key, action: action.id, effect: action.effect }
+  Command { key: held.key(), action: action.id, effect: action.effect }
 }
 
 fn SwipeList.finish_long_press(edit self) {
   if @drag is some(held) and held.long_press_due() is some(due) and due <= @now {
-    key = held.row.key
+    key = copy held.key()
     @drag = none
     if not @selected.has(key) { @toggle(key, due) }
   }
@@ -173,11 +173,11 @@ fn SwipeList.finish_long_press(edit self) {
 
 // Stops following the finger. An armed row is cued as disarmed, unless it commits.
 fn SwipeList.let_go(edit self, commits: Bool = false) {
-  if @drag is some(held) and held.phase is :swiping(_) { @animate(held.row.key) }
+  if @drag is some(held) and held.phase is :swiping(_) { @animate(held.key()) }
   if commits { @armed = none } else { @set_armed(none) }
   @drag = none
 }
 
 spec fn is_swiping<K: Key + Owned, Id: Owned>(drag: Drag<K, Id>?, key: K) -> Bool {
-  drag is some(held) and held.row.key == key and held.phase is :swiping(_)
+  drag is some(held) and held.key() == key and held.phase is :swiping(_)
 }
