@@ -165,15 +165,15 @@ pub fn Drag.move(edit self, touch: Touch, offset: Int, open: Side?, settings: Se
   if @phase is :undecided { @phase = @recognize(offset, open, settings.slop) }
   has_crossed = @cross_if_past_shut()
 
+  // Meeting a new main action depends on the hold as it was before this report, so it goes first.
+  @meet_new_main(from, settings)
+  @past_since = if @is_past_threshold(settings) { @past_since else @last.time } else { none }
+
   // A flick is no less a flick for starting from a rest in the middle of a swipe. Any rest on the
   // first side is short of the second side's threshold.
   if (rested_short or has_crossed) and edit @phase is :swiping(swipe) {
     swipe.timed_from = max(swipe.timed_from, @rest_ended_at)
   }
-
-  // The hold comes last, since meeting a new main action depends on the hold before this report.
-  @meet_new_main(from, settings)
-  @past_since = if @is_past_threshold(settings) { @past_since else @last.time } else { none }
 }
 
 // Brings the row and the finger's path up to date. Returns whether that shows the finger's last
