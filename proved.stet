@@ -103,7 +103,7 @@ fn make(edit list: Inbox, call: Call) -> Outcome {
   claim every key: Int {
     is_delivered = is_spent(old list, key) or deliveries(result.commands, key) > 0
     is_restored = call is :restore(restored, _) and restored == key
-    is_spent(list, key) == (is_delivered and list.rows.has(key) and not is_restored)
+    is_spent(list, key) == (is_delivered and list.listing.rows.has(key) and not is_restored)
   }
 
   // A removed row can't be removed again.
@@ -113,7 +113,7 @@ fn make(edit list: Inbox, call: Call) -> Outcome {
 
   // Only the caller drops a row.
   claim every key: Int {
-    if (old list).rows.has(key) and keeps_row(call, key) { list.rows.has(key) }
+    if (old list).listing.rows.has(key) and keeps_row(call, key) { list.listing.rows.has(key) }
   }
 
   match call {
@@ -170,14 +170,15 @@ pub fn removals_add_up(edit list: Inbox, key: Int, calls: [Call]) -> Tally {
 // `removals_add_up` would count a second removal of the same row as another good one. So this says
 // that a row that the caller goes on listing, and doesn't restore, is delivered once at most.
 pub fn times_delivered(edit list: Inbox, key: Int, calls: [Call]) -> Int {
-  require list.rows.has(key)
+  require list.listing.rows.has(key)
   proved require every call in calls { keeps_row(call, key) }
 
   claim result <= if is_spent(old list, key) { 0 } else { 1 }
 
   var times = 0
   for call in calls {
-    invariant list.rows.has(key) and 0 <= times <= if is_spent(old list, key) { 0 } else { 1 }
+    invariant list.listing.rows.has(key)
+      and 0 <= times <= if is_spent(old list, key) { 0 } else { 1 }
     invariant is_spent(list, key) == (times > 0 or is_spent(old list, key))
 
     times += deliveries(make(edit list, call).commands, key)
@@ -212,7 +213,7 @@ pub proof fn offers_are_waiting(list: Inbox) {
 // `perform` runs just the action that it names, whenever a row that's still there has it. If that's
 // a removal, it gets the whole grace period.
 pub fn perform(edit list: Inbox, key: Int, id: Int, time: Duration) -> Bool {
-  claim if (old list).rows.get(key) is some(row) and not (old list).is_removed(key) {
+  claim if (old list).listing.rows.get(key) is some(row) and not (old list).is_removed(key) {
     result == (row.left + row.right).any(action => action.id == id)
   } else {
     not result
@@ -222,7 +223,7 @@ pub fn perform(edit list: Inbox, key: Int, id: Int, time: Duration) -> Bool {
     newest(old list.outbox, list.outbox, key) is some(command)
       and command.key == key
       and command.action == id
-      and (list.rows[key].left + list.rows[key].right).any(
+      and (list.listing.rows[key].left + list.listing.rows[key].right).any(
         action => action.id == id and action.effect == command.effect
       )
       and adds(old list.outbox, list.outbox, command, list.now + list.settings.grace)

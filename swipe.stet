@@ -17,8 +17,8 @@ part src/list/drawing    // view, views
 
 import ./src/buttons
 import ./src/drag { Drag, Tap }
-import ./src/history { History }
 import ./src/keys { remove_all }
+import ./src/listing { Listing }
 import ./src/motion { Motion, Pose }
 import ./src/outbox { Outbox, added_keys, adds }
 import ./src/rows
@@ -87,8 +87,9 @@ pub type SwipeList<K: Key + Copy + Owned, Id: Equal + Copy + Owned> {
 
   // The latest time that the list has been told.
   pub readonly now: Duration = -forever,
-  internal readonly rows: Map<K, Row<K, Id>> = Map(),
-  internal readonly histories: List<[History; 2]> = [],  // For each side of each row, in order.
+
+  // The caller's rows.
+  internal readonly listing: Listing<K, Id>,
 
   // The row that rests open. It stays set while that row is swiped again, until the finger lifts.
   pub readonly open: OpenRow<K>? = none,
@@ -118,18 +119,16 @@ pub type SwipeList<K: Key + Copy + Owned, Id: Equal + Copy + Owned> {
   // Time never goes back, and the settings never change.
   claim every pub method { @now >= old @now and @settings == old @settings }
 
-  // The rows are kept by their own keys, and only `set_rows` changes them.
-  claim every key, row in @rows { row.key == key }
-  claim @histories.size == @rows.size
-  claim every pub method except [set_rows] { identical(@rows, old @rows) }
+  // Only `set_rows` changes the rows.
+  claim every pub method except [set_rows] { identical(@listing.rows, old @listing.rows) }
 
   // The open row is listed, and only lifting a finger opens one.
-  claim if @open is some(open) { @rows.has(open.key) }
+  claim if @open is some(open) { @listing.rows.has(open.key) }
   claim every pub method except [touch_up] { @open is none or @open == old @open }
 
   // Only listed rows move, and they stop within one animation. `rests_from` outlasts the open row's
   // motion, which may be dropped once it ends.
-  claim every key, _ in @motions { @rows.has(key) }
+  claim every key, _ in @motions { @listing.rows.has(key) }
   claim every _, motion in @motions { motion.end <= @moves_until }
   claim @moves_until <= @now + @settings.animation
   claim @rests_from <= @now + @settings.animation
@@ -140,7 +139,7 @@ pub type SwipeList<K: Key + Copy + Owned, Id: Equal + Copy + Owned> {
   // The finger is never on a row that has been removed, and it knows of any change to its row. Only
   // a swipe arms a row, and only a plain tap can become a long press.
   claim if @drag is some(held) {
-    is_listed_alike(held.next_row else held.row_at_report, @rows)
+    is_listed_alike(held.next_row else held.row_at_report, @listing.rows)
       and not @outbox.pending.has(held.key())
       and not @gone.has(held.key())
   }
@@ -165,7 +164,7 @@ pub type SwipeList<K: Key + Copy + Owned, Id: Equal + Copy + Owned> {
   // Only a row that's listed, and isn't removed, can be selected. With long presses off, only the
   // caller can begin a selection.
   claim every key, _ in @selected {
-    @rows.has(key) and not @outbox.pending.has(key) and not @gone.has(key)
+    @listing.rows.has(key) and not @outbox.pending.has(key) and not @gone.has(key)
   }
 
   claim every pub method except [select] {
@@ -186,11 +185,11 @@ pub type SwipeList<K: Key + Copy + Owned, Id: Equal + Copy + Owned> {
   }
 
   // A delivered row is only remembered while it's listed, so a new row can't inherit its removal.
-  claim every key in @gone { @rows.has(key) and not @outbox.pending.has(key) }
+  claim every key in @gone { @listing.rows.has(key) and not @outbox.pending.has(key) }
   claim every pub method except [set_rows, restore, take_commands, flush] {
     identical(@gone, old @gone)
   }
 
 pub fn SwipeList.new(settings: Settings = Settings {}) -> SwipeList<K, Id> {
-  SwipeList { settings, outbox: Outbox.new() }
+  SwipeList { settings, listing: Listing.new(), outbox: Outbox.new() }
 }

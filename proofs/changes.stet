@@ -19,14 +19,14 @@ pub fn change_actions(edit list: Inbox, rows: [Row<Int, Int>], key: Int) {
   }
 
   // One whose width changes closes, and loses its finger.
-  claim if (old list).rows.get(key)?.width != list.rows.get(key)?.width {
+  claim if (old list).listing.rows.get(key)?.width != list.listing.rows.get(key)?.width {
     list.open?.key != key and list.drag?.key() != key
   }
 
   // So does one that's drawn aside over a side with no actions left.
   claim if (old list).view(key) is some(view)
       and view.offset != 0
-      and list.rows.get(key) is some(row)
+      and list.listing.rows.get(key) is some(row)
       and (if view.offset > 0 { row.left } else { row.right }).is_empty() {
     list.open?.key != key and list.drag?.key() != key
   }
@@ -35,8 +35,8 @@ pub fn change_actions(edit list: Inbox, rows: [Row<Int, Int>], key: Int) {
 }
 
 spec fn is_still_usable(list: Inbox, after: Inbox, key: Int) -> Bool {
-  after.rows.get(key) is some(row)
-    and list.rows.get(key)?.width == row.width
+  after.listing.rows.get(key) is some(row)
+    and list.listing.rows.get(key)?.width == row.width
     and (not row.left.is_empty() or not uses_side(list, key, :left))
     and (not row.right.is_empty() or not uses_side(list, key, :right))
 }
@@ -71,7 +71,8 @@ pub fn tap_before_change(
     old list.open is some(open)
       and open.key == key
       and rows.any(
-        row => row.key == key and row.actions(open.side) == (old list).rows[key].actions(open.side)
+        row => row.key == key
+          and row.actions(open.side) == (old list).listing.rows[key].actions(open.side)
       )
   }
 
@@ -87,7 +88,7 @@ fn relist_after(edit list: Inbox, rows: [Row<Int, Int>], time: Duration) {
     old list.open == open
       and rows.any(
         row => row.key == open.key
-          and row.actions(open.side) == (old list).rows[open.key].actions(open.side)
+          and row.actions(open.side) == (old list).listing.rows[open.key].actions(open.side)
       )
   }
 
@@ -197,7 +198,7 @@ fn finish_drag(
 }
 
 spec fn has_new_main(list: Inbox, row: Row<Int, Int>, side: Side) -> Bool {
-  before = list.rows.get(row.key)?.actions(side).first()
+  before = list.listing.rows.get(row.key)?.actions(side).first()
   after = row.actions(side).first()
   before?.id != after?.id
     or before?.effect != after?.effect

@@ -31,7 +31,7 @@ fn land(edit list: Inbox, key: Int, touch: Touch) {
   claim if followed(list, touch.finger) is some(held) {
     held.key() == key
       and has_just_landed(held, touch)
-      and (old list).rows.get(key) == held.row_at_report
+      and (old list).listing.rows.get(key) == held.row_at_report
   }
 
   claim if (old list).drag is none and (old list).is_shut(key) { list.is_shut(key) }
@@ -280,7 +280,7 @@ fn lift(edit list: Inbox, touch: Touch) -> Ending {
             }
       } else {
         if result.ran is some(command) {
-          list.rows.get(held.key()) is some(row) and offers(view, row, command)
+          list.listing.rows.get(held.key()) is some(row) and offers(view, row, command)
         }
       }
   } else {
@@ -291,7 +291,7 @@ fn lift(edit list: Inbox, touch: Touch) -> Ending {
       and not stays_a_tap(held, touch, list.settings.slop)
       and result.ran is not none {
     result.shown is some(view)
-      and list.rows.get(held.key()) is some(row)
+      and list.listing.rows.get(held.key()) is some(row)
       and is_drawn_out(view, row, list.settings)
   }
 
@@ -338,7 +338,7 @@ fn release(edit list: Inbox, touch: Touch) -> Ending {
     identical(list.outbox, old list.outbox)
   }
 
-  claim list.settings == old list.settings and identical(list.rows, old list.rows)
+  claim list.settings == old list.settings and identical(list.listing.rows, old list.listing.rows)
   claim result.opened == if list.open == old list.open { none } else { list.open }
   claim result.ran == if last is some(held) { chosen(held, list.settings) } else { none }
   claim if result.opened is some(open) {
@@ -370,13 +370,13 @@ fn release(edit list: Inbox, touch: Touch) -> Ending {
 fn moved(list: Inbox, touch: Touch) -> Inbox {
   claim if result.drag is some(held) { list.drag is some(before) and is_same_drag(held, before) }
   claim identical(result.outbox, list.outbox)
-    and identical(result.rows, list.rows)
+    and identical(result.listing.rows, list.listing.rows)
     and result.settings == list.settings
   claim if followed(result, touch.finger) is some(held)
       and held.phase is :swiping(_)
       and chosen(held, list.settings) is some(command) {
     result.view(held.key()) is some(view)
-      and list.rows.get(held.key()) is some(row)
+      and list.listing.rows.get(held.key()) is some(row)
       and offers(view, row, command)
       and is_drawn_out(view, row, list.settings)
   }

@@ -19,7 +19,7 @@ pub fn one_drag(edit list: Inbox, key: Int, first: Touch, between: [Call], last:
 
   spec settings = old list.settings
   spec was_idle = (old list).gesture() == :idle
-  spec listed = (old list).rows.get(key)
+  spec listed = (old list).listing.rows.get(key)
   spec landed_on = advanced(old list, first.time).view(key)
   spec sideways = (Int(last.x) - first.x).abs()
 
@@ -44,12 +44,14 @@ pub fn one_drag(edit list: Inbox, key: Int, first: Touch, between: [Call], last:
   // A swipe only runs the main action that it's showing, as that's listed when the finger lifts.
   // changes.stet says when it can run one that has replaced another.
   claim if not is_tap and result.ran is some(command) {
-    list.rows.get(key) is some(row) and result.shown is some(view) and offers(view, row, command)
+    list.listing.rows.get(key) is some(row)
+      and result.shown is some(view)
+      and offers(view, row, command)
   }
 
   // And it has to have drawn the row out past its buttons, on a side with room for the threshold.
   claim if not is_tap and result.ran is not none {
-    list.rows.get(key) is some(row)
+    list.listing.rows.get(key) is some(row)
       and result.shown is some(view)
       and is_drawn_out(view, row, settings)
   }
@@ -91,7 +93,7 @@ pub fn late_tap(
   spec had_stopped =
     (old list).gesture() != :swiping and first.time >= old list.now + old list.settings.animation
   claim if result.ran is not none or (had_stopped and result.shown is not none) {
-    (old list).rows.get(key) is some(row)
+    (old list).listing.rows.get(key) is some(row)
       and advanced(old list, first.time).view(key) is some(seen)
       and presses(seen, row, old list.open, first.x, result.pressed)
       and result.ran == if_offered(list, (old list).open?.side, result.pressed)
@@ -134,7 +136,7 @@ pub fn swipe_destroys(
   // However slow it is, a swipe on a shut row has to be far enough across for its last `hold`.
   claim if (old list).gesture() == :idle
       and (old list).is_shut(key)
-      and (old list).rows.get(key) is some(row)
+      and (old list).listing.rows.get(key) is some(row)
       and result {
     not (is_short and falls_short_until(between, first, moment, row.width, settings))
       and reaches(:touch_move(last), first, far_enough(row.width, settings) - settings.hysteresis)
@@ -235,7 +237,7 @@ spec fn presses(
 // The command, if its row has that action on this side.
 spec fn if_offered(list: Inbox, side: Side?, pressed: Command<Int, Int>?) -> Command<Int, Int>? {
   command = try pressed
-  row = try list.rows.get(command.key)
+  row = try list.listing.rows.get(command.key)
   actions = if side == :left { row.left } else { row.right }
   if actions.any(own => own.id == command.action and own.effect == command.effect) {
     command

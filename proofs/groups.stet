@@ -96,7 +96,7 @@ pub fn read_selection(list: Inbox, key: Int) -> List<Int> {
 }
 
 spec fn has_action(list: Inbox, key: Int, command: Command<Int, Int>, is_swipe: Bool) -> Bool {
-  list.rows.get(key) is some(row)
+  list.listing.rows.get(key) is some(row)
     and (row.left + row.right).any(
       action => action.id == command.action
         and action.effect == command.effect
@@ -172,7 +172,7 @@ fn lift_group(edit list: Inbox, key: Int, touch: Touch, other: Int) -> Command<I
       and (last.phase is :undecided) == stays_a_tap(held, touch, list.settings.slop)
       and identical(later.selected, list.selected)
       and identical(later.outbox, list.outbox)
-      and identical(later.rows, list.rows)
+      and identical(later.listing.rows, list.listing.rows)
       and later.landing == list.landing
   }
 

@@ -18,7 +18,7 @@ spec fn fills_gap(view: RowView<Int, Int>, row: Row<Int, Int>) -> Bool {
 
 // Every listed row has a view, and its buttons fill its gap, whether it's held, moving or at rest.
 pub fn one_view(list: Inbox, key: Int) -> RowView<Int, Int>? {
-  claim if list.rows.get(key) is some(row) {
+  claim if list.listing.rows.get(key) is some(row) {
     result is some(view) and fills_gap(view, row)
   } else {
     result is none
@@ -28,21 +28,24 @@ pub fn one_view(list: Inbox, key: Int) -> RowView<Int, Int>? {
 }
 
 pub fn all_views(list: Inbox) -> List<RowView<Int, Int>> {
-  claim result.size == list.rows.size
-  claim every index, entry in list.rows.entry_list() { fills_gap(result[index], entry.value) }
+  claim result.size == list.listing.rows.size
+  claim every index, entry in list.listing.rows.entry_list() {
+    fills_gap(result[index], entry.value)
+  }
 
   list.views()
 }
 
 // The rows that the other claims speak of are the caller's own.
 pub fn relist(edit list: Inbox, rows: [Row<Int, Int>], key: Int) {
-  claim if succeeds { list.rows.values() == rows } else { identical(list, old list) }
+  claim if succeeds { list.listing.rows.values() == rows } else { identical(list, old list) }
 
   // A row that wasn't listed before is closed, and whole unless its removal is still waiting.
-  claim if not (old list).rows.has(key) and list.view(key) is some(view) {
+  claim if not (old list).listing.rows.has(key) and list.view(key) is some(view) {
     view.offset == 0
       and not view.is_armed
-      and view.height == if list.outbox.pending.has(key) { 0 } else { list.rows[key].height }
+      and view.height
+        == if list.outbox.pending.has(key) { 0 } else { list.listing.rows[key].height }
   }
 
   list.set_rows(rows)
@@ -55,7 +58,7 @@ pub fn view_at_rest(edit list: Inbox, key: Int) -> RowView<Int, Int>? {
   // Any row that's aside is the one open row, and only the removed rows are collapsed.
   claim if result is some(view) and view.offset != 0 { list.open?.key == key }
   claim if result is some(view) {
-    view.height == if list.is_removed(key) { 0 } else { list.rows[key].height }
+    view.height == if list.is_removed(key) { 0 } else { list.listing.rows[key].height }
   }
 
   list.advance(list.now + list.settings.animation)

@@ -41,7 +41,8 @@ pub fn History.changes_since(self, landing: Duration, room: Length) -> Changes {
   }
 }
 
-fn History.with_change<K, Id: Equal>(
+// Adds a change to the past.
+pub fn History.with_change<K, Id: Equal>(
   self,
   before: Row<K, Id>,
   after: Row<K, Id>,
@@ -58,62 +59,4 @@ fn History.with_change<K, Id: Equal>(
   }
 
   next
-}
-
-// The histories of the rows `after`, in order, given those of the rows `before`. A key that wasn't
-// listed has new main actions on both sides.
-pub fn updated<K: Key, Id: Equal>(
-  histories: [[History; 2]],
-  before: Map<K, Row<K, Id>>,
-  after: Map<K, Row<K, Id>>,
-  now: Duration,
-) -> List<[History; 2]> {
-  require histories.size == before.size
-
-  claim result.size == after.size
-  claim dates_new_mains(result, before, after, now)
-
-  var kept = List<[History; 2]>(), next: Size = 0
-  kept.reserve(after.size)
-  for index in 0..after.size {
-    invariant kept.size == index
-    invariant dates_new_mains(kept, before, after, now)
-
-    key = after.key_at(index)
-    row = after.value_at(index)
-
-    // Most rows follow the one that they followed before, and needn't be looked up.
-    found = if next < before.size and before.key_at(next) == key {
-      some(next)
-    } else {
-      before.position(key)
-    }
-
-    if found is some(position) {
-      was = before.value_at(position)
-      [left, right] = histories[position]
-      kept.push([left.with_change(was, row, :left, now), right.with_change(was, row, :right, now)])
-      next = position + 1
-    } else {
-      kept.push([History { replaced_at: now }; 2])
-    }
-  }
-
-  kept
-}
-
-// Whether these histories of the rows `after` give this time for each main action that's new.
-pub spec fn dates_new_mains<K: Key, Id: Equal>(
-  histories: [[History; 2]],
-  before: Map<K, Row<K, Id>>,
-  after: Map<K, Row<K, Id>>,
-  now: Duration,
-) -> Bool {
-  histories.size <= after.size and every index, sides in histories {
-    listed = before.get(after.key_at(index))
-    every side: Side {
-      (listed is some(was) and not after.value_at(index).replaces_main(was, side))
-        or sides[Int(side)].replaced_at == now
-    }
-  }
 }

@@ -9,7 +9,7 @@ pub fn SwipeList.perform(edit self, key: K, id: Id, time: Duration) -> ignorable
 
   @advance(time)
   if @is_removed(key) { return false }
-  (side, action) = @rows.get(key)?.find_action(id) else return false
+  (side, action) = @listing.rows.get(key)?.find_action(id) else return false
   @close(time)
   @commit(Choice { key, action, landing: @stamp(@now), is_swipe: false }, side)
   true
@@ -25,7 +25,7 @@ data Choice<K, Id> {
 
 // `side` is the one that the action was chosen on, which a removed row slides out over.
 fn SwipeList.commit(edit self, choice: Choice<K, Id>, side: Side) {
-  proved require @drag is none and @rows.has(choice.key) and not @is_removed(choice.key)
+  proved require @drag is none and @listing.rows.has(choice.key) and not @is_removed(choice.key)
 
   spec command = Command { key: choice.key, action: choice.action.id, effect: choice.action.effect }
 
@@ -41,7 +41,7 @@ fn SwipeList.commit(edit self, choice: Choice<K, Id>, side: Side) {
   keys = @reached(choice)
   @set_open(none)
   if action.effect is :removal {
-    exit = exit_pose(@rows[choice.key], side, action)
+    exit = exit_pose(@listing.rows[choice.key], side, action)
     @animate_all(keys)
     @animate(choice.key, exit)
   }
@@ -68,11 +68,12 @@ fn SwipeList.reached(self, choice: Choice<K, Id>) -> List<K> {
   for key, since in @selected {
     invariant every other: K {
       is_with = @was_selected(other, choice.landing)
-        and (other == choice.key or choice.can_run_on(@rows[other]))
+        and (other == choice.key or choice.can_run_on(@listing.rows[other]))
       keys.count_of(other) == if is_with and not _rest.has(other) { 1 } else { 0 }
     }
 
-    if since.is_before(choice.landing) and (key == choice.key or choice.can_run_on(@rows[key])) {
+    if since.is_before(choice.landing)
+        and (key == choice.key or choice.can_run_on(@listing.rows[key])) {
       keys.push(key)
     }
   }
@@ -95,7 +96,7 @@ spec fn SwipeList.reaches(self, choice: Choice<K, Id>, key: K) -> Bool {
   key == choice.key
     or (@was_selected(choice.key, choice.landing)
       and @was_selected(key, choice.landing)
-      and choice.can_run_on(@rows[key]))
+      and choice.can_run_on(@listing.rows[key]))
 }
 
 spec fn SwipeList.was_selected(self, key: K, landing: Stamp) -> Bool {

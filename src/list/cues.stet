@@ -5,7 +5,7 @@ part of swipe
 pub fn SwipeList.take_cues(edit self) -> List<Cue<K>> { replace(edit @cues, []) }
 
 fn SwipeList.set_open(edit self, take open: OpenRow<K>?) {
-  proved require if open is some(row) { @rows.has(row.key) }
+  proved require if open is some(row) { @listing.rows.has(row.key) }
 
   if open == @open { return }
   if @open is some(before) { @animate(before.key) }

@@ -38,17 +38,17 @@ pub fn SwipeList.is_removed(self, key: K) -> Bool { @outbox.pending.has(key) or 
 
 fn SwipeList.deliver(edit self, time: Duration) -> List<Command<K, Id>> {
   claim every key: K {
-    @gone.has(key) == ((old @gone).has(key) or (@rows.has(key) and removes(result, key)))
+    @gone.has(key) == ((old @gone).has(key) or (@listing.rows.has(key) and removes(result, key)))
   }
 
   commands = @outbox.deliver(time)
   for done, command in commands {
     invariant every key: K {
       @gone.has(key)
-        == ((old @gone).has(key) or (@rows.has(key) and removes(commands[..done], key)))
+        == ((old @gone).has(key) or (@listing.rows.has(key) and removes(commands[..done], key)))
     }
 
-    if command.effect is :removal and @rows.has(command.key) { @gone.add(command.key) }
+    if command.effect is :removal and @listing.rows.has(command.key) { @gone.add(command.key) }
   }
 
   commands

@@ -2,10 +2,12 @@
 part of swipe
 
 // How to draw one row, or none if it isn't listed. A long list only has to ask for those on screen.
-pub fn SwipeList.view(self, key: K) -> RowView<K, Id>? { @view_of(try @rows.get(key)) }
+pub fn SwipeList.view(self, key: K) -> RowView<K, Id>? { @view_of(try @listing.rows.get(key)) }
 
 // How to draw all the rows, in order.
-pub fn SwipeList.views(self) -> List<RowView<K, Id>> { @rows.map((_, row) => @view_of(row)) }
+pub fn SwipeList.views(self) -> List<RowView<K, Id>> {
+  @listing.rows.map((_, row) => @view_of(row))
+}
 
 fn SwipeList.view_of(self, row: Row<K, Id>) -> RowView<K, Id> {
   pose = @pose(row)
@@ -50,7 +52,7 @@ fn exit_pose<K, Id: Equal>(row: Row<K, Id>, side: Side, action: Action<Id>) -> P
 
 // Call this just before a change to where a row belongs, and it eases there from where it is.
 fn SwipeList.animate(edit self, key: K, exit: Pose? = none) {
-  row = @rows.get(key) else return
+  row = @listing.rows.get(key) else return
   motion = Motion { from: @pose(row), start: @now, end: @now + @settings.animation, exit }
   @motions[key] = motion
   @moves_until = motion.end

@@ -7,22 +7,30 @@ part of swipe
 // touch from before then can't run an action that nobody had seen.
 pub fn SwipeList.set_rows(edit self, new_rows: [Row<K, Id>]) fails DuplicateKey {
   claim if succeeds {
-    @rows.values() == new_rows and every row in new_rows { @rows.has(row.key) }
+    @listing.rows.values() == new_rows and every row in new_rows { @listing.rows.has(row.key) }
   } else {
     identical(self, old self)
   }
 
-  claim every key: K { @gone.has(key) == ((old @gone).has(key) and @rows.has(key)) }
-  claim every key, _ in @motions { (old @rows).has(key) }
-  claim if succeeds { history.dates_new_mains(@histories, old @rows, @rows, @now) }
+  claim every key: K {
+    @gone.has(key) == ((old @gone).has(key) and @listing.rows.has(key))
+  }
+
+  claim every key, _ in @motions { (old @listing.rows).has(key) }
+  claim if succeeds { @listing.dates_new_mains(old @listing, @now) }
   claim if @drag is some(held) {
     old @drag is some(before)
       and held.is_as_far_as(before)
-      and held.notes_new_mains(before, (old @rows)[held.key()], @rows[held.key()], @now)
+      and held.notes_new_mains(
+        before,
+        (old @listing.rows)[held.key()],
+        @listing.rows[held.key()],
+        @now,
+      )
   }
 
   claim if @open is some(open) and @rests_from < @now {
-    @rows[open.key].actions(open.side) == (old @rows)[open.key].actions(open.side)
+    @listing.rows[open.key].actions(open.side) == (old @listing.rows)[open.key].actions(open.side)
   }
 
   var by_key = Map<K, Row<K, Id>>()
@@ -43,7 +51,7 @@ pub fn SwipeList.set_rows(edit self, new_rows: [Row<K, Id>]) fails DuplicateKey 
 fn SwipeList.make_way_for(edit self, listed: Map<K, Row<K, Id>>) {
   claim @fits(listed) and (@drag is none or identical(@drag, old @drag))
   claim if @open is some(open) and @rests_from < @now {
-    listed.get(open.key)?.actions(open.side) == @rows[open.key].actions(open.side)
+    listed.get(open.key)?.actions(open.side) == @listing.rows[open.key].actions(open.side)
   }
 
   claim if @drag is some(held) and (old self).is_shut(held.key()) { @is_shut(held.key()) }
@@ -67,7 +75,7 @@ fn SwipeList.carry_open_over(edit self, listed: Map<K, Row<K, Id>>) {
     return
   }
 
-  before = @rows[open.key]
+  before = @listing.rows[open.key]
   after = listed[open.key]
   if after.actions(open.side) == before.actions(open.side) { return }
 
@@ -79,9 +87,9 @@ fn SwipeList.carry_open_over(edit self, listed: Map<K, Row<K, Id>>) {
 // Whether a row is listed again with the same width, and with actions on any side that it's
 // showing.
 fn SwipeList.carries_over(self, key: K, listed: Map<K, Row<K, Id>>) -> Bool {
-  proved require @rows.has(key)
+  proved require @listing.rows.has(key)
 
-  before = @rows[key]
+  before = @listing.rows[key]
   after = listed.get(key) else return false
   after.width == before.width
     and not (@shown_side(before) is some(side) and after.actions(side).is_empty())
@@ -105,14 +113,14 @@ fn SwipeList.drawn_side(self, row: Row<K, Id>) -> Side? {
 // they have to go on collapsing.
 fn SwipeList.emptied_rows(self, listed: Map<K, Row<K, Id>>) -> List<K> {
   claim every key in result {
-    @rows.has(key) and (not @is_shut(key) or is_swiping(@drag, key))
+    @listing.rows.has(key) and (not @is_shut(key) or is_swiping(@drag, key))
   }
 
   var keys = List<K>()
   for key, motion in @motions {
     // A whole group may be collapsing or coming back, and those rows needn't be looked up.
     if motion.from.offset == 0 or @is_removed(key) { continue }
-    side = @drawn_side(@rows[key]) else continue
+    side = @drawn_side(@listing.rows[key]) else continue
     if listed.get(key) is some(after) and after.actions(side).is_empty() { keys.push(key) }
   }
 
@@ -122,19 +130,24 @@ fn SwipeList.emptied_rows(self, listed: Map<K, Row<K, Id>>) -> List<K> {
 fn SwipeList.swap_rows(edit self, take listed: Map<K, Row<K, Id>>) {
   proved require @fits(listed) and every key, row in listed { row.key == key }
 
-  claim identical(@rows, old listed) and @rests_from >= old @rests_from
+  claim identical(@listing.rows, old listed) and @rests_from >= old @rests_from
   claim every key: K {
-    @gone.has(key) == ((old @gone).has(key) and @rows.has(key))
-      and @selected.get(key) == if @rows.has(key) { (old @selected).get(key) } else { none }
+    @gone.has(key) == ((old @gone).has(key) and @listing.rows.has(key))
+      and @selected.get(key) == if @listing.rows.has(key) { (old @selected).get(key) } else { none }
   }
 
   claim @selected.size <= (old @selected).size
-  claim every key, _ in @motions { (old @rows).has(key) }
-  claim history.dates_new_mains(@histories, old @rows, @rows, @now)
+  claim every key, _ in @motions { (old @listing.rows).has(key) }
+  claim @listing.dates_new_mains(old @listing, @now)
   claim if old @drag is some(before) {
     @drag is some(held)
       and held.is_as_far_as(before)
-      and held.notes_new_mains(before, (old @rows)[held.key()], @rows[held.key()], @now)
+      and held.notes_new_mains(
+        before,
+        (old @listing.rows)[held.key()],
+        @listing.rows[held.key()],
+        @now,
+      )
       and if held.phase is :undecided and (old self).is_shut(held.key()) { @is_shut(held.key()) }
   } else {
     @drag is none
@@ -144,12 +157,11 @@ fn SwipeList.swap_rows(edit self, take listed: Map<K, Row<K, Id>>) {
   @motions.retain((key, _) => listed.has(key))
   @moves_until = @motions.map((_, motion) => motion.end).max() else -forever
   @selected.retain((key, _) => listed.has(key))
-  if edit @drag is some(held) and not is_listed_alike(@rows[held.key()], listed) {
-    held.relist(@rows[held.key()], listed[held.key()], @now)
+  if edit @drag is some(held) and not is_listed_alike(@listing.rows[held.key()], listed) {
+    held.relist(@listing.rows[held.key()], listed[held.key()], @now)
   }
 
-  @histories = history.updated(@histories, @rows, listed, @now)
-  @rows = listed
+  @listing.replace_rows(listed, @now)
   @update_armed()
 }
 

@@ -26,7 +26,7 @@ fn SwipeList.toggle(edit self, key: K, time: Duration) {
 fn SwipeList.select_at(edit self, key: K, time: Duration) {
   proved require time <= @now
 
-  if not @rows.has(key) or @is_removed(key) or @selected.has(key) { return }
+  if not @listing.rows.has(key) or @is_removed(key) or @selected.has(key) { return }
   @selected[key] = @stamp(time)
   @selects += 1
 }
@@ -37,6 +37,6 @@ fn SwipeList.stamp(self, time: Duration) -> Stamp { Stamp { selects: @selects, t
 fn SwipeList.in_order(self, take keys: List<K>) -> List<K> {
   claim every key: K { result.count_of(key) == (old keys).count_of(key) }
 
-  keys.sort_by_int(key => @rows.position(key) else panic("a selected row is listed"))
+  keys.sort_by_int(key => @listing.rows.position(key) else panic("a selected row is listed"))
   keys
 }

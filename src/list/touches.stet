@@ -10,12 +10,12 @@ pub fn SwipeList.touch_down(edit self, key: K, touch: Touch) {
   if @drag is some(held) and held.first.finger != touch.finger { return }
 
   var landed: Drag<K, Id>? = none
-  if @rows.position(key) is some(position) and not @is_removed(key) {
-    row = @rows.value_at(position)
+  if @listing.rows.position(key) is some(position) and not @is_removed(key) {
+    row = @listing.rows.value_at(position)
     tap = @tap_at(row, touch)
     long_press = if tap is :plain and not @selected.has(key) { @settings.long_press } else { none }
     selects_at = long_press.map(length => @now + length)
-    landed = Drag.new(row, tap, touch, selects_at, @histories[position])
+    landed = Drag.new(row, tap, touch, selects_at, @listing.history_at(position))
   }
 
   // If the same finger lands twice, the report that it lifted was lost. Letting go can move its
@@ -32,7 +32,7 @@ pub fn SwipeList.touch_move(edit self, touch: Touch) {
 
   @advance(touch.time)
   key = @held_by(touch.finger) else return
-  offset = @pose(@rows[key]).offset
+  offset = @pose(@listing.rows[key]).offset
   open = @open?.side  // Landing has closed any other row.
   edit held = @drag else return
   held.move(touch, offset, open, @settings)
