@@ -55,7 +55,9 @@ spec fn is_spent(list: Inbox, key: Int) -> Bool {
   list.is_removed(key) and not list.outbox.pending.has(key)
 }
 
-fn make(edit list: Inbox, call: Call) -> Outcome {
+// Makes any one call. Its claims say what a call can do to the removals, the commands and the
+// clock.
+fn make_call(edit list: Inbox, call: Call) -> Outcome {
   // A removal stays just as it is until it's undone in time, or delivered when it's due. An undo
   // goes by its own time, and a delivery by the list's.
   claim every key: Int {
@@ -157,13 +159,13 @@ pub fn removals_add_up(edit list: Inbox, key: Int, calls: [Call]) -> Tally {
     invariant tally.begun == tally.undone + tally.delivered + pending_count(list, key)
 
     before = pending_count(list, key)
-    outcome = make(edit list, call)
+    outcome = make_call(edit list, call)
     if pending_count(list, key) > before { tally.begun += 1 }
     if outcome.undone.has(key) { tally.undone += 1 }
     tally.delivered += deliveries(outcome.commands, key)
   }
 
-  tally.delivered += deliveries(make(edit list, :flush).commands, key)
+  tally.delivered += deliveries(make_call(edit list, :flush).commands, key)
   tally
 }
 
@@ -181,7 +183,7 @@ pub fn times_delivered(edit list: Inbox, key: Int, calls: [Call]) -> Int {
       and 0 <= times <= if is_spent(old list, key) { 0 } else { 1 }
     invariant is_spent(list, key) == (times > 0 or is_spent(old list, key))
 
-    times += deliveries(make(edit list, call).commands, key)
+    times += deliveries(make_call(edit list, call).commands, key)
   }
 
   times
@@ -220,7 +222,7 @@ pub fn perform(edit list: Inbox, key: Int, id: Int, time: Duration) -> Bool {
   }
 
   claim if result {
-    newest(old list.outbox, list.outbox, key) is some(command)
+    added_command(old list.outbox, list.outbox, key) is some(command)
       and command.key == key
       and command.action == id
       and (list.listing.rows[key].left + list.listing.rows[key].right).any(
@@ -232,4 +234,21 @@ pub fn perform(edit list: Inbox, key: Int, id: Int, time: Duration) -> Bool {
   }
 
   list.perform(key, id, time)
+}
+
+// This row's command for the action that has been added, if that's its removal or isn't a removal.
+fn added_command(
+  before: Outbox<Int, Int>,
+  after: Outbox<Int, Int>,
+  key: Int,
+) -> Command<Int, Int>? {
+  claim every command: Command<Int, Int> {
+    every deadline: Duration {
+      if adds(before, after, command, deadline) and command.key == key { result == command }
+    }
+  }
+
+  removal = after.removal_of(key)
+    else return Command { ..try after.ready.get(before.ready.size), key }
+  Command { key, action: removal.action, effect: :removal }
 }

@@ -250,7 +250,7 @@ fn hold_back(edit list: Inbox, call: Call, finger: Int, side: Side, time: Durati
     :set_rows(rows) => list.set_rows(rows) catch _ {}
     :touch_move(touch) => list.touch_move(touch)
     :touch_down(key, touch) => list.touch_down(key, touch)
-    else => _ = make(edit list, call)
+    else => _ = make_call(edit list, call)
   }
 }
 

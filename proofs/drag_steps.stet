@@ -212,7 +212,7 @@ fn move(edit list: Inbox, touch: Touch) {
     starts_shut(list, held)
       and if held.past_since is some(since) {
         (before.past_since == since or since == held.last.time)
-          and reaches(
+          and goes_sideways(
             :touch_move(touch),
             held.first,
             if before.past_since == since { far - list.settings.hysteresis } else { far },
@@ -246,7 +246,7 @@ fn interrupt(edit list: Inbox, call: Call, finger: Int) {
     starts_shut(list, held)
   }
 
-  _ = make(edit list, call)
+  _ = make_call(edit list, call)
 }
 
 fn lift(edit list: Inbox, touch: Touch) -> Ending {
@@ -274,13 +274,13 @@ fn lift(edit list: Inbox, touch: Touch) -> Ending {
         result.pressed == tapped(held)
           and result.ran
             == if held.tap is :press(side, _) {
-              if_offered(list, side, result.pressed)
+              if_side_has(list, side, result.pressed)
             } else {
               none
             }
       } else {
         if result.ran is some(command) {
-          list.listing.rows.get(held.key()) is some(row) and offers(view, row, command)
+          list.listing.rows.get(held.key()) is some(row) and swipe_may_run(view, row, command)
         }
       }
   } else {
@@ -312,7 +312,7 @@ fn lift(edit list: Inbox, touch: Touch) -> Ending {
       and result.ran is some(command)
       and command.effect != :harmless {
     far = far_enough(held.row_at_report.width, list.settings)
-    reaches(:touch_move(touch), held.first, far - list.settings.hysteresis)
+    goes_sideways(:touch_move(touch), held.first, far - list.settings.hysteresis)
   }
 
   later = moved(list, touch)
@@ -356,7 +356,7 @@ fn release(edit list: Inbox, touch: Touch) -> Ending {
   list.touch_up(touch)
   opened = if list.open == before.open { none } else { list.open }
   if before.drag is some(held) and held.first.finger == touch.finger {
-    ran = newest(before.outbox, list.outbox, held.key())
+    ran = added_command(before.outbox, list.outbox, held.key())
     prove if ran is some(command) {
       adds(before.outbox, list.outbox, command, list.now + list.settings.grace)
     }
@@ -377,7 +377,7 @@ fn moved(list: Inbox, touch: Touch) -> Inbox {
       and chosen(held, list.settings) is some(command) {
     result.view(held.key()) is some(view)
       and list.listing.rows.get(held.key()) is some(row)
-      and offers(view, row, command)
+      and swipe_may_run(view, row, command)
       and is_drawn_out(view, row, list.settings)
   }
 
@@ -392,17 +392,4 @@ fn moved(list: Inbox, touch: Touch) -> Inbox {
   var later = list
   later.touch_move(touch)
   later
-}
-
-// This row's command for the action that has been added, if that's its removal or isn't a removal.
-fn newest(before: Outbox<Int, Int>, after: Outbox<Int, Int>, key: Int) -> Command<Int, Int>? {
-  claim every command: Command<Int, Int> {
-    every deadline: Duration {
-      if adds(before, after, command, deadline) and command.key == key { result == command }
-    }
-  }
-
-  removal = after.removal_of(key)
-    else return Command { ..try after.ready.get(before.ready.size), key }
-  Command { key, action: removal.action, effect: :removal }
 }

@@ -38,7 +38,7 @@ pub fn one_drag(edit list: Inbox, key: Int, first: Touch, between: [Call], last:
     listed is some(row)
       and landed_on is some(view)
       and presses(view, row, old list.open, first.x, result.pressed)
-      and result.ran == if_offered(list, (old list).open?.side, result.pressed)
+      and result.ran == if_side_has(list, (old list).open?.side, result.pressed)
   }
 
   // A swipe only runs the main action that it's showing, as that's listed when the finger lifts.
@@ -46,7 +46,7 @@ pub fn one_drag(edit list: Inbox, key: Int, first: Touch, between: [Call], last:
   claim if not is_tap and result.ran is some(command) {
     list.listing.rows.get(key) is some(row)
       and result.shown is some(view)
-      and offers(view, row, command)
+      and swipe_may_run(view, row, command)
   }
 
   // And it has to have drawn the row out past its buttons, on a side with room for the threshold.
@@ -96,7 +96,7 @@ pub fn late_tap(
     (old list).listing.rows.get(key) is some(row)
       and advanced(old list, first.time).view(key) is some(seen)
       and presses(seen, row, old list.open, first.x, result.pressed)
-      and result.ran == if_offered(list, (old list).open?.side, result.pressed)
+      and result.ran == if_side_has(list, (old list).open?.side, result.pressed)
   }
 
   list.advance(frame)
@@ -139,7 +139,11 @@ pub fn swipe_destroys(
       and (old list).listing.rows.get(key) is some(row)
       and result {
     not (is_short and falls_short_until(between, first, moment, row.width, settings))
-      and reaches(:touch_move(last), first, far_enough(row.width, settings) - settings.hysteresis)
+      and goes_sideways(
+        :touch_move(last),
+        first,
+        far_enough(row.width, settings) - settings.hysteresis,
+      )
   }
 
   land(edit list, key, first)
@@ -168,9 +172,10 @@ spec fn falls_short_until(
   settings: Settings,
 ) -> Bool {
   far = far_enough(width, settings)
-  calls.all(call => not reaches(call, first, far) or is_from(call, first, moment))
+  calls.all(call => not goes_sideways(call, first, far) or is_from(call, first, moment))
     or calls.any(
-      call => is_from(call, first, moment) and not reaches(call, first, far - settings.hysteresis)
+      call => is_from(call, first, moment)
+        and not goes_sideways(call, first, far - settings.hysteresis)
     )
 }
 
@@ -188,7 +193,7 @@ spec fn is_from(call: Call, first: Touch, moment: Duration) -> Bool {
   report(call, first) is some(touch) and touch.time >= moment
 }
 
-spec fn reaches(call: Call, first: Touch, distance: Int) -> Bool {
+spec fn goes_sideways(call: Call, first: Touch, distance: Int) -> Bool {
   report(call, first) is some(touch) and (Int(touch.x) - first.x).abs() >= distance
 }
 
@@ -203,12 +208,12 @@ spec fn lands_or_lifts(call: Call, finger: Int) -> Bool {
 spec fn y_of(call: Call, first: Touch) -> Int { (report(call, first) else first).y }
 
 // Whether the call takes the finger at least this far up or down.
-spec fn strays(call: Call, first: Touch, height: Int) -> Bool {
+spec fn goes_up_or_down(call: Call, first: Touch, height: Int) -> Bool {
   report(call, first) is some(touch) and (Int(touch.y) - first.y).abs() >= height
 }
 
 spec fn leaves(call: Call, first: Touch, slop: Int) -> Bool {
-  reaches(call, first, slop + 1) or strays(call, first, slop + 1)
+  goes_sideways(call, first, slop + 1) or goes_up_or_down(call, first, slop + 1)
 }
 
 // Whether this is what a tap at x should run: the button there, if the row is open on that side.
@@ -235,7 +240,7 @@ spec fn presses(
 }
 
 // The command, if its row has that action on this side.
-spec fn if_offered(list: Inbox, side: Side?, pressed: Command<Int, Int>?) -> Command<Int, Int>? {
+spec fn if_side_has(list: Inbox, side: Side?, pressed: Command<Int, Int>?) -> Command<Int, Int>? {
   command = try pressed
   row = try list.listing.rows.get(command.key)
   actions = if side == :left { row.left } else { row.right }
@@ -247,7 +252,11 @@ spec fn if_offered(list: Inbox, side: Side?, pressed: Command<Int, Int>?) -> Com
 }
 
 // Whether a swipe may run this command, given how its row looks.
-spec fn offers(view: RowView<Int, Int>, row: Row<Int, Int>, command: Command<Int, Int>) -> Bool {
+spec fn swipe_may_run(
+  view: RowView<Int, Int>,
+  row: Row<Int, Int>,
+  command: Command<Int, Int>,
+) -> Bool {
   opaque
 
   actions = if view.offset > 0 { row.left } else { row.right }
@@ -286,6 +295,6 @@ pub fn second_finger(edit list: Inbox, call: Call) -> ProofOnly<Bool> {
   var undisturbed = copy list
   undisturbed.advance(touch.time)
   is_second = undisturbed.drag is some(held) and held.first.finger != touch.finger
-  _ = make(edit list, call)
+  _ = make_call(edit list, call)
   proof_only(not is_second or identical(list, undisturbed))
 }

@@ -72,16 +72,16 @@ pub fn perform_reaches(
   }
 
   outbox = copy list.outbox
-  if list.perform(key, id, time) { newest(outbox, list.outbox, key) } else { none }
+  if list.perform(key, id, time) { added_command(outbox, list.outbox, key) } else { none }
 }
 
-// No call parts two rows that were removed together. `make` says what becomes of each.
+// No call parts two rows that were removed together. `make_call` says what becomes of each.
 pub fn share_a_fate(edit list: Inbox, call: Call, key: Int, other: Int) -> Bool {
   require list.outbox.removal_of(key) is some(removal) and removal.keys.has(other)
 
   claim result and list.outbox.removal_of(key) == list.outbox.removal_of(other)
 
-  outcome = make(edit list, call)
+  outcome = make_call(edit list, call)
   deliveries(outcome.commands, key) == deliveries(outcome.commands, other)
     and outcome.undone.has(key) == outcome.undone.has(other)
 }
@@ -147,7 +147,7 @@ fn keep_group(edit list: Inbox, call: Call, finger: Int) {
       and every key, _ in list.selected { list.is_grouped(key) == (old list).is_grouped(key) }
   }
 
-  _ = make(edit list, call)
+  _ = make_call(edit list, call)
 }
 
 fn lift_group(edit list: Inbox, key: Int, touch: Touch, other: Int) -> Command<Int, Int>? {

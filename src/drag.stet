@@ -268,7 +268,7 @@ fn Drag.meet_new_main(edit self, from: i32, settings: Settings) {
 }
 
 // Whether this side of the row still has an action with the same id and effect.
-pub fn Drag.offers<K: Owned, Id: Owned + Equal>(self, side: Side, action: Action<Id>) -> Bool {
+pub fn Drag.side_has<K: Owned, Id: Owned + Equal>(self, side: Side, action: Action<Id>) -> Bool {
   @row_at_report.actions(side).any(own => own.id == action.id and own.effect == action.effect)
 }
 

@@ -127,7 +127,7 @@ fn SwipeList.end_drag(edit self) -> K? {
       match held.tap {
         :plain if @selected.is_empty() => return key
         :plain => @toggle(key, held.last.time)
-        :press(side, action) if held.offers(side, action) =>
+        :press(side, action) if held.side_has(side, action) =>
           @commit(Choice { key, action, landing: @landing, is_swipe: false }, side)
         :press(_, _) | :dismiss => {}
       }
@@ -155,7 +155,7 @@ internal spec fn chosen<K: Owned + Copy, Id: Equal + Owned + Copy>(
   settings: Settings,
 ) -> Command<K, Id>? {
   action = match held.phase {
-    :undecided if held.tap is :press(side, pressed) and held.offers(side, pressed) => pressed
+    :undecided if held.tap is :press(side, pressed) and held.side_has(side, pressed) => pressed
     :swiping(swipe) if held.verdict(swipe, settings) is :commit(main) => main
     else => return none
   }
