@@ -63,8 +63,7 @@ pub fn tap_before_change(
 ) -> Ending {
   require first.time < list.now and last.finger == first.finger
   proved require every call in between { not lands_or_lifts(call, first.finger) }
-  proved require not leaves(:touch_move(last), first, list.settings.slop)
-    and not between.any(call => leaves(call, first, list.settings.slop))
+  proved require is_a_tap(first, between, last, list.settings)
 
   // It runs nothing if the open side's actions have changed.
   claim if succeeds and result.ran is not none {

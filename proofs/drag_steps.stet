@@ -50,50 +50,16 @@ fn carry_on(edit list: Inbox, first: Touch, between: [Call], moment: Duration) {
 
   claim list.settings == old list.settings
   claim if is_alone { list.open is none or list.open == old list.open }
-  claim if followed(list, first.finger) is some(held) {
-    landed is some(start)
-      and is_same_drag(held, start)
-      and remembers(held, first, between, list.settings)
-  }
-
-  claim if followed(list, first.finger) is some(held) {
-    remembers_times(held, first, between, moment, list.settings)
-  }
-
-  claim if was_shut and followed(list, first.finger) is some(held) {
-    starts_shut(list, held)
-      and if held.past_since is some(since) {
-        since >= moment
-          or not falls_short_until(between, first, moment, held.row_at_report.width, list.settings)
-      }
-  }
+  claim remembers_path(list, landed, first, between)
+  claim remembers_times(list, first, between, moment)
+  claim if was_shut { remembers_hold(list, first, between, moment) }
 
   for done, call in between {
     invariant list.settings == old list.settings
     invariant if is_alone { list.open is none or list.open == old list.open }
-    invariant if followed(list, first.finger) is some(held) {
-      landed is some(start)
-        and is_same_drag(held, start)
-        and remembers(held, first, between[..done], list.settings)
-    }
-
-    invariant if followed(list, first.finger) is some(held) {
-      remembers_times(held, first, between[..done], moment, list.settings)
-    }
-
-    invariant if was_shut and followed(list, first.finger) is some(held) {
-      starts_shut(list, held)
-        and if held.past_since is some(since) {
-          since >= moment
-            or not falls_short_until(
-              between[..done],
-              first,
-              moment,
-              held.row_at_report.width,
-              list.settings,
-            )
-        }
-    }
+    invariant remembers_path(list, landed, first, between[..done])
+    invariant remembers_times(list, first, between[..done], moment)
+    invariant if was_shut { remembers_hold(list, first, between[..done], moment) }
 
     if call is :touch_move(touch) and touch.finger == first.finger {
       move(edit list, touch)
@@ -118,21 +84,22 @@ spec fn is_same_drag(held: Drag<Int, Int>, before: Drag<Int, Int>) -> Bool {
     and held.first == before.first
 }
 
-// What a drag knows of the reports among these calls.
-spec fn remembers(held: Drag<Int, Int>, first: Touch, calls: [Call], settings: Settings) -> Bool {
-  (held.phase is :undecided) == (not calls.any(call => leaves(call, first, settings.slop)))
+// Whether the finger's drag, if there still is one, is the one that landed, and knows where the
+// reports among these calls took it.
+spec fn remembers_path(list: Inbox, landed: Drag<Int, Int>?, first: Touch, calls: [Call]) -> Bool {
+  held = followed(list, first.finger) else return true
+  landed is some(start)
+    and is_same_drag(held, start)
+    and (held.phase is :undecided)
+      == (not calls.any(call => leaves(call, first, list.settings.slop)))
     and held.top <= first.y <= held.bottom
     and (every call in calls { held.top <= y_of(call, first) <= held.bottom })
 }
 
-// What a drag knows of when those reports came.
-spec fn remembers_times(
-  held: Drag<Int, Int>,
-  first: Touch,
-  calls: [Call],
-  moment: Duration,
-  settings: Settings,
-) -> Bool {
+// Whether it knows when those reports came.
+spec fn remembers_times(list: Inbox, first: Touch, calls: [Call], moment: Duration) -> Bool {
+  held = followed(list, first.finger) else return true
+  settings = list.settings
   (held.last.time == first.time
       or held.last.time - moment < settings.hold
       or not ends_within(calls, first, moment, settings.hold))
@@ -142,6 +109,16 @@ spec fn remembers_times(
     and (held.last.time >= moment or not calls.any(call => is_from(call, first, moment)))
     and if held.phase is :swiping(swipe) {
       swipe.timed_from >= moment or not rests_until(calls, first, moment, settings)
+    }
+}
+
+// Whether it began on a shut row, and counts no hold from before the finger got far enough to stay.
+spec fn remembers_hold(list: Inbox, first: Touch, calls: [Call], moment: Duration) -> Bool {
+  held = followed(list, first.finger) else return true
+  width = held.row_at_report.width
+  starts_shut(list, held)
+    and if held.past_since is some(since) {
+      since >= moment or not falls_short_until(calls, first, moment, width, list.settings)
     }
 }
 
@@ -323,12 +300,16 @@ fn lift(edit list: Inbox, touch: Touch) -> Ending {
   }
 
   pressed = if list.drag is some(held) { tapped(held) } else { none }
-  Ending { ..release(edit list, touch), shown, pressed }
+  Lifted { ran, opened } = lift_and_compare(edit list, touch)
+  Ending { ran, opened, shown, pressed }
 }
 
-// A lift carries out what the drag has come to at its last report. This leaves `shown` and
-// `pressed` to `lift`.
-fn release(edit list: Inbox, touch: Touch) -> Ending {
+// What a lift changed: the command that it added for the touched row, and the row that it opened.
+data Lifted { ran: Command<Int, Int>?, opened: OpenRow<Int>? }
+
+// Lifts the finger, and compares the list with how it was. A lift carries out what the drag has
+// come to at its last report.
+fn lift_and_compare(edit list: Inbox, touch: Touch) -> Lifted {
   spec later = moved(old list, touch)
   spec last = followed(later, touch.finger)
 
@@ -361,9 +342,9 @@ fn release(edit list: Inbox, touch: Touch) -> Ending {
       adds(before.outbox, list.outbox, command, list.now + list.settings.grace)
     }
 
-    Ending { ran, opened, shown: none }
+    Lifted { ran, opened }
   } else {
-    Ending { ran: none, opened, shown: none }
+    Lifted { ran: none, opened }
   }
 }
 

@@ -8,7 +8,7 @@ pub data Ending {
 
   // How its row looked where it lifted. It's none if the list had let go of the finger.
   shown: RowView<Int, Int>?,
-  pressed: Command<Int, Int>? = none,  // The command of the button that it landed on.
+  pressed: Command<Int, Int>?,  // The command of the button that it landed on.
 }
 
 // One whole drag, from `first` to `last`, that lands on the row with this key. Any calls at all can
@@ -30,8 +30,7 @@ pub fn one_drag(edit list: Inbox, key: Int, first: Touch, between: [Call], last:
 
   // A tap runs the button that it landed on, if there was one and that side still has it, and
   // nothing else. If it's handled too late to tell which that was, it runs nothing.
-  spec is_tap = not leaves(:touch_move(last), first, settings.slop)
-    and not between.any(call => leaves(call, first, settings.slop))
+  spec is_tap = is_a_tap(first, between, last, settings)
   spec is_too_late = (old list).has_moved_since(first.time)
   claim if is_tap and is_too_late { result.ran is none }
   claim if is_tap and not is_too_late and result.shown is not none {
@@ -85,8 +84,7 @@ pub fn late_tap(
 ) -> Ending {
   require list.now <= first.time <= frame and last.finger == first.finger
   proved require every call in between { not lands_or_lifts(call, first.finger) }
-  proved require not leaves(:touch_move(last), first, list.settings.slop)
-    and not between.any(call => leaves(call, first, list.settings.slop))
+  proved require is_a_tap(first, between, last, list.settings)
 
   // It only runs the button that was under the finger when it landed. If the rows had had time to
   // stop by then, it does run it, if that side still has it.
@@ -115,8 +113,7 @@ pub fn swipe_destroys(
 ) -> Bool {
   require last.finger == first.finger
   proved require every call in between { not lands_or_lifts(call, first.finger) }
-  proved require leaves(:touch_move(last), first, list.settings.slop)
-    or between.any(call => leaves(call, first, list.settings.slop))
+  proved require not is_a_tap(first, between, last, list.settings)
 
   spec settings = old list.settings
 
@@ -149,6 +146,12 @@ pub fn swipe_destroys(
   land(edit list, key, first)
   carry_on(edit list, first, between, moment)
   lift(edit list, last).ran is some(command) and command.effect != :harmless
+}
+
+// Whether the finger stays inside the slop from its landing to its lift.
+spec fn is_a_tap(first: Touch, between: [Call], last: Touch, settings: Settings) -> Bool {
+  not leaves(:touch_move(last), first, settings.slop)
+    and not between.any(call => leaves(call, first, settings.slop))
 }
 
 // Whether the finger stays inside the slop until this moment.

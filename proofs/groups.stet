@@ -176,5 +176,5 @@ fn lift_group(edit list: Inbox, key: Int, touch: Touch, other: Int) -> Command<I
       and later.landing == list.landing
   }
 
-  release(edit list, touch).ran
+  lift_and_compare(edit list, touch).ran
 }
