@@ -197,6 +197,15 @@ fn move(edit list: Inbox, touch: Touch) {
       }
   }
 
+  // Unless the row has changed since the last report, a hold carries on or ends, and can't restart.
+  claim if followed(old list, touch.finger) is some(before)
+      and starts_shut(old list, before)
+      and before.next_row is none
+      and list.drag is some(held)
+      and held.past_since is some(since) {
+    since == (before.past_since else held.last.time)
+  }
+
   list.touch_move(touch)
 }
 
