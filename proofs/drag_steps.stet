@@ -357,6 +357,7 @@ fn lift_and_compare(edit list: Inbox, touch: Touch) -> Lifted {
   }
 }
 
+// The list as it would be after this report.
 fn moved(list: Inbox, touch: Touch) -> Inbox {
   claim if result.drag is some(held) { list.drag is some(before) and is_same_drag(held, before) }
   claim identical(result.outbox, list.outbox)
@@ -377,6 +378,26 @@ fn moved(list: Inbox, touch: Touch) -> Inbox {
         held.unmet_main_since(side) == replaced or goes_out(list, touch, side, replaced)
       }
     }
+  }
+
+  claim if followed(list, touch.finger) is some(before) and result.drag is some(held) {
+    held.last.time == max(touch.time, before.last.time)
+      and (held.phase is :undecided) == stays_a_tap(before, touch, list.settings.slop)
+  }
+
+  // A hold that's older than this report was there before it, and the report kept it going.
+  claim if followed(list, touch.finger) is some(before)
+      and result.drag is some(held)
+      and held.phase is :swiping(swipe)
+      and held.past_since is some(since)
+      and since < held.last.time {
+    far = far_enough(before.row_at_report.width, list.settings)
+    before.past_since == since
+      and before.phase is :swiping(was)
+      and was.timed_from <= swipe.timed_from
+      and if starts_shut(list, before) {
+        goes_sideways(:touch_move(touch), before.first, far - list.settings.hysteresis)
+      }
   }
 
   var later = list
