@@ -34,16 +34,20 @@ README.md explains the words that these rules use.
 - Crossing starts `hold` again. It doesn't start `flick_time` again, but any rest on the first side does, even one past that side's threshold.
 
 ### Rows that change
-- An open row whose actions change gives no cue, and takes one `animation` to reach its new resting place. A touch on it keeps its group. At a swipe's next report, the row can jump if the side starts or stops resisting.
+- An open row whose actions change shows its new buttons at once, with no cue, and eases to the room that they take over one `animation`. A touch on it keeps its group. A swipe goes by their width and threshold from its next report, when the row can jump if the side starts or stops resisting.
 - A row that's showing a side with no actions left shuts at once, with no slide, and stays shut if they come back. A row that's only just shut counts as showing the side that it's being swiped on, or else the one that it's open on.
-- A side still has a tapped button if it has an action with the same id and effect when the finger lifts, wherever that now is.
+- A tap runs the button that it landed on if that side has an action with the same id and effect when it lifts, wherever that now is. Otherwise it only closes the row.
 - A main action is replaced if its id, its effect or `needs_tap` changes. A row's main actions are also new when its key is first listed, or listed again after it was left out.
+- A finger has swiped to a new main action once it takes the row out across the threshold, or across the point halfway there from the open buttons. So one that's already past the threshold has to come back first.
 - If a change brings the threshold back past the finger, or first gives a side room for one, `hold` starts at the next report. That's so even on an open row that the swipe has hardly moved.
 - If a change leaves the finger short of the threshold, its last rest counts as short of it too.
 - A row that's left out of the rows stops moving. If its key is listed again, it starts at rest.
 
 ### Selecting
-- Selecting a row that's already selected is no break in its selection.
+- A row stays selected when it moves or changes, but not when it's left out. Selecting it again is no break in its selection, and selecting opens and closes nothing.
+- A long press selects an unselected row if the finger lands while no row is open, and stays within the slop. It's timed from when the landing is passed on, and `next_wake` allows for it. The rest of that touch does nothing.
+- Only long presses and taps give the cues `selected` and `deselected`.
+- In a group, only the touched row slides and gets a `committed` cue. Rows whose removal is undone come back unselected.
 - A touched row that's selected, but isn't in the touch's group, is acted on alone, and leaves the selection.
 - If a row has the same action twice, a swipe on another row reaches it unless both need a tap.
 - Whether a touch can be a long press is settled when it lands. If the caller selects its row first, the long press still lets go of the finger, and gives no cue.
