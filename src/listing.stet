@@ -39,6 +39,7 @@ fn Listing.histories_for(self, listed: Map<K, Row<K, Id>>, now: Duration) -> Lis
   var kept = List<[History; 2]>(), next: Size = 0
   kept.reserve(listed.size)
   for index in 0..listed.size {
+    // The claims hold of the rows so far.
     invariant kept.size == index
     invariant are_dated(kept, @rows, listed, now)
 
