@@ -119,15 +119,19 @@ fn SwipeList.end_drag(edit self) -> K? {
       and not held.is_mostly_vertical()
   }
 
+  // All that's needed of the drag is read before the list changes, so that it needn't be copied.
   held = try @drag
-  key = held.key()
+  key = copy held.key()
   match held.phase {
     :undecided => {
+      tap = held.tap
+      time = held.last.time
+      has_button = tap is :press(side, action) and held.side_has(side, action)
       @close(@now)
-      match held.tap {
+      match tap {
         :plain if @selected.is_empty() => return key
-        :plain => @toggle(key, held.last.time)
-        :press(side, action) if held.side_has(side, action) =>
+        :plain => @toggle(key, time)
+        :press(side, action) if has_button =>
           @commit(Choice { key, action, landing: @landing, is_swipe: false }, side)
         :press(_, _) | :dismiss => {}
       }
